@@ -1,0 +1,42 @@
+// What an organizer writes down for a trip: the game, and the road to it.
+
+// A form shows the message that follows each `where`.
+pub type Name = Text
+  where not it.is_blank() and it.char_count() <= 60, "Enter a name of up to 60 characters."
+
+pub type Note = Text where it.char_count() <= 300, "Keep this to 300 characters."
+pub type Minutes = Int where 1 <= it <= 600, "Enter from 1 to 600 minutes."
+
+// `minutes` is the drive to this stop from the one before it.
+pub data Stop { key id: Int, name: Name, minutes: Minutes = 30 }
+
+pub type Stops = List<Stop>
+  where 1 <= it.size <= 20, "List from 1 to 20 stops, ending with the ground."
+
+// A place on the route goes by its position. The meeting point is 0, `stops` follow from 1, and the
+// last of those is the ground.
+pub data Plan {
+  opponent: Name,
+  departure: Moment,
+  kickoff: Moment,
+  note: Note = "",
+  meeting_point: Name,
+  stops: Stops,
+} where departure < kickoff, "The convoy has to set off before kickoff."
+
+// The names of the places on the route, by position.
+pub fn Plan.places(self) -> List<Text> {
+  var names: List<Text> = [@meeting_point]
+  for stop in @stops { names.push(stop.name) }
+  names
+}
+
+// The position of the ground.
+pub fn Plan.ground(self) -> Int { @stops.size }
+
+pub fn Plan.place_name(self, position: Int) -> Text {
+  if position == 0 { @meeting_point } else { @stops[position - 1].name }
+}
+
+// A board stays open well past kickoff, since a stranded fan needs a ride whatever the score.
+pub fn Plan.is_over(self, now: Moment) -> Bool { now >= @kickoff + 12h }

@@ -1,0 +1,24 @@
+// The trip that the tests take. A scene starts on Monday 2027-03-01, just after 09:00 UTC.
+import time
+import ../share/plan { Plan, Stop }
+
+// A time of day, such as "09:30", on the day that a scene starts.
+pub fn today_at(clock: Str) -> Moment {
+  time.parse("2027-03-01T{clock}:00Z") else panic("that isn't a time of day")
+}
+
+// The legs all differ, so that a test notices if the wrong one is used.
+pub fn sample_plan() -> Plan {
+  Plan {
+    opponent: "Carlisle United",
+    departure: today_at("09:30"),
+    kickoff: today_at("13:00"),
+    meeting_point: "Club car park",
+    stops: [
+      Stop { id: 1, name: "Keele", minutes: 30 },
+      Stop { id: 2, name: "Charnock Richard", minutes: 45 },
+      Stop { id: 3, name: "Tebay", minutes: 60 },
+      Stop { id: 4, name: "Brunton Park", minutes: 40 },
+    ],
+  }
+}
