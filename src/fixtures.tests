@@ -1,6 +1,8 @@
 // The trip that the tests take. A scene starts on Monday 2027-03-01, just after 09:00 UTC.
 import time
+import ../share/car { Count, Details, Load }
 import ../share/plan { Plan, Stop }
+import ./convoy { Convoy }
 
 // A time of day, such as "09:30", on the day that a scene starts.
 pub fn today_at(clock: Str) -> Moment {
@@ -21,4 +23,12 @@ pub fn sample_plan() -> Plan {
       Stop { id: 4, name: "Brunton Park", minutes: 40 },
     ],
   }
+}
+
+pub fn seats(empty_seats: Count, passengers: Count = 1) -> Load { Load { passengers, empty_seats } }
+
+// Adds a car that checked in at `position` at 10:00, or one that hasn't set off.
+pub fn add_car_at(edit fleet: Convoy, driver: Str, position: Size?, empty_seats: Count) {
+  fleet.add_car(driver, Details { description: "A car" }, seats(empty_seats), today_at("09:00"))
+  if position is some(place) { fleet.check_in(driver, place, seats(empty_seats), today_at("10:00")) }
 }
