@@ -12,5 +12,6 @@ pub data Details { description: Name, phone: Phone = "" }
 
 // `passengers` doesn't count the driver. `empty_seats` includes any that have been promised.
 pub data Load { passengers: Count, empty_seats: Count }
+  where passengers + empty_seats <= 60, "Passengers and empty seats can come to 60 at most."
 
 pub fn Load.people(self) -> Int { @passengers + 1 }

@@ -1,9 +1,12 @@
 // The cars on one trip, and all that can happen to them. Nothing here knows who is asking, or reads
 // a clock. Only this module can change a Convoy, so its claims hold for every caller.
+part convoy/breakdowns
 part convoy/driving
+part convoy/pickups
 
 import calls
 import server/store
+import ../share/breakdown { Fans, Report, Spot }
 import ../share/car { Details, Load }
 
 pub data CheckIn { position: Size, at: Moment }
@@ -25,8 +28,48 @@ pub fn Car.position(self) -> Int {
   furthest
 }
 
-// Someone drives at most one car on a trip, so a car goes by its driver's id.
-pub type Convoy { pub readonly cars: Map<Text, Car> = Map() }
+// A car that checked in at the group's own stop, or at the one just before them, hasn't passed.
+pub fn Car.has_passed(self, spot: Spot) -> Bool {
+  claim result == (any check_in in @check_ins { check_in.position > spot.position })
+
+  @position() > spot.position
+}
+
+// `declined` lists the drivers who can't help, and so aren't proposed.
+pub data Breakdown { id: Text, report: Report, reported_at: Moment, declined: List<Text> = [] }
+
+// Seats that one driver has promised to another's group, who aren't aboard yet.
+pub data Pickup { rescuer: Text, stranded: Text, fans: Fans }
+
+// Fans who were confirmed aboard.
+pub data Rescue { breakdown_id: Text, rescuer: Text, fans: Fans, at: Moment }
+
+// Someone drives at most one car on a trip, so a car and its breakdown go by the driver's id.
+pub type Convoy {
+  pub readonly cars: Map<Text, Car> = Map(),
+  pub readonly breakdowns: Map<Text, Breakdown> = Map(),
+  pub readonly pickups: List<Pickup> = [],
+  pub readonly rescues: List<Rescue> = [],
+}
+  // A car never promises more seats than it has empty.
+  // allow(slow-guard): a convoy has dozens of cars, and only a few pickups at a time.
+  claim every driver, car in @cars { promised_by(@pickups, driver) <= car.load.empty_seats }
+  // A group is never promised more seats than it has fans waiting.
+  // allow(slow-guard): as above.
+  claim every driver, breakdown in @breakdowns {
+    promised_to(@pickups, driver) <= breakdown.report.waiting
+  }
+  // Nobody is left waiting for a car that has left the convoy, broken down or passed them.
+  claim every pickup in @pickups {
+    @cars.get(pickup.rescuer) is some(car)
+      and not @breakdowns.has(pickup.rescuer)
+      and @breakdowns.get(pickup.stranded) is some(breakdown)
+      and (every check_in in car.check_ins { check_in.position <= breakdown.report.spot.position })
+  }
+  // A stranded group never drops off the board with its car.
+  claim every driver, _ in @breakdowns { @cars.has(driver) }
+  // Fans count as rescued only once they're confirmed aboard.
+  claim every method except [confirm_aboard] { @rescues == old @rescues }
 
 pub Convoy is store.Row
 
@@ -34,4 +77,38 @@ pub fn Convoy.new() -> Convoy { Convoy {} }
 
 pub fn Convoy.car(self, driver: Str) -> Car {
   @cars.get(driver) else fail calls.invalid("That car is no longer in the convoy.")
+}
+
+pub fn Convoy.breakdown(self, driver: Str) -> Breakdown {
+  @breakdowns.get(driver) else fail calls.invalid("That car is no longer broken down.")
+}
+
+// ## Counting seats
+
+pub fn promised_by(pickups: [Pickup], rescuer: Str) -> Int {
+  pickups.sum(pickup => if pickup.rescuer == rescuer { Int(pickup.fans) } else { 0 })
+}
+
+pub fn promised_to(pickups: [Pickup], stranded: Str) -> Int {
+  pickups.sum(pickup => if pickup.stranded == stranded { Int(pickup.fans) } else { 0 })
+}
+
+pub fn promised_between(pickups: [Pickup], rescuer: Str, stranded: Str) -> Int {
+  pickups.sum(pickup => if pickup.is_between(rescuer, stranded) { Int(pickup.fans) } else { 0 })
+}
+
+fn Pickup.is_between(self, rescuer: Str, stranded: Str) -> Bool {
+  @rescuer == rescuer and @stranded == stranded
+}
+
+// A car's empty seats, less those that it has promised.
+pub fn Convoy.free_seats(self, driver: Str) -> Int {
+  car = @cars.get(driver) else return 0
+  car.load.empty_seats - promised_by(@pickups, driver)
+}
+
+// How many of a group have no car coming for them.
+pub fn Convoy.needing_ride(self, stranded: Str) -> Int {
+  breakdown = @breakdowns.get(stranded) else return 0
+  breakdown.report.waiting - promised_to(@pickups, stranded)
 }

@@ -1,4 +1,4 @@
-import ./fixtures { add_car_at, seats, today_at }
+import ./fixtures { add_car_at, seats, strand, today_at, waiting_at }
 
 // ## Driving
 
@@ -31,4 +31,111 @@ test "nobody has two cars, and one that has left can't check in" {
   fleet.remove_car("sam")
   expect fleet.check_in("sam", 2, seats(3), today_at("10:45")) fails e
     and e.message == "That car is no longer in the convoy."
+}
+
+// ## Breakdowns and pickups
+
+// Dana's four are at stop 2. Sam is at stop 1 with three seats, and has promised them two.
+fn rescue_under_way() -> Convoy {
+  var fleet = Convoy()
+  strand(edit fleet, "dana", waiting_at(2, 4))
+  add_car_at(edit fleet, "sam", 1, 3)
+  fleet.accept("sam", "dana", 2, later())
+  fleet
+}
+
+fn later() -> Moment { today_at("10:40") }
+
+test "a promise uses up seats and need, and rescues nobody" {
+  fleet = rescue_under_way()
+  expect fleet.free_seats("sam") == 1 and fleet.needing_ride("dana") == 2
+  expect fleet.breakdown("dana").report.waiting == 4 and fleet.rescues.is_empty()
+}
+
+test "a seat can't be promised to two groups" {
+  var fleet = rescue_under_way()
+  strand(edit fleet, "eve", waiting_at(3, 3))
+  expect fleet.accept("sam", "eve", 2, later()) fails e
+    and e.message == "You have 1 seat left to offer."
+  fleet.accept("sam", "eve", 1, later())
+  expect fleet.free_seats("sam") == 0 and fleet.needing_ride("eve") == 2
+}
+
+test "a group isn't promised more seats than it needs" {
+  var fleet = rescue_under_way()
+  add_car_at(edit fleet, "raj", 2, 6)
+  expect fleet.accept("raj", "dana", 3, later()) fails e and e.message.contains("take 2 at most")
+  fleet.accept("raj", "dana", 2, later())
+  expect fleet.accept("sam", "dana", 1, later()) fails e and e.message.contains("all have a ride")
+}
+
+test "a car that has passed or broken down can't accept, even its own group" {
+  var fleet = rescue_under_way()
+  add_car_at(edit fleet, "raj", 3, 6)
+  strand(edit fleet, "eve", waiting_at(1, 1))
+  expect fleet.accept(each("raj", "eve", "dana", "nobody"), "dana", 1, later()) fails _
+}
+
+test "a car can't drive past its pickup, or give the promised seats away" {
+  var fleet = rescue_under_way()
+  expect fleet.check_in("sam", 3, seats(3), later()) fails e
+    and e.message.contains("promised a pickup")
+  expect fleet.check_in("sam", 2, seats(1), later()) fails e
+    and e.message.contains("promised 2 seats")
+  expect fleet.update_load("sam", seats(1), later()) fails e
+    and e.message.contains("promised 2 seats")
+  fleet.check_in("sam", 2, seats(2), later())
+  expect fleet.needing_ride("dana") == 2
+}
+
+test "if only some get in, the rest need a ride again, and the promise is spent" {
+  var fleet = rescue_under_way()
+  expect fleet.confirm_aboard("sam", "dana", 3, later()) fails _
+  fleet.confirm_aboard("sam", "dana", 1, later())
+  expect fleet.needing_ride("dana") == 3 and fleet.rescues.map(it => it.fans) == [1]
+  expect fleet.car("sam").load == seats(2, passengers: 2) and fleet.car("sam").position() == 2
+  expect fleet.confirm_aboard("sam", "dana", 1, later()) fails e
+    and e.message == "That pickup has already been confirmed or called off."
+}
+
+test "a pickup further up the road ends a promise that the car has driven past" {
+  var fleet = rescue_under_way()
+  strand(edit fleet, "eve", waiting_at(3, 1))
+  fleet.accept("sam", "eve", 1, later())
+  fleet.confirm_aboard("sam", "eve", 1, later())
+  expect fleet.needing_ride("dana") == 4
+}
+
+test "fans need a ride again if their car breaks down, leaves, declines or is left ahead" {
+  var fleet = rescue_under_way()
+  add_car_at(edit fleet, "raj", 0, 1)
+  fleet.accept("raj", "dana", 1, later())
+  match each(0..4) {
+    0 => fleet.break_down("sam", "second", waiting_at(1, 2), later())
+    1 => fleet.remove_car("sam")
+    2 => fleet.decline("sam", "dana")
+    else => fleet.change_report("dana", waiting_at(0, 4, is_on_road: true))
+  }
+
+  expect fleet.pickups == [Pickup { rescuer: "raj", stranded: "dana", fans: 1 }]
+}
+
+test "a group can't shrink below what's promised, or vanish while it waits" {
+  var fleet = rescue_under_way()
+  expect fleet.change_report("dana", waiting_at(2, 1)) fails e
+    and e.message.contains("coming for 2")
+  expect fleet.remove_car("dana") fails e and e.message.contains("still stranded")
+  fleet.change_report("dana", waiting_at(2, 2))
+  fleet.confirm_aboard("sam", "dana", 2, later())
+  fleet.remove_car("dana")
+  expect fleet.breakdowns.size == 0 and fleet.rescues.size == 1
+}
+
+test "a repaired car frees the seats that were promised, and goes on from where it stopped" {
+  var fleet = rescue_under_way()
+  expect fleet.check_in("dana", 3, seats(0), later()) fails e and e.message.contains("broken down")
+  fleet.resume("dana", seats(1, passengers: 3), later())
+  expect fleet.free_seats("sam") == 3 and fleet.car("dana").position() == 2
+  expect fleet.break_down("dana", "again", waiting_at(1, 4), later()) fails e
+    and e.message.contains("checked in beyond")
 }

@@ -1,5 +1,6 @@
 // The trip that the tests take. A scene starts on Monday 2027-03-01, just after 09:00 UTC.
 import time
+import ../share/breakdown { Report, Spot }
 import ../share/car { Count, Details, Load }
 import ../share/plan { Plan, Stop }
 import ./convoy { Convoy }
@@ -30,5 +31,17 @@ pub fn seats(empty_seats: Count, passengers: Count = 1) -> Load { Load { passeng
 // Adds a car that checked in at `position` at 10:00, or one that hasn't set off.
 pub fn add_car_at(edit fleet: Convoy, driver: Str, position: Size?, empty_seats: Count) {
   fleet.add_car(driver, Details { description: "A car" }, seats(empty_seats), today_at("09:00"))
-  if position is some(place) { fleet.check_in(driver, place, seats(empty_seats), today_at("10:00")) }
+  if position is some(place) {
+    fleet.check_in(driver, place, seats(empty_seats), today_at("10:00"))
+  }
+}
+
+pub fn waiting_at(position: Size, waiting: Count, is_on_road: Bool = false) -> Report {
+  Report { spot: Spot { position, is_on_road }, waiting }
+}
+
+// Adds a car that hasn't checked in anywhere, and has broken down.
+pub fn strand(edit fleet: Convoy, driver: Str, report: Report) {
+  add_car_at(edit fleet, driver, none, 2)
+  fleet.break_down(driver, "{driver}-breakdown", report, today_at("10:30"))
 }

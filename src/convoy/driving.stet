@@ -13,22 +13,66 @@ pub fn Convoy.describe_car(edit self, driver: Str, details: Details) {
   @cars[driver] = Car { ..@car(driver), details }
 }
 
-pub fn Convoy.remove_car(edit self, driver: Str) { @cars.retain((id, _) => id != driver) }
+pub fn Convoy.remove_car(edit self, driver: Str) {
+  if @breakdowns.get(driver) is some(breakdown) and breakdown.report.waiting > 0 {
+    fail calls.invalid("Fans from this car are still stranded, so it has to stay on the board.")
+  }
+
+  @cars.retain((id, _) => id != driver)
+  @breakdowns.retain((id, _) => id != driver)
+  @pickups = still_possible(@pickups, @cars, @breakdowns)
+}
 
 // A check-in only goes forward, so one that arrives late can't put a car back down the road.
 pub fn Convoy.check_in(edit self, driver: Str, position: Size, load: Load, now: Moment) {
-  var car = @car(driver)
+  var car = @running_car(driver)
   if position <= car.position() {
     fail calls.invalid("This car has already checked in there, or further up the road.")
   }
 
-  car.check_ins.push(CheckIn { position, at: now })
-  @cars[driver] = Car { ..car, load, heard_at: now }
+  // Only the driver knows whether those fans got in, so the board doesn't guess.
+  if @pickups.any(pickup => pickup.rescuer == driver and @is_behind(pickup.stranded, position)) {
+    fail calls.invalid(
+      "This car promised a pickup before that stop. First confirm that they're aboard, or call it off."
+    )
+  }
+
+  @check_promises_fit(driver, load)
+  car.seen_at(position, now)
+  @cars[driver] = Car { ..car, load }
+}
+
+fn Convoy.is_behind(self, stranded: Str, position: Int) -> Bool {
+  @breakdowns.get(stranded) is some(breakdown) and breakdown.report.spot.position < position
+}
+
+fn Convoy.running_car(self, driver: Str) -> Car {
+  if @breakdowns.has(driver) { fail calls.invalid("This car is marked as broken down.") }
+  @car(driver)
+}
+
+fn Convoy.check_promises_fit(self, driver: Str, load: Load) {
+  promised = promised_by(@pickups, driver)
+  if load.empty_seats < promised {
+    fail calls.invalid(
+      "This car has promised {promised.with_noun("seat", "seats")} to stranded fans. Count those as empty, or call the pickup off."
+    )
+  }
+}
+
+// A pickup or a repair shows where a car is, just as a check-in does.
+fn Car.seen_at(edit self, position: Size, now: Moment) {
+  claim @load == old @load
+
+  if position > @position() { @check_ins.push(CheckIn { position, at: now }) }
+  @heard_at = now
 }
 
 // For news from between stops: that the numbers have changed, or just that all is well.
 pub fn Convoy.update_load(edit self, driver: Str, load: Load, now: Moment) {
-  @cars[driver] = Car { ..@car(driver), load, heard_at: now }
+  car = @running_car(driver)
+  @check_promises_fit(driver, load)
+  @cars[driver] = Car { ..car, load, heard_at: now }
 }
 
 pub fn Car.can_undo_check_in(self, now: Moment) -> Bool {
@@ -36,7 +80,7 @@ pub fn Car.can_undo_check_in(self, now: Moment) -> Bool {
 }
 
 pub fn Convoy.undo_check_in(edit self, driver: Str, now: Moment) {
-  var car = @car(driver)
+  var car = @running_car(driver)
   if not car.can_undo_check_in(now) {
     fail calls.invalid("A check-in can only be taken back within ten minutes.")
   }

@@ -1,0 +1,137 @@
+// Promising seats to a stranded group, and keeping that promise or taking it back.
+part of convoy
+
+// Whether a car is running, and hasn't passed a group.
+pub fn Convoy.can_reach(self, rescuer: Str, stranded: Str) -> Bool {
+  can_reach(@cars, @breakdowns, rescuer, stranded)
+}
+
+fn can_reach(
+  cars: Map<Text, Car>,
+  breakdowns: Map<Text, Breakdown>,
+  rescuer: Str,
+  stranded: Str,
+) -> Bool {
+  cars.get(rescuer) is some(car)
+    and not breakdowns.has(rescuer)
+    and breakdowns.get(stranded) is some(breakdown)
+    and not car.has_passed(breakdown.report.spot)
+}
+
+// Leaves out the pickups that can't happen any more, so that their fans show as needing a ride.
+fn still_possible(
+  pickups: [Pickup],
+  cars: Map<Text, Car>,
+  breakdowns: Map<Text, Breakdown>,
+) -> List<Pickup> {
+  claim every driver: Text { promised_by(result, driver) <= promised_by(pickups, driver) }
+  claim every driver: Text { promised_to(result, driver) <= promised_to(pickups, driver) }
+
+  pickups.filter(pickup => can_reach(cars, breakdowns, pickup.rescuer, pickup.stranded))
+}
+
+fn without(pickups: [Pickup], rescuer: Str, stranded: Str) -> List<Pickup> {
+  spec ended = promised_between(pickups, rescuer, stranded)
+  claim promised_by(result, rescuer) == promised_by(pickups, rescuer) - ended
+  claim promised_to(result, stranded) == promised_to(pickups, stranded) - ended
+  claim every driver: Text { promised_by(result, driver) <= promised_by(pickups, driver) }
+  claim every driver: Text { promised_to(result, driver) <= promised_to(pickups, driver) }
+
+  pickups.filter(pickup => not pickup.is_between(rescuer, stranded))
+}
+
+pub fn Convoy.accept(edit self, rescuer: Str, stranded: Str, fans: Fans, now: Moment) {
+  // Refusing every driver would keep the type's claims too, so this says exactly who is accepted.
+  claim succeeds
+    == old (@can_reach(rescuer, stranded)
+      and fans <= @free_seats(rescuer)
+      and fans <= @needing_ride(stranded))
+  claim if succeeds {
+    @pickups == old @pickups + [Pickup { rescuer, stranded, fans }]
+  }
+
+  // A promise takes nobody off the roadside.
+  claim @breakdowns == old @breakdowns
+
+  car = @running_car(rescuer)
+  if car.has_passed(@breakdown(stranded).report.spot) {
+    fail calls.invalid("You've already checked in beyond where they're waiting.")
+  }
+
+  check_room(fans, @free_seats(rescuer), @needing_ride(stranded))
+  @cars[rescuer] = Car { ..car, heard_at: now }
+  @pickups.push(Pickup { rescuer, stranded, fans })
+}
+
+fn check_room(fans: Int, free_seats: Int, needing_ride: Int) {
+  if needing_ride <= 0 { fail calls.invalid("Thanks, but they all have a ride now.") }
+  if fans > needing_ride {
+    fail calls.invalid("Other drivers have taken some. You can take {needing_ride} at most.")
+  }
+
+  if fans > free_seats {
+    fail calls.invalid("You have {free_seats.with_noun("seat", "seats")} left to offer.")
+  }
+}
+
+// Ends any promise between the two, and stops that car from being proposed to that group.
+pub fn Convoy.decline(edit self, rescuer: Str, stranded: Str) {
+  var breakdown = @breakdown(stranded)
+  if not breakdown.declined.has(rescuer) { breakdown.declined.push(rescuer) }
+  @breakdowns[stranded] = breakdown
+  @pickups = without(@pickups, rescuer, stranded)
+}
+
+// If fewer got in than were promised seats, the rest need a ride again.
+pub fn Convoy.confirm_aboard(edit self, rescuer: Str, stranded: Str, fans: Fans, now: Moment) {
+  // Only fans who were promised a seat are rescued, and no promise can be used twice.
+  claim if succeeds {
+    fans <= promised_between(old @pickups, rescuer, stranded)
+      and (every pickup in @pickups { not pickup.is_between(rescuer, stranded) })
+  }
+
+  // Nobody is lost or counted twice: those who leave the roadside are those who fill the seats.
+  claim if succeeds {
+    rescued(self) == rescued(old self) + fans
+      and waiting(self, stranded) == waiting(old self, stranded) - fans
+      and load_of(self, rescuer).0 == load_of(old self, rescuer).0 + fans
+      and load_of(self, rescuer).1 == load_of(old self, rescuer).1 - fans
+  }
+
+  claim if fails { identical(self, old self) }
+
+  promised = promised_between(@pickups, rescuer, stranded)
+  if promised == 0 {
+    fail calls.invalid("That pickup has already been confirmed or called off.")
+  }
+
+  if fans > promised {
+    fail calls.invalid("This car only promised to take {promised}.")
+  }
+
+  var car = @car(rescuer), breakdown = @breakdown(stranded)
+  car.load = Load {
+    passengers: car.load.passengers + fans,
+    empty_seats: car.load.empty_seats - fans,
+  }
+
+  car.seen_at(breakdown.report.spot.position, now)
+  breakdown.report.waiting -= fans
+
+  @rescues.push(Rescue { breakdown_id: breakdown.id, rescuer, fans, at: now })
+  @cars[rescuer] = car
+  @breakdowns[stranded] = breakdown
+  @pickups = without(@pickups, rescuer, stranded)
+  @pickups = still_possible(@pickups, @cars, @breakdowns)
+}
+
+spec fn rescued(convoy: Convoy) -> Int { convoy.rescues.sum(rescue => Int(rescue.fans)) }
+
+spec fn waiting(convoy: Convoy, stranded: Str) -> Int {
+  convoy.breakdowns.get(stranded)?.report.waiting else 0
+}
+
+spec fn load_of(convoy: Convoy, driver: Str) -> (Int, Int) {
+  car = convoy.cars.get(driver) else return (0, 0)
+  (car.load.passengers, car.load.empty_seats)
+}
