@@ -1,0 +1,64 @@
+import ./fixtures { add_car_at, seats, strand, today_at, waiting_at }
+
+fn asked(fleet: Convoy) -> List<Text> {
+  propose(fleet, "dana").map(proposal => "{proposal.driver} {proposal.fans}")
+}
+
+test "the nearest cars are asked first, and the rest are backups" {
+  var fleet = Convoy()
+  add_car_at(edit fleet, "at-home", none, 4)
+  add_car_at(edit fleet, "far", 0, 4)
+  add_car_at(edit fleet, "past", 3, 4)
+  add_car_at(edit fleet, "near", 2, 1)
+  add_car_at(edit fleet, "full", 2, 0)
+  add_car_at(edit fleet, "middle", 1, 2)
+  strand(edit fleet, "dana", waiting_at(2, 5, is_on_road: each(false, true)))
+  expect asked(fleet) == ["near 1", "middle 2", "far 2", "at-home 0"]
+
+  fleet.decline("middle", "dana")
+  expect asked(fleet) == ["near 1", "far 4", "at-home 0"]
+
+  fleet.accept("far", "dana", 3, today_at("10:40"))
+  expect asked(fleet) == ["near 1", "far 1", "at-home 0"]
+
+  fleet.accept("middle", "dana", 2, today_at("10:40"))
+  expect asked(fleet).is_empty()
+}
+
+test "seats that are promised to another group aren't proposed, and nor is that group's car" {
+  var fleet = Convoy()
+  add_car_at(edit fleet, "sam", 0, 3)
+  strand(edit fleet, "eve", waiting_at(1, 2))
+  strand(edit fleet, "dana", waiting_at(2, 4))
+  fleet.accept("sam", "eve", 2, today_at("10:40"))
+  expect asked(fleet) == ["sam 1"]
+}
+
+test "a car that declined is asked again once the group has moved" {
+  var fleet = Convoy()
+  add_car_at(edit fleet, "sam", 0, 3)
+  strand(edit fleet, "dana", waiting_at(1, 4, is_on_road: true))
+  fleet.decline("sam", "dana")
+  fleet.change_report("dana", waiting_at(1, 3, is_on_road: true))
+  expect asked(fleet).is_empty()
+  fleet.change_report("dana", waiting_at(2, 3))
+  expect asked(fleet) == ["sam 3"]
+}
+
+test "between cars from one stop, the earlier is nearer, unless the group is at that stop" {
+  var fleet = Convoy()
+  for driver in ["second", "first", "third"] { add_car_at(edit fleet, driver, none, 1) }
+  fleet.check_in("first", 1, seats(1), today_at("10:00"))
+  fleet.check_in("second", 1, seats(1), today_at("10:05"))
+  fleet.check_in("third", 1, seats(1), today_at("10:10"))
+  strand(edit fleet, "dana", each(waiting_at(2, 1), waiting_at(1, 1, is_on_road: true)))
+  expect asked(fleet) == ["first 1", "second 0", "third 0"]
+  fleet.change_report("dana", waiting_at(1, 1))
+  expect asked(fleet) == ["third 1", "second 0", "first 0"]
+}
+
+test "nobody is proposed to a car that hasn't broken down" {
+  var fleet = Convoy()
+  for driver in ["sam", "dana"] { add_car_at(edit fleet, driver, 1, 3) }
+  expect asked(fleet).is_empty()
+}
