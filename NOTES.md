@@ -6,8 +6,8 @@
   check-in, and its driver can answer "Can't help".
 - **May a check-in be taken back?** A slip of the thumb would otherwise hide a car's seats for the
   rest of the day. So it may, for ten minutes, and the car then counts as never having been there.
-- **When has a car gone quiet?** The brief gives no time, and legs differ. So it's 20 minutes after
-  the car was due at its next stop, or after it was last heard from if that's later.
+- **When has a car gone quiet?** The brief gives no time, and legs differ. So it's when nothing has
+  been heard from it for the driving time to its next stop, and 20 minutes more.
 - **Who confirms that fans are aboard?** Either of the two drivers, or an organizer. One is enough.
 
 ## Rules that must always hold
@@ -29,5 +29,21 @@
 13. Only an admin makes someone an organizer. An admin is an organizer too.
 
 ## Other rules
-- A trip has 2 to 20 stops. The first is where everyone meets, and the last is the ground.
+- A trip has a meeting point and then 1 to 20 stops, the last of which is the ground.
 - A trip can't be given a kickoff that has passed, and it has to set off before kickoff.
+- A trip is over 12 hours after kickoff. Its board can then be read, but not changed.
+- Someone drives one car on a trip. "Passengers" doesn't count the driver, and "fans waiting" counts
+  whoever needs a ride. That number is the stranded driver's to give, whatever they last checked in with.
+- A check-in only goes forward, and may skip stops.
+- A car can't check in past a group that it promised to fetch, or with fewer empty seats than it
+  promised, until that pickup is confirmed or called off.
+- Confirming a pickup turns empty seats into passengers. If fewer got in than were promised seats,
+  the rest need a ride again.
+- A confirmed pickup or a repair counts as a check-in at the last stop before the spot.
+- A group can't be put behind its own car's last check-in, or at the ground.
+- A car that hasn't set off is proposed last. Of two cars from the same stop, the earlier is
+  proposed first, unless the group is at that very stop.
+- A car that can't help, or whose pickup was called off, isn't proposed to that group again unless
+  it moves. Its driver can still accept.
+- If two groups are stranded, the same free seats are proposed to both. The first to be accepted gets them.
+- Time doesn't count against a car until the convoy has set off.

@@ -40,3 +40,8 @@ pub fn Plan.place_name(self, position: Int) -> Text {
 
 // A board stays open well past kickoff, since a stranded fan needs a ride whatever the score.
 pub fn Plan.is_over(self, now: Moment) -> Bool { now >= @kickoff + 12h }
+
+// The drive from one position to a later one.
+pub fn Plan.drive(self, from: Int, to: Int) -> Duration {
+  1m * @stops[from..to].sum(stop => Int(stop.minutes))
+}
