@@ -1,4 +1,5 @@
 // The first screen, which lists someone's trips.
+import icons { Icon }
 import locale
 import ../../src/account
 import ../../src/trips { ListedTrip }
@@ -10,7 +11,10 @@ view TripsScreen() at "/" in Shell {
   live coming = @all_trips.filter(trip => not trip.is_over)
   live past = @all_trips.filter(trip => trip.is_over).reversed()
 
-  <header><h1>"Away days"</h1></header>
+  <header>
+    <h1>"Away days"</h1>
+    if @is_organizer { <a class="button primary" href="/new-trip"><Icon name={icons.plus}/>"Plan a trip"</a> }
+  </header>
   if @coming.is_empty() {
     <p class="empty">
       if @is_organizer {

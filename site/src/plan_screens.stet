@@ -1,0 +1,32 @@
+// The screen on which an organizer plans a trip.
+import editing { Draft }
+import router
+import ../../share/plan { Plan }
+import ../../src/trips
+import ./layout { Shell }
+import ./plan_form { PlanFields, blank_stop }
+
+view NewTrip() at "/new-trip" in Shell {
+  var draft = Draft<Plan>.blank().preset((edit new) => {
+    new.stops.push(blank_stop(1))
+    new.stops.push(blank_stop(2))
+  })
+
+  <title>"Plan a trip"</title>
+  <form
+    class="form-page"
+    edits={edit @draft}
+    key={1}
+    on.submit={
+      _ = await Server.trips.create(form)
+      router.push("/")
+    }
+  >
+    <h1>"Plan a trip"</h1>
+    <PlanFields draft={edit @draft}/>
+    <footer>
+      <button class="primary">"Create the board"</button>
+      <button type="button" on.click={router.push("/")}>"Cancel"</button>
+    </footer>
+  </form>
+}
