@@ -47,3 +47,4 @@
   it moves. Its driver can still accept.
 - If two groups are stranded, the same free seats are proposed to both. The first to be accepted gets them.
 - Time doesn't count against a car until the convoy has set off.
+- Removing someone from a trip replaces its link. An organizer sees every trip without joining it.

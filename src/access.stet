@@ -1,12 +1,65 @@
 // Who may see and do what. Queries and mutations get their rows from these functions, and don't
 // test the user themselves.
+import calls
 import server/backend { User }
+import ../share/plan { Plan }
 import ./roles { Role }
-import ./state { State }
+import ./state { State, Trip }
 
-pub fn is_organizer(user: User) -> Bool { user.role >= Role.organizer.rank() }
+// Someone who may see one trip. Only `viewer` makes one, so nothing can skip its test.
+pub check Viewer {
+  pub readonly user_id: Text,
+  pub readonly trip_id: Text,
+  pub readonly plan: Plan,
+  is_organizer: Bool,
+}
+
+// A stranger gets the same answer whether or not the trip exists.
+pub fn viewer(db: State, user: User, trip_id: Str) -> Viewer {
+  claim if succeeds {
+    result.trip_id == trip_id
+      and (user.role >= Role.organizer.rank() or db.travelers.row((trip_id, user.id)) is not none)
+  }
+
+  is_let_in = is_organizer(user) or db.travelers.has((trip_id, user.id))
+  if is_let_in and db.trips.get(trip_id) is some(trip) {
+    return Viewer { user_id: user.id, trip_id, plan: trip.plan, is_organizer: is_organizer(user) }
+  }
+
+  fail calls.not_found("You aren't on this trip, or it has been deleted.")
+}
+
+fn is_organizer(user: User) -> Bool { user.role >= Role.organizer.rank() }
 
 // The ids of the trips that `user` may see.
 pub fn trip_ids(db: State, user: User) -> List<Text> {
-  if is_organizer(user) { db.trips.all().keys() } else { [] }
+  if is_organizer(user) { return db.trips.all().keys() }
+  db.travelers.all_with_key(it => it.user, user.id).keys().map(key => key.0)
+}
+
+// A trip's id and plan, for whoever has its link.
+pub fn invited_to(db: State, code: Str) -> (Text, Plan) {
+  (id, trip) = db.trips.find(it => it.link_code, code)
+    else fail calls.not_found("This link no longer works. Ask the organizer for a new one.")
+  (id, trip.plan)
+}
+
+// ## What a viewer may do
+
+pub fn Viewer.may_organize(self) -> Bool { @is_organizer }
+
+// The whole of the saved trip, with its link.
+pub fn Viewer.organized_trip(self, db: State) -> Trip? {
+  if @is_organizer { db.trips.get(@trip_id) } else { none }
+}
+
+pub fn trip_to_organize(db: State, user: User, trip_id: Str) -> Trip {
+  viewer(db, user, trip_id).organized_trip(db)
+    else fail calls.forbidden("Only an organizer can do that.")
+}
+
+pub fn check_not_over(plan: Plan, now: Moment) {
+  if plan.is_over(now) {
+    fail calls.invalid("This trip is over, so it can't be changed.")
+  }
 }

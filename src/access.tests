@@ -1,9 +1,13 @@
 import server/access_test { Customer }
 import server/scenarios { anonymous }
 import server/two_worlds
+import ../share/plan { Plan }
 import ./account { joined, signed_in }
+import ./fixtures { sample_plan }
 import ./main { play }
 import ./people { invited }
+import ./travelers { link_code }
+import ./trips
 
 // This fails if a user can see or change what's another's, or use what's only for organizers. It
 // finds each export by itself.
@@ -12,6 +16,7 @@ test "each route keeps users apart" with scenarios {
   access_test.run(play, set_up_users, [
     :shared("/_calls/account/join"),
     :shared("/_calls/reset/*"),
+    :shared_input("/_calls/travelers/invitation /_calls/travelers/join", "code"),
   ])
 }
 
@@ -43,10 +48,15 @@ fn set_up_users(name: Str) -> Customer {
   expect signed_out.post("/_calls/sign_out", "").status() == 204
   ((clerk, _), (leaver, leaver_id)) =
     (invited("clerk-{name}", :organizer), invited("left-{name}", :organizer))
+  trip = admin.send(Server.trips.create(Plan { ..sample_plan(), opponent: "{name} town" }))
+  _ = user.send(Server.travelers.join(link_code(admin, trip)))
   Customer {
     people: [user],
     staff: [copy admin, copy clerk],  // They may see every user's data.
-    staff_only: ["/_calls/people/*", "/_calls/trips/create"],
+    staff_only: [
+      "/_calls/people/*", "/_calls/trips/create", "/_calls/travelers/remove",
+      "/_calls/travelers/replace_link",
+    ],
     refused: [(signed_out, "/_calls/account/my_name"), (clerk, only_for_admins)],
     leavers: [(leaver, admin.new_call(Server.people.set_disabled(leaver_id, true)))],
   }

@@ -10,12 +10,32 @@ import ./roles { Role }
 pub type UserName = Text
   where not it.is_blank() and it.char_count() <= 100, "Enter a name of up to 100 characters."
 
-pub data Trip { plan: Plan }
+// Whoever has `link_code` can join the trip.
+pub data Trip { plan: Plan, link_code: Text }
+
+pub data TripIndexes { link_code: store.Index<Text> }
+
+pub TripIndexes is store.Indexes<Text, Trip> {
+  fn add_keys(edit self, _id: Text, trip: Trip) { @link_code.add_unique(trip.link_code) }
+}
+
+// Someone who has joined a trip, to drive or just to follow it.
+pub data Traveler { joined_at: Moment }
+
+pub data TravelerIndexes { user: store.Index<Text> }
+
+pub TravelerIndexes is store.Indexes<(Text, Text), Traveler> {
+  fn add_keys(edit self, key: (Text, Text), _traveler: Traveler) { @user.add(key.1) }
+}
 
 pub type State {
   // By user id. Show these to others, and not email addresses.
   pub names: store.Table<Text, UserName> = store.Table(),
-  pub trips: store.Table<Text, Trip> = store.Table(),  // by id
+  pub trips: store.Table<Text, Trip, store.InMemory, TripIndexes> = store.Table(),  // by id
+
+  // By trip id and user id.
+  pub travelers: store.Table<(Text, Text), Traveler, store.InMemory, TravelerIndexes> =
+    store.Table(),
 }
 
 pub State is store.Tables
@@ -41,7 +61,7 @@ pub State is saved_state.Stored {
   // This runs after every change, whichever mutation, job or sign-up made it. If a rule is broken,
   // nothing is saved. state.tests breaks each one on purpose.
   fn rules(before: State, after: State, edit tx: saved_state.Tx) {
-    State { names, trips } = after
+    State { names, trips, travelers } = after
     is_organizer = tx.role >= Role.organizer.rank()
 
     only_own_name = names.all_changes(before.names, (member_id, _, _) => member_id == tx.user_id)
@@ -49,5 +69,8 @@ pub State is saved_state.Stored {
 
     by_organizer = is_organizer or trips.all_changes(before.trips, (_, _, _) => false)
     tx.guard_rule("only an organizer plans, changes or deletes a trip", by_organizer)
+
+    only_self = travelers.all_changes(before.travelers, (key, _, _) => key.1 == tx.user_id)
+    tx.guard_rule("only an organizer changes who else is on a trip", only_self or is_organizer)
   }
 }

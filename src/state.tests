@@ -2,9 +2,12 @@
 // would notice if a rule were weakened or removed.
 import ./fixtures { sample_plan }
 
+fn traveler() -> Traveler { Traveler { joined_at: Moment.epoch() } }
+
 fn sample_state() -> State {
   var sample = State {}
-  sample.trips.insert("away", Trip { plan: sample_plan() })
+  sample.trips.insert("away", Trip { plan: sample_plan(), link_code: "code" })
+  for user_id in ["sam", "dana", "raj"] { sample.travelers.insert(("away", user_id), traveler()) }
   sample
 }
 
@@ -25,7 +28,14 @@ test "only an organizer sets someone else's name" {
 
 test "only an organizer plans, changes or deletes a trip" {
   user_id = each("sam", "olive")
-  trip = Trip { plan: Plan { ..sample_plan(), opponent: "Barrow" } }
+  trip = Trip { plan: Plan { ..sample_plan(), opponent: "Barrow" }, link_code: "another" }
   expect is_allowed(user_id, db => db.trips.put(each("away", "new"), trip)) == (user_id == "olive")
   expect is_allowed(user_id, db => db.trips.remove("away")) == (user_id == "olive")
+}
+
+test "only an organizer changes who else is on a trip" {
+  user_id = each("sam", "dana", "olive")
+  expect is_allowed(user_id, db => db.travelers.remove(("away", "sam"))) == (user_id != "dana")
+  expect is_allowed(user_id, db => db.travelers.put(("away", "mal"), traveler()))
+    == (user_id == "olive")
 }

@@ -2,19 +2,27 @@
 import calls
 import server/backend { Now, Staff, Tx, User }
 import ../share/plan { Plan }
-import ./access
+import ./access { Viewer }
 import ./state { State, Trip }
 
-pub data ListedTrip { key id: Text, plan: Plan, is_over: Bool }
+pub data ShownTrip { key id: Text, plan: Plan, is_over: Bool, may_organize: Bool }
+
+export query get(user: User, db: State, now: Now, id: Text) -> ShownTrip {
+  shown(access.viewer(db, user, id), now)
+}
+
+fn shown(viewer: Viewer, now: Moment) -> ShownTrip {
+  ShownTrip {
+    id: viewer.trip_id,
+    plan: viewer.plan,
+    is_over: viewer.plan.is_over(now),
+    may_organize: viewer.may_organize(),
+  }
+}
 
 // Gives the user's trips, in the order of their kickoffs.
-export query list(user: User, db: State, now: Now) -> List<ListedTrip> {
-  var listed = List<ListedTrip>()
-  for id in access.trip_ids(db, user) {
-    Trip { plan, .. } = db.trips.get(id) else panic("a listed trip exists")
-    listed.push(ListedTrip { id, plan, is_over: plan.is_over(now) })
-  }
-
+export query list(user: User, db: State, now: Now) -> List<ShownTrip> {
+  listed = access.trip_ids(db, user).map(id => shown(access.viewer(db, user, id), now))
   listed.sorted_by(trip => trip.plan.kickoff)
 }
 
@@ -22,6 +30,6 @@ export query list(user: User, db: State, now: Now) -> List<ListedTrip> {
 export mutation create(_: Staff, edit db: State, edit tx: Tx, plan: Plan) -> Text {
   if plan.kickoff <= tx.now { fail calls.invalid("That kickoff has already passed.") }
   id = tx.new_id()
-  db.trips.insert(id, Trip { plan })
+  db.trips.insert(id, Trip { plan, link_code: tx.new_id() })
   id
 }

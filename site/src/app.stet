@@ -3,10 +3,12 @@ import calls { CallError }
 import site
 import ./layout { Doorway }
 import ./account_screen
+import ./join_screen
 import ./people_screen
 import ./plan_screens
 import ./reset_screens
 import ./sign_in { SignInForm }
+import ./travelers_screen
 import ./trips_screen
 
 const config = site.Config {}

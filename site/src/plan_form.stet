@@ -1,8 +1,8 @@
 // The fields in which an organizer plans a trip.
 import editing { Draft }
-import extra/sortable { Sortable }
 import icons { Icon }
 import locale
+import extra/sortable { Sortable }
 import ../../share/plan { Plan, Stop }
 import ./layout { Field }
 
@@ -22,7 +22,9 @@ pub view PlanFields(edit draft: Draft<Plan>) {
   <div class="card stack">
     <hgroup>
       <h2>"The road"</h2>
-      <p>"List the stops in order, ending with the ground. The driving times tell the board when a car has gone quiet."</p>
+      <p>
+        "List the stops in order, ending with the ground. The driving times tell the board when a car has gone quiet."
+      </p>
     </hgroup>
     <Field label="Meeting point" value={edit @draft.meeting_point} required/>
     <StopList draft={edit @draft}/>
@@ -37,10 +39,13 @@ view StopList(edit draft: Draft<Plan>) {
     id: @draft.stops[index].id.value() else 0,
     index,
   })
+
   live minutes = @draft.stops.sum(stop => stop.minutes.value() else 0)
 
   // A new stop goes in before the ground.
-  fn add_stop() { @draft.stops.insert(@draft.stops.size - 1, blank_stop(Random.below(1 << 50))) }
+  fn add_stop() {
+    @draft.stops.insert(@draft.stops.size - 1, blank_stop(Random.below(1 << 50)))
+  }
 
   <Sortable
     items={@rows}

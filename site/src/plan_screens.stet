@@ -18,8 +18,8 @@ view NewTrip() at "/new-trip" in Shell {
     edits={edit @draft}
     key={1}
     on.submit={
-      _ = await Server.trips.create(form)
-      router.push("/")
+      id = await Server.trips.create(form)
+      router.push("/trips/{id}/travelers")
     }
   >
     <h1>"Plan a trip"</h1>

@@ -2,7 +2,7 @@
 import icons { Icon }
 import locale
 import ../../src/account
-import ../../src/trips { ListedTrip }
+import ../../src/trips { ShownTrip }
 import ./layout { Shell }
 
 view TripsScreen() at "/" in Shell {
@@ -13,7 +13,9 @@ view TripsScreen() at "/" in Shell {
 
   <header>
     <h1>"Away days"</h1>
-    if @is_organizer { <a class="button primary" href="/new-trip"><Icon name={icons.plus}/>"Plan a trip"</a> }
+    if @is_organizer {
+      <a class="button primary" href="/new-trip"><Icon name={icons.plus}/>"Plan a trip"</a>
+    }
   </header>
   if @coming.is_empty() {
     <p class="empty">
@@ -37,7 +39,7 @@ view TripsScreen() at "/" in Shell {
   }
 }
 
-view Ticket(trip: ListedTrip) {
+view Ticket(trip: ShownTrip) {
   live plan = trip.plan
 
   <li>

@@ -1,0 +1,39 @@
+// The scoreboard at the top of a trip's screens.
+import locale
+import router
+import widgets/relative_time { RelativeTime }
+import ../../share/plan { Plan }
+import ../../src/trips { ShownTrip }
+
+pub view Scoreboard(plan: Plan, is_over: Bool) {
+  <div class="scoreboard">
+    <div>
+      <p class="label">"Away at"</p>
+      <h1>{plan.opponent}</h1>
+      <p class="departure">
+        "Sets off {locale.moment_date(plan.departure, :month_and_day)} at {locale.moment_time(plan.departure)} from {plan.meeting_point}"
+      </p>
+    </div>
+    <div class="kickoff">
+      <p class="label">"Kickoff"</p>
+      <strong>{locale.moment_time(plan.kickoff)}</strong>
+      <p>
+        if is_over { "This trip is over" } else { <RelativeTime at={plan.kickoff}/> }
+      </p>
+    </div>
+  </div>
+}
+
+pub view TripHeader(trip: ShownTrip) {
+  live section = router.segments().get(2) else "board"
+
+  <title>"Away at {trip.plan.opponent}"</title>
+  <div class="trip-header">
+    <Scoreboard plan={trip.plan} is_over={trip.is_over}/>
+    <nav aria-label="This trip">
+      <a href="/trips/{trip.id}/travelers" aria-current={if @section == "travelers" { "page" }}>
+        "Travelers"
+      </a>
+    </nav>
+  </div>
+}

@@ -1,0 +1,92 @@
+import test_tabs { css, open_tab }
+import server/scenarios { TestClient, wait }
+import ./account { join_by_form, joined, signed_in }
+import ./fixtures { sample_plan }
+import ./main { play }
+import ./trips
+
+with scenarios
+
+pub fn link_code(organizer: TestClient, trip: Str) -> Text {
+  organizer.send(Server.travelers.roster(trip)).link_code else panic("that isn't an organizer")
+}
+
+// Returns the admin, and the id of the sample trip, which they've just planned.
+pub fn planned_trip() -> (TestClient, Text) {
+  admin = signed_in("admin")
+  trip = admin.send(Server.trips.create(sample_plan()))
+  (admin, trip)
+}
+
+// Returns someone who has made an account and joined the trip, and their id.
+pub fn traveler(organizer: TestClient, trip: Str, name: Str) -> (TestClient, Text) {
+  client = joined(name)
+  _ = client.send(Server.travelers.join(link_code(organizer, trip)))
+  roster = client.send(Server.travelers.roster(trip))
+  (client, (roster.travelers.first_where(it => it.is_me) else panic("they've just joined")).id)
+}
+
+test "a newcomer follows the link, makes an account, joins and leaves" with test_tabs {
+  play(() => {
+    (admin, trip) = planned_trip()
+    office = admin.open_tab("/trips/{trip}/travelers")
+    office.click("Copy link")
+    path = "/join/{link_code(admin, trip)}"
+    expect office.copied() is some(link) and link.starts_with("http") and link.ends_with(path)
+
+    phone = open_tab(path, browser: "phone")
+    join_by_form(phone, "sam")
+    expect phone.is_visible("Club car park → Keele → Charnock Richard → Tebay → Brunton Park")
+    phone.click("Join this trip")
+    phone.click("Travelers")
+    expect phone.texts(css(".name")) == ["sam"] and not phone.is_visible("Copy link")
+
+    phone.click("Leave the trip")
+    phone.click("Leave")
+    expect phone.has_text(css(".empty"), "You aren't on a trip")
+  })
+}
+
+test "only an organizer sees the link, replaces it or removes someone" {
+  play(() => {
+    (admin, trip) = planned_trip()
+    ((sam, _), (_, dana_id)) = (traveler(admin, trip, "sam"), traveler(admin, trip, "dana"))
+    expect sam.send(Server.travelers.roster(trip)).link_code is none
+    expect sam.send(Server.travelers.replace_link(trip)) fails e and e.kind is :forbidden
+    expect sam.send(Server.travelers.remove(trip, dana_id)) fails e and e.kind is :forbidden
+  })
+}
+
+test "someone who is removed can't see the trip, or use its old link" with test_tabs {
+  play(() => {
+    (admin, trip) = planned_trip()
+    ((mal, _), _) = (traveler(admin, trip, "mal"), traveler(admin, trip, "dana"))
+    old_code = link_code(admin, trip)
+    office = admin.open_tab("/trips/{trip}/travelers")
+    office.click("Remove mal")
+    office.click(css("dialog .danger"))
+    expect office.texts(css(".name")) == ["dana"] and office.is_visible("1 traveler")
+    expect mal.send(Server.trips.get(trip)) fails e and e.kind is :not_found
+    expect mal.send(Server.travelers.join(old_code)) fails e
+      and e.message.contains("no longer works")
+  })
+}
+
+test "a replaced link lets nobody in, and keeps those who have joined" {
+  play(() => {
+    (admin, trip) = planned_trip()
+    ((sam, _), old_code) = (traveler(admin, trip, "sam"), link_code(admin, trip))
+    admin.send(Server.travelers.replace_link(trip))
+    expect joined("mal").send(Server.travelers.join(old_code)) fails e and e.kind is :not_found
+    expect sam.send(Server.trips.list()).size == 1
+  })
+}
+
+test "nobody joins a trip that's over" {
+  play(() => {
+    (admin, trip) = planned_trip()
+    code = link_code(admin, trip)
+    wait(16h)
+    expect joined("sam").send(Server.travelers.join(code)) fails e and e.message.contains("is over")
+  })
+}
