@@ -11,7 +11,8 @@ pub type Minutes = Int where 1 <= it <= 600, "Enter from 1 to 600 minutes."
 pub data Stop { key id: Int, name: Name, minutes: Minutes = 30 }
 
 pub type Stops = List<Stop>
-  where 1 <= it.size <= 20, "List from 1 to 20 stops, ending with the ground."
+  where 1 <= it.size <= 20, "List from 1 to 20 stops, ending with the ground.",
+    it.all(stop => it.count(other => other.id == stop.id) == 1), "A stop is listed twice."
 
 // A place on the route goes by its position. The meeting point is 0, `stops` follow from 1, and the
 // last of those is the ground.
@@ -44,4 +45,14 @@ pub fn Plan.is_over(self, now: Moment) -> Bool { now >= @kickoff + 12h }
 // The drive from one position to a later one.
 pub fn Plan.drive(self, from: Int, to: Int) -> Duration {
   1m * @stops[from..to].sum(stop => Int(stop.minutes))
+}
+
+// The id of the stop at this position, or none for the meeting point.
+pub fn Plan.stop_id(self, position: Int) -> Int? {
+  if position == 0 { none } else { @stops[position - 1].id }
+}
+
+pub fn Plan.position_of(self, stop_id: Int?) -> Size? {
+  id = stop_id else return 0
+  Size.of((try @stops.find_where(stop => stop.id == id)) + 1)
 }

@@ -2,7 +2,9 @@
 // test the user themselves.
 import calls
 import server/backend { User }
+import server/private_rows { Reader }
 import ../share/plan { Plan }
+import ./convoy { Convoy }
 import ./roles { Role }
 import ./state { State, Trip }
 
@@ -12,18 +14,25 @@ pub check Viewer {
   pub readonly trip_id: Text,
   pub readonly plan: Plan,
   is_organizer: Bool,
+  reader: Reader,
 }
 
 // A stranger gets the same answer whether or not the trip exists.
 pub fn viewer(db: State, user: User, trip_id: Str) -> Viewer {
   claim if succeeds {
-    result.trip_id == trip_id
+    result.reader.owner == trip_id
       and (user.role >= Role.organizer.rank() or db.travelers.row((trip_id, user.id)) is not none)
   }
 
   is_let_in = is_organizer(user) or db.travelers.has((trip_id, user.id))
   if is_let_in and db.trips.get(trip_id) is some(trip) {
-    return Viewer { user_id: user.id, trip_id, plan: trip.plan, is_organizer: is_organizer(user) }
+    return Viewer {
+      user_id: user.id,
+      trip_id,
+      plan: trip.plan,
+      is_organizer: is_organizer(user),
+      reader: private_rows.read_as(trip_id),
+    }
   }
 
   fail calls.not_found("You aren't on this trip, or it has been deleted.")
@@ -44,7 +53,24 @@ pub fn invited_to(db: State, code: Str) -> (Text, Plan) {
   (id, trip.plan)
 }
 
+pub fn Viewer.convoy(self, db: State) -> Convoy {
+  stored = db.convoys.get(@trip_id) else panic("every trip has a convoy")
+  stored.read(@reader) else panic("a convoy belongs to its trip")
+}
+
 // ## What a viewer may do
+
+// An organizer stands in for a driver who rings them, or whose phone has died.
+pub fn Viewer.may_act_for(self, driver: Str) -> Bool { @is_organizer or @user_id == driver }
+
+pub fn viewer_acting_for(db: State, user: User, trip_id: Str, driver: Str) -> Viewer {
+  found = viewer(db, user, trip_id)
+  if not found.may_act_for(driver) {
+    fail calls.forbidden("Only that car's driver or an organizer can do that.")
+  }
+
+  found
+}
 
 pub fn Viewer.may_organize(self) -> Bool { @is_organizer }
 

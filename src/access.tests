@@ -1,13 +1,17 @@
+import calls { Seen }
 import server/access_test { Customer }
 import server/scenarios { anonymous }
 import server/two_worlds
+import ../share/car { Details }
 import ../share/plan { Plan }
 import ./account { joined, signed_in }
-import ./fixtures { sample_plan }
+import ./fixtures { sample_plan, seats }
 import ./main { play }
 import ./people { invited }
 import ./travelers { link_code }
 import ./trips
+import ./cars
+import ./board
 
 // This fails if a user can see or change what's another's, or use what's only for organizers. It
 // finds each export by itself.
@@ -50,6 +54,9 @@ fn set_up_users(name: Str) -> Customer {
     (invited("clerk-{name}", :organizer), invited("left-{name}", :organizer))
   trip = admin.send(Server.trips.create(Plan { ..sample_plan(), opponent: "{name} town" }))
   _ = user.send(Server.travelers.join(link_code(admin, trip)))
+  user.send(Server.cars.add(trip, Details { description: "{name}'s van" }, seats(3)))
+  standing = copy user.send(Server.board.get(trip)).cars[0].standing
+  user.send(Server.cars.check_in(trip, Seen.of(standing), none, seats(3)))
   Customer {
     people: [user],
     staff: [copy admin, copy clerk],  // They may see every user's data.

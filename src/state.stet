@@ -1,9 +1,12 @@
 // What the server saves, and the rules that it follows. Rows are held in memory, and each change is
 // synced to a log on disk before the reply is sent.
 import server/members
+import server/private_rows { Private }
 import server/saved_state
 import server/store
 import ../share/plan { Plan }
+import ./convoy { Convoy }
+import ./convoy_rules
 import ./roles { Role }
 
 // A form shows the message that follows each `where`.
@@ -33,6 +36,9 @@ pub type State {
   pub names: store.Table<Text, UserName> = store.Table(),
   pub trips: store.Table<Text, Trip, store.InMemory, TripIndexes> = store.Table(),  // by id
 
+  // By trip id, which is also the owner. These say where people are, and have their phone numbers.
+  pub convoys: store.Table<Text, Private<Convoy>> = store.Table(),
+
   // By trip id and user id.
   pub travelers: store.Table<(Text, Text), Traveler, store.InMemory, TravelerIndexes> =
     store.Table(),
@@ -61,7 +67,7 @@ pub State is saved_state.Stored {
   // This runs after every change, whichever mutation, job or sign-up made it. If a rule is broken,
   // nothing is saved. state.tests breaks each one on purpose.
   fn rules(before: State, after: State, edit tx: saved_state.Tx) {
-    State { names, trips, travelers } = after
+    State { names, trips, convoys, travelers } = after
     is_organizer = tx.role >= Role.organizer.rank()
 
     only_own_name = names.all_changes(before.names, (member_id, _, _) => member_id == tx.user_id)
@@ -72,5 +78,15 @@ pub State is saved_state.Stored {
 
     only_self = travelers.all_changes(before.travelers, (key, _, _) => key.1 == tx.user_id)
     tx.guard_rule("only an organizer changes who else is on a trip", only_self or is_organizer)
+
+    is_fair = convoys.all_changes(before.convoys, (trip_id, old_row, new_row) => {
+      reader = private_rows.read_as(trip_id)
+      was = old_row?.read(reader) else return is_organizer
+      now = new_row?.read(reader) else return is_organizer
+      (is_organizer or before.travelers.has((trip_id, tx.user_id)))
+        and convoy_rules.is_allowed(was, now, tx.user_id, is_organizer)
+    })
+
+    tx.guard_rule("people change only their own part of a convoy", is_fair)
   }
 }

@@ -1,6 +1,6 @@
 // These tests break each rule in `State.rules` on purpose. The mutations never do, so nothing else
 // would notice if a rule were weakened or removed.
-import ./fixtures { sample_plan }
+import ./fixtures { add_car_at, sample_plan, seats, strand, today_at, waiting_at }
 
 fn traveler() -> Traveler { Traveler { joined_at: Moment.epoch() } }
 
@@ -8,8 +8,20 @@ fn sample_state() -> State {
   var sample = State {}
   sample.trips.insert("away", Trip { plan: sample_plan(), link_code: "code" })
   for user_id in ["sam", "dana", "raj"] { sample.travelers.insert(("away", user_id), traveler()) }
+  sample.convoys.insert("away", Private("away", sample_convoy()))
   sample
 }
+
+// Dana has broken down, and Sam has promised her group two seats. Raj has promised none.
+fn sample_convoy() -> Convoy {
+  var fleet = Convoy()
+  strand(edit fleet, "dana", waiting_at(2, 4))
+  for driver in ["sam", "raj"] { add_car_at(edit fleet, driver, 1, 3) }
+  fleet.accept("sam", "dana", 2, later())
+  fleet
+}
+
+fn later() -> Moment { today_at("10:40") }
 
 // Returns whether the rules let `user_id` make this edit. Olive is the only organizer.
 fn is_allowed(user_id: Str, make_edit: fn(edit State)) -> Bool {
@@ -38,4 +50,40 @@ test "only an organizer changes who else is on a trip" {
   expect is_allowed(user_id, db => db.travelers.remove(("away", "sam"))) == (user_id != "dana")
   expect is_allowed(user_id, db => db.travelers.put(("away", "mal"), traveler()))
     == (user_id == "olive")
+}
+
+// Those whom the rules let make this change to the convoy. Mal isn't on the trip.
+fn allowed_to(change: fn(edit Convoy)) -> Text {
+  var fleet = sample_convoy()
+  change(edit fleet)
+  everyone: List<Text> = ["dana", "sam", "raj", "olive", "mal"]
+  everyone
+    .filter(id => is_allowed(id, db => db.convoys.put("away", Private("away", fleet))))
+    .join(" ")
+}
+
+test "only its driver or an organizer changes a car or its breakdown" {
+  expect allowed_to(fleet => fleet.check_in("raj", 2, seats(3), later())) == "raj olive"
+  expect allowed_to(fleet => fleet.update_load("raj", seats(0), later())) == "raj olive"
+  expect allowed_to(fleet => fleet.remove_car("raj")) == "raj olive"
+  expect allowed_to(fleet => add_car_at(edit fleet, "mal", none, 1)) == "olive"
+  expect allowed_to(fleet => fleet.break_down("sam", "id", waiting_at(1, 2), later()))
+    == "sam olive"
+  expect allowed_to(fleet => fleet.change_report("dana", waiting_at(2, 3))) == "dana olive"
+  expect allowed_to(fleet => fleet.resume("dana", seats(0), later())) == "dana olive"
+}
+
+test "only a car's own driver promises its seats" {
+  expect allowed_to(fleet => fleet.accept("raj", "dana", 1, later())) == "raj"
+  expect allowed_to(fleet => fleet.accept("sam", "dana", 1, later())) == "sam"
+}
+
+test "only the two drivers or an organizer confirm a pickup or call it off" {
+  expect allowed_to(fleet => fleet.confirm_aboard("sam", "dana", 2, later())) == "dana sam olive"
+  expect allowed_to(fleet => fleet.decline("sam", "dana")) == "dana sam olive"
+}
+
+test "only an organizer deletes a convoy" {
+  user_id = each("sam", "olive")
+  expect is_allowed(user_id, db => db.convoys.remove("away")) == (user_id == "olive")
 }

@@ -1,8 +1,9 @@
 // Who is on a trip. People join by its link, which an organizer sends to the club.
 import server/backend { Now, Staff, Tx, User }
 import ../share/plan { Plan }
-import ./access
+import ./access { Viewer }
 import ./account
+import ./changes
 import ./state { State, Traveler, Trip }
 
 pub data Invitation { plan: Plan, has_joined: Bool, is_over: Bool }
@@ -39,20 +40,28 @@ export query roster(user: User, db: State, trip_id: Text) -> Roster {
   }
 }
 
-export mutation leave(user: User, edit db: State, trip_id: Text) {
-  viewer = access.viewer(db, user, trip_id)
-  db.travelers.remove((viewer.trip_id, user.id))
+export mutation leave(user: User, edit db: State, now: Now, trip_id: Text) {
+  take_off_trip(edit db, access.viewer(db, user, trip_id), user.id, now)
 }
 
 // This replaces the link too, or they could walk straight back in.
 export mutation remove(staff: Staff, edit db: State, edit tx: Tx, trip_id: Text, user_id: Text) {
   trip = access.trip_to_organize(db, User.of_staff(staff), trip_id)
   if not db.travelers.has((trip_id, user_id)) { return }
-  db.travelers.remove((trip_id, user_id))
+  take_off_trip(edit db, access.viewer(db, User.of_staff(staff), trip_id), user_id, tx.now)
   db.trips.put(trip_id, Trip { ..trip, link_code: tx.new_id() })
 }
 
 export mutation replace_link(staff: Staff, edit db: State, edit tx: Tx, trip_id: Text) {
   trip = access.trip_to_organize(db, User.of_staff(staff), trip_id)
   db.trips.put(trip_id, Trip { ..trip, link_code: tx.new_id() })
+}
+
+// A past trip keeps its cars, as a record of the day.
+fn take_off_trip(edit db: State, viewer: Viewer, user_id: Str, now: Moment) {
+  if viewer.convoy(db).cars.has(user_id) and not viewer.plan.is_over(now) {
+    changes.make(edit db, viewer, now, fleet => fleet.remove_car(user_id))
+  }
+
+  db.travelers.remove((viewer.trip_id, user_id))
 }

@@ -1,8 +1,10 @@
 // Planning trips, and listing them.
 import calls
 import server/backend { Now, Staff, Tx, User }
+import server/private_rows { Private }
 import ../share/plan { Plan }
 import ./access { Viewer }
+import ./convoy { Convoy }
 import ./state { State, Trip }
 
 pub data ShownTrip { key id: Text, plan: Plan, is_over: Bool, may_organize: Bool }
@@ -31,5 +33,6 @@ export mutation create(_: Staff, edit db: State, edit tx: Tx, plan: Plan) -> Tex
   if plan.kickoff <= tx.now { fail calls.invalid("That kickoff has already passed.") }
   id = tx.new_id()
   db.trips.insert(id, Trip { plan, link_code: tx.new_id() })
+  db.convoys.insert(id, Private(id, Convoy()))
   id
 }

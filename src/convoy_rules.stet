@@ -1,0 +1,44 @@
+// Who may make which change to a convoy. `State.rules` asks this of every save, so it's a second
+// line of defense, for the day that a mutation forgets to ask access.stet.
+import ./convoy { Convoy, promised_between }
+
+pub fn is_allowed(was: Convoy, now: Convoy, user_id: Str, is_organizer: Bool) -> Bool {
+  promises_only_own_seats(was, now, user_id)
+    and (is_organizer
+      or (changes_only_own_car(was, now, user_id) and ends_only_own_pickups(was, now, user_id)))
+}
+
+fn promises_only_own_seats(was: Convoy, now: Convoy, user_id: Str) -> Bool {
+  now.pickups.all(pickup => pickup.rescuer == user_id or growth(was, now, pickup) <= 0)
+}
+
+// The exception is the other car in a pickup that the user has just confirmed.
+fn changes_only_own_car(was: Convoy, now: Convoy, user_id: Str) -> Bool {
+  (was.cars.keys() + now.cars.keys()).all(driver => {
+    is_unchanged = was.cars.get(driver) == now.cars.get(driver)
+      and was.breakdowns.get(driver)?.report == now.breakdowns.get(driver)?.report
+    driver == user_id or is_unchanged or is_rescue_between(was, now, user_id, driver)
+  })
+}
+
+// A pickup also ends when its car is seen beyond the group, whoever saw it.
+fn ends_only_own_pickups(was: Convoy, now: Convoy, user_id: Str) -> Bool {
+  was.pickups.all(pickup => {
+    user_id == pickup.rescuer
+      or user_id == pickup.stranded
+      or growth(was, now, pickup) >= 0
+      or not now.can_reach(pickup.rescuer, pickup.stranded)
+  })
+}
+
+// How many more seats are promised between this pickup's two drivers than before.
+fn growth(was: Convoy, now: Convoy, pickup: convoy.Pickup) -> Int {
+  promised_between(now.pickups, pickup.rescuer, pickup.stranded)
+    - promised_between(was.pickups, pickup.rescuer, pickup.stranded)
+}
+
+fn is_rescue_between(was: Convoy, now: Convoy, one: Str, other: Str) -> Bool {
+  rescue = now.rescues.get(was.rescues.size) else return false
+  (rescue.rescuer == one and was.breakdowns.get(other)?.id == rescue.breakdown_id)
+    or (rescue.rescuer == other and was.breakdowns.get(one)?.id == rescue.breakdown_id)
+}
