@@ -9,6 +9,13 @@
 .doorway .brand { display: inline-flex; gap: 0.5rem; align-items: center; color: var(--primary-text); font-size: 1.6rem; font-weight: 800; text-decoration: none }
 
 .form-page { width: 100%; max-width: 40rem; margin-inline: auto }
+.heading { display: flex; gap: 0.6rem; align-items: center }
+.heading > hgroup { flex: 1; min-width: 0; overflow-wrap: anywhere }
+.pair { display: grid; grid-template-columns: repeat(2, minmax(0, 11rem)); gap: 1rem }
+
+/* Drivers press these on a phone, in a hurry. */
+.actions { display: flex; flex-wrap: wrap; gap: 0.5rem }
+.actions > button { flex: 1 1 auto; height: auto; min-height: 2.75rem; white-space: normal }
 
 .sign-in { width: 100%; max-width: 24rem; margin-inline: auto }
 .signed-out { visibility: hidden }

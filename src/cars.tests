@@ -1,4 +1,5 @@
 import calls { ExportCall }
+import test_tabs { BrowserTab }
 import server/scenarios { TestClient, anonymous, kill, start, wait }
 import ../share/car { Count }
 import ./account { joined }
@@ -21,6 +22,8 @@ pub fn driver_of(organizer: TestClient, trip: Str, name: Str, load: Load) -> Dri
 }
 
 pub fn Driver.board(self) -> Board { @client.send(Server.board.get(@trip)) }
+
+pub fn Driver.open_board(self) -> BrowserTab { @client.open_tab("/trips/{@trip}") }
 
 pub fn Driver.car(self) -> ShownCar {
   @board().cars.first_where(car => car.is_mine) else panic("they have no car")

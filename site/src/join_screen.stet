@@ -24,7 +24,7 @@ view JoinScreen(code: Text) at "/join/{code}" in Shell {
           class="primary"
           on.click={
             trip_id = await Server.travelers.join(code)
-            router.replace("/trips/{trip_id}/travelers")
+            router.replace("/trips/{trip_id}")
           }
         >
           if @invitation.has_joined { "Open the board" } else { "Join this trip" }

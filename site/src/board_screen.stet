@@ -1,0 +1,59 @@
+// A trip's main screen.
+import ../../src/board { Totals }
+import ../../src/trips
+import ./car_forms { AddCarForm }
+import ./car_panel { CarPanel }
+import ./layout { Shell }
+import ./road { Road }
+import ./trip_header { TripHeader }
+
+view BoardScreen(trip_id: Text) at "/trips/{trip_id}" in Shell {
+  live trip = await Server.trips.get(trip_id)
+  live shown = await Server.board.get(trip_id)
+  live my_car = @shown.cars.first_where(car => car.is_mine)
+
+  <TripHeader trip={@trip}/>
+  <Figures totals={@shown.totals}/>
+  <div class="board">
+    <div class="stack">
+      if not @trip.plan.note.is_blank() { <p class="note">{@trip.plan.note}</p> }
+      if not @trip.is_over {
+        <div class="card">
+          if @my_car is some(car) {
+            <CarPanel trip={@trip} car={car}/>
+          } else {
+            <JoinTheConvoy trip_id={trip_id}/>
+          }
+        </div>
+      }
+    </div>
+    <div class="stack">
+      <h2>"The road"</h2>
+      <Road plan={@trip.plan} board={@shown}/>
+    </div>
+  </div>
+}
+
+view Figures(totals: Totals) {
+  <dl class="figures">
+    <div class.caution={totals.quiet_cars > 0}><dt>"Cars gone quiet"</dt><dd>"{totals.quiet_cars}"</dd></div>
+    <div><dt>"Free seats"</dt><dd>"{totals.seats_on_the_road}"</dd></div>
+    <div><dt>"At the ground"</dt><dd>"{totals.at_the_ground}" <small>" of {totals.fans}"</small></dd></div>
+  </dl>
+}
+
+view JoinTheConvoy(trip_id: Text) {
+  var is_driving = false
+
+  <div class="stack">
+    <hgroup>
+      <h2>"Are you driving?"</h2>
+      <p>"Add your car to check in at the stops. Passengers can just follow along."</p>
+    </hgroup>
+    if @is_driving {
+      <AddCarForm trip_id={trip_id}/>
+    } else {
+      <button on.click={@is_driving = true}>"I'm driving"</button>
+    }
+  </div>
+}

@@ -1,0 +1,61 @@
+// All that a driver can do with their car.
+import calls { Seen }
+import icons { Icon }
+import widgets/dialog
+import widgets/menus
+import ../../src/board { ShownCar }
+import ../../src/cars
+import ../../src/trips { ShownTrip }
+import ./car_forms { CheckInForm, DetailsDialog }
+import ./car_parts { StatusBadge, last_seen }
+
+pub view CarPanel(trip: ShownTrip, car: ShownCar) {
+  <div class="stack car-panel">
+    <div class="heading">
+      <hgroup>
+        <h2>if car.is_mine { "Your car" } else { "{car.name}'s car" }</h2>
+        <p>{car.details.description}</p>
+      </hgroup>
+      <StatusBadge status={car.status}/>
+      <CarMenu trip_id={trip.id} car={car}/>
+    </div>
+    <div class="row">
+      <p class="last-seen">{last_seen(trip.plan, car)}</p>
+      if car.can_undo {
+        <button
+          class="link"
+          aria-label="Undo check-in"
+          on.click={await Server.cars.undo_check_in(trip.id, Seen.of(car.standing))}
+        >
+          "Undo"
+        </button>
+      }
+    </div>
+    match car.status {
+      :arrived => <p class="alert success">"At the ground. Enjoy the game!"</p>
+      :broken_down => {}
+      else => {
+        <CheckInForm key="{car.standing.position} {car.standing.load.passengers} {car.standing.load.empty_seats} {trip.plan.places().join("/")}" trip={trip} car={car}/>
+      }
+    }
+  </div>
+}
+
+view CarMenu(trip_id: Text, car: ShownCar) {
+  var is_editing = false
+
+  fn remove() {
+    seen = Seen.of(car.standing)
+    detail = "Its check-ins go too, and any fans that it was fetching will need a ride again."
+    if await dialog.confirm("Take this car off the board?", detail: detail, accept: "Take it off", is_destructive: true) {
+      await Server.cars.remove(trip_id, seen)
+    }
+  }
+
+  <menus.Menu aria-label="More for this car" class="ghost icon">
+    view label() { <Icon name={icons.ellipsis}/> }
+    <menus.MenuItem on.click={@is_editing = true}>"Change car or phone"</menus.MenuItem>
+    <menus.MenuItem on.click={await remove()}>"Take off the board"</menus.MenuItem>
+  </menus.Menu>
+  if @is_editing { <DetailsDialog trip_id={trip_id} car={car} on.close={@is_editing = false}/> }
+}

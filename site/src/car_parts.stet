@@ -1,0 +1,47 @@
+// The small pieces that show a car, wherever it's mentioned.
+import icons { Icon }
+import locale
+import ../../share/plan { Plan }
+import ../../src/board { ShownCar }
+import ../../src/progress { Status }
+
+pub table status_label(status: Status) -> Str {
+  :not_set_off => "Not set off"
+  :on_the_way  => "On the way"
+  :quiet       => "Gone quiet"
+  :broken_down => "Broken down"
+  :arrived     => "Arrived"
+}
+
+pub view StatusBadge(status: Status) {
+  <span
+    class="badge"
+    class.warning={status is :quiet}
+    class.danger={status is :broken_down}
+    class.success={status is :arrived}
+  >
+    {status_label(status)}
+  </span>
+}
+
+pub view CallLink(car: ShownCar) {
+  if not car.details.phone.is_blank() and not car.is_mine {
+    <a
+      class="button small"
+      href="tel:{car.details.phone.replace(" ", "")}"
+      aria-label="Call {car.name}"
+      title={car.details.phone}
+    >
+      <Icon name={icons.phone}/>"Call"
+    </a>
+  }
+}
+
+pub fn last_seen(plan: Plan, car: ShownCar) -> Text {
+  latest = car.check_ins.last() else return "No check-in yet"
+  "Checked in at {plan.place_name(latest.position)}, {locale.moment_time(latest.at)}"
+}
+
+pub fn free_seats(count: Int) -> Text {
+  if count == 0 { "no free seats" } else { count.with_noun("free seat", "free seats") }
+}

@@ -1,0 +1,107 @@
+// The convoy sets off at 09:30, and its legs take 30, 45, 60 and 40 minutes.
+import test_tabs { BrowserTab, becomes_true, css }
+import server/scenarios { wait }
+import ./cars { driver_of }
+import ./fixtures { seats }
+import ./main { play }
+import ./travelers { planned_trip, traveler }
+
+with scenarios, test_tabs
+
+// The figure that has this label, at the top of the board.
+pub fn figure(tab: BrowserTab, label: Str) -> Text {
+  at = tab.texts(css(".figures dt")).find(label) else panic("there's no such figure")
+  copy tab.texts(css(".figures dd"))[at]
+}
+
+test "a driver adds their car, checks in with new numbers, and takes back a slip" {
+  play(() => {
+    (admin, trip) = planned_trip()
+    tab = traveler(admin, trip, "sam").0.open_tab("/")
+    tab.click("Carlisle United")
+    expect figure(tab, "At the ground") == "0 of 0"
+    tab.click("I'm driving")
+    tab.type("Car", "Blue Golf")
+    tab.click("Passengers: more")
+    tab.click("Add my car")
+    expect tab.texts(css(".home .car")) == ["sam (you) 2 aboard · 3 free seats"]
+
+    tab.click("Passengers: more")
+    tab.click("Empty seats: fewer")
+    tab.click("Check in at Club car park")
+    expect tab.texts(css(".car")) == ["sam (you) 3 aboard · 2 free seats At the ground ~12:25 PM"]
+
+    wait(1s)
+    tab.type("Stop", "Brunton Park")
+    tab.click("Check in at Brunton Park")
+    expect figure(tab, "At the ground") == "3 of 3" and figure(tab, "Free seats") == "0"
+    tab.click("Undo check-in")
+    expect tab.is_visible("Check in at Keele") and figure(tab, "Free seats") == "2"
+  })
+}
+
+test "the road shows each car at its last stop, and who has gone quiet" {
+  play(() => {
+    (admin, trip) = planned_trip()
+    sam = driver_of(admin, trip, "sam", seats(3))
+    raj = driver_of(admin, trip, "raj", seats(1, passengers: 3))
+    kim = driver_of(admin, trip, "kim", seats(2, passengers: 0))
+    wait(1h)
+    sam.check_in(1)
+    wait(1h)
+    raj.check_in(1)
+    kim.check_in(4)
+    tab = raj.open_board()
+    expect figure(tab, "Cars gone quiet") == "0"
+
+    // Nothing is saved meanwhile, so only the clock can bring this to the screen.
+    wait(6m)
+    expect tab.texts(css(".place")) == [
+      "Club car park 9:30 AM",
+      "1 Keele 10:00 AM sam 2 aboard · 3 free seats Last heard 1 hour ago Gone quiet Call raj (you) 4 aboard · 1 free seat After kickoff ~1:25 PM",
+      "2 Charnock Richard 10:45 AM",
+      "3 Tebay 11:45 AM",
+      "Brunton Park 12:25 PM kim 1 aboard Arrived 11:00 AM",
+    ]
+    expect figure(tab, "Cars gone quiet") == "1" and figure(tab, "Free seats") == "4"
+    expect figure(tab, "At the ground") == "1 of 7"
+    expect tab.attribute("Call sam", "href") == "tel:07700900123"
+
+    sam.open_board().click("Not there yet, all fine")
+    expect becomes_true(5s, () => figure(tab, "Cars gone quiet") == "0")
+  })
+}
+
+test "a check-in is made once, whatever the network does" {
+  play(() => {
+    (admin, trip) = planned_trip()
+    sam = driver_of(admin, trip, "sam", seats(3))
+    tab = sam.open_board()
+    tab.set_network(each(:lost_request(1), :lost_reply(1), :repeat(5s)))
+    tab.click("Check in at Club car park")
+    wait(45s)
+    expect sam.car().check_ins.size == 1 and tab.is_visible("Check in at Keele")
+  })
+}
+
+test "a driver corrects their phone number, and then takes their car off the board" {
+  play(() => {
+    (admin, trip) = planned_trip()
+    sam = driver_of(admin, trip, "sam", seats(3))
+    tab = sam.open_board()
+    tab.click("More for this car")
+    tab.click("Change car or phone")
+    tab.type("Phone", "ask Raj")
+    tab.click("Save")
+    expect tab.is_visible("Enter a phone number in digits, or leave it blank.")
+    tab.type("Phone", "+44 7700 900456")
+    tab.click("Save")
+    expect sam.car().details.phone == "+44 7700 900456"
+    expect admin.open_tab("/trips/{trip}").is_visible("I'm driving")
+
+    tab.click("More for this car")
+    tab.click("Take off the board")
+    tab.click("Take it off")
+    expect tab.is_visible("I'm driving") and sam.board().cars.is_empty()
+  })
+}
