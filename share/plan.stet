@@ -56,3 +56,6 @@ pub fn Plan.position_of(self, stop_id: Int?) -> Size? {
   id = stop_id else return 0
   Size.of((try @stops.find_where(stop => stop.id == id)) + 1)
 }
+
+// What the positions on a screen stood for. Renaming a stop doesn't change this.
+pub fn Plan.stop_ids(self) -> List<Int> { @stops.map(stop => stop.id) }

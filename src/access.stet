@@ -72,6 +72,20 @@ pub fn viewer_acting_for(db: State, user: User, trip_id: Str, driver: Str) -> Vi
   found
 }
 
+// Whether they may confirm a pickup between these two drivers, or call it off.
+pub fn Viewer.may_settle(self, rescuer: Str, stranded: Str) -> Bool {
+  @may_act_for(rescuer) or @may_act_for(stranded)
+}
+
+pub fn viewer_settling(db: State, user: User, trip_id: Str, rescuer: Str, stranded: Str) -> Viewer {
+  found = viewer(db, user, trip_id)
+  if not found.may_settle(rescuer, stranded) {
+    fail calls.forbidden("Only the two drivers or an organizer can do that.")
+  }
+
+  found
+}
+
 pub fn Viewer.may_organize(self) -> Bool { @is_organizer }
 
 // The whole of the saved trip, with its link.

@@ -5,6 +5,7 @@ import ./access { Viewer }
 import ./account
 import ./cars { Standing }
 import ./convoy { Car, CheckIn, Convoy }
+import ./groups { Group }
 import ./progress { Status }
 import ./state { State }
 
@@ -24,17 +25,25 @@ pub data ShownCar {
 }
 
 // `fans` counts everyone on the trip's roads or at its ground, with the drivers.
-pub data Totals { quiet_cars: Int, seats_on_the_road: Int, at_the_ground: Int, fans: Int }
+pub data Totals {
+  needing_ride: Int,
+  awaiting_pickup: Int,
+  rescued: Int,
+  quiet_cars: Int,
+  seats_on_the_road: Int,
+  at_the_ground: Int,
+  fans: Int,
+}
 
 // The cars that are furthest along come first.
-pub data Board { cars: List<ShownCar>, totals: Totals }
+pub data Board { cars: List<ShownCar>, groups: List<Group>, totals: Totals }
 
 export query get(user: User, db: State, now: Now, trip_id: Text) -> Board {
   viewer = access.viewer(db, user, trip_id)
   fleet = viewer.convoy(db)
   var shown = fleet.cars.map((driver, car) => show_car(db, viewer, fleet, driver, car, now))
   shown.sort_by(car => -car.standing.position)
-  Board { cars: shown, totals: add_up(fleet, shown) }
+  Board { cars: shown, groups: groups.list(db, viewer, fleet, now), totals: add_up(fleet, shown) }
 }
 
 fn show_car(
@@ -69,6 +78,9 @@ fn show_car(
 
 fn add_up(fleet: Convoy, shown: [ShownCar]) -> Totals {
   Totals {
+    needing_ride: fleet.breakdowns.keys().sum(driver => fleet.needing_ride(driver)),
+    awaiting_pickup: fleet.pickups.sum(pickup => Int(pickup.fans)),
+    rescued: fleet.rescues.sum(rescue => Int(rescue.fans)),
     quiet_cars: shown.count(car => car.status is :quiet),
     seats_on_the_road: shown.filter(car => car.status is not :arrived).sum(car => car.free_seats),
     at_the_ground: shown

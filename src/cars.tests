@@ -1,10 +1,13 @@
 import calls { ExportCall }
 import test_tabs { BrowserTab }
 import server/scenarios { TestClient, anonymous, kill, start, wait }
-import ../share/car { Count }
+import ../share/breakdown { Fans, Report }
 import ./account { joined }
 import ./board { Board, ShownCar }
 import ./fixtures { sample_plan, seats }
+import ./breakdowns
+import ./groups { Group }
+import ./pickups
 import ./main { play }
 import ./travelers { planned_trip, traveler }
 
@@ -37,6 +40,21 @@ pub fn Driver.checking_in(self, position: Int) -> ExportCall<()> {
 }
 
 pub fn Driver.check_in(self, position: Int) { @client.send(@checking_in(position)) }
+
+pub fn Driver.breaking_down(self, report: Report) -> ExportCall<()> {
+  Server.breakdowns.report(@trip, @id, Seen.of(sample_plan().stop_ids()), report)
+}
+
+pub fn Driver.break_down(self, report: Report) { @client.send(@breaking_down(report)) }
+
+// The first stranded group, as this driver sees it.
+pub fn Driver.group(self) -> Group { copy @board().groups[0] }
+
+pub fn Driver.accepting(self, fans: Fans) -> ExportCall<()> {
+  Server.pickups.accept(@trip, Seen.of(@group().request), fans)
+}
+
+pub fn Driver.accept(self, fans: Fans) { @client.send(@accepting(fans)) }
 
 // Every call that acts for this car.
 fn Driver.calls_for_car(self) -> List<ExportCall<()>> {

@@ -4,8 +4,10 @@ import server/http
 import ./account
 import ./account_mail
 import ./board
+import ./breakdowns
 import ./cars
 import ./people
+import ./pickups
 import ./reset
 import ./state { database }
 import ./travelers
@@ -22,8 +24,10 @@ pub fn config() -> http.Config {
 pub fn add(edit router: backend.Router) {
   account.add_routes(edit router)
   board.add_routes(edit router)
+  breakdowns.add_routes(edit router)
   cars.add_routes(edit router)
   people.add_routes(edit router)
+  pickups.add_routes(edit router)
   reset.add_routes(edit router)
   travelers.add_routes(edit router)
   trips.add_routes(edit router)

@@ -36,9 +36,13 @@ view BoardScreen(trip_id: Text) at "/trips/{trip_id}" in Shell {
 
 view Figures(totals: Totals) {
   <dl class="figures">
-    <div class.caution={totals.quiet_cars > 0}><dt>"Cars gone quiet"</dt><dd>"{totals.quiet_cars}"</dd></div>
+    <div class.caution={totals.quiet_cars > 0}>
+      <dt>"Cars gone quiet"</dt><dd>"{totals.quiet_cars}"</dd>
+    </div>
     <div><dt>"Free seats"</dt><dd>"{totals.seats_on_the_road}"</dd></div>
-    <div><dt>"At the ground"</dt><dd>"{totals.at_the_ground}" <small>" of {totals.fans}"</small></dd></div>
+    <div>
+      <dt>"At the ground"</dt><dd>"{totals.at_the_ground}" <small>" of {totals.fans}"</small></dd>
+    </div>
   </dl>
 }
 

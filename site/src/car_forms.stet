@@ -1,4 +1,5 @@
 // The forms in which a driver adds their car, describes it and checks it in.
+import calls { Seen }
 import editing { Draft }
 import widgets/dialog
 import widgets/toasts
@@ -6,13 +7,17 @@ import ../../share/car { Details, Load }
 import ../../src/board { ShownCar }
 import ../../src/cars
 import ../../src/trips { ShownTrip }
-import calls { Seen }
 import ./layout { Field }
 import ./stepper { Stepper }
 
 pub view LoadFields(edit passengers: Int, edit empty_seats: Int, promised: Int = 0) {
   <div class="pair">
-    <Stepper label="Passengers" count={edit @passengers} most={60 - @empty_seats} hint="Not counting the driver"/>
+    <Stepper
+      label="Passengers"
+      count={edit @passengers}
+      most={60 - @empty_seats}
+      hint="Not counting the driver"
+    />
     <Stepper
       label="Empty seats"
       count={edit @empty_seats}
@@ -28,7 +33,10 @@ pub view AddCarForm(trip_id: Text) {
   var empty_seats = 3
 
   fn add(details: Details) {
-    await Server.cars.add(trip_id, details, Load { passengers: @passengers, empty_seats: @empty_seats })
+    await Server.cars.add(trip_id, details, Load {
+      passengers: @passengers,
+      empty_seats: @empty_seats,
+    })
   }
 
   <form on.submit={await add(form)}>
@@ -92,7 +100,11 @@ pub view CheckInForm(trip: ShownTrip, car: ShownCar) {
     <div class="actions">
       <button class="primary">"Check in at {trip.plan.place_name(@position)}"</button>
       <button type="button" on.click={await update_load()}>
-        if @load == car.standing.load { "Not there yet, all fine" } else { "Just update the numbers" }
+        if @load == car.standing.load {
+          "Not there yet, all fine"
+        } else {
+          "Just update the numbers"
+        }
       </button>
     </div>
   </form>

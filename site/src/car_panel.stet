@@ -13,7 +13,9 @@ pub view CarPanel(trip: ShownTrip, car: ShownCar) {
   <div class="stack car-panel">
     <div class="heading">
       <hgroup>
-        <h2>if car.is_mine { "Your car" } else { "{car.name}'s car" }</h2>
+        <h2>
+          if car.is_mine { "Your car" } else { "{car.name}'s car" }
+        </h2>
         <p>{car.details.description}</p>
       </hgroup>
       <StatusBadge status={car.status}/>
@@ -35,7 +37,11 @@ pub view CarPanel(trip: ShownTrip, car: ShownCar) {
       :arrived => <p class="alert success">"At the ground. Enjoy the game!"</p>
       :broken_down => {}
       else => {
-        <CheckInForm key="{car.standing.position} {car.standing.load.passengers} {car.standing.load.empty_seats} {trip.plan.places().join("/")}" trip={trip} car={car}/>
+        <CheckInForm
+          key="{car.standing.position} {car.standing.load.passengers} {car.standing.load.empty_seats} {trip.plan.places().join("/")}"
+          trip={trip}
+          car={car}
+        />
       }
     }
   </div>
@@ -47,7 +53,12 @@ view CarMenu(trip_id: Text, car: ShownCar) {
   fn remove() {
     seen = Seen.of(car.standing)
     detail = "Its check-ins go too, and any fans that it was fetching will need a ride again."
-    if await dialog.confirm("Take this car off the board?", detail: detail, accept: "Take it off", is_destructive: true) {
+    if await dialog.confirm(
+      "Take this car off the board?",
+      detail: detail,
+      accept: "Take it off",
+      is_destructive: true,
+    ) {
       await Server.cars.remove(trip_id, seen)
     }
   }
@@ -57,5 +68,7 @@ view CarMenu(trip_id: Text, car: ShownCar) {
     <menus.MenuItem on.click={@is_editing = true}>"Change car or phone"</menus.MenuItem>
     <menus.MenuItem on.click={await remove()}>"Take off the board"</menus.MenuItem>
   </menus.Menu>
-  if @is_editing { <DetailsDialog trip_id={trip_id} car={car} on.close={@is_editing = false}/> }
+  if @is_editing {
+    <DetailsDialog trip_id={trip_id} car={car} on.close={@is_editing = false}/>
+  }
 }

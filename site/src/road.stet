@@ -31,7 +31,9 @@ pub view Road(plan: Plan, board: Board) {
         </span>
         <div class="sign">
           <h3>{name}</h3>
-          <small class="muted">{locale.moment_time(plan.departure + plan.drive(0, position))}</small>
+          <small class="muted">
+            {locale.moment_time(plan.departure + plan.drive(0, position))}
+          </small>
         </div>
         <CarList plan={plan} cars={@running.filter(car => car.standing.position == position)}/>
       </li>
@@ -51,7 +53,9 @@ view CarOnRoad(plan: Plan, car: ShownCar) {
   <li class="car" class.mine={car.is_mine} class.quiet={car.status is :quiet}>
     <Icon name={icons.car_front}/>
     <div class="about">
-      <strong>{car.name} if car.is_mine { " (you)" }</strong>
+      <strong>
+        {car.name} if car.is_mine { " (you)" }
+      </strong>
       <small>
         "{car.standing.load.people()} aboard"
         if car.status is not :arrived { " · {free_seats(car.free_seats)}" }
@@ -71,7 +75,11 @@ view CarOnRoad(plan: Plan, car: ShownCar) {
 
 view Arrival(at: Moment, has_arrived: Bool, is_late: Bool) {
   <div class="arrival" class.danger={is_late}>
-    <small>if has_arrived { "Arrived" } else if is_late { "After kickoff" } else { "At the ground" }</small>
-    <span>if not has_arrived { "~" } {locale.moment_time(at)}</span>
+    <small>
+      if has_arrived { "Arrived" } else if is_late { "After kickoff" } else { "At the ground" }
+    </small>
+    <span>
+      if not has_arrived { "~" } {locale.moment_time(at)}
+    </span>
   </div>
 }

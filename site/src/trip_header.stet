@@ -31,7 +31,9 @@ pub view TripHeader(trip: ShownTrip) {
   <div class="trip-header">
     <Scoreboard plan={trip.plan} is_over={trip.is_over}/>
     <nav aria-label="This trip">
-      <a href="/trips/{trip.id}" aria-current={if @section == "board" { "page" }}>"Board"</a>
+      <a href="/trips/{trip.id}" aria-current={if @section == "board" { "page" }}>
+        "Board"
+      </a>
       <a href="/trips/{trip.id}/travelers" aria-current={if @section == "travelers" { "page" }}>
         "Travelers"
       </a>

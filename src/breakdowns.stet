@@ -1,0 +1,72 @@
+// What a driver does when their car has broken down.
+import calls { Edit, Seen }
+import server/backend { Now, Tx, User }
+import ../share/breakdown { Report }
+import ../share/car { Load }
+import ../share/plan { Plan }
+import ./access
+import ./changes
+import ./state { State }
+
+// `route` is the stops' ids as the driver saw them, since a spot goes by its position.
+export mutation report(
+  user: User,
+  edit db: State,
+  edit tx: Tx,
+  trip_id: Text,
+  driver: Text,
+  route: Seen<List<Int>>,
+  report: Report,
+) {
+  viewer = access.viewer_acting_for(db, user, trip_id, driver)
+  check_on_route(viewer.plan, route, report)
+  if report.waiting == 0 { fail calls.invalid("Say how many of you need a ride.") }
+  (id, now) = (tx.new_id(), tx.now)
+  changes.make(edit db, viewer, now, fleet => fleet.break_down(driver, id, report, now))
+}
+
+export mutation update(
+  user: User,
+  edit db: State,
+  now: Now,
+  trip_id: Text,
+  driver: Text,
+  route: Seen<List<Int>>,
+  change: Edit<Report>,
+) -> Report {
+  viewer = access.viewer_acting_for(db, user, trip_id, driver)
+  changed = change.over(viewer.convoy(db).breakdown(driver).report)
+  check_on_route(viewer.plan, route, changed)
+  changes.make(edit db, viewer, now, fleet => fleet.change_report(driver, changed))
+  changed
+}
+
+fn check_on_route(plan: Plan, route: Seen<List<Int>>, given: Report) {
+  route.check_unchanged(
+    plan.stop_ids(),
+    message: "The route has just changed. Choose the place again.",
+  )
+  if given.spot.position >= plan.ground() {
+    fail calls.invalid("Choose a place on the way to the ground.")
+  }
+}
+
+// The car's numbers depend on how many have been picked up, so `waiting` is what the driver saw.
+export mutation resume(
+  user: User,
+  edit db: State,
+  now: Now,
+  trip_id: Text,
+  driver: Text,
+  waiting: Seen<Int>,
+  load: Load,
+) {
+  viewer = access.viewer_acting_for(db, user, trip_id, driver)
+  changes.make(edit db, viewer, now, fleet => {
+    waiting.check_unchanged(
+      fleet.breakdown(driver).report.waiting,
+      message: "The number who are waiting has just changed. Check your numbers, and try again.",
+    )
+    fleet.resume(driver, load, now)
+  })
+}

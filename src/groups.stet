@@ -1,0 +1,71 @@
+// What the board shows of each stranded group.
+import ../share/breakdown { Report }
+import ./access { Viewer }
+import ./account
+import ./convoy { Convoy }
+import ./pickups { Promise, Request }
+import ./proposals { Proposal }
+import ./state { State }
+
+pub data ShownPromise { promise: Promise, may_settle: Bool }
+
+// This has a name, since the car may have left the convoy since.
+pub data ShownRescue { name: Text, fans: Int, at: Moment }
+
+// `may_take` is the most that the viewer could accept, and `without_seat` is how many would be left
+// even if every proposal were accepted.
+pub data Group {
+  key driver: Text,
+  request: Request,
+  report: Report,
+  reported_at: Moment,
+  needing_ride: Int,
+  without_seat: Int,
+  may_take: Int,
+  proposals: List<Proposal>,
+  declined: List<Text>,
+  promises: List<ShownPromise>,
+  rescues: List<ShownRescue>,
+}
+
+// Those who are still waiting come first, and then it goes by who broke down first.
+pub fn list(db: State, viewer: Viewer, fleet: Convoy, now: Moment) -> List<Group> {
+  is_open = not viewer.plan.is_over(now)
+  shown = fleet.breakdowns.keys().map(driver => show(db, viewer, fleet, driver, is_open))
+  shown.sorted_by(group => (group.report.waiting == 0, group.reported_at))
+}
+
+fn show(db: State, viewer: Viewer, fleet: Convoy, driver: Str, is_open: Bool) -> Group {
+  breakdown = fleet.breakdown(driver)
+  needing_ride = fleet.needing_ride(driver)
+  proposed = proposals.propose(fleet, driver)
+  can_help = is_open and fleet.can_reach(viewer.user_id, driver)
+  Group {
+    driver,
+    request: pickups.request_of(fleet, driver),
+    report: breakdown.report,
+    reported_at: breakdown.reported_at,
+    needing_ride,
+    without_seat: needing_ride - proposed.sum(proposal => proposal.fans),
+    may_take: if can_help { min(needing_ride, fleet.free_seats(viewer.user_id)) } else { 0 },
+    proposals: proposed,
+    declined: breakdown.declined.map(id => account.name_of(db, id)),
+    promises: promises_to(fleet, driver).map(promise => ShownPromise {
+      promise,
+      may_settle: is_open and viewer.may_settle(promise.rescuer, driver),
+    }),
+    rescues: fleet.rescues
+      .filter(rescue => rescue.breakdown_id == breakdown.id)
+      .map(rescue => ShownRescue {
+        name: account.name_of(db, rescue.rescuer),
+        fans: rescue.fans,
+        at: rescue.at,
+      }),
+  }
+}
+
+fn promises_to(fleet: Convoy, stranded: Str) -> List<Promise> {
+  fleet.cars.keys()
+    .map(rescuer => pickups.promise_of(fleet, rescuer, stranded))
+    .filter(promise => promise.fans > 0)
+}

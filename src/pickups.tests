@@ -1,0 +1,176 @@
+import calls { Edit }
+import tasks
+import server/scenarios { TestClient, kill, start, wait }
+import ./account { joined }
+import ./cars { Driver, driver_of }
+import ./fixtures { sample_plan, seats, waiting_at }
+import ./main { play }
+import ./travelers { planned_trip, traveler }
+import ./breakdowns
+
+with scenarios
+
+// Dana's four are stranded at Charnock Richard. Sam is at Keele with three seats.
+pub data Scene { admin: TestClient, trip: Text, dana: Driver, sam: Driver }
+
+pub fn dana_is_stranded() -> Scene {
+  (admin, trip) = planned_trip()
+  dana = driver_of(admin, trip, "dana", seats(1, passengers: 3))
+  sam = driver_of(admin, trip, "sam", seats(3))
+  sam.check_in(1)
+  dana.break_down(waiting_at(2, 4))
+  Scene { admin, trip, dana, sam }
+}
+
+fn first_promise(driver: Driver) -> Seen<Promise> { Seen.of(driver.group().promises[0].promise) }
+
+test "of five drivers who each accept two of four fans together, exactly two succeed" {
+  play(() => {
+    simulate(only: [], () => {
+      Scene { admin, trip, dana, .. } = dana_is_stranded()
+      drivers = ["a", "b", "c", "d", "e"].map(name => driver_of(admin, trip, name, seats(3)))
+      accepting = dana.accepting(2)
+      replies = tasks.map_index(5, i => drivers[i].client.post_call(accepting))
+      expect replies.count(reply => reply.status() == 200) == 2
+      expect replies.count(reply => reply.contains("they all have a ride now")) == 3
+      expect dana.board().totals.awaiting_pickup == 4
+    })
+  })
+}
+
+test "a driver who accepts two groups together gets only the seats that they have" {
+  play(() => {
+    simulate(only: [], () => {
+      Scene { admin, trip, sam, .. } = dana_is_stranded()
+      driver_of(admin, trip, "eve", seats(0)).break_down(waiting_at(3, 2))
+      requests = sam.board().groups.map(group => Seen.of(group.request))
+      replies =
+        tasks.map_index(2, i => sam.client.post_call(Server.pickups.accept(trip, requests[i], 2)))
+      expect replies.count(reply => reply.status() == 200) == 1 and sam.car().free_seats == 1
+    })
+  })
+}
+
+test "if both drivers confirm a pickup together, its fans are counted once" {
+  play(() => {
+    simulate(only: [], () => {
+      Scene { trip, dana, sam, .. } = dana_is_stranded()
+      sam.accept(2)
+      (confirming, both) =
+        (Server.pickups.confirm(trip, first_promise(sam), 2), [copy sam, copy dana])
+      replies = tasks.map_index(2, i => both[i].client.post_call(confirming))
+      expect replies.count(reply => reply.contains("already been confirmed")) == 1
+      expect sam.board().totals.rescued == 2 and sam.car().standing.load == seats(1, passengers: 3)
+    })
+  })
+}
+
+test "a promise is saved once, even if the server crashes or its disk fails" {
+  play(() => {
+    Scene { sam, .. } = dana_is_stranded()
+    (same_key, accepting) = (sam.client.with_header("idempotency-key", "k1"), sam.accepting(1))
+    _ = simulate(() => same_key.post_call(accepting))
+    same_key.send(accepting)
+    kill()
+    start([])
+    expect sam.group().needing_ride == 3 and sam.car().free_seats == 2
+  })
+}
+
+test "an old screen can't confirm a second promise, or put filled seats back on offer" {
+  play(() => {
+    Scene { trip, dana, sam, .. } = dana_is_stranded()
+    sam.accept(1)
+    (confirming, old_check_in) =
+      (Server.pickups.confirm(trip, first_promise(sam), 1), sam.checking_in(3))
+    dana.client.send(confirming)
+    expect sam.client.send(old_check_in) fails e and e.message.contains("have just changed")
+    sam.accept(1)
+    expect sam.client.send(confirming) fails e and e.message.contains("has just changed")
+  })
+}
+
+test "a driver can't accept once they've passed, or once the group has moved" {
+  play(() => {
+    Scene { trip, dana, sam, .. } = dana_is_stranded()
+    accepting = sam.accepting(1)
+    moving = Edit.of(waiting_at(2, 4), waiting_at(2, 4, is_on_road: true))
+    _ = dana.client.send(
+      Server.breakdowns.update(trip, dana.id, Seen.of(sample_plan().stop_ids()), moving)
+    )
+    expect sam.client.send(accepting) fails e and e.message.contains("They've moved")
+
+    sam.check_in(3)
+    expect sam.group().may_take == 0 and sam.group().proposals.is_empty()
+    expect sam.client.send(sam.accepting(1)) fails e and e.message.contains("checked in beyond")
+  })
+}
+
+test "others can't settle a pickup, and someone with no car can't accept or decline" {
+  play(() => {
+    Scene { admin, trip, sam, .. } = dana_is_stranded()
+    sam.accept(2)
+    (raj, (fan, _), mal) =
+      (driver_of(admin, trip, "raj", seats(2)), traveler(admin, trip, "fan"), joined("mal"))
+    expect not raj.group().promises[0].may_settle
+    for call in [
+      Server.pickups.confirm(trip, first_promise(sam), 2),
+      Server.pickups.call_off(trip, first_promise(sam)),
+    ] {
+      expect raj.client.send(call) fails e and e.kind is :forbidden
+      expect mal.send(call) fails e and e.kind is :not_found
+    }
+
+    for call in [sam.accepting(1), Server.pickups.decline(trip, Seen.of(sam.group().request))] {
+      expect each(copy fan, copy admin).send(call) fails e and e.kind is :invalid
+    }
+
+    admin.send(Server.pickups.confirm(trip, first_promise(sam), 2))
+    expect sam.board().totals.rescued == 2
+  })
+}
+
+test "only its driver or an organizer reports a breakdown, changes it or ends it" {
+  play(() => {
+    Scene { admin, trip, dana, sam } = dana_is_stranded()
+    route = Seen.of(sample_plan().stop_ids())
+    updating =
+      Server.breakdowns.update(trip, dana.id, route, Edit.of(waiting_at(2, 4), waiting_at(2, 0)))
+    resuming = Server.breakdowns.resume(trip, dana.id, Seen.of(4), seats(0))
+    expect sam.client.send(updating) fails e and e.kind is :forbidden
+    expect sam.client.send(resuming) fails e and e.kind is :forbidden
+    expect dana.client.send(sam.breaking_down(waiting_at(2, 1))) fails e and e.kind is :forbidden
+    admin.send(sam.breaking_down(waiting_at(2, 1)))
+    admin.send(resuming)
+    expect sam.board().groups.map(group => group.driver) == [sam.id]
+  })
+}
+
+test "a breakdown needs fans and a place on the way, and is reported once" {
+  play(() => {
+    Scene { dana, sam, .. } = dana_is_stranded()
+    for report in [
+      waiting_at(2, 0),
+      waiting_at(0, 1),
+      waiting_at(4, 1),
+      waiting_at(99, 1, is_on_road: true),
+    ] {
+      expect sam.client.send(sam.breaking_down(report)) fails e and e.kind is :invalid
+    }
+
+    expect dana.break_down(waiting_at(2, 4)) fails e and e.message.contains("already been reported")
+  })
+}
+
+test "a stranded driver can't leave the trip, and nobody accepts once it's over" {
+  play(() => {
+    Scene { admin, trip, dana, sam } = dana_is_stranded()
+    expect dana.client.send(Server.travelers.leave(trip)) fails e
+      and e.message.contains("still stranded")
+    expect admin.send(Server.travelers.remove(trip, dana.id)) fails e
+      and e.message.contains("still stranded")
+    wait(16h)
+    expect sam.group().may_take == 0
+    expect sam.accept(1) fails e and e.message.contains("This trip is over")
+  })
+}
