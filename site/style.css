@@ -16,6 +16,12 @@
 /* Drivers press these on a phone, in a hurry. */
 .actions { display: flex; flex-wrap: wrap; gap: 0.5rem }
 .actions > button { flex: 1 1 auto; height: auto; min-height: 2.75rem; white-space: normal }
+.hazard { border-color: var(--destructive); color: var(--destructive) }
+
+/* A stranded group's color, on its card and on the road. */
+.stage-needy { --stage: #c22a21 }
+.stage-covered { --stage: #9a5b00 }
+.stage-done { --stage: #15713f }
 
 .sign-in { width: 100%; max-width: 24rem; margin-inline: auto }
 .signed-out { visibility: hidden }

@@ -7,6 +7,7 @@
 .figures dd { margin: 0; font-size: 1.6rem; font-weight: 800; line-height: 1.2 }
 .figures small { color: var(--muted-foreground); font-size: 0.9rem; font-weight: 500 }
 .figures > .caution { border-color: var(--warning); background: color-mix(in srgb, var(--warning) 12%, var(--card)) }
+.figures > .urgent { border-color: var(--destructive); background: color-mix(in srgb, var(--destructive) 10%, var(--card)); color: var(--destructive) }
 
 .note { padding: 0.6rem 0.9rem; border-inline-start: 4px solid var(--floodlight); background: var(--muted); white-space: pre-line; overflow-wrap: anywhere }
 

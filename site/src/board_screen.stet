@@ -3,6 +3,7 @@ import ../../src/board { Totals }
 import ../../src/trips
 import ./car_forms { AddCarForm }
 import ./car_panel { CarPanel }
+import ./group_card { GroupCard }
 import ./layout { Shell }
 import ./road { Road }
 import ./trip_header { TripHeader }
@@ -16,6 +17,7 @@ view BoardScreen(trip_id: Text) at "/trips/{trip_id}" in Shell {
   <Figures totals={@shown.totals}/>
   <div class="board">
     <div class="stack">
+      for group in @shown.groups { <GroupCard trip={@trip} board={@shown} group={group}/> }
       if not @trip.plan.note.is_blank() { <p class="note">{@trip.plan.note}</p> }
       if not @trip.is_over {
         <div class="card">
@@ -36,6 +38,9 @@ view BoardScreen(trip_id: Text) at "/trips/{trip_id}" in Shell {
 
 view Figures(totals: Totals) {
   <dl class="figures">
+    <div class.urgent={totals.needing_ride > 0}><dt>"Need a ride"</dt><dd>"{totals.needing_ride}"</dd></div>
+    <div class.caution={totals.awaiting_pickup > 0}><dt>"Pickup coming"</dt><dd>"{totals.awaiting_pickup}"</dd></div>
+    <div><dt>"Rescued"</dt><dd>"{totals.rescued}"</dd></div>
     <div class.caution={totals.quiet_cars > 0}>
       <dt>"Cars gone quiet"</dt><dd>"{totals.quiet_cars}"</dd>
     </div>

@@ -7,7 +7,7 @@ import ../../share/car { Details, Load }
 import ../../src/board { ShownCar }
 import ../../src/cars
 import ../../src/trips { ShownTrip }
-import ./layout { Field }
+import ./layout { Buttons, Field }
 import ./stepper { Stepper }
 
 pub view LoadFields(edit passengers: Int, edit empty_seats: Int, promised: Int = 0) {
@@ -62,10 +62,7 @@ pub view DetailsDialog(trip_id: Text, car: ShownCar, on.close) {
     >
       <Field label="Car" value={edit @draft.description} required/>
       <Field label="Phone" type="tel" value={edit @draft.phone}/>
-      <footer>
-        <button class="primary">"Save"</button>
-        <button type="button" on.click={on.close()}>"Cancel"</button>
-      </footer>
+      <Buttons label="Save" on.cancel={on.close()}/>
     </form>
   </dialog.Dialog>
 }

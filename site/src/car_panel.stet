@@ -3,13 +3,17 @@ import calls { Seen }
 import icons { Icon }
 import widgets/dialog
 import widgets/menus
+import ../../share/car { Load }
 import ../../src/board { ShownCar }
 import ../../src/cars
 import ../../src/trips { ShownTrip }
+import ./breakdown_forms { ReportDialog }
 import ./car_forms { CheckInForm, DetailsDialog }
 import ./car_parts { StatusBadge, last_seen }
 
 pub view CarPanel(trip: ShownTrip, car: ShownCar) {
+  var is_reporting = false
+
   <div class="stack car-panel">
     <div class="heading">
       <hgroup>
@@ -35,16 +39,24 @@ pub view CarPanel(trip: ShownTrip, car: ShownCar) {
     </div>
     match car.status {
       :arrived => <p class="alert success">"At the ground. Enjoy the game!"</p>
-      :broken_down => {}
+      :broken_down => <p class="muted">"It can check in again once it's moving."</p>
       else => {
-        <CheckInForm
-          key="{car.standing.position} {car.standing.load.passengers} {car.standing.load.empty_seats} {trip.plan.places().join("/")}"
-          trip={trip}
-          car={car}
-        />
+        <CheckInForm key={check_in_key(trip, car)} trip={trip} car={car}/>
+        <div class="actions">
+          <button class="hazard" on.click={@is_reporting = true}>
+            <Icon name={icons.triangle_alert}/>"Report a breakdown"
+          </button>
+        </div>
       }
     }
+    if @is_reporting { <ReportDialog trip={trip} car={car} on.close={@is_reporting = false}/> }
   </div>
+}
+
+// All that the check-in form starts from.
+fn check_in_key(trip: ShownTrip, car: ShownCar) -> Text {
+  Load { passengers, empty_seats } = car.standing.load
+  "{car.standing.position} {passengers} {empty_seats} {trip.plan.stop_ids()}"
 }
 
 view CarMenu(trip_id: Text, car: ShownCar) {

@@ -2,8 +2,12 @@
 import icons { Icon }
 import locale
 import ../../share/plan { Plan }
-import ../../src/board { ShownCar }
+import ../../src/board { Board, ShownCar }
 import ../../src/progress { Status }
+
+pub fn car_of(board: Board, driver: Str) -> ShownCar {
+  board.cars.first_where(car => car.driver == driver) else panic("the board has every car that it names")
+}
 
 pub table status_label(status: Status) -> Str {
   :not_set_off => "Not set off"

@@ -70,3 +70,11 @@ pub view Shell(children: view()) in Layout {
 // An input and its label. If what's typed is refused, Stet puts the reason after the label, inside
 // the div.
 pub view Field(label: Str, ...input) {<div><label>{label} <input .../></label></div>}
+
+// The end of a form.
+pub view Buttons(label: Str, on.cancel) {
+  <footer>
+    <button class="primary">{label}</button>
+    <button type="button" on.click={on.cancel()}>"Cancel"</button>
+  </footer>
+}

@@ -3,7 +3,7 @@ import editing { Draft }
 import router
 import ../../share/plan { Plan }
 import ../../src/trips
-import ./layout { Shell }
+import ./layout { Buttons, Shell }
 import ./plan_form { PlanFields, blank_stop }
 
 view NewTrip() at "/new-trip" in Shell {
@@ -24,9 +24,6 @@ view NewTrip() at "/new-trip" in Shell {
   >
     <h1>"Plan a trip"</h1>
     <PlanFields draft={edit @draft}/>
-    <footer>
-      <button class="primary">"Create the board"</button>
-      <button type="button" on.click={router.push("/")}>"Cancel"</button>
-    </footer>
+    <Buttons label="Create the board" on.cancel={router.push("/")}/>
   </form>
 }

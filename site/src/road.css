@@ -23,3 +23,6 @@
 .about small, .arrival:not(.danger) small { color: var(--muted-foreground) }
 .arrival { display: grid; text-align: end; font-variant-numeric: tabular-nums }
 .arrival span { font-weight: 600 }
+
+.stranded { position: relative; display: grid; padding: 0.5rem 0.75rem; border-radius: var(--radius); background: var(--stage); color: white; overflow-wrap: anywhere }
+.pin { position: absolute; inset-block-start: calc(50% - 0.9rem); inset-inline-start: -2.9rem; display: grid; place-items: center; width: 1.8rem; height: 1.8rem; border: 2px solid white; border-radius: 50%; background: var(--stage) }

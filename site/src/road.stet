@@ -4,7 +4,9 @@ import locale
 import widgets/relative_time { RelativeTime }
 import ../../share/plan { Plan }
 import ../../src/board { Board, ShownCar }
-import ./car_parts { CallLink, StatusBadge, free_seats }
+import ../../src/groups { Group }
+import ./car_parts { CallLink, StatusBadge, car_of, free_seats }
+import ./group_card { headline, stage }
 
 pub view Road(plan: Plan, board: Board) {
   live running = board.cars.filter(car => car.status is not :broken_down)
@@ -36,9 +38,20 @@ pub view Road(plan: Plan, board: Board) {
           </small>
         </div>
         <CarList plan={plan} cars={@running.filter(car => car.standing.position == position)}/>
+        for group in board.groups.sorted_by(it => it.report.spot.is_on_road) {
+          if group.report.spot.position == position { <GroupOnRoad plan={plan} board={board} group={group}/> }
+        }
       </li>
     }
   </ol>
+}
+
+view GroupOnRoad(plan: Plan, board: Board, group: Group) {
+  <div class="stranded stage-{stage(group)}">
+    <span class="pin"><Icon name={icons.triangle_alert}/></span>
+    <strong>"{car_of(board, group.driver).name}: {headline(group).lower_ascii()}"</strong>
+    <small>"Broken down {group.report.spot.describe(plan)}"</small>
+  </div>
 }
 
 view CarList(plan: Plan, cars: List<ShownCar>) {

@@ -1,0 +1,108 @@
+// The dialogs in which a driver reports a breakdown, updates it and ends it.
+import calls { Seen }
+import editing { Draft }
+import widgets/dialog
+import ../../share/breakdown { Report, Spot }
+import ../../share/car { Load }
+import ../../share/plan { Plan }
+import ../../src/board { ShownCar }
+import ../../src/breakdowns
+import ../../src/groups { Group }
+import ../../src/trips { ShownTrip }
+import ./car_forms { LoadFields }
+import ./layout { Buttons, Field }
+
+// It starts from the likeliest case, which is everyone in the car, on the road after their last stop.
+pub view ReportDialog(trip: ShownTrip, car: ShownCar, on.close) {
+  var draft = Draft.of(Report {
+    spot: Spot { position: max(0, car.standing.position), is_on_road: true },
+    waiting: min(60, car.standing.load.people()),
+  })
+  live route = calls.deciding_on(trip.plan.stop_ids())
+
+  <dialog.Dialog aria-label="Report a breakdown" on.close={on.close()}>
+    <h2>"Report a breakdown"</h2>
+    <p class="muted">"Get everyone somewhere safe first. Other cars can't stop on a hard shoulder."</p>
+    <form
+      edits={edit @draft}
+      key={car.driver}
+      on.submit={
+        await Server.breakdowns.report(trip.id, car.driver, @route.seen, form)
+        on.close()
+      }
+    >
+      <ReportFields plan={trip.plan} car={car} draft={edit @draft}/>
+      <Buttons label="Find us seats" on.cancel={on.close()}/>
+    </form>
+  </dialog.Dialog>
+}
+
+pub view UpdateDialog(trip: ShownTrip, car: ShownCar, group: Group, on.close) {
+  var draft = Draft.of(group.report)
+  live route = calls.deciding_on(trip.plan.stop_ids())
+
+  <dialog.Dialog aria-label="Update the breakdown" on.close={on.close()}>
+    <h2>"Update the breakdown"</h2>
+    <form
+      edits={edit @draft}
+      key={group.request.breakdown_id}
+      on.submit={
+        await Server.breakdowns.update(trip.id, car.driver, @route.seen, form)
+        on.close()
+      }
+    >
+      <ReportFields plan={trip.plan} car={car} draft={edit @draft}/>
+      <Buttons label="Save" on.cancel={on.close()}/>
+    </form>
+  </dialog.Dialog>
+}
+
+view ReportFields(plan: Plan, car: ShownCar, edit draft: Draft<Report>) {
+  live spots = spots_from(plan, max(0, car.standing.position))
+  live chosen = @spots.find_where(spot => spot == @draft.spot.value()) else 0
+
+  <label>
+    "Where are you waiting?"
+    <select value={@chosen} on.change={@draft.spot.set(@spots[value])}>
+      for i, spot in @spots key i { <option value={i}>{spot.describe(plan)}</option> }
+    </select>
+  </label>
+  <Field label="How many are waiting for a ride?" type="number" value={edit @draft.waiting} required/>
+  <label>
+    "How will drivers find you?"
+    <textarea value={edit @draft.directions} placeholder="Lay-by just after junction 36, by the burger van"></textarea>
+  </label>
+}
+
+fn spots_from(plan: Plan, first: Int) -> List<Spot> {
+  var spots = List<Spot>()
+  for position in first..plan.ground() {
+    spots.push(Spot { position, is_on_road: false })
+    spots.push(Spot { position, is_on_road: true })
+  }
+
+  spots
+}
+
+pub view ResumeDialog(trip_id: Text, car: ShownCar, group: Group, on.close) {
+  // Those who have been picked up have left their seats empty.
+  live gone = min(car.standing.load.passengers, group.rescues.sum(rescue => rescue.fans))
+  var passengers: Int = car.standing.load.passengers - @gone
+  var empty_seats: Int = car.standing.load.empty_seats + @gone
+  live waiting = calls.deciding_on(Int(group.report.waiting))
+
+  <dialog.Dialog aria-label="Moving again" on.close={on.close()}>
+    <h2>"Moving again"</h2>
+    <p class="muted">"Any pickups that are on their way to you will be called off."</p>
+    <form
+      on.submit={
+        load = Load { passengers: @passengers, empty_seats: @empty_seats }
+        await Server.breakdowns.resume(trip_id, car.driver, @waiting.seen, load)
+        on.close()
+      }
+    >
+      <LoadFields passengers={edit @passengers} empty_seats={edit @empty_seats}/>
+      <Buttons label="Rejoin the convoy" on.cancel={on.close()}/>
+    </form>
+  </dialog.Dialog>
+}

@@ -1,0 +1,71 @@
+// One stranded group: where they are, how many need a ride, and who is coming.
+import icons { Icon }
+import widgets/relative_time { RelativeTime }
+import ../../src/board { Board, ShownCar }
+import ../../src/groups { Group }
+import ../../src/trips { ShownTrip }
+import ./breakdown_forms { ResumeDialog, UpdateDialog }
+import ./car_parts { CallLink, car_of }
+
+pub view GroupCard(trip: ShownTrip, board: Board, group: Group) {
+  live car = car_of(board, group.driver)
+
+  <article class="group stage-{stage(group)}" aria-label="{@car.name}'s group">
+    <div class="banner">
+      <Icon name={if group.report.waiting == 0 { icons.circle_check } else { icons.triangle_alert }}/>
+      <h2>{headline(group)}</h2>
+      <Tally group={group}/>
+    </div>
+    <div class="body stack">
+      <div class="heading">
+        <hgroup>
+          <h3>"{@car.name}'s group, {group.report.spot.describe(trip.plan)}"</h3>
+          <p>"{@car.details.description} · reported " <RelativeTime at={group.reported_at} is_past={true}/></p>
+        </hgroup>
+        <CallLink car={@car}/>
+      </div>
+      if group.report.waiting > 0 and not group.report.directions.is_blank() {
+        <p class="directions"><Icon name={icons.map_pin}/><span>{group.report.directions}</span></p>
+      }
+      if @car.may_act { <GroupButtons trip={trip} car={@car} group={group}/> }
+    </div>
+  </article>
+}
+
+pub fn stage(group: Group) -> Literal {
+  if group.needing_ride > 0 { "needy" } else if group.report.waiting > 0 { "covered" } else { "done" }
+}
+
+pub fn headline(group: Group) -> Text {
+  if group.needing_ride == 1 { return "1 still needs a ride" }
+  if group.needing_ride > 1 { return "{group.needing_ride} still need a ride" }
+  if group.report.waiting > 0 { "{group.report.waiting} waiting for pickup" } else { "Nobody is waiting" }
+}
+
+// A figure for each fan: aboard, promised a seat, or in need of one.
+view Tally(group: Group) {
+  live aboard = group.rescues.sum(rescue => rescue.fans)
+  live promised = group.report.waiting - group.needing_ride
+
+  <div
+    class="tally"
+    role="img"
+    aria-label="{@aboard} aboard, {@promised} promised a seat, {group.needing_ride} without one"
+  >
+    for i in 0..@aboard key i { <span class="aboard" title="Aboard"><Icon name={icons.check}/></span> }
+    for i in 0..@promised key i { <span class="promised" title="Promised a seat"><Icon name={icons.clock}/></span> }
+    for i in 0..group.needing_ride key i { <span class="needy" title="Needs a ride"><Icon name={icons.user}/></span> }
+  </div>
+}
+
+view GroupButtons(trip: ShownTrip, car: ShownCar, group: Group) {
+  var is_updating = false
+  var is_resuming = false
+
+  <div class="row">
+    <button on.click={@is_updating = true}>"Update place or number"</button>
+    <button on.click={@is_resuming = true}>"The car is moving again"</button>
+  </div>
+  if @is_updating { <UpdateDialog trip={trip} car={car} group={group} on.close={@is_updating = false}/> }
+  if @is_resuming { <ResumeDialog key={group.request.breakdown_id} trip_id={trip.id} car={car} group={group} on.close={@is_resuming = false}/> }
+}

@@ -1,0 +1,77 @@
+import test_tabs { becomes_true, css }
+import server/scenarios { wait }
+import ./board { figure }
+import ./cars { driver_of }
+import ./fixtures { seats, waiting_at }
+import ./main { play }
+import ./pickups { Scene, dana_is_stranded }
+import ./travelers { planned_trip, traveler }
+
+with scenarios, test_tabs
+
+test "a driver marks where their group is waiting, and a fan's board shows it at once" {
+  play(() => {
+    (admin, trip) = planned_trip()
+    dana = driver_of(admin, trip, "dana", seats(1, passengers: 3))
+    dana.check_in(2)
+    (tab, fan) = (dana.open_board(), traveler(admin, trip, "fan").0.open_tab("/trips/{trip}"))
+    tab.click("Report a breakdown")
+    expect tab.value("How many are waiting for a ride?") == "4"
+    expect tab.texts(css("dialog option")) == [
+      "at Charnock Richard",
+      "between Charnock Richard and Tebay",
+      "at Tebay",
+      "between Tebay and Brunton Park",
+    ]
+    tab.type("Where are you waiting?", "at Tebay")
+    tab.type("How many are waiting for a ride?", "3")
+    tab.type("How will drivers find you?", "By the duck pond")
+    tab.click("Find us seats")
+    expect not tab.is_visible("Report a breakdown") and not tab.is_visible("Undo check-in")
+
+    expect becomes_true(3s, () => figure(fan, "Need a ride") == "3")
+    expect fan.is_visible("dana's group, at Tebay") and fan.is_visible("By the duck pond")
+    expect fan.texts(css(".place"))[3]
+      == "3 Tebay 11:45 AM dana: 3 still need a ride Broken down at Tebay"
+    expect figure(fan, "Free seats") == "0" and figure(fan, "At the ground") == "0 of 3"
+    expect not fan.is_visible("Update place or number")
+  })
+}
+
+test "a group moves and shrinks, but not below the seats that it's been promised" {
+  play(() => {
+    Scene { dana, sam, .. } = dana_is_stranded()
+    sam.accept(2)
+    tab = dana.open_board()
+    tab.click("Update place or number")
+    tab.type("Where are you waiting?", "between Charnock Richard and Tebay")
+    tab.type("How many are waiting for a ride?", "1")
+    tab.click("Save")
+    expect tab.has_text(css("dialog"), "Cars are already coming for 2 of you.")
+    tab.type("How many are waiting for a ride?", "2")
+    tab.click("Save")
+    expect tab.texts(css(".banner h2")) == ["2 waiting for pickup"]
+    expect sam.group().report == waiting_at(2, 2, is_on_road: true)
+  })
+}
+
+test "a repaired car rejoins without those who were picked up, and frees the promised seats" {
+  play(() => {
+    Scene { trip, dana, sam, .. } = dana_is_stranded()
+    sam.accept(2)
+    sam.client.send(Server.pickups.confirm(trip, Seen.of(sam.group().promises[0].promise), 2))
+    sam.accept(1)
+    tab = dana.open_board()
+    expect tab.attribute(css(".tally"), "aria-label")
+      == "2 aboard, 1 promised a seat, 1 without one"
+    expect [".aboard", ".promised", ".needy"].map(kind => tab.count(css(".tally {kind}")))
+      == [2, 1, 1]
+
+    tab.click("The car is moving again")
+    tab.click("Rejoin the convoy")
+    expect dana.car().standing.load == seats(3, passengers: 1) and sam.car().free_seats == 1
+    expect tab.is_visible("Check in at Tebay") and figure(tab, "Rescued") == "2"
+    expect figure(tab, "Need a ride") == "0" and figure(tab, "Pickup coming") == "0"
+    expect figure(tab, "At the ground") == "0 of 6"
+  })
+}
