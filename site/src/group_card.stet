@@ -6,6 +6,8 @@ import ../../src/groups { Group }
 import ../../src/trips { ShownTrip }
 import ./breakdown_forms { ResumeDialog, UpdateDialog }
 import ./car_parts { CallLink, car_of }
+import ./helpers { Promises, Proposals, Rescues }
+import ./offer { Offer }
 
 pub view GroupCard(trip: ShownTrip, board: Board, group: Group) {
   live car = car_of(board, group.driver)
@@ -27,6 +29,12 @@ pub view GroupCard(trip: ShownTrip, board: Board, group: Group) {
       if group.report.waiting > 0 and not group.report.directions.is_blank() {
         <p class="directions"><Icon name={icons.map_pin}/><span>{group.report.directions}</span></p>
       }
+      if group.may_take > 0 and board.cars.first_where(it => it.is_mine) is some(mine) {
+        <Offer key={group.request.breakdown_id} trip_id={trip.id} group={group} my_id={mine.driver}/>
+      }
+      <Promises trip={trip} board={board} group={group}/>
+      if not trip.is_over { <Proposals plan={trip.plan} board={board} group={group}/> }
+      <Rescues group={group}/>
       if @car.may_act { <GroupButtons trip={trip} car={@car} group={group}/> }
     </div>
   </article>

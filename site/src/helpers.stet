@@ -1,0 +1,134 @@
+// The cars that are fetching a group, have fetched some of it, or are being asked to.
+import calls
+import locale
+import widgets/dialog
+import ../../share/breakdown { Spot }
+import ../../share/plan { Plan }
+import ../../src/board { Board, ShownCar }
+import ../../src/groups { Group, ShownPromise }
+import ../../src/pickups
+import ../../src/trips { ShownTrip }
+import ./car_parts { CallLink, StatusBadge, car_of, free_seats, last_seen }
+import ./layout { Buttons }
+import ./stepper { Stepper }
+
+pub view Promises(trip: ShownTrip, board: Board, group: Group) {
+  if not group.promises.is_empty() {
+    <div>
+      <h4>"On their way"</h4>
+      <ul class="helpers promises">
+        for shown in group.promises key shown.promise.rescuer {
+          <PromiseRow key={shown.promise.rescuer} trip={trip} car={car_of(board, shown.promise.rescuer)} shown={shown}/>
+        }
+      </ul>
+    </div>
+  }
+}
+
+view PromiseRow(trip: ShownTrip, car: ShownCar, shown: ShownPromise) {
+  live decision = calls.deciding_on(shown.promise)
+  var is_confirming = false
+
+  fn call_off() {
+    detail = "The fans that {car.name} was fetching will need a ride again."
+    if await dialog.confirm("Call off this pickup?", detail: detail, accept: "Call it off", decline: "Keep it", is_destructive: true) {
+      await Server.pickups.call_off(trip.id, @decision.seen)
+    }
+  }
+
+  <li>
+    <div class="about">
+      <strong>"{car.name} is fetching {shown.promise.fans}"</strong>
+      <small>"{car.details.description} · {last_seen(trip.plan, car)}"</small>
+    </div>
+    if car.status is :quiet { <StatusBadge status={car.status}/> }
+    <CallLink car={car}/>
+    if shown.may_settle {
+      <div class="actions">
+        <button aria-label="They're aboard with {car.name}" on.click={@is_confirming = true}>"They're aboard"</button>
+        <button class="ghost" aria-label="Call off {car.name}'s pickup" on.click={await call_off()}>"Call off"</button>
+      </div>
+    }
+    if @is_confirming {
+      <AboardDialog
+        key={shown.promise.fans}
+        name={car.name}
+        promised={shown.promise.fans}
+        on.confirm={
+          await Server.pickups.confirm(trip.id, @decision.seen, value)
+          @is_confirming = false
+        }
+        on.close={@is_confirming = false}
+      />
+    }
+  </li>
+}
+
+view AboardDialog(name: Text, promised: Int, on.confirm: Int, on.close) {
+  var fans = promised
+
+  <dialog.Dialog aria-label="Confirm the pickup" on.close={on.close()}>
+    <h2>"Are they in {name}'s car?"</h2>
+    <p class="muted">"Only confirm those who have got in. Any others will need a ride again."</p>
+    <form on.submit={await on.confirm(@fans)}>
+      <Stepper label="Fans aboard" count={edit @fans} least={1} most={promised}/>
+      <Buttons label="Confirm {@fans} aboard" on.cancel={on.close()}/>
+    </form>
+  </dialog.Dialog>
+}
+
+pub view Proposals(plan: Plan, board: Board, group: Group) {
+  if not group.proposals.is_empty() {
+    <div>
+      <h4>"Seats still coming, nearest first"</h4>
+      <ol class="helpers proposals">
+        for proposal in group.proposals key proposal.driver {
+          car = car_of(board, proposal.driver)
+          <li>
+            <div class="about">
+              <strong>"{car.name} · {distance(plan, car, group.report.spot)}"</strong>
+              <small>"{last_seen(plan, car)} · {free_seats(car.free_seats)}"</small>
+            </div>
+            if car.status is :quiet { <StatusBadge status={car.status}/> }
+            <span class="badge" class.primary={proposal.fans > 0}>
+              if proposal.fans > 0 { "Asked for {proposal.fans}" } else { "Backup" }
+            </span>
+            <CallLink car={car}/>
+          </li>
+        }
+      </ol>
+    </div>
+  }
+  if not group.declined.is_empty() {
+    <p class="muted declined">"Not being asked again: {locale.list(group.declined)}."</p>
+  }
+  if group.without_seat > 0 {
+    <p class="alert warning">
+      "No seat is being offered for {group.without_seat} of them. Think about a taxi, or ring round."
+    </p>
+  }
+}
+
+fn distance(plan: Plan, car: ShownCar, spot: Spot) -> Text {
+  position = car.standing.position
+  if position < 0 { return "not set off" }
+  if position == spot.position { return if spot.is_on_road { "one stop back" } else { "at the same stop" } }
+  drive = locale.duration(plan.drive(position, spot.position))
+  if spot.is_on_road { "over {drive} back" } else { "{drive} back" }
+}
+
+pub view Rescues(group: Group) {
+  if not group.rescues.is_empty() {
+    <div>
+      <h4>"Safely aboard"</h4>
+      <ul class="helpers rescues">
+        for i, rescue in group.rescues key i {
+          <li>
+            <strong class="about">"{rescue.fans} with {rescue.name}"</strong>
+            <small>{locale.moment_time(rescue.at)}</small>
+          </li>
+        }
+      </ul>
+    </div>
+  }
+}

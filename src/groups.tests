@@ -1,0 +1,111 @@
+// A rescue, as the people in it see it on their pages.
+import test_tabs { becomes_true, css }
+import server/scenarios { wait }
+import ./board { figure }
+import ./cars { driver_of }
+import ./fixtures { seats, waiting_at }
+import ./main { play }
+import ./pickups { Scene, dana_is_stranded }
+
+with scenarios, test_tabs
+
+test "cars that haven't passed are listed nearest first, and a backup moves up" {
+  play(() => {
+    Scene { admin, trip, dana, .. } = dana_is_stranded()
+    _ = driver_of(admin, trip, "lee", seats(2))
+    (raj, kim) = (driver_of(admin, trip, "raj", seats(1)), driver_of(admin, trip, "kim", seats(5)))
+    raj.check_in(2)
+    kim.check_in(3)
+    tab = dana.open_board()
+    expect tab.texts(css(".proposals li")) == [
+      "raj · at the same stop Checked in at Charnock Richard, 9:00 AM · 1 free seat Asked for 1 Call",
+      "sam · 45m back Checked in at Keele, 9:00 AM · 3 free seats Asked for 3 Call",
+      "lee · not set off No check-in yet · 2 free seats Backup Call",
+    ]
+    expect kim.open_board().count(css(".offer")) == 0 and tab.count(css(".offer")) == 0
+
+    rajs_tab = raj.open_board()
+    rajs_tab.click("Can't help")
+    expect rajs_tab.is_visible("You aren't being asked, but you can still help.")
+    expect rajs_tab.texts(css(".proposals .badge")) == ["Asked for 3", "Asked for 1"]
+    expect rajs_tab.is_visible("Not being asked again: raj.")
+    expect rajs_tab.count(css(".alert.warning")) == 0
+  })
+}
+
+test "fans go from needing a ride to promised, and are rescued only once they're aboard" {
+  play(() => {
+    Scene { dana, sam, .. } = dana_is_stranded()
+    (roadside, tab) = (dana.open_board(), sam.open_board())
+    expect tab.is_visible("You haven't passed them. Can you take 3?")
+    expect tab.has_text(css(".alert.warning"), "No seat is being offered for 1 of them.")
+    tab.click("Pick up 3")
+    labels = ["Need a ride", "Pickup coming", "Rescued", "Free seats"]
+    expect labels.map(label => figure(tab, label)) == ["1", "3", "0", "0"]
+
+    tab.type("Stop", "Tebay")
+    tab.click("Check in at Tebay")
+    expect tab.has_text(css(".car-panel"), "First confirm that they're aboard, or call it off.")
+
+    wait(2s)
+    expect roadside.texts(css(".promises strong")) == ["sam is fetching 3"]
+    roadside.click("They're aboard with sam")
+    roadside.click("Fans aboard: fewer")
+    roadside.click("Confirm 2 aboard")
+    expect labels.map(label => figure(roadside, label)) == ["2", "0", "2", "1"]
+    expect roadside.texts(css(".rescues strong")) == ["2 with sam"]
+    expect figure(roadside, "At the ground") == "0 of 6"
+
+    // Sam's form has to start from the new numbers, or the two seats would be on offer again.
+    expect becomes_true(3s, () => tab.texts(css(".car-panel output")) == ["3", "1"])
+    expect tab.is_visible("Pick up 1")
+  })
+}
+
+test "of two drivers who press together, the second is told how many are left" {
+  play(() => {
+    Scene { admin, trip, sam, .. } = dana_is_stranded()
+    raj = driver_of(admin, trip, "raj", seats(3))
+    (first, second) = (sam.open_board(), raj.open_board())
+    expect second.is_visible("You haven't passed them. Can you take 1?")
+    second.click("Fans to take: more")
+    second.set_network(:late_request(1500ms))
+    second.click("Pick up 2")
+    first.click("Pick up 3")
+    expect becomes_true(5s, () => second.has_text(css("body"), "You can take 1 at most."))
+
+    wait(1s)
+    second.click("Pick up 1")
+    expect second.texts(css(".banner h2")) == ["4 waiting for pickup"]
+    expect second.texts(css(".promises strong")) == ["sam is fetching 3", "raj is fetching 1"]
+    expect not second.is_visible("They're aboard with sam")
+  })
+}
+
+test "a group sees that its ride has gone quiet, and calls it off" {
+  play(() => {
+    Scene { dana, sam, .. } = dana_is_stranded()
+    sam.accept(3)
+    wait(66m)
+    tab = dana.open_board()
+    expect tab.texts(css(".promises .badge")) == ["Gone quiet"]
+    tab.click("Call off sam's pickup")
+    tab.click("Call it off")
+    expect tab.texts(css(".banner h2")) == ["4 still need a ride"]
+    expect tab.has_text(css(".alert.warning"), "for 4 of them") and sam.car().free_seats == 3
+  })
+}
+
+test "when a rescuer breaks down, both groups need a ride, and the total has them all" {
+  play(() => {
+    Scene { admin, trip, dana, sam } = dana_is_stranded()
+    driver_of(admin, trip, "raj", seats(1)).check_in(0)
+    sam.accept(3)
+    wait(1s)
+    sam.break_down(waiting_at(1, 2, is_on_road: true))
+    tab = dana.open_board()
+    expect tab.texts(css(".banner h2")) == ["4 still need a ride", "2 still need a ride"]
+    expect tab.texts(css(".proposals strong")) == ["raj · 1h 15m back", "raj · over 30m back"]
+    expect figure(tab, "Need a ride") == "6"
+  })
+}
