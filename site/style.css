@@ -3,11 +3,15 @@
 /* The green of a pitch, which is also the green of a road sign. */
 @palette { color: #15713f }
 
-:root { --pitch: #0f4d2c; --floodlight: #ffd84d }
+:root { --pitch: #0f4d2c; --floodlight: #ffd84d; --amber: color-mix(in srgb, var(--floodlight) 20%, var(--card)) }
+
+/* The look spaces headings for prose. Here the boxes that they're in do the spacing. */
+.board :is(h2, h3, h4), .scoreboard h1, .ticket h3 { margin-block: 0 }
 
 .doorway > hgroup { width: 100%; max-width: 24rem; margin: 6vh auto 0; text-align: center }
 .doorway .brand { display: inline-flex; gap: 0.5rem; align-items: center; color: var(--primary-text); font-size: 1.6rem; font-weight: 800; text-decoration: none }
 
+.trouble { max-width: 32rem; margin: 12vh auto; padding-inline: 1rem; text-align: center }
 .form-page { width: 100%; max-width: 40rem; margin-inline: auto }
 .heading { display: flex; gap: 0.6rem; align-items: center }
 .heading > hgroup { flex: 1; min-width: 0; overflow-wrap: anywhere }
@@ -16,7 +20,7 @@
 /* Drivers press these on a phone, in a hurry. */
 .actions { display: flex; flex-wrap: wrap; gap: 0.5rem }
 .actions > button { flex: 1 1 auto; height: auto; min-height: 2.75rem; white-space: normal }
-.hazard { border-color: var(--destructive); color: var(--destructive) }
+.hazard { border: 1px solid var(--destructive); background: none; color: var(--destructive) }
 
 /* A stranded group's color, on its card and on the road. */
 .stage-needy { --stage: #c22a21 }

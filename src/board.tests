@@ -52,23 +52,23 @@ test "the road shows each car at its last stop, and who has gone quiet" {
     raj.check_in(1)
     kim.check_in(4)
     tab = raj.open_board()
-    expect figure(tab, "Cars gone quiet") == "0"
+    expect figure(tab, "Quiet cars") == "0"
 
     // Nothing is saved meanwhile, so only the clock can bring this to the screen.
     wait(6m)
     expect tab.texts(css(".place")) == [
       "Club car park 9:30 AM",
-      "1 Keele 10:00 AM sam 2 aboard · 3 free seats Last heard 1 hour ago Gone quiet Call raj (you) 4 aboard · 1 free seat After kickoff ~1:25 PM",
+      "1 Keele 10:00 AM sam 2 aboard · 3 free seats Last heard 1 hour ago Gone quiet raj (you) 4 aboard · 1 free seat After kickoff ~1:25 PM",
       "2 Charnock Richard 10:45 AM",
       "3 Tebay 11:45 AM",
       "Brunton Park 12:25 PM kim 1 aboard Arrived 11:00 AM",
     ]
-    expect figure(tab, "Cars gone quiet") == "1" and figure(tab, "Free seats") == "4"
+    expect figure(tab, "Quiet cars") == "1" and figure(tab, "Free seats") == "4"
     expect figure(tab, "At the ground") == "1 of 7"
     expect tab.attribute("Call sam", "href") == "tel:07700900123"
 
     sam.open_board().click("Not there yet, all fine")
-    expect becomes_true(5s, () => figure(tab, "Cars gone quiet") == "0")
+    expect becomes_true(5s, () => figure(tab, "Quiet cars") == "0")
   })
 }
 

@@ -18,9 +18,9 @@ test "cars that haven't passed are listed nearest first, and a backup moves up" 
     kim.check_in(3)
     tab = dana.open_board()
     expect tab.texts(css(".proposals li")) == [
-      "raj · at the same stop Checked in at Charnock Richard, 9:00 AM · 1 free seat Asked for 1 Call",
-      "sam · 45m back Checked in at Keele, 9:00 AM · 3 free seats Asked for 3 Call",
-      "lee · not set off No check-in yet · 2 free seats Backup Call",
+      "raj · at the same stop Checked in at Charnock Richard, 9:00 AM · 1 free seat Asked for 1",
+      "sam · 45m back Checked in at Keele, 9:00 AM · 3 free seats Asked for 3",
+      "lee · not set off No check-in yet · 2 free seats Backup",
     ]
     expect kim.open_board().count(css(".offer")) == 0 and tab.count(css(".offer")) == 0
 

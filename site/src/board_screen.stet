@@ -17,7 +17,9 @@ view BoardScreen(trip_id: Text) at "/trips/{trip_id}" in Shell {
   <Figures totals={@shown.totals}/>
   <div class="board">
     <div class="stack">
-      for group in @shown.groups { <GroupCard trip={@trip} board={@shown} group={group}/> }
+      for group in @shown.groups if group.report.waiting > 0 {
+        <GroupCard trip={@trip} board={@shown} group={group}/>
+      }
       if not @trip.plan.note.is_blank() { <p class="note">{@trip.plan.note}</p> }
       if not @trip.is_over {
         <div class="card">
@@ -27,6 +29,9 @@ view BoardScreen(trip_id: Text) at "/trips/{trip_id}" in Shell {
             <JoinTheConvoy trip_id={trip_id}/>
           }
         </div>
+      }
+      for group in @shown.groups if group.report.waiting == 0 {
+        <GroupCard trip={@trip} board={@shown} group={group}/>
       }
     </div>
     <div class="stack">
@@ -38,11 +43,15 @@ view BoardScreen(trip_id: Text) at "/trips/{trip_id}" in Shell {
 
 view Figures(totals: Totals) {
   <dl class="figures">
-    <div class.urgent={totals.needing_ride > 0}><dt>"Need a ride"</dt><dd>"{totals.needing_ride}"</dd></div>
-    <div class.caution={totals.awaiting_pickup > 0}><dt>"Pickup coming"</dt><dd>"{totals.awaiting_pickup}"</dd></div>
+    <div class.urgent={totals.needing_ride > 0}>
+      <dt>"Need a ride"</dt><dd>"{totals.needing_ride}"</dd>
+    </div>
+    <div class.caution={totals.awaiting_pickup > 0}>
+      <dt>"Pickup coming"</dt><dd>"{totals.awaiting_pickup}"</dd>
+    </div>
     <div><dt>"Rescued"</dt><dd>"{totals.rescued}"</dd></div>
     <div class.caution={totals.quiet_cars > 0}>
-      <dt>"Cars gone quiet"</dt><dd>"{totals.quiet_cars}"</dd>
+      <dt>"Quiet cars"</dt><dd>"{totals.quiet_cars}"</dd>
     </div>
     <div><dt>"Free seats"</dt><dd>"{totals.seats_on_the_road}"</dd></div>
     <div>

@@ -12,17 +12,21 @@ import ../../src/trips { ShownTrip }
 import ./car_forms { LoadFields }
 import ./layout { Buttons, Field }
 
-// It starts from the likeliest case, which is everyone in the car, on the road after their last stop.
+// It starts from the likeliest case, which is everyone in the car, on the road after their last
+// stop.
 pub view ReportDialog(trip: ShownTrip, car: ShownCar, on.close) {
   var draft = Draft.of(Report {
     spot: Spot { position: max(0, car.standing.position), is_on_road: true },
     waiting: min(60, car.standing.load.people()),
   })
+
   live route = calls.deciding_on(trip.plan.stop_ids())
 
   <dialog.Dialog aria-label="Report a breakdown" on.close={on.close()}>
     <h2>"Report a breakdown"</h2>
-    <p class="muted">"Get everyone somewhere safe first. Other cars can't stop on a hard shoulder."</p>
+    <p class="muted">
+      "Get everyone somewhere safe first. Other cars can't stop on a hard shoulder."
+    </p>
     <form
       edits={edit @draft}
       key={car.driver}
@@ -67,10 +71,18 @@ view ReportFields(plan: Plan, car: ShownCar, edit draft: Draft<Report>) {
       for i, spot in @spots key i { <option value={i}>{spot.describe(plan)}</option> }
     </select>
   </label>
-  <Field label="How many are waiting for a ride?" type="number" value={edit @draft.waiting} required/>
+  <Field
+    label="How many are waiting for a ride?"
+    type="number"
+    value={edit @draft.waiting}
+    required
+  />
   <label>
     "How will drivers find you?"
-    <textarea value={edit @draft.directions} placeholder="Lay-by just after junction 36, by the burger van"></textarea>
+    <textarea
+      value={edit @draft.directions}
+      placeholder="Lay-by just after junction 36, by the burger van"
+    ></textarea>
   </label>
 }
 

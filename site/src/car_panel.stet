@@ -49,7 +49,9 @@ pub view CarPanel(trip: ShownTrip, car: ShownCar) {
         </div>
       }
     }
-    if @is_reporting { <ReportDialog trip={trip} car={car} on.close={@is_reporting = false}/> }
+    if @is_reporting {
+      <ReportDialog trip={trip} car={car} on.close={@is_reporting = false}/>
+    }
   </div>
 }
 

@@ -6,7 +6,8 @@ import ../../src/board { Board, ShownCar }
 import ../../src/progress { Status }
 
 pub fn car_of(board: Board, driver: Str) -> ShownCar {
-  board.cars.first_where(car => car.driver == driver) else panic("the board has every car that it names")
+  board.cars.first_where(car => car.driver == driver)
+    else panic("the board has every car that it names")
 }
 
 pub table status_label(status: Status) -> Str {
@@ -31,12 +32,12 @@ pub view StatusBadge(status: Status) {
 pub view CallLink(car: ShownCar) {
   if not car.details.phone.is_blank() and not car.is_mine {
     <a
-      class="button small"
+      class="button icon"
       href="tel:{car.details.phone.replace(" ", "")}"
       aria-label="Call {car.name}"
       title={car.details.phone}
     >
-      <Icon name={icons.phone}/>"Call"
+      <Icon name={icons.phone}/>
     </a>
   }
 }

@@ -14,7 +14,9 @@ pub view GroupCard(trip: ShownTrip, board: Board, group: Group) {
 
   <article class="group stage-{stage(group)}" aria-label="{@car.name}'s group">
     <div class="banner">
-      <Icon name={if group.report.waiting == 0 { icons.circle_check } else { icons.triangle_alert }}/>
+      <Icon
+        name={if group.report.waiting == 0 { icons.circle_check } else { icons.triangle_alert }}
+      />
       <h2>{headline(group)}</h2>
       <Tally group={group}/>
     </div>
@@ -22,7 +24,10 @@ pub view GroupCard(trip: ShownTrip, board: Board, group: Group) {
       <div class="heading">
         <hgroup>
           <h3>"{@car.name}'s group, {group.report.spot.describe(trip.plan)}"</h3>
-          <p>"{@car.details.description} · reported " <RelativeTime at={group.reported_at} is_past={true}/></p>
+          <p>
+            "{@car.details.description} · reported "
+            <RelativeTime at={group.reported_at} is_past={true}/>
+          </p>
         </hgroup>
         <CallLink car={@car}/>
       </div>
@@ -30,10 +35,17 @@ pub view GroupCard(trip: ShownTrip, board: Board, group: Group) {
         <p class="directions"><Icon name={icons.map_pin}/><span>{group.report.directions}</span></p>
       }
       if group.may_take > 0 and board.cars.first_where(it => it.is_mine) is some(mine) {
-        <Offer key={group.request.breakdown_id} trip_id={trip.id} group={group} my_id={mine.driver}/>
+        <Offer
+          key={group.request.breakdown_id}
+          trip_id={trip.id}
+          group={group}
+          my_id={mine.driver}
+        />
       }
       <Promises trip={trip} board={board} group={group}/>
-      if not trip.is_over { <Proposals plan={trip.plan} board={board} group={group}/> }
+      if not trip.is_over {
+        <Proposals plan={trip.plan} board={board} group={group}/>
+      }
       <Rescues group={group}/>
       if @car.may_act { <GroupButtons trip={trip} car={@car} group={group}/> }
     </div>
@@ -41,13 +53,23 @@ pub view GroupCard(trip: ShownTrip, board: Board, group: Group) {
 }
 
 pub fn stage(group: Group) -> Literal {
-  if group.needing_ride > 0 { "needy" } else if group.report.waiting > 0 { "covered" } else { "done" }
+  if group.needing_ride > 0 {
+    "needy"
+  } else if group.report.waiting > 0 {
+    "covered"
+  } else {
+    "done"
+  }
 }
 
 pub fn headline(group: Group) -> Text {
   if group.needing_ride == 1 { return "1 still needs a ride" }
   if group.needing_ride > 1 { return "{group.needing_ride} still need a ride" }
-  if group.report.waiting > 0 { "{group.report.waiting} waiting for pickup" } else { "Nobody is waiting" }
+  if group.report.waiting > 0 {
+    "{group.report.waiting} waiting for pickup"
+  } else {
+    "Nobody is waiting"
+  }
 }
 
 // A figure for each fan: aboard, promised a seat, or in need of one.
@@ -60,9 +82,15 @@ view Tally(group: Group) {
     role="img"
     aria-label="{@aboard} aboard, {@promised} promised a seat, {group.needing_ride} without one"
   >
-    for i in 0..@aboard key i { <span class="aboard" title="Aboard"><Icon name={icons.check}/></span> }
-    for i in 0..@promised key i { <span class="promised" title="Promised a seat"><Icon name={icons.clock}/></span> }
-    for i in 0..group.needing_ride key i { <span class="needy" title="Needs a ride"><Icon name={icons.user}/></span> }
+    for i in 0..@aboard key i {
+      <span class="aboard" title="Aboard"><Icon name={icons.check}/></span>
+    }
+    for i in 0..@promised key i {
+      <span class="promised" title="Promised a seat"><Icon name={icons.clock}/></span>
+    }
+    for i in 0..group.needing_ride key i {
+      <span class="needy" title="Needs a ride"><Icon name={icons.user}/></span>
+    }
   </div>
 }
 
@@ -74,6 +102,16 @@ view GroupButtons(trip: ShownTrip, car: ShownCar, group: Group) {
     <button on.click={@is_updating = true}>"Update place or number"</button>
     <button on.click={@is_resuming = true}>"The car is moving again"</button>
   </div>
-  if @is_updating { <UpdateDialog trip={trip} car={car} group={group} on.close={@is_updating = false}/> }
-  if @is_resuming { <ResumeDialog key={group.request.breakdown_id} trip_id={trip.id} car={car} group={group} on.close={@is_resuming = false}/> }
+  if @is_updating {
+    <UpdateDialog trip={trip} car={car} group={group} on.close={@is_updating = false}/>
+  }
+  if @is_resuming {
+    <ResumeDialog
+      key={group.request.breakdown_id}
+      trip_id={trip.id}
+      car={car}
+      group={group}
+      on.close={@is_resuming = false}
+    />
+  }
 }

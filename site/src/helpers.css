@@ -3,5 +3,6 @@ h4 { color: var(--muted-foreground); font-size: 0.72rem; font-weight: 700; lette
 .helpers > li { display: flex; flex-wrap: wrap; gap: 0.4rem 0.5rem; align-items: center; margin: 0; padding-block: 0.5rem }
 .helpers > li + li { border-top: 1px solid var(--border) }
 .helpers > li > .actions { flex-basis: 100% }
-.about { display: grid; flex: 1 1 9rem; overflow-wrap: anywhere }
+.about { display: grid; flex: 1 1 7rem; overflow-wrap: anywhere }
 .helpers > li > small, .about small { color: var(--muted-foreground) }
+.badges { display: grid; gap: 0.2rem; justify-items: end }

@@ -18,7 +18,12 @@ pub view Promises(trip: ShownTrip, board: Board, group: Group) {
       <h4>"On their way"</h4>
       <ul class="helpers promises">
         for shown in group.promises key shown.promise.rescuer {
-          <PromiseRow key={shown.promise.rescuer} trip={trip} car={car_of(board, shown.promise.rescuer)} shown={shown}/>
+          <PromiseRow
+            key={shown.promise.rescuer}
+            trip={trip}
+            car={car_of(board, shown.promise.rescuer)}
+            shown={shown}
+          />
         }
       </ul>
     </div>
@@ -31,7 +36,13 @@ view PromiseRow(trip: ShownTrip, car: ShownCar, shown: ShownPromise) {
 
   fn call_off() {
     detail = "The fans that {car.name} was fetching will need a ride again."
-    if await dialog.confirm("Call off this pickup?", detail: detail, accept: "Call it off", decline: "Keep it", is_destructive: true) {
+    if await dialog.confirm(
+      "Call off this pickup?",
+      detail: detail,
+      accept: "Call it off",
+      decline: "Keep it",
+      is_destructive: true,
+    ) {
       await Server.pickups.call_off(trip.id, @decision.seen)
     }
   }
@@ -45,8 +56,12 @@ view PromiseRow(trip: ShownTrip, car: ShownCar, shown: ShownPromise) {
     <CallLink car={car}/>
     if shown.may_settle {
       <div class="actions">
-        <button aria-label="They're aboard with {car.name}" on.click={@is_confirming = true}>"They're aboard"</button>
-        <button class="ghost" aria-label="Call off {car.name}'s pickup" on.click={await call_off()}>"Call off"</button>
+        <button aria-label="They're aboard with {car.name}" on.click={@is_confirming = true}>
+          "They're aboard"
+        </button>
+        <button class="ghost" aria-label="Call off {car.name}'s pickup" on.click={await call_off()}>
+          "Call off"
+        </button>
       </div>
     }
     if @is_confirming {
@@ -89,10 +104,12 @@ pub view Proposals(plan: Plan, board: Board, group: Group) {
               <strong>"{car.name} · {distance(plan, car, group.report.spot)}"</strong>
               <small>"{last_seen(plan, car)} · {free_seats(car.free_seats)}"</small>
             </div>
-            if car.status is :quiet { <StatusBadge status={car.status}/> }
-            <span class="badge" class.primary={proposal.fans > 0}>
-              if proposal.fans > 0 { "Asked for {proposal.fans}" } else { "Backup" }
-            </span>
+            <div class="badges">
+              if car.status is :quiet { <StatusBadge status={car.status}/> }
+              <span class="badge" class.primary={proposal.fans > 0}>
+                if proposal.fans > 0 { "Asked for {proposal.fans}" } else { "Backup" }
+              </span>
+            </div>
             <CallLink car={car}/>
           </li>
         }
@@ -112,7 +129,10 @@ pub view Proposals(plan: Plan, board: Board, group: Group) {
 fn distance(plan: Plan, car: ShownCar, spot: Spot) -> Text {
   position = car.standing.position
   if position < 0 { return "not set off" }
-  if position == spot.position { return if spot.is_on_road { "one stop back" } else { "at the same stop" } }
+  if position == spot.position {
+    return if spot.is_on_road { "one stop back" } else { "at the same stop" }
+  }
+
   drive = locale.duration(plan.drive(position, spot.position))
   if spot.is_on_road { "over {drive} back" } else { "{drive} back" }
 }

@@ -20,7 +20,9 @@ pub view Layout(children: view()) {
 }
 
 // Goes around the screens that a visitor can see.
-pub view Doorway(children: view()) in Layout {
+pub view VisitorLayout(children: view()) in Layout { <Doorway>children()</Doorway> }
+
+pub view Doorway(children: view()) {
   <main class="flow narrow doorway">
     <hgroup>
       <a class="brand" href="/"><Icon name={icons.route}/>"Nobody Misses Kickoff"</a>
@@ -36,7 +38,7 @@ pub view Doorway(children: view()) in Layout {
 pub view Shell(children: view()) in Layout {
   live name = await Server.account.my_name()
   live is_organizer = await Server.account.is_organizer()
-  live section = router.segments().first() else "trips"
+  live section = router.segments().first() else ""
 
   task live { await Server.follow_changes() }
 
@@ -44,7 +46,7 @@ pub view Shell(children: view()) in Layout {
     <header>
       <a class="brand" href="/"><Icon name={icons.route}/>"Nobody Misses Kickoff"</a>
       <nav>
-        <a href="/" aria-current={if @section == "trips" { "page" }}>
+        <a href="/" aria-current={if @section is not "people" | "account" { "page" }}>
           <Icon name={icons.car_front}/>"Trips"
         </a>
         if @is_organizer {

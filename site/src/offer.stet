@@ -30,7 +30,9 @@ pub view Offer(trip_id: Text, group: Group, my_id: Text) {
         "Pick up {@fans}"
       </button>
       if @asked is not none and not group.promises.any(shown => shown.promise.rescuer == my_id) {
-        <button on.click={await Server.pickups.decline(trip_id, @request.seen)}>"Can't help"</button>
+        <button on.click={await Server.pickups.decline(trip_id, @request.seen)}>
+          "Can't help"
+        </button>
       }
     </div>
   </div>

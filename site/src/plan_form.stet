@@ -23,7 +23,7 @@ pub view PlanFields(edit draft: Draft<Plan>) {
     <hgroup>
       <h2>"The road"</h2>
       <p>
-        "List the stops in order, ending with the ground. The driving times tell the board when a car has gone quiet."
+        "List the stops in order, ending with the ground. Give each the drive from the one before, so that the board can tell when a car has gone quiet."
       </p>
     </hgroup>
     <Field label="Meeting point" value={edit @draft.meeting_point} required/>

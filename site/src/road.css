@@ -18,8 +18,8 @@
 .cars { display: grid; gap: 0.4rem }
 .car { display: flex; flex-wrap: wrap; gap: 0.3rem 0.65rem; align-items: center; margin: 0; padding: 0.5rem 0.75rem; border: 1px solid var(--border); border-radius: var(--radius); background: var(--card) }
 .mine { border-color: var(--primary); box-shadow: 0 0 0 1px var(--primary) }
-.quiet { border-color: var(--warning); background: color-mix(in srgb, var(--warning) 10%, var(--card)) }
-.about { display: grid; flex: 1 1 8rem; overflow-wrap: anywhere }
+.quiet { border-color: #d9a400; background: var(--amber) }
+.about { display: grid; flex: 1 1 5rem; overflow-wrap: anywhere }
 .about small, .arrival:not(.danger) small { color: var(--muted-foreground) }
 .arrival { display: grid; text-align: end; font-variant-numeric: tabular-nums }
 .arrival span { font-weight: 600 }

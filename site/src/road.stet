@@ -39,7 +39,9 @@ pub view Road(plan: Plan, board: Board) {
         </div>
         <CarList plan={plan} cars={@running.filter(car => car.standing.position == position)}/>
         for group in board.groups.sorted_by(it => it.report.spot.is_on_road) {
-          if group.report.spot.position == position { <GroupOnRoad plan={plan} board={board} group={group}/> }
+          if group.report.spot.position == position {
+            <GroupOnRoad plan={plan} board={board} group={group}/>
+          }
         }
       </li>
     }
