@@ -105,3 +105,27 @@ test "a driver corrects their phone number, and then takes their car off the boa
     expect tab.is_visible("I'm driving") and sam.board().cars.is_empty()
   })
 }
+
+test "the sheet shows who passed which stop, and an organizer checks a car in from it" {
+  play(() => {
+    (admin, trip) = planned_trip()
+    tab = admin.open_tab("/trips/{trip}/cars")
+    expect tab.is_visible("No cars have been added yet.")
+    raj = driver_of(admin, trip, "raj", seats(1, passengers: 3))
+    sam = driver_of(admin, trip, "sam", seats(3))
+    sam.check_in(0)
+    wait(65m)
+    sam.check_in(2)
+    wait(2s)
+    expect tab.texts(css("tbody tr", showing: "Golf")) == [
+      "sam sam's Golf 07700 900123 On the way 9:00 AM passed 10:05 AM – – 1 3 Open",
+      "raj raj's Golf 07700 900123 Gone quiet – – – – – 3 1 Open",
+    ]
+
+    tab.click("Open raj's car")
+    tab.type("Stop", "Keele")
+    tab.click("Check in at Keele")
+    expect raj.car().standing.position == 1 and raj.car().status is :on_the_way
+    expect not raj.client.open_tab("/trips/{trip}/cars").is_visible("Open sam's car")
+  })
+}

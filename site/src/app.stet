@@ -4,6 +4,7 @@ import site
 import ./layout { Doorway, Layout }
 import ./account_screen
 import ./board_screen
+import ./cars_screen
 import ./join_screen
 import ./people_screen
 import ./plan_screens

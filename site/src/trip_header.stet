@@ -34,6 +34,7 @@ pub view TripHeader(trip: ShownTrip) {
       <a href="/trips/{trip.id}" aria-current={if @section == "board" { "page" }}>
         "Board"
       </a>
+      <a href="/trips/{trip.id}/cars" aria-current={if @section == "cars" { "page" }}>"Cars"</a>
       <a href="/trips/{trip.id}/travelers" aria-current={if @section == "travelers" { "page" }}>
         "Travelers"
       </a>
