@@ -48,3 +48,6 @@
 - If two groups are stranded, the same free seats are proposed to both. The first to be accepted gets them.
 - Time doesn't count against a car until the convoy has set off.
 - Removing someone from a trip replaces its link. An organizer sees every trip without joining it.
+- Stops that are in use can be renamed and retimed, and later ones changed freely. A breakdown
+  also holds the stop after it in place.
+- While fans are stranded, their driver can't leave the trip or be removed, and it can't be deleted.

@@ -59,3 +59,9 @@ pub fn Plan.position_of(self, stop_id: Int?) -> Size? {
 
 // What the positions on a screen stood for. Renaming a stop doesn't change this.
 pub fn Plan.stop_ids(self) -> List<Int> { @stops.map(stop => stop.id) }
+
+// Whether this plan begins with the same `count` stops as an earlier one.
+pub fn Plan.keeps_stops(self, earlier: Plan, count: Int) -> Bool {
+  count <= min(@stops.size, earlier.stops.size)
+    and @stop_ids()[..count] == earlier.stop_ids()[..count]
+}

@@ -83,6 +83,13 @@ pub fn Convoy.breakdown(self, driver: Str) -> Breakdown {
   @breakdowns.get(driver) else fail calls.invalid("That car is no longer broken down.")
 }
 
+// How many of the route's stops its positions depend on. A breakdown needs the stop after it too.
+pub fn Convoy.stops_in_use(self) -> Int {
+  reached = @cars.values().map(car => car.position()).max() else 0
+  ahead = @breakdowns.values().map(breakdown => breakdown.report.spot.position + 1).max() else 0
+  max(0, max(reached, ahead))
+}
+
 // ## Counting seats
 
 pub fn promised_by(pickups: [Pickup], rescuer: Str) -> Int {
@@ -111,4 +118,9 @@ pub fn Convoy.free_seats(self, driver: Str) -> Int {
 pub fn Convoy.needing_ride(self, stranded: Str) -> Int {
   breakdown = @breakdowns.get(stranded) else return 0
   breakdown.report.waiting - promised_to(@pickups, stranded)
+}
+
+// How many fans are at the roadside, in all the groups.
+pub fn Convoy.fans_waiting(self) -> Int {
+  @breakdowns.values().sum(breakdown => Int(breakdown.report.waiting))
 }

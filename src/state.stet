@@ -88,5 +88,13 @@ pub State is saved_state.Stored {
     })
 
     tx.guard_rule("people change only their own part of a convoy", is_fair)
+
+    keeps_route = trips.all_changes(before.trips, (trip_id, old_trip, new_trip) => {
+      (some(was), some(now)) = (old_trip, new_trip) else return true
+      fleet = convoys.get(trip_id)?.read(private_rows.read_as(trip_id)) else return false
+      now.plan.keeps_stops(was.plan, fleet.stops_in_use())
+    })
+
+    tx.guard_rule("a stop that a car has reached keeps its place", keeps_route)
   }
 }

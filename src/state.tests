@@ -87,3 +87,11 @@ test "only an organizer deletes a convoy" {
   user_id = each("sam", "olive")
   expect is_allowed(user_id, db => db.convoys.remove("away")) == (user_id == "olive")
 }
+
+test "a stop that a car has reached keeps its place" {
+  removed = each(0..4)
+  var plan = sample_plan()
+  _ = plan.stops.remove(removed)
+  trip = Trip { plan, link_code: "code" }
+  expect is_allowed("olive", db => db.trips.put("away", trip)) == (removed == 3)
+}

@@ -1,5 +1,5 @@
-// Planning trips, and listing them.
-import calls
+// Planning trips, listing them, and changing their plans.
+import calls { Edit, Seen }
 import server/backend { Now, Staff, Tx, User }
 import server/private_rows { Private }
 import ../share/plan { Plan }
@@ -7,32 +7,79 @@ import ./access { Viewer }
 import ./convoy { Convoy }
 import ./state { State, Trip }
 
-pub data ShownTrip { key id: Text, plan: Plan, is_over: Bool, may_organize: Bool }
-
-export query get(user: User, db: State, now: Now, id: Text) -> ShownTrip {
-  shown(access.viewer(db, user, id), now)
+pub data ShownTrip {
+  key id: Text,
+  plan: Plan,
+  is_over: Bool,
+  may_organize: Bool,
+  fans_waiting: Int,
 }
 
-fn shown(viewer: Viewer, now: Moment) -> ShownTrip {
+export query get(user: User, db: State, now: Now, id: Text) -> ShownTrip {
+  shown(db, access.viewer(db, user, id), now)
+}
+
+fn shown(db: State, viewer: Viewer, now: Moment) -> ShownTrip {
   ShownTrip {
     id: viewer.trip_id,
     plan: viewer.plan,
     is_over: viewer.plan.is_over(now),
     may_organize: viewer.may_organize(),
+    fans_waiting: viewer.convoy(db).fans_waiting(),
   }
 }
 
 // Gives the user's trips, in the order of their kickoffs.
 export query list(user: User, db: State, now: Now) -> List<ShownTrip> {
-  listed = access.trip_ids(db, user).map(id => shown(access.viewer(db, user, id), now))
+  listed = access.trip_ids(db, user).map(id => shown(db, access.viewer(db, user, id), now))
   listed.sorted_by(trip => trip.plan.kickoff)
 }
 
 // Returns the new trip's id.
 export mutation create(_: Staff, edit db: State, edit tx: Tx, plan: Plan) -> Text {
-  if plan.kickoff <= tx.now { fail calls.invalid("That kickoff has already passed.") }
+  check_kickoff(plan, tx.now)
   id = tx.new_id()
   db.trips.insert(id, Trip { plan, link_code: tx.new_id() })
   db.convoys.insert(id, Private(id, Convoy()))
   id
+}
+
+fn check_kickoff(plan: Plan, now: Moment) {
+  if plan.kickoff <= now { fail calls.invalid("That kickoff has already passed.") }
+}
+
+export mutation update(
+  staff: Staff,
+  edit db: State,
+  now: Now,
+  id: Text,
+  change: Edit<Plan>,
+) -> Plan {
+  user = User.of_staff(staff)
+  trip = access.trip_to_organize(db, user, id)
+  access.check_not_over(trip.plan, now)
+  plan = change.over(trip.plan)
+  if plan.kickoff != trip.plan.kickoff { check_kickoff(plan, now) }
+
+  in_use = access.viewer(db, user, id).convoy(db).stops_in_use()
+  if not plan.keeps_stops(trip.plan, in_use) {
+    fail calls.invalid(
+      "The convoy is using the route as far as {trip.plan.place_name(in_use)}. You can rename those stops, but only add, move or remove later ones."
+    )
+  }
+
+  db.trips.put(id, Trip { ..trip, plan })
+  plan
+}
+
+export mutation delete(staff: Staff, edit db: State, now: Now, id: Text, seen: Seen<Plan>) {
+  viewer = access.viewer(db, User.of_staff(staff), id)
+  seen.check_unchanged(viewer.plan)
+  if viewer.convoy(db).fans_waiting() > 0 and not viewer.plan.is_over(now) {
+    fail calls.invalid("Fans are still stranded, so this trip can't be deleted yet.")
+  }
+
+  db.trips.remove(id)
+  db.convoys.remove(id)
+  for key in db.travelers.all().under(id).keys() { db.travelers.remove(key) }
 }

@@ -1,8 +1,13 @@
 import test_tabs { BrowserTab, css }
 import server/scenarios { anonymous, wait }
+import ../share/plan { Stop }
 import ./account { joined, signed_in }
-import ./fixtures { sample_plan, today_at }
+import ./fixtures { sample_plan, seats, today_at, waiting_at }
 import ./main { play }
+import ./pickups { Scene, dana_is_stranded }
+import ./travelers { planned_trip, traveler }
+import ./cars { driver_of }
+import ./breakdowns
 
 with scenarios
 
@@ -77,5 +82,76 @@ test "a convoy that would set off after kickoff is explained, and the typing sta
     tab.click("Create the board")
     expect tab.has_text(css("form"), "The convoy has to set off before kickoff.")
     expect tab.value("Stop 2") == "Keele"
+  })
+}
+
+fn replanning(trip: Str, change: fn(edit Plan)) -> calls.ExportCall<Plan> {
+  var plan = sample_plan()
+  change(edit plan)
+  Server.trips.update(trip, Edit.of(sample_plan(), plan))
+}
+
+test "stops that the convoy is using can be renamed, and only later ones moved" with test_tabs {
+  play(() => {
+    Scene { admin, trip, dana, .. } = dana_is_stranded()
+    tab = admin.open_tab("/")
+    expect tab.texts(css(".ticket .badge")) == ["4 stranded"]
+    tab.visit("/trips/{trip}/plan")
+    tab.click("Remove Stop 3")
+    tab.click("Save the plan")
+    expect tab.has_text(css("form"), "The convoy is using the route as far as Tebay.")
+
+    _ = admin.send(replanning(trip, plan => {
+      plan.stops[1].name = "Charnock"
+      plan.stops.insert(3, Stop { id: 9, name: "Southwaite" })
+    }))
+
+    expect dana.open_board().is_visible("dana's group, at Charnock")
+  })
+}
+
+test "a driver whose screen has the old route isn't put at the wrong stop" {
+  play(() => {
+    (admin, trip) = planned_trip()
+    sam = driver_of(admin, trip, "sam", seats(3))
+    _ = admin.send(replanning(trip, plan => plan.stops.insert(0, Stop { id: 9, name: "Stafford" })))
+    expect sam.break_down(waiting_at(2, 2)) fails e and e.message.contains("route has just changed")
+    sam.check_in(1)
+    expect sam.car().standing.position == 2
+  })
+}
+
+test "only an organizer changes a plan, not over another's change, and not into the past" {
+  play(() => {
+    (admin, trip) = planned_trip()
+    (sam, _) = traveler(admin, trip, "sam")
+    renaming = replanning(trip, plan => plan.opponent = "Barrow")
+    expect sam.send(renaming) fails e and e.kind is :forbidden
+    expect sam.send(Server.trips.delete(trip, Seen.of(sample_plan()))) fails e
+      and e.kind is :forbidden
+
+    wait(1h)
+    expect admin.send(replanning(trip, plan => plan.kickoff = today_at("09:45"))) fails e
+      and e.message == "That kickoff has already passed."
+    _ = admin.send(renaming)
+    expect admin.send(replanning(trip, plan => plan.opponent = "Bury")) fails e
+      and e.code == "changed_elsewhere"
+    wait(15h)
+    expect admin.send(renaming) fails e and e.message.contains("This trip is over")
+  })
+}
+
+test "a trip can't be deleted while fans are stranded, and then it's gone for all" with test_tabs {
+  play(() => {
+    Scene { admin, trip, dana, sam } = dana_is_stranded()
+    expect admin.send(Server.trips.delete(trip, Seen.of(sample_plan()))) fails e
+      and e.message.contains("still stranded")
+    dana.client.send(Server.breakdowns.resume(trip, dana.id, Seen.of(4), seats(1)))
+
+    tab = admin.open_tab("/trips/{trip}/plan")
+    tab.click("Delete trip")
+    tab.click("Delete")
+    expect tab.address() == "/" and sam.client.send(Server.trips.list()).is_empty()
+    expect sam.open_board().is_visible("You aren't on this trip, or it has been deleted.")
   })
 }

@@ -26,8 +26,9 @@ pub view Scoreboard(plan: Plan, is_over: Bool) {
 
 pub view TripHeader(trip: ShownTrip) {
   live section = router.segments().get(2) else "board"
+  live alarm = if trip.fans_waiting > 0 and not trip.is_over { "({trip.fans_waiting} stranded) " } else { "" }
 
-  <title>"Away at {trip.plan.opponent}"</title>
+  <title>"{@alarm}Away at {trip.plan.opponent}"</title>
   <div class="trip-header">
     <Scoreboard plan={trip.plan} is_over={trip.is_over}/>
     <nav aria-label="This trip">
@@ -38,6 +39,9 @@ pub view TripHeader(trip: ShownTrip) {
       <a href="/trips/{trip.id}/travelers" aria-current={if @section == "travelers" { "page" }}>
         "Travelers"
       </a>
+      if trip.may_organize {
+        <a href="/trips/{trip.id}/plan" aria-current={if @section == "plan" { "page" }}>"Plan"</a>
+      }
     </nav>
   </div>
 }
