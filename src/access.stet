@@ -6,7 +6,7 @@ import server/private_rows { Reader }
 import ../share/plan { Plan }
 import ./convoy { Convoy }
 import ./roles { Role }
-import ./state { State, Trip }
+import ./state { Event, State, Trip }
 
 // Someone who may see one trip. Only `viewer` makes one, so nothing can skip its test.
 pub check Viewer {
@@ -56,6 +56,14 @@ pub fn invited_to(db: State, code: Str) -> (Text, Plan) {
 pub fn Viewer.convoy(self, db: State) -> Convoy {
   stored = db.convoys.get(@trip_id) else panic("every trip has a convoy")
   stored.read(@reader) else panic("a convoy belongs to its trip")
+}
+
+// The end of the trip's log, newest first, with each line's number.
+pub fn Viewer.latest_events(self, db: State, count: Size) -> List<(Int, Event)> {
+  db.events.all().under(@trip_id).reversed().limit(count).map(row => {
+    stored = row.value()
+    (row.key().1, copy (stored.read(@reader) else panic("an event belongs to its trip")))
+  })
 }
 
 // ## What a viewer may do

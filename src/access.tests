@@ -61,7 +61,9 @@ fn set_up_users(name: Str) -> Customer {
     people: [user],
     staff: [copy admin, copy clerk],  // They may see every user's data.
     staff_only: [
-      "/_calls/people/*", "/_calls/trips/* except /_calls/trips/list /_calls/trips/get", "/_calls/travelers/remove",
+      "/_calls/people/*",
+      "/_calls/trips/* except /_calls/trips/list /_calls/trips/get",
+      "/_calls/travelers/remove",
       "/_calls/travelers/replace_link",
     ],
     refused: [(signed_out, "/_calls/account/my_name"), (clerk, only_for_admins)],

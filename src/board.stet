@@ -7,7 +7,7 @@ import ./cars { Standing }
 import ./convoy { Car, CheckIn, Convoy }
 import ./groups { Group }
 import ./progress { Status }
-import ./state { State }
+import ./state { EventKind, State }
 
 pub data ShownCar {
   key driver: Text,
@@ -90,4 +90,16 @@ fn add_up(fleet: Convoy, shown: [ShownCar]) -> Totals {
       car => fleet.breakdowns.get(car.driver)?.report.waiting else car.standing.load.people()
     ),
   }
+}
+
+pub data ShownEvent { key number: Int, at: Moment, kind: EventKind, text: Text, by: Text? }
+
+export query latest(user: User, db: State, trip_id: Text) -> List<ShownEvent> {
+  access.viewer(db, user, trip_id).latest_events(db, 100).map(((number, event)) => ShownEvent {
+    number,
+    at: event.at,
+    kind: event.kind,
+    text: event.text,
+    by: event.by.map(id => account.name_of(db, id)),
+  })
 }

@@ -17,7 +17,7 @@ import ./people
 import ./routes
 import ./state { database }
 
-// Only a Viewer from access.viewer, and the rules, can look inside a saved convoy.
+// Only a Viewer from access.viewer, and the rules, can look inside a saved convoy or its log.
 claim never uses private_rows.read_as except [access.viewer, state.State.rules]
 
 fn main() {

@@ -31,6 +31,11 @@ pub TravelerIndexes is store.Indexes<(Text, Text), Traveler> {
   fn add_keys(edit self, key: (Text, Text), _traveler: Traveler) { @user.add(key.1) }
 }
 
+pub type EventKind = driving | trouble | promise | good
+
+// A line in a trip's log. `by` is whoever entered it, unless that's the driver who it's about.
+pub data Event { at: Moment, kind: EventKind, text: Text, by: Text? }
+
 pub type State {
   // By user id. Show these to others, and not email addresses.
   pub names: store.Table<Text, UserName> = store.Table(),
@@ -38,6 +43,9 @@ pub type State {
 
   // By trip id, which is also the owner. These say where people are, and have their phone numbers.
   pub convoys: store.Table<Text, Private<Convoy>> = store.Table(),
+
+  // By trip id and a number that counts up from 0. The trip owns these too.
+  pub events: store.Table<(Text, Int), Private<Event>> = store.Table(),
 
   // By trip id and user id.
   pub travelers: store.Table<(Text, Text), Traveler, store.InMemory, TravelerIndexes> =
@@ -67,7 +75,7 @@ pub State is saved_state.Stored {
   // This runs after every change, whichever mutation, job or sign-up made it. If a rule is broken,
   // nothing is saved. state.tests breaks each one on purpose.
   fn rules(before: State, after: State, edit tx: saved_state.Tx) {
-    State { names, trips, convoys, travelers } = after
+    State { names, trips, convoys, events, travelers } = after
     is_organizer = tx.role >= Role.organizer.rank()
 
     only_own_name = names.all_changes(before.names, (member_id, _, _) => member_id == tx.user_id)
@@ -96,5 +104,11 @@ pub State is saved_state.Stored {
     })
 
     tx.guard_rule("a stop that a car has reached keeps its place", keeps_route)
+
+    log_is_fixed = events.all_changes(before.events, (key, old_event, _) => {
+      old_event is none or not trips.has(key.0)
+    })
+
+    tx.guard_rule("a trip's log isn't rewritten", log_is_fixed)
   }
 }

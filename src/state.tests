@@ -4,11 +4,16 @@ import ./fixtures { add_car_at, sample_plan, seats, strand, today_at, waiting_at
 
 fn traveler() -> Traveler { Traveler { joined_at: Moment.epoch() } }
 
+fn event(text: Str) -> Private<Event> {
+  Private("away", Event { at: Moment.epoch(), kind: :driving, text, by: none })
+}
+
 fn sample_state() -> State {
   var sample = State {}
   sample.trips.insert("away", Trip { plan: sample_plan(), link_code: "code" })
   for user_id in ["sam", "dana", "raj"] { sample.travelers.insert(("away", user_id), traveler()) }
   sample.convoys.insert("away", Private("away", sample_convoy()))
+  sample.events.insert(("away", 0), event("Sam joined the convoy."))
   sample
 }
 
@@ -94,4 +99,10 @@ test "a stop that a car has reached keeps its place" {
   _ = plan.stops.remove(removed)
   trip = Trip { plan, link_code: "code" }
   expect is_allowed("olive", db => db.trips.put("away", trip)) == (removed == 3)
+}
+
+test "a trip's log isn't rewritten" {
+  expect is_allowed("sam", db => db.events.put(("away", 1), event("Sam left the convoy.")))
+  expect not is_allowed("olive", db => db.events.put(("away", 0), event("Nothing happened.")))
+  expect not is_allowed("olive", db => db.events.remove(("away", 0)))
 }

@@ -81,5 +81,6 @@ export mutation delete(staff: Staff, edit db: State, now: Now, id: Text, seen: S
 
   db.trips.remove(id)
   db.convoys.remove(id)
+  for key in db.events.all().under(id).keys() { db.events.remove(key) }
   for key in db.travelers.all().under(id).keys() { db.travelers.remove(key) }
 }

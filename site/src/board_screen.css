@@ -12,6 +12,7 @@
 .note { max-width: none; padding: 0.6rem 0.9rem; border-inline-start: 4px solid var(--floodlight); background: var(--muted); white-space: pre-line; overflow-wrap: anywhere }
 
 @media (min-width: 56rem) {
-  .board { grid-template-columns: 7fr 5fr }
+  .board { grid-template-columns: 7fr 5fr; grid-template-rows: auto 1fr }
+  .board > :nth-child(2) { grid-row: span 2 }
   .figures { grid-template-columns: none; grid-auto-flow: column; grid-auto-columns: 1fr; gap: 0.75rem }
 }

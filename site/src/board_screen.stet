@@ -4,6 +4,7 @@ import ../../src/trips
 import ./car_forms { AddCarForm }
 import ./car_panel { CarPanel }
 import ./group_card { GroupCard }
+import ./latest { Latest }
 import ./layout { Shell }
 import ./road { Road }
 import ./trip_header { TripHeader }
@@ -11,6 +12,7 @@ import ./trip_header { TripHeader }
 view BoardScreen(trip_id: Text) at "/trips/{trip_id}" in Shell {
   live trip = await Server.trips.get(trip_id)
   live shown = await Server.board.get(trip_id)
+  live events = await Server.board.latest(trip_id)
   live my_car = @shown.cars.first_where(car => car.is_mine)
 
   <TripHeader trip={@trip}/>
@@ -38,6 +40,7 @@ view BoardScreen(trip_id: Text) at "/trips/{trip_id}" in Shell {
       <h2>"The road"</h2>
       <Road plan={@trip.plan} board={@shown}/>
     </div>
+    <div class="stack"><Latest events={@events}/></div>
   </div>
 }
 

@@ -1,7 +1,7 @@
 // The check-in sheet: which cars have passed which stops, and when.
-import extra/data_table { Column }
 import fields
 import locale
+import extra/data_table { Column }
 import widgets/dialog
 import ../../share/plan { Plan }
 import ../../src/board { ShownCar }
@@ -25,7 +25,13 @@ view CarsScreen(trip_id: Text) at "/trips/{trip_id}/cars" in Shell {
   var opened: Text? = none
 
   <TripHeader trip={@trip}/>
-  <data_table.Table table={@sheet} label="Check-ins" empty="No cars have been added yet." cards={false} class="pin-first sheet">
+  <data_table.Table
+    table={@sheet}
+    label="Check-ins"
+    empty="No cars have been added yet."
+    cards={false}
+    class="pin-first sheet"
+  >
     view cell(row, field) {
       car = @shown.cars.first_where(it => it.driver == row.driver) else return
       match field {
@@ -33,11 +39,21 @@ view CarsScreen(trip_id: Text) at "/trips/{trip_id}/cars" in Shell {
         "status" => <StatusBadge status={car.status}/>
         "actions" => {
           if car.may_act {
-            <button class="small" aria-label="Open {car.name}'s car" on.click={@opened = car.driver}>"Open"</button>
+            <button
+              class="small"
+              aria-label="Open {car.name}'s car"
+              on.click={@opened = car.driver}
+            >
+              "Open"
+            </button>
           }
         }
         else => {
-          if field.to_int() is some(position) { <CheckInCell car={car} position={position}/> } else { "{@sheet.cell_text(row, field)}" }
+          if field.to_int() is some(position) {
+            <CheckInCell car={car} position={position}/>
+          } else {
+            "{@sheet.cell_text(row, field)}"
+          }
         }
       }
     }
@@ -62,14 +78,19 @@ fn sheet_row(car: ShownCar) -> SheetRow {
 
 // A place's column is named for its position.
 fn sheet_columns(plan: Plan, has_buttons: Bool) -> List<Column> {
-  var columns: List<Column> = [data_table.column("name", "Driver"), data_table.column("status", "Status")]
+  var columns: List<Column> = [
+    data_table.column("name", "Driver"), data_table.column("status", "Status"),
+  ]
   for position, place in plan.places() {
     columns.push(data_table.column("{position}", place, has_data: false))
   }
 
   columns.push(data_table.column("passengers", "Passengers"))
   columns.push(data_table.column("free_seats", "Free seats"))
-  if has_buttons { columns.push(data_table.actions_column("Actions", width: 80)) }
+  if has_buttons {
+    columns.push(data_table.actions_column("Actions", width: 80))
+  }
+
   columns
 }
 

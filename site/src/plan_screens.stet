@@ -65,7 +65,12 @@ view DeleteTrip(trip: ShownTrip) {
   live decision = calls.deciding_on(trip.plan)
 
   fn delete() {
-    if await dialog.confirm("Delete the trip to {trip.plan.opponent}?", detail: "This can't be undone.", accept: "Delete", is_destructive: true) {
+    if await dialog.confirm(
+      "Delete the trip to {trip.plan.opponent}?",
+      detail: "This can't be undone.",
+      accept: "Delete",
+      is_destructive: true,
+    ) {
       await Server.trips.delete(trip.id, @decision.seen)
       router.push("/")
     }

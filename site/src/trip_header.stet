@@ -26,7 +26,11 @@ pub view Scoreboard(plan: Plan, is_over: Bool) {
 
 pub view TripHeader(trip: ShownTrip) {
   live section = router.segments().get(2) else "board"
-  live alarm = if trip.fans_waiting > 0 and not trip.is_over { "({trip.fans_waiting} stranded) " } else { "" }
+  live alarm = if trip.fans_waiting > 0 and not trip.is_over {
+    "({trip.fans_waiting} stranded) "
+  } else {
+    ""
+  }
 
   <title>"{@alarm}Away at {trip.plan.opponent}"</title>
   <div class="trip-header">
@@ -35,12 +39,16 @@ pub view TripHeader(trip: ShownTrip) {
       <a href="/trips/{trip.id}" aria-current={if @section == "board" { "page" }}>
         "Board"
       </a>
-      <a href="/trips/{trip.id}/cars" aria-current={if @section == "cars" { "page" }}>"Cars"</a>
+      <a href="/trips/{trip.id}/cars" aria-current={if @section == "cars" { "page" }}>
+        "Cars"
+      </a>
       <a href="/trips/{trip.id}/travelers" aria-current={if @section == "travelers" { "page" }}>
         "Travelers"
       </a>
       if trip.may_organize {
-        <a href="/trips/{trip.id}/plan" aria-current={if @section == "plan" { "page" }}>"Plan"</a>
+        <a href="/trips/{trip.id}/plan" aria-current={if @section == "plan" { "page" }}>
+          "Plan"
+        </a>
       }
     </nav>
   </div>

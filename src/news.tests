@@ -1,0 +1,57 @@
+import calls { Edit, Seen }
+import test_tabs { css }
+import server/scenarios
+import ./fixtures { sample_plan, seats, waiting_at }
+import ./main { play }
+import ./pickups { Scene, dana_is_stranded }
+import ./breakdowns
+import ./board
+import ./cars
+
+with scenarios, test_tabs
+
+test "the log tells the day's story, newest first, with what followed from each change" {
+  play(() => {
+    Scene { admin, trip, dana, sam } = dana_is_stranded()
+    sam.accept(2)
+    dana.client.send(Server.pickups.confirm(trip, Seen.of(sam.group().promises[0].promise), 1))
+    sam.accept(1)
+    dana.client.send(Server.breakdowns.resume(trip, dana.id, Seen.of(3), seats(2)))
+    admin.send(sam.checking_in(4))
+    sam.client.send(Server.cars.undo_check_in(trip, sam.seen()))
+    sam.client.send(Server.cars.remove(trip, sam.seen()))
+
+    tab = dana.open_board()
+    expect tab.count(css(".events li")) == 6
+    tab.click("Show earlier")
+    expect tab.texts(css(".events p")) == [
+      "sam left the convoy.",
+      "sam took back a check-in at Brunton Park.",
+      "sam reached the ground. Entered by Admin.",
+      "sam is no longer picking up dana's group. Entered by dana.",
+      "dana is moving again.",
+      "sam will pick up 1 of dana's group.",
+      "sam has 1 of dana's group aboard. Entered by dana.",
+      "sam will pick up 2 of dana's group.",
+      "dana broke down at Charnock Richard, with 4 waiting.",
+      "sam checked in at Keele.",
+      "sam joined the convoy.",
+      "dana joined the convoy.",
+    ]
+  })
+}
+
+test "a move that leaves a promised car ahead is logged with the pickup that it ends" {
+  play(() => {
+    Scene { trip, dana, sam, .. } = dana_is_stranded()
+    sam.accept(2)
+    moving = Edit.of(waiting_at(2, 4), waiting_at(0, 3, is_on_road: true))
+    _ = dana.client.send(
+      Server.breakdowns.update(trip, dana.id, Seen.of(sample_plan().stop_ids()), moving)
+    )
+    expect sam.client.send(Server.board.latest(trip))[..2].map(event => event.text) == [
+      "sam is no longer picking up dana's group.",
+      "dana now has 3 waiting between Club car park and Keele.",
+    ]
+  })
+}
