@@ -1,17 +1,18 @@
-import calls { Seen }
+import calls { Edit, Seen }
 import server/access_test { Customer }
+import server/request_search
 import server/scenarios { anonymous }
 import server/two_worlds
-import ../share/car { Details }
 import ../share/plan { Plan }
 import ./account { joined, signed_in }
-import ./fixtures { sample_plan, seats }
+import ./breakdowns
+import ./cars { Driver, driver_of }
+import ./fixtures { sample_plan, seats, waiting_at }
 import ./main { play }
 import ./people { invited }
-import ./travelers { link_code }
+import ./pickups { Request }
+import ./travelers { planned_trip, traveler }
 import ./trips
-import ./cars
-import ./board
 
 // This fails if a user can see or change what's another's, or use what's only for organizers. It
 // finds each export by itself.
@@ -39,27 +40,54 @@ test "only organizers can tell what a member's email address is" with scenarios 
   })
 }
 
+test "someone who isn't on a trip can't tell that a car has broken down, or where" with scenarios {
+  set_time_limit(5m)
+  two_worlds.run(play, worlds => {
+    (admin, trip) = planned_trip()
+    (dana, mal) = (driver_of(admin, trip, "dana", seats(1)), joined("mal"))
+    _ = worlds.secretly(
+      owner: dana.client,
+      outsiders: [copy mal, anonymous()],
+      () => dana.client.post_call(dana.breaking_down(waiting_at(2, 4))),
+    )
+
+    guess = Seen.of(Request { stranded: dana.id, breakdown_id: "", spot: waiting_at(2, 4).spot })
+    expect mal.send(Server.pickups.accept(trip, guess, 1)) fails e and e.kind is :not_found
+    expect mal.send(Server.pickups.decline(trip, guess)) fails e and e.kind is :not_found
+
+    // The outsiders try every word from the scene, and the link is meant to let its holder in.
+    admin.send(Server.travelers.replace_link(trip))
+  })
+}
+
+// This sends generated requests, and fails if one breaks a rule, panics or gets a 500. A seed
+// takes most of a minute, so it runs a few and not all of them.
+test "no request breaks a rule" with scenarios {
+  set_time_limit(10m)
+  request_search.run(play, each(1, 2, 3), set_up_users)
+}
+
 // List what a lower role may use after `except`, so that a route that's added later is refused too.
 const only_for_admins = """
   /_calls/people/* except /_calls/people/list /_calls/people/invite /_calls/people/withdraw
   /_calls/people/set_disabled
   """
 
-// This is called for each of two users, on one server. If the test can't make an export work, it
-// prints a line to add here, and a release waits for that.
+// This is called for each of two customers, on one server. Here a customer is the people on a trip.
 fn set_up_users(name: Str) -> Customer {
-  (user, signed_out, admin) = (joined(name), joined("old-{name}"), signed_in("admin"))
+  (signed_out, admin) = (joined("old-{name}"), signed_in("admin"))
   expect signed_out.post("/_calls/sign_out", "").status() == 204
   ((clerk, _), (leaver, leaver_id)) =
     (invited("clerk-{name}", :organizer), invited("left-{name}", :organizer))
+
   trip = admin.send(Server.trips.create(Plan { ..sample_plan(), opponent: "{name} town" }))
-  _ = user.send(Server.travelers.join(link_code(admin, trip)))
-  user.send(Server.cars.add(trip, Details { description: "{name}'s van" }, seats(3)))
-  standing = copy user.send(Server.board.get(trip)).cars[0].standing
-  user.send(Server.cars.check_in(trip, Seen.of(standing), none, seats(3)))
+  (fan, fan_id) = traveler(admin, trip, "fan-{name}")
+  stranded = driver_of(admin, trip, name, seats(1, passengers: 3))
+  rescuer = driver_of(admin, trip, "mate-{name}", seats(3))
+  go_through_a_rescue(stranded, rescuer)
   Customer {
-    people: [user],
-    staff: [copy admin, copy clerk],  // They may see every user's data.
+    people: [copy stranded.client, copy rescuer.client],
+    staff: [copy admin, copy clerk],  // They may see every trip.
     staff_only: [
       "/_calls/people/*",
       "/_calls/trips/* except /_calls/trips/list /_calls/trips/get",
@@ -67,6 +95,29 @@ fn set_up_users(name: Str) -> Customer {
       "/_calls/travelers/replace_link",
     ],
     refused: [(signed_out, "/_calls/account/my_name"), (clerk, only_for_admins)],
-    leavers: [(leaver, admin.new_call(Server.people.set_disabled(leaver_id, true)))],
+    leavers: [
+      (leaver, admin.new_call(Server.people.set_disabled(leaver_id, true))),
+      (fan, admin.new_call(Server.travelers.remove(trip, fan_id))),
+    ],
   }
+}
+
+// Makes each call that's hard to hit on by chance, and ends with a pickup that's still open.
+fn go_through_a_rescue(stranded: Driver, rescuer: Driver) {
+  (trip, route) = (copy stranded.trip, Seen.of(sample_plan().stop_ids()))
+  rescuer.check_in(1)
+  rescuer.client.send(Server.cars.undo_check_in(trip, rescuer.seen()))
+  rescuer.check_in(0)
+  rescuer.client.send(Server.cars.update_load(trip, rescuer.seen(), seats(4)))
+  stranded.break_down(waiting_at(1, 4))
+  stranded.client.send(Server.breakdowns.resume(trip, stranded.id, Seen.of(4), seats(1)))
+  stranded.break_down(waiting_at(1, 4))
+  moving = Edit.of(waiting_at(1, 4), waiting_at(2, 4))
+  _ = stranded.client.send(Server.breakdowns.update(trip, stranded.id, route, moving))
+  rescuer.client.send(Server.pickups.decline(trip, Seen.of(rescuer.group().request)))
+  rescuer.accept(1)
+  rescuer.client.send(Server.pickups.call_off(trip, rescuer.first_promise()))
+  rescuer.accept(1)
+  rescuer.client.send(Server.pickups.confirm(trip, rescuer.first_promise(), 1))
+  rescuer.accept(1)
 }

@@ -59,7 +59,7 @@ test "a repaired car rejoins without those who were picked up, and frees the pro
   play(() => {
     Scene { trip, dana, sam, .. } = dana_is_stranded()
     sam.accept(2)
-    sam.client.send(Server.pickups.confirm(trip, Seen.of(sam.group().promises[0].promise), 2))
+    sam.client.send(Server.pickups.confirm(trip, sam.first_promise(), 2))
     sam.accept(1)
     tab = dana.open_board()
     expect tab.attribute(css(".tally"), "aria-label")

@@ -7,7 +7,7 @@ import ./board { Board, ShownCar }
 import ./fixtures { sample_plan, seats }
 import ./breakdowns
 import ./groups { Group }
-import ./pickups
+import ./pickups { Promise }
 import ./main { play }
 import ./travelers { planned_trip, traveler }
 
@@ -55,6 +55,8 @@ pub fn Driver.accepting(self, fans: Fans) -> ExportCall<()> {
 }
 
 pub fn Driver.accept(self, fans: Fans) { @client.send(@accepting(fans)) }
+
+pub fn Driver.first_promise(self) -> Seen<Promise> { Seen.of(@group().promises[0].promise) }
 
 // Every call that acts for this car.
 fn Driver.calls_for_car(self) -> List<ExportCall<()>> {

@@ -14,7 +14,7 @@ test "the log tells the day's story, newest first, with what followed from each 
   play(() => {
     Scene { admin, trip, dana, sam } = dana_is_stranded()
     sam.accept(2)
-    dana.client.send(Server.pickups.confirm(trip, Seen.of(sam.group().promises[0].promise), 1))
+    dana.client.send(Server.pickups.confirm(trip, sam.first_promise(), 1))
     sam.accept(1)
     dana.client.send(Server.breakdowns.resume(trip, dana.id, Seen.of(3), seats(2)))
     admin.send(sam.checking_in(4))

@@ -22,8 +22,6 @@ pub fn dana_is_stranded() -> Scene {
   Scene { admin, trip, dana, sam }
 }
 
-fn first_promise(driver: Driver) -> Seen<Promise> { Seen.of(driver.group().promises[0].promise) }
-
 test "of five drivers who each accept two of four fans together, exactly two succeed" {
   play(() => {
     simulate(only: [], () => {
@@ -57,7 +55,7 @@ test "if both drivers confirm a pickup together, its fans are counted once" {
       Scene { trip, dana, sam, .. } = dana_is_stranded()
       sam.accept(2)
       (confirming, both) =
-        (Server.pickups.confirm(trip, first_promise(sam), 2), [copy sam, copy dana])
+        (Server.pickups.confirm(trip, sam.first_promise(), 2), [copy sam, copy dana])
       replies = tasks.map_index(2, i => both[i].client.post_call(confirming))
       expect replies.count(reply => reply.contains("already been confirmed")) == 1
       expect sam.board().totals.rescued == 2 and sam.car().standing.load == seats(1, passengers: 3)
@@ -82,7 +80,7 @@ test "an old screen can't confirm a second promise, or put filled seats back on 
     Scene { trip, dana, sam, .. } = dana_is_stranded()
     sam.accept(1)
     (confirming, old_check_in) =
-      (Server.pickups.confirm(trip, first_promise(sam), 1), sam.checking_in(3))
+      (Server.pickups.confirm(trip, sam.first_promise(), 1), sam.checking_in(3))
     dana.client.send(confirming)
     expect sam.client.send(old_check_in) fails e and e.message.contains("have just changed")
     sam.accept(1)
@@ -114,8 +112,8 @@ test "others can't settle a pickup, and someone with no car can't accept or decl
       (driver_of(admin, trip, "raj", seats(2)), traveler(admin, trip, "fan"), joined("mal"))
     expect not raj.group().promises[0].may_settle
     for call in [
-      Server.pickups.confirm(trip, first_promise(sam), 2),
-      Server.pickups.call_off(trip, first_promise(sam)),
+      Server.pickups.confirm(trip, sam.first_promise(), 2),
+      Server.pickups.call_off(trip, sam.first_promise()),
     ] {
       expect raj.client.send(call) fails e and e.kind is :forbidden
       expect mal.send(call) fails e and e.kind is :not_found
@@ -125,7 +123,7 @@ test "others can't settle a pickup, and someone with no car can't accept or decl
       expect each(copy fan, copy admin).send(call) fails e and e.kind is :invalid
     }
 
-    admin.send(Server.pickups.confirm(trip, first_promise(sam), 2))
+    admin.send(Server.pickups.confirm(trip, sam.first_promise(), 2))
     expect sam.board().totals.rescued == 2
   })
 }

@@ -1,0 +1,96 @@
+// Plays generated days on a convoy. The claims cover its limits, and this covers what they can't:
+// that the rules let every fair change through, and that the counts which the claims share with the
+// code agree with a plain tally.
+import ../share/car { Details }
+import ./fixtures { add_car_at, seats, strand, today_at, waiting_at }
+import ./proposals
+
+type Who = ann | bo | cy | di
+type Place = Int where 0 <= it <= 3
+type Few = Int where 1 <= it <= 3
+
+type Deed =
+  | join(Few)
+  | leave
+  | check_in(Place, Few)
+  | update_load(Few)
+  | undo
+  | break_down(Place, Few)
+  | move(Place, Few)
+  | resume(Few)
+  | accept(Who, Few)
+  | confirm_own(Who, Few)
+  | confirm_theirs(Who, Few)
+  | call_off_own(Who)
+  | call_off_theirs(Who)
+
+fn do(edit fleet: Convoy, me: Str, deed: Deed, step: Int) {
+  now = today_at("10:00")
+  match deed {
+    :join(count) => fleet.add_car(me, Details { description: "A car" }, seats(count), now)
+    :leave => fleet.remove_car(me)
+    :check_in(place, count) => fleet.check_in(me, place, seats(count), now)
+    :update_load(count) => fleet.update_load(me, seats(count), now)
+    :undo => fleet.undo_check_in(me, now)
+    :break_down(place, count) => fleet.break_down(me, "{step}", waiting_at(place, count), now)
+    :move(place, count) => fleet.change_report(me, waiting_at(place, count))
+    :resume(count) => fleet.resume(me, seats(count), now)
+    :accept(other, count) => fleet.accept(me, other.name, count, now)
+    :confirm_own(other, count) => fleet.confirm_aboard(me, other.name, count, now)
+    :confirm_theirs(other, count) => fleet.confirm_aboard(other.name, me, count, now)
+    :call_off_own(other) => fleet.decline(me, other.name)
+    :call_off_theirs(other) => fleet.decline(other.name, me)
+  }
+}
+
+// Two groups and two helpers, with promises both ways, so that a few steps reach the hard cases.
+fn busy_convoy() -> Convoy {
+  var fleet = Convoy()
+  strand(edit fleet, "ann", waiting_at(1, 3))
+  strand(edit fleet, "bo", waiting_at(2, 4))
+  for helper in ["cy", "di"] {
+    add_car_at(edit fleet, helper, 0, 3)
+    for stranded in ["ann", "bo"] { fleet.accept(helper, stranded, 1, today_at("10:00")) }
+  }
+
+  fleet
+}
+
+fn check_counts(fleet: Convoy) {
+  var free = Map<Text, Int>(), needed = Map<Text, Int>()
+  for driver, car in fleet.cars { free[driver] = car.load.empty_seats }
+  for driver, breakdown in fleet.breakdowns { needed[driver] = breakdown.report.waiting }
+  for pickup in fleet.pickups {
+    free.get_or_insert(pickup.rescuer, 0) -= pickup.fans
+    needed.get_or_insert(pickup.stranded, 0) -= pickup.fans
+  }
+
+  for driver, count in free { expect count >= 0 and fleet.free_seats(driver) == count }
+  for driver, count in needed { expect count >= 0 and fleet.needing_ride(driver) == count }
+}
+
+fn check_proposals_can_be_accepted(fleet: Convoy) {
+  for stranded, _ in fleet.breakdowns {
+    var trial = copy fleet
+    for proposal in proposals.propose(fleet, stranded) {
+      if proposal.fans > 0 {
+        trial.accept(proposal.driver, stranded, proposal.fans, today_at("10:00"))
+      }
+    }
+  }
+}
+
+test "whatever drivers do for themselves is allowed, and adds up" (day: List<(Who, Deed)>) {
+  var fleet = busy_convoy()
+  for step, (who, deed) in day {
+    was = copy fleet
+    do(edit fleet, who.name, deed, step) catch _ {
+      expect fleet == was
+      continue
+    }
+
+    expect is_allowed(was, fleet, who.name, false)
+    check_counts(fleet)
+    check_proposals_can_be_accepted(fleet)
+  }
+}
