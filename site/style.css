@@ -20,6 +20,7 @@
 /* Drivers press these on a phone, in a hurry. */
 .actions { display: flex; flex-wrap: wrap; gap: 0.5rem }
 .actions > button { flex: 1 1 auto; height: auto; min-height: 2.75rem; white-space: normal }
+select.large { height: 2.75rem; font-size: 1.1rem; font-weight: 600 }
 .hazard { border: 1px solid var(--destructive); background: none; color: var(--destructive) }
 
 /* A stranded group's color, on its card and on the road. */

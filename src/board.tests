@@ -2,7 +2,7 @@
 import test_tabs { BrowserTab, becomes_true, css }
 import server/scenarios { wait }
 import ./cars { driver_of }
-import ./fixtures { seats }
+import ./fixtures { sample_plan, seats }
 import ./main { play }
 import ./travelers { planned_trip, traveler }
 
@@ -12,6 +12,12 @@ with scenarios, test_tabs
 pub fn figure(tab: BrowserTab, label: Str) -> Text {
   at = tab.texts(css(".figures dt")).find(label) else panic("there's no such figure")
   copy tab.texts(css(".figures dd"))[at]
+}
+
+// The stop that the check-in form has chosen.
+pub fn next_stop(tab: BrowserTab) -> Text {
+  sample_plan()
+    .place_name(tab.value("Which stop are you at?").to_int() else panic("none is chosen"))
 }
 
 test "a driver adds their car, checks in with new numbers, and takes back a slip" {
@@ -28,15 +34,15 @@ test "a driver adds their car, checks in with new numbers, and takes back a slip
 
     tab.click("Passengers: more")
     tab.click("Empty seats: fewer")
-    tab.click("Check in at Club car park")
+    tab.click("Check in")
     expect tab.texts(css(".car")) == ["sam (you) 3 aboard · 2 free seats At the ground ~12:25 PM"]
 
     wait(1s)
-    tab.type("Stop", "Brunton Park")
-    tab.click("Check in at Brunton Park")
+    tab.type("Which stop are you at?", "Brunton Park")
+    tab.click("Check in")
     expect figure(tab, "At the ground") == "3 of 3" and figure(tab, "Free seats") == "0"
     tab.click("Undo check-in")
-    expect tab.is_visible("Check in at Keele") and figure(tab, "Free seats") == "2"
+    expect next_stop(tab) == "Keele" and figure(tab, "Free seats") == "2"
   })
 }
 
@@ -78,9 +84,9 @@ test "a check-in is made once, whatever the network does" {
     sam = driver_of(admin, trip, "sam", seats(3))
     tab = sam.open_board()
     tab.set_network(each(:lost_request(1), :lost_reply(1), :repeat(5s)))
-    tab.click("Check in at Club car park")
+    tab.click("Check in")
     wait(45s)
-    expect sam.car().check_ins.size == 1 and tab.is_visible("Check in at Keele")
+    expect sam.car().check_ins.size == 1 and next_stop(tab) == "Keele"
   })
 }
 
@@ -123,9 +129,24 @@ test "the sheet shows who passed which stop, and an organizer checks a car in fr
     ]
 
     tab.click("Open raj's car")
-    tab.type("Stop", "Keele")
-    tab.click("Check in at Keele")
+    tab.type("Which stop are you at?", "Keele")
+    tab.click("Check in")
     expect raj.car().standing.position == 1 and raj.car().status is :on_the_way
     expect not raj.client.open_tab("/trips/{trip}/cars").is_visible("Open sam's car")
+  })
+}
+
+test "a driver isn't checked in at the next stop because an organizer has just done this one" {
+  play(() => {
+    (admin, trip) = planned_trip()
+    sam = driver_of(admin, trip, "sam", seats(3))
+    tab = sam.open_board()
+    admin.send(sam.checking_in(0))
+    wait(3s)
+    tab.click("Check in")
+    expect tab.has_text(css("body"), "changed since") and sam.car().standing.position == 0
+    wait(1s)
+    tab.click("Check in")
+    expect sam.car().standing.position == 1
   })
 }

@@ -1,6 +1,6 @@
 import test_tabs { becomes_true, css }
 import server/scenarios { wait }
-import ./board { figure }
+import ./board { figure, next_stop }
 import ./cars { driver_of }
 import ./fixtures { seats, waiting_at }
 import ./main { play }
@@ -70,7 +70,7 @@ test "a repaired car rejoins without those who were picked up, and frees the pro
     tab.click("The car is moving again")
     tab.click("Rejoin the convoy")
     expect dana.car().standing.load == seats(3, passengers: 1) and sam.car().free_seats == 1
-    expect tab.is_visible("Check in at Tebay") and figure(tab, "Rescued") == "2"
+    expect next_stop(tab) == "Tebay" and figure(tab, "Rescued") == "2"
     expect figure(tab, "Need a ride") == "0" and figure(tab, "Pickup coming") == "0"
     expect figure(tab, "At the ground") == "0 of 6"
   })

@@ -43,8 +43,8 @@ test "fans go from needing a ride to promised, and are rescued only once they're
     labels = ["Need a ride", "Pickup coming", "Rescued", "Free seats"]
     expect labels.map(label => figure(tab, label)) == ["1", "3", "0", "0"]
 
-    tab.type("Stop", "Tebay")
-    tab.click("Check in at Tebay")
+    tab.type("Which stop are you at?", "Tebay")
+    tab.click("Check in")
     expect tab.has_text(css(".car-panel"), "First confirm that they're aboard, or call it off.")
 
     wait(2s)

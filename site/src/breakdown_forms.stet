@@ -1,5 +1,5 @@
 // The dialogs in which a driver reports a breakdown, updates it and ends it.
-import calls { Seen }
+import calls
 import editing { Draft }
 import widgets/dialog
 import ../../share/breakdown { Report, Spot }
@@ -12,14 +12,16 @@ import ../../src/trips { ShownTrip }
 import ./car_forms { LoadFields }
 import ./layout { Buttons, Field }
 
-// It starts from the likeliest case, which is everyone in the car, on the road after their last
-// stop.
-pub view ReportDialog(trip: ShownTrip, car: ShownCar, on.close) {
-  var draft = Draft.of(Report {
+// Everyone in the car, on the road after their last stop.
+fn likeliest_report(car: ShownCar) -> Report {
+  Report {
     spot: Spot { position: max(0, car.standing.position), is_on_road: true },
     waiting: min(60, car.standing.load.people()),
-  })
+  }
+}
 
+pub view ReportDialog(trip: ShownTrip, car: ShownCar, on.close) {
+  var draft = Draft<Report>.blank().preset((edit new) => new.set(likeliest_report(car)))
   live route = calls.deciding_on(trip.plan.stop_ids())
 
   <dialog.Dialog aria-label="Report a breakdown" on.close={on.close()}>

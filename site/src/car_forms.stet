@@ -5,7 +5,7 @@ import widgets/dialog
 import widgets/toasts
 import ../../share/car { Details, Load }
 import ../../src/board { ShownCar }
-import ../../src/cars
+import ../../src/cars { Standing }
 import ../../src/trips { ShownTrip }
 import ./layout { Buttons, Field }
 import ./stepper { Stepper }
@@ -68,22 +68,21 @@ pub view DetailsDialog(trip_id: Text, car: ShownCar, on.close) {
 }
 
 // Draw this with a key, so that it starts over whenever the car's standing or the route changes.
-pub view CheckInForm(trip: ShownTrip, car: ShownCar) {
+pub view CheckInForm(trip: ShownTrip, car: ShownCar, seen: Seen<Standing>) {
   var position = car.standing.position + 1
   var passengers: Int = car.standing.load.passengers
   var empty_seats: Int = car.standing.load.empty_seats
   live load = Load { passengers: @passengers, empty_seats: @empty_seats }
-  live seen = Seen.of(car.standing)
 
   fn update_load() {
-    await Server.cars.update_load(trip.id, @seen, @load)
+    await Server.cars.update_load(trip.id, seen, @load)
     toasts.show("The board knows that all is well.", kind: :success)
   }
 
-  <form on.submit={await Server.cars.check_in(trip.id, @seen, trip.plan.stop_id(@position), @load)}>
+  <form on.submit={await Server.cars.check_in(trip.id, seen, trip.plan.stop_id(@position), @load)}>
     <label>
-      "Stop"
-      <select value={edit @position}>
+      "Which stop are you at?"
+      <select class="large" value={edit @position}>
         for ahead in car.standing.position + 1..=trip.plan.ground() key ahead {
           <option value={ahead}>{trip.plan.place_name(ahead)}</option>
         }
@@ -95,7 +94,7 @@ pub view CheckInForm(trip: ShownTrip, car: ShownCar) {
       promised={car.standing.load.empty_seats - car.free_seats}
     />
     <div class="actions">
-      <button class="primary">"Check in at {trip.plan.place_name(@position)}"</button>
+      <button class="primary">"Check in"</button>
       <button type="button" on.click={await update_load()}>
         if @load == car.standing.load {
           "Not there yet, all fine"

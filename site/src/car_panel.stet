@@ -1,5 +1,5 @@
 // All that a driver can do with their car.
-import calls { Seen }
+import calls
 import icons { Icon }
 import widgets/dialog
 import widgets/menus
@@ -12,6 +12,8 @@ import ./car_forms { CheckInForm, DetailsDialog }
 import ./car_parts { StatusBadge, last_seen }
 
 pub view CarPanel(trip: ShownTrip, car: ShownCar) {
+  // Someone else's check-in moves the form on to the next stop, so a press is then stopped once.
+  live decision = calls.deciding_on(car.standing)
   var is_reporting = false
 
   <div class="stack car-panel">
@@ -31,7 +33,7 @@ pub view CarPanel(trip: ShownTrip, car: ShownCar) {
         <button
           class="link"
           aria-label="Undo check-in"
-          on.click={await Server.cars.undo_check_in(trip.id, Seen.of(car.standing))}
+          on.click={await Server.cars.undo_check_in(trip.id, @decision.seen)}
         >
           "Undo"
         </button>
@@ -41,7 +43,7 @@ pub view CarPanel(trip: ShownTrip, car: ShownCar) {
       :arrived => <p class="alert success">"At the ground. Enjoy the game!"</p>
       :broken_down => <p class="muted">"It can check in again once it's moving."</p>
       else => {
-        <CheckInForm key={check_in_key(trip, car)} trip={trip} car={car}/>
+        <CheckInForm key={check_in_key(trip, car)} trip={trip} car={car} seen={@decision.seen}/>
         <div class="actions">
           <button class="hazard" on.click={@is_reporting = true}>
             <Icon name={icons.triangle_alert}/>"Report a breakdown"
@@ -62,10 +64,10 @@ fn check_in_key(trip: ShownTrip, car: ShownCar) -> Text {
 }
 
 view CarMenu(trip_id: Text, car: ShownCar) {
+  live decision = calls.deciding_on(car.standing)
   var is_editing = false
 
   fn remove() {
-    seen = Seen.of(car.standing)
     detail = "Its check-ins go too, and any fans that it was fetching will need a ride again."
     if await dialog.confirm(
       "Take this car off the board?",
@@ -73,7 +75,7 @@ view CarMenu(trip_id: Text, car: ShownCar) {
       accept: "Take it off",
       is_destructive: true,
     ) {
-      await Server.cars.remove(trip_id, seen)
+      await Server.cars.remove(trip_id, @decision.seen)
     }
   }
 

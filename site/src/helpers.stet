@@ -66,7 +66,7 @@ view PromiseRow(trip: ShownTrip, car: ShownCar, shown: ShownPromise) {
     }
     if @is_confirming {
       <AboardDialog
-        key={shown.promise.fans}
+        key={shown.promise.rescuer}
         name={car.name}
         promised={shown.promise.fans}
         on.confirm={

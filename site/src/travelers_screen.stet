@@ -28,8 +28,11 @@ view TravelersScreen(trip_id: Text) at "/trips/{trip_id}/travelers" in Shell {
 }
 
 view LinkCard(trip_id: Text, code: Text) {
-  var origin = window.origin
+  var origin = ""
   live link: Text = "{@origin}/join/{code}"
+
+  // The server draws this screen first, and only a browser knows the address that it was opened by.
+  task find_origin { @origin = window.origin }
 
   fn copy_link() {
     if await Clipboard.write(@link) {
