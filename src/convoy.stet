@@ -1,5 +1,7 @@
 // The cars on one trip, and all that can happen to them. Nothing here knows who is asking, or reads
 // a clock. Only this module can change a Convoy, so its claims hold for every caller.
+must only panic explicitly
+
 part convoy/breakdowns
 part convoy/driving
 part convoy/pickups
@@ -68,6 +70,13 @@ pub type Convoy {
   }
   // A stranded group never drops off the board with its car.
   claim every driver, _ in @breakdowns { @cars.has(driver) }
+  // A check-in is never forgotten, unless it's taken back or its car leaves.
+  claim every method except [undo_check_in, remove_car] {
+    every driver, was in old @cars {
+      @cars.get(driver) is some(car)
+        and (every check_in in was.check_ins { car.check_ins.has(check_in) })
+    }
+  }
   // Fans count as rescued only once they're confirmed aboard.
   claim every method except [confirm_aboard] { @rescues == old @rescues }
 

@@ -82,10 +82,14 @@ pub State is saved_state.Stored {
     tx.guard_rule("only an organizer sets someone else's name", only_own_name or is_organizer)
 
     by_organizer = is_organizer or trips.all_changes(before.trips, (_, _, _) => false)
-    tx.guard_rule("only an organizer plans, changes or deletes a trip", by_organizer)
+    kept_by_organizer =
+      tx.keeps_rule("only an organizer plans, changes or deletes a trip", by_organizer)
+    proved require kept_by_organizer
 
     only_self = travelers.all_changes(before.travelers, (key, _, _) => key.1 == tx.user_id)
-    tx.guard_rule("only an organizer changes who else is on a trip", only_self or is_organizer)
+    kept_only_self =
+      tx.keeps_rule("only an organizer changes who else is on a trip", only_self or is_organizer)
+    proved require kept_only_self
 
     is_fair = convoys.all_changes(before.convoys, (trip_id, old_row, new_row) => {
       reader = private_rows.read_as(trip_id)

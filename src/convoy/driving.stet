@@ -25,6 +25,12 @@ pub fn Convoy.remove_car(edit self, driver: Str) {
 
 // A check-in only goes forward, so one that arrives late can't put a car back down the road.
 pub fn Convoy.check_in(edit self, driver: Str, position: Size, load: Load, now: Moment) {
+  claim if succeeds {
+    @cars.get(driver) is some(moved)
+      and moved.check_ins.has(CheckIn { position, at: now })
+      and moved.load == load
+  }
+
   var car = @running_car(driver)
   if position <= car.position() {
     fail calls.invalid("This car has already checked in there, or further up the road.")
