@@ -8,8 +8,13 @@
 /* The look spaces headings for prose. Here the boxes that they're in do the spacing. */
 .board :is(h2, h3, h4), .scoreboard h1, .ticket h3 { margin-block: 0 }
 
-.doorway > hgroup { width: 100%; max-width: 24rem; margin: 6vh auto 0; text-align: center }
-.doorway .brand { display: inline-flex; gap: 0.5rem; align-items: center; color: var(--primary-text); font-size: 1.6rem; font-weight: 800; text-decoration: none }
+/* The stripes are a mown pitch. */
+.turf { border-radius: var(--radius); background: repeating-linear-gradient(100deg, transparent 0 4rem, #ffffff0d 4rem 8rem), var(--pitch); color: #d9efe1 }
+
+.doorway { max-width: 26rem; margin-inline: auto }
+.doorway > .turf { display: grid; gap: 0.6rem; margin-block: 3vh 1rem; padding: 1.75rem 1.25rem }
+.doorway .wordmark { color: white; font-size: 2rem; font-weight: 800; line-height: 1.1; text-decoration: none }
+.doorway .wordmark span { display: block; color: var(--floodlight) }
 
 .trouble { max-width: 32rem; margin: 12vh auto; padding-inline: 1rem; text-align: center }
 .form-page { width: 100%; max-width: 40rem; margin-inline: auto }

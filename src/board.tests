@@ -35,7 +35,7 @@ test "a driver adds their car, checks in with new numbers, and takes back a slip
     tab.click("Passengers: more")
     tab.click("Empty seats: fewer")
     tab.click("Check in")
-    expect tab.texts(css(".car")) == ["sam (you) 3 aboard · 2 free seats At the ground ~12:25 PM"]
+    expect tab.texts(css(".car")) == ["sam (you) 3 aboard · 2 free seats Due ~12:25 PM"]
 
     wait(1s)
     tab.type("Which stop are you at?", "Brunton Park")

@@ -26,7 +26,9 @@ test "cars that haven't passed are listed nearest first, and a backup moves up" 
 
     rajs_tab = raj.open_board()
     rajs_tab.click("Can't help")
-    expect rajs_tab.is_visible("You aren't being asked, but you can still help.")
+    expect rajs_tab.texts(css(".offer p")) == [
+      "You aren't being asked, but you can still help. Only say yes if you haven't driven past.",
+    ]
     expect rajs_tab.texts(css(".proposals .badge")) == ["Asked for 3", "Asked for 1"]
     expect rajs_tab.is_visible("Not being asked again: raj.")
     expect rajs_tab.count(css(".alert.warning")) == 0
@@ -37,7 +39,7 @@ test "fans go from needing a ride to promised, and are rescued only once they're
   play(() => {
     Scene { dana, sam, .. } = dana_is_stranded()
     (roadside, tab) = (dana.open_board(), sam.open_board())
-    expect tab.is_visible("You haven't passed them. Can you take 3?")
+    expect tab.is_visible("Can you take 3 of them?")
     expect tab.has_text(css(".alert.warning"), "No seat is being offered for 1 of them.")
     tab.click("Pick up 3")
     labels = ["Need a ride", "Pickup coming", "Rescued", "Free seats"]
@@ -67,7 +69,7 @@ test "of two drivers who press together, the second is told how many are left" {
     Scene { admin, trip, sam, .. } = dana_is_stranded()
     raj = driver_of(admin, trip, "raj", seats(3))
     (first, second) = (sam.open_board(), raj.open_board())
-    expect second.is_visible("You haven't passed them. Can you take 1?")
+    expect second.is_visible("Can you take 1 of them?")
     second.click("Fans to take: more")
     second.set_network(:late_request(1500ms))
     second.click("Pick up 2")

@@ -12,7 +12,7 @@ import ./layout { Shell }
 import ./trip_header { TripHeader }
 
 // What the table sorts by.
-data SheetRow { driver: Text, name: Text, status: Text, passengers: Int, free_seats: Int }
+data SheetRow { driver: Text, name: Text, status: Text, passengers: Int?, free_seats: Int? }
 
 SheetRow is fields.Fields
 
@@ -21,7 +21,7 @@ view CarsScreen(trip_id: Text) at "/trips/{trip_id}/cars" in Shell {
   live shown = await Server.board.get(trip_id)
   live rows = @shown.cars.map(sheet_row)
   live columns = sheet_columns(@trip.plan, @shown.cars.any(car => car.may_act))
-  live sheet = data_table.table(@rows, row => row.driver, @columns, is_paged: false)
+  live sheet = data_table.table(@rows, row => row.driver, @columns)
   var opened: Text? = none
 
   <TripHeader trip={@trip}/>
@@ -29,8 +29,7 @@ view CarsScreen(trip_id: Text) at "/trips/{trip_id}/cars" in Shell {
     table={@sheet}
     label="Check-ins"
     empty="No cars have been added yet."
-    cards={false}
-    class="pin-first sheet"
+    class="pin-first"
   >
     view cell(row, field) {
       car = @shown.cars.first_where(it => it.driver == row.driver) else return
@@ -58,6 +57,7 @@ view CarsScreen(trip_id: Text) at "/trips/{trip_id}/cars" in Shell {
       }
     }
   </data_table.Table>
+  if @sheet.page_count > 1 { <data_table.Footer table={@sheet}/> }
   if @shown.cars.first_where(car => car.driver == @opened) is some(car) {
     <dialog.Dialog aria-label="{car.name}'s car" on.close={@opened = none}>
       <CarPanel key={car.driver} trip={@trip} car={car}/>
@@ -67,19 +67,21 @@ view CarsScreen(trip_id: Text) at "/trips/{trip_id}/cars" in Shell {
 }
 
 fn sheet_row(car: ShownCar) -> SheetRow {
+  // A car that has broken down gives new numbers when it's moving again.
+  is_running = car.status is not :broken_down
   SheetRow {
     driver: car.driver,
     name: car.name,
     status: status_label(car.status),
-    passengers: car.standing.load.passengers,
-    free_seats: car.free_seats,
+    passengers: if is_running { Int(car.standing.load.passengers) } else { none },
+    free_seats: if is_running { car.free_seats } else { none },
   }
 }
 
 // A place's column is named for its position.
 fn sheet_columns(plan: Plan, has_buttons: Bool) -> List<Column> {
   var columns: List<Column> = [
-    data_table.column("name", "Driver"), data_table.column("status", "Status"),
+    data_table.column("name", "Driver"), data_table.column("status", "Status", cell_class: "card-top"),
   ]
   for position, place in plan.places() {
     columns.push(data_table.column("{position}", place, has_data: false))

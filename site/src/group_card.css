@@ -1,7 +1,7 @@
 .group { overflow: hidden; border: 2px solid var(--stage); border-radius: var(--radius); background: var(--card) }
 .banner { display: flex; flex-wrap: wrap; gap: 0.5rem 0.6rem; align-items: center; padding: 0.7rem 1rem; background: var(--stage); color: white }
 .banner h2 { flex: 1 1 auto; color: inherit; font-size: 1.25rem; font-weight: 800 }
-.body { padding: 1rem }
+.body { margin: 0; padding: 1rem }
 
 .tally { display: flex; flex-wrap: wrap; gap: 0.25rem }
 .tally span { display: grid; place-items: center; width: 1.7rem; height: 1.7rem; border: 2px solid white; border-radius: 50% }

@@ -39,7 +39,7 @@ pub view GroupCard(trip: ShownTrip, board: Board, group: Group) {
           key={group.request.breakdown_id}
           trip_id={trip.id}
           group={group}
-          my_id={mine.driver}
+          me={mine}
         />
       }
       <Promises trip={trip} board={board} group={group}/>
@@ -98,7 +98,7 @@ view GroupButtons(trip: ShownTrip, car: ShownCar, group: Group) {
   var is_updating = false
   var is_resuming = false
 
-  <div class="row">
+  <div class="actions">
     <button on.click={@is_updating = true}>"Update place or number"</button>
     <button on.click={@is_resuming = true}>"The car is moving again"</button>
   </div>

@@ -24,12 +24,12 @@ pub view VisitorLayout(children: view()) in Layout { <Doorway>children()</Doorwa
 
 pub view Doorway(children: view()) {
   <main class="flow narrow doorway">
-    <hgroup>
-      <a class="brand" href="/"><Icon name={icons.route}/>"Nobody Misses Kickoff"</a>
+    <div class="turf">
+      <a class="wordmark" href="/">"Nobody Misses " <span>"Kickoff"</span></a>
       <p>
         "The away-day convoy board. If a car breaks down, it finds seats that are still coming up the road."
       </p>
-    </hgroup>
+    </div>
     children()
   </main>
 }

@@ -1,11 +1,12 @@
 // What a driver sees when their car could fetch a stranded group.
 import calls
+import ../../src/board { ShownCar }
 import ../../src/groups { Group }
 import ../../src/pickups
 import ./stepper { Stepper }
 
-pub view Offer(trip_id: Text, group: Group, my_id: Text) {
-  live asked = group.proposals.first_where(proposal => proposal.driver == my_id)?.fans
+pub view Offer(trip_id: Text, group: Group, me: ShownCar) {
+  live asked = group.proposals.first_where(proposal => proposal.driver == me.driver)?.fans
   live request = calls.deciding_on(group.request)
   var fans = if @asked is some(count) and count > 0 { count } else { group.may_take }
 
@@ -21,15 +22,16 @@ pub view Offer(trip_id: Text, group: Group, my_id: Text) {
       match @asked {
         none => "You aren't being asked, but you can still help."
         some(0) => "Nearer cars are being asked first, but you can help too."
-        some(count) => <strong>"You haven't passed them. Can you take {count}?"</strong>
+        some(count) => <strong>"Can you take {count} of them?"</strong>
       }
+      if me.standing.position == group.report.spot.position { " Only say yes if you haven't driven past." }
     </p>
     <Stepper label="Fans to take" count={edit @fans} least={1} most={group.may_take}/>
     <div class="actions">
       <button class="primary" on.click={await Server.pickups.accept(trip_id, @request.seen, @fans)}>
         "Pick up {@fans}"
       </button>
-      if @asked is not none and not group.promises.any(shown => shown.promise.rescuer == my_id) {
+      if @asked is not none and not group.promises.any(shown => shown.promise.rescuer == me.driver) {
         <button on.click={await Server.pickups.decline(trip_id, @request.seen)}>
           "Can't help"
         </button>

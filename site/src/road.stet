@@ -91,7 +91,7 @@ view CarOnRoad(plan: Plan, car: ShownCar) {
 view Arrival(at: Moment, has_arrived: Bool, is_late: Bool) {
   <div class="arrival" class.danger={is_late}>
     <small>
-      if has_arrived { "Arrived" } else if is_late { "After kickoff" } else { "At the ground" }
+      if has_arrived { "Arrived" } else if is_late { "After kickoff" } else { "Due" }
     </small>
     <span>
       if not has_arrived { "~" } {locale.moment_time(at)}

@@ -1,5 +1,4 @@
-/* The stripes are a mown pitch. */
-.scoreboard { display: flex; gap: 1rem; align-items: center; justify-content: space-between; padding: clamp(0.9rem, 2.5vw, 1.4rem) clamp(1rem, 3vw, 1.75rem); border-radius: var(--radius); background: repeating-linear-gradient(100deg, transparent 0 4rem, #ffffff0d 4rem 8rem), var(--pitch); color: #d9efe1 }
+.scoreboard { display: flex; gap: 1rem; align-items: center; justify-content: space-between; padding: clamp(0.9rem, 2.5vw, 1.4rem) clamp(1rem, 3vw, 1.75rem) }
 .scoreboard h1 { color: white; font-size: clamp(1.35rem, 4vw, 2.2rem); font-weight: 800; line-height: 1.15; overflow-wrap: anywhere }
 .label { font-size: 0.72rem; font-weight: 700; letter-spacing: 0.12em; text-transform: uppercase }
 .departure, .kickoff p:last-child { margin-top: 0.2rem; font-size: 0.875rem }

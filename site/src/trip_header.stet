@@ -6,7 +6,7 @@ import ../../share/plan { Plan }
 import ../../src/trips { ShownTrip }
 
 pub view Scoreboard(plan: Plan, is_over: Bool) {
-  <div class="scoreboard">
+  <div class="scoreboard turf">
     <div>
       <p class="label">"Away at"</p>
       <h1>{plan.opponent}</h1>
