@@ -39,7 +39,8 @@
   promised, until that pickup is confirmed or called off.
 - Confirming a pickup turns empty seats into passengers. If fewer got in than were promised seats,
   the rest need a ride again.
-- A confirmed pickup or a repair counts as a check-in at the last stop before the spot.
+- A confirmed pickup or a repair counts as a check-in at the spot's stop, or the one before it.
+  Neither can be taken back. After a mistaken confirmation, raise the number who are waiting.
 - A group can't be put behind its own car's last check-in, or at the ground.
 - A car that hasn't set off is proposed last. Of two cars from the same stop, the earlier is
   proposed first, unless the group is at that very stop.

@@ -14,8 +14,14 @@ import ../share/car { Details, Load }
 pub data CheckIn { position: Size, at: Moment }
 
 // `check_ins` is in the order of the road, and a car may skip a stop. `heard_at` is when anyone
-// last reported for it.
-pub data Car { details: Details, load: Load, heard_at: Moment, check_ins: List<CheckIn> = [] }
+// last reported for it. The first `settled` check-ins can't be taken back.
+pub data Car {
+  details: Details,
+  load: Load,
+  heard_at: Moment,
+  check_ins: List<CheckIn> = [],
+  settled: Size = 0,
+}
 
 // The position of a car that hasn't checked in anywhere, which is behind every stop.
 pub const not_set_off = -1

@@ -139,3 +139,12 @@ test "a repaired car frees the seats that were promised, and goes on from where 
   expect fleet.break_down("dana", "again", waiting_at(1, 4), later()) fails e
     and e.message.contains("checked in beyond")
 }
+
+test "a car that was seen at a pickup can't be put back down the road" {
+  var fleet = rescue_under_way()
+  fleet.confirm_aboard("sam", "dana", 2, later())
+  expect fleet.undo_check_in("sam", later()) fails e and e.message.contains("not after a pickup")
+  fleet.check_in("sam", 3, seats(1), later())
+  fleet.undo_check_in("sam", later())
+  expect fleet.car("sam").position() == 2
+}

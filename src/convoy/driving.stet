@@ -44,8 +44,8 @@ pub fn Convoy.check_in(edit self, driver: Str, position: Size, load: Load, now: 
   }
 
   @check_promises_fit(driver, load)
-  car.seen_at(position, now)
-  @cars[driver] = Car { ..car, load }
+  car.check_ins.push(CheckIn { position, at: now })
+  @cars[driver] = Car { ..car, load, heard_at: now }
 }
 
 fn Convoy.is_behind(self, stranded: Str, position: Int) -> Bool {
@@ -66,11 +66,13 @@ fn Convoy.check_promises_fit(self, driver: Str, load: Load) {
   }
 }
 
-// A pickup or a repair shows where a car is, just as a check-in does.
+// A pickup or a repair shows where a car is, as a check-in does. That's no slip, so it can't be
+// undone.
 fn Car.seen_at(edit self, position: Size, now: Moment) {
   claim @load == old @load
 
   if position > @position() { @check_ins.push(CheckIn { position, at: now }) }
+  @settled = @check_ins.size
   @heard_at = now
 }
 
@@ -82,13 +84,17 @@ pub fn Convoy.update_load(edit self, driver: Str, load: Load, now: Moment) {
 }
 
 pub fn Car.can_undo_check_in(self, now: Moment) -> Bool {
-  @check_ins.last() is some(latest) and now <= latest.at + time_to_undo
+  @check_ins.size > @settled
+    and @check_ins.last() is some(latest)
+    and now <= latest.at + time_to_undo
 }
 
 pub fn Convoy.undo_check_in(edit self, driver: Str, now: Moment) {
   var car = @running_car(driver)
   if not car.can_undo_check_in(now) {
-    fail calls.invalid("A check-in can only be taken back within ten minutes.")
+    fail calls.invalid(
+      "A check-in can only be taken back within ten minutes, and not after a pickup or a repair."
+    )
   }
 
   _ = car.check_ins.pop()
