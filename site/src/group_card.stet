@@ -35,12 +35,7 @@ pub view GroupCard(trip: ShownTrip, board: Board, group: Group) {
         <p class="directions"><Icon name={icons.map_pin}/><span>{group.report.directions}</span></p>
       }
       if group.may_take > 0 and board.cars.first_where(it => it.is_mine) is some(mine) {
-        <Offer
-          key={group.request.breakdown_id}
-          trip_id={trip.id}
-          group={group}
-          me={mine}
-        />
+        <Offer key={group.request.breakdown_id} trip_id={trip.id} group={group} me={mine}/>
       }
       <Promises trip={trip} board={board} group={group}/>
       if not trip.is_over {

@@ -56,7 +56,11 @@ view PromiseRow(trip: ShownTrip, car: ShownCar, shown: ShownPromise) {
     <CallLink car={car}/>
     if shown.may_settle {
       <div class="actions">
-        <button class="primary" aria-label="They're aboard with {car.name}" on.click={@is_confirming = true}>
+        <button
+          class="primary"
+          aria-label="They're aboard with {car.name}"
+          on.click={@is_confirming = true}
+        >
           "They're aboard"
         </button>
         <button class="ghost" aria-label="Call off {car.name}'s pickup" on.click={await call_off()}>

@@ -24,14 +24,17 @@ pub view Offer(trip_id: Text, group: Group, me: ShownCar) {
         some(0) => "Nearer cars are being asked first, but you can help too."
         some(count) => <strong>"Can you take {count} of them?"</strong>
       }
-      if me.standing.position == group.report.spot.position { " Only say yes if you haven't driven past." }
+      if me.standing.position == group.report.spot.position {
+        " Only say yes if you haven't driven past."
+      }
     </p>
     <Stepper label="Fans to take" count={edit @fans} least={1} most={group.may_take}/>
     <div class="actions">
       <button class="primary" on.click={await Server.pickups.accept(trip_id, @request.seen, @fans)}>
         "Pick up {@fans}"
       </button>
-      if @asked is not none and not group.promises.any(shown => shown.promise.rescuer == me.driver) {
+      if @asked is not none
+          and not group.promises.any(shown => shown.promise.rescuer == me.driver) {
         <button on.click={await Server.pickups.decline(trip_id, @request.seen)}>
           "Can't help"
         </button>
