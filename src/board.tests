@@ -25,6 +25,9 @@ test "a driver adds their car, checks in with new numbers, and takes back a slip
     (admin, trip) = planned_trip()
     tab = traveler(admin, trip, "sam").0.open_tab("/")
     tab.click("Carlisle United")
+    expect tab.texts(css(".scoreboard")) == [
+      "Away at Carlisle United Sets off Mar 1 at 9:30 AM from Club car park Kickoff 1:00 PM in 3 hours",
+    ]
     expect figure(tab, "At the ground") == "0 of 0"
     tab.click("I'm driving")
     tab.type("Car", "Blue Golf")

@@ -41,6 +41,7 @@ test "fans go from needing a ride to promised, and are rescued only once they're
     (roadside, tab) = (dana.open_board(), sam.open_board())
     expect tab.is_visible("Can you take 3 of them?")
     expect tab.has_text(css(".alert.warning"), "No seat is being offered for 1 of them.")
+    expect tab.is_disabled("Fans to take: more")
     tab.click("Pick up 3")
     labels = ["Need a ride", "Pickup coming", "Rescued", "Free seats"]
     expect labels.map(label => figure(tab, label)) == ["1", "3", "0", "0"]
@@ -109,5 +110,27 @@ test "when a rescuer breaks down, both groups need a ride, and the total has the
     expect tab.texts(css(".banner h2")) == ["4 still need a ride", "2 still need a ride"]
     expect tab.texts(css(".proposals strong")) == ["raj · 1h 15m back", "raj · over 30m back"]
     expect figure(tab, "Need a ride") == "6"
+  })
+}
+
+test "a group that's all aboard stays on the board, apart from another that's waiting" {
+  play(() => {
+    Scene { admin, trip, dana, sam } = dana_is_stranded()
+    raj = driver_of(admin, trip, "raj", seats(6))
+    raj.accept(4)
+    admin.send(Server.pickups.confirm(trip, raj.first_promise(), 4))
+    sam.break_down(waiting_at(3, 2))
+    raj.accept(1)
+
+    tab = dana.open_board()
+    expect tab.texts(css(".banner h2")) == ["1 still needs a ride", "Nobody is waiting"]
+    expect tab.texts(css(".stage-done .rescues strong")) == ["4 with raj"]
+    expect tab.count(css(".stage-needy .rescues")) == 0
+    expect figure(tab, "Rescued") == "4" and figure(tab, "At the ground") == "0 of 8"
+
+    // Raj has two empty seats, and has promised one of them.
+    tab.click("Cars")
+    expect tab.texts(css("tbody tr", showing: "raj"))
+      == ["raj raj's Golf 07700 900123 On the way passed passed 9:00 AM – – 5 1"]
   })
 }
