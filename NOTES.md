@@ -21,7 +21,7 @@
 7. A stop that a car has reached keeps its place on the route.
 
 ### Who may see and do what
-8. Only organizers, and people who joined a trip by its link, can see anything of that trip.
+8. Only organizers, and people who joined a trip by its link, see its board. The link shows its plan.
 9. Only organizers plan, change and delete trips, see their links, and remove people from them.
 10. Only its driver or an organizer checks a car in, reports its breakdown or takes it off the board.
 11. Only a car's own driver promises its seats.
@@ -52,3 +52,7 @@
 - Stops that are in use can be renamed and retimed, and later ones changed freely. A breakdown
   also holds the stop after it in place.
 - While fans are stranded, their driver can't leave the trip or be removed, and it can't be deleted.
+- "Rescued" counts each pickup, so a fan whose rescuer breaks down too may be counted twice.
+- "Free seats" counts every car that's running and hasn't arrived, wherever it is.
+- A car's arrival time is a guess from its last check-in, and isn't shown while it's quiet.
+- The board shows the last 100 lines of a trip's log.
