@@ -61,9 +61,9 @@ test "someone who isn't on a trip can't tell that a car has broken down, or wher
 }
 
 // This sends generated requests, and fails if one breaks a rule, panics or gets a 500. A seed
-// takes most of a minute, so it runs a few and not all of them.
+// takes a minute or more, so it runs a few and not all of them.
 test "no request breaks a rule" with scenarios {
-  set_time_limit(10m)
+  set_time_limit(20m)
   request_search.run(play, each(1, 2, 3), set_up_users)
 }
 

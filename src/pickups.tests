@@ -24,10 +24,10 @@ pub fn dana_is_stranded() -> Scene {
 
 test "of five drivers who each accept two of four fans together, exactly two succeed" {
   play(() => {
+    Scene { admin, trip, dana, .. } = dana_is_stranded()
+    drivers = ["a", "b", "c", "d", "e"].map(name => driver_of(admin, trip, name, seats(3)))
+    accepting = dana.accepting(2)
     simulate(only: [], () => {
-      Scene { admin, trip, dana, .. } = dana_is_stranded()
-      drivers = ["a", "b", "c", "d", "e"].map(name => driver_of(admin, trip, name, seats(3)))
-      accepting = dana.accepting(2)
       replies = tasks.map_index(5, i => drivers[i].client.post_call(accepting))
       expect replies.count(reply => reply.status() == 200) == 2
       expect replies.count(reply => reply.contains("they all have a ride now")) == 3
@@ -38,10 +38,10 @@ test "of five drivers who each accept two of four fans together, exactly two suc
 
 test "a driver who accepts two groups together gets only the seats that they have" {
   play(() => {
+    Scene { admin, trip, sam, .. } = dana_is_stranded()
+    driver_of(admin, trip, "eve", seats(0)).break_down(waiting_at(3, 2))
+    requests = sam.board().groups.map(group => Seen.of(group.request))
     simulate(only: [], () => {
-      Scene { admin, trip, sam, .. } = dana_is_stranded()
-      driver_of(admin, trip, "eve", seats(0)).break_down(waiting_at(3, 2))
-      requests = sam.board().groups.map(group => Seen.of(group.request))
       replies =
         tasks.map_index(2, i => sam.client.post_call(Server.pickups.accept(trip, requests[i], 2)))
       expect replies.count(reply => reply.status() == 200) == 1 and sam.car().free_seats == 1
@@ -51,11 +51,11 @@ test "a driver who accepts two groups together gets only the seats that they hav
 
 test "if both drivers confirm a pickup together, its fans are counted once" {
   play(() => {
+    Scene { trip, dana, sam, .. } = dana_is_stranded()
+    sam.accept(2)
+    (confirming, both) =
+      (Server.pickups.confirm(trip, sam.first_promise(), 2), [copy sam, copy dana])
     simulate(only: [], () => {
-      Scene { trip, dana, sam, .. } = dana_is_stranded()
-      sam.accept(2)
-      (confirming, both) =
-        (Server.pickups.confirm(trip, sam.first_promise(), 2), [copy sam, copy dana])
       replies = tasks.map_index(2, i => both[i].client.post_call(confirming))
       expect replies.count(reply => reply.contains("already been confirmed")) == 1
       expect sam.board().totals.rescued == 2 and sam.car().standing.load == seats(1, passengers: 3)
