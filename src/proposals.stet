@@ -14,15 +14,22 @@ pub fn propose(fleet: Convoy, stranded: Str) -> List<Proposal> {
       and (every check_in in car.check_ins { check_in.position <= breakdown.report.spot.position })
   }
 
-  // No car that could help is overlooked.
-  claim every driver, _ in fleet.cars {
-    if could_help(fleet, driver, stranded) { result.any(proposal => proposal.driver == driver) }
+  // Exactly the cars that could help are listed, and none of them twice.
+  claim every driver: Text {
+    result.any(proposal => proposal.driver == driver) == should_be_asked(fleet, driver, stranded)
   }
 
-  // The nearest come first.
-  claim every i in 1..result.size {
-    position_of(fleet, result[i - 1].driver) >= position_of(fleet, result[i].driver)
+  claim result.all_distinct(proposal => proposal.driver)
+
+  // The nearest come first: no car is listed after one that it's ahead of.
+  claim every later in 0..result.size {
+    every earlier in 0..later {
+      position_of(fleet, result[earlier].driver) >= position_of(fleet, result[later].driver)
+    }
   }
+
+  // A car is only asked for seats once all of those before it have been asked for all of theirs.
+  claim fills_in_order(fleet, result)
 
   // Every proposal could be accepted as it stands, and all of them together.
   claim every proposal in result { 0 <= proposal.fans <= fleet.free_seats(proposal.driver) }
@@ -35,6 +42,26 @@ pub fn propose(fleet: Convoy, stranded: Str) -> List<Proposal> {
   share_out(fleet, nearest_first(fleet, stranded), fleet.needing_ride(stranded))
 }
 
+// The rule in NOTES.md, worked out from the convoy's fields and not by the code's own helpers.
+spec fn should_be_asked(fleet: Convoy, driver: Str, stranded: Str) -> Bool {
+  fleet.cars.get(driver) is some(car)
+    and fleet.breakdowns.get(stranded) is some(breakdown)
+    and not fleet.breakdowns.has(driver)
+    and not breakdown.declined.has(driver)
+    and (every check_in in car.check_ins { check_in.position <= breakdown.report.spot.position })
+    and convoy.promised_by(fleet.pickups, driver) < car.load.empty_seats
+    and convoy.promised_to(fleet.pickups, stranded) < breakdown.report.waiting
+}
+
+spec fn fills_in_order(fleet: Convoy, proposals: [Proposal]) -> Bool {
+  every later in 0..proposals.size {
+    every earlier in 0..later {
+      proposals[later].fans == 0
+        or proposals[earlier].fans == fleet.free_seats(proposals[earlier].driver)
+    }
+  }
+}
+
 // Fills each car in turn.
 fn share_out(fleet: Convoy, drivers: [Text], needed: Int) -> List<Proposal> {
   proved require needed >= 0 and (every driver in drivers { fleet.free_seats(driver) > 0 })
@@ -43,11 +70,13 @@ fn share_out(fleet: Convoy, drivers: [Text], needed: Int) -> List<Proposal> {
   claim result.sum(it => it.fans) <= needed
   claim result.sum(it => it.fans) == needed
     or (every it in result { it.fans == fleet.free_seats(it.driver) })
+  claim fills_in_order(fleet, result)
 
   var proposals = List<Proposal>(), left = needed
   for driver in drivers {
     invariant left >= 0 and left + proposals.sum(it => it.fans) == needed
     invariant left == 0 or (every it in proposals { it.fans == fleet.free_seats(it.driver) })
+    invariant fills_in_order(fleet, proposals)
 
     fans = min(left, fleet.free_seats(driver))
     proposals.push(Proposal { driver, fans })
@@ -65,11 +94,15 @@ fn could_help(fleet: Convoy, driver: Str, stranded: Str) -> Bool {
 }
 
 fn nearest_first(fleet: Convoy, stranded: Str) -> List<Text> {
+  claim result.all_distinct(driver => driver)
+
   helpers = fleet.cars.keys().filter(driver => could_help(fleet, driver, stranded))
   helpers.sorted_by(driver => (-position_of(fleet, driver), tie_break(fleet, driver, stranded)))
 }
 
 fn position_of(fleet: Convoy, driver: Str) -> Int {
+  claim if fleet.cars.get(driver) is some(car) { result == car.position() }
+
   fleet.cars.get(driver)?.position() else convoy.not_set_off
 }
 
