@@ -76,17 +76,30 @@ pub type Convoy {
   }
   // A stranded group never drops off the board with its car.
   claim every driver, _ in @breakdowns { @cars.has(driver) }
-  // A check-in is never forgotten, unless it's taken back or its car leaves.
+  // A car's check-ins go up the road, so its latest is its furthest. Only those that it has can
+  // be settled.
+  // allow(slow-guard): a route has 21 places at most.
+  claim every _, car in @cars {
+    goes_up_the_road(car.check_ins) and car.settled <= car.check_ins.size
+  }
+  // A check-in is never forgotten. The two methods that are let off each claim just what they drop.
   claim every method except [undo_check_in, remove_car] {
     every driver, was in old @cars {
       @cars.get(driver) is some(car)
         and (every check_in in was.check_ins { car.check_ins.has(check_in) })
+        and car.settled >= was.settled
     }
   }
   // Fans count as rescued only once they're confirmed aboard.
   claim every method except [confirm_aboard] { @rescues == old @rescues }
 
 pub Convoy is store.Row
+
+spec fn goes_up_the_road(check_ins: [CheckIn]) -> Bool {
+  every later in 0..check_ins.size {
+    every earlier in 0..later { check_ins[earlier].position < check_ins[later].position }
+  }
+}
 
 pub fn Convoy.new() -> Convoy { Convoy {} }
 

@@ -38,6 +38,11 @@ fn check_spot(car: Car, spot: Spot) {
 
 // The fans who are still waiting get back in, so the cars that were coming for them needn't stop.
 pub fn Convoy.resume(edit self, driver: Str, load: Load, now: Moment) {
+  claim if succeeds {
+    (old @breakdowns).get(driver) is some(breakdown)
+      and is_seen_at(old self, self, driver, breakdown.report.spot.position, now)
+  }
+
   spot = @breakdown(driver).report.spot
   var car = @car(driver)
   car.seen_at(spot.position, now)

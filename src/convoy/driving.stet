@@ -14,6 +14,10 @@ pub fn Convoy.describe_car(edit self, driver: Str, details: Details) {
 }
 
 pub fn Convoy.remove_car(edit self, driver: Str) {
+  claim succeeds == (waiting(old self, driver) == 0)
+  claim if succeeds { not @cars.has(driver) }
+  claim keeps_other_cars(old self, self, driver)
+
   if @breakdowns.get(driver) is some(breakdown) and breakdown.report.waiting > 0 {
     fail calls.invalid("Fans from this car are still stranded, so it has to stay on the board.")
   }
@@ -90,6 +94,22 @@ pub fn Car.can_undo_check_in(self, now: Moment) -> Bool {
 }
 
 pub fn Convoy.undo_check_in(edit self, driver: Str, now: Moment) {
+  // Only a running car's latest check-in goes, within ten minutes, and unless it's settled.
+  claim succeeds
+    == old (not @breakdowns.has(driver)
+      and @cars.get(driver) is some(was)
+      and was.check_ins.size > was.settled
+      and now <= was.check_ins[was.check_ins.size - 1].at + 10m)
+  claim if succeeds {
+    (old @cars).get(driver) is some(was)
+      and @cars.get(driver) is some(car)
+      and car.check_ins == was.check_ins[..was.check_ins.size - 1]
+      and car == Car { ..was, check_ins: car.check_ins }
+  }
+
+  claim if fails { identical(self, old self) }
+  claim keeps_other_cars(old self, self, driver)
+
   var car = @running_car(driver)
   if not car.can_undo_check_in(now) {
     fail calls.invalid(
@@ -99,4 +119,24 @@ pub fn Convoy.undo_check_in(edit self, driver: Str, now: Moment) {
 
   _ = car.check_ins.pop()
   @cars[driver] = car
+}
+
+spec fn keeps_other_cars(was: Convoy, now: Convoy, driver: Str) -> Bool {
+  every other: Text {
+    other == driver or now.cars.get(other) == was.cars.get(other)
+  }
+}
+
+// The car has checked in at `position` or beyond, and none of its check-ins can be taken back.
+spec fn is_seen_at(was: Convoy, now: Convoy, driver: Str, position: Size, at: Moment) -> Bool {
+  was.cars.get(driver) is some(before)
+    and now.cars.get(driver) is some(car)
+    and car.settled == car.check_ins.size
+    and car.heard_at == at
+    and car.details == before.details
+    and if before.position() >= position {
+      car.check_ins == before.check_ins
+    } else {
+      car.check_ins == before.check_ins + [CheckIn { position, at }]
+    }
 }

@@ -98,6 +98,11 @@ pub fn Convoy.confirm_aboard(edit self, rescuer: Str, stranded: Str, fans: Fans,
       and load_of(self, rescuer).1 == load_of(old self, rescuer).1 - fans
   }
 
+  claim if succeeds {
+    (old @breakdowns).get(stranded) is some(breakdown)
+      and is_seen_at(old self, self, rescuer, breakdown.report.spot.position, now)
+  }
+
   claim if fails { identical(self, old self) }
 
   promised = promised_between(@pickups, rescuer, stranded)
