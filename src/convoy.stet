@@ -5,6 +5,7 @@ must only panic explicitly
 part convoy/breakdowns
 part convoy/driving
 part convoy/pickups
+part convoy/specs
 
 import calls
 import server/store
@@ -92,6 +93,24 @@ pub type Convoy {
   }
   // Fans count as rescued only once they're confirmed aboard.
   claim every method except [confirm_aboard] { @rescues == old @rescues }
+  // Nobody drops off the roadside unless they're confirmed aboard, their group gives a new number
+  // or their car is moving again. Each of those three claims to leave the other groups alone.
+  claim every method except [confirm_aboard, change_report, resume] {
+    every driver, was in old @breakdowns { waiting(self, driver) == was.report.waiting }
+  }
+  // A promise stands until it's confirmed or called off, or its car can't fetch that group any
+  // more.
+  claim every method except [confirm_aboard, decline] {
+    every pickup in old @pickups {
+      @pickups.has(pickup)
+        or not @breakdowns.has(pickup.stranded)
+        or not is_still_to_come(self, pickup.rescuer, position_of_group(self, pickup.stranded))
+    }
+  }
+  // A change that's refused changes nothing.
+  claim every method {
+    if fails { identical(self, old self) }
+  }
 
 pub Convoy is store.Row
 

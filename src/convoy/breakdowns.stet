@@ -3,6 +3,14 @@ part of convoy
 
 // Any fans that this car was going to fetch need a ride again.
 pub fn Convoy.break_down(edit self, driver: Str, id: Str, report: Report, now: Moment) {
+  claim succeeds == is_still_to_come(old self, driver, report.spot.position)
+  claim if succeeds {
+    @breakdowns.get(driver) == Breakdown { id, report, reported_at: now }
+      and @pickups == (old @pickups).filter(it => it.rescuer != driver)
+  }
+
+  claim @cars == old @cars and keeps_other_groups(old self, self, driver)
+
   if @breakdowns.has(driver) {
     fail calls.invalid("This breakdown has already been reported.")
   }
@@ -15,6 +23,30 @@ pub fn Convoy.break_down(edit self, driver: Str, id: Str, report: Report, now: M
 
 // For a group that has moved, or has grown or shrunk.
 pub fn Convoy.change_report(edit self, driver: Str, report: Report) {
+  claim succeeds
+    == old (@breakdowns.has(driver)
+      and @cars.get(driver)?.has_passed(report.spot) == false
+      and promised_to(@pickups, driver) <= report.waiting)
+  claim if succeeds {
+    (old @breakdowns).get(driver) is some(was)
+      and @breakdowns.get(driver) is some(changed)
+      and changed == Breakdown { ..was, report, declined: changed.declined }
+      and if report.spot == was.report.spot {
+        changed.declined == was.declined
+      } else {
+        changed.declined.is_empty()
+      }
+  }
+
+  // It only loses the cars that have passed its new spot.
+  claim if succeeds {
+    @pickups == (old @pickups).filter(
+      it => it.stranded != driver or is_still_to_come(old self, it.rescuer, report.spot.position)
+    )
+  }
+
+  claim @cars == old @cars and keeps_other_groups(old self, self, driver)
+
   var breakdown = @breakdown(driver)
   check_spot(@car(driver), report.spot)
   promised = promised_to(@pickups, driver)
@@ -38,15 +70,30 @@ fn check_spot(car: Car, spot: Spot) {
 
 // The fans who are still waiting get back in, so the cars that were coming for them needn't stop.
 pub fn Convoy.resume(edit self, driver: Str, load: Load, now: Moment) {
+  claim succeeds == (old @breakdowns).has(driver)
   claim if succeeds {
     (old @breakdowns).get(driver) is some(breakdown)
       and is_seen_at(old self, self, driver, breakdown.report.spot.position, now)
+      and @cars.get(driver)?.load == load
+      and not @breakdowns.has(driver)
+      and @pickups == (old @pickups).filter(it => it.stranded != driver)
   }
+
+  claim keeps_other_cars(old self, self, driver) and keeps_other_groups(old self, self, driver)
 
   spot = @breakdown(driver).report.spot
   var car = @car(driver)
   car.seen_at(spot.position, now)
   @cars[driver] = Car { ..car, load }
   @breakdowns.retain((id, _) => id != driver)
+  prove every it in @pickups {
+    can_reach(@cars, @breakdowns, it.rescuer, it.stranded) == (it.stranded != driver)
+  }
+
+  proof filter_same(
+    @pickups,
+    it => can_reach(@cars, @breakdowns, it.rescuer, it.stranded),
+    it => it.stranded != driver,
+  )
   @pickups = still_possible(@pickups, @cars, @breakdowns)
 }

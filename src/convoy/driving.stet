@@ -5,35 +5,67 @@ part of convoy
 const time_to_undo = 10m
 
 pub fn Convoy.add_car(edit self, driver: Str, details: Details, load: Load, now: Moment) {
+  claim succeeds == not (old @cars).has(driver)
+  claim if succeeds { @cars.get(driver) == Car { details, load, heard_at: now } }
+  claim changes_only_car(old self, self, driver)
+
   if @cars.has(driver) { fail calls.invalid("You already have a car in this convoy.") }
   @cars[driver] = Car { details, load, heard_at: now }
 }
 
 pub fn Convoy.describe_car(edit self, driver: Str, details: Details) {
+  claim succeeds == (old @cars).has(driver)
+  claim if (old @cars).get(driver) is some(was) { @cars.get(driver) == Car { ..was, details } }
+  claim changes_only_car(old self, self, driver)
+
   @cars[driver] = Car { ..@car(driver), details }
 }
 
 pub fn Convoy.remove_car(edit self, driver: Str) {
   claim succeeds == (waiting(old self, driver) == 0)
   claim if succeeds { not @cars.has(driver) }
-  claim keeps_other_cars(old self, self, driver)
+  claim if succeeds {
+    @pickups == (old @pickups).filter(it => it.rescuer != driver)
+  }
+
+  claim keeps_other_cars(old self, self, driver) and keeps_other_groups(old self, self, driver)
 
   if @breakdowns.get(driver) is some(breakdown) and breakdown.report.waiting > 0 {
     fail calls.invalid("Fans from this car are still stranded, so it has to stay on the board.")
   }
 
+  prove every it in @pickups { it.stranded != driver }
   @cars.retain((id, _) => id != driver)
   @breakdowns.retain((id, _) => id != driver)
+  prove every it in @pickups {
+    can_reach(@cars, @breakdowns, it.rescuer, it.stranded) == (it.rescuer != driver)
+  }
+
+  proof filter_same(
+    @pickups,
+    it => can_reach(@cars, @breakdowns, it.rescuer, it.stranded),
+    it => it.rescuer != driver,
+  )
   @pickups = still_possible(@pickups, @cars, @breakdowns)
 }
 
 // A check-in only goes forward, so one that arrives late can't put a car back down the road.
 pub fn Convoy.check_in(edit self, driver: Str, position: Size, load: Load, now: Moment) {
+  claim succeeds
+    == old (is_still_to_come(self, driver, position - 1)
+      and promised_by(@pickups, driver) <= load.empty_seats
+      and (every it in @pickups {
+        it.rescuer != driver or position <= position_of_group(self, it.stranded)
+      }))
+
   claim if succeeds {
-    @cars.get(driver) is some(moved)
-      and moved.check_ins.has(CheckIn { position, at: now })
-      and moved.load == load
+    (old @cars).get(driver) is some(was)
+      and @cars.get(driver) is some(moved)
+      and moved.check_ins == was.check_ins + [CheckIn { position, at: now }]
+      and moved == Car { ..was, load, heard_at: now, check_ins: moved.check_ins }
   }
+
+  claim changes_only_car(old self, self, driver)
 
   var car = @running_car(driver)
   if position <= car.position() {
@@ -82,6 +114,16 @@ fn Car.seen_at(edit self, position: Size, now: Moment) {
 
 // For news from between stops: that the numbers have changed, or just that all is well.
 pub fn Convoy.update_load(edit self, driver: Str, load: Load, now: Moment) {
+  claim succeeds
+    == old (@cars.has(driver)
+      and not @breakdowns.has(driver)
+      and promised_by(@pickups, driver) <= load.empty_seats)
+  claim if succeeds {
+    (old @cars).get(driver) is some(was) and @cars.get(driver) == Car { ..was, load, heard_at: now }
+  }
+
+  claim changes_only_car(old self, self, driver)
+
   car = @running_car(driver)
   @check_promises_fit(driver, load)
   @cars[driver] = Car { ..car, load, heard_at: now }
@@ -107,8 +149,7 @@ pub fn Convoy.undo_check_in(edit self, driver: Str, now: Moment) {
       and car == Car { ..was, check_ins: car.check_ins }
   }
 
-  claim if fails { identical(self, old self) }
-  claim keeps_other_cars(old self, self, driver)
+  claim changes_only_car(old self, self, driver)
 
   var car = @running_car(driver)
   if not car.can_undo_check_in(now) {
@@ -119,24 +160,4 @@ pub fn Convoy.undo_check_in(edit self, driver: Str, now: Moment) {
 
   _ = car.check_ins.pop()
   @cars[driver] = car
-}
-
-spec fn keeps_other_cars(was: Convoy, now: Convoy, driver: Str) -> Bool {
-  every other: Text {
-    other == driver or now.cars.get(other) == was.cars.get(other)
-  }
-}
-
-// The car has checked in at `position` or beyond, and none of its check-ins can be taken back.
-spec fn is_seen_at(was: Convoy, now: Convoy, driver: Str, position: Size, at: Moment) -> Bool {
-  was.cars.get(driver) is some(before)
-    and now.cars.get(driver) is some(car)
-    and car.settled == car.check_ins.size
-    and car.heard_at == at
-    and car.details == before.details
-    and if before.position() >= position {
-      car.check_ins == before.check_ins
-    } else {
-      car.check_ins == before.check_ins + [CheckIn { position, at }]
-    }
 }

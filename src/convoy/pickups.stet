@@ -50,8 +50,11 @@ pub fn Convoy.accept(edit self, rescuer: Str, stranded: Str, fans: Fans, now: Mo
     @pickups == old @pickups + [Pickup { rescuer, stranded, fans }]
   }
 
-  // A promise takes nobody off the roadside.
-  claim @breakdowns == old @breakdowns
+  // A promise takes nobody off the roadside, and fills no seat.
+  claim @breakdowns == old @breakdowns and keeps_other_cars(old self, self, rescuer)
+  claim if succeeds {
+    (old @cars).get(rescuer) is some(was) and @cars.get(rescuer) == Car { ..was, heard_at: now }
+  }
 
   car = @running_car(rescuer)
   if car.has_passed(@breakdown(stranded).report.spot) {
@@ -76,6 +79,18 @@ fn check_room(fans: Int, free_seats: Int, needing_ride: Int) {
 
 // Ends any promise between the two, and stops that car from being proposed to that group.
 pub fn Convoy.decline(edit self, rescuer: Str, stranded: Str) {
+  claim succeeds == (old @breakdowns).has(stranded)
+  claim @pickups == (old @pickups).filter(it => it.rescuer != rescuer or it.stranded != stranded)
+  claim if (old @breakdowns).get(stranded) is some(was) {
+    @breakdowns.get(stranded) is some(changed)
+      and changed == Breakdown { ..was, declined: changed.declined }
+      and (every driver: Text {
+        changed.declined.has(driver) == (driver == rescuer or was.declined.has(driver))
+      })
+  }
+
+  claim @cars == old @cars and keeps_other_groups(old self, self, stranded)
+
   var breakdown = @breakdown(stranded)
   if not breakdown.declined.has(rescuer) { breakdown.declined.push(rescuer) }
   @breakdowns[stranded] = breakdown
@@ -85,9 +100,9 @@ pub fn Convoy.decline(edit self, rescuer: Str, stranded: Str) {
 // If fewer got in than were promised seats, the rest need a ride again.
 pub fn Convoy.confirm_aboard(edit self, rescuer: Str, stranded: Str, fans: Fans, now: Moment) {
   // Only fans who were promised a seat are rescued, and no promise can be used twice.
+  claim succeeds == (fans <= promised_between(old @pickups, rescuer, stranded))
   claim if succeeds {
-    fans <= promised_between(old @pickups, rescuer, stranded)
-      and (every pickup in @pickups { not pickup.is_between(rescuer, stranded) })
+    every pickup in @pickups { not pickup.is_between(rescuer, stranded) }
   }
 
   // Nobody is lost or counted twice: those who leave the roadside are those who fill the seats.
@@ -98,12 +113,21 @@ pub fn Convoy.confirm_aboard(edit self, rescuer: Str, stranded: Str, fans: Fans,
       and load_of(self, rescuer).1 == load_of(old self, rescuer).1 - fans
   }
 
+  // The car counts as having been there, and the rest of the group stay where they were.
   claim if succeeds {
-    (old @breakdowns).get(stranded) is some(breakdown)
-      and is_seen_at(old self, self, rescuer, breakdown.report.spot.position, now)
+    (old @breakdowns).get(stranded) is some(was)
+      and is_seen_at(old self, self, rescuer, was.report.spot.position, now)
+      and @breakdowns.get(stranded) is some(left)
+      and left == Breakdown { ..was, report: Report { ..was.report, waiting: left.report.waiting } }
+      and @rescues == old @rescues + [Rescue { breakdown_id: was.id, rescuer, fans, at: now }]
   }
 
-  claim if fails { identical(self, old self) }
+  // Other drivers' promises stand, and so do this one's to any group that it hasn't now passed.
+  claim if succeeds {
+    @pickups == (old @pickups).filter(it => outlasts_rescue(old self, it, rescuer, stranded))
+  }
+
+  claim keeps_other_cars(old self, self, rescuer) and keeps_other_groups(old self, self, stranded)
 
   promised = promised_between(@pickups, rescuer, stranded)
   if promised == 0 {
@@ -126,17 +150,18 @@ pub fn Convoy.confirm_aboard(edit self, rescuer: Str, stranded: Str, fans: Fans,
   @rescues.push(Rescue { breakdown_id: breakdown.id, rescuer, fans, at: now })
   @cars[rescuer] = car
   @breakdowns[stranded] = breakdown
+  prove every it in @pickups {
+    outlasts_rescue(old self, it, rescuer, stranded)
+      == (not it.is_between(rescuer, stranded)
+        and can_reach(@cars, @breakdowns, it.rescuer, it.stranded))
+  }
+
+  proof filter_twice(
+    @pickups,
+    it => not it.is_between(rescuer, stranded),
+    it => can_reach(@cars, @breakdowns, it.rescuer, it.stranded),
+    it => outlasts_rescue(old self, it, rescuer, stranded),
+  )
   @pickups = without(@pickups, rescuer, stranded)
   @pickups = still_possible(@pickups, @cars, @breakdowns)
-}
-
-spec fn rescued(convoy: Convoy) -> Int { convoy.rescues.sum(rescue => Int(rescue.fans)) }
-
-spec fn waiting(convoy: Convoy, stranded: Str) -> Int {
-  convoy.breakdowns.get(stranded)?.report.waiting else 0
-}
-
-spec fn load_of(convoy: Convoy, driver: Str) -> (Int, Int) {
-  car = convoy.cars.get(driver) else return (0, 0)
-  (car.load.passengers, car.load.empty_seats)
 }

@@ -1,0 +1,78 @@
+// The words in which the claims say what a change does, and what it leaves alone. No code calls
+// these.
+part of convoy
+
+spec fn rescued(convoy: Convoy) -> Int { convoy.rescues.sum(rescue => Int(rescue.fans)) }
+
+spec fn waiting(convoy: Convoy, stranded: Str) -> Int {
+  convoy.breakdowns.get(stranded)?.report.waiting else 0
+}
+
+spec fn load_of(convoy: Convoy, driver: Str) -> (Int, Int) {
+  car = convoy.cars.get(driver) else return (0, 0)
+  (car.load.passengers, car.load.empty_seats)
+}
+
+// Nobody else's car has come, gone or changed.
+spec fn keeps_other_cars(was: Convoy, now: Convoy, driver: Str) -> Bool {
+  every other: Text {
+    other == driver or now.cars.get(other) == was.cars.get(other)
+  }
+}
+
+// Nobody else's breakdown has begun, ended or changed.
+spec fn keeps_other_groups(was: Convoy, now: Convoy, driver: Str) -> Bool {
+  every other: Text {
+    other == driver or now.breakdowns.get(other) == was.breakdowns.get(other)
+  }
+}
+
+// Every other car, every breakdown and every promise is as it was.
+spec fn changes_only_car(was: Convoy, now: Convoy, driver: Str) -> Bool {
+  keeps_other_cars(was, now, driver)
+    and now.breakdowns == was.breakdowns
+    and now.pickups == was.pickups
+}
+
+// Whether this driver has a car that's running, and has no check-in beyond that position.
+spec fn is_still_to_come(convoy: Convoy, driver: Str, position: Int) -> Bool {
+  convoy.cars.get(driver) is some(car)
+    and not convoy.breakdowns.has(driver)
+    and (every check_in in car.check_ins { check_in.position <= position })
+}
+
+spec fn position_of_group(convoy: Convoy, stranded: Str) -> Int {
+  convoy.breakdowns.get(stranded)?.report.spot.position else not_set_off
+}
+
+// The car has checked in at `position` or beyond, and none of its check-ins can be taken back.
+spec fn is_seen_at(was: Convoy, now: Convoy, driver: Str, position: Size, at: Moment) -> Bool {
+  was.cars.get(driver) is some(before)
+    and now.cars.get(driver) is some(car)
+    and car.settled == car.check_ins.size
+    and car.heard_at == at
+    and car.details == before.details
+    and if before.position() >= position {
+      car.check_ins == before.check_ins
+    } else {
+      car.check_ins == before.check_ins + [CheckIn { position, at }]
+    }
+}
+
+// Whether a promise still stands once `rescuer` has been confirmed to have `stranded`'s fans
+// aboard.
+spec fn outlasts_rescue(was: Convoy, pickup: Pickup, rescuer: Str, stranded: Str) -> Bool {
+  pickup.rescuer != rescuer
+    or (pickup.stranded != stranded
+      and position_of_group(was, pickup.stranded) >= position_of_group(was, stranded))
+}
+
+proof fn filter_twice(
+  pickups: [Pickup],
+  first: fn(Pickup) -> Bool,
+  second: fn(Pickup) -> Bool,
+  both: fn(Pickup) -> Bool,
+) {
+  require every it in pickups { both(it) == (first(it) and second(it)) }
+  claim pickups.filter(first).filter(second) == pickups.filter(both)
+}
