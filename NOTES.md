@@ -8,6 +8,8 @@
   rest of the day. So it may, for ten minutes, and the car then counts as never having been there.
 - **When has a car gone quiet?** The brief gives no time, and legs differ. So it's when nothing has
   been heard from it for the driving time to its next stop, and 20 minutes more.
+- **Can a car that left ahead of the convoy go quiet before the convoy sets off?** No, since the board
+  can't tell it from a car that's waiting for the others up the road. So its silence shows later.
 - **Who confirms that fans are aboard?** Either of the two drivers, or an organizer. One is enough.
 
 ## Rules that must always hold
@@ -47,7 +49,9 @@
 - A car that can't help, or whose pickup was called off, isn't proposed to that group again unless
   it moves. Its driver can still accept.
 - If two groups are stranded, the same free seats are proposed to both. The first to be accepted gets them.
-- Time doesn't count against a car until the convoy has set off.
+- Time doesn't count against a car until the convoy has set off, wherever it has checked in.
+- A car is heard from when it's added, checks in, gives its numbers, accepts a pickup, has one
+  confirmed or is repaired. "Can't help" doesn't count.
 - Removing someone from a trip replaces its link. An organizer sees every trip without joining it.
 - Stops that are in use can be renamed and retimed, and later ones changed freely. A breakdown
   also holds the stop after it in place.

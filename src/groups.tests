@@ -89,7 +89,7 @@ test "a group sees that its ride has gone quiet, and calls it off" {
   play(() => {
     Scene { dana, sam, .. } = dana_is_stranded()
     sam.accept(3)
-    wait(66m)
+    wait(96m)  // The convoy sets off in 30 minutes, and Sam's next leg takes 45.
     tab = dana.open_board()
     expect tab.texts(css(".promises .badge")) == ["Gone quiet"]
     tab.click("Call off sam's pickup")

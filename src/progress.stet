@@ -8,6 +8,19 @@ pub type Status = not_set_off | on_the_way | quiet | broken_down | arrived
 const grace = 20m
 
 pub fn status(plan: Plan, fleet: Convoy, driver: Str, now: Moment) -> Status {
+  claim result == expected_status(plan, fleet, driver, now)
+
+  // Nobody is worried about for nothing: not before the convoy sets off, nor just after a word.
+  claim if result is :quiet {
+    now > plan.departure and fleet.cars.get(driver) is some(heard) and now - heard.heard_at > 20m
+  }
+
+  // And no car stays lost for ever. The longest leg that a plan may have is ten hours.
+  claim if fleet.cars.get(driver) is some(heard)
+      and now - max(heard.heard_at, plan.departure) > 11h {
+    result is :quiet | :broken_down | :arrived
+  }
+
   car = fleet.cars.get(driver) else panic("only a car in the convoy has a status")
   if fleet.breakdowns.has(driver) { return :broken_down }
   if car.position() == plan.ground() { return :arrived }
@@ -15,11 +28,30 @@ pub fn status(plan: Plan, fleet: Convoy, driver: Str, now: Moment) -> Status {
   if car.position() == not_set_off { :not_set_off } else { :on_the_way }
 }
 
-// Any word from a car gives it the whole of its leg again, since it may only just have left.
+// The rule in NOTES.md, with its own numbers and without the code's helpers for time.
+pub spec fn expected_status(plan: Plan, fleet: Convoy, driver: Str, now: Moment) -> Status? {
+  car = try fleet.cars.get(driver)
+  if fleet.breakdowns.has(driver) { return :broken_down }
+  latest = car.check_ins.last()
+  if latest?.position == plan.stops.size { return :arrived }
+
+  leg_minutes = if latest is some(check_in) {
+    Int((try plan.stops.get(check_in.position)).minutes)
+  } else {
+    0
+  }
+
+  silence = now.micros() - max(car.heard_at.micros(), plan.departure.micros())
+  if silence > (leg_minutes + 20) * 60_000_000 { return :quiet }
+  if latest is none { :not_set_off } else { :on_the_way }
+}
+
+// Any word from a car gives it the whole of its leg again, since it may only just have left. Time
+// doesn't count until the convoy sets off, wherever the car is waiting for it.
 fn next_word_due(plan: Plan, car: Car) -> Moment {
   position = car.position()
   leg = if position == not_set_off { 0s } else { plan.drive(position, position + 1) }
-  leaving(plan, position, car.heard_at) + leg
+  max(car.heard_at, plan.departure) + leg
 }
 
 // A car that's early at the meeting point waits for the others.

@@ -48,3 +48,8 @@ test "a car is expected after the legs that it has left" {
   held_up.update_load("sam", seats(3), today_at("12:30"))
   expect arrival(plan, held_up.car("sam")) == today_at("13:10")
 }
+
+test "a car that waits for the convoy at a stop up the road isn't late before the convoy sets off" {
+  expect status_at(sam_at(1, "07:00"), each("09:29", "10:35")) is :on_the_way
+  expect status_at(sam_at(1, "07:00"), "10:36") is :quiet
+}
