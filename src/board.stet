@@ -1,6 +1,7 @@
 // What everyone on a trip sees of its convoy.
 import server/backend { Now, User }
 import ../share/car { Details }
+import ../share/plan { Plan }
 import ./access { Viewer }
 import ./account
 import ./cars { Standing }
@@ -39,11 +40,24 @@ pub data Totals {
 pub data Board { cars: List<ShownCar>, groups: List<Group>, totals: Totals }
 
 export query get(user: User, db: State, now: Now, trip_id: Text) -> Board {
+  claim if succeeds {
+    access.viewer(db, user, trip_id) returns asking
+      and shows_every_car(result.cars, asking.plan, asking.convoy(db), now)
+      and adds_up(result.totals, asking.convoy(db), result.cars)
+  }
+
   viewer = access.viewer(db, user, trip_id)
   fleet = viewer.convoy(db)
+  shown = show_cars(db, viewer, fleet, now)
+  Board { cars: shown, groups: groups.list(db, viewer, fleet, now), totals: add_up(fleet, shown) }
+}
+
+fn show_cars(db: State, viewer: Viewer, fleet: Convoy, now: Moment) -> List<ShownCar> {
+  claim shows_every_car(result, viewer.plan, fleet, now)
+
   var shown = fleet.cars.map((driver, car) => show_car(db, viewer, fleet, driver, car, now))
   shown.sort_by(car => -car.standing.position)
-  Board { cars: shown, groups: groups.list(db, viewer, fleet, now), totals: add_up(fleet, shown) }
+  shown
 }
 
 fn show_car(
@@ -54,6 +68,9 @@ fn show_car(
   car: Car,
   now: Moment,
 ) -> ShownCar {
+  proved require fleet.cars.get(driver) == car
+  claim result.driver == driver and is_true_to_car(result, viewer.plan, fleet, now)
+
   status = progress.status(viewer.plan, fleet, driver, now)
   may_act = viewer.may_act_for(driver) and not viewer.plan.is_over(now)
   ShownCar {
@@ -77,8 +94,12 @@ fn show_car(
 }
 
 fn add_up(fleet: Convoy, shown: [ShownCar]) -> Totals {
+  claim adds_up(result, fleet, shown)
+
+  proof filter_sum(shown, car => car.status is not :arrived, car => car.free_seats)
+  proof filter_sum(shown, car => car.status is :arrived, car => car.standing.load.people())
   Totals {
-    needing_ride: fleet.breakdowns.keys().sum(driver => fleet.needing_ride(driver)),
+    needing_ride: fleet.fans_needing_ride(),
     awaiting_pickup: fleet.pickups.sum(pickup => Int(pickup.fans)),
     rescued: fleet.rescues.sum(rescue => Int(rescue.fans)),
     quiet_cars: shown.count(car => car.status is :quiet),
@@ -90,6 +111,41 @@ fn add_up(fleet: Convoy, shown: [ShownCar]) -> Totals {
       car => fleet.breakdowns.get(car.driver)?.report.waiting else car.standing.load.people()
     ),
   }
+}
+
+// Each car is on the board once.
+spec fn shows_every_car(shown: [ShownCar], plan: Plan, fleet: Convoy, now: Moment) -> Bool {
+  shown.size == fleet.cars.size
+    and (every driver, _ in fleet.cars { shown.any(car => car.driver == driver) })
+    and (every car in shown { is_true_to_car(car, plan, fleet, now) })
+}
+
+spec fn is_true_to_car(shown: ShownCar, plan: Plan, fleet: Convoy, now: Moment) -> Bool {
+  car = fleet.cars.get(shown.driver) else return false
+  unpromised = car.load.empty_seats - convoy.promised_by(fleet.pickups, shown.driver)
+  shown.status == progress.expected_status(plan, fleet, shown.driver, now)
+    and shown.check_ins == car.check_ins
+    and shown.standing.position == car.position()
+    and shown.standing.load == car.load
+    and shown.free_seats == if fleet.breakdowns.has(shown.driver) { 0 } else { unpromised }
+}
+
+// Every fan at the roadside is counted once: as needing a ride, or as having a car coming.
+spec fn adds_up(totals: Totals, fleet: Convoy, shown: [ShownCar]) -> Bool {
+  totals.needing_ride + totals.awaiting_pickup
+      == fleet.breakdowns.values().sum(it => Int(it.report.waiting))
+    and totals.awaiting_pickup == fleet.pickups.sum(pickup => Int(pickup.fans))
+    and totals.rescued == fleet.rescues.sum(rescue => Int(rescue.fans))
+    and totals.quiet_cars == shown.count(car => car.status is :quiet)
+    and totals.seats_on_the_road
+      == shown.sum(car => if car.status is :arrived { 0 } else { car.free_seats })
+    and totals.at_the_ground
+      == shown.sum(car => if car.status is :arrived { car.standing.load.passengers + 1 } else { 0 })
+    and totals.fans == shown.sum(car => if fleet.breakdowns.get(car.driver) is some(breakdown) {
+      Int(breakdown.report.waiting)
+    } else {
+      car.standing.load.passengers + 1
+    })
 }
 
 pub data ShownEvent { key number: Int, at: Moment, kind: EventKind, text: Text, by: Text? }

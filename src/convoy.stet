@@ -171,3 +171,21 @@ pub fn Convoy.needing_ride(self, stranded: Str) -> Int {
 pub fn Convoy.fans_waiting(self) -> Int {
   @breakdowns.values().sum(breakdown => Int(breakdown.report.waiting))
 }
+
+// How many of those have no car coming for them.
+pub fn Convoy.fans_needing_ride(self) -> Int {
+  claim result
+    == @breakdowns.values().sum(it => Int(it.report.waiting))
+      - @pickups.sum(pickup => Int(pickup.fans))
+  claim result >= 0
+
+  proof each_promise_counts_once(@breakdowns.keys(), @pickups)
+  proof sum_of_differences(
+    @breakdowns.keys(),
+    driver => waiting(self, driver),
+    driver => promised_to(@pickups, driver),
+  )
+  prove @breakdowns.keys().sum(driver => waiting(self, driver))
+    == @breakdowns.values().sum(it => Int(it.report.waiting))
+  @breakdowns.keys().sum(driver => @needing_ride(driver))
+}

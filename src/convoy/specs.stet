@@ -76,3 +76,26 @@ proof fn filter_twice(
   require every it in pickups { both(it) == (first(it) and second(it)) }
   claim pickups.filter(first).filter(second) == pickups.filter(both)
 }
+
+// Adding up the promises group by group gives the same total as adding them all up.
+proof fn each_promise_counts_once(groups: [Text], pickups: [Pickup]) {
+  require groups.all_distinct(driver => driver)
+  require every pickup in pickups { groups.has(pickup.stranded) }
+  claim groups.sum(driver => promised_to(pickups, driver))
+    == pickups.sum(pickup => Int(pickup.fans))
+
+  if pickups.last() is some(last) and groups.find(last.stranded) is some(at) {
+    rest = pickups[..pickups.size - 1]
+    each_promise_counts_once(groups, rest)
+    sum_differs_at(
+      groups,
+      at,
+      driver => promised_to(pickups, driver),
+      driver => promised_to(rest, driver),
+    )
+  }
+}
+
+proof fn sum_of_differences(drivers: [Text], f: fn(Text) -> Int, g: fn(Text) -> Int) {
+  claim drivers.sum(it => f(it) - g(it)) == drivers.sum(f) - drivers.sum(g)
+}
