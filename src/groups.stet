@@ -30,12 +30,23 @@ pub data Group {
 
 // Those who are still waiting come first, and then it goes by who broke down first.
 pub fn list(db: State, viewer: Viewer, fleet: Convoy, now: Moment) -> List<Group> {
+  claim if succeeds { shows_every_group(result, fleet) }
+
   is_open = not viewer.plan.is_over(now)
   shown = fleet.breakdowns.keys().map(driver => show(db, viewer, fleet, driver, is_open))
   shown.sorted_by(group => (group.report.waiting == 0, group.reported_at))
 }
 
 fn show(db: State, viewer: Viewer, fleet: Convoy, driver: Str, is_open: Bool) -> Group {
+  claim if succeeds { result.driver == driver and is_true_to_group(result, fleet) }
+
+  // The page never offers a driver a number that would be refused.
+  claim if succeeds and result.may_take > 0 {
+    fleet.can_reach(viewer.user_id, driver)
+      and result.may_take <= fleet.free_seats(viewer.user_id)
+      and result.may_take <= fleet.needing_ride(driver)
+  }
+
   breakdown = fleet.breakdown(driver)
   needing_ride = fleet.needing_ride(driver)
   proposed = proposals.propose(fleet, driver)
@@ -68,4 +79,20 @@ fn promises_to(fleet: Convoy, stranded: Str) -> List<Promise> {
   fleet.cars.keys()
     .map(rescuer => pickups.promise_of(fleet, rescuer, stranded))
     .filter(promise => promise.fans > 0)
+}
+
+// Each stranded group is on the board once.
+pub spec fn shows_every_group(shown: [Group], fleet: Convoy) -> Bool {
+  shown.size == fleet.breakdowns.size
+    and (every driver, _ in fleet.breakdowns { shown.any(group => group.driver == driver) })
+    and (every group in shown { is_true_to_group(group, fleet) })
+}
+
+spec fn is_true_to_group(group: Group, fleet: Convoy) -> Bool {
+  breakdown = fleet.breakdowns.get(group.driver) else return false
+  group.report == breakdown.report
+    and group.needing_ride
+      == breakdown.report.waiting - convoy.promised_to(fleet.pickups, group.driver)
+    and group.proposals == proposals.propose(fleet, group.driver)
+    and group.without_seat == group.needing_ride - group.proposals.sum(proposal => proposal.fans)
 }
