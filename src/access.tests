@@ -1,8 +1,9 @@
 import calls { Edit, Seen }
 import server/access_test { Customer }
 import server/request_search
-import server/scenarios { anonymous }
+import server/scenarios { TestClient, anonymous }
 import server/two_worlds
+import ../share/car { Details }
 import ../share/plan { Plan }
 import ./account { joined, signed_in }
 import ./breakdowns
@@ -11,7 +12,7 @@ import ./fixtures { sample_plan, seats, waiting_at }
 import ./main { play }
 import ./people { invited }
 import ./pickups { Request }
-import ./travelers { planned_trip, traveler }
+import ./travelers { link_code, planned_trip, traveler }
 import ./trips
 
 // This fails if a user can see or change what's another's, or use what's only for organizers. It
@@ -61,10 +62,11 @@ test "someone who isn't on a trip can't tell that a car has broken down, or wher
 }
 
 // This sends generated requests, and fails if one breaks a rule, panics or gets a 500. A seed
-// takes a minute or more, so it runs a few and not all of them.
+// takes a minute or more, so it runs a few and not all of them. It can't replay a code that came by
+// mail, so people.tests generates calls of set_password instead.
 test "no request breaks a rule" with scenarios {
   set_time_limit(20m)
-  request_search.run(play, each(1, 2, 3), set_up_users)
+  request_search.run(play, each(1, 2, 3), set_up_users, except: ["POST /_calls/reset/set_password"])
 }
 
 // List what a lower role may use after `except`, so that a route that's added later is refused too.
@@ -75,7 +77,9 @@ const only_for_admins = """
 
 // This is called for each of two customers, on one server. Here a customer is the people on a trip.
 fn set_up_users(name: Str) -> Customer {
-  (signed_out, admin) = (joined("old-{name}"), signed_in("admin"))
+  admin = signed_in("admin")
+  invite_guests(admin, name)
+  signed_out = joined("old-{name}")
   expect signed_out.post("/_calls/sign_out", "").status() == 204
   ((clerk, _), (leaver, leaver_id)) =
     (invited("clerk-{name}", :organizer), invited("left-{name}", :organizer))
@@ -85,6 +89,8 @@ fn set_up_users(name: Str) -> Customer {
   stranded = driver_of(admin, trip, name, seats(1, passengers: 3))
   rescuer = driver_of(admin, trip, "mate-{name}", seats(3))
   go_through_a_rescue(stranded, rescuer)
+  change_and_remove_things(admin, rescuer, name)
+  change_guests(admin)
   Customer {
     people: [copy stranded.client, copy rescuer.client],
     staff: [copy admin, copy clerk],  // They may see every trip.
@@ -120,4 +126,39 @@ fn go_through_a_rescue(stranded: Driver, rescuer: Driver) {
   rescuer.accept(1)
   rescuer.client.send(Server.pickups.confirm(trip, rescuer.first_promise(), 1))
   rescuer.accept(1)
+}
+
+// Makes each call that changes a plan or takes something away, on a trip that's otherwise spare.
+fn change_and_remove_things(admin: TestClient, driver: Driver, name: Str) {
+  plan = Plan { ..sample_plan(), opponent: "{name} reserves" }
+  trip = admin.send(Server.trips.create(plan))
+  changed =
+    admin.send(Server.trips.update(trip, Edit.of(plan, Plan { ..plan, note: "Bring {name}" })))
+  code = link_code(admin, trip)
+  _ = driver.client.send(Server.travelers.join(code))
+  driver.client.send(Server.travelers.leave(trip))
+  _ = driver.client.send(Server.travelers.join(code))
+  (van, bus) = (Details { description: "{name}'s van" }, Details { description: "{name}'s bus" })
+  driver.client.send(Server.cars.add(trip, van, seats(2)))
+  _ = driver.client.send(Server.cars.describe(trip, driver.id, Edit.of(van, bus)))
+  driver.client.send(Server.cars.remove(trip, Driver { ..driver, trip }.seen()))
+  admin.send(Server.travelers.remove(trip, driver.id))
+  admin.send(Server.trips.delete(trip, Seen.of(changed)))
+}
+
+// The search replays a call on whoever is at the same place in the list of people. So these are
+// invited before anyone else joins, and one moves up when another is withdrawn.
+fn invite_guests(admin: TestClient, name: Str) {
+  for number in 1..=3 {
+    guest = "guest{number}-{name}"
+    admin.send(Server.people.invite(guest, "{guest}@example.com", :member))
+  }
+}
+
+// Makes each call that changes an account.
+fn change_guests(admin: TestClient) {
+  ids = admin.send(Server.people.list()).map(person => person.id)
+  admin.send(Server.people.set_role(ids[2], :organizer))
+  for is_disabled in [true, false] { admin.send(Server.people.set_disabled(ids[2], is_disabled)) }
+  admin.send(Server.people.withdraw(ids[1]))
 }
