@@ -11,7 +11,7 @@ import ./cars { Driver, driver_of }
 import ./fixtures { sample_plan, seats, waiting_at }
 import ./main { play }
 import ./people { invited }
-import ./pickups { Request }
+import ./pickups { Promise, Request }
 import ./travelers { link_code, planned_trip, traveler }
 import ./trips
 
@@ -31,13 +31,19 @@ test "each route keeps users apart" with scenarios {
 test "only organizers can tell what a member's email address is" with scenarios {
   set_time_limit(5m)
   two_worlds.run(play, worlds => {
-    (admin, (bo, _)) = (signed_in("admin"), invited("bo"))
+    (admin, trip) = planned_trip()
+    (dana, sam) =
+      (driver_of(admin, trip, "dana", seats(1)), driver_of(admin, trip, "sam", seats(3)))
+    outsiders = [anonymous(), invited("bo").0, copy sam.client]
     _ = worlds.secretly_either(
       owner: admin,
-      outsiders: [bo, anonymous()],
+      outsiders: outsiders,
       () => admin.post_call(Server.people.invite("Ann", "ann@example.com", :member)),
       () => admin.post_call(Server.people.invite("Ann", "amy@example.com", :member)),
     )
+
+    go_through_a_rescue(dana, sam)
+    for outsider in outsiders { pry(outsider, dana, sam) }
   })
 }
 
@@ -45,20 +51,65 @@ test "someone who isn't on a trip can't tell that a car has broken down, or wher
   set_time_limit(5m)
   two_worlds.run(play, worlds => {
     (admin, trip) = planned_trip()
-    (dana, mal) = (driver_of(admin, trip, "dana", seats(1)), joined("mal"))
+    (dana, sam) =
+      (driver_of(admin, trip, "dana", seats(1)), driver_of(admin, trip, "sam", seats(3)))
+    (former, _) = traveler(admin, trip, "former")
+    former.send(Server.travelers.leave(trip))
+    outsiders = [invited("mal").0, former, anonymous()]
     _ = worlds.secretly(
       owner: dana.client,
-      outsiders: [copy mal, anonymous()],
+      outsiders: outsiders,
       () => dana.client.post_call(dana.breaking_down(waiting_at(2, 4))),
     )
 
     guess = Seen.of(Request { stranded: dana.id, breakdown_id: "", spot: waiting_at(2, 4).spot })
-    expect mal.send(Server.pickups.accept(trip, guess, 1)) fails e and e.kind is :not_found
-    expect mal.send(Server.pickups.decline(trip, guess)) fails e and e.kind is :not_found
+    expect outsiders[0].send(Server.pickups.accept(trip, guess, 1)) fails e and e.kind is :not_found
+    expect outsiders[0].send(Server.pickups.decline(trip, guess)) fails e and e.kind is :not_found
+    for outsider in outsiders { pry(outsider, dana, sam) }
+
+    _ = outsiders[0].send(Server.account.rename(Edit.of("mal", "dana")))
 
     // The outsiders try every word from the scene, and the link is meant to let its holder in.
     admin.send(Server.travelers.replace_link(trip))
   })
+}
+
+// Sends the calls whose arguments two_worlds can't make up, about Dana's four at stop 2 and Sam's
+// car. It compares the replies, so they aren't checked here.
+fn pry(outsider: TestClient, dana: Driver, sam: Driver) {
+  (trip, route, report) = (copy dana.trip, Seen.of(sample_plan().stop_ids()), waiting_at(2, 4))
+  request = Seen.of(Request { stranded: dana.id, breakdown_id: "", spot: report.spot })
+  promise = Seen.of(Promise { rescuer: sam.id, stranded: dana.id, fans: 1, earlier_rescues: 0 })
+  for call in [
+    Server.pickups.accept(trip, request, 1),
+    Server.pickups.decline(trip, request),
+    Server.pickups.confirm(trip, promise, 1),
+    Server.pickups.call_off(trip, promise),
+  ] {
+    _ = outsider.post_call(call)
+  }
+
+  for driver in [copy dana, copy sam] {
+    car = driver.car()
+    seen = Seen.of(car.standing)
+    _ = outsider.post_call(Server.cars.describe(trip, driver.id, Edit.of(car.details, Details {
+      description: "A van",
+    })))
+
+    _ = outsider.post_call(
+      Server.breakdowns.update(trip, driver.id, route, Edit.of(report, waiting_at(2, 3)))
+    )
+    for call in [
+      Server.cars.update_load(trip, seen, car.standing.load),
+      Server.cars.check_in(trip, seen, 2, car.standing.load),
+      Server.cars.undo_check_in(trip, seen),
+      Server.breakdowns.report(trip, driver.id, route, report),
+      Server.breakdowns.resume(trip, driver.id, Seen.of(4), seats(1)),
+      Server.cars.remove(trip, seen),
+    ] {
+      _ = outsider.post_call(call)
+    }
+  }
 }
 
 // This sends generated requests, and fails if one breaks a rule, panics or gets a 500. A seed
