@@ -19,9 +19,13 @@ pub check Viewer {
 
 // A stranger gets the same answer whether or not the trip exists.
 pub fn viewer(db: State, user: User, trip_id: Str) -> Viewer {
+  claim succeeds == may_see(db, user, trip_id)
   claim if succeeds {
     result.reader.owner == trip_id
-      and (user.role >= Role.organizer.rank() or db.travelers.row((trip_id, user.id)) is not none)
+      and result.trip_id == trip_id
+      and result.user_id == user.id
+      and result.is_organizer == has_organizers_rank(user)
+      and db.trips.row(trip_id)?.plan == result.plan
   }
 
   is_let_in = is_organizer(user) or db.travelers.has((trip_id, user.id))
@@ -36,6 +40,13 @@ pub fn viewer(db: State, user: User, trip_id: Str) -> Viewer {
   }
 
   fail calls.not_found("You aren't on this trip, or it has been deleted.")
+}
+
+spec fn has_organizers_rank(user: User) -> Bool { user.role >= Role.organizer.rank() }
+
+pub spec fn may_see(db: State, user: User, trip_id: Str) -> Bool {
+  db.trips.row(trip_id) is not none
+    and (has_organizers_rank(user) or db.travelers.row((trip_id, user.id)) is not none)
 }
 
 fn is_organizer(user: User) -> Bool { user.role >= Role.organizer.rank() }
@@ -72,6 +83,9 @@ pub fn Viewer.latest_events(self, db: State, count: Size) -> List<(Int, Event)> 
 pub fn Viewer.may_act_for(self, driver: Str) -> Bool { @is_organizer or @user_id == driver }
 
 pub fn viewer_acting_for(db: State, user: User, trip_id: Str, driver: Str) -> Viewer {
+  claim succeeds
+    == (may_see(db, user, trip_id) and (has_organizers_rank(user) or user.id == driver))
+
   found = viewer(db, user, trip_id)
   if not found.may_act_for(driver) {
     fail calls.forbidden("Only that car's driver or an organizer can do that.")
@@ -86,6 +100,10 @@ pub fn Viewer.may_settle(self, rescuer: Str, stranded: Str) -> Bool {
 }
 
 pub fn viewer_settling(db: State, user: User, trip_id: Str, rescuer: Str, stranded: Str) -> Viewer {
+  claim succeeds
+    == (may_see(db, user, trip_id)
+      and (has_organizers_rank(user) or user.id == rescuer or user.id == stranded))
+
   found = viewer(db, user, trip_id)
   if not found.may_settle(rescuer, stranded) {
     fail calls.forbidden("Only the two drivers or an organizer can do that.")

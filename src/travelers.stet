@@ -4,6 +4,7 @@ import ../share/plan { Plan }
 import ./access { Viewer }
 import ./account
 import ./changes
+import ./roles { Role }
 import ./state { State, Traveler, Trip }
 
 pub data Invitation { plan: Plan, has_joined: Bool, is_over: Bool }
@@ -31,6 +32,8 @@ pub data Roster { travelers: List<ListedTraveler>, link_code: Text? }
 
 // Lists them in the order that they joined.
 export query roster(user: User, db: State, trip_id: Text) -> Roster {
+  claim if succeeds and result.link_code is not none { user.role >= Role.organizer.rank() }
+
   viewer = access.viewer(db, user, trip_id)
   rows = db.travelers.all().under(viewer.trip_id).map(row => (row.value().joined_at, row.key().1))
   Roster {

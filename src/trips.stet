@@ -20,6 +20,8 @@ export query get(user: User, db: State, now: Now, id: Text) -> ShownTrip {
 }
 
 fn shown(db: State, viewer: Viewer, now: Moment) -> ShownTrip {
+  claim result.id == viewer.trip_id
+
   ShownTrip {
     id: viewer.trip_id,
     plan: viewer.plan,
@@ -31,6 +33,10 @@ fn shown(db: State, viewer: Viewer, now: Moment) -> ShownTrip {
 
 // Gives the user's trips, in the order of their kickoffs.
 export query list(user: User, db: State, now: Now) -> List<ShownTrip> {
+  claim if succeeds {
+    every trip in result { access.may_see(db, user, trip.id) }
+  }
+
   listed = access.trip_ids(db, user).map(id => shown(db, access.viewer(db, user, id), now))
   listed.sorted_by(trip => trip.plan.kickoff)
 }
