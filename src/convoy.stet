@@ -11,6 +11,7 @@ import calls
 import server/store
 import ../share/breakdown { Fans, Report, Spot }
 import ../share/car { Details, Load }
+import ./convoy_rules
 
 pub data CheckIn { position: Size, at: Moment }
 
@@ -98,14 +99,17 @@ pub type Convoy {
   claim every method except [confirm_aboard, change_report, resume] {
     every driver, was in old @breakdowns { waiting(self, driver) == was.report.waiting }
   }
+  // Seats are only promised by accepting.
+  claim every method except [accept] {
+    every rescuer: Text, stranded: Text {
+      promised_between(@pickups, rescuer, stranded)
+        <= promised_between(old @pickups, rescuer, stranded)
+    }
+  }
   // A promise stands until it's confirmed or called off, or its car can't fetch that group any
   // more.
   claim every method except [confirm_aboard, decline] {
-    every pickup in old @pickups {
-      @pickups.has(pickup)
-        or not @breakdowns.has(pickup.stranded)
-        or not is_still_to_come(self, pickup.rescuer, position_of_group(self, pickup.stranded))
-    }
+    every rescuer: Text, stranded: Text { keeps_promise(old self, self, rescuer, stranded) }
   }
   // A change that's refused changes nothing.
   claim every method {

@@ -79,7 +79,9 @@ pub State is saved_state.Stored {
     is_organizer = tx.role >= Role.organizer.rank()
 
     only_own_name = names.all_changes(before.names, (member_id, _, _) => member_id == tx.user_id)
-    tx.guard_rule("only an organizer sets someone else's name", only_own_name or is_organizer)
+    kept_own_name =
+      tx.keeps_rule("only an organizer sets someone else's name", only_own_name or is_organizer)
+    proved require kept_own_name
 
     by_organizer = is_organizer or trips.all_changes(before.trips, (_, _, _) => false)
     kept_by_organizer =
@@ -99,20 +101,24 @@ pub State is saved_state.Stored {
         and convoy_rules.is_allowed(was, now, tx.user_id, is_organizer)
     })
 
-    tx.guard_rule("people change only their own part of a convoy", is_fair)
+    kept_is_fair = tx.keeps_rule("people change only their own part of a convoy", is_fair)
+    proved require kept_is_fair
 
     keeps_route = trips.all_changes(before.trips, (trip_id, old_trip, new_trip) => {
       (some(was), some(now)) = (old_trip, new_trip) else return true
+      if now.plan == was.plan { return true }
       fleet = convoys.get(trip_id)?.read(private_rows.read_as(trip_id)) else return false
       now.plan.keeps_stops(was.plan, fleet.stops_in_use())
     })
 
-    tx.guard_rule("a stop that a car has reached keeps its place", keeps_route)
+    kept_route = tx.keeps_rule("a stop that a car has reached keeps its place", keeps_route)
+    proved require kept_route
 
     log_is_fixed = events.all_changes(before.events, (key, old_event, _) => {
       old_event is none or not trips.has(key.0)
     })
 
-    tx.guard_rule("a trip's log isn't rewritten", log_is_fixed)
+    kept_log_is_fixed = tx.keeps_rule("a trip's log isn't rewritten", log_is_fixed)
+    proved require kept_log_is_fixed
   }
 }

@@ -9,7 +9,7 @@ pub fn Convoy.break_down(edit self, driver: Str, id: Str, report: Report, now: M
       and @pickups == (old @pickups).filter(it => it.rescuer != driver)
   }
 
-  claim @cars == old @cars and keeps_other_groups(old self, self, driver)
+  claim identical(@cars, old @cars) and keeps_other_groups(old self, self, driver)
 
   if @breakdowns.has(driver) {
     fail calls.invalid("This breakdown has already been reported.")
@@ -45,7 +45,7 @@ pub fn Convoy.change_report(edit self, driver: Str, report: Report) {
     )
   }
 
-  claim @cars == old @cars and keeps_other_groups(old self, self, driver)
+  claim identical(@cars, old @cars) and keeps_other_groups(old self, self, driver)
 
   var breakdown = @breakdown(driver)
   check_spot(@car(driver), report.spot)

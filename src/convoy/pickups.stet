@@ -26,6 +26,14 @@ fn still_possible(
 ) -> List<Pickup> {
   claim every driver: Text { promised_by(result, driver) <= promised_by(pickups, driver) }
   claim every driver: Text { promised_to(result, driver) <= promised_to(pickups, driver) }
+  claim every rescuer: Text, stranded: Text {
+    promised_between(result, rescuer, stranded)
+      == if can_reach(cars, breakdowns, rescuer, stranded) {
+        promised_between(pickups, rescuer, stranded)
+      } else {
+        0
+      }
+  }
 
   pickups.filter(pickup => can_reach(cars, breakdowns, pickup.rescuer, pickup.stranded))
 }
@@ -36,6 +44,14 @@ fn without(pickups: [Pickup], rescuer: Str, stranded: Str) -> List<Pickup> {
   claim promised_to(result, stranded) == promised_to(pickups, stranded) - ended
   claim every driver: Text { promised_by(result, driver) <= promised_by(pickups, driver) }
   claim every driver: Text { promised_to(result, driver) <= promised_to(pickups, driver) }
+  claim every driver: Text, group: Text {
+    promised_between(result, driver, group)
+      == if driver == rescuer and group == stranded {
+        0
+      } else {
+        promised_between(pickups, driver, group)
+      }
+  }
 
   pickups.filter(pickup => not pickup.is_between(rescuer, stranded))
 }
@@ -50,8 +66,13 @@ pub fn Convoy.accept(edit self, rescuer: Str, stranded: Str, fans: Fans, now: Mo
     @pickups == old @pickups + [Pickup { rescuer, stranded, fans }]
   }
 
+  claim every driver: Text, group: Text {
+    (driver == rescuer and group == stranded)
+      or promised_between(@pickups, driver, group) == promised_between(old @pickups, driver, group)
+  }
+
   // A promise takes nobody off the roadside, and fills no seat.
-  claim @breakdowns == old @breakdowns and keeps_other_cars(old self, self, rescuer)
+  claim identical(@breakdowns, old @breakdowns) and keeps_other_cars(old self, self, rescuer)
   claim if succeeds {
     (old @cars).get(rescuer) is some(was) and @cars.get(rescuer) == Car { ..was, heard_at: now }
   }
@@ -80,6 +101,7 @@ fn check_room(fans: Int, free_seats: Int, needing_ride: Int) {
 // Ends any promise between the two, and stops that car from being proposed to that group.
 pub fn Convoy.decline(edit self, rescuer: Str, stranded: Str) {
   claim succeeds == (old @breakdowns).has(stranded)
+  claim keeps_other_promises(old self, self, rescuer, stranded)
   claim @pickups == (old @pickups).filter(it => it.rescuer != rescuer or it.stranded != stranded)
   claim if (old @breakdowns).get(stranded) is some(was) {
     @breakdowns.get(stranded) is some(changed)
@@ -89,7 +111,7 @@ pub fn Convoy.decline(edit self, rescuer: Str, stranded: Str) {
       })
   }
 
-  claim @cars == old @cars and keeps_other_groups(old self, self, stranded)
+  claim identical(@cars, old @cars) and keeps_other_groups(old self, self, stranded)
 
   var breakdown = @breakdown(stranded)
   if not breakdown.declined.has(rescuer) { breakdown.declined.push(rescuer) }
@@ -125,6 +147,12 @@ pub fn Convoy.confirm_aboard(edit self, rescuer: Str, stranded: Str, fans: Fans,
   // Other drivers' promises stand, and so do this one's to any group that it hasn't now passed.
   claim if succeeds {
     @pickups == (old @pickups).filter(it => outlasts_rescue(old self, it, rescuer, stranded))
+  }
+
+  claim keeps_other_promises(old self, self, rescuer, stranded)
+  claim if succeeds {
+    convoy_rules.is_allowed(old self, self, rescuer, false)
+      and convoy_rules.is_allowed(old self, self, stranded, false)
   }
 
   claim keeps_other_cars(old self, self, rescuer) and keeps_other_groups(old self, self, stranded)

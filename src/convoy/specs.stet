@@ -30,7 +30,7 @@ spec fn keeps_other_groups(was: Convoy, now: Convoy, driver: Str) -> Bool {
 // Every other car, every breakdown and every promise is as it was.
 spec fn changes_only_car(was: Convoy, now: Convoy, driver: Str) -> Bool {
   keeps_other_cars(was, now, driver)
-    and now.breakdowns == was.breakdowns
+    and identical(now.breakdowns, was.breakdowns)
     and now.pickups == was.pickups
 }
 
@@ -39,6 +39,20 @@ spec fn is_still_to_come(convoy: Convoy, driver: Str, position: Int) -> Bool {
   convoy.cars.get(driver) is some(car)
     and not convoy.breakdowns.has(driver)
     and (every check_in in car.check_ins { check_in.position <= position })
+}
+
+// No fewer seats are promised between these two, unless that pickup can't happen any more.
+spec fn keeps_promise(was: Convoy, now: Convoy, rescuer: Str, stranded: Str) -> Bool {
+  promised_between(now.pickups, rescuer, stranded)
+      >= promised_between(was.pickups, rescuer, stranded)
+    or not now.breakdowns.has(stranded)
+    or not is_still_to_come(now, rescuer, position_of_group(now, stranded))
+}
+
+spec fn keeps_other_promises(was: Convoy, now: Convoy, rescuer: Str, stranded: Str) -> Bool {
+  every driver: Text, group: Text {
+    (driver == rescuer and group == stranded) or keeps_promise(was, now, driver, group)
+  }
 }
 
 spec fn position_of_group(convoy: Convoy, stranded: Str) -> Int {
