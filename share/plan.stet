@@ -62,6 +62,10 @@ pub fn Plan.stop_ids(self) -> List<Int> { @stops.map(stop => stop.id) }
 
 // Whether this plan begins with the same `count` stops as an earlier one.
 pub fn Plan.keeps_stops(self, earlier: Plan, count: Int) -> Bool {
+  claim if result {
+    count <= @stops.size and (every i in 0..count { @stops[i].id == earlier.stops[i].id })
+  }
+
   count <= min(@stops.size, earlier.stops.size)
     and @stop_ids()[..count] == earlier.stop_ids()[..count]
 }

@@ -136,6 +136,13 @@ pub fn Convoy.breakdown(self, driver: Str) -> Breakdown {
 
 // How many of the route's stops its positions depend on. A breakdown needs the stop after it too.
 pub fn Convoy.stops_in_use(self) -> Int {
+  claim result >= 0
+  claim every _, car in @cars {
+    every check_in in car.check_ins { check_in.position <= result }
+  }
+
+  claim every _, breakdown in @breakdowns { breakdown.report.spot.position < result }
+
   reached = @cars.values().map(car => car.position()).max() else 0
   ahead = @breakdowns.values().map(breakdown => breakdown.report.spot.position + 1).max() else 0
   max(0, max(reached, ahead))

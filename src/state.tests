@@ -101,6 +101,14 @@ test "a stop that a car has reached keeps its place" {
   expect is_allowed("olive", db => db.trips.put("away", trip)) == (removed == 3)
 }
 
+test "a convoy stays on its trip's route" {
+  expect allowed_to(fleet => fleet.check_in("raj", 4, seats(3), later())) == "raj olive"
+  expect allowed_to(fleet => fleet.check_in("raj", 5, seats(3), later())) == ""
+  expect allowed_to(fleet => fleet.change_report("dana", waiting_at(3, 4))) == "dana olive"
+  expect allowed_to(fleet => fleet.change_report("dana", waiting_at(4, 4))) == ""
+  expect not is_allowed("olive", db => db.convoys.put("new", Private("new", Convoy())))
+}
+
 test "a trip's log isn't rewritten" {
   expect is_allowed("sam", db => db.events.put(("away", 1), event("Sam left the convoy.")))
   expect not is_allowed("olive", db => db.events.put(("away", 0), event("Nothing happened.")))

@@ -79,6 +79,13 @@ export mutation update(
 }
 
 export mutation delete(staff: Staff, edit db: State, now: Now, id: Text, seen: Seen<Plan>) {
+  // Nothing is left of where anyone was, or of their phone numbers.
+  claim if succeeds {
+    db.convoys.row(id) is none
+      and (every number: Int { db.events.row((id, number)) is none })
+      and (every user_id: Text { db.travelers.row((id, user_id)) is none })
+  }
+
   viewer = access.viewer(db, User.of_staff(staff), id)
   seen.check_unchanged(viewer.plan)
   if viewer.convoy(db).fans_waiting() > 0 and not viewer.plan.is_over(now) {
