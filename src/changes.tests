@@ -1,0 +1,181 @@
+// The claims say what each of Convoy's methods does, but not that a mutation calls the right one
+// with the right car and numbers. So this plays generated days on the real server and on a bare
+// Convoy, which have to accept the same steps and end up alike.
+import calls { Edit, Seen }
+import server/scenarios { Reply, TestClient, kill, start, wait }
+import ../share/car { Details }
+import ./board { Board }
+import ./breakdowns
+import ./cars { Driver, driver_of, standing_of }
+import ./convoy { promised_between }
+import ./fixtures { sample_plan, seats, today_at, waiting_at }
+import ./main { play }
+import ./pickups { Request, promise_of }
+import ./proposals
+import ./travelers { planned_trip }
+
+with scenarios
+
+type Who = Int where 0 <= it <= 3
+type Place = Int where 0 <= it <= 3
+type Few = Int where 1 <= it <= 3
+
+type Deed =
+  | leave_and_rejoin(Few)
+  | check_in(Place, Few)
+  | update_load(Few)
+  | undo
+  | break_down(Place, Few)
+  | move(Place, Few)
+  | resume(Few)
+  | accept(Who, Few)
+  | decline(Who)
+  | confirm(Who, Few)
+  | call_off(Who)
+  | restart
+
+// `by_organizer` has an organizer stand in for the driver, where one may.
+data Step { who: Who, deed: Deed, by_organizer: Bool = false }
+type Day = List<Step> where it.size <= 20
+
+// Two groups and two helpers, with promises both ways, so that a few steps reach the hard cases.
+const morning: List<Step> = [
+  Step { who: 0, deed: :break_down(1, 3) },
+  Step { who: 1, deed: :break_down(2, 3) },
+  Step { who: 2, deed: :check_in(0, 3) },
+  Step { who: 2, deed: :accept(0, 1) },
+  Step { who: 2, deed: :accept(1, 1) },
+  Step { who: 3, deed: :accept(1, 1) },
+]
+
+fn van() -> Details { Details { description: "A van" } }
+
+fn take_on_model(edit fleet: Convoy, ids: [Text], step: Step, now: Moment) {
+  me = ids[step.who]
+  match step.deed {
+    :leave_and_rejoin(count) => {
+      fleet.remove_car(me)
+      fleet.add_car(me, van(), seats(count), now)
+    }
+    :check_in(place, count) => fleet.check_in(me, place, seats(count), now)
+    :update_load(count) => fleet.update_load(me, seats(count), now)
+    :undo => fleet.undo_check_in(me, now)
+    :break_down(place, count) => fleet.break_down(me, "{now}", waiting_at(place, count), now)
+    :move(place, count) => fleet.change_report(me, waiting_at(place, count))
+    :resume(count) => fleet.resume(me, seats(count), now)
+    :accept(other, count) => fleet.accept(me, ids[other], count, now)
+    :confirm(other, count) => fleet.confirm_aboard(me, ids[other], count, now)
+    :decline(other) | :call_off(other) => {
+      // A promise is called off, and a car that has made none declines.
+      has_promised = promised_between(fleet.pickups, me, ids[other]) > 0
+      if has_promised != (step.deed is :call_off(_)) or not fleet.can_reach(me, ids[other]) {
+        fail calls.invalid("There's nothing to turn down.")
+      }
+
+      fleet.decline(me, ids[other])
+    }
+    :restart => {}
+  }
+}
+
+// `fleet` is the model before the step, which stands for what the driver's screen showed.
+fn take_on_server(admin: TestClient, drivers: [Driver], fleet: Convoy, step: Step) {
+  Driver { client, id, trip } = drivers[step.who]
+  sender = if step.by_organizer { admin } else { client }
+  (seen, route) = (Seen.of(standing_of(id, fleet.car(id))), Seen.of(sample_plan().stop_ids()))
+  report = fleet.breakdowns.get(id)?.report else waiting_at(0, 0)
+  match step.deed {
+    :leave_and_rejoin(count) => {
+      sender.send(Server.cars.remove(trip, seen))
+      client.send(Server.cars.add(trip, van(), seats(count)))
+    }
+    :check_in(place, count) =>
+      sender.send(Server.cars.check_in(trip, seen, sample_plan().stop_id(place), seats(count)))
+    :update_load(count) => sender.send(Server.cars.update_load(trip, seen, seats(count)))
+    :undo => sender.send(Server.cars.undo_check_in(trip, seen))
+    :break_down(place, count) =>
+      sender.send(Server.breakdowns.report(trip, id, route, waiting_at(place, count)))
+    :move(place, count) => {
+      _ = sender.send(
+        Server.breakdowns.update(trip, id, route, Edit.of(report, waiting_at(place, count)))
+      )
+    }
+    :resume(count) =>
+      sender.send(Server.breakdowns.resume(trip, id, Seen.of(Int(report.waiting)), seats(count)))
+    :accept(other, count) =>
+      client.send(Server.pickups.accept(trip, request_from(drivers[other]), count))
+    :decline(other) => client.send(Server.pickups.decline(trip, request_from(drivers[other])))
+    :confirm(other, count) => sender.send(
+      Server.pickups.confirm(trip, Seen.of(promise_of(fleet, id, drivers[other].id)), count)
+    )
+    :call_off(other) =>
+      sender.send(Server.pickups.call_off(trip, Seen.of(promise_of(fleet, id, drivers[other].id))))
+    :restart => {
+      kill()
+      start([])
+    }
+  }
+}
+
+// What their group is asking for, or else a request that nobody has made.
+fn request_from(driver: Driver) -> Seen<Request> {
+  group = driver.board().groups.first_where(it => it.driver == driver.id)
+  Seen.of(group?.request
+    else Request { stranded: driver.id, breakdown_id: "", spot: waiting_at(0, 0).spot })
+}
+
+fn check_alike(shown: Board, fleet: Convoy, viewer: Str) {
+  expect shown.cars.size == fleet.cars.size and shown.groups.size == fleet.breakdowns.size
+  expect shown.totals.rescued == fleet.rescues.sum(rescue => Int(rescue.fans))
+  for car in shown.cars {
+    expected = fleet.car(car.driver)
+    expect car.standing.load == expected.load
+    expect car.check_ins.map(it => it.position) == expected.check_ins.map(it => it.position)
+  }
+
+  for group in shown.groups {
+    breakdown = fleet.breakdown(group.driver)
+    expect group.report == breakdown.report and group.declined.size == breakdown.declined.size
+    expect group.proposals == proposals.propose(fleet, group.driver)
+    expect group.rescues.map(it => it.fans)
+      == fleet.rescues.filter(it => it.breakdown_id == breakdown.id).map(it => Int(it.fans))
+    for rescuer, _ in fleet.cars {
+      listed = group.promises.filter(it => it.promise.rescuer == rescuer).sum(it => it.promise.fans)
+      expect listed == promised_between(fleet.pickups, rescuer, group.driver)
+    }
+
+    // The page offers the viewer exactly the numbers that would be accepted.
+    for fans in 1..=4 {
+      var trial = copy fleet
+      expect is_accepted(() => trial.accept(viewer, group.driver, fans, today_at("10:00")))
+        == (fans <= group.may_take)
+    }
+  }
+}
+
+// Anything but a plain refusal fails the test.
+fn is_accepted(attempt: fn() fails calls.CallError) -> Bool {
+  attempt() catch refusal {
+    expect refusal.kind is :invalid
+    return false
+  }
+
+  true
+}
+
+test "the server does to its convoy just what each call asks" (day: Day) {
+  set_time_limit(2m)
+  play(() => {
+    (admin, trip) = planned_trip()
+    drivers = ["ann", "bo", "cy", "di"].map(name => driver_of(admin, trip, name, seats(3)))
+    ids = drivers.map(driver => driver.id)
+    var fleet = Convoy()
+    for id in ids { fleet.add_car(id, van(), seats(3), Clock.now()) }
+    for step in morning + day {
+      wait(1s)
+      is_saved = is_accepted(() => take_on_server(admin, drivers, fleet, step))
+      expect is_saved == is_accepted(() => take_on_model(edit fleet, ids, step, Clock.now()))
+      check_alike(drivers[step.who].board(), fleet, ids[step.who])
+    }
+  })
+}
