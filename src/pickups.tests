@@ -49,6 +49,44 @@ test "a driver who accepts two groups together gets only the seats that they hav
   })
 }
 
+test "a car that accepts as an organizer checks it in further on does one or the other" {
+  play(() => {
+    Scene { admin, sam, .. } = dana_is_stranded()
+    (senders, racing) = ([copy sam.client, admin], [sam.accepting(2), sam.checking_in(3)])
+    simulate(only: [], () => {
+      is_saved = tasks.map_index(2, i => senders[i].post_call(racing[i]).status() == 200)
+      expect is_saved[0] != is_saved[1]
+      expect (sam.car().standing.position, sam.group().needing_ride)
+        == if is_saved[0] { (1, 2) } else { (3, 4) }
+    })
+  })
+}
+
+test "a group that shrinks as a driver accepts isn't promised more seats than it needs" {
+  play(() => {
+    Scene { trip, dana, sam, .. } = dana_is_stranded()
+    (accepting, route) = (sam.accepting(3), Seen.of(sample_plan().stop_ids()))
+    shrinking =
+      Server.breakdowns.update(trip, dana.id, route, Edit.of(waiting_at(2, 4), waiting_at(2, 2)))
+    simulate(only: [], () => {
+      is_saved = tasks.map_index(2, i => {
+        reply = if i == 0 {
+          sam.client.post_call(accepting)
+        } else {
+          dana.client.post_call(shrinking)
+        }
+
+        reply.status() == 200
+      })
+
+      totals = sam.board().totals
+      expect is_saved[0] != is_saved[1]
+      expect (totals.needing_ride, totals.awaiting_pickup)
+        == if is_saved[0] { (1, 3) } else { (2, 0) }
+    })
+  })
+}
+
 test "if both drivers confirm a pickup together, its fans are counted once" {
   play(() => {
     Scene { trip, dana, sam, .. } = dana_is_stranded()
