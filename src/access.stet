@@ -69,6 +69,17 @@ pub fn Viewer.convoy(self, db: State) -> Convoy {
   stored.read(@reader) else panic("a convoy belongs to its trip")
 }
 
+// Nothing calls this, but the board's claims rest on it. As a claim on `convoy` itself, it would
+// hide that function's body from the proofs of the rules on saves, which then fail.
+pub fn reads_the_saved_convoy(asking: Viewer, db: State) -> ProofOnly<Bool> {
+  claim result
+
+  fleet = asking.convoy(db)
+  proof_only(
+    db.convoys.row(asking.trip_id)?.read(asking.reader) is some(saved) and identical(fleet, saved)
+  )
+}
+
 // The end of the trip's log, newest first, with each line's number.
 pub fn Viewer.latest_events(self, db: State, count: Size) -> List<(Int, Event)> {
   db.events.all().under(@trip_id).reversed().limit(count).map(row => {

@@ -3,9 +3,32 @@
 import ./convoy { Convoy, promised_between }
 
 pub fn is_allowed(was: Convoy, now: Convoy, user_id: Str, is_organizer: Bool) -> Bool {
+  claim result == is_fair(was, now, user_id, is_organizer)
+
   promises_only_own_seats(was, now, user_id)
     and (is_organizer
       or (changes_only_own_car(was, now, user_id) and ends_only_own_pickups(was, now, user_id)))
+}
+
+// Rules 10 to 12 in NOTES.md, said of all drivers and not just of those that the code looks at.
+pub spec fn is_fair(was: Convoy, now: Convoy, user_id: Str, is_organizer: Bool) -> Bool {
+  opaque
+
+  (every rescuer: Text, stranded: Text {
+    before = promised_between(was.pickups, rescuer, stranded)
+    after = promised_between(now.pickups, rescuer, stranded)
+    user_id == rescuer
+      or after == before
+      or (after < before
+        and (is_organizer or user_id == stranded or not now.can_reach(rescuer, stranded)))
+  })
+    and (every driver: Text {
+      is_organizer
+        or user_id == driver
+        or is_rescue_between(was, now, user_id, driver)
+        or (was.cars.get(driver) == now.cars.get(driver)
+          and was.breakdowns.get(driver)?.report == now.breakdowns.get(driver)?.report)
+    })
 }
 
 fn promises_only_own_seats(was: Convoy, now: Convoy, user_id: Str) -> Bool {

@@ -42,7 +42,7 @@ pub fn propose(fleet: Convoy, stranded: Str) -> List<Proposal> {
   share_out(fleet, nearest_first(fleet, stranded), fleet.needing_ride(stranded))
 }
 
-// The rule in NOTES.md, worked out from the convoy's fields and not by the code's own helpers.
+// The rule in NOTES.md, written apart from `could_help`, so that a slip there isn't in both.
 spec fn should_be_asked(fleet: Convoy, driver: Str, stranded: Str) -> Bool {
   fleet.cars.get(driver) is some(car)
     and fleet.breakdowns.get(stranded) is some(breakdown)

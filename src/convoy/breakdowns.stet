@@ -10,6 +10,7 @@ pub fn Convoy.break_down(edit self, driver: Str, id: Str, report: Report, now: M
   }
 
   claim identical(@cars, old @cars) and keeps_other_groups(old self, self, driver)
+  claim is_open_to(old self, self, driver)
 
   if @breakdowns.has(driver) {
     fail calls.invalid("This breakdown has already been reported.")
@@ -46,6 +47,7 @@ pub fn Convoy.change_report(edit self, driver: Str, report: Report) {
   }
 
   claim identical(@cars, old @cars) and keeps_other_groups(old self, self, driver)
+  claim is_open_to(old self, self, driver)
 
   var breakdown = @breakdown(driver)
   check_spot(@car(driver), report.spot)
@@ -80,6 +82,7 @@ pub fn Convoy.resume(edit self, driver: Str, load: Load, now: Moment) {
   }
 
   claim keeps_other_cars(old self, self, driver) and keeps_other_groups(old self, self, driver)
+  claim is_open_to(old self, self, driver)
 
   spot = @breakdown(driver).report.spot
   var car = @car(driver)

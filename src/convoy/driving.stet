@@ -8,6 +8,7 @@ pub fn Convoy.add_car(edit self, driver: Str, details: Details, load: Load, now:
   claim succeeds == not (old @cars).has(driver)
   claim if succeeds { @cars.get(driver) == Car { details, load, heard_at: now } }
   claim changes_only_car(old self, self, driver)
+  claim is_open_to(old self, self, driver)
 
   if @cars.has(driver) { fail calls.invalid("You already have a car in this convoy.") }
   @cars[driver] = Car { details, load, heard_at: now }
@@ -17,6 +18,7 @@ pub fn Convoy.describe_car(edit self, driver: Str, details: Details) {
   claim succeeds == (old @cars).has(driver)
   claim if (old @cars).get(driver) is some(was) { @cars.get(driver) == Car { ..was, details } }
   claim changes_only_car(old self, self, driver)
+  claim is_open_to(old self, self, driver)
 
   @cars[driver] = Car { ..@car(driver), details }
 }
@@ -29,6 +31,7 @@ pub fn Convoy.remove_car(edit self, driver: Str) {
   }
 
   claim keeps_other_cars(old self, self, driver) and keeps_other_groups(old self, self, driver)
+  claim is_open_to(old self, self, driver)
 
   if @breakdowns.get(driver) is some(breakdown) and breakdown.report.waiting > 0 {
     fail calls.invalid("Fans from this car are still stranded, so it has to stay on the board.")
@@ -66,6 +69,7 @@ pub fn Convoy.check_in(edit self, driver: Str, position: Size, load: Load, now: 
   }
 
   claim changes_only_car(old self, self, driver)
+  claim is_open_to(old self, self, driver)
 
   var car = @running_car(driver)
   if position <= car.position() {
@@ -123,6 +127,7 @@ pub fn Convoy.update_load(edit self, driver: Str, load: Load, now: Moment) {
   }
 
   claim changes_only_car(old self, self, driver)
+  claim is_open_to(old self, self, driver)
 
   car = @running_car(driver)
   @check_promises_fit(driver, load)
@@ -150,6 +155,7 @@ pub fn Convoy.undo_check_in(edit self, driver: Str, now: Moment) {
   }
 
   claim changes_only_car(old self, self, driver)
+  claim is_open_to(old self, self, driver)
 
   var car = @running_car(driver)
   if not car.can_undo_check_in(now) {

@@ -77,6 +77,9 @@ pub fn Convoy.accept(edit self, rescuer: Str, stranded: Str, fans: Fans, now: Mo
     (old @cars).get(rescuer) is some(was) and @cars.get(rescuer) == Car { ..was, heard_at: now }
   }
 
+  // Unlike the other changes, this one isn't open to an organizer who stands in for the driver.
+  claim convoy_rules.is_fair(old self, self, rescuer, false)
+
   car = @running_car(rescuer)
   if car.has_passed(@breakdown(stranded).report.spot) {
     fail calls.invalid("You've already checked in beyond where they're waiting.")
@@ -112,6 +115,7 @@ pub fn Convoy.decline(edit self, rescuer: Str, stranded: Str) {
   }
 
   claim identical(@cars, old @cars) and keeps_other_groups(old self, self, stranded)
+  claim is_open_to(old self, self, rescuer) and is_open_to(old self, self, stranded)
 
   var breakdown = @breakdown(stranded)
   if not breakdown.declined.has(rescuer) { breakdown.declined.push(rescuer) }
@@ -150,11 +154,7 @@ pub fn Convoy.confirm_aboard(edit self, rescuer: Str, stranded: Str, fans: Fans,
   }
 
   claim keeps_other_promises(old self, self, rescuer, stranded)
-  claim if succeeds {
-    convoy_rules.is_allowed(old self, self, rescuer, false)
-      and convoy_rules.is_allowed(old self, self, stranded, false)
-  }
-
+  claim is_open_to(old self, self, rescuer) and is_open_to(old self, self, stranded)
   claim keeps_other_cars(old self, self, rescuer) and keeps_other_groups(old self, self, stranded)
 
   promised = promised_between(@pickups, rescuer, stranded)

@@ -34,6 +34,13 @@ spec fn changes_only_car(was: Convoy, now: Convoy, driver: Str) -> Bool {
     and now.pickups == was.pickups
 }
 
+// The rules on saves let this driver make the change, and any organizer. Each method says so, and
+// the proof for each route builds on that.
+spec fn is_open_to(was: Convoy, now: Convoy, driver: Str) -> Bool {
+  convoy_rules.is_fair(was, now, driver, false)
+    and (every organizer: Text { convoy_rules.is_fair(was, now, organizer, true) })
+}
+
 // Whether this driver has a car that's running, and has no check-in beyond that position.
 spec fn is_still_to_come(convoy: Convoy, driver: Str, position: Int) -> Bool {
   convoy.cars.get(driver) is some(car)
