@@ -37,6 +37,8 @@
 - Someone drives one car on a trip. "Passengers" doesn't count the driver, and "fans waiting" counts
   whoever needs a ride. That number is the stranded driver's to give, whatever they last checked in with.
 - A check-in only goes forward, and may skip stops.
+- A car that's taken off the board loses its check-ins. If it's added again it hasn't set off, and
+  so is proposed, last, until it checks in.
 - A car can't check in past a group that it promised to fetch, or with fewer empty seats than it
   promised, until that pickup is confirmed or called off.
 - Confirming a pickup turns empty seats into passengers. If fewer got in than were promised seats,

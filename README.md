@@ -11,20 +11,42 @@ The board updates while it's open. It sends no notifications and doesn't use GPS
 NOTES.md has the rules, and the questions that the brief left open.
 
 ## What's proved
-`stet prove` shows these for every convoy, whatever has happened to it.
-- A car that has checked in beyond a breakdown is never proposed for it. A check-in is kept unless it's taken back or the car leaves.
-- Proposals go from the nearest stop back. They fit each car's free seats, never add up to more than is needed, and leave nobody over while a proposed car has room.
+`stet prove` shows all of this, for any convoy and any one call that doesn't panic.
+
+**Proposals**
+- A car that has checked in beyond a breakdown is never proposed for it.
+- While a group needs a ride, every other running car that has a free seat and hasn't declined is proposed, once.
+- They go from the nearest stop back, and a car is only asked for seats once all the nearer ones have been asked for all of theirs. Which of two cars from the same stop is nearer is only tested.
+- They fit each car's free seats, never add up to more than is needed, and leave nobody over while a proposed car has room.
+
+**Changes to a convoy**
 - A car's promises never exceed its empty seats, and a group's never exceed the fans who are waiting.
 - Nobody has a promise from a car that has checked in beyond them, broken down or left.
 - Only a confirmation adds to the rescued, and by no more than was promised. It takes just that many off the roadside and puts them in the car.
+- Check-ins only go forward, and are kept. An undo drops only that car's latest, within ten minutes, and never one from before a pickup or a repair. Removing a car drops only its own.
+- A group's number waiting only falls when its own fans are confirmed aboard, it's given a new number, or its car is moving again.
+- Seats are only promised by accepting. A promise stands until it's confirmed or called off, or its car can't fetch that group any more.
+- Each change is accepted exactly when the rules allow it, and leaves other cars, groups and promises alone. One that's refused changes nothing. That a mutation makes the right change, with the car and numbers that it was sent, and saves it, is only tested.
 
-It also shows that only an organizer changes a trip's plan or who else is on it, and that only organizers and a trip's travelers get to read its saved convoy and log. Those two take the word of Stet's store for what it holds.
+**The board that the server sends**
+- Every car and every stranded group is on it once, with its true numbers and the proposals above.
+- Everyone at the roadside is counted once, under "Need a ride" or "Pickup coming". The other totals are the sums that they should be.
+- A car is shown as quiet exactly when NOTES.md says so, and never before the convoy sets off or within 20 minutes of a word from it. Drawing all this on the page is only tested.
+
+**Who may see and do what**
+- Whichever route saves it, only an organizer changes a trip's plan, who else is on it, or someone else's name. Only its driver or an organizer changes a car or its breakdown, only its driver promises its seats, and only the two drivers or an organizer settle a pickup. That rule lets a confirmation change both of the cars concerned, and doesn't cover who is listed as unable to help.
+- A change of plan keeps the stops that are in use in their places. A trip's log isn't rewritten, and deleting a trip removes its convoy, its log and its travelers.
+- Only organizers and a trip's travelers get to read its saved convoy and log, or have it in their list. Anyone else who asks for its board, log, plan or travelers by its id gets the same answer whatever is saved. The list of travelers comes with the trip's link only for an organizer.
+
+The proofs take the word of Stet's store for what it holds, and of its sign-in for who is calling. They count promised seats, free seats and fans in need with the same small functions as the code does, which a test compares with a plain tally.
 
 ## What's only tested
-- **Checked on every save, and tested:** who may act for a car, promise its seats or settle a pickup, and that stops in use keep their places.
+- **Checked on every save, and tested:** that no car or breakdown is put beyond the end of the route.
 - **Drivers who act together.** The proofs are about one change at a time. Tests race several drivers against the real server, and lose replies and crash it.
-- Which of the cars that haven't passed count as able to help, the order of two from the same stop, quiet cars and arrival times.
-- That each call changes the right car by the right number, the board's totals, and all of the page.
+- **The mutations.** Generated days are played on the server and on a bare convoy, and compared. A search also sends bad requests to every route that saves, with three fixed seeds. It can't replay a mailed code, so setting a password by a link has a generated test of its own.
+- **Leaks by other routes.** Scenes are played twice, to see that no reply tells an outsider of a breakdown, or a member of another's email address. Nothing looks at how long a reply takes.
+- That joining takes the trip's link, that only an admin makes an organizer, that a trip which is over can't be changed, and that a screen which is out of date is refused.
+- Arrival times, the words of the log, the list of who is fetching a group, and all of the page.
 
 Run the tests with `stet test`. The gate is `stet prove --thorough` and `stet test --thorough --scripts`.
 
