@@ -1,11 +1,13 @@
 // A rescue, as the people in it see it on their pages.
 import test_tabs { becomes_true, css }
 import server/scenarios { wait }
+import ../share/car { Details }
 import ./board { figure }
 import ./cars { driver_of }
 import ./fixtures { seats, waiting_at }
 import ./main { play }
 import ./pickups { Scene, dana_is_stranded }
+import ./travelers { link_code }
 
 with scenarios, test_tabs
 
@@ -132,5 +134,25 @@ test "a group that's all aboard stays on the board, apart from another that's wa
     tab.click("Cars")
     expect tab.texts(css("tbody tr", showing: "raj"))
       == ["raj raj's Golf 07700 900123 On the way passed passed 9:00 AM – – 5 1"]
+  })
+}
+
+test "a car that has passed isn't proposed because it's taken off the board and added again" {
+  play(() => {
+    Scene { admin, trip, dana, sam } = dana_is_stranded()
+    sam.check_in(3)
+    if each(false, true) {
+      sam.client.send(Server.cars.remove(trip, sam.seen()))
+    } else {
+      sam.client.send(Server.travelers.leave(trip))
+      _ = sam.client.send(Server.travelers.join(link_code(admin, trip)))
+    }
+
+    sam.client.send(Server.cars.add(trip, Details { description: "A van" }, seats(4)))
+    tab = dana.open_board()
+    expect tab.count(css(".proposals li")) == 0
+    expect tab.has_text(css(".alert.warning"), "No seat is being offered for 4 of them.")
+    expect sam.group().may_take == 0
+    expect sam.accept(1) fails e and e.kind is :invalid
   })
 }
