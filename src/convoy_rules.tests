@@ -1,6 +1,6 @@
 // Plays generated days on a convoy. The claims cover its limits, and this covers what they can't:
-// that the rules let every fair change through, and that the counts which the claims share with the
-// code agree with a plain tally.
+// that the rules let every fair change through, that the counts which the claims share with the
+// code agree with a plain tally, and that a convoy doesn't forget where it was told a car is.
 import ../share/car { Details }
 import ./fixtures { add_car_at, seats, strand, today_at, waiting_at }
 import ./proposals
@@ -92,5 +92,55 @@ test "whatever drivers do for themselves is allowed, and adds up" (day: List<(Wh
     expect is_allowed(was, fleet, who.name, false)
     check_counts(fleet)
     check_proposals_can_be_accepted(fleet)
+  }
+}
+
+// The places where the day's steps have put each driver, with the latest last. This is kept apart
+// from the convoy, since the claims only speak of what a convoy remembers.
+type Trails = Map<Text, List<Int>>
+
+// `was` is the convoy before the deed.
+fn follow(edit trails: Trails, was: Convoy, me: Str, deed: Deed) {
+  match deed {
+    :check_in(place, _) => trails.get_or_insert(me, []).push(place)
+    :undo => _ = trails.get_or_insert(me, []).pop()
+    :resume(_) => trails.get_or_insert(me, []).push(place_of_group(was, me))
+    :confirm_own(other, _) => trails.get_or_insert(me, []).push(place_of_group(was, other.name))
+    :confirm_theirs(other, _) => trails.get_or_insert(other.name, []).push(place_of_group(was, me))
+    else => {}
+  }
+}
+
+fn place_of_group(fleet: Convoy, stranded: Str) -> Int {
+  fleet.breakdown(stranded).report.spot.position
+}
+
+// Two groups, a car that's beyond them and one that's fetching, so that a few steps reach the hard
+// cases.
+const morning: List<(Who, Deed)> = [
+  (:ann, :join(1)),
+  (:ann, :break_down(1, 3)),
+  (:bo, :join(1)),
+  (:bo, :break_down(2, 3)),
+  (:cy, :join(3)),
+  (:cy, :check_in(3, 3)),
+  (:di, :join(3)),
+  (:di, :accept(:bo, 1)),
+]
+
+test "a driver last placed beyond a group is never proposed or accepted" (day: List<(Who, Deed)>) {
+  var fleet = Convoy(), trails: Trails = Map()
+  for step, (who, deed) in morning + day {
+    was = copy fleet
+    do(edit fleet, who.name, deed, step) catch _ { continue }
+    follow(edit trails, was, who.name, deed)
+    for stranded, _ in fleet.breakdowns {
+      for driver, trail in trails {
+        if (trail.last() else continue) <= place_of_group(fleet, stranded) { continue }
+        expect not proposals.propose(fleet, stranded).any(proposal => proposal.driver == driver)
+        var trial = copy fleet
+        expect trial.accept(driver, stranded, 1, today_at("10:00")) fails _
+      }
+    }
   }
 }
