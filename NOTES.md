@@ -6,6 +6,9 @@
   check-in, and its driver can answer "Can't help".
 - **May a check-in be taken back?** A slip of the thumb would otherwise hide a car's seats for the
   rest of the day. So it may, for ten minutes, and the car then counts as never having been there.
+- **May a car that's added again check in behind where it had got to?** Yes, and it's then proposed
+  from there. That's the only way to mend a wrong check-in after ten minutes, and a car that's stuck
+  at the ground by mistake couldn't report a breakdown. The alternative is to give it its check-ins back.
 - **When has a car gone quiet?** The brief gives no time, and legs differ. So it's when nothing has
   been heard from it for the driving time to its next stop, and 20 minutes more.
 - **Can a car that left ahead of the convoy go quiet before the convoy sets off?** No, since the board
@@ -37,8 +40,8 @@
 - Someone drives one car on a trip. "Passengers" doesn't count the driver, and "fans waiting" counts
   whoever needs a ride. That number is the stranded driver's to give, whatever they last checked in with.
 - A check-in only goes forward, and may skip stops.
-- A car that's taken off the board loses its check-ins. If it's added again it hasn't set off, and
-  so is proposed, last, until it checks in.
+- A car that's taken off the board loses its check-ins. If it had any, or had broken down, and is
+  added again, it isn't proposed and can't accept until it checks in.
 - A car can't check in past a group that it promised to fetch, or with fewer empty seats than it
   promised, until that pickup is confirmed or called off.
 - Confirming a pickup turns empty seats into passengers. If fewer got in than were promised seats,

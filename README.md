@@ -14,7 +14,7 @@ NOTES.md has the rules, and the questions that the brief left open.
 `stet prove` shows all of this, for any convoy and any one call that doesn't panic.
 
 **Proposals**
-- A car that has checked in beyond a breakdown is never proposed for it.
+- A car that has checked in beyond a breakdown is never proposed for it. One that loses its check-ins by leaving the board isn't proposed at all until it checks in again.
 - While a group needs a ride, every other running car that has a free seat and hasn't declined is proposed, once.
 - They go from the nearest stop back, and a car is only asked for seats once all the nearer ones have been asked for all of theirs. Which of two cars from the same stop is nearer is only tested.
 - They fit each car's free seats, never add up to more than is needed, and leave nobody over while a proposed car has room.

@@ -23,6 +23,7 @@ pub data ShownCar {
   is_mine: Bool,
   may_act: Bool,
   can_undo: Bool,
+  must_check_in: Bool,
 }
 
 // `fans` counts everyone on the trip's roads or at its ground, with the drivers.
@@ -91,6 +92,7 @@ fn show_car(
     is_mine: driver == viewer.user_id,
     may_act,
     can_undo: may_act and status is not :broken_down and car.can_undo_check_in(now),
+    must_check_in: fleet.must_check_in(driver),
   }
 }
 

@@ -60,6 +60,9 @@ pub type Convoy {
   pub readonly breakdowns: Map<Text, Breakdown> = Map(),
   pub readonly pickups: List<Pickup> = [],
   pub readonly rescues: List<Rescue> = [],
+
+  // The drivers who have had a car taken off the board after it had checked in or broken down.
+  pub readonly left_midway: Set<Text> = Set(),
 }
   // A car never promises more seats than it has empty.
   // allow(slow-guard): a convoy has dozens of cars, and only a few pickups at a time.
@@ -92,6 +95,8 @@ pub type Convoy {
         and car.settled >= was.settled
     }
   }
+  // Nor is it forgotten that a car left midway. Only a removal adds to those, and claims when.
+  claim every method except [remove_car] { identical(@left_midway, old @left_midway) }
   // Fans count as rescued only once they're confirmed aboard.
   claim every method except [confirm_aboard] { @rescues == old @rescues }
   // Nobody drops off the roadside unless they're confirmed aboard, their group gives a new number
@@ -132,6 +137,11 @@ pub fn Convoy.car(self, driver: Str) -> Car {
 
 pub fn Convoy.breakdown(self, driver: Str) -> Breakdown {
   @breakdowns.get(driver) else fail calls.invalid("That car is no longer broken down.")
+}
+
+// A car that left midway and was added again may be beyond any group, until it says where it is.
+pub fn Convoy.must_check_in(self, driver: Str) -> Bool {
+  @left_midway.has(driver) and @cars.get(driver)?.check_ins.is_empty() == true
 }
 
 // How many of the route's stops its positions depend on. A breakdown needs the stop after it too.

@@ -43,6 +43,7 @@ fn show(db: State, viewer: Viewer, fleet: Convoy, driver: Str, is_open: Bool) ->
   // The page never offers a driver a number that would be refused.
   claim if succeeds and result.may_take > 0 {
     fleet.can_reach(viewer.user_id, driver)
+      and not fleet.must_check_in(viewer.user_id)
       and result.may_take <= fleet.free_seats(viewer.user_id)
       and result.may_take <= fleet.needing_ride(driver)
   }
@@ -50,7 +51,8 @@ fn show(db: State, viewer: Viewer, fleet: Convoy, driver: Str, is_open: Bool) ->
   breakdown = fleet.breakdown(driver)
   needing_ride = fleet.needing_ride(driver)
   proposed = proposals.propose(fleet, driver)
-  can_help = is_open and fleet.can_reach(viewer.user_id, driver)
+  can_help =
+    is_open and fleet.can_reach(viewer.user_id, driver) and not fleet.must_check_in(viewer.user_id)
   Group {
     driver,
     request: pickups.request_of(fleet, driver),

@@ -156,3 +156,16 @@ test "a car that has passed isn't proposed because it's taken off the board and 
     expect sam.accept(1) fails e and e.kind is :invalid
   })
 }
+
+test "a car that's added again is told to check in, and is then proposed if it hasn't passed" {
+  play(() => {
+    Scene { trip, sam, .. } = dana_is_stranded()
+    sam.client.send(Server.cars.remove(trip, sam.seen()))
+    sam.client.send(Server.cars.add(trip, Details { description: "A van" }, seats(4)))
+    tab = sam.open_board()
+    expect tab.has_text(css(".car-panel"), "won't be asked for seats until it checks in")
+    tab.type("Which stop are you at?", "Keele")
+    tab.click("Check in")
+    expect tab.is_visible("Can you take 4 of them?") and tab.count(css(".alert.warning")) == 0
+  })
+}

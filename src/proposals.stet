@@ -14,6 +14,12 @@ pub fn propose(fleet: Convoy, stranded: Str) -> List<Proposal> {
       and (every check_in in car.check_ins { check_in.position <= breakdown.report.spot.position })
   }
 
+  // Nor is one that has lost its check-ins by leaving, until it has given a new one.
+  claim every proposal in result {
+    not fleet.left_midway.has(proposal.driver)
+      or position_of(fleet, proposal.driver) != convoy.not_set_off
+  }
+
   // Exactly the cars that could help are listed, and none of them twice.
   claim every driver: Text {
     result.any(proposal => proposal.driver == driver) == should_be_asked(fleet, driver, stranded)
@@ -48,6 +54,7 @@ spec fn should_be_asked(fleet: Convoy, driver: Str, stranded: Str) -> Bool {
     and fleet.breakdowns.get(stranded) is some(breakdown)
     and not fleet.breakdowns.has(driver)
     and not breakdown.declined.has(driver)
+    and (car.check_ins.size > 0 or not fleet.left_midway.has(driver))
     and (every check_in in car.check_ins { check_in.position <= breakdown.report.spot.position })
     and convoy.promised_by(fleet.pickups, driver) < car.load.empty_seats
     and convoy.promised_to(fleet.pickups, stranded) < breakdown.report.waiting
@@ -88,6 +95,7 @@ fn share_out(fleet: Convoy, drivers: [Text], needed: Int) -> List<Proposal> {
 
 fn could_help(fleet: Convoy, driver: Str, stranded: Str) -> Bool {
   fleet.can_reach(driver, stranded)
+    and not fleet.must_check_in(driver)
     and fleet.free_seats(driver) > 0
     and fleet.needing_ride(stranded) > 0
     and fleet.breakdowns.get(stranded)?.declined.has(driver) == false

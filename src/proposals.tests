@@ -62,3 +62,21 @@ test "nobody is proposed to a car that hasn't broken down" {
   for driver in ["sam", "dana"] { add_car_at(edit fleet, driver, 1, 3) }
   expect asked(fleet).is_empty()
 }
+
+test "a car that's added again needs a check-in to be proposed, unless it had never set off" {
+  var fleet = Convoy()
+  strand(edit fleet, "dana", waiting_at(1, 4))
+  add_car_at(edit fleet, "at-home", none, 1)
+  add_car_at(edit fleet, "past", 2, 1)
+  strand(edit fleet, "towed", waiting_at(2, 0))
+  for driver in ["at-home", "past", "towed"] {
+    fleet.remove_car(driver)
+    add_car_at(edit fleet, driver, none, 1)
+  }
+
+  expect asked(fleet) == ["at-home 1"]
+  fleet.check_in("past", 0, seats(1), today_at("10:40"))
+  expect asked(fleet) == ["past 1", "at-home 1"]
+  fleet.undo_check_in("past", today_at("10:41"))
+  expect asked(fleet) == ["at-home 1"]
+}

@@ -43,6 +43,11 @@ pub view CarPanel(trip: ShownTrip, car: ShownCar) {
       :arrived => <p class="alert success">"At the ground. Enjoy the game!"</p>
       :broken_down => <p class="muted">"It can check in again once it's moving."</p>
       else => {
+        if car.must_check_in {
+          <p class="alert warning">
+            "This car won't be asked for seats until it checks in at the last stop that it reached."
+          </p>
+        }
         <CheckInForm key={check_in_key(trip, car)} trip={trip} car={car} seen={@decision.seen}/>
         <div class="actions">
           <button class="hazard" on.click={@is_reporting = true}>

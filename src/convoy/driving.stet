@@ -30,11 +30,23 @@ pub fn Convoy.remove_car(edit self, driver: Str) {
     @pickups == (old @pickups).filter(it => it.rescuer != driver)
   }
 
+  // Its check-ins go, but not the fact that it had set off.
+  spec had_set_off = old (@breakdowns.has(driver) or (@cars.get(driver)?.check_ins.size else 0) > 0)
+  claim if succeeds {
+    every id: Text {
+      @left_midway.has(id) == ((old @left_midway).has(id) or (id == driver and had_set_off))
+    }
+  }
+
   claim keeps_other_cars(old self, self, driver) and keeps_other_groups(old self, self, driver)
   claim is_open_to(old self, self, driver)
 
   if @breakdowns.get(driver) is some(breakdown) and breakdown.report.waiting > 0 {
     fail calls.invalid("Fans from this car are still stranded, so it has to stay on the board.")
+  }
+
+  if @breakdowns.has(driver) or @cars.get(driver)?.check_ins.is_empty() == false {
+    @left_midway.add(driver)
   }
 
   prove every it in @pickups { it.stranded != driver }

@@ -60,6 +60,7 @@ pub fn Convoy.accept(edit self, rescuer: Str, stranded: Str, fans: Fans, now: Mo
   // Refusing every driver would keep the type's claims too, so this says exactly who is accepted.
   claim succeeds
     == old (@can_reach(rescuer, stranded)
+      and not @must_check_in(rescuer)
       and fans <= @free_seats(rescuer)
       and fans <= @needing_ride(stranded))
   claim if succeeds {
@@ -83,6 +84,10 @@ pub fn Convoy.accept(edit self, rescuer: Str, stranded: Str, fans: Fans, now: Mo
   car = @running_car(rescuer)
   if car.has_passed(@breakdown(stranded).report.spot) {
     fail calls.invalid("You've already checked in beyond where they're waiting.")
+  }
+
+  if @must_check_in(rescuer) {
+    fail calls.invalid("Check in first, so that the board knows where you are.")
   }
 
   check_room(fans, @free_seats(rescuer), @needing_ride(stranded))
