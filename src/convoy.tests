@@ -148,3 +148,13 @@ test "a car that was seen at a pickup can't be put back down the road" {
   fleet.undo_check_in("sam", later())
   expect fleet.car("sam").position() == 2
 }
+
+test "a pickup on the road after a stop ends a promise to a group at that stop" {
+  var fleet = rescue_under_way()
+  strand(edit fleet, "eve", waiting_at(2, 2, is_on_road: true))
+  fleet.accept("sam", "eve", 1, later())
+  fleet.confirm_aboard("sam", "eve", 1, later())
+  expect fleet.needing_ride("dana") == 4
+  expect fleet.accept("sam", "dana", 1, later()) fails e and e.message.contains("beyond")
+  fleet.accept("sam", "eve", 1, later())
+}

@@ -80,3 +80,14 @@ test "a car that's added again needs a check-in to be proposed, unless it had ne
   fleet.undo_check_in("past", today_at("10:41"))
   expect asked(fleet) == ["at-home 1"]
 }
+
+test "a car that's repaired on the road after a stop isn't proposed to a group at that stop" {
+  var fleet = Convoy()
+  add_car_at(edit fleet, "sam", 1, 3)
+  strand(edit fleet, "eve", waiting_at(2, 1, is_on_road: true))
+  fleet.resume("eve", seats(4), today_at("10:40"))
+  strand(edit fleet, "dana", waiting_at(2, 4))
+  expect asked(fleet) == ["sam 3"]
+  fleet.change_report("dana", waiting_at(2, 4, is_on_road: true))
+  expect asked(fleet) == ["eve 4", "sam 0"]
+}
