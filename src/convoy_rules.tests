@@ -1,6 +1,7 @@
 // Plays generated days on a convoy. The claims cover its limits, and this covers what they can't:
 // that the rules let every fair change through, that the counts which the claims share with the
 // code agree with a plain tally, and that a convoy doesn't forget where it was told a car is.
+import ../share/breakdown { Spot }
 import ../share/car { Details }
 import ./fixtures { add_car_at, seats, strand, today_at, waiting_at }
 import ./proposals
@@ -15,8 +16,8 @@ type Deed =
   | check_in(Place, Few)
   | update_load(Few)
   | undo
-  | break_down(Place, Few)
-  | move(Place, Few)
+  | break_down(Place, Few, is_on_road: Bool)
+  | move(Place, Few, is_on_road: Bool)
   | resume(Few)
   | accept(Who, Few)
   | confirm_own(Who, Few)
@@ -32,8 +33,9 @@ fn do(edit fleet: Convoy, me: Str, deed: Deed, step: Int) {
     :check_in(place, count) => fleet.check_in(me, place, seats(count), now)
     :update_load(count) => fleet.update_load(me, seats(count), now)
     :undo => fleet.undo_check_in(me, now)
-    :break_down(place, count) => fleet.break_down(me, "{step}", waiting_at(place, count), now)
-    :move(place, count) => fleet.change_report(me, waiting_at(place, count))
+    :break_down(place, count, is_on_road) =>
+      fleet.break_down(me, "{step}", waiting_at(place, count, is_on_road), now)
+    :move(place, count, is_on_road) => fleet.change_report(me, waiting_at(place, count, is_on_road))
     :resume(count) => fleet.resume(me, seats(count), now)
     :accept(other, count) => fleet.accept(me, other.name, count, now)
     :confirm_own(other, count) => fleet.confirm_aboard(me, other.name, count, now)
@@ -97,12 +99,13 @@ test "whatever drivers do for themselves is allowed, and adds up" (day: List<(Wh
 
 // The places where the day's steps have put each driver, with the latest last. This is kept apart
 // from the convoy, since the claims only speak of what a convoy remembers.
-type Trails = Map<Text, List<Int>>
+type Trails = Map<Text, List<Spot>>
 
 // `was` is the convoy before the deed.
 fn follow(edit trails: Trails, was: Convoy, me: Str, deed: Deed) {
   match deed {
-    :check_in(place, _) => trails.get_or_insert(me, []).push(place)
+    :check_in(place, _) =>
+      trails.get_or_insert(me, []).push(Spot { position: place, is_on_road: false })
     :undo => _ = trails.get_or_insert(me, []).pop()
     :resume(_) => trails.get_or_insert(me, []).push(place_of_group(was, me))
     :confirm_own(other, _) => trails.get_or_insert(me, []).push(place_of_group(was, other.name))
@@ -111,17 +114,20 @@ fn follow(edit trails: Trails, was: Convoy, me: Str, deed: Deed) {
   }
 }
 
-fn place_of_group(fleet: Convoy, stranded: Str) -> Int {
-  fleet.breakdown(stranded).report.spot.position
+fn place_of_group(fleet: Convoy, stranded: Str) -> Spot { fleet.breakdown(stranded).report.spot }
+
+// How far up the route a spot is, counting each stop and each stretch of road.
+fn steps_to(spot: Spot) -> Int {
+  2 * spot.position + if spot.is_on_road { 1 } else { 0 }
 }
 
 // Two groups, a car that's beyond them and one that's fetching, so that a few steps reach the hard
 // cases.
 const morning: List<(Who, Deed)> = [
   (:ann, :join(1)),
-  (:ann, :break_down(1, 3)),
+  (:ann, :break_down(1, 3, false)),
   (:bo, :join(1)),
-  (:bo, :break_down(2, 3)),
+  (:bo, :break_down(1, 3, true)),
   (:cy, :join(3)),
   (:cy, :check_in(3, 3)),
   (:di, :join(3)),
@@ -136,7 +142,8 @@ test "a driver last placed beyond a group is never proposed or accepted" (day: L
     follow(edit trails, was, who.name, deed)
     for stranded, _ in fleet.breakdowns {
       for driver, trail in trails {
-        if (trail.last() else continue) <= place_of_group(fleet, stranded) { continue }
+        latest = trail.last() else continue
+        if steps_to(latest) <= steps_to(place_of_group(fleet, stranded)) { continue }
         expect not proposals.propose(fleet, stranded).any(proposal => proposal.driver == driver)
         var trial = copy fleet
         expect trial.accept(driver, stranded, 1, today_at("10:00")) fails _

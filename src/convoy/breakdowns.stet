@@ -81,6 +81,9 @@ pub fn Convoy.resume(edit self, driver: Str, load: Load, now: Moment) {
       and @pickups == (old @pickups).filter(it => it.stranded != driver)
   }
 
+  // It has passed every group that's behind where it stood.
+  claim if succeeds { has_left_behind(self, driver, spot_of_group(old self, driver)) }
+
   claim keeps_other_cars(old self, self, driver) and keeps_other_groups(old self, self, driver)
   claim is_open_to(old self, self, driver)
 

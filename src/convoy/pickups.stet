@@ -153,6 +153,9 @@ pub fn Convoy.confirm_aboard(edit self, rescuer: Str, stranded: Str, fans: Fans,
       and @rescues == old @rescues + [Rescue { breakdown_id: was.id, rescuer, fans, at: now }]
   }
 
+  // It has then passed every group that's behind this one.
+  claim if succeeds { has_left_behind(self, rescuer, spot_of_group(old self, stranded)) }
+
   // Other drivers' promises stand, and so do this one's to any group that it hasn't now passed.
   claim if succeeds {
     @pickups == (old @pickups).filter(it => outlasts_rescue(old self, it, rescuer, stranded))

@@ -66,6 +66,21 @@ spec fn position_of_group(convoy: Convoy, stranded: Str) -> Int {
   convoy.breakdowns.get(stranded)?.report.spot.position else not_set_off
 }
 
+spec fn spot_of_group(convoy: Convoy, stranded: Str) -> Spot {
+  convoy.breakdowns.get(stranded)?.report.spot else Spot { position: 0, is_on_road: false }
+}
+
+// How far up the route a spot is, counting each stop and each stretch of road.
+spec fn steps_to(spot: Spot) -> Int {
+  2 * spot.position + if spot.is_on_road { 1 } else { 0 }
+}
+
+// The car has passed every spot before this one, whether or not a group is there yet.
+spec fn has_left_behind(convoy: Convoy, driver: Str, reached: Spot) -> Bool {
+  convoy.cars.get(driver) is some(car)
+    and (every spot: Spot { steps_to(spot) >= steps_to(reached) or car.has_passed(spot) })
+}
+
 // The car has checked in at `position` or beyond, and none of its check-ins can be taken back.
 spec fn is_seen_at(was: Convoy, now: Convoy, driver: Str, position: Size, at: Moment) -> Bool {
   was.cars.get(driver) is some(before)
