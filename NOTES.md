@@ -17,7 +17,8 @@
 
 ## Rules that must always hold
 ### Rescues
-1. A car that has checked in beyond a breakdown is never proposed for it, and can't accept it.
+1. A car that has checked in beyond a breakdown is never proposed for it, and can't accept it. The
+   same goes for one whose latest pickup or repair was beyond it, even just on the road after its stop.
 2. Cars are proposed nearest first.
 3. A car never promises more seats than it has empty, across all the groups that it's fetching.
 4. A group is never promised more seats than it has fans waiting, even if two drivers accept together.

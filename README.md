@@ -14,14 +14,14 @@ NOTES.md has the rules, and the questions that the brief left open.
 `stet prove` shows all of this, for any convoy and any one call that doesn't panic.
 
 **Proposals**
-- A car that has checked in beyond a breakdown is never proposed for it. One that loses its check-ins by leaving the board isn't proposed at all until it checks in again.
+- A car that has checked in beyond a breakdown is never proposed for it, and nor is one whose latest pickup or repair was beyond it. One that loses its check-ins by leaving the board isn't proposed at all until it checks in again.
 - While a group needs a ride, every other running car that has a free seat and hasn't declined is proposed, once.
 - They go from the nearest stop back, and a car is only asked for seats once all the nearer ones have been asked for all of theirs. Which of two cars from the same stop is nearer is only tested.
 - They fit each car's free seats, never add up to more than is needed, and leave nobody over while a proposed car has room.
 
 **Changes to a convoy**
 - A car's promises never exceed its empty seats, and a group's never exceed the fans who are waiting.
-- Nobody has a promise from a car that has checked in beyond them, broken down or left.
+- Nobody has a promise from a car that has broken down or left, or whose check-ins or latest pickup or repair put it beyond them.
 - Only a confirmation adds to the rescued, and by no more than was promised. It takes just that many off the roadside and puts them in the car.
 - Check-ins only go forward, and are kept. An undo drops only that car's latest, within ten minutes, and never one from before a pickup or a repair. Removing a car drops only its own.
 - A group's number waiting only falls when its own fans are confirmed aboard, it's given a new number, or its car is moving again.

@@ -5,6 +5,10 @@ import ./plan { Note, Plan }
 // Where a group is waiting: at the place that has this position, or on the road to the next one.
 pub data Spot { position: Size, is_on_road: Bool }
 
+pub fn Spot.is_beyond(self, other: Spot) -> Bool {
+  (@position, @is_on_road) > (other.position, other.is_on_road)
+}
+
 // `waiting` is how many fans are at the roadside now, whether or not a car is coming for them.
 pub data Report { spot: Spot, waiting: Count, directions: Note = "" }
 

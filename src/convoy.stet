@@ -15,14 +15,19 @@ import ./convoy_rules
 
 pub data CheckIn { position: Size, at: Moment }
 
+// Where a car was known to be. Unlike a check-in, that may be on the road between two stops.
+pub data Sighting { spot: Spot, at: Moment }
+
 // `check_ins` is in the order of the road, and a car may skip a stop. `heard_at` is when anyone
-// last reported for it. The first `settled` check-ins can't be taken back.
+// last reported for it. The first `settled` check-ins can't be taken back. `sighting` is from its
+// latest pickup or repair.
 pub data Car {
   details: Details,
   load: Load,
   heard_at: Moment,
   check_ins: List<CheckIn> = [],
   settled: Size = 0,
+  sighting: Sighting? = none,
 }
 
 // The position of a car that hasn't checked in anywhere, which is behind every stop.
@@ -40,9 +45,9 @@ pub fn Car.position(self) -> Int {
 
 // A car that checked in at the group's own stop, or at the one just before them, hasn't passed.
 pub fn Car.has_passed(self, spot: Spot) -> Bool {
-  claim result == (any check_in in @check_ins { check_in.position > spot.position })
+  claim result == not is_short_of(self, spot)
 
-  @position() > spot.position
+  @position() > spot.position or (@sighting is some(seen) and seen.spot.is_beyond(spot))
 }
 
 // `declined` lists the drivers who can't help, and so aren't proposed.
@@ -77,7 +82,7 @@ pub type Convoy {
     @cars.get(pickup.rescuer) is some(car)
       and not @breakdowns.has(pickup.rescuer)
       and @breakdowns.get(pickup.stranded) is some(breakdown)
-      and (every check_in in car.check_ins { check_in.position <= breakdown.report.spot.position })
+      and is_short_of(car, breakdown.report.spot)
   }
   // A stranded group never drops off the board with its car.
   claim every driver, _ in @breakdowns { @cars.has(driver) }
@@ -93,6 +98,12 @@ pub type Convoy {
       @cars.get(driver) is some(car)
         and (every check_in in was.check_ins { car.check_ins.has(check_in) })
         and car.settled >= was.settled
+    }
+  }
+  // Nor is where a car was seen, until its next pickup or repair.
+  claim every method except [confirm_aboard, resume, remove_car] {
+    every driver, was in old @cars {
+      @cars.get(driver) is some(car) and car.sighting == was.sighting
     }
   }
   // Nor is it forgotten that a car left midway. Only a removal adds to those, and claims when.

@@ -14,6 +14,13 @@ pub fn propose(fleet: Convoy, stranded: Str) -> List<Proposal> {
       and (every check_in in car.check_ins { check_in.position <= breakdown.report.spot.position })
   }
 
+  // Nor is one whose latest pickup or repair was beyond it.
+  claim every proposal in result {
+    fleet.cars.get(proposal.driver) is some(car)
+      and fleet.breakdowns.get(stranded) is some(breakdown)
+      and convoy.is_short_of(car, breakdown.report.spot)
+  }
+
   // Nor is one that has lost its check-ins by leaving, until it has given a new one.
   claim every proposal in result {
     not fleet.left_midway.has(proposal.driver)
@@ -55,7 +62,7 @@ spec fn should_be_asked(fleet: Convoy, driver: Str, stranded: Str) -> Bool {
     and not fleet.breakdowns.has(driver)
     and not breakdown.declined.has(driver)
     and (car.check_ins.size > 0 or not fleet.left_midway.has(driver))
-    and (every check_in in car.check_ins { check_in.position <= breakdown.report.spot.position })
+    and convoy.is_short_of(car, breakdown.report.spot)
     and convoy.promised_by(fleet.pickups, driver) < car.load.empty_seats
     and convoy.promised_to(fleet.pickups, stranded) < breakdown.report.waiting
 }

@@ -26,7 +26,8 @@ pub fn Convoy.break_down(edit self, driver: Str, id: Str, report: Report, now: M
 pub fn Convoy.change_report(edit self, driver: Str, report: Report) {
   claim succeeds
     == old (@breakdowns.has(driver)
-      and @cars.get(driver)?.has_passed(report.spot) == false
+      and @cars.get(driver) is some(car)
+      and car.position() <= report.spot.position
       and promised_to(@pickups, driver) <= report.waiting)
   claim if succeeds {
     (old @breakdowns).get(driver) is some(was)
@@ -42,7 +43,7 @@ pub fn Convoy.change_report(edit self, driver: Str, report: Report) {
   // It only loses the cars that have passed its new spot.
   claim if succeeds {
     @pickups == (old @pickups).filter(
-      it => it.stranded != driver or is_still_to_come(old self, it.rescuer, report.spot.position)
+      it => it.stranded != driver or can_get_to(old self, it.rescuer, report.spot)
     )
   }
 
@@ -64,8 +65,9 @@ pub fn Convoy.change_report(edit self, driver: Str, report: Report) {
   @pickups = still_possible(@pickups, @cars, @breakdowns)
 }
 
+// A group on the road may walk back to the stop before it, so this only goes by check-ins.
 fn check_spot(car: Car, spot: Spot) {
-  if car.has_passed(spot) {
+  if car.position() > spot.position {
     fail calls.invalid("This car has already checked in beyond that place.")
   }
 }
@@ -75,21 +77,23 @@ pub fn Convoy.resume(edit self, driver: Str, load: Load, now: Moment) {
   claim succeeds == (old @breakdowns).has(driver)
   claim if succeeds {
     (old @breakdowns).get(driver) is some(breakdown)
-      and is_seen_at(old self, self, driver, breakdown.report.spot.position, now)
+      and is_seen_at(old self, self, driver, breakdown.report.spot, now)
       and @cars.get(driver)?.load == load
       and not @breakdowns.has(driver)
       and @pickups == (old @pickups).filter(it => it.stranded != driver)
   }
 
   // It has passed every group that's behind where it stood.
-  claim if succeeds { has_left_behind(self, driver, spot_of_group(old self, driver)) }
+  claim if succeeds {
+    has_left_behind(self, driver, spot_of_group(old self, driver))
+  }
 
   claim keeps_other_cars(old self, self, driver) and keeps_other_groups(old self, self, driver)
   claim is_open_to(old self, self, driver)
 
   spot = @breakdown(driver).report.spot
   var car = @car(driver)
-  car.seen_at(spot.position, now)
+  car.seen_at(spot, now)
   @cars[driver] = Car { ..car, load }
   @breakdowns.retain((id, _) => id != driver)
   prove every it in @pickups {

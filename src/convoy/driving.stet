@@ -70,7 +70,7 @@ pub fn Convoy.check_in(edit self, driver: Str, position: Size, load: Load, now: 
     == old (is_still_to_come(self, driver, position - 1)
       and promised_by(@pickups, driver) <= load.empty_seats
       and (every it in @pickups {
-        it.rescuer != driver or position <= position_of_group(self, it.stranded)
+        it.rescuer != driver or position <= spot_of_group(self, it.stranded).position
       }))
 
   claim if succeeds {
@@ -120,10 +120,14 @@ fn Convoy.check_promises_fit(self, driver: Str, load: Load) {
 
 // A pickup or a repair shows where a car is, as a check-in does. That's no slip, so it can't be
 // undone.
-fn Car.seen_at(edit self, position: Size, now: Moment) {
+fn Car.seen_at(edit self, spot: Spot, now: Moment) {
   claim @load == old @load
 
-  if position > @position() { @check_ins.push(CheckIn { position, at: now }) }
+  if spot.position > @position() {
+    @check_ins.push(CheckIn { position: spot.position, at: now })
+  }
+
+  @sighting = Sighting { spot, at: now }
   @settled = @check_ins.size
   @heard_at = now
 }

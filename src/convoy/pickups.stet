@@ -147,14 +147,16 @@ pub fn Convoy.confirm_aboard(edit self, rescuer: Str, stranded: Str, fans: Fans,
   // The car counts as having been there, and the rest of the group stay where they were.
   claim if succeeds {
     (old @breakdowns).get(stranded) is some(was)
-      and is_seen_at(old self, self, rescuer, was.report.spot.position, now)
+      and is_seen_at(old self, self, rescuer, was.report.spot, now)
       and @breakdowns.get(stranded) is some(left)
       and left == Breakdown { ..was, report: Report { ..was.report, waiting: left.report.waiting } }
       and @rescues == old @rescues + [Rescue { breakdown_id: was.id, rescuer, fans, at: now }]
   }
 
   // It has then passed every group that's behind this one.
-  claim if succeeds { has_left_behind(self, rescuer, spot_of_group(old self, stranded)) }
+  claim if succeeds {
+    has_left_behind(self, rescuer, spot_of_group(old self, stranded))
+  }
 
   // Other drivers' promises stand, and so do this one's to any group that it hasn't now passed.
   claim if succeeds {
@@ -180,7 +182,7 @@ pub fn Convoy.confirm_aboard(edit self, rescuer: Str, stranded: Str, fans: Fans,
     empty_seats: car.load.empty_seats - fans,
   }
 
-  car.seen_at(breakdown.report.spot.position, now)
+  car.seen_at(breakdown.report.spot, now)
   breakdown.report.waiting -= fans
 
   @rescues.push(Rescue { breakdown_id: breakdown.id, rescuer, fans, at: now })

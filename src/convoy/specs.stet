@@ -48,22 +48,31 @@ spec fn is_still_to_come(convoy: Convoy, driver: Str, position: Int) -> Bool {
     and (every check_in in car.check_ins { check_in.position <= position })
 }
 
+// Nothing that's known of this car puts it beyond that spot.
+pub spec fn is_short_of(car: Car, spot: Spot) -> Bool {
+  (every check_in in car.check_ins { check_in.position <= spot.position })
+    and (if car.sighting is some(seen) { steps_to(seen.spot) <= steps_to(spot) } else { true })
+}
+
+// Whether this driver has a car that's running, and is short of that spot.
+spec fn can_get_to(convoy: Convoy, driver: Str, spot: Spot) -> Bool {
+  convoy.cars.get(driver) is some(car)
+    and not convoy.breakdowns.has(driver)
+    and is_short_of(car, spot)
+}
+
 // No fewer seats are promised between these two, unless that pickup can't happen any more.
 spec fn keeps_promise(was: Convoy, now: Convoy, rescuer: Str, stranded: Str) -> Bool {
   promised_between(now.pickups, rescuer, stranded)
       >= promised_between(was.pickups, rescuer, stranded)
     or not now.breakdowns.has(stranded)
-    or not is_still_to_come(now, rescuer, position_of_group(now, stranded))
+    or not can_get_to(now, rescuer, spot_of_group(now, stranded))
 }
 
 spec fn keeps_other_promises(was: Convoy, now: Convoy, rescuer: Str, stranded: Str) -> Bool {
   every driver: Text, group: Text {
     (driver == rescuer and group == stranded) or keeps_promise(was, now, driver, group)
   }
-}
-
-spec fn position_of_group(convoy: Convoy, stranded: Str) -> Int {
-  convoy.breakdowns.get(stranded)?.report.spot.position else not_set_off
 }
 
 spec fn spot_of_group(convoy: Convoy, stranded: Str) -> Spot {
@@ -81,17 +90,19 @@ spec fn has_left_behind(convoy: Convoy, driver: Str, reached: Spot) -> Bool {
     and (every spot: Spot { steps_to(spot) >= steps_to(reached) or car.has_passed(spot) })
 }
 
-// The car has checked in at `position` or beyond, and none of its check-ins can be taken back.
-spec fn is_seen_at(was: Convoy, now: Convoy, driver: Str, position: Size, at: Moment) -> Bool {
+// The car was seen at `spot` and has checked in that far, and none of its check-ins can be taken
+// back.
+spec fn is_seen_at(was: Convoy, now: Convoy, driver: Str, spot: Spot, at: Moment) -> Bool {
   was.cars.get(driver) is some(before)
     and now.cars.get(driver) is some(car)
     and car.settled == car.check_ins.size
     and car.heard_at == at
+    and car.sighting == Sighting { spot, at }
     and car.details == before.details
-    and if before.position() >= position {
+    and if before.position() >= spot.position {
       car.check_ins == before.check_ins
     } else {
-      car.check_ins == before.check_ins + [CheckIn { position, at }]
+      car.check_ins == before.check_ins + [CheckIn { position: spot.position, at }]
     }
 }
 
@@ -100,7 +111,7 @@ spec fn is_seen_at(was: Convoy, now: Convoy, driver: Str, position: Size, at: Mo
 spec fn outlasts_rescue(was: Convoy, pickup: Pickup, rescuer: Str, stranded: Str) -> Bool {
   pickup.rescuer != rescuer
     or (pickup.stranded != stranded
-      and position_of_group(was, pickup.stranded) >= position_of_group(was, stranded))
+      and steps_to(spot_of_group(was, pickup.stranded)) >= steps_to(spot_of_group(was, stranded)))
 }
 
 proof fn filter_twice(
