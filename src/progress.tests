@@ -53,3 +53,10 @@ test "a car that waits for the convoy at a stop up the road isn't late before th
   expect status_at(sam_at(1, "07:00"), each("09:29", "10:35")) is :on_the_way
   expect status_at(sam_at(1, "07:00"), "10:36") is :quiet
 }
+
+test "a car that's repaired at the stop where it checked in has the whole leg still to drive" {
+  var fleet = sam_at(2, "10:00")
+  fleet.break_down("sam", "id", waiting_at(2, 2), today_at("10:05"))
+  fleet.resume("sam", seats(3), today_at("12:00"))
+  expect arrival(sample_plan(), fleet.car("sam")) == today_at("13:40")
+}

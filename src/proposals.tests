@@ -91,3 +91,16 @@ test "a car that's repaired on the road after a stop isn't proposed to a group a
   fleet.change_report("dana", waiting_at(2, 4, is_on_road: true))
   expect asked(fleet) == ["eve 4", "sam 0"]
 }
+
+test "a car that stood broken down at a stop isn't nearer than one that left it meanwhile" {
+  var fleet = Convoy()
+  add_car_at(edit fleet, "held-up", 1, 1)
+  fleet.break_down("held-up", "id", waiting_at(1, 2), today_at("10:05"))
+  add_car_at(edit fleet, "sam", none, 1)
+  fleet.check_in("sam", 1, seats(1), today_at("11:30"))
+  fleet.resume("held-up", seats(1), today_at("12:00"))
+  strand(edit fleet, "dana", waiting_at(2, 1))
+  expect asked(fleet) == ["sam 1", "held-up 0"]
+  fleet.change_report("dana", waiting_at(1, 1))
+  expect asked(fleet) == ["held-up 1", "sam 0"]
+}
