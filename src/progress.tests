@@ -1,5 +1,7 @@
 // The convoy sets off at 09:30, and its legs take 30, 45, 60 and 40 minutes.
+import ../share/breakdown { Report, Spot }
 import ./fixtures { add_car_at, sample_plan, seats, strand, today_at, waiting_at }
+import ./proposals
 
 fn status_at(fleet: Convoy, clock: Str) -> Status {
   status(sample_plan(), fleet, "sam", today_at(clock))
@@ -59,4 +61,42 @@ test "a car that's repaired at the stop where it checked in has the whole leg st
   fleet.break_down("sam", "id", waiting_at(2, 2), today_at("10:05"))
   fleet.resume("sam", seats(3), today_at("12:00"))
   expect arrival(sample_plan(), fleet.car("sam")) == today_at("13:40")
+}
+
+type Stop = Int where 0 <= it <= 3
+type Delay = Int where 0 <= it <= 120
+
+// Sam's car is repaired at `spot` at noon, or picks Eve up there. Raj checked in at that stop at
+// 11:00, and Dana's group is further on.
+fn seen_at_noon(spot: Spot, checked_in: Moment?, is_repair: Bool) -> Convoy {
+  var fleet = Convoy()
+  for driver in ["sam", "raj"] { add_car_at(edit fleet, driver, none, 3) }
+  if checked_in is some(at) { fleet.check_in("sam", spot.position, seats(3), at) }
+  fleet.check_in("raj", spot.position, seats(3), today_at("11:00"))
+  (report, noon) = (Report { spot, waiting: 1 }, today_at("12:00"))
+  if is_repair {
+    fleet.break_down("sam", "id", report, noon)
+    fleet.resume("sam", seats(3), noon)
+  } else {
+    strand(edit fleet, "eve", report)
+    fleet.accept("sam", "eve", 1, noon)
+    fleet.confirm_aboard("sam", "eve", 1, noon)
+  }
+
+  strand(edit fleet, "dana", waiting_at(3, 1, is_on_road: true))
+  fleet
+}
+
+test "after a pickup or a repair, an earlier check-in there makes no difference" (
+  position: Stop,
+  is_on_road: Bool,
+  delay: Delay,
+  is_repair: Bool,
+) {
+  (plan, spot, noon) = (sample_plan(), Spot { position, is_on_road }, today_at("12:00"))
+  early = seen_at_noon(spot, noon - 1m * delay, is_repair)
+  direct = seen_at_noon(spot, none, is_repair)
+  expect arrival(plan, early.car("sam")) == noon + plan.drive(position, plan.ground())
+  expect arrival(plan, early.car("sam")) == arrival(plan, direct.car("sam"))
+  expect proposals.propose(early, "dana") == proposals.propose(direct, "dana")
 }
