@@ -50,8 +50,8 @@
 - A confirmed pickup or a repair counts as a check-in at the spot's stop, or the one before it.
   Neither can be taken back. After a mistaken confirmation, raise the number who are waiting.
 - A group can't be put behind its own car's last check-in, or at the ground.
-- A car that hasn't set off is proposed last. Of two cars from the same stop, the earlier is
-  proposed first, unless the group is at that very stop.
+- A car that hasn't set off is proposed last. Of two cars from the same stop, one that had a pickup
+  or a repair on the road after it is first. Otherwise the earlier is, unless the group is at that very stop.
 - A car that can't help, or whose pickup was called off, isn't proposed to that group again unless
   it moves. Its driver can still accept.
 - If two groups are stranded, the same free seats are proposed to both. The first to be accepted gets them.
@@ -64,5 +64,5 @@
 - While fans are stranded, their driver can't leave the trip or be removed, and it can't be deleted.
 - "Rescued" counts each pickup, so a fan whose rescuer breaks down too may be counted twice.
 - "Free seats" counts every car that's running and hasn't arrived, wherever it is.
-- A car's arrival time is a guess from its last check-in, and isn't shown while it's quiet.
+- A car's arrival time is a guess from its last check-in, pickup or repair, and isn't shown while it's quiet.
 - The board shows the last 100 lines of a trip's log.

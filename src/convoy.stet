@@ -43,6 +43,13 @@ pub fn Car.position(self) -> Int {
   furthest
 }
 
+// The latest word on where it is, from a check-in, a pickup or a repair.
+pub fn Car.last_seen(self) -> Sighting? {
+  latest = try @check_ins.last()
+  if @sighting is some(seen) and seen.spot.position == latest.position { return seen }
+  Sighting { spot: Spot { position: latest.position, is_on_road: false }, at: latest.at }
+}
+
 // A car that checked in at the group's own stop, or at the one just before them, hasn't passed.
 pub fn Car.has_passed(self, spot: Spot) -> Bool {
   claim result == not is_short_of(self, spot)

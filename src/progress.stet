@@ -61,11 +61,12 @@ fn leaving(plan: Plan, position: Int, at: Moment) -> Moment {
 
 // When a car reached the ground, or should. It's none if the car hasn't set off.
 pub fn arrival(plan: Plan, car: Car) -> Moment? {
-  latest = try car.check_ins.last()
-  if latest.position == plan.ground() { return latest.at }
+  latest = try car.last_seen()
+  position = latest.spot.position
+  if position == plan.ground() { return latest.at }
 
   // A car that's heard from after it was due at the next stop is running at least that late.
-  next = latest.position + 1
-  due_at_next = leaving(plan, latest.position, latest.at) + plan.drive(latest.position, next)
+  next = position + 1
+  due_at_next = leaving(plan, position, latest.at) + plan.drive(position, next)
   max(due_at_next, car.heard_at) + plan.drive(next, plan.ground())
 }

@@ -121,14 +121,12 @@ fn position_of(fleet: Convoy, driver: Str) -> Int {
   fleet.cars.get(driver)?.position() else convoy.not_set_off
 }
 
-// Of two cars that were last at the same stop, the one that got there first has had longer to come.
-// But if the group is at that very stop, the later one is likelier to be there still.
-fn tie_break(fleet: Convoy, driver: Str, stranded: Str) -> Int {
-  latest = fleet.cars.get(driver)?.check_ins.last() else return 0
-  spot = fleet.breakdowns.get(stranded)?.report.spot else return 0
-  if latest.position == spot.position and not spot.is_on_road {
-    -latest.at.ms()
-  } else {
-    latest.at.ms()
-  }
+// Of two cars from the same stop, one that was seen on the road after it is nearer. Otherwise the
+// one that was there first has had longer to come. But if the group is at that very stop, the later
+// one is likelier to be there still.
+fn tie_break(fleet: Convoy, driver: Str, stranded: Str) -> (Bool, Int) {
+  latest = fleet.cars.get(driver)?.last_seen() else return (true, 0)
+  is_at_stop = not latest.spot.is_on_road
+  is_with_group = is_at_stop and fleet.breakdowns.get(stranded)?.report.spot == latest.spot
+  (is_at_stop, if is_with_group { -latest.at.ms() } else { latest.at.ms() })
 }

@@ -104,3 +104,12 @@ test "a car that stood broken down at a stop isn't nearer than one that left it 
   fleet.change_report("dana", waiting_at(1, 1))
   expect asked(fleet) == ["held-up 1", "sam 0"]
 }
+
+test "a car that has just taken some of a group on the road is still the nearest to the rest" {
+  var fleet = Convoy()
+  for driver in ["raj", "sam"] { add_car_at(edit fleet, driver, 1, 2) }
+  strand(edit fleet, "dana", waiting_at(1, 2, is_on_road: true))
+  fleet.accept("sam", "dana", 1, today_at("10:30"))
+  fleet.confirm_aboard("sam", "dana", 1, today_at("10:40"))
+  expect asked(fleet) == ["sam 1", "raj 0"]
+}
