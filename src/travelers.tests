@@ -72,6 +72,16 @@ test "someone who is removed can't see the trip, or use its old link" with test_
   })
 }
 
+test "someone who leaves just before they're removed can't use the old link either" {
+  play(() => {
+    (admin, trip) = planned_trip()
+    ((mal, mal_id), old_code) = (traveler(admin, trip, "mal"), link_code(admin, trip))
+    mal.send(Server.travelers.leave(trip))
+    admin.send(Server.travelers.remove(trip, mal_id))
+    expect mal.send(Server.travelers.join(old_code)) fails e and e.kind is :not_found
+  })
+}
+
 test "a replaced link lets nobody in, and keeps those who have joined" {
   play(() => {
     (admin, trip) = planned_trip()
