@@ -1,8 +1,13 @@
+import calls { Seen }
 import test_tabs { css, open_tab }
 import server/scenarios { TestClient, wait }
+import ../share/car { Details }
 import ./account { join_by_form, joined, signed_in }
-import ./fixtures { sample_plan }
+import ./fixtures { sample_plan, seats, waiting_at }
 import ./main { play }
+import ./board
+import ./breakdowns
+import ./cars
 import ./trips
 
 with scenarios
@@ -79,6 +84,36 @@ test "someone who leaves just before they're removed can't use the old link eith
     mal.send(Server.travelers.leave(trip))
     admin.send(Server.travelers.remove(trip, mal_id))
     expect mal.send(Server.travelers.join(old_code)) fails e and e.kind is :not_found
+  })
+}
+
+type Move = join | leave | add_car | break_down
+type Moves = List<Move> where it.size <= 5
+
+test "whatever someone did first, a removal that succeeds keeps them out" (moves: Moves) {
+  set_time_limit(2m)
+  play(() => {
+    (admin, trip) = planned_trip()
+    ((mal, mal_id), code) = (traveler(admin, trip, "mal"), link_code(admin, trip))
+    route = Seen.of(sample_plan().stop_ids())
+    for move in moves {
+      _ = match move {
+        :join => mal.post_call(Server.travelers.join(code))
+        :leave => mal.post_call(Server.travelers.leave(trip))
+        :add_car => mal.post_call(Server.cars.add(trip, Details { description: "A van" }, seats(1)))
+        :break_down =>
+          mal.post_call(Server.breakdowns.report(trip, mal_id, route, waiting_at(1, 2)))
+      }
+    }
+
+    admin.send(Server.travelers.remove(trip, mal_id)) catch refusal {
+      expect refusal.message.contains("still stranded")
+      return
+    }
+
+    expect mal.send(Server.travelers.join(code)) fails e and e.kind is :not_found
+    expect mal.send(Server.board.get(trip)) fails e and e.kind is :not_found
+    expect admin.send(Server.board.get(trip)).cars.is_empty()
   })
 }
 
