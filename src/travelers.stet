@@ -47,10 +47,9 @@ export mutation leave(user: User, edit db: State, now: Now, trip_id: Text) {
   take_off_trip(edit db, access.viewer(db, user, trip_id), user.id, now)
 }
 
-// This replaces the link too, or they could walk straight back in.
+// This replaces the link too, even if they've just left, or they could walk straight back in.
 export mutation remove(staff: Staff, edit db: State, edit tx: Tx, trip_id: Text, user_id: Text) {
   trip = access.trip_to_organize(db, User.of_staff(staff), trip_id)
-  if not db.travelers.has((trip_id, user_id)) { return }
   take_off_trip(edit db, access.viewer(db, User.of_staff(staff), trip_id), user_id, tx.now)
   db.trips.put(trip_id, Trip { ..trip, link_code: tx.new_id() })
 }
