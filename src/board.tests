@@ -1,6 +1,8 @@
 // The convoy sets off at 09:30, and its legs take 30, 45, 60 and 40 minutes.
+import calls { Edit }
 import test_tabs { BrowserTab, becomes_true, css }
 import server/scenarios { wait }
+import ../share/car { Details }
 import ./cars { driver_of }
 import ./fixtures { sample_plan, seats }
 import ./main { play }
@@ -151,5 +153,19 @@ test "a driver isn't checked in at the next stop because an organizer has just d
     wait(1s)
     tab.click("Check in")
     expect sam.car().standing.position == 1
+  })
+}
+
+test "a number that's written with a country code and a (0) is dialed without the 0" {
+  play(() => {
+    (admin, trip) = planned_trip()
+    sam = driver_of(admin, trip, "sam", seats(3))
+    details = Details { description: "A van", phone: "+44 (0)7700 900456" }
+    _ = sam.client.send(Server.cars.describe(trip, sam.id, Edit.of(sam.car().details, details)))
+    wait(1h)
+    tab = admin.open_tab("/trips/{trip}")
+    expect tab.attribute("Call sam", "href") == "tel:+447700900456"
+    tab.click("Cars")
+    expect tab.attribute("+44 (0)7700 900456", "href") == "tel:+447700900456"
   })
 }
