@@ -30,10 +30,10 @@ pub view StatusBadge(status: Status) {
 }
 
 pub view CallLink(car: ShownCar) {
-  if not car.details.phone.is_blank() and not car.is_mine {
+  if not car.is_mine and Href.tel(car.details.phone) is some(link) {
     <a
       class="button icon"
-      href="tel:{car.details.phone.replace(" ", "")}"
+      href={link}
       aria-label="Call {car.name}"
       title={car.details.phone}
     >

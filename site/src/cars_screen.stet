@@ -102,7 +102,7 @@ view Driver(car: ShownCar) {
     <strong>{car.name}</strong>
     <small class="muted">{car.details.description}</small>
     if not car.details.phone.is_blank() {
-      <small><a href="tel:{car.details.phone.replace(" ", "")}">{car.details.phone}</a></small>
+      <small><a href={Href.tel(car.details.phone)}>{car.details.phone}</a></small>
     }
   </div>
 }
