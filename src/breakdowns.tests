@@ -1,5 +1,6 @@
 import test_tabs { becomes_true, css }
 import server/scenarios { wait }
+import ../share/breakdown { Report }
 import ./board { figure, next_stop }
 import ./cars { driver_of }
 import ./fixtures { seats, waiting_at }
@@ -73,5 +74,21 @@ test "a repaired car rejoins without those who were picked up, and frees the pro
     expect next_stop(tab) == "Tebay" and figure(tab, "Rescued") == "2"
     expect figure(tab, "Need a ride") == "0" and figure(tab, "Pickup coming") == "0"
     expect figure(tab, "At the ground") == "0 of 6"
+  })
+}
+
+test "a breakdown form doesn't show one place and send another after a check-in from elsewhere" {
+  play(() => {
+    Scene { admin, sam, .. } = dana_is_stranded()
+    tab = sam.open_board()
+    tab.click("Report a breakdown")
+    tab.type("How will drivers find you?", "By the duck pond")
+    admin.send(sam.checking_in(2))
+    wait(3s)
+    expect tab.has_text(css("dialog"), "Choose a place")
+    tab.type("Where are you waiting?", "at Charnock Richard")
+    tab.click("Find us seats")
+    expect sam.board().groups[1].report
+      == Report { ..waiting_at(2, 2), directions: "By the duck pond" }
   })
 }
