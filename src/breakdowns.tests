@@ -1,12 +1,15 @@
+import calls { Edit }
 import test_tabs { becomes_true, css }
 import server/scenarios { wait }
 import ../share/breakdown { Report }
+import ../share/plan { Stop }
 import ./board { figure, next_stop }
 import ./cars { driver_of }
-import ./fixtures { seats, waiting_at }
+import ./fixtures { sample_plan, seats, waiting_at }
 import ./main { play }
 import ./pickups { Scene, dana_is_stranded }
 import ./travelers { planned_trip, traveler }
+import ./trips
 
 with scenarios, test_tabs
 
@@ -90,5 +93,35 @@ test "a breakdown form doesn't show one place and send another after a check-in 
     tab.click("Find us seats")
     expect sam.board().groups[1].report
       == Report { ..waiting_at(2, 2), directions: "By the duck pond" }
+  })
+}
+
+test "whatever changes while the breakdown form is open, it reports the place that it shows" {
+  play(() => {
+    (admin, trip) = planned_trip()
+    sam = driver_of(admin, trip, "sam", seats(3))
+    tab = sam.open_board()
+    tab.click("Report a breakdown")
+    tab.type("Where are you waiting?", each("at Keele", "at Tebay"))
+    var plan = sample_plan()
+    match each(0..3) {
+      0 => sam.check_in(2)
+      1 => plan.stops.remove_range(0, 2)
+      else => plan.stops.insert(0, Stop { id: 9, name: "Stafford" })
+    }
+
+    _ = admin.send(Server.trips.update(trip, Edit.of(sample_plan(), plan)))
+    wait(3s)
+    chosen = tab.value("Where are you waiting?")
+    shown = copy tab.texts(css("dialog option[value='{chosen}']"))[0]
+
+    // The first press is stopped if the route has changed.
+    for _ in 0..2 {
+      if tab.is_visible("Find us seats") { tab.click("Find us seats") }
+      wait(1s)
+    }
+
+    reported = sam.board().groups.first()?.report.spot.describe(plan)
+    expect (reported else "Choose a place") == shown
   })
 }
