@@ -65,11 +65,14 @@ pub view UpdateDialog(trip: ShownTrip, car: ShownCar, group: Group, on.close) {
 
 view ReportFields(plan: Plan, car: ShownCar, edit draft: Draft<Report>) {
   live spots = spots_from(plan, max(0, car.standing.position))
-  live chosen = @spots.find_where(spot => spot == @draft.spot.value()) else 0
+
+  // A check-in or a change of route may take the chosen place off the list.
+  live chosen = @spots.find_where(spot => spot == @draft.spot.value()) else -1
 
   <label>
     "Where are you waiting?"
     <select value={@chosen} on.change={@draft.spot.set(@spots[value])}>
+      if @chosen < 0 { <option value={-1} disabled>"Choose a place"</option> }
       for i, spot in @spots key i { <option value={i}>{spot.describe(plan)}</option> }
     </select>
   </label>
