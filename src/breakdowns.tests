@@ -125,3 +125,17 @@ test "whatever changes while the breakdown form is open, it reports the place th
     expect (reported else "Choose a place") == shown
   })
 }
+
+test "fans who are picked up while the form to rejoin is open aren't left in its numbers" {
+  play(() => {
+    Scene { trip, dana, sam, .. } = dana_is_stranded()
+    sam.accept(2)
+    tab = dana.open_board()
+    tab.click("The car is moving again")
+    sam.client.send(Server.pickups.confirm(trip, sam.first_promise(), 2))
+    wait(3s)
+    tab.click("Rejoin the convoy")
+    expect tab.has_text(css("dialog"), "changed since")
+    expect tab.texts(css("dialog output")) == ["1", "3"]
+  })
+}
