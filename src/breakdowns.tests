@@ -139,3 +139,26 @@ test "fans who are picked up while the form to rejoin is open aren't left in its
     expect tab.texts(css("dialog output")) == ["1", "3"]
   })
 }
+
+test "a car that rejoins with the numbers that it's offered counts no fan twice, and loses no seat" {
+  play(() => {
+    Scene { trip, dana, sam, .. } = dana_is_stranded()
+    (tab, opened_after) = (dana.open_board(), each(0..=2))
+    for pickups in 0..=2 {
+      if pickups == opened_after { tab.click("The car is moving again") }
+      if pickups < 2 {
+        sam.accept(1)
+        sam.client.send(Server.pickups.confirm(trip, sam.first_promise(), 1))
+        wait(3s)
+      }
+    }
+
+    // The first press is stopped if a pickup came after the form was opened.
+    for _ in 0..2 {
+      if tab.is_visible("Rejoin the convoy") { tab.click("Rejoin the convoy") }
+      wait(1s)
+    }
+
+    expect figure(tab, "At the ground") == "0 of 6" and figure(tab, "Free seats") == "4"
+  })
+}
