@@ -104,22 +104,31 @@ fn spots_from(plan: Plan, first: Int) -> List<Spot> {
 pub view ResumeDialog(trip_id: Text, car: ShownCar, group: Group, on.close) {
   // Those who have been picked up have left their seats empty.
   live gone = min(car.standing.load.passengers, group.rescues.sum(rescue => rescue.fans))
-  var passengers: Int = car.standing.load.passengers - @gone
-  var empty_seats: Int = car.standing.load.empty_seats + @gone
   live waiting = calls.deciding_on(Int(group.report.waiting))
 
   <dialog.Dialog aria-label="Moving again" on.close={on.close()}>
     <h2>"Moving again"</h2>
     <p class="muted">"Any pickups that are on their way to you will be called off."</p>
-    <form
-      on.submit={
-        load = Load { passengers: @passengers, empty_seats: @empty_seats }
-        await Server.breakdowns.resume(trip_id, car.driver, @waiting.seen, load)
+    <ResumeForm
+      key={@gone}
+      before={car.standing.load}
+      gone={@gone}
+      on.resume={
+        await Server.breakdowns.resume(trip_id, car.driver, @waiting.seen, value)
         on.close()
       }
-    >
-      <LoadFields passengers={edit @passengers} empty_seats={edit @empty_seats}/>
-      <Buttons label="Rejoin the convoy" on.cancel={on.close()}/>
-    </form>
+      on.cancel={on.close()}
+    />
   </dialog.Dialog>
+}
+
+// Draw this with a key, so that it starts over whenever more have gone.
+view ResumeForm(before: Load, gone: Int, on.resume: Load, on.cancel) {
+  var passengers: Int = before.passengers - gone
+  var empty_seats: Int = before.empty_seats + gone
+
+  <form on.submit={await on.resume(Load { passengers: @passengers, empty_seats: @empty_seats })}>
+    <LoadFields passengers={edit @passengers} empty_seats={edit @empty_seats}/>
+    <Buttons label="Rejoin the convoy" on.cancel={on.cancel()}/>
+  </form>
 }
