@@ -7,7 +7,7 @@ import ./fixtures { sample_plan, seats, waiting_at }
 import ./main { play }
 import ./board
 import ./breakdowns
-import ./cars
+import ./cars { driver_of }
 import ./trips
 
 with scenarios
@@ -133,5 +133,20 @@ test "nobody joins a trip that's over" {
     code = link_code(admin, trip)
     wait(16h)
     expect joined("sam").send(Server.travelers.join(code)) fails e and e.message.contains("is over")
+  })
+}
+
+test "leaving or removing someone says whether their car goes, before and after the trip is over"
+    with test_tabs {
+  play(() => {
+    (admin, trip) = planned_trip()
+    sam = driver_of(admin, trip, "sam", seats(3))
+    wait(each(1h, 16h))
+    (client, opening) = each((copy sam.client, "Leave the trip"), (copy admin, "Remove sam"))
+    tab = client.open_tab("/trips/{trip}/travelers")
+    tab.click(opening)
+    is_said_to_go = tab.has_text(css("dialog"), "car comes off the board")
+    tab.click(css("dialog .danger"))
+    expect admin.send(Server.board.get(trip)).cars.is_empty() == is_said_to_go
   })
 }
