@@ -37,7 +37,8 @@
 ## Other rules
 - A trip has a meeting point and then 1 to 20 stops, the last of which is the ground.
 - A trip can't be given a kickoff that has passed, and it has to set off before kickoff.
-- A trip is over 12 hours after kickoff. Its board can then be read, but not changed.
+- A trip is over 12 hours after kickoff. Its board can then be read, but not changed, so it keeps the
+  car and phone number of someone who leaves it afterward.
 - Someone drives one car on a trip. "Passengers" doesn't count the driver, and "fans waiting" counts
   whoever needs a ride. That number is the stranded driver's to give, whatever they last checked in with.
 - A check-in only goes forward, and may skip stops.

@@ -69,7 +69,12 @@ view LinkCard(trip_id: Text, code: Text) {
 
 view TravelerRow(trip: ShownTrip, traveler: ListedTraveler) {
   fn leave() {
-    detail = "Your car comes off the board, and you'll need the link to join again."
+    detail = if trip.is_over {
+      "Your car and phone number stay on this past trip's board, and you can't join it again."
+    } else {
+      "Your car comes off the board, and you'll need the link to join again."
+    }
+
     if await dialog.confirm(
       "Leave this trip?",
       detail: detail,
@@ -82,8 +87,12 @@ view TravelerRow(trip: ShownTrip, traveler: ListedTraveler) {
   }
 
   fn remove() {
-    detail =
+    detail = if trip.is_over {
+      "Their car and phone number stay on this past trip's board, and they can't join it again."
+    } else {
       "Their car comes off the board. The trip gets a new link, so that they can't join again."
+    }
+
     if await dialog.confirm(
       "Remove {traveler.name}?",
       detail: detail,
