@@ -1,12 +1,15 @@
 import calls { Edit, Seen }
 import test_tabs { css }
-import server/scenarios
-import ./fixtures { sample_plan, seats, waiting_at }
+import server/scenarios { wait }
+import ../share/plan { Plan }
+import ./account { signed_in }
+import ./fixtures { sample_plan, seats, today_at, waiting_at }
 import ./main { play }
 import ./pickups { Scene, dana_is_stranded }
 import ./breakdowns
 import ./board
-import ./cars
+import ./cars { driver_of }
+import ./trips
 
 with scenarios, test_tabs
 
@@ -53,5 +56,23 @@ test "a move that leaves a promised car ahead is logged with the pickup that it 
       "sam is no longer picking up dana's group.",
       "dana now has 3 waiting between Club car park and Keele.",
     ]
+  })
+}
+
+test "a line of the log that isn't from the day of the game shows its date" {
+  play(() => {
+    admin = signed_in("admin")
+    plan = Plan {
+      ..sample_plan(),
+      departure: today_at("09:30") + 24h,
+      kickoff: today_at("13:00") + 24h,
+    }
+
+    trip = admin.send(Server.trips.create(plan))
+    sam = driver_of(admin, trip, "sam", seats(3))
+    wait(24h + 10m)
+    sam.check_in(0)
+    expect sam.open_board().texts(css(".events li"))
+      == ["sam checked in at Club car park. 9:10 AM", "sam joined the convoy. Mar 1, 9:00 AM"]
   })
 }
