@@ -40,7 +40,7 @@ view BoardScreen(trip_id: Text) at "/trips/{trip_id}" in Shell {
       <h2>"The road"</h2>
       <Road plan={@trip.plan} board={@shown}/>
     </div>
-    <div class="stack"><Latest events={@events}/></div>
+    <div class="stack"><Latest events={@events} kickoff={@trip.plan.kickoff}/></div>
   </div>
 }
 

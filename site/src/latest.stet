@@ -2,7 +2,7 @@
 import locale
 import ../../src/board { ShownEvent }
 
-pub view Latest(events: List<ShownEvent>) {
+pub view Latest(events: List<ShownEvent>, kickoff: Moment) {
   var shows_all = false
   live shown = if @shows_all { events } else { events[..min(6, events.size)] }
 
@@ -17,7 +17,10 @@ pub view Latest(events: List<ShownEvent>) {
           {event.text}
           if event.by is some(name) { <small class="muted">" Entered by {name}."</small> }
         </p>
-        <small class="muted" title={locale.date_time(event.at)}>
+        <small class="muted">
+          if locale.local_date(event.at) != locale.local_date(kickoff) {
+            "{locale.moment_date(event.at, :month_and_day)}, "
+          }
           {locale.moment_time(event.at)}
         </small>
       </li>
