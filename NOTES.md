@@ -31,7 +31,8 @@
 9. Only organizers plan, change and delete trips, see their links, and remove people from them.
 10. Only its driver or an organizer checks a car in, reports its breakdown or takes it off the board.
 11. Only a car's own driver promises its seats.
-12. Only the two drivers concerned, or an organizer, confirm a pickup or call it off.
+12. Only the two drivers concerned, or an organizer, confirm a pickup, call it off, or list that car
+    as unable to help that group.
 13. Only an admin makes someone an organizer. An admin is an organizer too.
 
 ## Other rules
@@ -54,7 +55,7 @@
 - A car that hasn't set off is proposed last. Of two cars from the same stop, one that had a pickup
   or a repair on the road after it is first. Otherwise the earlier is, unless the group is at that very stop.
 - A car that can't help, or whose pickup was called off, isn't proposed to that group again unless
-  it moves. Its driver can still accept.
+  the group moves. Its driver can still accept.
 - If two groups are stranded, the same free seats are proposed to both. The first to be accepted gets them.
 - Time doesn't count against a car until the convoy has set off, wherever it has checked in.
 - A car is heard from when it's added, checks in, gives its numbers, accepts a pickup, has one

@@ -34,7 +34,7 @@ NOTES.md has the rules, and the questions that the brief left open.
 - A car is shown as quiet exactly when NOTES.md says so, and never before the convoy sets off or within 20 minutes of a word from it. Drawing all this on the page is only tested.
 
 **Who may see and do what**
-- Whichever route saves it, only an organizer changes a trip's plan, who else is on it, or someone else's name. Only its driver or an organizer changes a car or its breakdown, only its driver promises its seats, and only the two drivers or an organizer settle a pickup. That rule lets a confirmation change both of the cars concerned, and doesn't cover who is listed as unable to help.
+- Whichever route saves it, only an organizer changes a trip's plan, who else is on it, or someone else's name. Only its driver or an organizer changes a car or its breakdown, only its driver promises its seats, and only the two drivers or an organizer settle a pickup or list a car as unable to help. That rule lets a confirmation change both of the cars concerned. It doesn't cover taking a car off that list, or the note that a car left midway.
 - A change of plan keeps the stops that are in use in their places. A trip's log isn't rewritten, and deleting a trip removes its convoy, its log and its travelers.
 - Only organizers and a trip's travelers get to read its saved convoy and log, or have it in their list. Anyone else who asks for its board, log, plan or travelers by its id gets the same answer whatever is saved. The list of travelers comes with the trip's link only for an organizer.
 

@@ -7,7 +7,9 @@ pub fn is_allowed(was: Convoy, now: Convoy, user_id: Str, is_organizer: Bool) ->
 
   promises_only_own_seats(was, now, user_id)
     and (is_organizer
-      or (changes_only_own_car(was, now, user_id) and ends_only_own_pickups(was, now, user_id)))
+      or (changes_only_own_car(was, now, user_id)
+        and ends_only_own_pickups(was, now, user_id)
+        and declines_only_for_self(was, now, user_id)))
 }
 
 // Rules 10 to 12 in NOTES.md, said of all drivers and not just of those that the code looks at.
@@ -29,6 +31,17 @@ pub spec fn is_fair(was: Convoy, now: Convoy, user_id: Str, is_organizer: Bool) 
         or (was.cars.get(driver) == now.cars.get(driver)
           and was.breakdowns.get(driver)?.report == now.breakdowns.get(driver)?.report)
     })
+    and (every rescuer: Text, stranded: Text {
+      is_organizer
+        or user_id == rescuer
+        or user_id == stranded
+        or has_declined(was, rescuer, stranded)
+        or not has_declined(now, rescuer, stranded)
+    })
+}
+
+spec fn has_declined(fleet: Convoy, rescuer: Str, stranded: Str) -> Bool {
+  fleet.breakdowns.get(stranded) is some(breakdown) and breakdown.declined.has(rescuer)
 }
 
 fn promises_only_own_seats(was: Convoy, now: Convoy, user_id: Str) -> Bool {
@@ -51,6 +64,15 @@ fn ends_only_own_pickups(was: Convoy, now: Convoy, user_id: Str) -> Bool {
       or user_id == pickup.stranded
       or growth(was, now, pickup) >= 0
       or not now.can_reach(pickup.rescuer, pickup.stranded)
+  })
+}
+
+// A car that's listed as unable to help isn't proposed, so a third driver could hide its seats.
+fn declines_only_for_self(was: Convoy, now: Convoy, user_id: Str) -> Bool {
+  now.breakdowns.all((stranded, breakdown) => {
+    stranded == user_id or breakdown.declined.all(rescuer => {
+      rescuer == user_id or was.breakdowns.get(stranded)?.declined.has(rescuer) == true
+    })
   })
 }
 

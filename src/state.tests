@@ -88,6 +88,10 @@ test "only the two drivers or an organizer confirm a pickup or call it off" {
   expect allowed_to(fleet => fleet.decline("sam", "dana")) == "dana sam olive"
 }
 
+test "only the two drivers or an organizer stop a car from being proposed" {
+  expect allowed_to(fleet => fleet.decline("raj", "dana")) == "dana raj olive"
+}
+
 test "only an organizer deletes a convoy" {
   user_id = each("sam", "olive")
   expect is_allowed(user_id, db => db.convoys.remove("away")) == (user_id == "olive")
