@@ -6,7 +6,7 @@
 :root { --pitch: #0f4d2c; --floodlight: #ffd84d; --amber: color-mix(in srgb, var(--floodlight) 20%, var(--card)) }
 
 /* The look spaces headings for prose. Here the boxes that they're in do the spacing. */
-.board :is(h2, h3, h4), .scoreboard h1, .ticket h3 { margin-block: 0 }
+.board :is(h2, h3, h4):where(:not(dialog *)), .scoreboard h1, .ticket h3 { margin-block: 0 }
 
 /* The stripes are a mown pitch. */
 .turf { border-radius: var(--radius); background: repeating-linear-gradient(100deg, transparent 0 4rem, #ffffff0d 4rem 8rem), var(--pitch); color: #d9efe1 }
