@@ -14,6 +14,18 @@
 - **Can a car that left ahead of the convoy go quiet before the convoy sets off?** No, since the board
   can't tell it from a car that's waiting for the others up the road. So its silence shows later.
 - **Who confirms that fans are aboard?** Either of the two drivers, or an organizer. One is enough.
+- **Should two groups be offered the same seats?** They are, and the first to be accepted gets them.
+  Until then, neither is told to think about a taxi, even if there are seats for only one. The
+  alternative is to offer each seat to one group, such as the one that broke down first.
+- **Do the seats of a car that may never come count?** A car that has gone quiet, hasn't set off or
+  whose driver's account is disabled is still proposed, and its seats hold back the advice about a
+  taxi. The alternative is to list such a car only as a backup.
+- **What if a car's second pickup is confirmed before its first?** The car has then passed the first
+  group, so that promise ends and they show as needing a ride, even if they're aboard. Their driver
+  and the rescuer have to correct their numbers. The alternative is to refuse the confirmation, as a
+  check-in is refused.
+- **Should a past trip keep phone numbers?** It does until it's deleted, even for someone who has
+  left it. The alternative is to drop them once it's over.
 
 ## Rules that must always hold
 ### Rescues
@@ -39,7 +51,7 @@
 - A trip has a meeting point and then 1 to 20 stops, the last of which is the ground.
 - A trip can't be given a kickoff that has passed, and it has to set off before kickoff.
 - A trip is over 12 hours after kickoff. Its board can then be read, but not changed, so it keeps the
-  car and phone number of someone who leaves it afterward.
+  car of someone who leaves it afterward.
 - Someone drives one car on a trip. "Passengers" doesn't count the driver, and "fans waiting" counts
   whoever needs a ride. That number is the stranded driver's to give, whatever they last checked in with.
 - A check-in only goes forward, and may skip stops.
@@ -56,7 +68,6 @@
   or a repair on the road after it is first. Otherwise the earlier is, unless the group is at that very stop.
 - A car that can't help, or whose pickup was called off, isn't proposed to that group again unless
   the group moves. Its driver can still accept.
-- If two groups are stranded, the same free seats are proposed to both. The first to be accepted gets them.
 - Time doesn't count against a car until the convoy has set off, wherever it has checked in.
 - A car is heard from when it's added, checks in, gives its numbers, accepts a pickup, has one
   confirmed or is repaired. "Can't help" doesn't count.
