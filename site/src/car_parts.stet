@@ -31,12 +31,7 @@ pub view StatusBadge(status: Status) {
 
 pub view CallLink(car: ShownCar) {
   if not car.is_mine and Href.tel(car.details.phone) is some(link) {
-    <a
-      class="button icon"
-      href={link}
-      aria-label="Call {car.name}"
-      title={car.details.phone}
-    >
+    <a class="button icon" href={link} aria-label="Call {car.name}" title={car.details.phone}>
       <Icon name={icons.phone}/>
     </a>
   }
