@@ -1,19 +1,6 @@
 # Notes
 
 ## Open questions
-- **Has a car passed a group if it checked in at the stop where they wait, or at the one just before
-  them?** The board can't know. It isn't *beyond* them, so it's proposed, with the time of its
-  check-in, and its driver can answer "Can't help".
-- **May a check-in be taken back?** A slip of the thumb would otherwise hide a car's seats for the
-  rest of the day. So it may, for ten minutes, and the car then counts as never having been there.
-- **May a car that's added again check in behind where it had got to?** Yes, and it's then proposed
-  from there. That's the only way to mend a wrong check-in after ten minutes, and a car that's stuck
-  at the ground by mistake couldn't report a breakdown. The alternative is to give it its check-ins back.
-- **When has a car gone quiet?** The brief gives no time, and legs differ. So it's when nothing has
-  been heard from it for the driving time to its next stop, and 20 minutes more.
-- **Can a car that left ahead of the convoy go quiet before the convoy sets off?** No, since the board
-  can't tell it from a car that's waiting for the others up the road. So its silence shows later.
-- **Who confirms that fans are aboard?** Either of the two drivers, or an organizer. One is enough.
 - **Should two groups be offered the same seats?** They are, and the first to be accepted gets them.
   Until then, neither is told to think about a taxi, even if there are seats for only one. The
   alternative is to offer each seat to one group, such as the one that broke down first.
@@ -54,21 +41,27 @@
   car of someone who leaves it afterward.
 - Someone drives one car on a trip. "Passengers" doesn't count the driver, and "fans waiting" counts
   whoever needs a ride. That number is the stranded driver's to give, whatever they last checked in with.
-- A check-in only goes forward, and may skip stops.
+- A check-in only goes forward, and may skip stops. It may be taken back for ten minutes, and the car
+  then counts as never having been there.
 - A car that's taken off the board loses its check-ins. If it had any, or had broken down, and is
-  added again, it isn't proposed and can't accept until it checks in.
+  added again, it isn't proposed and can't accept until it checks in. That may be further back than it
+  had got to, which is how an older slip is mended, and it's then proposed from there.
 - A car can't check in past a group that it promised to fetch, or with fewer empty seats than it
   promised, until that pickup is confirmed or called off.
+- One confirmation that fans are aboard is enough, from either of the two drivers or an organizer.
 - Confirming a pickup turns empty seats into passengers. If fewer got in than were promised seats,
   the rest need a ride again.
 - A confirmed pickup or a repair counts as a check-in at the spot's stop, or the one before it.
   Neither can be taken back. After a mistaken confirmation, raise the number who are waiting.
 - A group can't be put behind its own car's last check-in, or at the ground.
+- A car that checked in at a group's own stop, or at the one just before them, hasn't passed them. It's
+  proposed with the time of its check-in, and its driver can answer "Can't help".
 - A car that hasn't set off is proposed last. Of two cars from the same stop, one that had a pickup
   or a repair on the road after it is first. Otherwise the earlier is, unless the group is at that very stop.
 - A car that can't help, or whose pickup was called off, isn't proposed to that group again unless
   the group moves. Its driver can still accept.
-- Time doesn't count against a car until the convoy has set off, wherever it has checked in.
+- A car has gone quiet when nothing has been heard from it for the driving time to its next stop, and
+  20 minutes more. Time doesn't count until the convoy has set off, even for a car that left early.
 - A car is heard from when it's added, checks in, gives its numbers, accepts a pickup, has one
   confirmed or is repaired. "Can't help" doesn't count.
 - Removing someone from a trip replaces its link. An organizer sees every trip without joining it.
@@ -78,4 +71,4 @@
 - "Rescued" counts each pickup, so a fan whose rescuer breaks down too may be counted twice.
 - "Free seats" counts every car that's running and hasn't arrived, wherever it is.
 - A car's arrival time is a guess from its last check-in, pickup or repair, and isn't shown while it's quiet.
-- The board shows the last 100 lines of a trip's log.
+- The board shows the last 100 lines of a trip's log. The log itself has no cap.
