@@ -1,5 +1,5 @@
 // A rescue, as the people in it see it on their pages.
-import test_tabs { becomes_true, css }
+import test_tabs { BrowserTab, becomes_true, css }
 import server/scenarios { wait }
 import ../share/car { Details }
 import ./board { figure }
@@ -7,7 +7,7 @@ import ./cars { driver_of }
 import ./fixtures { seats, waiting_at }
 import ./main { play }
 import ./pickups { Scene, dana_is_stranded }
-import ./travelers { link_code }
+import ./travelers { link_code, planned_trip }
 
 with scenarios, test_tabs
 
@@ -167,5 +167,59 @@ test "a car that's added again is told to check in, and is then proposed if it h
     tab.type("Which stop are you at?", "Keele")
     tab.click("Check in")
     expect tab.is_visible("Can you take 4 of them?") and tab.count(css(".alert.warning")) == 0
+  })
+}
+
+// ## Sharing the seats
+
+// What a group's card says of each car, as in "cy: Asked for 4", and then any advice about a taxi.
+fn card(tab: BrowserTab, name: Str) -> List<Text> {
+  within = "[aria-label=\"{name}'s group\"]"
+  cars = tab.texts(css("{within} .proposals strong"))
+  badges = tab.texts(css("{within} .proposals .badge:last-child"))
+  List.filled_by(cars.size, i => "{cars[i].cut(' ').0}: {badges[i]}")
+    + tab.texts(css("{within} .alert.warning"))
+}
+
+fn taxi_for(fans: Int) -> Text {
+  "No seat is being offered for {fans} of them. Think about a taxi, or ring round."
+}
+
+test "a car's seats are asked for by the first group only, though it may still take the second" {
+  play(() => {
+    (admin, trip) = planned_trip()
+    cy = driver_of(admin, trip, "cy", seats(4))
+    cy.check_in(0)
+    driver_of(admin, trip, "ann", seats(0)).break_down(waiting_at(1, 4))
+    driver_of(admin, trip, "bo", seats(0)).break_down(waiting_at(2, 4))
+    tab = cy.open_board()
+    expect card(tab, "ann") == ["cy: Asked for 4"]
+    expect card(tab, "bo") == ["cy: Backup", taxi_for(4)]
+    expect cy.board().groups.map(group => group.may_take) == [4, 4]
+
+    tab.click(css(`[aria-label="bo's group"] [aria-label="Fans to take: fewer"]`))
+    tab.click("Pick up 3")
+    expect card(tab, "ann") == ["cy: Asked for 1", taxi_for(3)]
+    expect card(tab, "bo") == ["cy: Backup", taxi_for(1)]
+    expect ["Need a ride", "Pickup coming", "Free seats"].map(it => figure(tab, it))
+      == ["5", "3", "1"]
+  })
+}
+
+test "the group that reported first is served first, even if it's further up the road" {
+  play(() => {
+    (admin, trip) = planned_trip()
+    (ann, cy) = (driver_of(admin, trip, "ann", seats(0)), driver_of(admin, trip, "cy", seats(3)))
+    cy.check_in(1)
+    driver_of(admin, trip, "di", seats(4)).check_in(0)
+    driver_of(admin, trip, "bo", seats(0)).break_down(waiting_at(3, 4))
+    ann.break_down(waiting_at(2, 5))
+    tab = cy.open_board()
+    expect card(tab, "bo") == ["cy: Asked for 3", "di: Asked for 1"]
+    expect card(tab, "ann") == ["cy: Backup", "di: Asked for 3", taxi_for(2)]
+
+    tab.click(css(`[aria-label="bo's group"] button`, text: "Can't help"))
+    expect card(tab, "bo") == ["di: Asked for 4"]
+    expect card(tab, "ann") == ["cy: Asked for 3", "di: Backup", taxi_for(2)]
   })
 }
