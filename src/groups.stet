@@ -32,6 +32,13 @@ pub data Group {
 pub fn list(db: State, viewer: Viewer, fleet: Convoy, now: Moment) -> List<Group> {
   claim if succeeds { shows_every_group(result, fleet) }
 
+  // Across all groups, a car is never asked for more seats than it has free.
+  claim if succeeds {
+    every driver: Text {
+      result.sum(group => proposals.asked_of(group.proposals, driver)) <= fleet.free_seats(driver)
+    }
+  }
+
   is_open = not viewer.plan.is_over(now)
   shown = fleet.breakdowns.keys().map(driver => show(db, viewer, fleet, driver, is_open))
   shown.sorted_by(group => (group.report.waiting == 0, group.reported_at))

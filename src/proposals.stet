@@ -67,6 +67,10 @@ spec fn should_be_asked(fleet: Convoy, driver: Str, stranded: Str) -> Bool {
     and convoy.promised_to(fleet.pickups, stranded) < breakdown.report.waiting
 }
 
+pub spec fn asked_of(proposals: [Proposal], driver: Str) -> Int {
+  proposals.sum(proposal => if proposal.driver == driver { proposal.fans } else { 0 })
+}
+
 spec fn fills_in_order(fleet: Convoy, proposals: [Proposal]) -> Bool {
   every later in 0..proposals.size {
     every earlier in 0..later {
