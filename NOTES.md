@@ -1,9 +1,6 @@
 # Notes
 
 ## Open questions
-- **Should two groups be offered the same seats?** They are, and the first to be accepted gets them.
-  Until then, neither is told to think about a taxi, even if there are seats for only one. The
-  alternative is to offer each seat to one group, such as the one that broke down first.
 - **Do the seats of a car that may never come count?** A car that has gone quiet, hasn't set off or
   whose driver's account is disabled is still proposed, and its seats hold back the advice about a
   taxi. The alternative is to list such a car only as a backup.
@@ -19,7 +16,8 @@
 1. A car that has checked in beyond a breakdown is never proposed for it, and can't accept it. The
    same goes for one whose latest pickup or repair was beyond it, even just on the road after its stop.
 2. Cars are proposed nearest first.
-3. A car never promises more seats than it has empty, across all the groups that it's fetching.
+3. A car never promises more seats than it has empty, across all the groups that it's fetching. Nor
+   is it ever asked for more than it has free, across all groups.
 4. A group is never promised more seats than it has fans waiting, even if two drivers accept together.
 5. Fans count as rescued only once they're confirmed aboard. A promise rescues nobody.
 6. Nobody is left waiting for a car that has passed them, broken down or left the convoy.
@@ -54,6 +52,11 @@
 - A confirmed pickup or a repair counts as a check-in at the spot's stop, or the one before it.
   Neither can be taken back. After a mistaken confirmation, raise the number who are waiting.
 - A group can't be put behind its own car's last check-in, or at the ground.
+- Each free seat is asked for by one group only. Groups are served in the board's order, the first
+  reported first, and keep their turn if they move or give a new number. Each asks the nearest cars
+  for the seats that earlier groups haven't. A car with none left keeps its place, as a backup.
+- The advice about a taxi counts the fans who need a ride, and for whom no seat is asked.
+- Being asked doesn't limit what a driver may accept. The asking is then worked out afresh.
 - A car that checked in at a group's own stop, or at the one just before them, hasn't passed them. It's
   proposed with the time of its check-in, and its driver can answer "Can't help".
 - A car that hasn't set off is proposed last. Of two cars from the same stop, one that had a pickup

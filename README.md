@@ -8,6 +8,8 @@ Open http://127.0.0.1:8081, sign in as that admin, and plan a trip. Others open 
 
 The board updates while it's open. It sends no notifications and doesn't use GPS, so it has a button to call each driver who gave a number.
 
+Each free seat is asked for by one group only, and the group that reported first is served first. That holds even where another sharing would seat more: the first group may take the only car that can reach the second, which is then told to find a taxi, though another car could have fetched the first. Drivers can mend that, since they may accept fans that they weren't asked for.
+
 NOTES.md has the rules, and the questions that the brief left open.
 
 ## What's proved
@@ -17,7 +19,8 @@ NOTES.md has the rules, and the questions that the brief left open.
 - A car that has checked in beyond a breakdown is never proposed for it, and nor is one whose latest pickup or repair was beyond it. One that loses its check-ins by leaving the board isn't proposed at all until it checks in again.
 - While a group needs a ride, every other running car that has a free seat and hasn't declined is proposed, once.
 - They go from the nearest stop back, and a car is only asked for seats once all the nearer ones have been asked for all of theirs. Which of two cars from the same stop is nearer is only tested.
-- They fit each car's free seats, never add up to more than is needed, and leave nobody over while a proposed car has room.
+- Groups that are waiting are served in the order in which they reported. Each asks only for seats that earlier groups haven't, asks for no more than it needs, and leaves nobody over while a car on its list has such a seat. The order of two that reported at the same instant is only tested.
+- Across all groups, a car is never asked for more seats than it has free.
 
 **Changes to a convoy**
 - A car's promises never exceed its empty seats, and a group's never exceed the fans who are waiting.

@@ -71,10 +71,11 @@ fn check_counts(fleet: Convoy) {
   for driver, count in needed { expect count >= 0 and fleet.needing_ride(driver) == count }
 }
 
+// All of them together, across all groups.
 fn check_proposals_can_be_accepted(fleet: Convoy) {
+  var trial = copy fleet
   for stranded, _ in fleet.breakdowns {
-    var trial = copy fleet
-    for proposal in proposals.propose(fleet, stranded) {
+    for proposal in proposals.proposed_to(fleet, stranded) {
       if proposal.fans > 0 {
         trial.accept(proposal.driver, stranded, proposal.fans, today_at("10:00"))
       }
@@ -144,7 +145,7 @@ test "a driver last placed beyond a group is never proposed or accepted" (day: L
       for driver, trail in trails {
         latest = trail.last() else continue
         if steps_to(latest) <= steps_to(place_of_group(fleet, stranded)) { continue }
-        expect not proposals.propose(fleet, stranded).any(proposal => proposal.driver == driver)
+        expect not proposals.proposed_to(fleet, stranded).any(proposal => proposal.driver == driver)
         var trial = copy fleet
         expect trial.accept(driver, stranded, 1, today_at("10:00")) fails _
       }

@@ -4,7 +4,7 @@ import ./access { Viewer }
 import ./account
 import ./convoy { Convoy }
 import ./pickups { Promise, Request }
-import ./proposals { Proposal }
+import ./proposals { Appeal, Proposal }
 import ./state { State }
 
 pub data ShownPromise { promise: Promise, may_settle: Bool }
@@ -28,7 +28,7 @@ pub data Group {
   rescues: List<ShownRescue>,
 }
 
-// Those who are still waiting come first, and then it goes by who broke down first.
+// They're in the order in which they're served.
 pub fn list(db: State, viewer: Viewer, fleet: Convoy, now: Moment) -> List<Group> {
   claim if succeeds { shows_every_group(result, fleet) }
 
@@ -40,24 +40,23 @@ pub fn list(db: State, viewer: Viewer, fleet: Convoy, now: Moment) -> List<Group
   }
 
   is_open = not viewer.plan.is_over(now)
-  shown = fleet.breakdowns.keys().map(driver => show(db, viewer, fleet, driver, is_open))
-  shown.sorted_by(group => (group.report.waiting == 0, group.reported_at))
+  proposals.propose(fleet).appeals.map(appeal => show(db, viewer, fleet, appeal, is_open))
 }
 
-fn show(db: State, viewer: Viewer, fleet: Convoy, driver: Str, is_open: Bool) -> Group {
-  claim if succeeds { result.driver == driver and is_true_to_group(result, fleet) }
+fn show(db: State, viewer: Viewer, fleet: Convoy, appeal: Appeal, is_open: Bool) -> Group {
+  claim if succeeds { is_true_to_group(result, fleet, appeal) }
 
   // The page never offers a driver a number that would be refused.
   claim if succeeds and result.may_take > 0 {
-    fleet.can_reach(viewer.user_id, driver)
+    fleet.can_reach(viewer.user_id, appeal.stranded)
       and not fleet.must_check_in(viewer.user_id)
       and result.may_take <= fleet.free_seats(viewer.user_id)
-      and result.may_take <= fleet.needing_ride(driver)
+      and result.may_take <= fleet.needing_ride(appeal.stranded)
   }
 
+  driver = appeal.stranded
   breakdown = fleet.breakdown(driver)
   needing_ride = fleet.needing_ride(driver)
-  proposed = proposals.propose(fleet, driver)
   can_help =
     is_open and fleet.can_reach(viewer.user_id, driver) and not fleet.must_check_in(viewer.user_id)
   Group {
@@ -66,9 +65,9 @@ fn show(db: State, viewer: Viewer, fleet: Convoy, driver: Str, is_open: Bool) ->
     report: breakdown.report,
     reported_at: breakdown.reported_at,
     needing_ride,
-    without_seat: needing_ride - proposed.sum(proposal => proposal.fans),
+    without_seat: needing_ride - appeal.proposals.sum(proposal => proposal.fans),
     may_take: if can_help { min(needing_ride, fleet.free_seats(viewer.user_id)) } else { 0 },
-    proposals: proposed,
+    proposals: appeal.proposals,
     declined: breakdown.declined.map(id => account.name_of(db, id)),
     promises: promises_to(fleet, driver).map(promise => ShownPromise {
       promise,
@@ -92,16 +91,18 @@ fn promises_to(fleet: Convoy, stranded: Str) -> List<Promise> {
 
 // Each stranded group is on the board once.
 pub spec fn shows_every_group(shown: [Group], fleet: Convoy) -> Bool {
+  appeals = proposals.propose(fleet).appeals
   shown.size == fleet.breakdowns.size
     and (every driver, _ in fleet.breakdowns { shown.any(group => group.driver == driver) })
-    and (every group in shown { is_true_to_group(group, fleet) })
+    and (every i, group in shown { is_true_to_group(group, fleet, appeals[i]) })
 }
 
-spec fn is_true_to_group(group: Group, fleet: Convoy) -> Bool {
+spec fn is_true_to_group(group: Group, fleet: Convoy, appeal: Appeal) -> Bool {
   breakdown = fleet.breakdowns.get(group.driver) else return false
-  group.report == breakdown.report
+  group.driver == appeal.stranded
+    and group.report == breakdown.report
     and group.needing_ride
       == breakdown.report.waiting - convoy.promised_to(fleet.pickups, group.driver)
-    and group.proposals == proposals.propose(fleet, group.driver)
+    and group.proposals == appeal.proposals
     and group.without_seat == group.needing_ride - group.proposals.sum(proposal => proposal.fans)
 }

@@ -98,5 +98,5 @@ test "after a pickup or a repair, an earlier check-in there makes no difference"
   direct = seen_at_noon(spot, none, is_repair)
   expect arrival(plan, early.car("sam")) == noon + plan.drive(position, plan.ground())
   expect arrival(plan, early.car("sam")) == arrival(plan, direct.car("sam"))
-  expect proposals.propose(early, "dana") == proposals.propose(direct, "dana")
+  expect proposals.proposed_to(early, "dana") == proposals.proposed_to(direct, "dana")
 }

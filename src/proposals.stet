@@ -1,58 +1,175 @@
 // Which cars to ask for help, and for how many seats.
 import ./convoy { Convoy }
 
-// `fans` is how many the car is asked to take. It's 0 for a backup, which is only needed if a
-// nearer car can't help.
+// `fans` is how many the car is asked to take. It's 0 for a backup.
 pub data Proposal { driver: Text, fans: Int }
 
 // The cars to ask on behalf of a stranded driver's group, nearest first.
-pub fn propose(fleet: Convoy, stranded: Str) -> List<Proposal> {
+pub data Appeal { stranded: Text, proposals: List<Proposal> }
+
+// By driver, the seats that may be asked for, and that no group has asked for yet.
+pub type Unasked = Map<Text, Int>
+
+pub data Asking { appeals: List<Appeal>, unasked: Unasked }
+
+// Serves the groups one after another, each from the seats that those before it have left.
+pub fn propose(fleet: Convoy) -> Asking {
+  claim result.appeals.map(appeal => appeal.stranded) == in_board_order(fleet)
+  claim every appeal in result.appeals {
+    appeal.proposals.map(proposal => proposal.driver) == nearest_first(fleet, appeal.stranded)
+  }
+
+  claim every i, appeal in result.appeals { takes_its_share(fleet, result.appeals[..i], appeal) }
+  claim every driver: Text {
+    0 <= seats_of(result.unasked, driver)
+      and seats_of(result.unasked, driver) == seats_left(fleet, result.appeals, driver)
+  }
+
+  var unasked: Unasked = Map(), appeals = List<Appeal>()
+  for driver, _ in fleet.cars { unasked[driver] = fleet.free_seats(driver) }
+  for stranded in in_board_order(fleet) {
+    invariant every driver: Text {
+      0 <= seats_of(unasked, driver)
+        and seats_of(unasked, driver) == seats_left(fleet, appeals, driver)
+    }
+
+    invariant every i, appeal in appeals { takes_its_share(fleet, appeals[..i], appeal) }
+
+    proposals =
+      share_out(edit unasked, nearest_first(fleet, stranded), fleet.needing_ride(stranded))
+    appeals.push(Appeal { stranded, proposals })
+  }
+
+  Asking { appeals, unasked }
+}
+
+fn seats_of(unasked: Unasked, driver: Str) -> Int { unasked.get(driver) else 0 }
+
+// A group asks for the seats that the earlier groups haven't.
+spec fn takes_its_share(fleet: Convoy, earlier: [Appeal], appeal: Appeal) -> Bool {
+  fills_in_turn(
+    appeal.proposals,
+    fleet.needing_ride(appeal.stranded),
+    driver => seats_left(fleet, earlier, driver),
+  )
+}
+
+spec fn seats_left(fleet: Convoy, earlier: [Appeal], driver: Str) -> Int {
+  fleet.free_seats(driver) - earlier.sum(appeal => asked_of(appeal.proposals, driver))
+}
+
+pub spec fn asked_of(proposals: [Proposal], driver: Str) -> Int {
+  proposals.sum(proposal => if proposal.driver == driver { proposal.fans } else { 0 })
+}
+
+spec fn fills_in_turn(proposals: [Proposal], needed: Int, room: fn(Text) -> Int) -> Bool {
+  // Every proposal could be accepted as it stands, and all of them together.
+  asked = proposals.sum(it => it.fans)
+  fits = asked <= needed and (every it in proposals { 0 <= it.fans <= room(it.driver) })
+
+  // Nobody is left over while a proposed car has room.
+  wastes_none = asked == needed or (every it in proposals { it.fans == room(it.driver) })
+
+  // A car is only asked for seats once all of those before it have been asked for all of theirs.
+  is_in_order = every later in 0..proposals.size {
+    every earlier in 0..later {
+      proposals[later].fans == 0 or proposals[earlier].fans == room(proposals[earlier].driver)
+    }
+  }
+
+  fits and wastes_none and is_in_order
+}
+
+// Fills each car in turn.
+fn share_out(edit unasked: Unasked, drivers: [Text], needed: Int) -> List<Proposal> {
+  proved require needed >= 0 and drivers.all_distinct(driver => driver)
+  proved require every driver: Text { seats_of(unasked, driver) >= 0 }
+  claim result.map(it => it.driver) == drivers
+  claim fills_in_turn(result, needed, driver => seats_of(old unasked, driver))
+  claim every driver: Text {
+    0 <= seats_of(unasked, driver)
+      and seats_of(unasked, driver) == seats_of(old unasked, driver) - asked_of(result, driver)
+  }
+
+  var proposals = List<Proposal>(), left = needed
+  for at, driver in drivers {
+    invariant left >= 0 and left + proposals.sum(it => it.fans) == needed
+    invariant fills_in_turn(proposals, needed, it => seats_of(old unasked, it))
+    invariant every i in at..drivers.size {
+      seats_of(unasked, drivers[i]) == seats_of(old unasked, drivers[i])
+    }
+
+    invariant every it: Text {
+      0 <= seats_of(unasked, it)
+        and seats_of(unasked, it) == seats_of(old unasked, it) - asked_of(proposals, it)
+    }
+
+    room = seats_of(unasked, driver)
+    fans = min(left, room)
+    proposals.push(Proposal { driver, fans })
+    unasked[driver] = room - fans
+    left -= fans
+  }
+
+  proposals
+}
+
+// The stranded drivers. Those who are still waiting come first, and then it goes by who broke down
+// first.
+fn in_board_order(fleet: Convoy) -> List<Text> {
+  claim result.size == fleet.breakdowns.size
+  claim every driver: Text { result.has(driver) == fleet.breakdowns.has(driver) }
+  claim every later in 0..result.size {
+    every earlier in 0..later {
+      fleet.breakdowns.get(result[earlier]) is some(first)
+        and fleet.breakdowns.get(result[later]) is some(second)
+        and (second.report.waiting == 0 or first.reported_at <= second.reported_at)
+    }
+  }
+
+  fleet.breakdowns.keys().sorted_by(driver => {
+    breakdown = fleet.breakdowns.get(driver) else panic("that's one of its keys")
+    (breakdown.report.waiting == 0, breakdown.reported_at)
+  })
+}
+
+// The cars to list for a stranded driver's group, whether or not they're asked for seats.
+fn nearest_first(fleet: Convoy, stranded: Str) -> List<Text> {
   // A car that has checked in beyond the breakdown is never proposed.
-  claim every proposal in result {
-    fleet.cars.get(proposal.driver) is some(car)
+  claim every driver in result {
+    fleet.cars.get(driver) is some(car)
       and fleet.breakdowns.get(stranded) is some(breakdown)
       and (every check_in in car.check_ins { check_in.position <= breakdown.report.spot.position })
   }
 
   // Nor is one whose latest pickup or repair was beyond it.
-  claim every proposal in result {
-    fleet.cars.get(proposal.driver) is some(car)
+  claim every driver in result {
+    fleet.cars.get(driver) is some(car)
       and fleet.breakdowns.get(stranded) is some(breakdown)
       and convoy.is_short_of(car, breakdown.report.spot)
   }
 
   // Nor is one that has lost its check-ins by leaving, until it has given a new one.
-  claim every proposal in result {
-    not fleet.left_midway.has(proposal.driver)
-      or position_of(fleet, proposal.driver) != convoy.not_set_off
+  claim every driver in result {
+    not fleet.left_midway.has(driver) or position_of(fleet, driver) != convoy.not_set_off
   }
 
   // Exactly the cars that could help are listed, and none of them twice.
   claim every driver: Text {
-    result.any(proposal => proposal.driver == driver) == should_be_asked(fleet, driver, stranded)
+    result.has(driver) == should_be_asked(fleet, driver, stranded)
   }
 
-  claim result.all_distinct(proposal => proposal.driver)
+  claim result.all_distinct(driver => driver)
 
   // The nearest come first: no car is listed after one that it's ahead of.
   claim every later in 0..result.size {
     every earlier in 0..later {
-      position_of(fleet, result[earlier].driver) >= position_of(fleet, result[later].driver)
+      position_of(fleet, result[earlier]) >= position_of(fleet, result[later])
     }
   }
 
-  // A car is only asked for seats once all of those before it have been asked for all of theirs.
-  claim fills_in_order(fleet, result)
-
-  // Every proposal could be accepted as it stands, and all of them together.
-  claim every proposal in result { 0 <= proposal.fans <= fleet.free_seats(proposal.driver) }
-  claim result.sum(proposal => proposal.fans) <= fleet.needing_ride(stranded)
-
-  // Nobody is left over while a proposed car has room.
-  claim result.sum(proposal => proposal.fans) == fleet.needing_ride(stranded)
-    or (every proposal in result { proposal.fans == fleet.free_seats(proposal.driver) })
-
-  share_out(fleet, nearest_first(fleet, stranded), fleet.needing_ride(stranded))
+  helpers = fleet.cars.keys().filter(driver => could_help(fleet, driver, stranded))
+  helpers.sorted_by(driver => (-position_of(fleet, driver), tie_break(fleet, driver, stranded)))
 }
 
 // The rule in NOTES.md, written apart from `could_help`, so that a slip there isn't in both.
@@ -67,56 +184,12 @@ spec fn should_be_asked(fleet: Convoy, driver: Str, stranded: Str) -> Bool {
     and convoy.promised_to(fleet.pickups, stranded) < breakdown.report.waiting
 }
 
-pub spec fn asked_of(proposals: [Proposal], driver: Str) -> Int {
-  proposals.sum(proposal => if proposal.driver == driver { proposal.fans } else { 0 })
-}
-
-spec fn fills_in_order(fleet: Convoy, proposals: [Proposal]) -> Bool {
-  every later in 0..proposals.size {
-    every earlier in 0..later {
-      proposals[later].fans == 0
-        or proposals[earlier].fans == fleet.free_seats(proposals[earlier].driver)
-    }
-  }
-}
-
-// Fills each car in turn.
-fn share_out(fleet: Convoy, drivers: [Text], needed: Int) -> List<Proposal> {
-  proved require needed >= 0 and (every driver in drivers { fleet.free_seats(driver) > 0 })
-  claim result.size == drivers.size and (every i, it in result { it.driver == drivers[i] })
-  claim every it in result { 0 <= it.fans <= fleet.free_seats(it.driver) }
-  claim result.sum(it => it.fans) <= needed
-  claim result.sum(it => it.fans) == needed
-    or (every it in result { it.fans == fleet.free_seats(it.driver) })
-  claim fills_in_order(fleet, result)
-
-  var proposals = List<Proposal>(), left = needed
-  for driver in drivers {
-    invariant left >= 0 and left + proposals.sum(it => it.fans) == needed
-    invariant left == 0 or (every it in proposals { it.fans == fleet.free_seats(it.driver) })
-    invariant fills_in_order(fleet, proposals)
-
-    fans = min(left, fleet.free_seats(driver))
-    proposals.push(Proposal { driver, fans })
-    left -= fans
-  }
-
-  proposals
-}
-
 fn could_help(fleet: Convoy, driver: Str, stranded: Str) -> Bool {
   fleet.can_reach(driver, stranded)
     and not fleet.must_check_in(driver)
     and fleet.free_seats(driver) > 0
     and fleet.needing_ride(stranded) > 0
     and fleet.breakdowns.get(stranded)?.declined.has(driver) == false
-}
-
-fn nearest_first(fleet: Convoy, stranded: Str) -> List<Text> {
-  claim result.all_distinct(driver => driver)
-
-  helpers = fleet.cars.keys().filter(driver => could_help(fleet, driver, stranded))
-  helpers.sorted_by(driver => (-position_of(fleet, driver), tie_break(fleet, driver, stranded)))
 }
 
 fn position_of(fleet: Convoy, driver: Str) -> Int {

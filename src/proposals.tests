@@ -1,7 +1,11 @@
 import ./fixtures { add_car_at, seats, strand, today_at, waiting_at }
 
-fn asked(fleet: Convoy) -> List<Text> {
-  propose(fleet, "dana").map(proposal => "{proposal.driver} {proposal.fans}")
+pub fn proposed_to(fleet: Convoy, stranded: Str) -> List<Proposal> {
+  propose(fleet).appeals.filter(it => it.stranded == stranded).flat_map(it => it.proposals)
+}
+
+fn asked(fleet: Convoy, stranded: Str = "dana") -> List<Text> {
+  proposed_to(fleet, stranded).map(proposal => "{proposal.driver} {proposal.fans}")
 }
 
 test "the nearest cars are asked first, and the rest are backups" {
@@ -112,4 +116,22 @@ test "a car that has just taken some of a group on the road is still the nearest
   fleet.accept("sam", "dana", 1, today_at("10:30"))
   fleet.confirm_aboard("sam", "dana", 1, today_at("10:40"))
   expect asked(fleet) == ["sam 1", "raj 0"]
+}
+
+test "the first group gets the nearest car, even if no other can reach the second" {
+  var fleet = Convoy()
+  add_car_at(edit fleet, "near", 1, 2)
+  add_car_at(edit fleet, "far", 0, 2)
+
+  // These are reported at the very same moment.
+  for driver in ["eve", "dana"] { strand(edit fleet, driver, waiting_at(2, 2)) }
+  fleet.decline("far", "dana")
+  expect asked(fleet, stranded: "eve") == ["near 2", "far 0"] and asked(fleet) == ["near 0"]
+
+  // A group keeps its turn when it moves, and loses it when its car is repaired.
+  fleet.change_report("eve", waiting_at(3, 1))
+  expect asked(fleet, stranded: "eve") == ["near 1", "far 0"] and asked(fleet) == ["near 1"]
+  fleet.resume("eve", seats(0), today_at("10:30"))
+  fleet.break_down("eve", "again", waiting_at(3, 1), today_at("10:30"))
+  expect asked(fleet, stranded: "eve") == ["near 0", "far 1"] and asked(fleet) == ["near 2"]
 }
