@@ -3,7 +3,7 @@ import test_tabs { BrowserTab, becomes_true, css }
 import server/scenarios { wait }
 import ../share/car { Details }
 import ./board { figure }
-import ./cars { driver_of }
+import ./cars { Driver, driver_of }
 import ./fixtures { seats, waiting_at }
 import ./main { play }
 import ./pickups { Scene, dana_is_stranded }
@@ -221,5 +221,54 @@ test "the group that reported first is served first, even if it's further up the
     tab.click(css(`[aria-label="bo's group"] button`, text: "Can't help"))
     expect card(tab, "bo") == ["di: Asked for 4"]
     expect card(tab, "ann") == ["cy: Asked for 3", "di: Backup", taxi_for(2)]
+  })
+}
+
+// It's 11:00, and Ann's four are at Charnock Richard. Cy was at Keele an hour ago, with four seats,
+// and Di at the car park ten minutes ago, with two. Returns Ann, Cy and Di.
+fn cy_is_about_to_go_quiet() -> (Driver, Driver, Driver) {
+  (admin, trip) = planned_trip()
+  ann = driver_of(admin, trip, "ann", seats(0))
+  (cy, di) = (driver_of(admin, trip, "cy", seats(4)), driver_of(admin, trip, "di", seats(2)))
+  wait(1h)
+  cy.check_in(1)
+  wait(50m)
+  di.check_in(0)
+  wait(10m)
+  ann.break_down(waiting_at(2, 4))
+  (ann, cy, di)
+}
+
+test "on an open board, a car that goes quiet is only a backup until it's heard from" {
+  play(() => {
+    (ann, cy, di) = cy_is_about_to_go_quiet()
+    tab = ann.open_board()
+    expect card(tab, "ann") == ["cy: Asked for 4", "di: Backup"]
+
+    wait(7m)
+    expect card(tab, "ann") == ["cy: Backup", "di: Asked for 2", taxi_for(2)]
+    expect figure(tab, "Free seats") == "6" and figure(tab, "Need a ride") == "4"
+    expect di.open_board().is_visible("Can you take 2 of them?")
+
+    cy.open_board().click("Not there yet, all fine")
+    wait(3s)
+    expect card(tab, "ann") == ["cy: Asked for 4", "di: Backup"]
+  })
+}
+
+test "a quiet car may accept, is then asked again, and keeps its promise if it goes quiet again" {
+  play(() => {
+    (ann, cy, _) = cy_is_about_to_go_quiet()
+    wait(7m)
+    expect cy.car().status is :quiet and cy.group().may_take == 4
+    cy.accept(1)
+    tab = ann.open_board()
+    expect card(tab, "ann") == ["cy: Asked for 3", "di: Backup"]
+
+    tab.close()
+    wait(66m)
+    later = ann.open_board()
+    expect card(later, "ann") == ["cy: Backup", "di: Backup", taxi_for(3)]
+    expect later.texts(css(".promises strong")) == ["cy is fetching 1"]
   })
 }
