@@ -4,6 +4,7 @@ import ./access { Viewer }
 import ./account
 import ./convoy { Convoy }
 import ./pickups { Promise, Request }
+import ./progress
 import ./proposals { Appeal, Proposal }
 import ./state { State }
 
@@ -36,6 +37,16 @@ pub fn list(db: State, viewer: Viewer, fleet: Convoy, now: Moment) -> List<Group
   claim if succeeds {
     every driver: Text {
       result.sum(group => proposals.asked_of(group.proposals, driver)) <= fleet.free_seats(driver)
+    }
+  }
+
+  // A quiet car is never asked for seats.
+  claim if succeeds {
+    every group in result {
+      every proposal in group.proposals {
+        proposal.fans == 0
+          or progress.expected_status(viewer.plan, fleet, proposal.driver, now) != some(:quiet)
+      }
     }
   }
 
