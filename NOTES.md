@@ -1,9 +1,6 @@
 # Notes
 
 ## Open questions
-- **Do the seats of a car that may never come count?** A car that has gone quiet, hasn't set off or
-  whose driver's account is disabled is still proposed, and its seats hold back the advice about a
-  taxi. The alternative is to list such a car only as a backup.
 - **What if a car's second pickup is confirmed before its first?** The car has then passed the first
   group, so that promise ends and they show as needing a ride, even if they're aboard. Their driver
   and the rescuer have to correct their numbers. The alternative is to refuse the confirmation, as a
@@ -15,7 +12,7 @@
 ### Rescues
 1. A car that has checked in beyond a breakdown is never proposed for it, and can't accept it. The
    same goes for one whose latest pickup or repair was beyond it, even just on the road after its stop.
-2. Cars are proposed nearest first.
+2. Cars are proposed nearest first, and a quiet car is never asked for seats.
 3. A car never promises more seats than it has empty, across all the groups that it's fetching. Nor
    is it ever asked for more than it has free, across all groups.
 4. A group is never promised more seats than it has fans waiting, even if two drivers accept together.
@@ -55,6 +52,8 @@
 - Each free seat is asked for by one group only. Groups are served in the board's order, the first
   reported first, and keep their turn if they move or give a new number. Each asks the nearest cars
   for the seats that earlier groups haven't. A car with none left keeps its place, as a backup.
+- A quiet car keeps its place in a group's list, as a backup, until it's heard from. Its promises
+  stand. One that hasn't set off, or whose driver is disabled, goes quiet like any other.
 - The advice about a taxi counts the fans who need a ride, and for whom no seat is asked.
 - Being asked doesn't limit what a driver may accept. The asking is then worked out afresh.
 - A car that checked in at a group's own stop, or at the one just before them, hasn't passed them. It's

@@ -18,9 +18,9 @@ NOTES.md has the rules, and the questions that the brief left open.
 **Proposals**
 - A car that has checked in beyond a breakdown is never proposed for it, and nor is one whose latest pickup or repair was beyond it. One that loses its check-ins by leaving the board isn't proposed at all until it checks in again.
 - While a group needs a ride, every other running car that has a free seat and hasn't declined is proposed, once.
-- They go from the nearest stop back, and a car is only asked for seats once all the nearer ones have been asked for all of theirs. Which of two cars from the same stop is nearer is only tested.
-- Groups that are waiting are served in the order in which they reported. Each asks only for seats that earlier groups haven't, asks for no more than it needs, and leaves nobody over while a car on its list has such a seat. The order of two that reported at the same instant is only tested.
-- Across all groups, a car is never asked for more seats than it has free.
+- They go from the nearest stop back, and a car is only asked for seats once each nearer one is quiet, or has been asked for all of its own. Which of two cars from the same stop is nearer is only tested.
+- Groups that are waiting are served in the order in which they reported. Each asks only for seats that earlier groups haven't, asks for no more than it needs, and leaves nobody over while a car on its list that isn't quiet has such a seat. The order of two that reported at the same instant is only tested.
+- Across all groups, a car is never asked for more seats than it has free, and a quiet car is never asked for any.
 
 **Changes to a convoy**
 - A car's promises never exceed its empty seats, and a group's never exceed the fans who are waiting.

@@ -44,7 +44,7 @@ export query get(user: User, db: State, now: Now, trip_id: Text) -> Board {
   claim if succeeds {
     access.viewer(db, user, trip_id) returns asking
       and shows_every_car(result.cars, asking.plan, asking.convoy(db), now)
-      and groups.shows_every_group(result.groups, asking.convoy(db))
+      and groups.shows_every_group(result.groups, asking.plan, asking.convoy(db), now)
       and adds_up(result.totals, asking.convoy(db), result.cars)
   }
 

@@ -1,5 +1,6 @@
 // What the board shows of each stranded group.
 import ../share/breakdown { Report }
+import ../share/plan { Plan }
 import ./access { Viewer }
 import ./account
 import ./convoy { Convoy }
@@ -31,7 +32,7 @@ pub data Group {
 
 // They're in the order in which they're served.
 pub fn list(db: State, viewer: Viewer, fleet: Convoy, now: Moment) -> List<Group> {
-  claim if succeeds { shows_every_group(result, fleet) }
+  claim if succeeds { shows_every_group(result, viewer.plan, fleet, now) }
 
   // Across all groups, a car is never asked for more seats than it has free.
   claim if succeeds {
@@ -51,7 +52,8 @@ pub fn list(db: State, viewer: Viewer, fleet: Convoy, now: Moment) -> List<Group
   }
 
   is_open = not viewer.plan.is_over(now)
-  proposals.propose(fleet).appeals.map(appeal => show(db, viewer, fleet, appeal, is_open))
+  proposals.propose(viewer.plan, fleet, now).appeals
+    .map(appeal => show(db, viewer, fleet, appeal, is_open))
 }
 
 fn show(db: State, viewer: Viewer, fleet: Convoy, appeal: Appeal, is_open: Bool) -> Group {
@@ -101,8 +103,8 @@ fn promises_to(fleet: Convoy, stranded: Str) -> List<Promise> {
 }
 
 // Each stranded group is on the board once.
-pub spec fn shows_every_group(shown: [Group], fleet: Convoy) -> Bool {
-  appeals = proposals.propose(fleet).appeals
+pub spec fn shows_every_group(shown: [Group], plan: Plan, fleet: Convoy, now: Moment) -> Bool {
+  appeals = proposals.propose(plan, fleet, now).appeals
   shown.size == fleet.breakdowns.size
     and (every driver, _ in fleet.breakdowns { shown.any(group => group.driver == driver) })
     and (every i, group in shown { is_true_to_group(group, fleet, appeals[i]) })

@@ -1,5 +1,7 @@
 // Which cars to ask for help, and for how many seats.
+import ../share/plan { Plan }
 import ./convoy { Convoy }
+import ./progress
 
 // `fans` is how many the car is asked to take. It's 0 for a backup.
 pub data Proposal { driver: Text, fans: Int }
@@ -13,27 +15,41 @@ pub type Unasked = Map<Text, Int>
 pub data Asking { appeals: List<Appeal>, unasked: Unasked }
 
 // Serves the groups one after another, each from the seats that those before it have left.
-pub fn propose(fleet: Convoy) -> Asking {
+pub fn propose(plan: Plan, fleet: Convoy, now: Moment) -> Asking {
   claim result.appeals.map(appeal => appeal.stranded) == in_board_order(fleet)
   claim every appeal in result.appeals {
     appeal.proposals.map(proposal => proposal.driver) == nearest_first(fleet, appeal.stranded)
   }
 
-  claim every i, appeal in result.appeals { takes_its_share(fleet, result.appeals[..i], appeal) }
-  claim every driver: Text {
-    0 <= seats_of(result.unasked, driver)
-      and seats_of(result.unasked, driver) == seats_left(fleet, result.appeals, driver)
+  claim every i, appeal in result.appeals {
+    takes_its_share(plan, fleet, now, result.appeals[..i], appeal)
   }
 
+  claim every driver: Text {
+    0 <= seats_of(result.unasked, driver)
+      and seats_of(result.unasked, driver) == seats_left(plan, fleet, now, result.appeals, driver)
+  }
+
+  claim every appeal in result.appeals { asks_no_quiet_car(plan, fleet, now, appeal) }
+
   var unasked: Unasked = Map(), appeals = List<Appeal>()
-  for driver, _ in fleet.cars { unasked[driver] = fleet.free_seats(driver) }
+  for driver, _ in fleet.cars {
+    status = progress.status(plan, fleet, driver, now)
+    unasked[driver] = if status is :quiet { 0 } else { fleet.free_seats(driver) }
+  }
+
   for stranded in in_board_order(fleet) {
     invariant every driver: Text {
       0 <= seats_of(unasked, driver)
-        and seats_of(unasked, driver) == seats_left(fleet, appeals, driver)
+        and seats_of(unasked, driver) == seats_left(plan, fleet, now, appeals, driver)
     }
 
-    invariant every i, appeal in appeals { takes_its_share(fleet, appeals[..i], appeal) }
+    invariant every driver: Text {
+      seats_of(unasked, driver) == 0 or not is_quiet(plan, fleet, now, driver)
+    }
+
+    invariant every appeal in appeals { asks_no_quiet_car(plan, fleet, now, appeal) }
+    invariant every i, appeal in appeals { takes_its_share(plan, fleet, now, appeals[..i], appeal) }
 
     proposals =
       share_out(edit unasked, nearest_first(fleet, stranded), fleet.needing_ride(stranded))
@@ -46,16 +62,31 @@ pub fn propose(fleet: Convoy) -> Asking {
 fn seats_of(unasked: Unasked, driver: Str) -> Int { unasked.get(driver) else 0 }
 
 // A group asks for the seats that the earlier groups haven't.
-spec fn takes_its_share(fleet: Convoy, earlier: [Appeal], appeal: Appeal) -> Bool {
+spec fn takes_its_share(
+  plan: Plan,
+  fleet: Convoy,
+  now: Moment,
+  earlier: [Appeal],
+  appeal: Appeal,
+) -> Bool {
   fills_in_turn(
     appeal.proposals,
     fleet.needing_ride(appeal.stranded),
-    driver => seats_left(fleet, earlier, driver),
+    driver => seats_left(plan, fleet, now, earlier, driver),
   )
 }
 
-spec fn seats_left(fleet: Convoy, earlier: [Appeal], driver: Str) -> Int {
-  fleet.free_seats(driver) - earlier.sum(appeal => asked_of(appeal.proposals, driver))
+spec fn seats_left(plan: Plan, fleet: Convoy, now: Moment, earlier: [Appeal], driver: Str) -> Int {
+  on_offer = if is_quiet(plan, fleet, now, driver) { 0 } else { fleet.free_seats(driver) }
+  on_offer - earlier.sum(appeal => asked_of(appeal.proposals, driver))
+}
+
+spec fn is_quiet(plan: Plan, fleet: Convoy, now: Moment, driver: Str) -> Bool {
+  progress.expected_status(plan, fleet, driver, now) == some(:quiet)
+}
+
+spec fn asks_no_quiet_car(plan: Plan, fleet: Convoy, now: Moment, appeal: Appeal) -> Bool {
+  every it in appeal.proposals { it.fans == 0 or not is_quiet(plan, fleet, now, it.driver) }
 }
 
 pub spec fn asked_of(proposals: [Proposal], driver: Str) -> Int {

@@ -1,7 +1,11 @@
-import ./fixtures { add_car_at, seats, strand, today_at, waiting_at }
+import ./fixtures { add_car_at, sample_plan, seats, strand, today_at, waiting_at }
 
+// This asks as of the convoy's departure, when no car can be quiet.
 pub fn proposed_to(fleet: Convoy, stranded: Str) -> List<Proposal> {
-  propose(fleet).appeals.filter(it => it.stranded == stranded).flat_map(it => it.proposals)
+  plan = sample_plan()
+  propose(plan, fleet, plan.departure).appeals
+    .filter(it => it.stranded == stranded)
+    .flat_map(it => it.proposals)
 }
 
 fn asked(fleet: Convoy, stranded: Str = "dana") -> List<Text> {
@@ -134,4 +138,12 @@ test "the first group gets the nearest car, even if no other can reach the secon
   fleet.resume("eve", seats(0), today_at("10:30"))
   fleet.break_down("eve", "again", waiting_at(3, 1), today_at("10:30"))
   expect asked(fleet, stranded: "eve") == ["near 0", "far 1"] and asked(fleet) == ["near 2"]
+}
+
+test "a car that hasn't set off is asked until the very moment that it goes quiet" {
+  var fleet = Convoy()
+  add_car_at(edit fleet, "at-home", none, 4)
+  strand(edit fleet, "dana", waiting_at(1, 3))
+  times = [today_at("09:50"), today_at("09:50") + 1ms]
+  expect times.map(now => propose(sample_plan(), fleet, now).appeals[0].proposals[0].fans) == [3, 0]
 }
