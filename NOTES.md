@@ -1,6 +1,9 @@
 # Notes
 
 ## Open questions
+- **Does a later group count as "another group", in the reason why a car is a backup?** It does. If
+  nearer cars are enough for the first group, and the second asks for all of a car's seats, the first
+  group's card says that another group has asked for them. The alternative is to count only earlier groups.
 - **What if a car's second pickup is confirmed before its first?** The car has then passed the first
   group, so that promise ends and they show as needing a ride, even if they're aboard. Their driver
   and the rescuer have to correct their numbers. The alternative is to refuse the confirmation, as a
@@ -54,6 +57,8 @@
   for the seats that earlier groups haven't. A car with none left keeps its place, as a backup.
 - A quiet car keeps its place in a group's list, as a backup, until it's heard from. Its promises
   stand. One that hasn't set off, or whose driver is disabled, goes quiet like any other.
+- A group's card and the driver's request both say why a car is a backup: it's quiet, or else other
+  groups have asked for all of its seats, or else nearer cars are enough.
 - The advice about a taxi counts the fans who need a ride, and for whom no seat is asked.
 - Being asked doesn't limit what a driver may accept. The asking is then worked out afresh.
 - A car that checked in at a group's own stop, or at the one just before them, hasn't passed them. It's

@@ -33,6 +33,7 @@ NOTES.md has the rules, and the questions that the brief left open.
 
 **The board that the server sends**
 - Every car and every stranded group is on it once, with its true numbers and the proposals above.
+- Each backup comes with the first of its three reasons that's true, and that's never "nearer cars are enough" while some of the group have no seat.
 - Everyone at the roadside is counted once, under "Need a ride" or "Pickup coming". The other totals are the sums that they should be.
 - A car is shown as quiet exactly when NOTES.md says so, and never before the convoy sets off or within 20 minutes of a word from it. Drawing all this on the page is only tested.
 

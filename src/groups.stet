@@ -6,7 +6,7 @@ import ./account
 import ./convoy { Convoy }
 import ./pickups { Promise, Request }
 import ./progress
-import ./proposals { Appeal, Proposal }
+import ./proposals { Appeal, Proposal, Reason }
 import ./state { State }
 
 pub data ShownPromise { promise: Promise, may_settle: Bool }
@@ -15,7 +15,7 @@ pub data ShownPromise { promise: Promise, may_settle: Bool }
 pub data ShownRescue { name: Text, fans: Int, at: Moment }
 
 // `may_take` is the most that the viewer could accept, and `without_seat` is how many would be left
-// even if every proposal were accepted.
+// even if every proposal were accepted. `backups` says, by driver, why a car isn't asked for seats.
 pub data Group {
   key driver: Text,
   request: Request,
@@ -25,6 +25,7 @@ pub data Group {
   without_seat: Int,
   may_take: Int,
   proposals: List<Proposal>,
+  backups: Map<Text, Reason>,
   declined: List<Text>,
   promises: List<ShownPromise>,
   rescues: List<ShownRescue>,
@@ -51,13 +52,53 @@ pub fn list(db: State, viewer: Viewer, fleet: Convoy, now: Moment) -> List<Group
     }
   }
 
+  // Each backup is given the first of the three reasons that's true.
+  claim if succeeds {
+    every group in result {
+      every proposal in group.proposals {
+        group.backups.get(proposal.driver)
+          == expected_reason(result, viewer.plan, fleet, now, proposal)
+      }
+    }
+  }
+
+  // Nobody is told that nearer cars are enough while some of the group have no seat.
+  claim if succeeds {
+    every group in result {
+      every proposal in group.proposals {
+        group.backups.get(proposal.driver) != some(:nearer_cars_are_enough)
+          or group.without_seat == 0
+      }
+    }
+  }
+
+  asking = proposals.propose(viewer.plan, fleet, now)
+  reasons = proposals.reasons(viewer.plan, fleet, now, asking.unasked)
   is_open = not viewer.plan.is_over(now)
-  proposals.propose(viewer.plan, fleet, now).appeals
-    .map(appeal => show(db, viewer, fleet, appeal, is_open))
+  shown = asking.appeals.map(appeal => show(db, viewer, fleet, appeal, reasons, is_open))
+  prove every driver: Text {
+    shown.sum(group => proposals.asked_of(group.proposals, driver))
+      == asking.appeals.sum(appeal => proposals.asked_of(appeal.proposals, driver))
+  }
+
+  shown
 }
 
-fn show(db: State, viewer: Viewer, fleet: Convoy, appeal: Appeal, is_open: Bool) -> Group {
+fn show(
+  db: State,
+  viewer: Viewer,
+  fleet: Convoy,
+  appeal: Appeal,
+  reasons: Map<Text, Reason>,
+  is_open: Bool,
+) -> Group {
+  proved require appeal.proposals.all_distinct(it => it.driver)
   claim if succeeds { is_true_to_group(result, fleet, appeal) }
+  claim if succeeds {
+    every it in appeal.proposals {
+      result.backups.get(it.driver) == if it.fans == 0 { reasons.get(it.driver) } else { none }
+    }
+  }
 
   // The page never offers a driver a number that would be refused.
   claim if succeeds and result.may_take > 0 {
@@ -81,6 +122,7 @@ fn show(db: State, viewer: Viewer, fleet: Convoy, appeal: Appeal, is_open: Bool)
     without_seat: needing_ride - appeal.proposals.sum(proposal => proposal.fans),
     may_take: if can_help { min(needing_ride, fleet.free_seats(viewer.user_id)) } else { 0 },
     proposals: appeal.proposals,
+    backups: backups_among(appeal.proposals, reasons),
     declined: breakdown.declined.map(id => account.name_of(db, id)),
     promises: promises_to(fleet, driver).map(promise => ShownPromise {
       promise,
@@ -94,6 +136,20 @@ fn show(db: State, viewer: Viewer, fleet: Convoy, appeal: Appeal, is_open: Bool)
         at: rescue.at,
       }),
   }
+}
+
+fn backups_among(proposed: [Proposal], reasons: Map<Text, Reason>) -> Map<Text, Reason> {
+  claim every driver: Text {
+    is_backup = proposed.any(it => it.driver == driver and it.fans == 0)
+    result.get(driver) == if is_backup { reasons.get(driver) } else { none }
+  }
+
+  var backups = Map<Text, Reason>()
+  for it in proposed {
+    if it.fans == 0 and reasons.get(it.driver) is some(reason) { backups[it.driver] = reason }
+  }
+
+  backups
 }
 
 fn promises_to(fleet: Convoy, stranded: Str) -> List<Promise> {
@@ -118,4 +174,18 @@ spec fn is_true_to_group(group: Group, fleet: Convoy, appeal: Appeal) -> Bool {
       == breakdown.report.waiting - convoy.promised_to(fleet.pickups, group.driver)
     and group.proposals == appeal.proposals
     and group.without_seat == group.needing_ride - group.proposals.sum(proposal => proposal.fans)
+}
+
+spec fn expected_reason(
+  shown: [Group],
+  plan: Plan,
+  fleet: Convoy,
+  now: Moment,
+  proposal: Proposal,
+) -> Reason? {
+  if proposal.fans != 0 { return none }
+  if progress.expected_status(plan, fleet, proposal.driver, now) == some(:quiet) { return :quiet }
+  asked = shown.sum(group => proposals.asked_of(group.proposals, proposal.driver))
+  if asked == fleet.free_seats(proposal.driver) { return :asked_by_another_group }
+  :nearer_cars_are_enough
 }

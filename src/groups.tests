@@ -22,7 +22,7 @@ test "cars that haven't passed are listed nearest first, and a backup moves up" 
     expect tab.texts(css(".proposals li")) == [
       "raj · at the same stop Checked in at Charnock Richard, 9:00 AM · 1 free seat Asked for 1",
       "sam · 45m back Checked in at Keele, 9:00 AM · 3 free seats Asked for 3",
-      "lee · not set off No check-in yet · 2 free seats Backup",
+      "lee · not set off No check-in yet · 2 free seats Nearer cars are enough. Backup",
     ]
     expect kim.open_board().count(css(".offer")) == 0 and tab.count(css(".offer")) == 0
 
@@ -181,6 +181,12 @@ fn card(tab: BrowserTab, name: Str) -> List<Text> {
     + tab.texts(css("{within} .alert.warning"))
 }
 
+// Why each backup on a group's card is one, and then what the card asks of the viewer.
+fn reasons(tab: BrowserTab, name: Str) -> List<Text> {
+  within = "[aria-label=\"{name}'s group\"]"
+  tab.texts(css("{within} .reason")) + tab.texts(css("{within} .offer p"))
+}
+
 fn taxi_for(fans: Int) -> Text {
   "No seat is being offered for {fans} of them. Think about a taxi, or ring round."
 }
@@ -195,6 +201,11 @@ test "a car's seats are asked for by the first group only, though it may still t
     tab = cy.open_board()
     expect card(tab, "ann") == ["cy: Asked for 4"]
     expect card(tab, "bo") == ["cy: Backup", taxi_for(4)]
+    expect reasons(tab, "ann") == ["Can you take 4 of them?"]
+    expect reasons(tab, "bo") == [
+      "All its seats are asked for by another group.",
+      "All your seats are asked for by another group, but you can help here instead.",
+    ]
     expect cy.board().groups.map(group => group.may_take) == [4, 4]
 
     tab.click(css(`[aria-label="bo's group"] [aria-label="Fans to take: fewer"]`))
@@ -244,13 +255,20 @@ test "on an open board, a car that goes quiet is only a backup until it's heard 
     (ann, cy, di) = cy_is_about_to_go_quiet()
     tab = ann.open_board()
     expect card(tab, "ann") == ["cy: Asked for 4", "di: Backup"]
+    expect reasons(di.open_board(), "ann")
+      == ["Nearer cars are enough.", "Nearer cars are enough, but you can help too."]
 
     wait(7m)
     expect card(tab, "ann") == ["cy: Backup", "di: Asked for 2", taxi_for(2)]
     expect figure(tab, "Free seats") == "6" and figure(tab, "Need a ride") == "4"
     expect di.open_board().is_visible("Can you take 2 of them?")
 
-    cy.open_board().click("Not there yet, all fine")
+    cys_tab = cy.open_board()
+    expect reasons(tab, "ann") == ["Not asked while it's quiet."]
+    expect cys_tab.is_visible(
+      "Your car has gone quiet, so it's only a backup, but you can still help."
+    )
+    cys_tab.click("Not there yet, all fine")
     wait(3s)
     expect card(tab, "ann") == ["cy: Asked for 4", "di: Backup"]
   })
@@ -270,5 +288,30 @@ test "a quiet car may accept, is then asked again, and keeps its promise if it g
     later = ann.open_board()
     expect card(later, "ann") == ["cy: Backup", "di: Backup", taxi_for(3)]
     expect later.texts(css(".promises strong")) == ["cy is fetching 1"]
+  })
+}
+
+test "a backup is given the first reason that's true, even if nearer cars are enough too" {
+  play(() => {
+    (admin, trip) = planned_trip()
+    [cy, di, ed, flo] = ["cy", "di", "ed", "flo"].map(
+      name => driver_of(admin, trip, name, seats(2))
+    ) else panic("there are four")
+    wait(1h)  // Flo never sets off, and so goes quiet.
+    cy.check_in(2)
+    di.check_in(1)
+    ed.check_in(0)
+    driver_of(admin, trip, "ann", seats(0)).break_down(waiting_at(3, 1))
+    driver_of(admin, trip, "bo", seats(0)).break_down(waiting_at(3, 3))
+    driver_of(admin, trip, "gus", seats(0)).break_down(waiting_at(3, 1))
+
+    (quiet, another, nearer) =
+      (some(Reason.quiet), some(Reason.asked_by_another_group), some(Reason.nearer_cars_are_enough))
+    ids: List<Text> = [cy.id, di.id, ed.id, flo.id]
+    expect cy.board().groups.map(group => ids.map(id => copy group.backups.get(id))) == [
+      [none, another, nearer, quiet],  // Later groups have all of Di's seats, and one of Ed's.
+      [none, none, nearer, quiet],
+      [another, another, none, quiet],  // Cy's seats are split between two groups.
+    ]
   })
 }

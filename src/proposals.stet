@@ -31,6 +31,8 @@ pub fn propose(plan: Plan, fleet: Convoy, now: Moment) -> Asking {
   }
 
   claim every appeal in result.appeals { asks_no_quiet_car(plan, fleet, now, appeal) }
+  claim every appeal in result.appeals { wastes_no_seat(fleet, appeal, result.unasked) }
+  claim every appeal in result.appeals { appeal.proposals.all_distinct(it => it.driver) and (every it in appeal.proposals { fleet.cars.has(it.driver) }) }
 
   var unasked: Unasked = Map(), appeals = List<Appeal>()
   for driver, _ in fleet.cars {
@@ -49,6 +51,7 @@ pub fn propose(plan: Plan, fleet: Convoy, now: Moment) -> Asking {
     }
 
     invariant every appeal in appeals { asks_no_quiet_car(plan, fleet, now, appeal) }
+    invariant every appeal in appeals { wastes_no_seat(fleet, appeal, unasked) }
     invariant every i, appeal in appeals { takes_its_share(plan, fleet, now, appeals[..i], appeal) }
 
     proposals =
@@ -57,6 +60,30 @@ pub fn propose(plan: Plan, fleet: Convoy, now: Moment) -> Asking {
   }
 
   Asking { appeals, unasked }
+}
+
+pub type Reason = quiet | asked_by_another_group | nearer_cars_are_enough
+
+// By driver, why each car is a backup for any group that lists it and asks it for nothing.
+pub fn reasons(plan: Plan, fleet: Convoy, now: Moment, unasked: Unasked) -> Map<Text, Reason> {
+  claim every driver, _ in fleet.cars {
+    result.get(driver) is some(reason)
+      and (reason is :quiet) == is_quiet(plan, fleet, now, driver)
+      and (reason is :quiet or (reason is :nearer_cars_are_enough) == (seats_of(unasked, driver) != 0))
+  }
+
+  var found = Map<Text, Reason>()
+  for driver, _ in fleet.cars {
+    found[driver] = if progress.status(plan, fleet, driver, now) is :quiet {
+      :quiet
+    } else if seats_of(unasked, driver) == 0 {
+      :asked_by_another_group
+    } else {
+      :nearer_cars_are_enough
+    }
+  }
+
+  found
 }
 
 fn seats_of(unasked: Unasked, driver: Str) -> Int { unasked.get(driver) else 0 }
@@ -87,6 +114,12 @@ spec fn is_quiet(plan: Plan, fleet: Convoy, now: Moment, driver: Str) -> Bool {
 
 spec fn asks_no_quiet_car(plan: Plan, fleet: Convoy, now: Moment, appeal: Appeal) -> Bool {
   every it in appeal.proposals { it.fans == 0 or not is_quiet(plan, fleet, now, it.driver) }
+}
+
+// A group is only left short if no car on its list has a seat that could still be asked for.
+spec fn wastes_no_seat(fleet: Convoy, appeal: Appeal, unasked: Unasked) -> Bool {
+  appeal.proposals.sum(it => it.fans) == fleet.needing_ride(appeal.stranded)
+    or (every it in appeal.proposals { seats_of(unasked, it.driver) == 0 })
 }
 
 pub spec fn asked_of(proposals: [Proposal], driver: Str) -> Int {

@@ -7,6 +7,7 @@ import ../../share/plan { Plan }
 import ../../src/board { Board, ShownCar }
 import ../../src/groups { Group, ShownPromise }
 import ../../src/pickups
+import ../../src/proposals { Reason }
 import ../../src/trips { ShownTrip }
 import ./car_parts { CallLink, StatusBadge, car_of, free_seats, last_seen }
 import ./layout { Buttons }
@@ -99,7 +100,7 @@ view AboardDialog(name: Text, promised: Int, on.confirm: Int, on.close) {
 pub view Proposals(plan: Plan, board: Board, group: Group) {
   if not group.proposals.is_empty() {
     <div>
-      <h4>"Seats still coming, nearest first"</h4>
+      <h4>"Cars that could help, nearest first"</h4>
       <ol class="helpers proposals">
         for proposal in group.proposals key proposal.driver {
           car = car_of(board, proposal.driver)
@@ -107,6 +108,9 @@ pub view Proposals(plan: Plan, board: Board, group: Group) {
             <div class="about">
               <strong>"{car.name} · {distance(plan, car, group.report.spot)}"</strong>
               <small>"{last_seen(plan, car)} · {free_seats(car.free_seats)}"</small>
+              if group.backups.get(proposal.driver) is some(reason) {
+                <small class="reason">{explain(reason)}</small>
+              }
             </div>
             <div class="badges">
               if car.status is :quiet { <StatusBadge status={car.status}/> }
@@ -128,6 +132,12 @@ pub view Proposals(plan: Plan, board: Board, group: Group) {
       "No seat is being offered for {group.without_seat} of them. Think about a taxi, or ring round."
     </p>
   }
+}
+
+table explain(reason: Reason) -> Str {
+  :quiet => "Not asked while it's quiet."
+  :asked_by_another_group => "All its seats are asked for by another group."
+  :nearer_cars_are_enough => "Nearer cars are enough."
 }
 
 fn distance(plan: Plan, car: ShownCar, spot: Spot) -> Text {

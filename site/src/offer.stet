@@ -3,6 +3,7 @@ import calls
 import ../../src/board { ShownCar }
 import ../../src/groups { Group }
 import ../../src/pickups
+import ../../src/proposals { Reason }
 import ./stepper { Stepper }
 
 pub view Offer(trip_id: Text, group: Group, me: ShownCar) {
@@ -19,10 +20,12 @@ pub view Offer(trip_id: Text, group: Group, me: ShownCar) {
 
   <div class="offer">
     <p>
-      match @asked {
-        none => "You aren't being asked, but you can still help."
-        some(0) => "Nearer cars are being asked first, but you can help too."
-        some(count) => <strong>"Can you take {count} of them?"</strong>
+      if group.backups.get(me.driver) is some(reason) {
+        {explain(reason)}
+      } else if @asked is some(count) {
+        <strong>"Can you take {count} of them?"</strong>
+      } else {
+        "You aren't being asked, but you can still help."
       }
       if me.standing.position == group.report.spot.position {
         " Only say yes if you haven't driven past."
@@ -41,4 +44,10 @@ pub view Offer(trip_id: Text, group: Group, me: ShownCar) {
       }
     </div>
   </div>
+}
+
+table explain(reason: Reason) -> Str {
+  :quiet => "Your car has gone quiet, so it's only a backup, but you can still help."
+  :asked_by_another_group => "All your seats are asked for by another group, but you can help here instead."
+  :nearer_cars_are_enough => "Nearer cars are enough, but you can help too."
 }
