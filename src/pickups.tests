@@ -1,7 +1,10 @@
-import calls { Edit }
+import calls { Edit, ExportCall }
 import tasks
+import test_tabs { css }
 import server/scenarios { TestClient, kill, start, wait }
+import ../share/breakdown { Report }
 import ./account { joined }
+import ./board
 import ./cars { Driver, driver_of }
 import ./fixtures { sample_plan, seats, waiting_at }
 import ./main { play }
@@ -208,5 +211,106 @@ test "a stranded driver can't leave the trip, and nobody accepts once it's over"
     wait(16h)
     expect sam.group().may_take == 0
     expect sam.accept(1) fails e and e.message.contains("This trip is over")
+  })
+}
+
+// ## Two pickups by one car
+
+data TwoGroups { admin: TestClient, ann: Driver, bo: Driver, cy: Driver }
+
+// Cy is at the car park with four seats, and has promised two to each group.
+fn cy_promises_both(anns: Report, bos: Report) -> TwoGroups {
+  (admin, trip) = planned_trip()
+  (ann, bo) = (driver_of(admin, trip, "ann", seats(0)), driver_of(admin, trip, "bo", seats(0)))
+  cy = driver_of(admin, trip, "cy", seats(4))
+  cy.check_in(0)
+  ann.break_down(anns)
+  bo.break_down(bos)
+  for group in cy.board().groups {
+    cy.client.send(Server.pickups.accept(trip, Seen.of(group.request), 2))
+  }
+
+  TwoGroups { admin, ann, bo, cy }
+}
+
+// The call that confirms two of this driver's group aboard.
+fn confirming_two_of(stranded: Driver) -> ExportCall<()> {
+  group = stranded.board().groups.first_where(it => it.driver == stranded.id)
+    else panic("they aren't stranded")
+  Server.pickups.confirm(stranded.trip, Seen.of(group.promises[0].promise), 2)
+}
+
+const ann_comes_first = "This car promised a pickup to ann's group, further back. That must first be confirmed or called off."
+
+test "nobody can confirm a pickup until the one further back is confirmed or called off" {
+  play(() => {
+    bos = each(waiting_at(2, 4), waiting_at(1, 4, is_on_road: true))
+    TwoGroups { admin, ann, bo, cy } = cy_promises_both(waiting_at(1, 2), bos)
+    before = (cy.board(), admin.send(Server.board.latest(cy.trip)))
+    for client in [copy cy.client, copy bo.client, copy admin] {
+      expect client.send(confirming_two_of(bo)) fails e
+        and e.kind is :invalid
+        and e.message == ann_comes_first
+    }
+
+    expect (cy.board(), admin.send(Server.board.latest(cy.trip))) == before
+
+    is_called_off = each(false, true)
+    ann.client.send(
+      if is_called_off {
+        Server.pickups.call_off(ann.trip, ann.first_promise())
+      } else {
+        confirming_two_of(ann)
+      }
+    )
+    bo.client.send(confirming_two_of(bo))
+    expect (cy.board().totals.rescued, cy.car().free_seats)
+      == if is_called_off { (2, 2) } else { (4, 0) }
+    expect cy.board().totals.needing_ride == if is_called_off { 4 } else { 2 }
+  })
+}
+
+test "groups at one stop, or on one stretch of road, are confirmed in either order" {
+  play(() => {
+    is_on_road = each(false, true)
+    TwoGroups { ann, bo, .. } =
+      cy_promises_both(waiting_at(1, 2, is_on_road), waiting_at(1, 4, is_on_road))
+    bo.client.send(confirming_two_of(bo))
+    expect ann.group().promises.map(it => it.promise.fans) == [2]
+    ann.client.send(confirming_two_of(ann))
+    expect ann.board().totals.rescued == 4
+  })
+}
+
+test "if two groups confirm together, the one further back isn't lost" {
+  play(() => {
+    TwoGroups { ann, bo, cy, .. } = cy_promises_both(waiting_at(1, 2), waiting_at(2, 4))
+    both = [ann, bo]
+    racing = both.map(driver => confirming_two_of(driver))
+    simulate(only: [], () => {
+      is_saved = tasks.map_index(2, i => both[i].client.post_call(racing[i]).status() == 200)
+
+      // If Bo's comes second, it's from a screen that's out of date.
+      totals = cy.board().totals
+      expect is_saved == [true, false] and (totals.rescued, totals.awaiting_pickup) == (2, 2)
+    })
+  })
+}
+
+test "the page says whose pickup comes first" with test_tabs {
+  play(() => {
+    tab = cy_promises_both(waiting_at(1, 2), waiting_at(2, 4)).cy.open_board()
+    tab.click(css(`[aria-label="bo's group"] button`, text: "They're aboard"))
+    tab.click("Confirm 2 aboard")
+    expect tab.has_text(css("dialog"), ann_comes_first)
+    tab.click("Cancel")
+    for name in ["ann", "bo"] {
+      wait(1s)
+      tab.click(css("[aria-label=\"{name}'s group\"] button", text: "They're aboard"))
+      tab.click("Confirm 2 aboard")
+    }
+
+    expect tab.texts(css(".banner h2")) == ["2 still need a ride", "Nobody is waiting"]
+    expect tab.texts(css(".rescues strong")) == ["2 with cy", "2 with cy"]
   })
 }
