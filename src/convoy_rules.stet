@@ -21,8 +21,7 @@ pub spec fn is_fair(was: Convoy, now: Convoy, user_id: Str, is_organizer: Bool) 
     after = promised_between(now.pickups, rescuer, stranded)
     user_id == rescuer
       or after == before
-      or (after < before
-        and (is_organizer or user_id == stranded or not now.can_reach(rescuer, stranded)))
+      or (after < before and (is_organizer or user_id == stranded))
   })
     and (every driver: Text {
       is_organizer
@@ -57,13 +56,9 @@ fn changes_only_own_car(was: Convoy, now: Convoy, user_id: Str) -> Bool {
   })
 }
 
-// A pickup also ends when its car is seen beyond the group, whoever saw it.
 fn ends_only_own_pickups(was: Convoy, now: Convoy, user_id: Str) -> Bool {
   was.pickups.all(pickup => {
-    user_id == pickup.rescuer
-      or user_id == pickup.stranded
-      or growth(was, now, pickup) >= 0
-      or not now.can_reach(pickup.rescuer, pickup.stranded)
+    user_id == pickup.rescuer or user_id == pickup.stranded or growth(was, now, pickup) >= 0
   })
 }
 

@@ -158,6 +158,11 @@ pub fn Convoy.confirm_aboard(edit self, rescuer: Str, stranded: Str, fans: Fans,
     has_left_behind(self, rescuer, spot_of_group(old self, stranded))
   }
 
+  // Confirming one pickup never ends another.
+  claim every pickup in old @pickups {
+    pickup.is_between(rescuer, stranded) or @pickups.has(pickup)
+  }
+
   // Other drivers' promises stand, and so do this one's to any group that it hasn't now passed.
   claim if succeeds {
     @pickups == (old @pickups).filter(it => outlasts_rescue(old self, it, rescuer, stranded))
