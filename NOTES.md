@@ -4,10 +4,6 @@
 - **Does a later group count as "another group", in the reason why a car is a backup?** It does. If
   nearer cars are enough for the first group, and the second asks for all of a car's seats, the first
   group's card says that another group has asked for them. The alternative is to count only earlier groups.
-- **What if a car's second pickup is confirmed before its first?** The car has then passed the first
-  group, so that promise ends and they show as needing a ride, even if they're aboard. Their driver
-  and the rescuer have to correct their numbers. The alternative is to refuse the confirmation, as a
-  check-in is refused.
 - **Should a past trip keep phone numbers?** It does until it's deleted, even for someone who has
   left it. The alternative is to drop them once it's over.
 
@@ -19,7 +15,8 @@
 3. A car never promises more seats than it has empty, across all the groups that it's fetching. Nor
    is it ever asked for more than it has free, across all groups.
 4. A group is never promised more seats than it has fans waiting, even if two drivers accept together.
-5. Fans count as rescued only once they're confirmed aboard. A promise rescues nobody.
+5. Fans count as rescued only once they're confirmed aboard. A promise rescues nobody, and
+   confirming one pickup never ends another.
 6. Nobody is left waiting for a car that has passed them, broken down or left the convoy.
 7. A stop that a car has reached keeps its place on the route.
 
@@ -47,6 +44,9 @@
 - A car can't check in past a group that it promised to fetch, or with fewer empty seats than it
   promised, until that pickup is confirmed or called off.
 - One confirmation that fans are aboard is enough, from either of the two drivers or an organizer.
+- Nobody can confirm a pickup while its car has a promise to a group further back, and the refusal
+  names that group's driver. A stop is further back than the road after it. Groups at the same stop,
+  or on the same stretch of road, may be confirmed in either order.
 - Confirming a pickup turns empty seats into passengers. If fewer got in than were promised seats,
   the rest need a ride again.
 - A confirmed pickup or a repair counts as a check-in at the spot's stop, or the one before it.

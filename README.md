@@ -26,6 +26,7 @@ NOTES.md has the rules, and the questions that the brief left open.
 - A car's promises never exceed its empty seats, and a group's never exceed the fans who are waiting.
 - Nobody has a promise from a car that has broken down or left, or whose check-ins or latest pickup or repair put it beyond them.
 - Only a confirmation adds to the rescued, and by no more than was promised. It takes just that many off the roadside and puts them in the car.
+- Confirming one pickup never ends another, and it's refused while that car has a promise to a group further back. That the refusal names the right driver is only tested.
 - Check-ins only go forward, and are kept. An undo drops only that car's latest, within ten minutes, and never one from before a pickup or a repair. Removing a car drops only its own.
 - A group's number waiting only falls when its own fans are confirmed aboard, it's given a new number, or its car is moving again.
 - Seats are only promised by accepting. A promise stands until it's confirmed or called off, or its car can't fetch that group any more.

@@ -7,7 +7,7 @@ import ../share/car { Details }
 import ./board { Board }
 import ./breakdowns
 import ./cars { Driver, driver_of, standing_of }
-import ./convoy { promised_between }
+import ./convoy { OutOfOrder, promised_between }
 import ./fixtures { sample_plan, seats, today_at, waiting_at }
 import ./main { play }
 import ./pickups { Request, promise_of }
@@ -64,7 +64,9 @@ fn take_on_model(edit fleet: Convoy, ids: [Text], step: Step, now: Moment) {
     :move(place, count) => fleet.change_report(me, waiting_at(place, count))
     :resume(count) => fleet.resume(me, seats(count), now)
     :accept(other, count) => fleet.accept(me, ids[other], count, now)
-    :confirm(other, count) => fleet.confirm_aboard(me, ids[other], count, now)
+    :confirm(other, count) => fleet.confirm_aboard(me, ids[other], count, now) catch OutOfOrder(_) {
+      fail calls.invalid("Another pickup comes first.")
+    }
     :decline(other) | :call_off(other) => {
       // A promise is called off, and a car that has made none declines.
       has_promised = promised_between(fleet.pickups, me, ids[other]) > 0

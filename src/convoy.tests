@@ -94,16 +94,19 @@ test "if only some get in, the rest need a ride again, and the promise is spent"
   fleet.confirm_aboard("sam", "dana", 1, later())
   expect fleet.needing_ride("dana") == 3 and fleet.rescues.map(it => it.fans) == [1]
   expect fleet.car("sam").load == seats(2, passengers: 2) and fleet.car("sam").position() == 2
-  expect fleet.confirm_aboard("sam", "dana", 1, later()) fails e
+  expect fleet.confirm_aboard("sam", "dana", 1, later()) fails calls.CallError(e)
     and e.message == "That pickup has already been confirmed or called off."
 }
 
-test "a pickup further up the road ends a promise that the car has driven past" {
+test "a pickup waits for its own car's promise further back, and not for another car's" {
   var fleet = rescue_under_way()
-  strand(edit fleet, "eve", waiting_at(3, 1))
+  strand(edit fleet, "eve", waiting_at(3, 2))
   fleet.accept("sam", "eve", 1, later())
-  fleet.confirm_aboard("sam", "eve", 1, later())
-  expect fleet.needing_ride("dana") == 4
+  expect fleet.confirm_aboard("sam", "eve", 1, later()) fails OutOfOrder { stranded: "dana" }
+  add_car_at(edit fleet, "raj", 0, 1)
+  fleet.accept("raj", "eve", 1, later())
+  fleet.confirm_aboard("raj", "eve", 1, later())
+  expect fleet.needing_ride("dana") == 2
 }
 
 test "fans need a ride again if their car breaks down, leaves, declines or is left ahead" {
@@ -149,10 +152,12 @@ test "a car that was seen at a pickup can't be put back down the road" {
   expect fleet.car("sam").position() == 2
 }
 
-test "a pickup on the road after a stop ends a promise to a group at that stop" {
+test "a pickup on the road after a stop waits for one at that stop, and then leaves it behind" {
   var fleet = rescue_under_way()
   strand(edit fleet, "eve", waiting_at(2, 2, is_on_road: true))
   fleet.accept("sam", "eve", 1, later())
+  expect fleet.confirm_aboard("sam", "eve", 1, later()) fails OutOfOrder { stranded: "dana" }
+  fleet.decline("sam", "dana")
   fleet.confirm_aboard("sam", "eve", 1, later())
   expect fleet.needing_ride("dana") == 4
   expect fleet.accept("sam", "dana", 1, later()) fails e and e.message.contains("beyond")

@@ -3,8 +3,9 @@ import calls { Seen }
 import server/backend { Now, User }
 import ../share/breakdown { Fans, Spot }
 import ./access
+import ./account
 import ./changes
-import ./convoy { Convoy, promised_between }
+import ./convoy { Convoy, OutOfOrder, promised_between }
 import ./state { State }
 
 // What a driver is agreeing to. It leaves out how many still need a ride, so that two drivers who
@@ -51,15 +52,25 @@ export mutation decline(user: User, edit db: State, now: Now, trip_id: Text, see
 }
 
 // All the seats that one car has promised to one group. `earlier_rescues` tells it from a promise
-// that the same car has already kept, so that a screen that's behind can't confirm both.
-pub data Promise { key rescuer: Text, stranded: Text, fans: Int, earlier_rescues: Int }
+// that the same car has already kept to them, so that a screen that's behind can't confirm both.
+pub data Promise {
+  key rescuer: Text,
+  stranded: Text,
+  breakdown_id: Text?,
+  fans: Int,
+  earlier_rescues: Int,
+}
 
 pub fn promise_of(fleet: Convoy, rescuer: Str, stranded: Str) -> Promise {
+  breakdown_id: Text? = fleet.breakdowns.get(stranded)?.id
   Promise {
     rescuer,
     stranded,
+    breakdown_id,
     fans: promised_between(fleet.pickups, rescuer, stranded),
-    earlier_rescues: fleet.rescues.count(rescue => rescue.rescuer == rescuer),
+    earlier_rescues: fleet.rescues.count(
+      it => it.rescuer == rescuer and it.breakdown_id == breakdown_id
+    ),
   }
 }
 
@@ -85,7 +96,12 @@ export mutation confirm(
   changes.make(edit db, viewer, now, fleet => {
     check_promise(fleet, seen)
     fleet.confirm_aboard(rescuer, stranded, fans, now)
-  })
+  }) catch OutOfOrder(earlier) {
+    name = account.name_of(db, earlier.stranded)
+    fail calls.invalid(
+      "This car promised a pickup to {name}'s group, further back. That must first be confirmed or called off."
+    )
+  }
 }
 
 export mutation call_off(user: User, edit db: State, now: Now, trip_id: Text, seen: Seen<Promise>) {

@@ -129,6 +129,19 @@ test "an old screen can't confirm a second promise, or put filled seats back on 
   })
 }
 
+test "an old screen can't confirm a promise that's for the same car's next breakdown" {
+  play(() => {
+    Scene { trip, dana, sam, .. } = dana_is_stranded()
+    sam.accept(1)
+    confirming = Server.pickups.confirm(trip, sam.first_promise(), 1)
+    dana.client.send(confirming)
+    dana.client.send(Server.breakdowns.resume(trip, dana.id, Seen.of(3), seats(0)))
+    dana.break_down(waiting_at(2, 3))
+    sam.accept(1)
+    expect sam.client.send(confirming) fails e and e.message.contains("has just changed")
+  })
+}
+
 test "a driver can't accept once they've passed, or once the group has moved" {
   play(() => {
     Scene { trip, dana, sam, .. } = dana_is_stranded()
@@ -289,10 +302,9 @@ test "if two groups confirm together, the one further back isn't lost" {
     racing = both.map(driver => confirming_two_of(driver))
     simulate(only: [], () => {
       is_saved = tasks.map_index(2, i => both[i].client.post_call(racing[i]).status() == 200)
-
-      // If Bo's comes second, it's from a screen that's out of date.
       totals = cy.board().totals
-      expect is_saved == [true, false] and (totals.rescued, totals.awaiting_pickup) == (2, 2)
+      expect is_saved[0]
+      expect (totals.rescued, totals.awaiting_pickup) == if is_saved[1] { (4, 0) } else { (2, 2) }
     })
   })
 }

@@ -128,10 +128,15 @@ pub fn Convoy.decline(edit self, rescuer: Str, stranded: Str) {
   @pickups = without(@pickups, rescuer, stranded)
 }
 
+// A confirmation has to wait for the same car's pickup of this driver's group, further back.
+pub data OutOfOrder { stranded: Text }
+
 // If fewer got in than were promised seats, the rest need a ride again.
 pub fn Convoy.confirm_aboard(edit self, rescuer: Str, stranded: Str, fans: Fans, now: Moment) {
   // Only fans who were promised a seat are rescued, and no promise can be used twice.
-  claim succeeds == (fans <= promised_between(old @pickups, rescuer, stranded))
+  claim succeeds
+    == old (fans <= promised_between(@pickups, rescuer, stranded)
+      and is_next_pickup(self, rescuer, stranded))
   claim if succeeds {
     every pickup in @pickups { not pickup.is_between(rescuer, stranded) }
   }
@@ -163,9 +168,8 @@ pub fn Convoy.confirm_aboard(edit self, rescuer: Str, stranded: Str, fans: Fans,
     pickup.is_between(rescuer, stranded) or @pickups.has(pickup)
   }
 
-  // Other drivers' promises stand, and so do this one's to any group that it hasn't now passed.
   claim if succeeds {
-    @pickups == (old @pickups).filter(it => outlasts_rescue(old self, it, rescuer, stranded))
+    @pickups == (old @pickups).filter(it => it.rescuer != rescuer or it.stranded != stranded)
   }
 
   claim keeps_other_promises(old self, self, rescuer, stranded)
@@ -182,6 +186,15 @@ pub fn Convoy.confirm_aboard(edit self, rescuer: Str, stranded: Str, fans: Fans,
   }
 
   var car = @car(rescuer), breakdown = @breakdown(stranded)
+
+  // Those fans may be in the car or still at the roadside, so the board doesn't guess.
+  for pickup in @pickups {
+    if pickup.rescuer == rescuer
+        and breakdown.report.spot.is_beyond(@breakdown(pickup.stranded).report.spot) {
+      fail OutOfOrder { stranded: pickup.stranded }
+    }
+  }
+
   car.load = Load {
     passengers: car.load.passengers + fans,
     empty_seats: car.load.empty_seats - fans,
@@ -193,18 +206,5 @@ pub fn Convoy.confirm_aboard(edit self, rescuer: Str, stranded: Str, fans: Fans,
   @rescues.push(Rescue { breakdown_id: breakdown.id, rescuer, fans, at: now })
   @cars[rescuer] = car
   @breakdowns[stranded] = breakdown
-  prove every it in @pickups {
-    outlasts_rescue(old self, it, rescuer, stranded)
-      == (not it.is_between(rescuer, stranded)
-        and can_reach(@cars, @breakdowns, it.rescuer, it.stranded))
-  }
-
-  proof filter_twice(
-    @pickups,
-    it => not it.is_between(rescuer, stranded),
-    it => can_reach(@cars, @breakdowns, it.rescuer, it.stranded),
-    it => outlasts_rescue(old self, it, rescuer, stranded),
-  )
   @pickups = without(@pickups, rescuer, stranded)
-  @pickups = still_possible(@pickups, @cars, @breakdowns)
 }

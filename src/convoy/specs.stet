@@ -106,22 +106,12 @@ spec fn is_seen_at(was: Convoy, now: Convoy, driver: Str, spot: Spot, at: Moment
     }
 }
 
-// Whether a promise still stands once `rescuer` has been confirmed to have `stranded`'s fans
-// aboard.
-spec fn outlasts_rescue(was: Convoy, pickup: Pickup, rescuer: Str, stranded: Str) -> Bool {
-  pickup.rescuer != rescuer
-    or (pickup.stranded != stranded
-      and steps_to(spot_of_group(was, pickup.stranded)) >= steps_to(spot_of_group(was, stranded)))
-}
-
-proof fn filter_twice(
-  pickups: [Pickup],
-  first: fn(Pickup) -> Bool,
-  second: fn(Pickup) -> Bool,
-  both: fn(Pickup) -> Bool,
-) {
-  require every it in pickups { both(it) == (first(it) and second(it)) }
-  claim pickups.filter(first).filter(second) == pickups.filter(both)
+// This car has no promise to a group that's further back than this one.
+spec fn is_next_pickup(convoy: Convoy, rescuer: Str, stranded: Str) -> Bool {
+  every it in convoy.pickups {
+    it.rescuer != rescuer
+      or steps_to(spot_of_group(convoy, it.stranded)) >= steps_to(spot_of_group(convoy, stranded))
+  }
 }
 
 // Adding up the promises group by group gives the same total as adding them all up.
