@@ -169,3 +169,72 @@ test "a number that's written with a country code and a (0) is dialed without th
     expect tab.attribute("+44 (0)7700 900456", "href") == "tel:+447700900456"
   })
 }
+
+test "a driver's number is shown until the trip is over, and then only their car is" {
+  play(() => {
+    (admin, trip) = planned_trip()
+    ((ann, _), cy) = (traveler(admin, trip, "ann"), driver_of(admin, trip, "cy", seats(4)))
+    cy.check_in(1)
+    viewer = each(ann, admin)
+    wait(15h + 59m)  // It's 00:59.
+    (road, sheet) = (viewer.open_tab("/trips/{trip}"), viewer.open_tab("/trips/{trip}/cars"))
+    expect road.attribute("Call cy", "href") == "tel:07700900123"
+    expect sheet.attribute("07700 900123", "href") == "tel:07700900123"
+
+    wait(2m)
+    if each(false, true) { cy.client.send(Server.travelers.leave(trip)) }
+    expect road.count(css(`a[href^="tel:"]`)) == 0 and road.has_text(css(".road"), "cy")
+    expect sheet.texts(css("tbody tr", showing: "Golf"))
+      == ["cy cy's Golf Gone quiet passed 9:00 AM – – – 1 4"]
+    for path in ["", "/cars", "/travelers", "/plan"] {
+      expect not viewer.get("/trips/{trip}{path}").contains("900123")
+    }
+
+    expect not viewer.post_call(Server.board.get(trip)).contains("900123")
+  })
+}
+
+test "an edit of a past trip's car neither gives its number nor confirms a guess at it" {
+  play(() => {
+    (admin, trip) = planned_trip()
+    cy = driver_of(admin, trip, "cy", seats(4))
+    wait(16h)
+    guess = Details { description: "cy's Golf", phone: each("", "07700 900123") }
+    editing = Server.cars.describe(trip, cy.id, Edit.of(guess, Details { description: "A van" }))
+    reply = each(admin, cy.client).post_call(editing)
+    expect not reply.contains("900123") and reply.contains("This trip is over")
+  })
+}
+
+test "a form with a driver's number doesn't stay open once the trip is over" {
+  play(() => {
+    (admin, trip) = planned_trip()
+    _ = driver_of(admin, trip, "cy", seats(4))
+    wait(15h + 59m)
+    tab = admin.open_tab("/trips/{trip}/cars")
+    for button in ["Open cy's car", "More for this car", "Change car or phone"] {
+      tab.click(button)
+    }
+
+    tab.type("Car", "A van")
+    expect tab.value("Phone") == "07700 900123"
+    wait(2m)
+    expect tab.count(css("dialog")) == 0
+  })
+}
+
+test "an edit that's sent again once the trip is over doesn't bring the number back" {
+  play(() => {
+    (admin, trip) = planned_trip()
+    cy = driver_of(admin, trip, "cy", seats(4))
+    (same_key, details) = (admin.with_header("idempotency-key", "k1"), cy.car().details)
+    editing = Server.cars.describe(trip, cy.id, Edit.of(details, Details {
+      ..details,
+      description: "A van",
+    }))
+
+    _ = same_key.send(editing)
+    wait(16h)
+    expect not same_key.post_call(editing).contains("900123")
+  })
+}

@@ -146,6 +146,7 @@ test "leaving or removing someone says whether their car goes, before and after 
     tab = client.open_tab("/trips/{trip}/travelers")
     tab.click(opening)
     is_said_to_go = tab.has_text(css("dialog"), "car comes off the board")
+    expect not tab.has_text(css("dialog"), "phone number")
     tab.click(css("dialog .danger"))
     expect admin.send(Server.board.get(trip)).cars.is_empty() == is_said_to_go
   })
