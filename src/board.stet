@@ -123,10 +123,17 @@ spec fn shows_every_car(shown: [ShownCar], plan: Plan, fleet: Convoy, now: Momen
     and (every car in shown { is_true_to_car(car, plan, fleet, now) })
 }
 
+// It has the driver's number until the trip is over, and then nobody is given that.
 spec fn is_true_to_car(shown: ShownCar, plan: Plan, fleet: Convoy, now: Moment) -> Bool {
   car = fleet.cars.get(shown.driver) else return false
   unpromised = car.load.empty_seats - convoy.promised_by(fleet.pickups, shown.driver)
   shown.status == progress.expected_status(plan, fleet, shown.driver, now)
+    and shown.details.description == car.details.description
+    and if now < plan.kickoff + 12h {
+      shown.details.phone == car.details.phone
+    } else {
+      shown.details.phone == ""
+    }
     and shown.check_ins == car.check_ins
     and shown.standing.position == car.position()
     and shown.standing.load == car.load
