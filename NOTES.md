@@ -4,8 +4,6 @@
 - **Does a later group count as "another group", in the reason why a car is a backup?** It does. If
   nearer cars are enough for the first group, and the second asks for all of a car's seats, the first
   group's card says that another group has asked for them. The alternative is to count only earlier groups.
-- **Should a past trip keep phone numbers?** It does until it's deleted, even for someone who has
-  left it. The alternative is to drop them once it's over.
 
 ## Rules that must always hold
 ### Rescues
@@ -28,12 +26,15 @@
 12. Only the two drivers concerned, or an organizer, confirm a pickup, call it off, or list that car
     as unable to help that group.
 13. Only an admin makes someone an organizer. An admin is an organizer too.
+14. Once a trip is over, no page or reply gives its drivers' phone numbers to anyone, even an organizer.
 
 ## Other rules
 - A trip has a meeting point and then 1 to 20 stops, the last of which is the ground.
 - A trip can't be given a kickoff that has passed, and it has to set off before kickoff.
 - A trip is over 12 hours after kickoff. Its board can then be read, but not changed, so it keeps the
   car of someone who leaves it afterward.
+- If an edit of a car has a phone number, and its reply is lost, the page says that it was saved and
+  asks for a reload. That reply isn't kept, since it could be asked for again after the trip.
 - Someone drives one car on a trip. "Passengers" doesn't count the driver, and "fans waiting" counts
   whoever needs a ride. That number is the stranded driver's to give, whatever they last checked in with.
 - A check-in only goes forward, and may skip stops. It may be taken back for ten minutes, and the car

@@ -6,11 +6,11 @@ A convoy board for a supporters' club's away games. An organizer lists the stops
 
 Open http://127.0.0.1:8081, sign in as that admin, and plan a trip. Others open the trip's link and make an account, with a code that's mailed to them. `stet run` prints that mail. The server also starts with no settings, but nobody can plan a trip until there's an admin. Admins make others organizers under People, and can demote or disable each other. It needs Node 22.15 or later.
 
-The board updates while it's open. It sends no notifications and doesn't use GPS, so it has a button to call each driver who gave a number.
+The board updates while it's open. It sends no notifications and doesn't use GPS, so it has a button to call each driver who gave a number. Once a trip is over, 12 hours after kickoff, nobody is given those numbers, not even an organizer. They stay in the server's saved data until the trip is deleted. A number that's typed anywhere else, such as in a trip's note, is shown like any other text.
 
 Each free seat is asked for by one group only, and the group that reported first is served first. That holds even where another sharing would seat more: the first group may take the only car that can reach the second, which is then told to find a taxi, though another car could have fetched the first. Drivers can mend that, since they may accept fans that they weren't asked for.
 
-NOTES.md has the rules, and the questions that the brief left open.
+NOTES.md has the rules, and any question that's still open.
 
 ## What's proved
 `stet prove` shows all of this, for any convoy and any one call that doesn't panic.
@@ -34,6 +34,7 @@ NOTES.md has the rules, and the questions that the brief left open.
 
 **The board that the server sends**
 - Every car and every stranded group is on it once, with its true numbers and the proposals above.
+- It has each driver's phone number until the trip is over, and none after that, whoever asks.
 - Each backup comes with the first of its three reasons that's true, and that's never "nearer cars are enough" while some of the group have no seat.
 - Everyone at the roadside is counted once, under "Need a ride" or "Pickup coming". The other totals are the sums that they should be.
 - A car is shown as quiet exactly when NOTES.md says so, and never before the convoy sets off or within 20 minutes of a word from it. Drawing all this on the page is only tested.
@@ -51,6 +52,7 @@ The proofs take the word of Stet's store for what it holds, and of its sign-in f
 - **Where a car is, over a whole day.** Generated days keep their own record of where each driver was last put, to see that nobody beyond a group is proposed or accepted.
 - **The mutations.** Generated days are played on the server and on a bare convoy, and compared. A search also sends bad requests to every route that saves, with three fixed seeds. It can't replay a mailed code, so setting a password by a link has a generated test of its own.
 - **Leaks by other routes.** Scenes are played twice, to see that no reply tells an outsider of a breakdown, or a member of another's email address. Nothing looks at how long a reply takes.
+- That a past trip's phone numbers are also kept out of its pages, and out of the reply to an edit of a car.
 - That joining takes the trip's link, that a removal replaces it, that only an admin makes an organizer, that a trip which is over can't be changed, and that a screen which is out of date is refused.
 - Arrival times, the words of the log, the list of who is fetching a group, and all of the page.
 

@@ -74,11 +74,12 @@ fn show_car(
   claim result.driver == driver and is_true_to_car(result, viewer.plan, fleet, now)
 
   status = progress.status(viewer.plan, fleet, driver, now)
-  may_act = viewer.may_act_for(driver) and not viewer.plan.is_over(now)
+  is_over = viewer.plan.is_over(now)
+  may_act = viewer.may_act_for(driver) and not is_over
   ShownCar {
     driver,
     name: account.name_of(db, driver),
-    details: car.details,
+    details: if is_over { Details { ..car.details, phone: "" } } else { car.details },
     standing: cars.standing_of(driver, car),
     free_seats: if status is :broken_down { 0 } else { fleet.free_seats(driver) },
     status,

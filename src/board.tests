@@ -238,3 +238,19 @@ test "an edit that's sent again once the trip is over doesn't bring the number b
     expect not same_key.post_call(editing).contains("900123")
   })
 }
+
+test "a driver is told that their new number was saved, even if the reply is lost" {
+  play(() => {
+    (admin, trip) = planned_trip()
+    sam = driver_of(admin, trip, "sam", seats(3))
+    tab = sam.open_board()
+    tab.click("More for this car")
+    tab.click("Change car or phone")
+    tab.type("Phone", "07700 900456")
+    tab.set_network(:lost_reply(1))
+    tab.click("Save")
+    wait(45s)
+    expect tab.has_text(css("dialog"), "That was saved")
+      and sam.car().details.phone == "07700 900456"
+  })
+}

@@ -1,6 +1,6 @@
 // What a driver does with their car on an ordinary day.
 import calls { Edit, Seen }
-import server/backend { Now, User }
+import server/backend { Now, Tx, User }
 import ../share/car { Details, Load }
 import ./access
 import ./changes
@@ -43,14 +43,20 @@ export mutation add(
 export mutation describe(
   user: User,
   edit db: State,
-  now: Now,
+  edit tx: Tx,
   trip_id: Text,
   driver: Text,
   change: Edit<Details>,
 ) -> Details {
   viewer = access.viewer_acting_for(db, user, trip_id, driver)
+
+  // This comes first, or the refusal would tell a right guess at the number from a wrong one.
+  access.check_not_over(viewer.plan, tx.now)
   details = change.over(viewer.convoy(db).car(driver).details)
-  changes.make(edit db, viewer, now, fleet => fleet.describe_car(driver, details))
+  changes.make(edit db, viewer, tx.now, fleet => fleet.describe_car(driver, details))
+
+  // A reply is otherwise kept for repeats, which may come after the trip is over.
+  if not details.phone.is_blank() { tx.mark_response_secret() }
   details
 }
 

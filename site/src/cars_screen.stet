@@ -58,7 +58,7 @@ view CarsScreen(trip_id: Text) at "/trips/{trip_id}/cars" in Shell {
     }
   </data_table.Table>
   if @sheet.page_count > 1 { <data_table.Footer table={@sheet}/> }
-  if @shown.cars.first_where(car => car.driver == @opened) is some(car) {
+  if @shown.cars.first_where(car => car.driver == @opened) is some(car) and car.may_act {
     <dialog.Dialog aria-label="{car.name}'s car" on.close={@opened = none}>
       <CarPanel key={car.driver} trip={@trip} car={car}/>
       <footer><button on.click={@opened = none}>"Close"</button></footer>

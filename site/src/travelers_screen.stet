@@ -70,7 +70,7 @@ view LinkCard(trip_id: Text, code: Text) {
 view TravelerRow(trip: ShownTrip, traveler: ListedTraveler) {
   fn leave() {
     detail = if trip.is_over {
-      "Your car and phone number stay on this past trip's board, and you can't join it again."
+      "Your car stays on this past trip's board, and you can't join it again."
     } else {
       "Your car comes off the board, and you'll need the link to join again."
     }
@@ -88,7 +88,7 @@ view TravelerRow(trip: ShownTrip, traveler: ListedTraveler) {
 
   fn remove() {
     detail = if trip.is_over {
-      "Their car and phone number stay on this past trip's board, and they can't join it again."
+      "Their car stays on this past trip's board, and they can't join it again."
     } else {
       "Their car comes off the board. The trip gets a new link, so that they can't join again."
     }
