@@ -79,7 +79,14 @@ test "someone who isn't on a trip can't tell that a car has broken down, or wher
 fn pry(outsider: TestClient, dana: Driver, sam: Driver) {
   (trip, route, report) = (copy dana.trip, Seen.of(sample_plan().stop_ids()), waiting_at(2, 4))
   request = Seen.of(Request { stranded: dana.id, breakdown_id: "", spot: report.spot })
-  promise = Seen.of(Promise { rescuer: sam.id, stranded: dana.id, breakdown_id: "", fans: 1, earlier_rescues: 0 })
+  promise = Seen.of(Promise {
+    rescuer: sam.id,
+    stranded: dana.id,
+    breakdown_id: "",
+    fans: 1,
+    earlier_rescues: 0,
+  })
+
   for call in [
     Server.pickups.accept(trip, request, 1),
     Server.pickups.decline(trip, request),

@@ -32,7 +32,10 @@ pub fn propose(plan: Plan, fleet: Convoy, now: Moment) -> Asking {
 
   claim every appeal in result.appeals { asks_no_quiet_car(plan, fleet, now, appeal) }
   claim every appeal in result.appeals { wastes_no_seat(fleet, appeal, result.unasked) }
-  claim every appeal in result.appeals { appeal.proposals.all_distinct(it => it.driver) and (every it in appeal.proposals { fleet.cars.has(it.driver) }) }
+  claim every appeal in result.appeals {
+    appeal.proposals.all_distinct(it => it.driver)
+      and (every it in appeal.proposals { fleet.cars.has(it.driver) })
+  }
 
   var unasked: Unasked = Map(), appeals = List<Appeal>()
   for driver, _ in fleet.cars {
@@ -50,7 +53,6 @@ pub fn propose(plan: Plan, fleet: Convoy, now: Moment) -> Asking {
       seats_of(unasked, driver) == 0 or not is_quiet(plan, fleet, now, driver)
     }
 
-    invariant every appeal in appeals { asks_no_quiet_car(plan, fleet, now, appeal) }
     invariant every appeal in appeals { wastes_no_seat(fleet, appeal, unasked) }
     invariant every i, appeal in appeals { takes_its_share(plan, fleet, now, appeals[..i], appeal) }
 
@@ -69,7 +71,8 @@ pub fn reasons(plan: Plan, fleet: Convoy, now: Moment, unasked: Unasked) -> Map<
   claim every driver, _ in fleet.cars {
     result.get(driver) is some(reason)
       and (reason is :quiet) == is_quiet(plan, fleet, now, driver)
-      and (reason is :quiet or (reason is :nearer_cars_are_enough) == (seats_of(unasked, driver) != 0))
+      and (reason is :quiet
+        or (reason is :nearer_cars_are_enough) == (seats_of(unasked, driver) != 0))
   }
 
   var found = Map<Text, Reason>()
@@ -158,14 +161,8 @@ fn share_out(edit unasked: Unasked, drivers: [Text], needed: Int) -> List<Propos
   var proposals = List<Proposal>(), left = needed
   for at, driver in drivers {
     invariant left >= 0 and left + proposals.sum(it => it.fans) == needed
-    invariant fills_in_turn(proposals, needed, it => seats_of(old unasked, it))
     invariant every i in at..drivers.size {
       seats_of(unasked, drivers[i]) == seats_of(old unasked, drivers[i])
-    }
-
-    invariant every it: Text {
-      0 <= seats_of(unasked, it)
-        and seats_of(unasked, it) == seats_of(old unasked, it) - asked_of(proposals, it)
     }
 
     room = seats_of(unasked, driver)

@@ -135,7 +135,7 @@ pub view Proposals(plan: Plan, board: Board, group: Group) {
 }
 
 table explain(reason: Reason) -> Str {
-  :quiet => "Not asked while it's quiet."
+  :quiet                  => "Not asked while it's quiet."
   :asked_by_another_group => "All its seats are asked for by another group."
   :nearer_cars_are_enough => "Nearer cars are enough."
 }
