@@ -1,6 +1,6 @@
 // The convoy sets off at 09:30, and its legs take 30, 45, 60 and 40 minutes.
 import calls { Edit }
-import test_tabs { BrowserTab, becomes_true, css }
+import test_tabs { BrowserTab, becomes_true, browser_only, css }
 import server/scenarios { wait }
 import ../share/car { Details }
 import ./cars { driver_of }
@@ -187,10 +187,23 @@ test "a driver's number is shown until the trip is over, and then only their car
     expect sheet.texts(css("tbody tr", showing: "Golf"))
       == ["cy cy's Golf Gone quiet passed 9:00 AM – – – 1 4"]
     for path in ["", "/cars", "/travelers", "/plan"] {
-      expect not viewer.get("/trips/{trip}{path}").contains("900123")
+      expect not viewer.open_tab("/trips/{trip}{path}").screen().contains("900123")
     }
 
     expect not viewer.post_call(Server.board.get(trip)).contains("900123")
+  })
+}
+
+test "the source of a page that the server draws has no number once the trip is over" {
+  browser_only()
+  play(() => {
+    (admin, trip) = planned_trip()
+    _ = driver_of(admin, trip, "cy", seats(4))
+    expect admin.get("/trips/{trip}/cars").contains("900123")
+    wait(16h)
+    for path in ["", "/cars", "/travelers", "/plan"] {
+      expect not admin.get("/trips/{trip}{path}").contains("900123")
+    }
   })
 }
 
