@@ -10,7 +10,7 @@ import ./cars { Driver, driver_of, standing_of }
 import ./convoy { OutOfOrder, promised_between }
 import ./fixtures { sample_plan, seats, today_at, waiting_at }
 import ./main { play }
-import ./pickups { Request, promise_of }
+import ./pickups { Promise, Request, promise_of }
 import ./proposals
 import ./travelers { planned_trip }
 
@@ -107,11 +107,10 @@ fn take_on_server(admin: TestClient, drivers: [Driver], fleet: Convoy, step: Ste
     :accept(other, count) =>
       client.send(Server.pickups.accept(trip, request_from(drivers[other]), count))
     :decline(other) => client.send(Server.pickups.decline(trip, request_from(drivers[other])))
-    :confirm(other, count) => sender.send(
-      Server.pickups.confirm(trip, Seen.of(promise_of(fleet, id, drivers[other].id)), count)
-    )
+    :confirm(other, count) =>
+      sender.send(Server.pickups.confirm(trip, promise_to(drivers[other], fleet, id), count))
     :call_off(other) =>
-      sender.send(Server.pickups.call_off(trip, Seen.of(promise_of(fleet, id, drivers[other].id))))
+      sender.send(Server.pickups.call_off(trip, promise_to(drivers[other], fleet, id)))
     :restart => {
       kill()
       start([])
@@ -124,6 +123,12 @@ fn request_from(driver: Driver) -> Seen<Request> {
   group = driver.board().groups.first_where(it => it.driver == driver.id)
   Seen.of(group?.request
     else Request { stranded: driver.id, breakdown_id: "", spot: waiting_at(0, 0).spot })
+}
+
+// The model's promise to their group. Only the server knows the id that it gave their breakdown.
+fn promise_to(driver: Driver, fleet: Convoy, rescuer: Str) -> Seen<Promise> {
+  request = request_from(driver).value
+  Seen.of(Promise { ..promise_of(fleet, rescuer, driver.id), breakdown_id: request.breakdown_id })
 }
 
 fn check_alike(shown: Board, fleet: Convoy, viewer: Str) {
