@@ -52,7 +52,7 @@ The proofs take the word of Stet's store for what it holds, and of its sign-in f
 - **Where a car is, over a whole day.** Generated days keep their own record of where each driver was last put, to see that nobody beyond a group is proposed or accepted.
 - **The mutations.** Generated days are played on the server and on a bare convoy, and compared. A search also sends bad requests to every route that saves, with three fixed seeds. It can't replay a mailed code, so setting a password by a link has a generated test of its own.
 - **Leaks by other routes.** Scenes are played twice, to see that no reply tells an outsider of a breakdown, or a member of another's email address. Nothing looks at how long a reply takes.
-- That a past trip's phone numbers are also kept out of its pages, and out of the reply to an edit of a car.
+- That a past trip's phone numbers are also kept out of its pages, and out of the reply to an edit of a car. The test of a page's source needs `stet test --browser`, so the gate skips it.
 - That joining takes the trip's link, that a removal replaces it, that only an admin makes an organizer, that a trip which is over can't be changed, and that a screen which is out of date is refused.
 - Arrival times, the words of the log, the list of who is fetching a group, and all of the page.
 
