@@ -1,15 +1,18 @@
 # Notes
 
 ## Open questions
-- **Does a later group count as "another group", in the reason why a car is a backup?** It does. If
-  nearer cars are enough for the first group, and the second asks for all of a car's seats, the first
-  group's card says that another group has asked for them. The alternative is to count only earlier groups.
+- **Does a car that has a pickup or a repair on the first stretch of road, before the convoy sets off,
+  wait for the convoy?** It doesn't, since it has left the meeting point. Its arrival guess used to
+  wait there too. The alternative is to count from the convoy's departure.
+- **Should "Still coming" move a car's arrival guess on the road?** It only does so as any other word
+  from the car does. So a group's card may show that car at the ground later than the road does.
 
 ## Rules that must always hold
 ### Rescues
 1. A car that has checked in beyond a breakdown is never proposed for it, and can't accept it. The
    same goes for one whose latest pickup or repair was beyond it, even just on the road after its stop.
-2. Cars are proposed nearest first, and a quiet car is never asked for seats.
+2. Cars are proposed nearest first, except that those which have probably passed a group come last.
+   Those are never asked for seats for that group, and a quiet car is never asked for any.
 3. A car never promises more seats than it has empty, across all the groups that it's fetching. Nor
    is it ever asked for more than it has free, across all groups.
 4. A group is never promised more seats than it has fans waiting, even if two drivers accept together.
@@ -17,16 +20,18 @@
    confirming one pickup never ends another.
 6. Nobody is left waiting for a car that has passed them, broken down or left the convoy.
 7. A stop that a car has reached keeps its place on the route.
+8. A guess about time never ends a promise, or changes who may accept or confirm.
 
 ### Who may see and do what
-8. Only organizers, and people who joined a trip by its link, see its board. The link shows its plan.
-9. Only organizers plan, change and delete trips, see their links, and remove people from them.
-10. Only its driver or an organizer checks a car in, reports its breakdown or takes it off the board.
-11. Only a car's own driver promises its seats.
-12. Only the two drivers concerned, or an organizer, confirm a pickup, call it off, or list that car
+9. Only organizers, and people who joined a trip by its link, see its board. The link shows its plan.
+10. Only organizers plan, change and delete trips, see their links, and remove people from them.
+11. Only its driver or an organizer checks a car in, says that it's still coming, reports its
+    breakdown or takes it off the board.
+12. Only a car's own driver promises its seats.
+13. Only the two drivers concerned, or an organizer, confirm a pickup, call it off, or list that car
     as unable to help that group.
-13. Only an admin makes someone an organizer. An admin is an organizer too.
-14. Once a trip is over, no page or reply gives its drivers' phone numbers to anyone, even an organizer.
+14. Only an admin makes someone an organizer. An admin is an organizer too.
+15. Once a trip is over, no page or reply gives its drivers' phone numbers to anyone, even an organizer.
 
 ## Other rules
 - A trip has a meeting point and then 1 to 20 stops, the last of which is the ground.
@@ -53,25 +58,53 @@
 - A confirmed pickup or a repair counts as a check-in at the spot's stop, or the one before it.
   Neither can be taken back. After a mistaken confirmation, raise the number who are waiting.
 - A group can't be put behind its own car's last check-in, or at the ground.
+- A group on the road may say how many minutes' drive past the stop it is, from 0 to that leg's
+  minutes. Any other number is refused, and so is any at a stop. Blank counts as halfway, rounded
+  down. The card and the log show a number that's given. Changing only that number isn't a move.
+- If the leg is shortened, the group is the whole leg past the stop at most, and its card and its
+  form say so. Choosing another place in the form clears the number.
+- A pickup or a repair on the road puts the car at the minutes that the group then counted as. One
+  from before there were minutes counts as halfway.
 - Each free seat is asked for by one group only. Groups are served in the board's order, the first
   reported first, and keep their turn if they move or give a new number. Each asks the nearest cars
   for the seats that earlier groups haven't. A car with none left keeps its place, as a backup.
 - A quiet car keeps its place in a group's list, as a backup, until it's heard from. Its promises
   stand. One that hasn't set off, or whose driver is disabled, goes quiet like any other.
-- A group's card and the driver's request both say why a car is a backup: it's quiet, or else other
-  groups have asked for all of its seats, or else nearer cars are enough.
+- A group's card and the driver's request both say why a car is a backup: it's quiet, or else it has
+  probably passed, or else other groups, earlier or later, have asked for all of its seats, or else
+  nearer cars are enough.
 - The advice about a taxi counts the fans who need a ride, and for whom no seat is asked.
 - Being asked doesn't limit what a driver may accept. The asking is then worked out afresh.
-- A car that checked in at a group's own stop, or at the one just before them, hasn't passed them. It's
-  proposed with the time of its check-in, and its driver can answer "Can't help".
-- A car that hasn't set off is proposed last. Of two cars from the same stop, one that had a pickup
-  or a repair on the road after it is first. Otherwise the earlier is, unless the group is at that very stop.
+- A car that checked in at a group's own stop, or at the one just before them, isn't beyond them.
+  It's proposed with the time of its check-in, and its driver can answer "Can't help".
+- A car is due with a group at the time of its latest check-in, pickup or repair, plus the plan's drive
+  from there, or minus it if the car was further along their stretch. It waits at the meeting point
+  until the convoy sets off. For a group at or beyond its next stop, it reaches that stop no earlier
+  than it was last heard from. One that hasn't set off has no due time.
+- A car is overdue more than 10 minutes after it's due. It has then probably passed the group, if its
+  last stop is theirs or the one just before their stretch of road. That makes it only a backup for
+  them, even if it's fetching some of them. Other groups may ask for its seats.
+- An overdue driver is offered "Still coming", and so is an organizer, for a car that's on the card.
+  The car is then due with that group no earlier than that moment, until the group moves. Accepting
+  says the same. It doesn't take back a "Can't help", and it isn't in the log.
+- "Still coming" is refused for a car that has broken down, must check in first or is beyond the
+  group, but not for one that's early.
+- Each promise, listed car and driver's request shows when the car should reach the group, which is
+  when it's due or else now, and then the ground. That's marked if it's after kickoff, even by
+  seconds, and so is an overdue promise. A late car is still asked.
+- No times are shown for a quiet car or a backup that has probably passed, though the latter's promise
+  has them. A past trip shows no times, and marks nothing as overdue.
+- A card says how many fans, promised a seat or asked for, would miss kickoff by the times shown, and
+  suggests a taxi.
+- A car that hasn't set off is proposed after those that have, apart from any that have probably passed.
+  Of two cars from the same stop, one that had a pickup or a repair on the road after it is first.
+  Otherwise the earlier is, unless the group is at that very stop.
 - A car that can't help, or whose pickup was called off, isn't proposed to that group again unless
   the group moves. Its driver can still accept.
 - A car has gone quiet when nothing has been heard from it for the driving time to its next stop, and
   20 minutes more. Time doesn't count until the convoy has set off, even for a car that left early.
-- A car is heard from when it's added, checks in, gives its numbers, accepts a pickup, has one
-  confirmed or is repaired. "Can't help" doesn't count.
+- A car is heard from when it's added, checks in, gives its numbers, says that it's still coming,
+  accepts a pickup, has one confirmed or is repaired. "Can't help" doesn't count.
 - Removing someone from a trip replaces its link. An organizer sees every trip without joining it.
 - Stops that are in use can be renamed and retimed, and later ones changed freely. A breakdown
   also holds the stop after it in place.
@@ -79,4 +112,6 @@
 - "Rescued" counts each pickup, so a fan whose rescuer breaks down too may be counted twice.
 - "Free seats" counts every car that's running and hasn't arrived, wherever it is.
 - A car's arrival time is a guess from its last check-in, pickup or repair, and isn't shown while it's quiet.
+  From a place on the road, it counts only the rest of that leg.
+- In the last 24 hours before kickoff, the header gives the hours and minutes left, to the nearest minute.
 - The board shows the last 100 lines of a trip's log. The log itself has no cap.

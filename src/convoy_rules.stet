@@ -12,7 +12,7 @@ pub fn is_allowed(was: Convoy, now: Convoy, user_id: Str, is_organizer: Bool) ->
         and declines_only_for_self(was, now, user_id)))
 }
 
-// Rules 10 to 12 in NOTES.md, said of all drivers and not just of those that the code looks at.
+// Rules 11 to 13 in NOTES.md, said of all drivers and not just of those that the code looks at.
 pub spec fn is_fair(was: Convoy, now: Convoy, user_id: Str, is_organizer: Bool) -> Bool {
   opaque
 
