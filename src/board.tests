@@ -3,10 +3,13 @@ import calls { Edit }
 import test_tabs { BrowserTab, becomes_true, browser_only, css }
 import server/scenarios { wait }
 import ../share/car { Details }
+import ../share/plan { Plan }
+import ./account { signed_in }
 import ./cars { driver_of }
-import ./fixtures { sample_plan, seats }
+import ./fixtures { sample_plan, seats, today_at }
 import ./main { play }
 import ./travelers { planned_trip, traveler }
+import ./trips
 
 with scenarios, test_tabs
 
@@ -28,7 +31,7 @@ test "a driver adds their car, checks in with new numbers, and takes back a slip
     tab = traveler(admin, trip, "sam").0.open_tab("/")
     tab.click("Carlisle United")
     expect tab.texts(css(".scoreboard")) == [
-      "Away at Carlisle United Sets off Mar 1 at 9:30 AM from Club car park Kickoff 1:00 PM in 3 hours",
+      "Away at Carlisle United Sets off Mar 1 at 9:30 AM from Club car park Kickoff 1:00 PM in 4 hours",
     ]
     expect figure(tab, "At the ground") == "0 of 0"
     tab.click("I'm driving")
@@ -48,6 +51,26 @@ test "a driver adds their car, checks in with new numbers, and takes back a slip
     expect figure(tab, "At the ground") == "3 of 3" and figure(tab, "Free seats") == "0"
     tab.click("Undo check-in")
     expect next_stop(tab) == "Keele" and figure(tab, "Free seats") == "2"
+  })
+}
+
+test "in the last day before kickoff, an open header counts down to the nearest minute" {
+  play(() => {
+    (admin, kickoff) = (signed_in("admin"), today_at("13:00") + 48h)
+    trip = admin.send(Server.trips.create(Plan { ..sample_plan(), kickoff }))
+    (left, earlier, later) = each(
+      (24h, "in 1 day", "in 24 hours"),
+      (1h + 50m + 30s, "in 1 hour 51 minutes", "in 1 hour 50 minutes"),
+      (2h + 30s, "in 2 hours 1 minute", "in 2 hours"),
+      (59m + 30s, "in 1 hour", "in 59 minutes"),
+      (30s, "in 1 minute", "in less than a minute"),
+      (0s, "in less than a minute", "now"),
+    )
+    wait(kickoff - left - 5s - Clock.now())
+    tab = admin.open_tab("/trips/{trip}")
+    expect tab.texts(css(".kickoff p:last-child")) == [earlier]
+    wait(10s)
+    expect tab.texts(css(".kickoff p:last-child")) == [later]
   })
 }
 

@@ -18,10 +18,40 @@ pub view Scoreboard(plan: Plan, is_over: Bool) {
       <p class="label">"Kickoff"</p>
       <strong>{locale.moment_time(plan.kickoff)}</strong>
       <p>
-        if is_over { "This trip is over" } else { <RelativeTime at={plan.kickoff}/> }
+        if is_over { "This trip is over" } else { <Countdown kickoff={plan.kickoff}/> }
       </p>
     </div>
   </div>
+}
+
+// RelativeTime drops the minutes, which matter on the day.
+view Countdown(kickoff: Moment) {
+  var now = Clock.now()
+
+  task keep_time {
+    loop {
+      await sleep(1s)
+      @now = Clock.now()
+    }
+  }
+
+  if 0s < kickoff - @now <= 24h {
+    "in {hours_and_minutes(kickoff - @now)}"
+  } else {
+    <RelativeTime at={kickoff}/>
+  }
+}
+
+// To the nearest minute.
+fn hours_and_minutes(left: Duration) -> Text {
+  total = (left + 30s) / 1m
+  (hours, minutes) = (total / 60, total % 60)
+  match (hours, minutes) {
+    (0, 0) => "less than a minute"
+    (0, _) => minutes.with_noun("minute", "minutes")
+    (_, 0) => hours.with_noun("hour", "hours")
+    else => "{hours.with_noun("hour", "hours")} {minutes.with_noun("minute", "minutes")}"
+  }
 }
 
 pub view TripHeader(trip: ShownTrip) {
