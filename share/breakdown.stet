@@ -9,8 +9,22 @@ pub fn Spot.is_beyond(self, other: Spot) -> Bool {
   (@position, @is_on_road) > (other.position, other.is_on_road)
 }
 
+// The drive from a stop to a place on the road after it.
+pub type MinutesPast = Int where 0 <= it <= 600, "Enter from 0 minutes to the drive to the next stop."
+
+// How far past its stop this spot counts as. The leg may have been shortened since `given` was.
+pub fn Spot.minutes_along(self, plan: Plan, given: MinutesPast?) -> MinutesPast {
+  if not @is_on_road { return 0 }
+  leg = plan.leg_after(@position)
+  min(given else (leg / 2), leg)
+}
+
 // `waiting` is how many fans are at the roadside now, whether or not a car is coming for them.
-pub data Report { spot: Spot, waiting: Count, directions: Note = "" }
+pub data Report { spot: Spot, waiting: Count, directions: Note = "", minutes_past: MinutesPast? = none }
+
+pub fn Report.minutes_along(self, plan: Plan) -> MinutesPast {
+  @spot.minutes_along(plan, @minutes_past)
+}
 
 pub type Fans = Int where 1 <= it <= 60, "Enter a number from 1 to 60."
 
@@ -18,4 +32,10 @@ pub type Fans = Int where 1 <= it <= 60, "Enter a number from 1 to 60."
 pub fn Spot.describe(self, plan: Plan) -> Text {
   here = plan.place_name(@position)
   if @is_on_road { "between {here} and {plan.place_name(@position + 1)}" } else { "at {here}" }
+}
+
+// The same for a group, with its minutes if it gave them.
+pub fn Report.describe_place(self, plan: Plan) -> Text {
+  if @minutes_past is none { return @spot.describe(plan) }
+  "{@minutes_along(plan).with_noun("minute", "minutes")} past {plan.place_name(@spot.position)}"
 }

@@ -47,6 +47,11 @@ pub fn Plan.drive(self, from: Int, to: Int) -> Duration {
   1m * @stops[from..to].sum(stop => Int(stop.minutes))
 }
 
+// The minutes' drive from this position to the next.
+pub fn Plan.leg_after(self, position: Int) -> Minutes {
+  @stops.get(position)?.minutes else panic("the route ends before that leg")
+}
+
 // The id of the stop at this position, or none for the meeting point.
 pub fn Plan.stop_id(self, position: Int) -> Int? {
   if position == 0 { none } else { @stops[position - 1].id }

@@ -49,6 +49,18 @@ fn check_on_route(plan: Plan, route: Seen<List<Int>>, given: Report) {
   if given.spot.position >= plan.ground() {
     fail calls.invalid("Choose a place on the way to the ground.")
   }
+
+  minutes = given.minutes_past else return
+  if not given.spot.is_on_road {
+    fail calls.invalid("Leave the minutes blank if you're waiting at a stop.")
+  }
+
+  leg = plan.leg_after(given.spot.position)
+  if minutes > leg {
+    fail calls.invalid(
+      "The next stop is {leg.with_noun("minute", "minutes")} on, so enter from 0 to {leg}."
+    )
+  }
 }
 
 // The car's numbers depend on how many have been picked up, so `waiting` is what the driver saw.

@@ -5,11 +5,11 @@ import ../share/breakdown { Report }
 import ../share/plan { Stop }
 import ./board { figure, next_stop }
 import ./cars { driver_of }
-import ./fixtures { sample_plan, seats, waiting_at }
+import ./fixtures { sample_plan, seats, waiting_at, waiting_past }
 import ./main { play }
 import ./pickups { Scene, dana_is_stranded }
 import ./travelers { planned_trip, traveler }
-import ./trips
+import ./trips { replanning }
 
 with scenarios, test_tabs
 
@@ -160,5 +160,92 @@ test "a car that rejoins with the numbers that it's offered counts no fan twice,
     }
 
     expect figure(tab, "At the ground") == "0 of 6" and figure(tab, "Free seats") == "4"
+  })
+}
+
+// ## Minutes past a stop
+
+const minutes_field = "How many minutes' drive past the stop? (optional)"
+
+test "a group on the road says how far along it is, and the card and the log show that" {
+  play(() => {
+    (admin, trip) = planned_trip()
+    sam = driver_of(admin, trip, "sam", seats(0, passengers: 4))
+    sam.check_in(1)
+    tab = sam.open_board()
+    tab.click("Report a breakdown")
+    tab.type(minutes_field, "20")
+    tab.click("Find us seats")
+    expect tab.is_visible("sam's group, 20 minutes past Keele")
+
+    for (typed, place) in [
+      ("0", "0 minutes past Keele"),
+      ("45", "45 minutes past Keele"),
+      ("", "between Keele and Charnock Richard"),
+    ] {
+      wait(1s)
+      tab.click("Update place or number")
+      tab.type(minutes_field, typed)
+      tab.click("Save")
+      expect tab.is_visible("sam's group, {place}")
+      expect tab.texts(css(".events p"))[0] == "sam now has 5 waiting {place}."
+    }
+
+    expect tab.is_visible("sam broke down 20 minutes past Keele, with 5 waiting.")
+  })
+}
+
+test "minutes that aren't on the leg are refused, and so are any at a stop" {
+  play(() => {
+    Scene { dana, sam, .. } = dana_is_stranded()
+    (report, why) = each(
+      (waiting_past(1, 46, 5), "enter from 0 to 45"),
+      (Report { ..waiting_at(1, 5), minutes_past: 0 }, "Leave the minutes blank"),
+    )
+    expect sam.break_down(report) fails e and e.message.contains(why)
+    expect dana.report_again(report) fails e and e.message.contains(why)
+  })
+}
+
+test "the form explains a bad number of minutes, and forgets it when another place is chosen" {
+  play(() => {
+    Scene { sam, .. } = dana_is_stranded()
+    tab = sam.open_board()
+    tab.click("Report a breakdown")
+    (typed, why) = each(("-1", "from 0 minutes"), ("46", "from 0 to 45"), ("2.5", "whole number"))
+    tab.type(minutes_field, typed)
+    tab.click("Find us seats")
+    expect tab.has_text(css("dialog"), why) and sam.board().groups.size == 1
+
+    tab.type("Where are you waiting?", "at Keele")
+    expect not tab.is_visible(minutes_field)
+    tab.click("Find us seats")
+    expect sam.board().groups[1].report == waiting_at(1, 2)
+  })
+}
+
+test "a group on a leg that's been shortened is at its end, and can still give a new number" {
+  play(() => {
+    Scene { admin, trip, dana, .. } = dana_is_stranded()
+    dana.report_again(waiting_past(1, 40, 4))
+    _ = admin.send(replanning(trip, plan => plan.stops[1].minutes = 30))
+    tab = dana.open_board()
+    expect tab.is_visible("dana's group, 30 minutes past Keele")
+    tab.click("Update place or number")
+    tab.type("How many are waiting for a ride?", "3")
+    tab.click("Save")
+    expect dana.group().report == waiting_past(1, 30, 3)
+  })
+}
+
+test "new minutes aren't a move, so an answer from before them still counts" {
+  play(() => {
+    Scene { trip, dana, sam, .. } = dana_is_stranded()
+    dana.report_again(waiting_past(1, 40, 4))
+    accepting = sam.accepting(1)
+    sam.client.send(Server.pickups.decline(trip, Seen.of(sam.group().request)))
+    dana.report_again(waiting_past(1, 25, 4))
+    expect sam.group().proposals.is_empty()
+    sam.client.send(accepting)
   })
 }

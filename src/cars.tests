@@ -47,6 +47,13 @@ pub fn Driver.breaking_down(self, report: Report) -> ExportCall<()> {
 
 pub fn Driver.break_down(self, report: Report) { @client.send(@breaking_down(report)) }
 
+// Changes the report of this driver's own breakdown.
+pub fn Driver.report_again(self, report: Report) {
+  group = @board().groups.first_where(it => it.driver == @id) else panic("they aren't stranded")
+  route = Seen.of(sample_plan().stop_ids())
+  _ = @client.send(Server.breakdowns.update(@trip, @id, route, Edit.of(group.report, report)))
+}
+
 // The first stranded group, as this driver sees it.
 pub fn Driver.group(self) -> Group { copy @board().groups[0] }
 

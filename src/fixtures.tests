@@ -1,6 +1,6 @@
 // The trip that the tests take. A scene starts on Monday 2027-03-01, just after 09:00 UTC.
 import time
-import ../share/breakdown { Report, Spot }
+import ../share/breakdown { MinutesPast, Report, Spot }
 import ../share/car { Count, Details, Load }
 import ../share/plan { Plan, Stop }
 import ./convoy { Convoy }
@@ -38,6 +38,10 @@ pub fn add_car_at(edit fleet: Convoy, driver: Str, position: Size?, empty_seats:
 
 pub fn waiting_at(position: Size, waiting: Count, is_on_road: Bool = false) -> Report {
   Report { spot: Spot { position, is_on_road }, waiting }
+}
+
+pub fn waiting_past(position: Size, minutes_past: MinutesPast?, waiting: Count) -> Report {
+  Report { ..waiting_at(position, waiting, is_on_road: true), minutes_past }
 }
 
 // Adds a car that hasn't checked in anywhere, and has broken down.

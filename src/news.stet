@@ -42,11 +42,11 @@ fn Change.breakdown_news(self, driver: Str) -> Item? {
     (none, some(report)) => @item(
       :trouble,
       driver,
-      "broke down {report.spot.describe(@plan)}, with {report.waiting} waiting.",
+      "broke down {report.describe_place(@plan)}, with {report.waiting} waiting.",
     )
     (some(_), none) if @now.cars.has(driver) => @item(:good, driver, "is moving again.")
     (some(before), some(report)) if report != before and @now.rescues.size == @was.rescues.size =>
-      @item(:trouble, driver, "now has {report.waiting} waiting {report.spot.describe(@plan)}.")
+      @item(:trouble, driver, "now has {report.waiting} waiting {report.describe_place(@plan)}.")
     else => none
   }
 }

@@ -85,7 +85,7 @@ test "a convoy that would set off after kickoff is explained, and the typing sta
   })
 }
 
-fn replanning(trip: Str, change: fn(edit Plan)) -> calls.ExportCall<Plan> {
+pub fn replanning(trip: Str, change: fn(edit Plan)) -> calls.ExportCall<Plan> {
   var plan = sample_plan()
   change(edit plan)
   Server.trips.update(trip, Edit.of(sample_plan(), plan))

@@ -44,7 +44,12 @@ pub view ReportDialog(trip: ShownTrip, car: ShownCar, on.close) {
 }
 
 pub view UpdateDialog(trip: ShownTrip, car: ShownCar, group: Group, on.close) {
-  var draft = Draft.of(group.report)
+  // If the leg has been shortened, the number that was saved would be refused.
+  var draft = Draft.of(group.report).preset((edit new) => {
+    along = group.report.minutes_along(trip.plan)
+    if group.report.minutes_past is some(given) and given > along { new.minutes_past.set(along) }
+  })
+
   live route = calls.deciding_on(trip.plan.stop_ids())
 
   <dialog.Dialog aria-label="Update the breakdown" on.close={on.close()}>
@@ -69,13 +74,27 @@ view ReportFields(plan: Plan, car: ShownCar, edit draft: Draft<Report>) {
   // A check-in or a change of route may take the chosen place off the list.
   live chosen = @spots.find_where(spot => spot == @draft.spot.value()) else -1
 
+  fn choose(spot: Spot) {
+    @draft.spot.set(spot)
+    @draft.minutes_past.set(none)
+  }
+
   <label>
     "Where are you waiting?"
-    <select value={@chosen} on.change={@draft.spot.set(@spots[value])}>
+    <select value={@chosen} on.change={choose(@spots[value])}>
       if @chosen < 0 { <option value={-1} disabled>"Choose a place"</option> }
       for i, spot in @spots key i { <option value={i}>{spot.describe(plan)}</option> }
     </select>
   </label>
+
+  // Someone else may move the group to a stop while a number is typed, which then has to be cleared.
+  if @draft.spot.value()?.is_on_road == true or not @draft.minutes_past.text().is_empty() {
+    <Field
+      label="How many minutes' drive past the stop? (optional)"
+      type="number"
+      value={edit @draft.minutes_past}
+    />
+  }
   <Field
     label="How many are waiting for a ride?"
     type="number"

@@ -23,7 +23,7 @@ pub view GroupCard(trip: ShownTrip, board: Board, group: Group) {
     <div class="body stack">
       <div class="heading">
         <hgroup>
-          <h3>"{@car.name}'s group, {group.report.spot.describe(trip.plan)}"</h3>
+          <h3>"{@car.name}'s group, {group.report.describe_place(trip.plan)}"</h3>
           <p>
             "{@car.details.description} · reported "
             <RelativeTime at={group.reported_at} is_past={true}/>
