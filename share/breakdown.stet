@@ -10,7 +10,8 @@ pub fn Spot.is_beyond(self, other: Spot) -> Bool {
 }
 
 // The drive from a stop to a place on the road after it.
-pub type MinutesPast = Int where 0 <= it <= 600, "Enter from 0 minutes to the drive to the next stop."
+pub type MinutesPast = Int
+  where 0 <= it <= 600, "Enter from 0 minutes to the drive to the next stop."
 
 // How far past its stop this spot counts as. The leg may have been shortened since `given` was.
 pub fn Spot.minutes_along(self, plan: Plan, given: MinutesPast?) -> MinutesPast {
@@ -20,7 +21,12 @@ pub fn Spot.minutes_along(self, plan: Plan, given: MinutesPast?) -> MinutesPast 
 }
 
 // `waiting` is how many fans are at the roadside now, whether or not a car is coming for them.
-pub data Report { spot: Spot, waiting: Count, directions: Note = "", minutes_past: MinutesPast? = none }
+pub data Report {
+  spot: Spot,
+  waiting: Count,
+  directions: Note = "",
+  minutes_past: MinutesPast? = none,
+}
 
 pub fn Report.minutes_along(self, plan: Plan) -> MinutesPast {
   @spot.minutes_along(plan, @minutes_past)

@@ -79,6 +79,6 @@ export mutation resume(
       fleet.breakdown(driver).report.waiting,
       message: "The number who are waiting has just changed. Check your numbers, and try again.",
     )
-    fleet.resume(driver, load, now)
+    fleet.resume(viewer.plan, driver, load, now)
   })
 }

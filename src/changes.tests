@@ -62,9 +62,15 @@ fn take_on_model(edit fleet: Convoy, ids: [Text], step: Step, now: Moment) {
     :undo => fleet.undo_check_in(me, now)
     :break_down(place, count) => fleet.break_down(me, "{now}", waiting_at(place, count), now)
     :move(place, count) => fleet.change_report(me, waiting_at(place, count))
-    :resume(count) => fleet.resume(me, seats(count), now)
+    :resume(count) => fleet.resume(sample_plan(), me, seats(count), now)
     :accept(other, count) => fleet.accept(me, ids[other], count, now)
-    :confirm(other, count) => fleet.confirm_aboard(me, ids[other], count, now) catch OutOfOrder(_) {
+    :confirm(other, count) => fleet.confirm_aboard(
+      sample_plan(),
+      me,
+      ids[other],
+      count,
+      now,
+    ) catch OutOfOrder(_) {
       fail calls.invalid("Another pickup comes first.")
     }
     :decline(other) | :call_off(other) => {

@@ -9,14 +9,15 @@ part convoy/specs
 
 import calls
 import server/store
-import ../share/breakdown { Fans, Report, Spot }
+import ../share/breakdown { Fans, MinutesPast, Report, Spot }
 import ../share/car { Details, Load }
+import ../share/plan { Plan }
 import ./convoy_rules
 
 pub data CheckIn { position: Size, at: Moment }
 
 // Where a car was known to be. Unlike a check-in, that may be on the road between two stops.
-pub data Sighting { spot: Spot, at: Moment }
+pub data Sighting { spot: Spot, at: Moment, minutes_past: MinutesPast? = none }
 
 // `check_ins` is in the order of the road, and a car may skip a stop. `heard_at` is when anyone
 // last reported for it. The first `settled` check-ins can't be taken back. `sighting` is from its

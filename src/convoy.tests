@@ -1,4 +1,4 @@
-import ./fixtures { add_car_at, seats, strand, today_at, waiting_at }
+import ./fixtures { add_car_at, sample_plan, seats, strand, today_at, waiting_at }
 
 // ## Driving
 
@@ -90,11 +90,11 @@ test "a car can't drive past its pickup, or give the promised seats away" {
 
 test "if only some get in, the rest need a ride again, and the promise is spent" {
   var fleet = rescue_under_way()
-  expect fleet.confirm_aboard("sam", "dana", 3, later()) fails _
-  fleet.confirm_aboard("sam", "dana", 1, later())
+  expect fleet.confirm_aboard(sample_plan(), "sam", "dana", 3, later()) fails _
+  fleet.confirm_aboard(sample_plan(), "sam", "dana", 1, later())
   expect fleet.needing_ride("dana") == 3 and fleet.rescues.map(it => it.fans) == [1]
   expect fleet.car("sam").load == seats(2, passengers: 2) and fleet.car("sam").position() == 2
-  expect fleet.confirm_aboard("sam", "dana", 1, later()) fails calls.CallError(e)
+  expect fleet.confirm_aboard(sample_plan(), "sam", "dana", 1, later()) fails calls.CallError(e)
     and e.message == "That pickup has already been confirmed or called off."
 }
 
@@ -102,10 +102,13 @@ test "a pickup waits for its own car's promise further back, and not for another
   var fleet = rescue_under_way()
   strand(edit fleet, "eve", waiting_at(3, 2))
   fleet.accept("sam", "eve", 1, later())
-  expect fleet.confirm_aboard("sam", "eve", 1, later()) fails OutOfOrder { stranded: "dana" }
+  expect fleet.confirm_aboard(sample_plan(), "sam", "eve", 1, later()) fails OutOfOrder {
+    stranded: "dana",
+  }
+
   add_car_at(edit fleet, "raj", 0, 1)
   fleet.accept("raj", "eve", 1, later())
-  fleet.confirm_aboard("raj", "eve", 1, later())
+  fleet.confirm_aboard(sample_plan(), "raj", "eve", 1, later())
   expect fleet.needing_ride("dana") == 2
 }
 
@@ -129,7 +132,7 @@ test "a group can't shrink below what's promised, or vanish while it waits" {
     and e.message.contains("coming for 2")
   expect fleet.remove_car("dana") fails e and e.message.contains("still stranded")
   fleet.change_report("dana", waiting_at(2, 2))
-  fleet.confirm_aboard("sam", "dana", 2, later())
+  fleet.confirm_aboard(sample_plan(), "sam", "dana", 2, later())
   fleet.remove_car("dana")
   expect fleet.breakdowns.size == 0 and fleet.rescues.size == 1
 }
@@ -137,7 +140,7 @@ test "a group can't shrink below what's promised, or vanish while it waits" {
 test "a repaired car frees the seats that were promised, and goes on from where it stopped" {
   var fleet = rescue_under_way()
   expect fleet.check_in("dana", 3, seats(0), later()) fails e and e.message.contains("broken down")
-  fleet.resume("dana", seats(1, passengers: 3), later())
+  fleet.resume(sample_plan(), "dana", seats(1, passengers: 3), later())
   expect fleet.free_seats("sam") == 3 and fleet.car("dana").position() == 2
   expect fleet.break_down("dana", "again", waiting_at(1, 4), later()) fails e
     and e.message.contains("checked in beyond")
@@ -145,7 +148,7 @@ test "a repaired car frees the seats that were promised, and goes on from where 
 
 test "a car that was seen at a pickup can't be put back down the road" {
   var fleet = rescue_under_way()
-  fleet.confirm_aboard("sam", "dana", 2, later())
+  fleet.confirm_aboard(sample_plan(), "sam", "dana", 2, later())
   expect fleet.undo_check_in("sam", later()) fails e and e.message.contains("not after a pickup")
   fleet.check_in("sam", 3, seats(1), later())
   fleet.undo_check_in("sam", later())
@@ -156,9 +159,12 @@ test "a pickup on the road after a stop waits for one at that stop, and then lea
   var fleet = rescue_under_way()
   strand(edit fleet, "eve", waiting_at(2, 2, is_on_road: true))
   fleet.accept("sam", "eve", 1, later())
-  expect fleet.confirm_aboard("sam", "eve", 1, later()) fails OutOfOrder { stranded: "dana" }
+  expect fleet.confirm_aboard(sample_plan(), "sam", "eve", 1, later()) fails OutOfOrder {
+    stranded: "dana",
+  }
+
   fleet.decline("sam", "dana")
-  fleet.confirm_aboard("sam", "eve", 1, later())
+  fleet.confirm_aboard(sample_plan(), "sam", "eve", 1, later())
   expect fleet.needing_ride("dana") == 4
   expect fleet.accept("sam", "dana", 1, later()) fails e and e.message.contains("beyond")
   fleet.accept("sam", "eve", 1, later())

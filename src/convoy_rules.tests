@@ -3,7 +3,7 @@
 // code agree with a plain tally, and that a convoy doesn't forget where it was told a car is.
 import ../share/breakdown { Spot }
 import ../share/car { Details }
-import ./fixtures { add_car_at, seats, strand, today_at, waiting_at }
+import ./fixtures { add_car_at, sample_plan, seats, strand, today_at, waiting_at }
 import ./proposals
 
 type Who = ann | bo | cy | di
@@ -36,10 +36,10 @@ fn do(edit fleet: Convoy, me: Str, deed: Deed, step: Int) {
     :break_down(place, count, is_on_road) =>
       fleet.break_down(me, "{step}", waiting_at(place, count, is_on_road), now)
     :move(place, count, is_on_road) => fleet.change_report(me, waiting_at(place, count, is_on_road))
-    :resume(count) => fleet.resume(me, seats(count), now)
+    :resume(count) => fleet.resume(sample_plan(), me, seats(count), now)
     :accept(other, count) => fleet.accept(me, other.name, count, now)
-    :confirm_own(other, count) => fleet.confirm_aboard(me, other.name, count, now)
-    :confirm_theirs(other, count) => fleet.confirm_aboard(other.name, me, count, now)
+    :confirm_own(other, count) => fleet.confirm_aboard(sample_plan(), me, other.name, count, now)
+    :confirm_theirs(other, count) => fleet.confirm_aboard(sample_plan(), other.name, me, count, now)
     :call_off_own(other) => fleet.decline(me, other.name)
     :call_off_theirs(other) => fleet.decline(other.name, me)
   }

@@ -95,7 +95,7 @@ export mutation confirm(
   viewer = access.viewer_settling(db, user, trip_id, rescuer, stranded)
   changes.make(edit db, viewer, now, fleet => {
     check_promise(fleet, seen)
-    fleet.confirm_aboard(rescuer, stranded, fans, now)
+    fleet.confirm_aboard(viewer.plan, rescuer, stranded, fans, now)
   }) catch OutOfOrder(earlier) {
     name = account.name_of(db, earlier.stranded)
     fail calls.invalid(

@@ -1,6 +1,6 @@
 // How a car is getting on, going by its check-ins and the plan's driving times.
 import ../share/plan { Plan }
-import ./convoy { Car, Convoy, not_set_off }
+import ./convoy { Car, Convoy, Sighting, not_set_off }
 
 pub type Status = not_set_off | on_the_way | quiet | broken_down | arrived
 
@@ -54,19 +54,19 @@ fn next_word_due(plan: Plan, car: Car) -> Moment {
   max(car.heard_at, plan.departure) + leg
 }
 
-// A car that's early at the meeting point waits for the others.
-fn leaving(plan: Plan, position: Int, at: Moment) -> Moment {
-  if position <= 0 { max(at, plan.departure) } else { at }
-}
-
 // When a car reached the ground, or should. It's none if the car hasn't set off.
-pub fn arrival(plan: Plan, car: Car) -> Moment? {
-  latest = try car.last_seen()
-  position = latest.spot.position
-  if position == plan.ground() { return latest.at }
+pub fn arrival(plan: Plan, car: Car) -> Moment? { reaching(plan, car, plan.ground(), 0) }
+
+// When a car should be this many minutes past a stop that it hasn't checked in beyond.
+fn reaching(plan: Plan, car: Car, position: Int, minutes_past: Int) -> Moment? {
+  Sighting { spot, at, minutes_past: given } = try car.last_seen()
+  along = spot.minutes_along(plan, given)
+
+  // A car that's early at the meeting point waits for the others.
+  leaving = if spot.position == 0 and not spot.is_on_road { max(at, plan.departure) } else { at }
+  if position == spot.position { return leaving + 1m * (minutes_past - along) }
 
   // A car that's heard from after it was due at the next stop is running at least that late.
-  next = position + 1
-  due_at_next = leaving(plan, position, latest.at) + plan.drive(position, next)
-  max(due_at_next, car.heard_at) + plan.drive(next, plan.ground())
+  due_at_next = leaving + 1m * (plan.leg_after(spot.position) - along)
+  max(due_at_next, car.heard_at) + plan.drive(spot.position + 1, position) + 1m * minutes_past
 }

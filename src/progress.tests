@@ -1,6 +1,7 @@
 // The convoy sets off at 09:30, and its legs take 30, 45, 60 and 40 minutes.
-import ../share/breakdown { Report, Spot }
-import ./fixtures { add_car_at, sample_plan, seats, strand, today_at, waiting_at }
+import ../share/breakdown { MinutesPast, Report, Spot }
+import ../share/plan { Minutes }
+import ./fixtures { add_car_at, sample_plan, seats, strand, today_at, waiting_at, waiting_past }
 import ./proposals
 
 fn status_at(fleet: Convoy, clock: Str) -> Status {
@@ -59,8 +60,54 @@ test "a car that waits for the convoy at a stop up the road isn't late before th
 test "a car that's repaired at the stop where it checked in has the whole leg still to drive" {
   var fleet = sam_at(2, "10:00")
   fleet.break_down("sam", "id", waiting_at(2, 2), today_at("10:05"))
-  fleet.resume("sam", seats(3), today_at("12:00"))
+  fleet.resume(sample_plan(), "sam", seats(3), today_at("12:00"))
   expect arrival(sample_plan(), fleet.car("sam")) == today_at("13:40")
+}
+
+// Sam's car broke down on the road after this stop, and is moving again.
+fn sam_repaired(plan: Plan, position: Size, minutes_past: MinutesPast?, clock: Str) -> Convoy {
+  var fleet = Convoy()
+  strand(edit fleet, "sam", waiting_past(position, minutes_past, 2))
+  fleet.resume(plan, "sam", seats(2), today_at(clock))
+  fleet
+}
+
+fn with_leg_after_keele(minutes: Minutes) -> Plan {
+  var plan = sample_plan()
+  plan.stops[1].minutes = minutes
+  plan
+}
+
+test "a car that's repaired on the road has only the rest of that leg to drive" {
+  plan = sample_plan()
+  expect arrival(plan, sam_repaired(plan, 1, 35, "10:40").car("sam")) == today_at("12:30")
+  expect arrival(plan, sam_repaired(plan, 1, none, "10:40").car("sam")) == today_at("12:43")
+  expect arrival(plan, sam_repaired(plan, 3, 40, "12:10").car("sam")) == today_at("12:10")
+
+  // It has left the meeting point, so it doesn't wait for the convoy.
+  expect arrival(plan, sam_repaired(plan, 0, 10, "09:15").car("sam")) == today_at("12:00")
+}
+
+test "a car stays at the minutes where it was seen if the leg is retimed, or else at the leg's end" {
+  (plan, shorter, longer) = (sample_plan(), with_leg_after_keele(30), with_leg_after_keele(60))
+  expect arrival(shorter, sam_repaired(plan, 1, 35, "10:40").car("sam")) == today_at("12:20")
+  expect arrival(longer, sam_repaired(plan, 1, none, "10:40").car("sam")) == today_at("12:58")
+  expect arrival(longer, sam_repaired(shorter, 1, 35, "10:40").car("sam")) == today_at("12:50")
+}
+
+test "a car that was seen on the road before there were minutes counts as halfway" {
+  car = sam_repaired(sample_plan(), 1, 35, "10:40").car("sam")
+  older = Car { ..car, sighting: car.sighting.map(it => Sighting { spot: it.spot, at: it.at }) }
+  expect arrival(sample_plan(), older) == today_at("12:43")
+}
+
+test "a pickup puts a car at the group's minutes, whatever the group says afterward" {
+  var fleet = sam_at(1, "09:55")
+  strand(edit fleet, "dana", waiting_past(1, 20, 5))
+  fleet.accept("sam", "dana", 2, today_at("10:31"))
+  fleet.confirm_aboard(sample_plan(), "sam", "dana", 2, today_at("10:45"))
+  fleet.change_report("dana", waiting_past(1, 40, 3))
+  expect arrival(sample_plan(), fleet.car("sam")) == today_at("12:50")
 }
 
 type Stop = Int where 0 <= it <= 3
@@ -76,11 +123,11 @@ fn seen_at_noon(spot: Spot, checked_in: Moment?, is_repair: Bool) -> Convoy {
   (report, noon) = (Report { spot, waiting: 1 }, today_at("12:00"))
   if is_repair {
     fleet.break_down("sam", "id", report, noon)
-    fleet.resume("sam", seats(3), noon)
+    fleet.resume(sample_plan(), "sam", seats(3), noon)
   } else {
     strand(edit fleet, "eve", report)
     fleet.accept("sam", "eve", 1, noon)
-    fleet.confirm_aboard("sam", "eve", 1, noon)
+    fleet.confirm_aboard(sample_plan(), "sam", "eve", 1, noon)
   }
 
   strand(edit fleet, "dana", waiting_at(3, 1, is_on_road: true))
@@ -96,7 +143,8 @@ test "after a pickup or a repair, an earlier check-in there makes no difference"
   (plan, spot, noon) = (sample_plan(), Spot { position, is_on_road }, today_at("12:00"))
   early = seen_at_noon(spot, noon - 1m * delay, is_repair)
   direct = seen_at_noon(spot, none, is_repair)
-  expect arrival(plan, early.car("sam")) == noon + plan.drive(position, plan.ground())
+  halfway = if is_on_road { 1m * (plan.stops[position].minutes / 2) } else { 0s }
+  expect arrival(plan, early.car("sam")) == noon + plan.drive(position, plan.ground()) - halfway
   expect arrival(plan, early.car("sam")) == arrival(plan, direct.car("sam"))
   expect proposals.proposed_to(early, "dana") == proposals.proposed_to(direct, "dana")
 }

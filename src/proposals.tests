@@ -93,7 +93,7 @@ test "a car that's repaired on the road after a stop isn't proposed to a group a
   var fleet = Convoy()
   add_car_at(edit fleet, "sam", 1, 3)
   strand(edit fleet, "eve", waiting_at(2, 1, is_on_road: true))
-  fleet.resume("eve", seats(4), today_at("10:40"))
+  fleet.resume(sample_plan(), "eve", seats(4), today_at("10:40"))
   strand(edit fleet, "dana", waiting_at(2, 4))
   expect asked(fleet) == ["sam 3"]
   fleet.change_report("dana", waiting_at(2, 4, is_on_road: true))
@@ -106,7 +106,7 @@ test "a car that stood broken down at a stop isn't nearer than one that left it 
   fleet.break_down("held-up", "id", waiting_at(1, 2), today_at("10:05"))
   add_car_at(edit fleet, "sam", none, 1)
   fleet.check_in("sam", 1, seats(1), today_at("11:30"))
-  fleet.resume("held-up", seats(1), today_at("12:00"))
+  fleet.resume(sample_plan(), "held-up", seats(1), today_at("12:00"))
   strand(edit fleet, "dana", waiting_at(2, 1))
   expect asked(fleet) == ["sam 1", "held-up 0"]
   fleet.change_report("dana", waiting_at(1, 1))
@@ -118,7 +118,7 @@ test "a car that has just taken some of a group on the road is still the nearest
   for driver in ["raj", "sam"] { add_car_at(edit fleet, driver, 1, 2) }
   strand(edit fleet, "dana", waiting_at(1, 2, is_on_road: true))
   fleet.accept("sam", "dana", 1, today_at("10:30"))
-  fleet.confirm_aboard("sam", "dana", 1, today_at("10:40"))
+  fleet.confirm_aboard(sample_plan(), "sam", "dana", 1, today_at("10:40"))
   expect asked(fleet) == ["sam 1", "raj 0"]
 }
 
@@ -135,7 +135,7 @@ test "the first group gets the nearest car, even if no other can reach the secon
   // A group keeps its turn when it moves, and loses it when its car is repaired.
   fleet.change_report("eve", waiting_at(3, 1))
   expect asked(fleet, stranded: "eve") == ["near 1", "far 0"] and asked(fleet) == ["near 1"]
-  fleet.resume("eve", seats(0), today_at("10:30"))
+  fleet.resume(sample_plan(), "eve", seats(0), today_at("10:30"))
   fleet.break_down("eve", "again", waiting_at(3, 1), today_at("10:30"))
   expect asked(fleet, stranded: "eve") == ["near 0", "far 1"] and asked(fleet) == ["near 2"]
 }

@@ -75,7 +75,7 @@ test "only its driver or an organizer changes a car or its breakdown" {
   expect allowed_to(fleet => fleet.break_down("sam", "id", waiting_at(1, 2), later()))
     == "sam olive"
   expect allowed_to(fleet => fleet.change_report("dana", waiting_at(2, 3))) == "dana olive"
-  expect allowed_to(fleet => fleet.resume("dana", seats(0), later())) == "dana olive"
+  expect allowed_to(fleet => fleet.resume(sample_plan(), "dana", seats(0), later())) == "dana olive"
 }
 
 test "only a car's own driver promises its seats" {
@@ -84,7 +84,8 @@ test "only a car's own driver promises its seats" {
 }
 
 test "only the two drivers or an organizer confirm a pickup or call it off" {
-  expect allowed_to(fleet => fleet.confirm_aboard("sam", "dana", 2, later())) == "dana sam olive"
+  expect allowed_to(fleet => fleet.confirm_aboard(sample_plan(), "sam", "dana", 2, later()))
+    == "dana sam olive"
   expect allowed_to(fleet => fleet.decline("sam", "dana")) == "dana sam olive"
 }
 

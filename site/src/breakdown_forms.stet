@@ -87,7 +87,8 @@ view ReportFields(plan: Plan, car: ShownCar, edit draft: Draft<Report>) {
     </select>
   </label>
 
-  // Someone else may move the group to a stop while a number is typed, which then has to be cleared.
+  // Someone else may move the group to a stop while a number is typed, which then has to be
+  // cleared.
   if @draft.spot.value()?.is_on_road == true or not @draft.minutes_past.text().is_empty() {
     <Field
       label="How many minutes' drive past the stop? (optional)"

@@ -73,11 +73,11 @@ fn check_spot(car: Car, spot: Spot) {
 }
 
 // The fans who are still waiting get back in, so the cars that were coming for them needn't stop.
-pub fn Convoy.resume(edit self, driver: Str, load: Load, now: Moment) {
+pub fn Convoy.resume(edit self, plan: Plan, driver: Str, load: Load, now: Moment) {
   claim succeeds == (old @breakdowns).has(driver)
   claim if succeeds {
     (old @breakdowns).get(driver) is some(breakdown)
-      and is_seen_at(old self, self, driver, breakdown.report.spot, now)
+      and is_seen_at(old self, self, driver, plan, breakdown.report, now)
       and @cars.get(driver)?.load == load
       and not @breakdowns.has(driver)
       and @pickups == (old @pickups).filter(it => it.stranded != driver)
@@ -91,9 +91,9 @@ pub fn Convoy.resume(edit self, driver: Str, load: Load, now: Moment) {
   claim keeps_other_cars(old self, self, driver) and keeps_other_groups(old self, self, driver)
   claim is_open_to(old self, self, driver)
 
-  spot = @breakdown(driver).report.spot
+  report = @breakdown(driver).report
   var car = @car(driver)
-  car.seen_at(spot, now)
+  car.seen_at(report.spot, report.minutes_along(plan), now)
   @cars[driver] = Car { ..car, load }
   @breakdowns.retain((id, _) => id != driver)
   prove every it in @pickups {

@@ -120,14 +120,14 @@ fn Convoy.check_promises_fit(self, driver: Str, load: Load) {
 
 // A pickup or a repair shows where a car is, as a check-in does. That's no slip, so it can't be
 // undone.
-fn Car.seen_at(edit self, spot: Spot, now: Moment) {
+fn Car.seen_at(edit self, spot: Spot, minutes_past: MinutesPast, now: Moment) {
   claim @load == old @load
 
   if spot.position > @position() {
     @check_ins.push(CheckIn { position: spot.position, at: now })
   }
 
-  @sighting = Sighting { spot, at: now }
+  @sighting = Sighting { spot, at: now, minutes_past }
   @settled = @check_ins.size
   @heard_at = now
 }

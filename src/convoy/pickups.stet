@@ -132,7 +132,14 @@ pub fn Convoy.decline(edit self, rescuer: Str, stranded: Str) {
 pub data OutOfOrder { stranded: Text }
 
 // If fewer got in than were promised seats, the rest need a ride again.
-pub fn Convoy.confirm_aboard(edit self, rescuer: Str, stranded: Str, fans: Fans, now: Moment) {
+pub fn Convoy.confirm_aboard(
+  edit self,
+  plan: Plan,
+  rescuer: Str,
+  stranded: Str,
+  fans: Fans,
+  now: Moment,
+) {
   // Only fans who were promised a seat are rescued, and no promise can be used twice.
   claim succeeds
     == old (fans <= promised_between(@pickups, rescuer, stranded)
@@ -152,7 +159,7 @@ pub fn Convoy.confirm_aboard(edit self, rescuer: Str, stranded: Str, fans: Fans,
   // The car counts as having been there, and the rest of the group stay where they were.
   claim if succeeds {
     (old @breakdowns).get(stranded) is some(was)
-      and is_seen_at(old self, self, rescuer, was.report.spot, now)
+      and is_seen_at(old self, self, rescuer, plan, was.report, now)
       and @breakdowns.get(stranded) is some(left)
       and left == Breakdown { ..was, report: Report { ..was.report, waiting: left.report.waiting } }
       and @rescues == old @rescues + [Rescue { breakdown_id: was.id, rescuer, fans, at: now }]
@@ -200,7 +207,7 @@ pub fn Convoy.confirm_aboard(edit self, rescuer: Str, stranded: Str, fans: Fans,
     empty_seats: car.load.empty_seats - fans,
   }
 
-  car.seen_at(breakdown.report.spot, now)
+  car.seen_at(breakdown.report.spot, breakdown.report.minutes_along(plan), now)
   breakdown.report.waiting -= fans
 
   @rescues.push(Rescue { breakdown_id: breakdown.id, rescuer, fans, at: now })

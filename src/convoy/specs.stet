@@ -90,14 +90,22 @@ spec fn has_left_behind(convoy: Convoy, driver: Str, reached: Spot) -> Bool {
     and (every spot: Spot { steps_to(spot) >= steps_to(reached) or car.has_passed(spot) })
 }
 
-// The car was seen at `spot` and has checked in that far, and none of its check-ins can be taken
-// back.
-spec fn is_seen_at(was: Convoy, now: Convoy, driver: Str, spot: Spot, at: Moment) -> Bool {
+// The car was seen where this group is and has checked in that far, and none of its check-ins can
+// be taken back.
+spec fn is_seen_at(
+  was: Convoy,
+  now: Convoy,
+  driver: Str,
+  plan: Plan,
+  group: Report,
+  at: Moment,
+) -> Bool {
+  spot = group.spot
   was.cars.get(driver) is some(before)
     and now.cars.get(driver) is some(car)
     and car.settled == car.check_ins.size
     and car.heard_at == at
-    and car.sighting == Sighting { spot, at }
+    and car.sighting == Sighting { spot, at, minutes_past: group.minutes_along(plan) }
     and car.details == before.details
     and if before.position() >= spot.position {
       car.check_ins == before.check_ins
