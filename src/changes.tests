@@ -149,7 +149,7 @@ fn check_alike(shown: Board, fleet: Convoy, viewer: Str) {
   for group in shown.groups {
     breakdown = fleet.breakdown(group.driver)
     expect group.report == breakdown.report and group.declined.size == breakdown.declined.size
-    expect group.proposals == proposals.proposed_to(fleet, group.driver)
+    expect group.proposals == proposals.proposed_to(fleet, group.driver, Clock.now())
     expect group.rescues.map(it => it.fans)
       == fleet.rescues.filter(it => it.breakdown_id == breakdown.id).map(it => Int(it.fans))
     for rescuer, _ in fleet.cars {

@@ -52,12 +52,24 @@ pub fn list(db: State, viewer: Viewer, fleet: Convoy, now: Moment) -> List<Group
     }
   }
 
-  // Each backup is given the first of the three reasons that's true.
+  // Nor is a car that has probably passed a group asked for seats for it.
+  claim if succeeds {
+    every group in result {
+      every proposal in group.proposals {
+        proposal.fans == 0
+          or not progress.has_probably_passed(
+            viewer.plan, fleet, proposal.driver, group.driver, now,
+          )
+      }
+    }
+  }
+
+  // Each backup is given the first of the four reasons that's true.
   claim if succeeds {
     every group in result {
       every proposal in group.proposals {
         group.backups.get(proposal.driver)
-          == expected_reason(result, viewer.plan, fleet, now, proposal)
+          == expected_reason(result, viewer.plan, fleet, now, group.driver, proposal)
       }
     }
   }
@@ -74,8 +86,7 @@ pub fn list(db: State, viewer: Viewer, fleet: Convoy, now: Moment) -> List<Group
 
   asking = proposals.propose(viewer.plan, fleet, now)
   reasons = proposals.reasons(viewer.plan, fleet, now, asking.unasked)
-  is_open = not viewer.plan.is_over(now)
-  shown = asking.appeals.map(appeal => show(db, viewer, fleet, appeal, reasons, is_open))
+  shown = asking.appeals.map(appeal => show(db, viewer, fleet, appeal, reasons, now))
   prove every driver: Text {
     shown.sum(group => proposals.asked_of(group.proposals, driver))
       == asking.appeals.sum(appeal => proposals.asked_of(appeal.proposals, driver))
@@ -90,13 +101,19 @@ fn show(
   fleet: Convoy,
   appeal: Appeal,
   reasons: Map<Text, Reason>,
-  is_open: Bool,
+  now: Moment,
 ) -> Group {
   proved require appeal.proposals.all_distinct(it => it.driver)
   claim if succeeds { is_true_to_group(result, fleet, appeal) }
   claim if succeeds {
     every it in appeal.proposals {
-      result.backups.get(it.driver) == if it.fans == 0 { reasons.get(it.driver) } else { none }
+      has_passed = progress.has_probably_passed(viewer.plan, fleet, it.driver, appeal.stranded, now)
+      result.backups.get(it.driver)
+        == if it.fans == 0 {
+          reasons.get(it.driver).map(other => first_reason(other, has_passed))
+        } else {
+          none
+        }
     }
   }
 
@@ -111,6 +128,7 @@ fn show(
   driver = appeal.stranded
   breakdown = fleet.breakdown(driver)
   needing_ride = fleet.needing_ride(driver)
+  is_open = not viewer.plan.is_over(now)
   can_help =
     is_open and fleet.can_reach(viewer.user_id, driver) and not fleet.must_check_in(viewer.user_id)
   Group {
@@ -122,7 +140,11 @@ fn show(
     without_seat: needing_ride - appeal.proposals.sum(proposal => proposal.fans),
     may_take: if can_help { min(needing_ride, fleet.free_seats(viewer.user_id)) } else { 0 },
     proposals: appeal.proposals,
-    backups: backups_among(appeal.proposals, reasons),
+    backups: backups_among(
+      appeal.proposals,
+      reasons,
+      rescuer => progress.has_probably_passed(viewer.plan, fleet, rescuer, driver, now),
+    ),
     declined: breakdown.declined.map(id => account.name_of(db, id)),
     promises: promises_to(fleet, driver).map(promise => ShownPromise {
       promise,
@@ -138,18 +160,33 @@ fn show(
   }
 }
 
-fn backups_among(proposed: [Proposal], reasons: Map<Text, Reason>) -> Map<Text, Reason> {
+fn backups_among(
+  proposed: [Proposal],
+  reasons: Map<Text, Reason>,
+  has_passed: fn(Text) -> Bool,
+) -> Map<Text, Reason> {
   claim every driver: Text {
     is_backup = proposed.any(it => it.driver == driver and it.fans == 0)
-    result.get(driver) == if is_backup { reasons.get(driver) } else { none }
+    result.get(driver)
+      == if is_backup {
+        reasons.get(driver).map(other => first_reason(other, has_passed(driver)))
+      } else {
+        none
+      }
   }
 
   var backups = Map<Text, Reason>()
   for it in proposed {
-    if it.fans == 0 and reasons.get(it.driver) is some(reason) { backups[it.driver] = reason }
+    if it.fans == 0 and reasons.get(it.driver) is some(reason) {
+      backups[it.driver] = first_reason(reason, has_passed(it.driver))
+    }
   }
 
   backups
+}
+
+fn first_reason(other: Reason, has_passed: Bool) -> Reason {
+  if has_passed and other is not :quiet { :probably_passed } else { other }
 }
 
 fn promises_to(fleet: Convoy, stranded: Str) -> List<Promise> {
@@ -181,10 +218,15 @@ spec fn expected_reason(
   plan: Plan,
   fleet: Convoy,
   now: Moment,
+  stranded: Str,
   proposal: Proposal,
 ) -> Reason? {
   if proposal.fans != 0 { return none }
   if progress.expected_status(plan, fleet, proposal.driver, now) == some(:quiet) { return :quiet }
+  if progress.has_probably_passed(plan, fleet, proposal.driver, stranded, now) {
+    return :probably_passed
+  }
+
   asked = shown.sum(group => proposals.asked_of(group.proposals, proposal.driver))
   if asked == fleet.free_seats(proposal.driver) { return :asked_by_another_group }
   :nearer_cars_are_enough

@@ -173,7 +173,7 @@ test "a car that's added again is told to check in, and is then proposed if it h
 // ## Sharing the seats
 
 // What a group's card says of each car, as in "cy: Asked for 4", and then any advice about a taxi.
-fn card(tab: BrowserTab, name: Str) -> List<Text> {
+pub fn card(tab: BrowserTab, name: Str) -> List<Text> {
   within = "[aria-label=\"{name}'s group\"]"
   cars = tab.texts(css("{within} .proposals strong"))
   badges = tab.texts(css("{within} .proposals .badge:last-child"))
@@ -182,12 +182,12 @@ fn card(tab: BrowserTab, name: Str) -> List<Text> {
 }
 
 // Why each backup on a group's card is one, and then what the card asks of the viewer.
-fn reasons(tab: BrowserTab, name: Str) -> List<Text> {
+pub fn reasons(tab: BrowserTab, name: Str) -> List<Text> {
   within = "[aria-label=\"{name}'s group\"]"
   tab.texts(css("{within} .reason")) + tab.texts(css("{within} .offer p"))
 }
 
-fn taxi_for(fans: Int) -> Text {
+pub fn taxi_for(fans: Int) -> Text {
   "No seat is being offered for {fans} of them. Think about a taxi, or ring round."
 }
 

@@ -7,6 +7,9 @@ pub type Status = not_set_off | on_the_way | quiet | broken_down | arrived
 // Allows for traffic, and for a coffee.
 const grace = 20m
 
+// How long after it's due with a group a car is still expected at any moment.
+const slack = 10m
+
 pub fn status(plan: Plan, fleet: Convoy, driver: Str, now: Moment) -> Status {
   claim result == expected_status(plan, fleet, driver, now)
 
@@ -69,4 +72,30 @@ fn reaching(plan: Plan, car: Car, position: Int, minutes_past: Int) -> Moment? {
   // A car that's heard from after it was due at the next stop is running at least that late.
   due_at_next = leaving + 1m * (plan.leg_after(spot.position) - along)
   max(due_at_next, car.heard_at) + plan.drive(spot.position + 1, position) + 1m * minutes_past
+}
+
+// ## When a car will be with a group
+
+// It's none if the car hasn't set off, or has checked in beyond this stranded driver's group.
+pub fn due(plan: Plan, fleet: Convoy, driver: Str, stranded: Str) -> Moment? {
+  (car, breakdown) = (try fleet.cars.get(driver), try fleet.breakdowns.get(stranded))
+  position = breakdown.report.spot.position
+  if car.position() > position { return none }
+  reaching(plan, car, position, breakdown.report.minutes_along(plan))
+}
+
+pub fn is_overdue(plan: Plan, fleet: Convoy, driver: Str, stranded: Str, now: Moment) -> Bool {
+  due(plan, fleet, driver, stranded) is some(at) and now > at + slack
+}
+
+// A car from further back is only late, since it would have checked in on the way.
+pub fn has_probably_passed(
+  plan: Plan,
+  fleet: Convoy,
+  driver: Str,
+  stranded: Str,
+  now: Moment,
+) -> Bool {
+  fleet.cars.get(driver)?.position() == fleet.breakdowns.get(stranded)?.report.spot.position
+    and is_overdue(plan, fleet, driver, stranded, now)
 }

@@ -110,6 +110,32 @@ test "a pickup puts a car at the group's minutes, whatever the group says afterw
   expect arrival(sample_plan(), fleet.car("sam")) == today_at("12:50")
 }
 
+test "a car is due with a group after the drive to it, or before if it was further along" {
+  var fleet = sam_repaired(sample_plan(), 1, 35, "10:40")
+  (report, expected) = each(
+    (waiting_past(1, 20, 1), "10:25"),
+    (waiting_past(1, none, 1), "10:27"),
+    (waiting_past(1, 45, 1), "10:50"),
+    (waiting_at(2, 1), "10:50"),
+    (waiting_past(3, 5, 1), "11:55"),
+  )
+  strand(edit fleet, "dana", report)
+  expect due(sample_plan(), fleet, "sam", "dana") == today_at(expected)
+}
+
+test "a late word from a car only puts it back for groups at or beyond its next stop" {
+  var fleet = sam_at(1)
+  fleet.update_load("sam", seats(3), today_at("11:00"))
+  (report, expected) = each(
+    (waiting_at(1, 1), "10:00"),
+    (waiting_past(1, 45, 1), "10:45"),
+    (waiting_at(2, 1), "11:00"),
+    (waiting_past(2, 10, 1), "11:10"),
+  )
+  strand(edit fleet, "dana", report)
+  expect due(sample_plan(), fleet, "sam", "dana") == today_at(expected)
+}
+
 type Stop = Int where 0 <= it <= 3
 type Delay = Int where 0 <= it <= 120
 

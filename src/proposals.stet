@@ -6,7 +6,7 @@ import ./progress
 // `fans` is how many the car is asked to take. It's 0 for a backup.
 pub data Proposal { driver: Text, fans: Int }
 
-// The cars to ask on behalf of a stranded driver's group, nearest first.
+// The cars to ask on behalf of a stranded driver's group, in the order of their card.
 pub data Appeal { stranded: Text, proposals: List<Proposal> }
 
 // By driver, the seats that may be asked for, and that no group has asked for yet.
@@ -18,7 +18,8 @@ pub data Asking { appeals: List<Appeal>, unasked: Unasked }
 pub fn propose(plan: Plan, fleet: Convoy, now: Moment) -> Asking {
   claim result.appeals.map(appeal => appeal.stranded) == in_board_order(fleet)
   claim every appeal in result.appeals {
-    appeal.proposals.map(proposal => proposal.driver) == nearest_first(fleet, appeal.stranded)
+    appeal.proposals.map(proposal => proposal.driver)
+      == nearest_first(plan, fleet, now, appeal.stranded)
   }
 
   claim every i, appeal in result.appeals {
@@ -31,7 +32,8 @@ pub fn propose(plan: Plan, fleet: Convoy, now: Moment) -> Asking {
   }
 
   claim every appeal in result.appeals { asks_no_quiet_car(plan, fleet, now, appeal) }
-  claim every appeal in result.appeals { wastes_no_seat(fleet, appeal, result.unasked) }
+  claim every appeal in result.appeals { asks_no_car_gone_by(plan, fleet, now, appeal) }
+  claim every appeal in result.appeals { wastes_no_seat(plan, fleet, now, appeal, result.unasked) }
   claim every appeal in result.appeals {
     appeal.proposals.all_distinct(it => it.driver)
       and (every it in appeal.proposals { fleet.cars.has(it.driver) })
@@ -53,23 +55,29 @@ pub fn propose(plan: Plan, fleet: Convoy, now: Moment) -> Asking {
       seats_of(unasked, driver) == 0 or not is_quiet(plan, fleet, now, driver)
     }
 
-    invariant every appeal in appeals { wastes_no_seat(fleet, appeal, unasked) }
+    invariant every appeal in appeals { wastes_no_seat(plan, fleet, now, appeal, unasked) }
     invariant every i, appeal in appeals { takes_its_share(plan, fleet, now, appeals[..i], appeal) }
 
-    proposals =
-      share_out(edit unasked, nearest_first(fleet, stranded), fleet.needing_ride(stranded))
+    proposals = share_out(
+      edit unasked,
+      nearest_first(plan, fleet, now, stranded),
+      fleet.needing_ride(stranded),
+      driver => progress.has_probably_passed(plan, fleet, driver, stranded, now),
+    )
     appeals.push(Appeal { stranded, proposals })
   }
 
   Asking { appeals, unasked }
 }
 
-pub type Reason = quiet | asked_by_another_group | nearer_cars_are_enough
+pub type Reason = quiet | probably_passed | asked_by_another_group | nearer_cars_are_enough
 
-// By driver, why each car is a backup for any group that lists it and asks it for nothing.
+// By driver, why each car is a backup for any group that lists it and asks it for nothing, unless
+// it has probably passed them.
 pub fn reasons(plan: Plan, fleet: Convoy, now: Moment, unasked: Unasked) -> Map<Text, Reason> {
   claim every driver, _ in fleet.cars {
     result.get(driver) is some(reason)
+      and reason is not :probably_passed
       and (reason is :quiet) == is_quiet(plan, fleet, now, driver)
       and (reason is :quiet
         or (reason is :nearer_cars_are_enough) == (seats_of(unasked, driver) != 0))
@@ -91,7 +99,7 @@ pub fn reasons(plan: Plan, fleet: Convoy, now: Moment, unasked: Unasked) -> Map<
 
 fn seats_of(unasked: Unasked, driver: Str) -> Int { unasked.get(driver) else 0 }
 
-// A group asks for the seats that the earlier groups haven't.
+// A group asks for the seats that the earlier groups haven't, in cars that haven't gone by.
 spec fn takes_its_share(
   plan: Plan,
   fleet: Convoy,
@@ -102,7 +110,11 @@ spec fn takes_its_share(
   fills_in_turn(
     appeal.proposals,
     fleet.needing_ride(appeal.stranded),
-    driver => seats_left(plan, fleet, now, earlier, driver),
+    driver => if has_gone_by(plan, fleet, now, driver, appeal.stranded) {
+      0
+    } else {
+      seats_left(plan, fleet, now, earlier, driver)
+    },
   )
 }
 
@@ -119,10 +131,28 @@ spec fn asks_no_quiet_car(plan: Plan, fleet: Convoy, now: Moment, appeal: Appeal
   every it in appeal.proposals { it.fans == 0 or not is_quiet(plan, fleet, now, it.driver) }
 }
 
+spec fn has_gone_by(plan: Plan, fleet: Convoy, now: Moment, driver: Str, stranded: Str) -> Bool {
+  progress.has_probably_passed(plan, fleet, driver, stranded, now)
+}
+
+spec fn asks_no_car_gone_by(plan: Plan, fleet: Convoy, now: Moment, appeal: Appeal) -> Bool {
+  every it in appeal.proposals {
+    it.fans == 0 or not has_gone_by(plan, fleet, now, it.driver, appeal.stranded)
+  }
+}
+
 // A group is only left short if no car on its list has a seat that could still be asked for.
-spec fn wastes_no_seat(fleet: Convoy, appeal: Appeal, unasked: Unasked) -> Bool {
+spec fn wastes_no_seat(
+  plan: Plan,
+  fleet: Convoy,
+  now: Moment,
+  appeal: Appeal,
+  unasked: Unasked,
+) -> Bool {
   appeal.proposals.sum(it => it.fans) == fleet.needing_ride(appeal.stranded)
-    or (every it in appeal.proposals { seats_of(unasked, it.driver) == 0 })
+    or (every it in appeal.proposals {
+      seats_of(unasked, it.driver) == 0 or has_gone_by(plan, fleet, now, it.driver, appeal.stranded)
+    })
 }
 
 pub spec fn asked_of(proposals: [Proposal], driver: Str) -> Int {
@@ -147,12 +177,22 @@ spec fn fills_in_turn(proposals: [Proposal], needed: Int, room: fn(Text) -> Int)
   fits and wastes_none and is_in_order
 }
 
-// Fills each car in turn.
-fn share_out(edit unasked: Unasked, drivers: [Text], needed: Int) -> List<Proposal> {
+// Fills each car in turn, but leaves the seats of one that has passed for other groups.
+fn share_out(
+  edit unasked: Unasked,
+  drivers: [Text],
+  needed: Int,
+  has_passed: fn(Text) -> Bool,
+) -> List<Proposal> {
   proved require needed >= 0 and drivers.all_distinct(driver => driver)
   proved require every driver: Text { seats_of(unasked, driver) >= 0 }
   claim result.map(it => it.driver) == drivers
-  claim fills_in_turn(result, needed, driver => seats_of(old unasked, driver))
+  claim fills_in_turn(result, needed, driver => if has_passed(driver) {
+    0
+  } else {
+    seats_of(old unasked, driver)
+  })
+
   claim every driver: Text {
     0 <= seats_of(unasked, driver)
       and seats_of(unasked, driver) == seats_of(old unasked, driver) - asked_of(result, driver)
@@ -166,7 +206,7 @@ fn share_out(edit unasked: Unasked, drivers: [Text], needed: Int) -> List<Propos
     }
 
     room = seats_of(unasked, driver)
-    fans = min(left, room)
+    fans = if has_passed(driver) { 0 } else { min(left, room) }
     proposals.push(Proposal { driver, fans })
     unasked[driver] = room - fans
     left -= fans
@@ -195,7 +235,7 @@ fn in_board_order(fleet: Convoy) -> List<Text> {
 }
 
 // The cars to list for a stranded driver's group, whether or not they're asked for seats.
-fn nearest_first(fleet: Convoy, stranded: Str) -> List<Text> {
+fn nearest_first(plan: Plan, fleet: Convoy, now: Moment, stranded: Str) -> List<Text> {
   // A car that has checked in beyond the breakdown is never proposed.
   claim every driver in result {
     fleet.cars.get(driver) is some(car)
@@ -222,15 +262,27 @@ fn nearest_first(fleet: Convoy, stranded: Str) -> List<Text> {
 
   claim result.all_distinct(driver => driver)
 
-  // The nearest come first: no car is listed after one that it's ahead of.
+  // Those that have probably passed come last. Otherwise the nearest come first: no car is listed
+  // after one that it's ahead of.
   claim every later in 0..result.size {
     every earlier in 0..later {
-      position_of(fleet, result[earlier]) >= position_of(fleet, result[later])
+      later_has_gone_by = has_gone_by(plan, fleet, now, result[later], stranded)
+      if has_gone_by(plan, fleet, now, result[earlier], stranded) == later_has_gone_by {
+        position_of(fleet, result[earlier]) >= position_of(fleet, result[later])
+      } else {
+        later_has_gone_by
+      }
     }
   }
 
   helpers = fleet.cars.keys().filter(driver => could_help(fleet, driver, stranded))
-  helpers.sorted_by(driver => (-position_of(fleet, driver), tie_break(fleet, driver, stranded)))
+  helpers.sorted_by(
+    driver => (
+      progress.has_probably_passed(plan, fleet, driver, stranded, now),
+      -position_of(fleet, driver),
+      tie_break(fleet, driver, stranded),
+    )
+  )
 }
 
 // The rule in NOTES.md, written apart from `could_help`, so that a slip there isn't in both.

@@ -1,9 +1,9 @@
-import ./fixtures { add_car_at, sample_plan, seats, strand, today_at, waiting_at }
+import ./fixtures { add_car_at, sample_plan, seats, strand, today_at, waiting_at, waiting_past }
 
-// This asks as of the convoy's departure, when no car can be quiet.
-pub fn proposed_to(fleet: Convoy, stranded: Str) -> List<Proposal> {
+// With no time, this asks as of the convoy's departure, when no car can be quiet.
+pub fn proposed_to(fleet: Convoy, stranded: Str, now: Moment? = none) -> List<Proposal> {
   plan = sample_plan()
-  propose(plan, fleet, plan.departure).appeals
+  propose(plan, fleet, now else plan.departure).appeals
     .filter(it => it.stranded == stranded)
     .flat_map(it => it.proposals)
 }
@@ -146,4 +146,38 @@ test "a car that hasn't set off is asked until the very moment that it goes quie
   strand(edit fleet, "dana", waiting_at(1, 3))
   times = [today_at("09:50"), today_at("09:50") + 1ms]
   expect times.map(now => propose(sample_plan(), fleet, now).appeals[0].proposals[0].fans) == [3, 0]
+}
+
+// ## Cars that have probably passed
+
+fn asked_at(fleet: Convoy, now: Moment, stranded: Str = "dana") -> List<Text> {
+  proposed_to(fleet, stranded, now).map(proposal => "{proposal.driver} {proposal.fans}")
+}
+
+test "a car is asked until ten minutes after it's due, and then goes behind even one at home" {
+  var fleet = Convoy()
+  add_car_at(edit fleet, "near", 1, 2)
+  add_car_at(edit fleet, "far", 0, 2)
+  add_car_at(edit fleet, "at-home", none, 2)
+  fleet.update_load("at-home", seats(2), today_at("10:20"))
+  strand(edit fleet, "dana", waiting_past(1, 20, 3))
+  expect asked_at(fleet, today_at("10:30")) == ["near 2", "far 1", "at-home 0"]
+  expect asked_at(fleet, today_at("10:30") + 1us) == ["far 2", "at-home 1", "near 0"]
+}
+
+test "a car from an earlier stop is still asked when it's overdue" {
+  var fleet = Convoy()
+  add_car_at(edit fleet, "sam", 0, 2)
+  strand(edit fleet, "dana", each(waiting_at(1, 2), waiting_past(1, 0, 2)))
+  expect progress.is_overdue(sample_plan(), fleet, "sam", "dana", today_at("10:45"))
+  expect asked_at(fleet, today_at("10:45")) == ["sam 2"]
+}
+
+test "a car that has probably passed one group is asked by another on the same stretch" {
+  var fleet = Convoy()
+  add_car_at(edit fleet, "sam", 1, 2)
+  strand(edit fleet, "eve", waiting_past(1, 5, 2))
+  strand(edit fleet, "dana", waiting_past(1, 40, 2))
+  expect asked_at(fleet, today_at("10:30"), stranded: "eve") == ["sam 0"]
+  expect asked_at(fleet, today_at("10:30")) == ["sam 2"]
 }

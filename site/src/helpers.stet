@@ -136,6 +136,7 @@ pub view Proposals(plan: Plan, board: Board, group: Group) {
 
 table explain(reason: Reason) -> Str {
   :quiet                  => "Not asked while it's quiet."
+  :probably_passed        => "It has probably passed them."
   :asked_by_another_group => "All its seats are asked for by another group."
   :nearer_cars_are_enough => "Nearer cars are enough."
 }

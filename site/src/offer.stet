@@ -48,6 +48,7 @@ pub view Offer(trip_id: Text, group: Group, me: ShownCar) {
 
 table explain(reason: Reason) -> Str {
   :quiet                  => "Your car has gone quiet, so it's only a backup, but you can still help."
+  :probably_passed        => "You've probably passed them, so you're only a backup, but you can still help."
   :asked_by_another_group => "All your seats are asked for by another group, but you can help here instead."
   :nearer_cars_are_enough => "Nearer cars are enough, but you can help too."
 }
