@@ -90,6 +90,7 @@ fn pry(outsider: TestClient, dana: Driver, sam: Driver) {
   for call in [
     Server.pickups.accept(trip, request, 1),
     Server.pickups.decline(trip, request),
+    Server.pickups.still_coming(trip, sam.id, request),
     Server.pickups.confirm(trip, promise, 1),
     Server.pickups.call_off(trip, promise),
   ] {
@@ -178,6 +179,7 @@ fn go_through_a_rescue(stranded: Driver, rescuer: Driver) {
   stranded.break_down(waiting_at(1, 4))
   moving = Edit.of(waiting_at(1, 4), waiting_at(2, 4))
   _ = stranded.client.send(Server.breakdowns.update(trip, stranded.id, route, moving))
+  rescuer.client.send(rescuer.still_coming())
   rescuer.client.send(Server.pickups.decline(trip, Seen.of(rescuer.group().request)))
   rescuer.accept(1)
   rescuer.client.send(Server.pickups.call_off(trip, rescuer.first_promise()))

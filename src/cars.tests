@@ -63,6 +63,10 @@ pub fn Driver.accepting(self, fans: Fans) -> ExportCall<()> {
 
 pub fn Driver.accept(self, fans: Fans) { @client.send(@accepting(fans)) }
 
+pub fn Driver.still_coming(self) -> ExportCall<()> {
+  Server.pickups.still_coming(@trip, @id, Seen.of(@group().request))
+}
+
 pub fn Driver.first_promise(self) -> Seen<Promise> { Seen.of(@group().promises[0].promise) }
 
 // Every call that acts for this car.

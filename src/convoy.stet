@@ -58,8 +58,15 @@ pub fn Car.has_passed(self, spot: Spot) -> Bool {
   @position() > spot.position or (@sighting is some(seen) and seen.spot.is_beyond(spot))
 }
 
-// `declined` lists the drivers who can't help, and so aren't proposed.
-pub data Breakdown { id: Text, report: Report, reported_at: Moment, declined: List<Text> = [] }
+// `declined` lists the drivers who can't help, and so aren't proposed. `still_coming` has, by
+// driver, when each last said that their car has yet to get here.
+pub data Breakdown {
+  id: Text,
+  report: Report,
+  reported_at: Moment,
+  declined: List<Text> = [],
+  still_coming: Map<Text, Moment> = Map(),
+}
 
 // Seats that one driver has promised to another's group, who aren't aboard yet.
 pub data Pickup { rescuer: Text, stranded: Text, fans: Fans }
@@ -161,6 +168,11 @@ pub fn Convoy.breakdown(self, driver: Str) -> Breakdown {
 // A car that left midway and was added again may be beyond any group, until it says where it is.
 pub fn Convoy.must_check_in(self, driver: Str) -> Bool {
   @left_midway.has(driver) and @cars.get(driver)?.check_ins.is_empty() == true
+}
+
+// When this driver last said that they have yet to get to this group, since it last moved.
+pub fn Convoy.said_still_coming(self, rescuer: Str, stranded: Str) -> Moment? {
+  (try @breakdowns.get(stranded)).still_coming.get(rescuer)
 }
 
 // How many of the route's stops its positions depend on. A breakdown needs the stop after it too.

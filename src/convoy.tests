@@ -76,6 +76,17 @@ test "a car that has passed or broken down can't accept, even its own group" {
   expect fleet.accept(each("raj", "eve", "dana", "nobody"), "dana", 1, later()) fails _
 }
 
+test "a car that has passed, broken down or must check in can't be still coming" {
+  var fleet = rescue_under_way()
+  add_car_at(edit fleet, "raj", 3, 6)
+  strand(edit fleet, "eve", waiting_at(1, 1))
+  add_car_at(edit fleet, "kim", 1, 1)
+  fleet.remove_car("kim")
+  add_car_at(edit fleet, "kim", none, 1)
+  (driver, why) = each(("raj", "beyond"), ("eve", "broken down"), ("kim", "Check in first"))
+  expect fleet.say_still_coming(driver, "dana", later()) fails e and e.message.contains(why)
+}
+
 test "a car can't drive past its pickup, or give the promised seats away" {
   var fleet = rescue_under_way()
   expect fleet.check_in("sam", 3, seats(3), later()) fails e

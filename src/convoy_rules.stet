@@ -9,7 +9,8 @@ pub fn is_allowed(was: Convoy, now: Convoy, user_id: Str, is_organizer: Bool) ->
     and (is_organizer
       or (changes_only_own_car(was, now, user_id)
         and ends_only_own_pickups(was, now, user_id)
-        and declines_only_for_self(was, now, user_id)))
+        and declines_only_for_self(was, now, user_id)
+        and is_coming_only_for_self(was, now, user_id)))
 }
 
 // Rules 11 to 13 in NOTES.md, said of all drivers and not just of those that the code looks at.
@@ -36,6 +37,12 @@ pub spec fn is_fair(was: Convoy, now: Convoy, user_id: Str, is_organizer: Bool) 
         or user_id == stranded
         or has_declined(was, rescuer, stranded)
         or not has_declined(now, rescuer, stranded)
+    })
+    and (every rescuer: Text, stranded: Text {
+      is_organizer
+        or user_id == rescuer
+        or now.said_still_coming(rescuer, stranded) is none
+        or now.said_still_coming(rescuer, stranded) == was.said_still_coming(rescuer, stranded)
     })
 }
 
@@ -67,6 +74,15 @@ fn declines_only_for_self(was: Convoy, now: Convoy, user_id: Str) -> Bool {
   now.breakdowns.all((stranded, breakdown) => {
     stranded == user_id or breakdown.declined.all(rescuer => {
       rescuer == user_id or was.breakdowns.get(stranded)?.declined.has(rescuer) == true
+    })
+  })
+}
+
+// Nobody else knows that a car is still coming, not even the group that's waiting for it.
+fn is_coming_only_for_self(was: Convoy, now: Convoy, user_id: Str) -> Bool {
+  now.breakdowns.all((stranded, breakdown) => {
+    breakdown.still_coming.all((rescuer, at) => {
+      rescuer == user_id or was.said_still_coming(rescuer, stranded) == some(at)
     })
   })
 }

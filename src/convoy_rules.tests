@@ -20,6 +20,7 @@ type Deed =
   | move(Place, Few, is_on_road: Bool)
   | resume(Few)
   | accept(Who, Few)
+  | still_coming(Who)
   | confirm_own(Who, Few)
   | confirm_theirs(Who, Few)
   | call_off_own(Who)
@@ -38,6 +39,7 @@ fn do(edit fleet: Convoy, me: Str, deed: Deed, step: Int) {
     :move(place, count, is_on_road) => fleet.change_report(me, waiting_at(place, count, is_on_road))
     :resume(count) => fleet.resume(sample_plan(), me, seats(count), now)
     :accept(other, count) => fleet.accept(me, other.name, count, now)
+    :still_coming(other) => fleet.say_still_coming(me, other.name, now)
     :confirm_own(other, count) => fleet.confirm_aboard(sample_plan(), me, other.name, count, now)
     :confirm_theirs(other, count) => fleet.confirm_aboard(sample_plan(), other.name, me, count, now)
     :call_off_own(other) => fleet.decline(me, other.name)

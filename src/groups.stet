@@ -16,6 +16,7 @@ pub data ShownRescue { name: Text, fans: Int, at: Moment }
 
 // `may_take` is the most that the viewer could accept, and `without_seat` is how many would be left
 // even if every proposal were accepted. `backups` says, by driver, why a car isn't asked for seats.
+// `overdue` lists the drivers who should have been here by now.
 pub data Group {
   key driver: Text,
   request: Request,
@@ -26,6 +27,7 @@ pub data Group {
   may_take: Int,
   proposals: List<Proposal>,
   backups: Map<Text, Reason>,
+  overdue: List<Text>,
   declined: List<Text>,
   promises: List<ShownPromise>,
   rescues: List<ShownRescue>,
@@ -145,6 +147,11 @@ fn show(
       reasons,
       rescuer => progress.has_probably_passed(viewer.plan, fleet, rescuer, driver, now),
     ),
+    overdue: fleet.cars.keys().filter(rescuer => {
+      is_open
+        and fleet.can_reach(rescuer, driver)
+        and progress.is_overdue(viewer.plan, fleet, rescuer, driver, now)
+    }),
     declined: breakdown.declined.map(id => account.name_of(db, id)),
     promises: promises_to(fleet, driver).map(promise => ShownPromise {
       promise,

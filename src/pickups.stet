@@ -51,6 +51,21 @@ export mutation decline(user: User, edit db: State, now: Now, trip_id: Text, see
   })
 }
 
+export mutation still_coming(
+  user: User,
+  edit db: State,
+  now: Now,
+  trip_id: Text,
+  driver: Text,
+  seen: Seen<Request>,
+) {
+  viewer = access.viewer_acting_for(db, user, trip_id, driver)
+  changes.make(edit db, viewer, now, fleet => {
+    check_request(fleet, seen)
+    fleet.say_still_coming(driver, seen.value.stranded, now)
+  })
+}
+
 // All the seats that one car has promised to one group. `earlier_rescues` tells it from a promise
 // that the same car has already kept to them, so that a screen that's behind can't confirm both.
 pub data Promise {

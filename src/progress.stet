@@ -81,7 +81,8 @@ pub fn due(plan: Plan, fleet: Convoy, driver: Str, stranded: Str) -> Moment? {
   (car, breakdown) = (try fleet.cars.get(driver), try fleet.breakdowns.get(stranded))
   position = breakdown.report.spot.position
   if car.position() > position { return none }
-  reaching(plan, car, position, breakdown.report.minutes_along(plan))
+  by_the_plan = try reaching(plan, car, position, breakdown.report.minutes_along(plan))
+  max(by_the_plan, fleet.said_still_coming(driver, stranded) else by_the_plan)
 }
 
 pub fn is_overdue(plan: Plan, fleet: Convoy, driver: Str, stranded: Str, now: Moment) -> Bool {

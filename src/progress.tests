@@ -136,6 +136,36 @@ test "a late word from a car only puts it back for groups at or beyond its next 
   expect due(sample_plan(), fleet, "sam", "dana") == today_at(expected)
 }
 
+test "a car that's still coming is due no earlier than that, with that group alone, until it moves" {
+  var fleet = sam_at(1)
+  for stranded in ["dana", "eve"] { strand(edit fleet, stranded, waiting_past(1, 20, 2)) }
+  plan = sample_plan()
+  fleet.say_still_coming("sam", "dana", today_at("10:05"))
+  expect due(plan, fleet, "sam", "dana") == today_at("10:20")
+
+  if each(false, true) {
+    fleet.say_still_coming("sam", "dana", today_at("10:35"))
+  } else {
+    fleet.accept("sam", "dana", 1, today_at("10:35"))
+  }
+
+  expect fleet.car("sam").heard_at == today_at("10:35")
+  expect due(plan, fleet, "sam", "eve") == today_at("10:20")
+  fleet.change_report("dana", waiting_past(1, 10, 1))
+  expect due(plan, fleet, "sam", "dana") == today_at("10:35")
+
+  fleet.change_report("dana", waiting_at(2, 1))
+  fleet.change_report("dana", waiting_past(1, 10, 1))
+  expect due(plan, fleet, "sam", "dana") == today_at("10:10")
+}
+
+test "a car that hasn't set off has no due time, even if it's coming" {
+  var fleet = sam_at(none)
+  strand(edit fleet, "dana", waiting_at(0, 2))
+  fleet.accept("sam", "dana", 1, today_at("10:35"))
+  expect due(sample_plan(), fleet, "sam", "dana") is none
+}
+
 type Stop = Int where 0 <= it <= 3
 type Delay = Int where 0 <= it <= 120
 

@@ -1,11 +1,12 @@
 // When cars will reach a group, as the people in a rescue see it. The convoy sets off at 09:30 for
 // a 13:00 kickoff. Keele is 30 minutes on, and the legs after it take 45, 60 and 40.
-import calls { Seen }
+import calls { Edit, Seen }
+import tasks
 import test_tabs { css }
 import server/scenarios { TestClient, wait }
 import ./breakdowns
 import ./cars { Driver, driver_of }
-import ./fixtures { seats, today_at, waiting_at, waiting_past }
+import ./fixtures { sample_plan, seats, today_at, waiting_at, waiting_past }
 import ./groups { card, reasons, taxi_for }
 import ./main { play }
 import ./pickups
@@ -113,7 +114,77 @@ test "a car that's repaired further along a group's stretch has probably passed,
     anns = Seen.of(bo.board().groups[1].request)
     expect bo.client.send(Server.pickups.accept(bo.trip, anns, 1)) fails e
       and e.message.contains("beyond")
+    expect bo.client.send(Server.pickups.still_coming(bo.trip, bo.id, anns)) fails e
+      and e.message.contains("beyond")
     tab.click("Pick up 2")
     expect tab.texts(css(".promises strong")) == ["bo is fetching 2"]
+  })
+}
+
+// ## Still coming
+
+test "a driver who is still coming is asked again, for ten minutes" {
+  play(() => {
+    PastKeele { admin, trip, sam, raj, eve } = sam_is_past_keele()
+    wait_until("10:31")
+    (tab, office) = (raj.open_board(), admin.open_tab("/trips/{trip}"))
+    for other in [sam, eve] {
+      expect not other.open_board().screen().contains("Still coming")
+    }
+
+    tab.click("Still coming")
+    expect card(tab, "sam") == ["raj: Asked for 2", "eve: Asked for 3"]
+    expect not tab.is_visible("Still coming")
+
+    wait_until("10:40")
+    expect card(tab, "sam") == ["raj: Asked for 2", "eve: Asked for 3"]
+    wait_until("10:42")
+    expect card(tab, "sam") == ["eve: Asked for 3", "raj: Backup", taxi_for(2)]
+    expect not office.is_visible("Still coming: eve")
+    office.click("Still coming: raj")
+    expect card(office, "sam") == ["raj: Asked for 2", "eve: Asked for 3"]
+  })
+}
+
+test "nobody else answers for a driver, and nor does one who is beyond the group" {
+  play(() => {
+    PastKeele { admin, trip, sam, raj, eve } = sam_is_past_keele()
+    for other in [copy sam, copy eve] {
+      expect other.client.send(raj.still_coming()) fails e and e.kind is :forbidden
+    }
+
+    tom = driver_of(admin, trip, "tom", seats(4))
+    tom.check_in(2)
+    expect tom.client.send(tom.still_coming()) fails e and e.message.contains("beyond")
+    eve.client.send(eve.still_coming())  // She's early.
+    expect card(sam.open_board(), "sam") == ["eve: Asked for 3", "raj: Backup", taxi_for(2)]
+  })
+}
+
+test "an answer that races a move isn't counted for the new place" {
+  play(() => {
+    PastKeele { trip, sam, raj, .. } = sam_is_past_keele()
+    (answering, route) = (raj.still_coming(), Seen.of(sample_plan().stop_ids()))
+    moving =
+      Server.breakdowns.update(trip, sam.id, route, Edit.of(sam.group().report, waiting_at(1, 5)))
+    simulate(only: [], () => {
+      replies = tasks.map_index(2, i => {
+        if i == 0 { raj.client.post_call(answering) } else { sam.client.post_call(moving) }
+      })
+
+      expect replies[0].status() == 200 or replies[0].contains("They've moved")
+      expect replies[1].status() == 200 and sam.group().overdue == [copy raj.id]
+    })
+  })
+}
+
+test "a driver whose seats are all promised can say that they're still coming" {
+  play(() => {
+    PastKeele { admin, trip, raj, .. } = sam_is_past_keele()
+    raj.accept(2)
+    wait_until("10:42")
+    (client, button) = each((copy raj.client, "Still coming"), (admin, "Still coming: raj"))
+    client.open_tab("/trips/{trip}").click(button)
+    expect raj.group().overdue.is_empty()
   })
 }

@@ -93,6 +93,13 @@ test "only the two drivers or an organizer stop a car from being proposed" {
   expect allowed_to(fleet => fleet.decline("raj", "dana")) == "dana raj olive"
 }
 
+test "only its driver or an organizer says that a car is still coming" {
+  // This is when Raj was last heard from, so his car doesn't change, and only the group does.
+  expect allowed_to(fleet => fleet.say_still_coming("raj", "dana", today_at("10:00")))
+    == "raj olive"
+  expect allowed_to(fleet => fleet.say_still_coming("raj", "dana", later())) == "raj olive"
+}
+
 test "only an organizer deletes a convoy" {
   user_id = each("sam", "olive")
   expect is_allowed(user_id, db => db.convoys.remove("away")) == (user_id == "olive")

@@ -3,11 +3,16 @@ import icons { Icon }
 import locale
 import ../../share/plan { Plan }
 import ../../src/board { Board, ShownCar }
+import ../../src/groups { Group }
 import ../../src/progress { Status }
 
 pub fn car_of(board: Board, driver: Str) -> ShownCar {
   board.cars.first_where(car => car.driver == driver)
     else panic("the board has every car that it names")
+}
+
+pub fn is_fetching(group: Group, car: ShownCar) -> Bool {
+  group.promises.any(shown => shown.promise.rescuer == car.driver)
 }
 
 pub table status_label(status: Status) -> Str {

@@ -39,7 +39,7 @@ pub view GroupCard(trip: ShownTrip, board: Board, group: Group) {
       }
       <Promises trip={trip} board={board} group={group}/>
       if not trip.is_over {
-        <Proposals plan={trip.plan} board={board} group={group}/>
+        <Proposals trip={trip} board={board} group={group}/>
       }
       <Rescues group={group}/>
       if @car.may_act { <GroupButtons trip={trip} car={@car} group={group}/> }

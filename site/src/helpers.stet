@@ -9,9 +9,10 @@ import ../../src/groups { Group, ShownPromise }
 import ../../src/pickups
 import ../../src/proposals { Reason }
 import ../../src/trips { ShownTrip }
-import ./car_parts { CallLink, StatusBadge, car_of, free_seats, last_seen }
+import ./car_parts { CallLink, StatusBadge, car_of, free_seats, is_fetching, last_seen }
 import ./layout { Buttons }
 import ./stepper { Stepper }
+import ./still_coming { StillComing, may_say_still_coming }
 
 pub view Promises(trip: ShownTrip, board: Board, group: Group) {
   if not group.promises.is_empty() {
@@ -22,6 +23,7 @@ pub view Promises(trip: ShownTrip, board: Board, group: Group) {
           <PromiseRow
             key={shown.promise.rescuer}
             trip={trip}
+            group={group}
             car={car_of(board, shown.promise.rescuer)}
             shown={shown}
           />
@@ -31,7 +33,7 @@ pub view Promises(trip: ShownTrip, board: Board, group: Group) {
   }
 }
 
-view PromiseRow(trip: ShownTrip, car: ShownCar, shown: ShownPromise) {
+view PromiseRow(trip: ShownTrip, group: Group, car: ShownCar, shown: ShownPromise) {
   live decision = calls.deciding_on(shown.promise)
   var is_confirming = false
 
@@ -64,6 +66,9 @@ view PromiseRow(trip: ShownTrip, car: ShownCar, shown: ShownPromise) {
         >
           "They're aboard"
         </button>
+        if may_say_still_coming(group, car) {
+          <StillComing trip_id={trip.id} group={group} car={car}/>
+        }
         <button class="ghost" aria-label="Call off {car.name}'s pickup" on.click={await call_off()}>
           "Call off"
         </button>
@@ -97,7 +102,7 @@ view AboardDialog(name: Text, promised: Int, on.confirm: Int, on.close) {
   </dialog.Dialog>
 }
 
-pub view Proposals(plan: Plan, board: Board, group: Group) {
+pub view Proposals(trip: ShownTrip, board: Board, group: Group) {
   if not group.proposals.is_empty() {
     <div>
       <h4>"Cars that could help, nearest first"</h4>
@@ -106,8 +111,8 @@ pub view Proposals(plan: Plan, board: Board, group: Group) {
           car = car_of(board, proposal.driver)
           <li>
             <div class="about">
-              <strong>"{car.name} · {distance(plan, car, group.report.spot)}"</strong>
-              <small>"{last_seen(plan, car)} · {free_seats(car.free_seats)}"</small>
+              <strong>"{car.name} · {distance(trip.plan, car, group.report.spot)}"</strong>
+              <small>"{last_seen(trip.plan, car)} · {free_seats(car.free_seats)}"</small>
               if group.backups.get(proposal.driver) is some(reason) {
                 <small class="reason">{explain(reason)}</small>
               }
@@ -119,6 +124,13 @@ pub view Proposals(plan: Plan, board: Board, group: Group) {
               </span>
             </div>
             <CallLink car={car}/>
+
+            // A driver's own request has this button, and so does a promise.
+            if may_say_still_coming(group, car)
+                and not car.is_mine
+                and not is_fetching(group, car) {
+              <div class="actions"><StillComing trip_id={trip.id} group={group} car={car}/></div>
+            }
           </li>
         }
       </ol>

@@ -4,7 +4,9 @@ import ../../src/board { ShownCar }
 import ../../src/groups { Group }
 import ../../src/pickups
 import ../../src/proposals { Reason }
+import ./car_parts { is_fetching }
 import ./stepper { Stepper }
+import ./still_coming { StillComing, may_say_still_coming }
 
 pub view Offer(trip_id: Text, group: Group, me: ShownCar) {
   live asked = group.proposals.first_where(proposal => proposal.driver == me.driver)?.fans
@@ -36,8 +38,10 @@ pub view Offer(trip_id: Text, group: Group, me: ShownCar) {
       <button class="primary" on.click={await Server.pickups.accept(trip_id, @request.seen, @fans)}>
         "Pick up {@fans}"
       </button>
-      if @asked is not none
-          and not group.promises.any(shown => shown.promise.rescuer == me.driver) {
+      if may_say_still_coming(group, me) and not is_fetching(group, me) {
+        <StillComing trip_id={trip_id} group={group} car={me}/>
+      }
+      if @asked is not none and not is_fetching(group, me) {
         <button on.click={await Server.pickups.decline(trip_id, @request.seen)}>
           "Can't help"
         </button>

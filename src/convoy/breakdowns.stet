@@ -32,11 +32,16 @@ pub fn Convoy.change_report(edit self, driver: Str, report: Report) {
   claim if succeeds {
     (old @breakdowns).get(driver) is some(was)
       and @breakdowns.get(driver) is some(changed)
-      and changed == Breakdown { ..was, report, declined: changed.declined }
+      and changed == Breakdown {
+        ..was,
+        report,
+        declined: changed.declined,
+        still_coming: changed.still_coming,
+      }
       and if report.spot == was.report.spot {
-        changed.declined == was.declined
+        changed.declined == was.declined and changed.still_coming == was.still_coming
       } else {
-        changed.declined.is_empty()
+        changed.declined.is_empty() and changed.still_coming.is_empty()
       }
   }
 
@@ -59,8 +64,12 @@ pub fn Convoy.change_report(edit self, driver: Str, report: Report) {
     )
   }
 
-  // A driver who couldn't help at the old spot may be able to at the new one.
-  if report.spot != breakdown.report.spot { breakdown.declined.clear() }
+  // What drivers said of the old spot may not be true of the new one.
+  if report.spot != breakdown.report.spot {
+    breakdown.declined.clear()
+    breakdown.still_coming.clear()
+  }
+
   @breakdowns[driver] = Breakdown { ..breakdown, report }
   @pickups = still_possible(@pickups, @cars, @breakdowns)
 }

@@ -73,26 +73,42 @@ pub fn Convoy.accept(edit self, rescuer: Str, stranded: Str, fans: Fans, now: Mo
   }
 
   // A promise takes nobody off the roadside, and fills no seat.
-  claim identical(@breakdowns, old @breakdowns) and keeps_other_cars(old self, self, rescuer)
-  claim if succeeds {
-    (old @cars).get(rescuer) is some(was) and @cars.get(rescuer) == Car { ..was, heard_at: now }
-  }
+  claim keeps_other_cars(old self, self, rescuer) and keeps_other_groups(old self, self, stranded)
+  claim if succeeds { is_heard_coming(old self, self, rescuer, stranded, now) }
 
   // Unlike the other changes, this one isn't open to an organizer who stands in for the driver.
   claim convoy_rules.is_fair(old self, self, rescuer, false)
 
-  car = @running_car(rescuer)
-  if car.has_passed(@breakdown(stranded).report.spot) {
+  @check_can_come(rescuer, stranded)
+  check_room(fans, @free_seats(rescuer), @needing_ride(stranded))
+  @say_still_coming(rescuer, stranded, now)
+  @pickups.push(Pickup { rescuer, stranded, fans })
+}
+
+// A driver's word that they have yet to get to a group, which counts for more than a guess.
+pub fn Convoy.say_still_coming(edit self, rescuer: Str, stranded: Str, now: Moment) {
+  claim succeeds == old (@can_reach(rescuer, stranded) and not @must_check_in(rescuer))
+  claim if succeeds { is_heard_coming(old self, self, rescuer, stranded, now) }
+  claim @pickups == old @pickups
+  claim keeps_other_cars(old self, self, rescuer) and keeps_other_groups(old self, self, stranded)
+  claim is_open_to(old self, self, rescuer)
+
+  @check_can_come(rescuer, stranded)
+  var car = @car(rescuer), breakdown = @breakdown(stranded)
+  car.heard_at = now
+  breakdown.still_coming[rescuer] = now
+  @cars[rescuer] = car
+  @breakdowns[stranded] = breakdown
+}
+
+fn Convoy.check_can_come(self, rescuer: Str, stranded: Str) {
+  if @running_car(rescuer).has_passed(@breakdown(stranded).report.spot) {
     fail calls.invalid("You've already checked in beyond where they're waiting.")
   }
 
   if @must_check_in(rescuer) {
     fail calls.invalid("Check in first, so that the board knows where you are.")
   }
-
-  check_room(fans, @free_seats(rescuer), @needing_ride(stranded))
-  @cars[rescuer] = Car { ..car, heard_at: now }
-  @pickups.push(Pickup { rescuer, stranded, fans })
 }
 
 fn check_room(fans: Int, free_seats: Int, needing_ride: Int) {

@@ -114,6 +114,20 @@ spec fn is_seen_at(
     }
 }
 
+// The car was heard from, and this group has its word that it's still coming. Nothing else about
+// either has changed.
+spec fn is_heard_coming(was: Convoy, now: Convoy, rescuer: Str, stranded: Str, at: Moment) -> Bool {
+  was.cars.get(rescuer) is some(car)
+    and now.cars.get(rescuer) == Car { ..car, heard_at: at }
+    and was.breakdowns.get(stranded) is some(before)
+    and now.breakdowns.get(stranded) is some(after)
+    and after == Breakdown { ..before, still_coming: after.still_coming }
+    and (every driver: Text {
+      after.still_coming.get(driver)
+        == if driver == rescuer { some(at) } else { before.still_coming.get(driver) }
+    })
+}
+
 // This car has no promise to a group that's further back than this one.
 spec fn is_next_pickup(convoy: Convoy, rescuer: Str, stranded: Str) -> Bool {
   every it in convoy.pickups {
