@@ -5,18 +5,19 @@ import ./access { Viewer }
 import ./account
 import ./convoy { Convoy }
 import ./pickups { Promise, Request }
-import ./progress
+import ./progress { Times }
 import ./proposals { Appeal, Proposal, Reason }
 import ./state { State }
 
-pub data ShownPromise { promise: Promise, may_settle: Bool }
+pub data ShownPromise { promise: Promise, may_settle: Bool, times: Times? }
 
 // This has a name, since the car may have left the convoy since.
 pub data ShownRescue { name: Text, fans: Int, at: Moment }
 
 // `may_take` is the most that the viewer could accept, and `without_seat` is how many would be left
 // even if every proposal were accepted. `backups` says, by driver, why a car isn't asked for seats.
-// `overdue` lists the drivers who should have been here by now.
+// `overdue` lists the drivers who should have been here by now. `times` has, by driver, those to
+// show for a listed car or in the viewer's request.
 pub data Group {
   key driver: Text,
   request: Request,
@@ -24,10 +25,12 @@ pub data Group {
   reported_at: Moment,
   needing_ride: Int,
   without_seat: Int,
+  missing_kickoff: Int,
   may_take: Int,
   proposals: List<Proposal>,
   backups: Map<Text, Reason>,
   overdue: List<Text>,
+  times: Map<Text, Times>,
   declined: List<Text>,
   promises: List<ShownPromise>,
   rescues: List<ShownRescue>,
@@ -133,6 +136,16 @@ fn show(
   is_open = not viewer.plan.is_over(now)
   can_help =
     is_open and fleet.can_reach(viewer.user_id, driver) and not fleet.must_check_in(viewer.user_id)
+  promises = promises_to(fleet, driver).map(promise => ShownPromise {
+    promise,
+    may_settle: is_open and viewer.may_settle(promise.rescuer, driver),
+    times: progress.times(viewer.plan, fleet, promise.rescuer, driver, now),
+  })
+
+  // A driver who isn't being asked may still want to know how long it would take.
+  var wanting_times = appeal.proposals.map(proposal => proposal.driver)
+  if can_help { wanting_times.push(viewer.user_id) }
+  times = times_among(viewer.plan, fleet, wanting_times, driver, now)
   Group {
     driver,
     request: pickups.request_of(fleet, driver),
@@ -140,6 +153,8 @@ fn show(
     reported_at: breakdown.reported_at,
     needing_ride,
     without_seat: needing_ride - appeal.proposals.sum(proposal => proposal.fans),
+    missing_kickoff: promises.sum(it => if it.times?.is_late == true { it.promise.fans } else { 0 })
+      + appeal.proposals.sum(it => if times.get(it.driver)?.is_late == true { it.fans } else { 0 }),
     may_take: if can_help { min(needing_ride, fleet.free_seats(viewer.user_id)) } else { 0 },
     proposals: appeal.proposals,
     backups: backups_among(
@@ -152,11 +167,9 @@ fn show(
         and fleet.can_reach(rescuer, driver)
         and progress.is_overdue(viewer.plan, fleet, rescuer, driver, now)
     }),
+    times,
     declined: breakdown.declined.map(id => account.name_of(db, id)),
-    promises: promises_to(fleet, driver).map(promise => ShownPromise {
-      promise,
-      may_settle: is_open and viewer.may_settle(promise.rescuer, driver),
-    }),
+    promises,
     rescues: fleet.rescues
       .filter(rescue => rescue.breakdown_id == breakdown.id)
       .map(rescue => ShownRescue {
@@ -194,6 +207,22 @@ fn backups_among(
 
 fn first_reason(other: Reason, has_passed: Bool) -> Reason {
   if has_passed and other is not :quiet { :probably_passed } else { other }
+}
+
+fn times_among(
+  plan: Plan,
+  fleet: Convoy,
+  drivers: [Text],
+  stranded: Str,
+  now: Moment,
+) -> Map<Text, Times> {
+  var found = Map<Text, Times>()
+  for driver in drivers {
+    if progress.has_probably_passed(plan, fleet, driver, stranded, now) { continue }
+    if progress.times(plan, fleet, driver, stranded, now) is some(times) { found[driver] = times }
+  }
+
+  found
 }
 
 fn promises_to(fleet: Convoy, stranded: Str) -> List<Promise> {

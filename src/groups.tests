@@ -20,8 +20,8 @@ test "cars that haven't passed are listed nearest first, and a backup moves up" 
     kim.check_in(3)
     tab = dana.open_board()
     expect tab.texts(css(".proposals li")) == [
-      "raj · at the same stop Checked in at Charnock Richard, 9:00 AM · 1 free seat Asked for 1",
-      "sam · 45m back Checked in at Keele, 9:00 AM · 3 free seats Asked for 3",
+      "raj · at the same stop Checked in at Charnock Richard, 9:00 AM · 1 free seat With the group ~9:00 AM, at the ground ~10:40 AM Asked for 1",
+      "sam · 45m back Checked in at Keele, 9:00 AM · 3 free seats With the group ~9:45 AM, at the ground ~11:25 AM Asked for 3",
       "lee · not set off No check-in yet · 2 free seats Nearer cars are enough. Backup",
     ]
     expect kim.open_board().count(css(".offer")) == 0 and tab.count(css(".offer")) == 0
@@ -93,7 +93,7 @@ test "a group sees that its ride has gone quiet, and calls it off" {
     sam.accept(3)
     wait(96m)  // The convoy sets off in 30 minutes, and Sam's next leg takes 45.
     tab = dana.open_board()
-    expect tab.texts(css(".promises .badge")) == ["Gone quiet"]
+    expect tab.texts(css(".promises .badge")) == ["Gone quiet", "Overdue"]
     tab.click("Call off sam's pickup")
     tab.click("Call it off")
     expect tab.texts(css(".banner h2")) == ["4 still need a ride"]

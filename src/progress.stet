@@ -100,3 +100,17 @@ pub fn has_probably_passed(
   fleet.cars.get(driver)?.position() == fleet.breakdowns.get(stranded)?.report.spot.position
     and is_overdue(plan, fleet, driver, stranded, now)
 }
+
+// When a car should reach a group, and then the ground. It's late if that's after kickoff.
+pub data Times { at_group: Moment, at_ground: Moment, is_late: Bool }
+
+// There's no guess for a quiet car, or once the trip is over.
+pub fn times(plan: Plan, fleet: Convoy, driver: Str, stranded: Str, now: Moment) -> Times? {
+  at_group = max(try due(plan, fleet, driver, stranded), now)
+  if plan.is_over(now) or status(plan, fleet, driver, now) is :quiet { return none }
+
+  report = (try fleet.breakdowns.get(stranded)).report
+  at_ground =
+    at_group + (plan.drive(report.spot.position, plan.ground()) - 1m * report.minutes_along(plan))
+  Times { at_group, at_ground, is_late: at_ground > plan.kickoff }
+}

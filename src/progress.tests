@@ -166,6 +166,14 @@ test "a car that hasn't set off has no due time, even if it's coming" {
   expect due(sample_plan(), fleet, "sam", "dana") is none
 }
 
+test "a car that would reach the ground at the very moment of kickoff isn't late" {
+  var fleet = sam_at(1, "10:35")
+  strand(edit fleet, "dana", waiting_past(1, 20, 2))
+  moments = [today_at("10:55"), today_at("10:55") + 1us]
+  expect moments.map(now => times(sample_plan(), fleet, "sam", "dana", now)?.is_late)
+    == [some(false), some(true)]
+}
+
 type Stop = Int where 0 <= it <= 3
 type Delay = Int where 0 <= it <= 120
 

@@ -2,19 +2,28 @@
 // a 13:00 kickoff. Keele is 30 minutes on, and the legs after it take 45, 60 and 40.
 import calls { Edit, Seen }
 import tasks
-import test_tabs { css }
+import test_tabs { BrowserTab, css }
 import server/scenarios { TestClient, wait }
 import ./breakdowns
+import ./board { figure }
 import ./cars { Driver, driver_of }
 import ./fixtures { sample_plan, seats, today_at, waiting_at, waiting_past }
 import ./groups { card, reasons, taxi_for }
 import ./main { play }
 import ./pickups
 import ./travelers { planned_trip }
+import ./trips { replanning }
 
 with scenarios, test_tabs
 
-fn wait_until(clock: Str) { wait(today_at(clock) - Clock.now()) }
+// This goes a few seconds into the minute, by when an open board has caught up with it.
+fn wait_until(clock: Str) { wait(today_at(clock) + 5s - Clock.now()) }
+
+// The times in one part of a group's card, as in "10:43 AM, 12:48 PM".
+fn times(tab: BrowserTab, name: Str, part: Str = ".proposals") -> List<Text> {
+  tab.texts(css("[aria-label=\"{name}'s group\"] {part} .times"))
+    .map(text => text.replace("With the group ~", "").replace("at the ground ~", ""))
+}
 
 const passed = "It has probably passed them."
 const you_passed = "You've probably passed them, so you're only a backup, but you can still help. Only say yes if you haven't driven past."
@@ -41,11 +50,14 @@ test "a car that has probably passed is only a backup, and an open board follows
     PastKeele { sam, raj, .. } = sam_is_past_keele()
     tab = sam.open_board()
     expect card(tab, "sam") == ["eve: Asked for 3", "raj: Backup", taxi_for(2)]
-    expect reasons(raj.open_board(), "sam") == [passed, you_passed]
+    expect times(tab, "sam") == ["10:43 AM, 12:48 PM"]
+    rajs_tab = raj.open_board()
+    expect reasons(rajs_tab, "sam") == [passed, you_passed]
+    expect times(rajs_tab, "sam", part: ".offer").is_empty()
 
     wait_until("10:55")
     expect card(tab, "sam") == ["raj: Backup", "eve: Backup", taxi_for(5)]
-    expect reasons(tab, "sam") == [passed, passed]
+    expect reasons(tab, "sam") == [passed, passed] and times(tab, "sam").is_empty()
 
     wait_until("11:01")
     expect reasons(tab, "sam") == ["Not asked while it's quiet.", passed]
@@ -63,8 +75,11 @@ test "a group further on asks for the seats of a car that has probably passed th
     expect reasons(tab, "sam") == [passed, you_passed]
     expect reasons(tab, "bo")
       == ["All its seats are asked for by another group.", "Can you take 2 of them?"]
+    expect times(tab, "bo") == ["10:40 AM, 12:20 PM", "11:08 AM, 12:48 PM"]
+    expect times(tab, "bo", part: ".offer") == ["10:40 AM, 12:20 PM"]
 
     wait_until("10:51")
+    expect times(tab, "bo")[0] == "10:51 AM, 12:31 PM"
     expect card(tab, "bo") == ["raj: Asked for 2", "eve: Backup", taxi_for(2)]
     tab.click("Not there yet, all fine")
     expect reasons(tab, "sam") == [passed, you_passed]
@@ -81,6 +96,7 @@ test "a car that's early at the meeting point is asked until ten minutes after t
     ann.break_down(waiting_at(0, 2))
     tab = ann.open_board()
     expect card(tab, "ann") == ["cy: Asked for 2"]
+    expect times(tab, "ann") == ["9:30 AM, 12:25 PM"]
     wait_until("09:39")
     expect card(tab, "ann") == ["cy: Asked for 2"]
     wait_until("09:41")
@@ -135,8 +151,10 @@ test "a driver who is still coming is asked again, for ten minutes" {
     tab.click("Still coming")
     expect card(tab, "sam") == ["raj: Asked for 2", "eve: Asked for 3"]
     expect not tab.is_visible("Still coming")
+    expect times(tab, "sam")[0] == "10:31 AM, 12:36 PM"
 
     wait_until("10:40")
+    expect times(tab, "sam")[0] == "10:40 AM, 12:45 PM"
     expect card(tab, "sam") == ["raj: Asked for 2", "eve: Asked for 3"]
     wait_until("10:42")
     expect card(tab, "sam") == ["eve: Asked for 3", "raj: Backup", taxi_for(2)]
@@ -186,5 +204,113 @@ test "a driver whose seats are all promised can say that they're still coming" {
     (client, button) = each((copy raj.client, "Still coming"), (admin, "Still coming: raj"))
     client.open_tab("/trips/{trip}").click(button)
     expect raj.group().overdue.is_empty()
+  })
+}
+
+// ## Making kickoff
+
+test "a promise shows its times, and stands when it's overdue" {
+  play(() => {
+    PastKeele { sam, raj, .. } = sam_is_past_keele()
+    wait_until("10:31")
+    raj.accept(2)
+    tab = sam.open_board()
+    expect times(tab, "sam", part: ".promises") == ["10:31 AM, 12:36 PM"]
+    expect not tab.is_visible("Overdue")
+
+    wait_until("10:42")
+    expect times(tab, "sam", part: ".promises") == ["10:42 AM, 12:47 PM"]
+    expect tab.texts(css(".promises .badge")) == ["Overdue"]
+    expect figure(tab, "Need a ride") == "3" and figure(tab, "Pickup coming") == "2"
+
+    wait_until("10:45")
+    tab.click("They're aboard with raj")
+    tab.click("Confirm 2 aboard")
+    expect tab.texts(css(".car", showing: "raj")) == ["raj 4 aboard · no free seats Due ~12:50 PM"]
+  })
+}
+
+test "a car that has probably passed keeps its promise's times, until it goes quiet" {
+  play(() => {
+    PastKeele { sam, raj, .. } = sam_is_past_keele()
+    raj.accept(1)
+    wait_until("10:56")
+    tab = sam.open_board()
+    expect card(tab, "sam") == ["raj: Backup", "eve: Backup", taxi_for(4)]
+    expect times(tab, "sam").is_empty()
+    expect times(tab, "sam", part: ".promises") == ["10:56 AM, 1:01 PM, after kickoff"]
+    expect tab.is_visible(missing(1))
+
+    wait_until("11:36")
+    expect tab.texts(css(".promises .badge")) == ["Gone quiet", "Overdue"]
+    expect tab.count(css(".times")) == 0 and not tab.is_visible(missing(1))
+  })
+}
+
+fn missing(fans: Int) -> Text {
+  "By these times, {fans} of them would miss kickoff. Think about a taxi."
+}
+
+test "a late car is still asked, and the card counts who would miss kickoff in it" {
+  play(() => {
+    (admin, trip) = planned_trip()
+    (di, cy) = (driver_of(admin, trip, "di", seats(4)), driver_of(admin, trip, "cy", seats(2)))
+    wait_until("10:20")
+    di.check_in(0)
+    wait_until("10:30")
+    cy.check_in(1)
+    _ = driver_of(admin, trip, "flo", seats(1))
+    wait_until("10:35")
+    driver_of(admin, trip, "ann", seats(0)).break_down(waiting_at(3, 7))
+
+    (tab, late) = (di.open_board(), "12:35 PM, 1:15 PM, after kickoff")
+    expect card(tab, "ann") == ["cy: Asked for 2", "di: Asked for 4", "flo: Asked for 1"]
+    expect times(tab, "ann") == ["12:15 PM, 12:55 PM", late]
+    expect times(tab, "ann", part: ".offer") == [late]
+    expect tab.is_visible(missing(4)) and tab.is_visible("in 2 hours 25 minutes")
+
+    tab.click("Fans to take: fewer")
+    tab.click("Pick up 3")
+    expect times(tab, "ann", part: ".promises") == [late] and tab.is_visible(missing(4))
+  })
+}
+
+test "the times follow a group's minutes and the plan" {
+  play(() => {
+    (admin, trip) = planned_trip()
+    (sam, eve) = (driver_of(admin, trip, "sam", seats(0)), driver_of(admin, trip, "eve", seats(3)))
+    wait_until("10:23")
+    eve.check_in(1)
+    wait_until("10:30")
+    sam.break_down(waiting_past(1, none, 5))
+    tab = eve.open_board()
+    expect times(tab, "sam") == ["10:45 AM, 12:48 PM"]
+
+    sam.report_again(waiting_past(1, 40, 5))
+    _ = admin.send(replanning(trip, plan => plan.stops[1].minutes = 30))
+    wait(3s)
+    expect times(tab, "sam") == ["10:53 AM, 12:33 PM"]
+
+    tab.click("Can't help")
+    sam.report_again(waiting_past(1, 25, 5))
+    wait(3s)
+    expect card(tab, "sam") == [taxi_for(5)]
+    expect times(tab, "sam", part: ".offer") == ["10:48 AM, 12:33 PM"]
+  })
+}
+
+test "a past trip shows no times, even for a car that was heard from just before it ended" {
+  play(() => {
+    PastKeele { sam, raj, .. } = sam_is_past_keele()
+    wait(today_at("13:00") + 11h + 45m - Clock.now())
+    raj.accept(1)
+    tab = sam.open_board()
+    wait(14m)
+    expect tab.count(css(".times")) == 1
+      and tab.is_visible("Overdue")
+      and tab.is_visible(missing(1))
+    wait(2m)
+    expect tab.is_visible("raj is fetching 1") and tab.count(css(".times")) == 0
+    expect not tab.is_visible("Overdue") and not tab.is_visible(missing(1))
   })
 }

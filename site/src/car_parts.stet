@@ -4,7 +4,7 @@ import locale
 import ../../share/plan { Plan }
 import ../../src/board { Board, ShownCar }
 import ../../src/groups { Group }
-import ../../src/progress { Status }
+import ../../src/progress { Status, Times }
 
 pub fn car_of(board: Board, driver: Str) -> ShownCar {
   board.cars.first_where(car => car.driver == driver)
@@ -32,6 +32,13 @@ pub view StatusBadge(status: Status) {
   >
     {status_label(status)}
   </span>
+}
+
+pub view ExpectedTimes(times: Times) {
+  <small class="times">
+    "With the group ~{locale.moment_time(times.at_group)}, at the ground ~{locale.moment_time(times.at_ground)}"
+    if times.is_late { ", " <b class="danger">"after kickoff"</b> }
+  </small>
 }
 
 pub view CallLink(car: ShownCar) {

@@ -6,4 +6,4 @@ h4 { color: var(--muted-foreground); font-size: 0.72rem; font-weight: 700; lette
 .about { display: grid; flex: 1 1 7rem; overflow-wrap: anywhere }
 .helpers > li > small, .about small { color: var(--muted-foreground) }
 .badges { display: grid; gap: 0.2rem; justify-items: end }
-.about .reason { color: inherit }
+.about .reason, .about .times { color: inherit }

@@ -9,7 +9,9 @@ import ../../src/groups { Group, ShownPromise }
 import ../../src/pickups
 import ../../src/proposals { Reason }
 import ../../src/trips { ShownTrip }
-import ./car_parts { CallLink, StatusBadge, car_of, free_seats, is_fetching, last_seen }
+import ./car_parts {
+  CallLink, ExpectedTimes, StatusBadge, car_of, free_seats, is_fetching, last_seen,
+}
 import ./layout { Buttons }
 import ./stepper { Stepper }
 import ./still_coming { StillComing, may_say_still_coming }
@@ -54,8 +56,12 @@ view PromiseRow(trip: ShownTrip, group: Group, car: ShownCar, shown: ShownPromis
     <div class="about">
       <strong>"{car.name} is fetching {shown.promise.fans}"</strong>
       <small>"{car.details.description} · {last_seen(trip.plan, car)}"</small>
+      if shown.times is some(times) { <ExpectedTimes times={times}/> }
     </div>
-    if car.status is :quiet { <StatusBadge status={car.status}/> }
+    <div class="badges">
+      if car.status is :quiet { <StatusBadge status={car.status}/> }
+      if group.overdue.has(car.driver) { <span class="badge warning">"Overdue"</span> }
+    </div>
     <CallLink car={car}/>
     if shown.may_settle {
       <div class="actions">
@@ -113,6 +119,7 @@ pub view Proposals(trip: ShownTrip, board: Board, group: Group) {
             <div class="about">
               <strong>"{car.name} · {distance(trip.plan, car, group.report.spot)}"</strong>
               <small>"{last_seen(trip.plan, car)} · {free_seats(car.free_seats)}"</small>
+              if group.times.get(car.driver) is some(times) { <ExpectedTimes times={times}/> }
               if group.backups.get(proposal.driver) is some(reason) {
                 <small class="reason">{explain(reason)}</small>
               }
@@ -142,6 +149,11 @@ pub view Proposals(trip: ShownTrip, board: Board, group: Group) {
   if group.without_seat > 0 {
     <p class="alert warning">
       "No seat is being offered for {group.without_seat} of them. Think about a taxi, or ring round."
+    </p>
+  }
+  if group.missing_kickoff > 0 {
+    <p class="alert danger">
+      "By these times, {group.missing_kickoff} of them would miss kickoff. Think about a taxi."
     </p>
   }
 }

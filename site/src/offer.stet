@@ -4,7 +4,7 @@ import ../../src/board { ShownCar }
 import ../../src/groups { Group }
 import ../../src/pickups
 import ../../src/proposals { Reason }
-import ./car_parts { is_fetching }
+import ./car_parts { ExpectedTimes, is_fetching }
 import ./stepper { Stepper }
 import ./still_coming { StillComing, may_say_still_coming }
 
@@ -33,6 +33,7 @@ pub view Offer(trip_id: Text, group: Group, me: ShownCar) {
         " Only say yes if you haven't driven past."
       }
     </p>
+    if group.times.get(me.driver) is some(times) { <ExpectedTimes times={times}/> }
     <Stepper label="Fans to take" count={edit @fans} least={1} most={group.may_take}/>
     <div class="actions">
       <button class="primary" on.click={await Server.pickups.accept(trip_id, @request.seen, @fans)}>
