@@ -3,14 +3,16 @@
 // Convoy, which have to accept the same steps and end up alike.
 import calls { Edit, Seen }
 import server/scenarios { Reply, TestClient, kill, start, wait }
+import ../share/breakdown { Report }
 import ../share/car { Details }
 import ./board { Board }
 import ./breakdowns
 import ./cars { Driver, driver_of, standing_of }
 import ./convoy { OutOfOrder, promised_between }
-import ./fixtures { sample_plan, seats, today_at, waiting_at }
+import ./fixtures { sample_plan, seats, today_at, waiting_at, waiting_past }
 import ./main { play }
 import ./pickups { Promise, Request, promise_of }
+import ./progress
 import ./proposals
 import ./travelers { planned_trip }
 
@@ -27,11 +29,14 @@ type Deed =
   | undo
   | break_down(Place, Few)
   | move(Place, Few)
+  | give_minutes(Place, is_far: Bool)
   | resume(Few)
   | accept(Who, Few)
+  | still_coming(Who)
   | decline(Who)
   | confirm(Who, Few)
   | call_off(Who)
+  | pause
   | restart
 
 // `by_organizer` has an organizer stand in for the driver, where one may.
@@ -50,6 +55,12 @@ const morning: List<Step> = [
 
 fn van() -> Details { Details { description: "A van" } }
 
+// No two of these places, the stops and the halfway marks are ten minutes apart. So no car is just
+// becoming overdue as the two sides, whose clocks differ by a moment, are compared.
+fn on_the_road(place: Place, is_far: Bool) -> Report {
+  waiting_past(place, if is_far { 28 } else { 3 }, 3)
+}
+
 fn take_on_model(edit fleet: Convoy, ids: [Text], step: Step, now: Moment) {
   me = ids[step.who]
   match step.deed {
@@ -62,8 +73,10 @@ fn take_on_model(edit fleet: Convoy, ids: [Text], step: Step, now: Moment) {
     :undo => fleet.undo_check_in(me, now)
     :break_down(place, count) => fleet.break_down(me, "{now}", waiting_at(place, count), now)
     :move(place, count) => fleet.change_report(me, waiting_at(place, count))
+    :give_minutes(place, is_far) => fleet.change_report(me, on_the_road(place, is_far))
     :resume(count) => fleet.resume(sample_plan(), me, seats(count), now)
     :accept(other, count) => fleet.accept(me, ids[other], count, now)
+    :still_coming(other) => fleet.say_still_coming(me, ids[other], now)
     :confirm(other, count) => fleet.confirm_aboard(
       sample_plan(),
       me,
@@ -82,7 +95,7 @@ fn take_on_model(edit fleet: Convoy, ids: [Text], step: Step, now: Moment) {
 
       fleet.decline(me, ids[other])
     }
-    :restart => {}
+    :pause | :restart => {}
   }
 }
 
@@ -108,15 +121,23 @@ fn take_on_server(admin: TestClient, drivers: [Driver], fleet: Convoy, step: Ste
         Server.breakdowns.update(trip, id, route, Edit.of(report, waiting_at(place, count)))
       )
     }
+    :give_minutes(place, is_far) => {
+      _ = sender.send(
+        Server.breakdowns.update(trip, id, route, Edit.of(report, on_the_road(place, is_far)))
+      )
+    }
     :resume(count) =>
       sender.send(Server.breakdowns.resume(trip, id, Seen.of(Int(report.waiting)), seats(count)))
     :accept(other, count) =>
       client.send(Server.pickups.accept(trip, request_from(drivers[other]), count))
+    :still_coming(other) =>
+      sender.send(Server.pickups.still_coming(trip, id, request_from(drivers[other])))
     :decline(other) => client.send(Server.pickups.decline(trip, request_from(drivers[other])))
     :confirm(other, count) =>
       sender.send(Server.pickups.confirm(trip, promise_to(drivers[other], fleet, id), count))
     :call_off(other) =>
       sender.send(Server.pickups.call_off(trip, promise_to(drivers[other], fleet, id)))
+    :pause => wait(41m)
     :restart => {
       kill()
       start([])
@@ -155,6 +176,9 @@ fn check_alike(shown: Board, fleet: Convoy, viewer: Str) {
     for rescuer, _ in fleet.cars {
       listed = group.promises.filter(it => it.promise.rescuer == rescuer).sum(it => it.promise.fans)
       expect listed == promised_between(fleet.pickups, rescuer, group.driver)
+      expect group.overdue.has(rescuer)
+        == (fleet.can_reach(rescuer, group.driver)
+          and progress.is_overdue(sample_plan(), fleet, rescuer, group.driver, Clock.now()))
     }
 
     // The page offers the viewer exactly the numbers that would be accepted.
