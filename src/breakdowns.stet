@@ -42,6 +42,10 @@ export mutation update(
 }
 
 fn check_on_route(plan: Plan, route: Seen<List<Int>>, given: Report) {
+  claim if succeeds and given.minutes_past is some(number) {
+    given.spot.is_on_road and 0 <= number <= plan.stops[given.spot.position].minutes
+  }
+
   route.check_unchanged(
     plan.stop_ids(),
     message: "The route has just changed. Choose the place again.",

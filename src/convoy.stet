@@ -239,5 +239,6 @@ pub fn Convoy.fans_needing_ride(self) -> Int {
   )
   prove @breakdowns.keys().sum(driver => waiting(self, driver))
     == @breakdowns.values().sum(it => Int(it.report.waiting))
+  prove every driver in @breakdowns.keys() { 0 <= @needing_ride(driver) <= 60 }
   @breakdowns.keys().sum(driver => @needing_ride(driver))
 }

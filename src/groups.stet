@@ -5,7 +5,7 @@ import ./access { Viewer }
 import ./account
 import ./convoy { Convoy }
 import ./pickups { Promise, Request }
-import ./progress { Times }
+import ./progress { Times, are_right_times, has_gone_by }
 import ./proposals { Appeal, Proposal, Reason }
 import ./state { State }
 
@@ -62,9 +62,7 @@ pub fn list(db: State, viewer: Viewer, fleet: Convoy, now: Moment) -> List<Group
     every group in result {
       every proposal in group.proposals {
         proposal.fans == 0
-          or not progress.has_probably_passed(
-            viewer.plan, fleet, proposal.driver, group.driver, now,
-          )
+          or not has_gone_by(viewer.plan, fleet, proposal.driver, group.driver, now)
       }
     }
   }
@@ -89,6 +87,14 @@ pub fn list(db: State, viewer: Viewer, fleet: Convoy, now: Moment) -> List<Group
     }
   }
 
+  claim if succeeds {
+    every group in result { shows_right_times(group, viewer.plan, fleet, now) }
+  }
+
+  claim if succeeds {
+    every group in result { leaves_choices_open(group, viewer, fleet, now) }
+  }
+
   asking = proposals.propose(viewer.plan, fleet, now)
   reasons = proposals.reasons(viewer.plan, fleet, now, asking.unasked)
   shown = asking.appeals.map(appeal => show(db, viewer, fleet, appeal, reasons, now))
@@ -110,9 +116,11 @@ fn show(
 ) -> Group {
   proved require appeal.proposals.all_distinct(it => it.driver)
   claim if succeeds { is_true_to_group(result, fleet, appeal) }
+  claim if succeeds { shows_right_times(result, viewer.plan, fleet, now) }
+  claim if succeeds { leaves_choices_open(result, viewer, fleet, now) }
   claim if succeeds {
     every it in appeal.proposals {
-      has_passed = progress.has_probably_passed(viewer.plan, fleet, it.driver, appeal.stranded, now)
+      has_passed = has_gone_by(viewer.plan, fleet, it.driver, appeal.stranded, now)
       result.backups.get(it.driver)
         == if it.fans == 0 {
           reasons.get(it.driver).map(other => first_reason(other, has_passed))
@@ -216,6 +224,14 @@ fn times_among(
   stranded: Str,
   now: Moment,
 ) -> Map<Text, Times> {
+  claim every driver: Text {
+    if drivers.has(driver) and not has_gone_by(plan, fleet, driver, stranded, now) {
+      are_right_times(result.get(driver), plan, fleet, driver, stranded, now)
+    } else {
+      not result.has(driver)
+    }
+  }
+
   var found = Map<Text, Times>()
   for driver in drivers {
     if progress.has_probably_passed(plan, fleet, driver, stranded, now) { continue }
@@ -249,6 +265,48 @@ spec fn is_true_to_group(group: Group, fleet: Convoy, appeal: Appeal) -> Bool {
     and group.without_seat == group.needing_ride - group.proposals.sum(proposal => proposal.fans)
 }
 
+// Each promise and listed car has its own times, and the fans who are in late ones are counted.
+spec fn shows_right_times(group: Group, plan: Plan, fleet: Convoy, now: Moment) -> Bool {
+  (every it in group.promises {
+    are_right_times(it.times, plan, fleet, it.promise.rescuer, group.driver, now)
+  })
+    and (every it in group.proposals {
+      if has_gone_by(plan, fleet, it.driver, group.driver, now) {
+        not group.times.has(it.driver)
+      } else {
+        are_right_times(group.times.get(it.driver), plan, fleet, it.driver, group.driver, now)
+      }
+    })
+    and group.missing_kickoff
+      == group.promises.sum(it => if it.times?.is_late == true { it.promise.fans } else { 0 })
+        + group.proposals.sum(it => if group.times.get(it.driver)?.is_late == true {
+          it.fans
+        } else {
+          0
+        })
+}
+
+// Until the trip is over, no guess about time hides a promise, keeps anyone from settling it or
+// limits what the viewer may accept.
+spec fn leaves_choices_open(group: Group, viewer: Viewer, fleet: Convoy, now: Moment) -> Bool {
+  if now >= viewer.plan.kickoff + 12h { return true }
+  me = viewer.user_id
+  group.may_take
+      == if fleet.can_reach(me, group.driver) and not fleet.must_check_in(me) {
+        min(fleet.needing_ride(group.driver), fleet.free_seats(me))
+      } else {
+        0
+      }
+    and (every rescuer, _ in fleet.cars {
+      fans = convoy.promised_between(fleet.pickups, rescuer, group.driver)
+      fans == 0
+        or group.promises.any(it => it.promise.rescuer == rescuer and it.promise.fans == fans)
+    })
+    and (every it in group.promises {
+      it.may_settle == viewer.may_settle(it.promise.rescuer, group.driver)
+    })
+}
+
 spec fn expected_reason(
   shown: [Group],
   plan: Plan,
@@ -259,9 +317,7 @@ spec fn expected_reason(
 ) -> Reason? {
   if proposal.fans != 0 { return none }
   if progress.expected_status(plan, fleet, proposal.driver, now) == some(:quiet) { return :quiet }
-  if progress.has_probably_passed(plan, fleet, proposal.driver, stranded, now) {
-    return :probably_passed
-  }
+  if has_gone_by(plan, fleet, proposal.driver, stranded, now) { return :probably_passed }
 
   asked = shown.sum(group => proposals.asked_of(group.proposals, proposal.driver))
   if asked == fleet.free_seats(proposal.driver) { return :asked_by_another_group }

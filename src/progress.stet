@@ -1,4 +1,5 @@
 // How a car is getting on, going by its check-ins and the plan's driving times.
+import ../share/breakdown { MinutesPast, Spot }
 import ../share/plan { Plan }
 import ./convoy { Car, Convoy, Sighting, not_set_off }
 
@@ -78,6 +79,9 @@ fn reaching(plan: Plan, car: Car, position: Int, minutes_past: Int) -> Moment? {
 
 // It's none if the car hasn't set off, or has checked in beyond this stranded driver's group.
 pub fn due(plan: Plan, fleet: Convoy, driver: Str, stranded: Str) -> Moment? {
+  spec expected = expected_due(plan, fleet, driver, stranded)
+  claim if result is some(at) { expected == some(at.micros()) } else { expected is none }
+
   (car, breakdown) = (try fleet.cars.get(driver), try fleet.breakdowns.get(stranded))
   position = breakdown.report.spot.position
   if car.position() > position { return none }
@@ -86,6 +90,8 @@ pub fn due(plan: Plan, fleet: Convoy, driver: Str, stranded: Str) -> Moment? {
 }
 
 pub fn is_overdue(plan: Plan, fleet: Convoy, driver: Str, stranded: Str, now: Moment) -> Bool {
+  claim result == should_be_overdue(plan, fleet, driver, stranded, now)
+
   due(plan, fleet, driver, stranded) is some(at) and now > at + slack
 }
 
@@ -97,6 +103,11 @@ pub fn has_probably_passed(
   stranded: Str,
   now: Moment,
 ) -> Bool {
+  claim result == has_gone_by(plan, fleet, driver, stranded, now)
+
+  // A driver's word is believed for ten minutes, whatever the plan says.
+  claim if result and fleet.said_still_coming(driver, stranded) is some(said) { now - said > 10m }
+
   fleet.cars.get(driver)?.position() == fleet.breakdowns.get(stranded)?.report.spot.position
     and is_overdue(plan, fleet, driver, stranded, now)
 }
@@ -106,6 +117,11 @@ pub data Times { at_group: Moment, at_ground: Moment, is_late: Bool }
 
 // There's no guess for a quiet car, or once the trip is over.
 pub fn times(plan: Plan, fleet: Convoy, driver: Str, stranded: Str, now: Moment) -> Times? {
+  claim are_right_times(result, plan, fleet, driver, stranded, now)
+
+  // Nobody is told of a pickup in the past, or of reaching the ground before being picked up.
+  claim if result is some(shown) { now <= shown.at_group <= shown.at_ground }
+
   at_group = max(try due(plan, fleet, driver, stranded), now)
   if plan.is_over(now) or status(plan, fleet, driver, now) is :quiet { return none }
 
@@ -113,4 +129,97 @@ pub fn times(plan: Plan, fleet: Convoy, driver: Str, stranded: Str, now: Moment)
   at_ground =
     at_group + (plan.drive(report.spot.position, plan.ground()) - 1m * report.minutes_along(plan))
   Times { at_group, at_ground, is_late: at_ground > plan.kickoff }
+}
+
+// ## The rules in NOTES.md for those times
+// These measure every place from the meeting point, and count in microseconds. They use none of the
+// code's helpers for time.
+
+const minute = 60_000_000
+
+// The drive from the meeting point to a spot, or none if it's on a leg that the route doesn't have.
+spec fn drive_to(plan: Plan, spot: Spot, given: MinutesPast?) -> Int? {
+  to_stop = drive_to_stop(plan, spot.position)
+  if not spot.is_on_road { return to_stop }
+  leg = Int((try plan.stops.get(spot.position)).minutes)
+  past = match given {
+    none => leg / 2
+    some(number) => if number > leg { leg } else { Int(number) }
+  }
+
+  to_stop + past * minute
+}
+
+spec fn drive_to_stop(plan: Plan, position: Int) -> Int {
+  plan.stops[..min(position, plan.stops.size)].sum(stop => Int(stop.minutes)) * minute
+}
+
+// A Moment stops at about 18,000 years either way.
+spec fn as_moment(micros: Int) -> Int { max(-(1 << 59), min(micros, 1 << 59)) }
+
+spec fn expected_due(plan: Plan, fleet: Convoy, driver: Str, stranded: Str) -> Int? {
+  (car, breakdown) = (try fleet.cars.get(driver), try fleet.breakdowns.get(stranded))
+  (seen, report) = (try car.last_seen(), breakdown.report)
+  if seen.spot.position > report.spot.position { return none }
+  to_car = try drive_to(plan, seen.spot, seen.minutes_past)
+  to_group = try drive_to(plan, report.spot, report.minutes_past)
+
+  drive = to_group - to_car
+  var at = seen.at.micros() + drive
+  if seen.spot == (Spot { position: 0, is_on_road: false }) {
+    at = max(at, plan.departure.micros() + drive)
+  }
+
+  if report.spot.position > seen.spot.position {
+    at = max(at, car.heard_at.micros() + to_group - drive_to_stop(plan, seen.spot.position + 1))
+  }
+
+  if breakdown.still_coming.get(driver) is some(said) { at = max(at, said.micros()) }
+  as_moment(at)
+}
+
+pub spec fn should_be_overdue(
+  plan: Plan,
+  fleet: Convoy,
+  driver: Str,
+  stranded: Str,
+  now: Moment,
+) -> Bool {
+  expected_due(plan, fleet, driver, stranded) is some(at) and now.micros() - at > 10 * minute
+}
+
+pub spec fn has_gone_by(
+  plan: Plan,
+  fleet: Convoy,
+  driver: Str,
+  stranded: Str,
+  now: Moment,
+) -> Bool {
+  fleet.cars.get(driver) is some(car)
+    and car.check_ins.last() is some(latest)
+    and fleet.breakdowns.get(stranded) is some(breakdown)
+    and latest.position == breakdown.report.spot.position
+    and should_be_overdue(plan, fleet, driver, stranded, now)
+}
+
+pub spec fn are_right_times(
+  shown: Times?,
+  plan: Plan,
+  fleet: Convoy,
+  driver: Str,
+  stranded: Str,
+  now: Moment,
+) -> Bool {
+  due_at = expected_due(plan, fleet, driver, stranded) else return shown is none
+  if now >= plan.kickoff + 12h or expected_status(plan, fleet, driver, now) == some(:quiet) {
+    return shown is none
+  }
+
+  shown is some(it)
+    and fleet.breakdowns.get(stranded) is some(breakdown)
+    and drive_to(plan, breakdown.report.spot, breakdown.report.minutes_past) is some(to_group)
+    and it.at_group.micros() == max(due_at, now.micros())
+    and it.at_ground.micros()
+      == as_moment(it.at_group.micros() + drive_to_stop(plan, plan.stops.size) - to_group)
+    and it.is_late == (it.at_ground > plan.kickoff)
 }

@@ -1,7 +1,7 @@
 // Which cars to ask for help, and for how many seats.
 import ../share/plan { Plan }
 import ./convoy { Convoy }
-import ./progress
+import ./progress { has_gone_by }
 
 // `fans` is how many the car is asked to take. It's 0 for a backup.
 pub data Proposal { driver: Text, fans: Int }
@@ -64,6 +64,17 @@ pub fn propose(plan: Plan, fleet: Convoy, now: Moment) -> Asking {
       fleet.needing_ride(stranded),
       driver => progress.has_probably_passed(plan, fleet, driver, stranded, now),
     )
+    prove every driver: Text {
+      seats_of(unasked, driver)
+        == seats_left(plan, fleet, now, appeals, driver) - asked_of(proposals, driver)
+    }
+
+    prove every appeal in appeals { wastes_no_seat(plan, fleet, now, appeal, unasked) }
+    prove proposals.sum(it => it.fans) == fleet.needing_ride(stranded)
+      or (every it in proposals {
+        seats_of(unasked, it.driver) == 0 or has_gone_by(plan, fleet, it.driver, stranded, now)
+      })
+
     appeals.push(Appeal { stranded, proposals })
   }
 
@@ -110,7 +121,7 @@ spec fn takes_its_share(
   fills_in_turn(
     appeal.proposals,
     fleet.needing_ride(appeal.stranded),
-    driver => if has_gone_by(plan, fleet, now, driver, appeal.stranded) {
+    driver => if has_gone_by(plan, fleet, driver, appeal.stranded, now) {
       0
     } else {
       seats_left(plan, fleet, now, earlier, driver)
@@ -131,13 +142,9 @@ spec fn asks_no_quiet_car(plan: Plan, fleet: Convoy, now: Moment, appeal: Appeal
   every it in appeal.proposals { it.fans == 0 or not is_quiet(plan, fleet, now, it.driver) }
 }
 
-spec fn has_gone_by(plan: Plan, fleet: Convoy, now: Moment, driver: Str, stranded: Str) -> Bool {
-  progress.has_probably_passed(plan, fleet, driver, stranded, now)
-}
-
 spec fn asks_no_car_gone_by(plan: Plan, fleet: Convoy, now: Moment, appeal: Appeal) -> Bool {
   every it in appeal.proposals {
-    it.fans == 0 or not has_gone_by(plan, fleet, now, it.driver, appeal.stranded)
+    it.fans == 0 or not has_gone_by(plan, fleet, it.driver, appeal.stranded, now)
   }
 }
 
@@ -151,7 +158,7 @@ spec fn wastes_no_seat(
 ) -> Bool {
   appeal.proposals.sum(it => it.fans) == fleet.needing_ride(appeal.stranded)
     or (every it in appeal.proposals {
-      seats_of(unasked, it.driver) == 0 or has_gone_by(plan, fleet, now, it.driver, appeal.stranded)
+      seats_of(unasked, it.driver) == 0 or has_gone_by(plan, fleet, it.driver, appeal.stranded, now)
     })
 }
 
@@ -266,8 +273,8 @@ fn nearest_first(plan: Plan, fleet: Convoy, now: Moment, stranded: Str) -> List<
   // after one that it's ahead of.
   claim every later in 0..result.size {
     every earlier in 0..later {
-      later_has_gone_by = has_gone_by(plan, fleet, now, result[later], stranded)
-      if has_gone_by(plan, fleet, now, result[earlier], stranded) == later_has_gone_by {
+      later_has_gone_by = has_gone_by(plan, fleet, result[later], stranded, now)
+      if has_gone_by(plan, fleet, result[earlier], stranded, now) == later_has_gone_by {
         position_of(fleet, result[earlier]) >= position_of(fleet, result[later])
       } else {
         later_has_gone_by

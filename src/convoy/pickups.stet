@@ -224,10 +224,15 @@ pub fn Convoy.confirm_aboard(
   }
 
   car.seen_at(breakdown.report.spot, breakdown.report.minutes_along(plan), now)
+  prove every it in @pickups {
+    it.rescuer != rescuer or is_short_of(car, spot_of_group(self, it.stranded))
+  }
+
   breakdown.report.waiting -= fans
 
   @rescues.push(Rescue { breakdown_id: breakdown.id, rescuer, fans, at: now })
   @cars[rescuer] = car
   @breakdowns[stranded] = breakdown
+  prove every it in @pickups { @cars.has(it.rescuer) and not @breakdowns.has(it.rescuer) }
   @pickups = without(@pickups, rescuer, stranded)
 }
