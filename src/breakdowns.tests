@@ -4,7 +4,7 @@ import server/scenarios { wait }
 import ../share/breakdown { Report }
 import ../share/plan { Stop }
 import ./board { figure, next_stop }
-import ./cars { driver_of }
+import ./cars { Driver, driver_of }
 import ./fixtures { sample_plan, seats, waiting_at, waiting_past }
 import ./main { play }
 import ./pickups { Scene, dana_is_stranded }
@@ -221,6 +221,28 @@ test "the form explains a bad number of minutes, and forgets it when another pla
     expect not tab.is_visible(minutes_field)
     tab.click("Find us seats")
     expect sam.board().groups[1].report == waiting_at(1, 2)
+  })
+}
+
+test "minutes that are typed as an organizer moves the group to a stop can still be cleared" {
+  play(() => {
+    Scene { admin, dana, .. } = dana_is_stranded()
+    dana.report_again(waiting_past(1, none, 4))
+    tab = dana.open_board()
+    tab.click("Update place or number")
+    tab.type(minutes_field, "20")
+    Driver { ..dana, client: admin }.report_again(waiting_at(2, 4))
+
+    // The first press is stopped, to show the move.
+    for _ in 0..2 {
+      wait(3s)
+      tab.click("Save")
+    }
+
+    expect tab.has_text(css("dialog"), "Leave the minutes blank")
+    tab.type(minutes_field, "")
+    tab.click("Save")
+    expect tab.count(css("dialog")) == 0 and dana.group().report == waiting_at(2, 4)
   })
 }
 
