@@ -59,7 +59,12 @@ fn next_word_due(plan: Plan, car: Car) -> Moment {
 }
 
 // When a car reached the ground, or should. It's none if the car hasn't set off.
-pub fn arrival(plan: Plan, car: Car) -> Moment? { reaching(plan, car, plan.ground(), 0) }
+pub fn arrival(plan: Plan, car: Car) -> Moment? {
+  // If the route has been cut short, the road on which it was seen may be gone.
+  latest = try car.last_seen()
+  if latest.spot.position == plan.ground() { return latest.at }
+  reaching(plan, car, plan.ground(), 0)
+}
 
 // When a car should be this many minutes past a stop that it hasn't checked in beyond.
 fn reaching(plan: Plan, car: Car, position: Int, minutes_past: Int) -> Moment? {
