@@ -84,9 +84,10 @@
 - A car is overdue more than 10 minutes after it's due. It has then probably passed the group, if its
   last stop is theirs or the one just before their stretch of road. That makes it only a backup for
   them, even if it's fetching some of them. Other groups may ask for its seats.
-- An overdue driver is offered "Still coming", and so is an organizer, for a car that's on the card.
-  The car is then due with that group no earlier than that moment, until the group moves. Accepting
-  says the same. It doesn't take back a "Can't help", and it isn't in the log.
+- An overdue driver is offered "Still coming" in their request or on their promise, and so is an
+  organizer, for a car that's on the card. The car is then due with that group no earlier than that
+  moment, until the group moves. Accepting says the same. It doesn't take back a "Can't help", and it
+  isn't in the log.
 - "Still coming" is refused for a car that has broken down, must check in first or is beyond the
   group, but not for one that's early.
 - Each promise, listed car and driver's request shows when the car should reach the group, which is

@@ -8,6 +8,8 @@ Open http://127.0.0.1:8081, sign in as that admin, and plan a trip. Others open 
 
 The board updates while it's open. It sends no notifications and doesn't use GPS, so it has a button to call each driver who gave a number. Once a trip is over, 12 hours after kickoff, nobody is given those numbers, not even an organizer. They stay in the server's saved data until the trip is deleted. A number that's typed anywhere else, such as in a trip's note, is shown like any other text.
 
+A group's card says when each car should reach them and then the ground, and how many would miss kickoff. **These times are guesses** from a car's last check-in, pickup or repair and the plan's driving times, so a long rest or traffic makes them wrong. A car from the group's own stop, or the one just before them, that's more than 10 minutes overdue has probably passed, and is only a backup until its driver answers "Still coming" or accepts. No guess ends a promise, or stops anyone from accepting or confirming.
+
 Each free seat is asked for by one group only, and the group that reported first is served first. That holds even where another sharing would seat more: the first group may take the only car that can reach the second, which is then told to find a taxi, though another car could have fetched the first. Drivers can mend that, since they may accept fans that they weren't asked for.
 
 NOTES.md has the rules, and any question that's still open.
@@ -18,9 +20,17 @@ NOTES.md has the rules, and any question that's still open.
 **Proposals**
 - A car that has checked in beyond a breakdown is never proposed for it, and nor is one whose latest pickup or repair was beyond it. One that loses its check-ins by leaving the board isn't proposed at all until it checks in again.
 - While a group needs a ride, every other running car that has a free seat and hasn't declined is proposed, once.
-- They go from the nearest stop back, and a car is only asked for seats once each nearer one is quiet, or has been asked for all of its own. Which of two cars from the same stop is nearer is only tested.
-- Groups that are waiting are served in the order in which they reported. Each asks only for seats that earlier groups haven't, asks for no more than it needs, and leaves nobody over while a car on its list that isn't quiet has such a seat. The order of two that reported at the same instant is only tested.
+- Those that have probably passed come last. Otherwise they go from the nearest stop back, and a car is only asked for seats once each one before it is quiet, or has been asked for all of its own. Which of two cars from the same stop is nearer is only tested.
+- Groups that are waiting are served in the order in which they reported. Each asks only for seats that earlier groups haven't, asks for no more than it needs, and leaves nobody over while a car on its list has such a seat, unless that car is quiet or has probably passed. The order of two that reported at the same instant is only tested.
 - Across all groups, a car is never asked for more seats than it has free, and a quiet car is never asked for any.
+- A car that has probably passed a group is never asked for seats for it.
+
+**Times**
+- When a car is due with a group, and whether it's overdue or has probably passed, are just as NOTES.md says. Finding its latest check-in, pickup or repair is only tested.
+- A car is never taken to have passed a group within 10 minutes of saying that it's still coming, or of accepting. That word is kept until the group moves, and new minutes alone aren't a move.
+- Each promise and listed car has the times that NOTES.md gives it, or none where it says so, and the card's count of those who would miss kickoff is the sum over the late ones. No car is shown to reach a group in the past.
+- Until the trip is over, the board lists every promise, and neither who may settle it nor how many a driver may accept depends on the time. Nor does whether a convoy takes an acceptance or a confirmation, or keeps a promise.
+- The check on a report refuses any minutes at a stop, or beyond the end of the leg. That it lets the others through, and that reporting and updating both make it, is only tested.
 
 **Changes to a convoy**
 - A car's promises never exceed its empty seats, and a group's never exceed the fans who are waiting.
@@ -35,12 +45,12 @@ NOTES.md has the rules, and any question that's still open.
 **The board that the server sends**
 - Every car and every stranded group is on it once, with its true numbers and the proposals above.
 - It has each driver's phone number until the trip is over, and none after that, whoever asks.
-- Each backup comes with the first of its three reasons that's true, and that's never "nearer cars are enough" while some of the group have no seat.
+- Each backup comes with the first of its four reasons that's true, and that's never "nearer cars are enough" while some of the group have no seat.
 - Everyone at the roadside is counted once, under "Need a ride" or "Pickup coming". The other totals are the sums that they should be.
 - A car is shown as quiet exactly when NOTES.md says so, and never before the convoy sets off or within 20 minutes of a word from it. Drawing all this on the page is only tested.
 
 **Who may see and do what**
-- Whichever route saves it, only an organizer changes a trip's plan, who else is on it, or someone else's name. Only its driver or an organizer changes a car or its breakdown, only its driver promises its seats, and only the two drivers or an organizer settle a pickup or list a car as unable to help. That rule lets a confirmation change both of the cars concerned. It doesn't cover taking a car off that list, or the note that a car left midway.
+- Whichever route saves it, only an organizer changes a trip's plan, who else is on it, or someone else's name. Only its driver or an organizer changes a car or its breakdown or says that it's still coming, only its driver promises its seats, and only the two drivers or an organizer settle a pickup or list a car as unable to help. That rule lets a confirmation change both of the cars concerned. It doesn't cover taking a car off that list, forgetting that it's still coming, or the note that a car left midway.
 - A change of plan keeps the stops that are in use in their places. A trip's log isn't rewritten, and deleting a trip removes its convoy, its log and its travelers.
 - Only organizers and a trip's travelers get to read its saved convoy and log, or have it in their list. Anyone else who asks for its board, log, plan or travelers by its id gets the same answer whatever is saved. The list of travelers comes with the trip's link only for an organizer.
 
@@ -54,14 +64,14 @@ The proofs take the word of Stet's store for what it holds, and of its sign-in f
 - **Leaks by other routes.** Scenes are played twice, to see that no reply tells an outsider of a breakdown, or a member of another's email address. Nothing looks at how long a reply takes.
 - That a past trip's phone numbers are also kept out of its pages, and out of the reply to an edit of a car. The test of a page's source needs `stet test --browser`, so the gate skips it.
 - That joining takes the trip's link, that a removal replaces it, that only an admin makes an organizer, that a trip which is over can't be changed, and that a screen which is out of date is refused.
-- Arrival times, the words of the log, the list of who is fetching a group, and all of the page.
+- A car's arrival guess on the road, the times in the request of a driver who isn't listed, which cars are marked overdue or offered "Still coming", the words of the log, that nobody else is listed as fetching a group, and all of the page.
 
 Run the tests with `stet test`. The gate is `stet prove --thorough` and `stet test --thorough --scripts`.
 
 ## The code
-Start at src/convoy.stet, which has the rules of a rescue, and src/proposals.stet. src/state.stet is what's saved, and src/access.stet says who may do what. The page is in site/, and share/ has the types that both sides use.
+Start at src/convoy.stet, which has the rules of a rescue, and src/proposals.stet. src/progress.stet has the guesses about time. src/state.stet is what's saved, and src/access.stet says who may do what. The page is in site/, and share/ has the types that both sides use.
 
-The page uses Stet's data_table, sortable, dialog, menus, toasts, relative_time, avatar and icons. It leaves out tabs, since a trip's sections are links with addresses of their own. It leaves out combobox, since a phone's own picker is better for a few stops, and tooltips, since most people use it by touch.
+The page uses Stet's data_table, sortable, dialog, menus, toasts, relative_time, avatar and icons. On the last day the header counts down by itself, since relative_time gives only one unit. It leaves out tabs, since a trip's sections are links with addresses of their own. It leaves out combobox, since a phone's own picker is better for a few stops, and tooltips, since most people use it by touch.
 
 ## Putting it online
 Stet's pages are experimental, and `stet doc KNOWN.pages` lists their known bugs.
