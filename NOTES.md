@@ -1,11 +1,9 @@
 # Notes
 
 ## Open questions
-- **Does a car that has a pickup or a repair on the first stretch of road, before the convoy sets off,
-  wait for the convoy?** It doesn't, since it has left the meeting point. Its arrival guess used to
-  wait there too. The alternative is to count from the convoy's departure.
-- **Should "Still coming" move a car's arrival guess on the road?** It only does so as any other word
-  from the car does. So a group's card may show that car at the ground later than the road does.
+- **Should the log keep its phone numbers once the trip is over?** The ticket that added them doesn't
+  say when they go, and rule 15 says that nobody is given a number then. So from 12 hours after
+  kickoff, those lines are shown without their "Ring …". Keeping it would need an exception to rule 15.
 
 ## Rules that must always hold
 ### Rescues
@@ -32,6 +30,12 @@
     as unable to help that group.
 14. Only an admin makes someone an organizer. An admin is an organizer too.
 15. Once a trip is over, no page or reply gives its drivers' phone numbers to anyone, even an organizer.
+    That goes for the numbers in its log too.
+
+### The log
+16. A number in the log is that of the driver whom its line is about, and never that of someone who
+    entered it for them.
+17. Editing a car, or taking it off the board, doesn't change an earlier line.
 
 ## Other rules
 - A trip has a meeting point and then 1 to 20 stops, the last of which is the ground.
@@ -81,6 +85,8 @@
   from there, or minus it if the car was further along their stretch. It waits at the meeting point
   until the convoy sets off. For a group at or beyond its next stop, it reaches that stop no earlier
   than it was last heard from. One that hasn't set off has no due time.
+- A car that has had a pickup or a repair on the first stretch of road has left the meeting point, so
+  it doesn't wait for the convoy.
 - A car is overdue more than 10 minutes after it's due. It has then probably passed the group, if its
   last stop is theirs or the one just before their stretch of road. That makes it only a backup for
   them, even if it's fetching some of them. Other groups may ask for its seats.
@@ -113,6 +119,12 @@
 - "Rescued" counts each pickup, so a fan whose rescuer breaks down too may be counted twice.
 - "Free seats" counts every car that's running and hasn't arrived, wherever it is.
 - A car's arrival time is a guess from its last check-in, pickup or repair, and isn't shown while it's quiet.
-  From a place on the road, it counts only the rest of that leg.
+  From a place on the road, it counts only the rest of that leg. "Still coming" moves it only as any
+  other word from the car does, so a group's card may show that car at the ground later than the road does.
 - In the last 24 hours before kickoff, the header gives the hours and minutes left, to the nearest minute.
 - The board shows the last 100 lines of a trip's log. The log itself has no cap.
+- A line about a breakdown ends with the stranded driver's number, as in "Ring 07700 900111.", and one
+  about a promise or fans confirmed aboard with the rescuer's. "Entered by" comes after it. Other
+  lines have no number, and nor do those from before the log had numbers.
+- It's the number that the car had when the line was written, as it was typed but for spaces at its
+  ends. If that was blank, the line has none. It stays even if its driver leaves the trip or is removed.
