@@ -161,12 +161,18 @@ spec fn adds_up(totals: Totals, fleet: Convoy, shown: [ShownCar]) -> Bool {
 
 pub data ShownEvent { key number: Int, at: Moment, kind: EventKind, text: Text, by: Text? }
 
-export query latest(user: User, db: State, trip_id: Text) -> List<ShownEvent> {
-  access.viewer(db, user, trip_id).latest_events(db, 100).map(((number, event)) => ShownEvent {
+export query latest(user: User, db: State, now: Now, trip_id: Text) -> List<ShownEvent> {
+  viewer = access.viewer(db, user, trip_id)
+  is_over = viewer.plan.is_over(now)
+  viewer.latest_events(db, 100).map(((number, event)) => ShownEvent {
     number,
     at: event.at,
     kind: event.kind,
-    text: event.text,
+    text: if not is_over and event.phone is some(phone) {
+      "{event.text} Ring {phone}."
+    } else {
+      event.text
+    },
     by: event.by.map(id => account.name_of(db, id)),
   })
 }

@@ -191,7 +191,9 @@ test "a group on the road says how far along it is, and the card and the log sho
       expect tab.texts(css(".events p"))[0] == "sam now has 5 waiting {place}."
     }
 
-    expect tab.is_visible("sam broke down 20 minutes past Keele, with 5 waiting.")
+    expect tab.is_visible(
+      "sam broke down 20 minutes past Keele, with 5 waiting. Ring 07700 900123."
+    )
   })
 }
 

@@ -18,7 +18,7 @@ pub fn make<E>(edit db: State, viewer: Viewer, now: Moment, change: fn(edit Conv
 
 fn log(edit db: State, viewer: Viewer, item: news.Item, now: Moment) {
   by = if item.about == viewer.user_id { none } else { some(viewer.user_id) }
-  event = Event { at: now, kind: item.kind, text: item.text, by }
+  event = Event { at: now, kind: item.kind, text: item.text, by, phone: item.phone }
   db.events.insert(
     (viewer.trip_id, db.events.count_under(viewer.trip_id)),
     Private(viewer.trip_id, event),

@@ -5,8 +5,8 @@ import ./account
 import ./convoy { Convoy, promised_between }
 import ./state { EventKind, State }
 
-// `about` is the driver who would usually have done it.
-pub data Item { kind: EventKind, about: Text, text: Text }
+// `about` is the driver who would usually have done it, and `phone` is their number.
+pub data Item { kind: EventKind, about: Text, text: Text, phone: Text? = none }
 
 type Change { db: read State, plan: read Plan, was: read Convoy, now: read Convoy }
 
@@ -21,6 +21,13 @@ pub fn between(db: State, plan: Plan, was: Convoy, now: Convoy) -> List<Item> {
 
 fn Change.item(self, kind: EventKind, driver: Str, deed: Str) -> Item {
   Item { kind, about: driver, text: "{account.name_of(@db, driver)} {deed}" }
+}
+
+// An item about a driver whom people may need to ring.
+fn Change.item_with_phone(self, kind: EventKind, driver: Str, deed: Str) -> Item {
+  car = @now.cars.get(driver) else panic("a driver who is stranded or helping has a car")
+  phone = car.details.phone.trim()
+  Item { ..@item(kind, driver, deed), phone: if phone.is_empty() { none } else { phone } }
 }
 
 fn Change.car_news(self, driver: Str) -> Item? {
@@ -39,7 +46,7 @@ fn Change.car_news(self, driver: Str) -> Item? {
 
 fn Change.breakdown_news(self, driver: Str) -> Item? {
   match (@was.breakdowns.get(driver)?.report, @now.breakdowns.get(driver)?.report) {
-    (none, some(report)) => @item(
+    (none, some(report)) => @item_with_phone(
       :trouble,
       driver,
       "broke down {report.describe_place(@plan)}, with {report.waiting} waiting.",
@@ -58,12 +65,12 @@ fn Change.pickup_news(self, rescuer: Str, stranded: Str) -> Item? {
 
   group = "{account.name_of(@db, stranded)}'s group"
   if growth > 0 {
-    return @item(:promise, rescuer, "will pick up {growth} of {group}.")
+    return @item_with_phone(:promise, rescuer, "will pick up {growth} of {group}.")
   }
 
   if @now.rescues.get(@was.rescues.size) is some(rescue)
       and rescue.breakdown_id == @was.breakdowns.get(stranded)?.id {
-    return @item(:good, rescuer, "has {rescue.fans} of {group} aboard.")
+    return @item_with_phone(:good, rescuer, "has {rescue.fans} of {group} aboard.")
   }
 
   @item(:trouble, rescuer, "is no longer picking up {group}.")

@@ -33,10 +33,10 @@ test "the log tells the day's story, newest first, with what followed from each 
       "sam reached the ground. Entered by Admin.",
       "sam is no longer picking up dana's group. Entered by dana.",
       "dana is moving again.",
-      "sam will pick up 1 of dana's group.",
-      "sam has 1 of dana's group aboard. Entered by dana.",
-      "sam will pick up 2 of dana's group.",
-      "dana broke down at Charnock Richard, with 4 waiting.",
+      "sam will pick up 1 of dana's group. Ring 07700 900123.",
+      "sam has 1 of dana's group aboard. Ring 07700 900123. Entered by dana.",
+      "sam will pick up 2 of dana's group. Ring 07700 900123.",
+      "dana broke down at Charnock Richard, with 4 waiting. Ring 07700 900123.",
       "sam checked in at Keele.",
       "sam joined the convoy.",
       "dana joined the convoy.",

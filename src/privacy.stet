@@ -23,7 +23,7 @@ type Reply =
 fn reply_to(query: Query, user: User, db: State, now: Now, trip_id: Text) -> Reply {
   match query {
     :board => Reply.board(board.get(user, db, now, trip_id))
-    :latest => :latest(board.latest(user, db, trip_id))
+    :latest => :latest(board.latest(user, db, now, trip_id))
     :trip => :trip(trips.get(user, db, now, trip_id))
     :roster => :roster(travelers.roster(user, db, trip_id))
   } catch failure {

@@ -34,7 +34,8 @@ pub TravelerIndexes is store.Indexes<(Text, Text), Traveler> {
 pub type EventKind = driving | trouble | promise | good
 
 // A line in a trip's log. `by` is whoever entered it, unless that's the driver who it's about.
-pub data Event { at: Moment, kind: EventKind, text: Text, by: Text? }
+// `phone` is kept out of `text`, since it mustn't be shown once the trip is over.
+pub data Event { at: Moment, kind: EventKind, text: Text, by: Text?, phone: Text? = none }
 
 pub type State {
   // By user id. Show these to others, and not email addresses.
