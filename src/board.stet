@@ -8,7 +8,7 @@ import ./cars { Standing }
 import ./convoy { Car, CheckIn, Convoy }
 import ./groups { Group }
 import ./progress { Status }
-import ./state { EventKind, State }
+import ./state { Event, EventKind, State }
 
 pub data ShownCar {
   key driver: Text,
@@ -162,6 +162,11 @@ spec fn adds_up(totals: Totals, fleet: Convoy, shown: [ShownCar]) -> Bool {
 pub data ShownEvent { key number: Int, at: Moment, kind: EventKind, text: Text, by: Text? }
 
 export query latest(user: User, db: State, now: Now, trip_id: Text) -> List<ShownEvent> {
+  claim if succeeds {
+    access.viewer(db, user, trip_id) returns asking
+      and shows_log(result, asking.latest_events(db, 100), asking.plan, now)
+  }
+
   viewer = access.viewer(db, user, trip_id)
   is_over = viewer.plan.is_over(now)
   viewer.latest_events(db, 100).map(((number, event)) => ShownEvent {
@@ -175,4 +180,17 @@ export query latest(user: User, db: State, now: Now, trip_id: Text) -> List<Show
     },
     by: event.by.map(id => account.name_of(db, id)),
   })
+}
+
+// Each line reads as it was saved, whatever has become of its car. It ends with its number until
+// the trip is over, and then nobody is given that.
+spec fn shows_log(shown: [ShownEvent], saved: [(Int, Event)], plan: Plan, now: Moment) -> Bool {
+  shown.size == saved.size
+    and (every i in 0..saved.size {
+      if now < plan.kickoff + 12h and saved[i].1.phone is some(phone) {
+        shown[i].text == "{saved[i].1.text} Ring {phone}."
+      } else {
+        shown[i].text == saved[i].1.text
+      }
+    })
 }

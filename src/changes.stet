@@ -17,6 +17,19 @@ pub fn make<E>(edit db: State, viewer: Viewer, now: Moment, change: fn(edit Conv
 }
 
 fn log(edit db: State, viewer: Viewer, item: news.Item, now: Moment) {
+  // The line has the item's words and number, whoever entered it.
+  claim if succeeds {
+    db.events.row((viewer.trip_id, (old db.events).count_under(viewer.trip_id))) is some(row)
+      and row.read(private_rows.read_as(viewer.trip_id)) is some(saved)
+      and saved.text == item.text
+      and saved.phone == item.phone
+  }
+
+  // Earlier lines stay as they are.
+  claim every key: (Text, Int) {
+    (old db.events).row(key) is none or identical(db.events.row(key), (old db.events).row(key))
+  }
+
   by = if item.about == viewer.user_id { none } else { some(viewer.user_id) }
   event = Event { at: now, kind: item.kind, text: item.text, by, phone: item.phone }
   db.events.insert(

@@ -11,6 +11,14 @@ pub data Item { kind: EventKind, about: Text, text: Text, phone: Text? = none }
 type Change { db: read State, plan: read Plan, was: read Convoy, now: read Convoy }
 
 pub fn between(db: State, plan: Plan, was: Convoy, now: Convoy) -> List<Item> {
+  // Whoever rings an item's number gets the driver whose name it begins with.
+  claim every item in result {
+    item.text.starts_with("{account.name_of(db, item.about)} ")
+      and if item.phone is some(phone) {
+        phone != "" and now.cars.get(item.about) is some(car) and phone == car.details.phone.trim()
+      }
+  }
+
   change = Change { db, plan, was, now }
   drivers = was.cars.keys() + now.cars.keys().filter(driver => not was.cars.has(driver))
   drivers.filter_map(driver => change.car_news(driver))
