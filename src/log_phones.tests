@@ -1,5 +1,6 @@
 // The phone numbers in a trip's log. Everyone's differs here, so that a test notices the wrong one.
 import calls { Edit, ExportCall, Seen }
+import tasks
 import test_tabs { BrowserTab, becomes_true, browser_only, css }
 import server/scenarios { TestClient, kill, start, wait }
 import ../share/breakdown { Fans }
@@ -106,6 +107,21 @@ test "a new number adds no line, and is only in later ones" {
     lines = newest(day.open_log(), 4)
     expect lines[0] == "Eve will pick up 1 of Sam's group. Ring +44 7700 900333."
     expect lines[1..] == rescue_lines
+  })
+}
+
+test "two drivers who accept together each get their own number" {
+  play(() => {
+    Morning { trip, sam, eve, olive, pat, .. } = morning()
+    sam.break_down(waiting_at(3, 4))
+    (senders, accepting) = ([eve.client, olive.client], sam.accepting(2))
+    simulate(only: [], () => {
+      _ = tasks.map_index(2, i => senders[i].post_call(accepting))
+      expect pat.send(Server.board.latest(trip))[..2].map(event => event.text).sorted() == [
+        "Eve will pick up 2 of Sam's group. Ring 07700 900222.",
+        "Olive will pick up 2 of Sam's group. Ring 07700 900999.",
+      ]
+    })
   })
 }
 

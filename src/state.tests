@@ -4,8 +4,8 @@ import ./fixtures { add_car_at, sample_plan, seats, strand, today_at, waiting_at
 
 fn traveler() -> Traveler { Traveler { joined_at: Moment.epoch() } }
 
-fn event(text: Str) -> Private<Event> {
-  Private("away", Event { at: Moment.epoch(), kind: :driving, text, by: none })
+fn event(text: Str, phone: Text? = none) -> Private<Event> {
+  Private("away", Event { at: Moment.epoch(), kind: :driving, text, by: none, phone })
 }
 
 fn sample_state() -> State {
@@ -125,4 +125,7 @@ test "a trip's log isn't rewritten" {
   expect is_allowed("sam", db => db.events.put(("away", 1), event("Sam left the convoy.")))
   expect not is_allowed("olive", db => db.events.put(("away", 0), event("Nothing happened.")))
   expect not is_allowed("olive", db => db.events.remove(("away", 0)))
+
+  numbered = event("Sam joined the convoy.", phone: "07700 900111")
+  expect not is_allowed("olive", db => db.events.put(("away", 0), numbered))
 }
