@@ -6,7 +6,7 @@ A convoy board for a supporters' club's away games. An organizer lists the stops
 
 Open http://127.0.0.1:8081, sign in as that admin, and plan a trip. Others open the trip's link and make an account, with a code that's mailed to them. `stet run` prints that mail. The server also starts with no settings, but nobody can plan a trip until there's an admin. Admins make others organizers under People, and can demote or disable each other. It needs Node 22.15 or later.
 
-The board updates while it's open. It sends no notifications and doesn't use GPS, so it has a button to call each driver who gave a number. Once a trip is over, 12 hours after kickoff, nobody is given those numbers, not even an organizer. They stay in the server's saved data until the trip is deleted. A number that's typed anywhere else, such as in a trip's note, is shown like any other text.
+The board updates while it's open. It sends no notifications and doesn't use GPS, so it has a button to call each driver who gave a number. The log also gives that number for a breakdown, a promise or a pickup, and keeps it if the car is edited or leaves. Once a trip is over, 12 hours after kickoff, nobody is given those numbers, on the board or in the log, not even an organizer. They stay in the server's saved data until the trip is deleted. A number that's typed anywhere else, such as in a trip's note, is shown like any other text.
 
 A group's card says when each car should reach them and then the ground, and how many would miss kickoff. **These times are guesses** from a car's last check-in, pickup or repair and the plan's driving times, so a long rest or traffic makes them wrong. A car from the group's own stop, or the one just before them, that's more than 10 minutes overdue has probably passed, and is only a backup until its driver answers "Still coming" or accepts. No guess ends a promise, or stops anyone from accepting or confirming.
 
@@ -49,6 +49,11 @@ NOTES.md has the rules, and any question that's still open.
 - Everyone at the roadside is counted once, under "Need a ride" or "Pickup coming". The other totals are the sums that they should be.
 - A car is shown as quiet exactly when NOTES.md says so, and never before the convoy sets off or within 20 minutes of a word from it. Drawing all this on the page is only tested.
 
+**The log**
+- If a new line has a number, it's that of the driver whose name the line begins with, as their car then has it, without spaces at its ends. It's saved with that line, whoever entered it. That a line names the right driver, and which lines have a number, are only tested.
+- No route changes a saved line or its number, short of deleting the trip. So editing a car, or taking it off the board, doesn't.
+- Each line that the server sends has its saved words, and then its saved number, if it has one, until the trip is over. After that it has only the words, whoever asks. That the words themselves hold no car's number is only tested.
+
 **Who may see and do what**
 - Whichever route saves it, only an organizer changes a trip's plan, who else is on it, or someone else's name. Only its driver or an organizer changes a car or its breakdown or says that it's still coming, only its driver promises its seats, and only the two drivers or an organizer settle a pickup or list a car as unable to help. That rule lets a confirmation change both of the cars concerned. It doesn't cover taking a car off that list, forgetting that it's still coming, or the note that a car left midway.
 - A change of plan keeps the stops that are in use in their places. A trip's log isn't rewritten, and deleting a trip removes its convoy, its log and its travelers.
@@ -62,7 +67,7 @@ The proofs take the word of Stet's store for what it holds, and of its sign-in f
 - **Where a car is, over a whole day.** Generated days keep their own record of where each driver was last put, to see that nobody beyond a group is proposed or accepted.
 - **The mutations.** Generated days are played on the server and on a bare convoy, and compared. A search also sends bad requests to every route that saves, with three fixed seeds. It can't replay a mailed code, so setting a password by a link has a generated test of its own.
 - **Leaks by other routes.** Scenes are played twice, to see that no reply tells an outsider of a breakdown, or a member of another's email address. Nothing looks at how long a reply takes.
-- That a past trip's phone numbers are also kept out of its pages, and out of the reply to an edit of a car. The test of a page's source needs `stet test --browser`, so the gate skips it.
+- That a past trip's phone numbers are also kept out of its pages, and out of the reply to an edit of a car. The two tests of a page's source need `stet test --browser`, so the gate skips them.
 - That joining takes the trip's link, that a removal replaces it, that only an admin makes an organizer, that a trip which is over can't be changed, and that a screen which is out of date is refused.
 - A car's arrival guess on the road, the times in the request of a driver who isn't listed, which cars are marked overdue or offered "Still coming", the words of the log, that nobody else is listed as fetching a group, and all of the page.
 
