@@ -50,9 +50,9 @@ NOTES.md has the rules, and any question that's still open.
 - A car is shown as quiet exactly when NOTES.md says so, and never before the convoy sets off or within 20 minutes of a word from it. Drawing all this on the page is only tested.
 
 **The log**
-- If a new line has a number, it's that of the driver whose name the line begins with, as their car then has it, without spaces at its ends. It's saved with that line, whoever entered it. That a line names the right driver, and which lines have a number, are only tested.
+- If a new line has a number, it's that of the driver whose name the line begins with, as their car then has it, without spaces at its ends. It's saved with that line, whoever entered it. That a change logs the right lines about the right drivers, and which of them have a number, are only tested.
 - No route changes a saved line or its number, short of deleting the trip. So editing a car, or taking it off the board, doesn't.
-- Each line that the server sends has its saved words, and then its saved number, if it has one, until the trip is over. After that it has only the words, whoever asks. That the words themselves hold no car's number is only tested.
+- Each line that the server sends has its saved words, and then its saved number, if it has one, until the trip is over. After that it has only the words, whoever asks. Fetching the latest lines, and that their words hold no car's number, are only tested.
 
 **Who may see and do what**
 - Whichever route saves it, only an organizer changes a trip's plan, who else is on it, or someone else's name. Only its driver or an organizer changes a car or its breakdown or says that it's still coming, only its driver promises its seats, and only the two drivers or an organizer settle a pickup or list a car as unable to help. That rule lets a confirmation change both of the cars concerned. It doesn't cover taking a car off that list, forgetting that it's still coming, or the note that a car left midway.
