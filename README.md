@@ -17,19 +17,23 @@ NOTES.md has the rules, and any question that's still open.
 ## What's proved
 `stet prove` shows all of this, for any convoy and any one call that doesn't panic.
 
+Here "beyond" and "further back" go by stops, and by the stretches of road between them. **Two places on the same stretch count as level, whatever their minutes.** So a car that had a pickup 40 minutes past a stop may still be listed for a group 5 minutes past it, and keeps a promise to them. Only the guess that it has probably passed stops it from being asked.
+
 **Proposals**
-- A car that has checked in beyond a breakdown is never proposed for it, and nor is one whose latest pickup or repair was beyond it. One that loses its check-ins by leaving the board isn't proposed at all until it checks in again.
-- While a group needs a ride, every other running car that has a free seat and hasn't declined is proposed, once.
-- Those that have probably passed come last. Otherwise they go from the nearest stop back, and a car is only asked for seats once each one before it is quiet, or has been asked for all of its own. Which of two cars from the same stop is nearer is only tested.
-- Groups that are waiting are served in the order in which they reported. Each asks only for seats that earlier groups haven't, asks for no more than it needs, and leaves nobody over while a car on its list has such a seat, unless that car is quiet or has probably passed. The order of two that reported at the same instant is only tested.
+- A car that has checked in beyond a breakdown is never proposed for it, and nor is one whose latest pickup or repair was beyond it. One that loses its check-ins by leaving the board isn't proposed at all until it checks in again, which may be further back. A check-in that's taken back doesn't count.
+- Apart from those, every running car that has a free seat and hasn't declined is proposed, once, for as long as the group needs a ride.
+- Cars are listed by their last stop, nearest first, but those that have probably passed come last. The order of two from the same stop is only tested, and doesn't go by their minutes.
+- A car is only asked for seats once each one before it is quiet, or has been asked for all of its own.
+- Groups that are waiting are served in the order in which they reported. The order of two that reported at the same instant is only tested.
+- A group asks for as many seats as it needs, from those that earlier groups haven't asked for. It's only left short if no car on its list has such a seat, apart from cars that are quiet or have probably passed.
 - Across all groups, a car is never asked for more seats than it has free, and a quiet car is never asked for any.
 - A car that has probably passed a group is never asked for seats for it.
 
 **Times**
 - When a car is due with a group, and whether it's overdue or has probably passed, are just as NOTES.md says. Finding its latest check-in, pickup or repair is only tested.
 - A car is never taken to have passed a group within 10 minutes of saying that it's still coming, or of accepting. That word is kept until the group moves, and new minutes alone aren't a move.
-- Each promise and listed car has the times that NOTES.md gives it, or none where it says so, and the card's count of those who would miss kickoff is the sum over the late ones. No car is shown to reach a group in the past.
-- Until the trip is over, the board lists every promise, and neither who may settle it nor how many a driver may accept depends on the time. Nor does whether a convoy takes an acceptance or a confirmation, or keeps a promise.
+- Each promise and listed car has the times that NOTES.md gives it, or none where it says so, and the card counts the fans in the late ones as missing kickoff. A car that's quiet or hasn't set off has no times, so its fans aren't counted. No car is shown to reach a group in the past.
+- Until the trip is over, the passing of time never hides or ends a promise. Nor does it change who may accept, for how many fans, or who may confirm a pickup or call it off.
 - The check on a report refuses any minutes at a stop, or beyond the end of the leg. That it lets the others through, and that reporting and updating both make it, is only tested.
 
 **Changes to a convoy**
@@ -40,13 +44,13 @@ NOTES.md has the rules, and any question that's still open.
 - Check-ins only go forward, and are kept. An undo drops only that car's latest, within ten minutes, and never one from before a pickup or a repair. Removing a car drops only its own.
 - A group's number waiting only falls when its own fans are confirmed aboard, it's given a new number, or its car is moving again.
 - Seats are only promised by accepting. A promise stands until it's confirmed or called off, or its car can't fetch that group any more.
-- Each change is accepted exactly when the rules allow it, and leaves other cars, groups and promises alone. One that's refused changes nothing. That a mutation makes the right change, with the car and numbers that it was sent, and saves it, is only tested.
+- Each change is accepted exactly when the rules allow it, and leaves other cars, groups and promises alone. One that's refused changes nothing. That a request leads to the right change, to the right car or breakdown, and that it's saved, is only tested.
 
 **The board that the server sends**
 - Every car and every stranded group is on it once, with its true numbers and the proposals above.
 - It has each driver's phone number until the trip is over, and none after that, whoever asks.
-- Each backup comes with the first of its four reasons that's true, and that's never "nearer cars are enough" while some of the group have no seat.
-- Everyone at the roadside is counted once, under "Need a ride" or "Pickup coming". The other totals are the sums that they should be.
+- A car that's listed but asked for no seats is a backup. It comes with the first of these reasons that's true: it's quiet, it has probably passed, other groups have asked for all of its seats, or the cars listed before it are enough. The last is never given while some of the group have no seat.
+- Everyone at the roadside is counted once, under "Need a ride" or "Pickup coming". The totals of rescued fans, quiet cars, free seats and fans at the ground add up too.
 - A car is shown as quiet exactly when NOTES.md says so, and never before the convoy sets off or within 20 minutes of a word from it. Drawing all this on the page is only tested.
 
 **The log**
@@ -55,8 +59,12 @@ NOTES.md has the rules, and any question that's still open.
 - Each line that the server sends has its saved words, and then its saved number, if it has one, until the trip is over. After that it has only the words, whoever asks. Fetching the latest lines, and that their words hold no car's number, are only tested.
 
 **Who may see and do what**
-- Whichever route saves it, only an organizer changes a trip's plan, who else is on it, or someone else's name. Only its driver or an organizer changes a car or its breakdown or says that it's still coming, only its driver promises its seats, and only the two drivers or an organizer settle a pickup or list a car as unable to help. That rule lets a confirmation change both of the cars concerned. It doesn't cover taking a car off that list, forgetting that it's still coming, or the note that a car left midway.
-- A change of plan keeps the stops that are in use in their places. A trip's log isn't rewritten, and deleting a trip removes its convoy, its log and its travelers.
+- Only an organizer changes a trip's plan, who else is on it, or someone else's name.
+- Only its driver or an organizer changes a car or its breakdown, or says that it's still coming. The exception is confirming a pickup, which changes both the rescuer's car and the group.
+- Only a car's driver promises its seats. Only the two drivers or an organizer confirm a pickup, call it off, or list that car as unable to help.
+- It isn't proved who may clear a "Can't help" or a "Still coming", or change the record that a car left the board midway.
+- A change of plan keeps each stop that a car has reached in its place, and the stop after a breakdown too. It needn't keep the stop after a pickup or a repair on the road. So a new stop can put that car back behind a group that it has passed (bug 2 in REVIEWS.md).
+- Deleting a trip removes its convoy, its log and its travelers.
 - Only organizers and a trip's travelers get to read its saved convoy and log, or have it in their list. Anyone else who asks for its board, log, plan or travelers by its id gets the same answer whatever is saved. The list of travelers comes with the trip's link only for an organizer.
 
 The proofs take the word of Stet's store for what it holds, and of its sign-in for who is calling. They count promised seats, free seats and fans in need with the same small functions as the code does, which a test compares with a plain tally.
@@ -68,7 +76,7 @@ The proofs take the word of Stet's store for what it holds, and of its sign-in f
 - **The mutations.** Generated days are played on the server and on a bare convoy, and compared. A search also sends bad requests to every route that saves, with three fixed seeds. It can't replay a mailed code, so setting a password by a link has a generated test of its own.
 - **Leaks by other routes.** Scenes are played twice, to see that no reply tells an outsider of a breakdown, or a member of another's email address. Nothing looks at how long a reply takes.
 - That a past trip's phone numbers are also kept out of its pages, and out of the reply to an edit of a car. The two tests of a page's source need `stet test --browser`, so the gate skips them.
-- That joining takes the trip's link, that a removal replaces it, that only an admin makes an organizer, that a trip which is over can't be changed, and that a screen which is out of date is refused.
+- That joining takes the trip's link, that a removal replaces it, that only an admin makes an organizer, that a trip which is over can't be changed, and that a screen which is out of date is refused. "The car is moving again" is only refused if the number waiting has changed, so an old screen can end a later breakdown (bug 1 in REVIEWS.md).
 - A car's arrival guess on the road, the times in the request of a driver who isn't listed, which cars are marked overdue or offered "Still coming", the words of the log, that nobody else is listed as fetching a group, and all of the page.
 
 Run the tests with `stet test`. The gate is `stet prove --thorough` and `stet test --thorough --scripts`.
