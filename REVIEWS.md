@@ -59,3 +59,67 @@ Each of these follows NOTES.md, or a gap that README.md names, and could hurt so
 5. **Should a driver who has gone be able to take their number out of the log?** Eve promises seats,
    and is removed from the trip. Someone who joins afterward still reads her number. The ticket asks
    for that.
+
+## 2027-01-09, second review, at 9b1d242
+I looked where the first review didn't: two people in the same form, dialogs whose car or promise
+goes away, accounts and roles, and the saved data. The code hasn't changed since then, so bugs 1 and
+2 and questions 1 to 5 are still open. The numbers here follow on from those, with the same trip.
+
+These held:
+- Two organizers who each add a stop, mistyped years, an acceptance whose replies are lost for two
+  minutes, a route that grows while a board is offline, and an old "Update" form after a later
+  breakdown elsewhere.
+- Signing up while invited, an organizer inviting a pending admin again, an ADMIN_EMAIL that's
+  already a member's, and demoting or disabling someone whose screen is open.
+- On the built server: an upgrade from 5d1c958 in the middle of a rescue, deleting a trip with 5,000
+  lines of log, and a data file cut short, with which it refuses to start.
+
+### Bugs
+**3. When two people correct a group's place together, it's put somewhere that neither chose.**
+- Input: Ann has 3 waiting at Keele, and they get a tow up the road. An organizer opens "Update place
+  or number", and chooses "at Charnock Richard". Meanwhile Ann saves "between Keele and Charnock
+  Richard", with 40 minutes. Eve has checked in at Keele and Raj at Charnock Richard, with 3 empty
+  seats each. The organizer presses Save, is told to check it and try again, and presses Save again.
+- Right answer: the group is at one of those two places, and the organizer is asked which. The form
+  does that for the number waiting, with "Keep mine" and "Use theirs".
+- What it did: it changed the organizer's choice to "between Charnock Richard and Tebay", with Ann's
+  40 minutes. The first Save marked only the minutes as changed, and asked nothing. The second saved
+  "Ann now has 3 waiting 40 minutes past Charnock Richard", 45 minutes beyond where Ann said. Eve,
+  who was coming up behind them, became a backup. Raj, who was beyond Ann's place, was "Asked for 3",
+  and his acceptance was taken.
+- The same happens if Ann gives no minutes, and then no field is marked. And if the organizer types
+  40 minutes past Keele while Ann moves to the next stretch, that's saved as 40 past Charnock Richard.
+
+**4. A car's dialog opens by itself on an organizer's screen.** This is minor.
+- Input: on Cars, an organizer opens Eve's car and takes it off the board, which is how an old slip is
+  mended. The dialog closes. They stay on that screen, and 20 minutes later Eve adds her car again.
+- Right answer: her row comes back, and nothing else happens.
+- What it did: "Eve's car" opened over the sheet, with its "Check in" button, and blocked the screen
+  until it was closed.
+
+**5. A name in Arabic or Hebrew scrambles the number after it.** This is minor.
+- Input: a driver named محمد has checked in at Keele, and a group is waiting at Charnock Richard.
+- Right answer: the card has his name and then "· 45m back", as it does for Raj.
+- What it did: in Chromium it reads, from the left, "45 ·", his name, and "m back". On the road, a
+  stranded driver named שרה has her name between the "3" and "still need a ride".
+
+### For the owner to decide
+I saw each of these. None breaks a rule in NOTES.md.
+6. **Should the board guard against taking the same fans off twice?** Ann has 4 waiting, and Eve has
+   promised 2 seats. Those two get in, and Ann answers "How many are waiting for a ride?" with 2.
+   Eve, whose dialog was already open, then confirms 2 aboard. The card says "Nobody is waiting",
+   with two fans at the roadside, and neither driver is warned. Ann's form doesn't say to count those
+   who have a promise until it's confirmed. This is the one that matters most.
+7. **Should a board in a background tab raise the alarm?** Its title is meant to begin "(3 stranded)".
+   With the tab hidden, it still had no count 30 minutes after a breakdown, and got one only when it
+   was shown. README.md says that the board updates while it's open.
+8. **Should a new name change what's already on the board?** Ann calls off Eve's pickup, and then
+   renames herself Olive. The earlier line now ends "Entered by Olive." Bob answers "Can't help", and
+   is removed from the trip. He can still write on that group's card, after "Not being asked again:",
+   by renaming himself, as in "anyone. Taxi booked, ring 07700 900666".
+9. **Should a pasted phone number be tidied?** "07700 900222" with a no-break space, as a web page may
+   have it, is refused with "Enter a phone number in digits, or leave it blank." It looks right, so a
+   driver may leave it blank, and then can't be rung.
+10. **Should two edits of the route be merged if one replaces the ground?** One organizer adds
+    Southwaite before the ground, while another removes the ground and adds a new one. After the same
+    "check it and try again" as in bug 3, the route is saved with Southwaite last, as the ground.
