@@ -1,9 +1,7 @@
 # Notes
 
 ## Open questions
-- **Should the log keep its phone numbers once the trip is over?** The ticket that added them doesn't
-  say when they go, and rule 15 says that nobody is given a number then. So from 12 hours after
-  kickoff, those lines are shown without their "Ring …". Keeping it would need an exception to rule 15.
+None.
 
 ## Rules that must always hold
 ### Rescues
