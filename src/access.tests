@@ -169,16 +169,15 @@ fn set_up_users(name: Str) -> Customer {
 
 // Makes each call that's hard to hit on by chance, and ends with a pickup that's still open.
 fn go_through_a_rescue(stranded: Driver, rescuer: Driver) {
-  (trip, route) = (copy stranded.trip, Seen.of(sample_plan().stop_ids()))
+  trip = stranded.trip
   rescuer.check_in(1)
   rescuer.client.send(Server.cars.undo_check_in(trip, rescuer.seen()))
   rescuer.check_in(0)
   rescuer.client.send(Server.cars.update_load(trip, rescuer.seen(), seats(4)))
   stranded.break_down(waiting_at(1, 4))
-  stranded.client.send(Server.breakdowns.resume(trip, stranded.id, Seen.of(4), seats(1)))
+  stranded.resume(seats(1))
   stranded.break_down(waiting_at(1, 4))
-  moving = Edit.of(waiting_at(1, 4), waiting_at(2, 4))
-  _ = stranded.client.send(Server.breakdowns.update(trip, stranded.id, route, moving))
+  stranded.report_again(waiting_at(2, 4))
   rescuer.client.send(rescuer.still_coming())
   rescuer.client.send(Server.pickups.decline(trip, Seen.of(rescuer.group().request)))
   rescuer.accept(1)

@@ -47,12 +47,24 @@ pub fn Driver.breaking_down(self, report: Report) -> ExportCall<()> {
 
 pub fn Driver.break_down(self, report: Report) { @client.send(@breaking_down(report)) }
 
-// Changes the report of this driver's own breakdown.
-pub fn Driver.report_again(self, report: Report) {
-  group = @board().groups.first_where(it => it.driver == @id) else panic("they aren't stranded")
-  route = Seen.of(sample_plan().stop_ids())
-  _ = @client.send(Server.breakdowns.update(@trip, @id, route, Edit.of(group.report, report)))
+fn Driver.own_group(self) -> Group {
+  @board().groups.first_where(it => it.driver == @id) else panic("they aren't stranded")
 }
+
+// The call that changes this driver's own breakdown, as it now stands.
+pub fn Driver.updating(self, report: Report) -> ExportCall<Report> {
+  route = Seen.of(sample_plan().stop_ids())
+  Server.breakdowns.update(@trip, @id, route, Edit.of(@own_group().report, report))
+}
+
+pub fn Driver.report_again(self, report: Report) { _ = @client.send(@updating(report)) }
+
+// The call that ends it.
+pub fn Driver.resuming(self, load: Load) -> ExportCall<()> {
+  Server.breakdowns.resume(@trip, @id, Seen.of(Int(@own_group().report.waiting)), load)
+}
+
+pub fn Driver.resume(self, load: Load) { @client.send(@resuming(load)) }
 
 // The first stranded group, as this driver sees it.
 pub fn Driver.group(self) -> Group { copy @board().groups[0] }

@@ -6,7 +6,6 @@ import server/scenarios { TestClient, kill, start, wait }
 import ../share/breakdown { Fans }
 import ../share/car { Details, Phone }
 import ./board
-import ./breakdowns
 import ./cars { Driver }
 import ./fixtures { seats, waiting_at, waiting_past }
 import ./main { play }
@@ -170,7 +169,7 @@ test "other kinds of line have no number" {
     sam.report_again(waiting_at(3, 2))
     eve.accept(2)
     eve.client.send(Server.pickups.call_off(trip, eve.first_promise()))
-    sam.client.send(Server.breakdowns.resume(trip, sam.id, Seen.of(2), seats(2)))
+    sam.resume(seats(2))
     expect newest(day.open_log(), 6) == [
       "Sam is moving again.",
       "Eve is no longer picking up Sam's group.",

@@ -6,7 +6,6 @@ import ./account { signed_in }
 import ./fixtures { sample_plan, seats, today_at, waiting_at }
 import ./main { play }
 import ./pickups { Scene, dana_is_stranded }
-import ./breakdowns
 import ./board
 import ./cars { driver_of }
 import ./trips
@@ -19,7 +18,7 @@ test "the log tells the day's story, newest first, with what followed from each 
     sam.accept(2)
     dana.client.send(Server.pickups.confirm(trip, sam.first_promise(), 1))
     sam.accept(1)
-    dana.client.send(Server.breakdowns.resume(trip, dana.id, Seen.of(3), seats(2)))
+    dana.resume(seats(2))
     admin.send(sam.checking_in(4))
     sam.client.send(Server.cars.undo_check_in(trip, sam.seen()))
     sam.client.send(Server.cars.remove(trip, sam.seen()))
@@ -48,10 +47,7 @@ test "a move that leaves a promised car ahead is logged with the pickup that it 
   play(() => {
     Scene { trip, dana, sam, .. } = dana_is_stranded()
     sam.accept(2)
-    moving = Edit.of(waiting_at(2, 4), waiting_at(0, 3, is_on_road: true))
-    _ = dana.client.send(
-      Server.breakdowns.update(trip, dana.id, Seen.of(sample_plan().stop_ids()), moving)
-    )
+    dana.report_again(waiting_at(0, 3, is_on_road: true))
     expect sam.client.send(Server.board.latest(trip))[..2].map(event => event.text) == [
       "sam is no longer picking up dana's group.",
       "dana now has 3 waiting between Club car park and Keele.",

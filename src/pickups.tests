@@ -9,7 +9,6 @@ import ./cars { Driver, driver_of }
 import ./fixtures { sample_plan, seats, waiting_at }
 import ./main { play }
 import ./travelers { planned_trip, traveler }
-import ./breakdowns
 
 with scenarios
 
@@ -67,10 +66,8 @@ test "a car that accepts as an organizer checks it in further on does one or the
 
 test "a group that shrinks as a driver accepts isn't promised more seats than it needs" {
   play(() => {
-    Scene { trip, dana, sam, .. } = dana_is_stranded()
-    (accepting, route) = (sam.accepting(3), Seen.of(sample_plan().stop_ids()))
-    shrinking =
-      Server.breakdowns.update(trip, dana.id, route, Edit.of(waiting_at(2, 4), waiting_at(2, 2)))
+    Scene { dana, sam, .. } = dana_is_stranded()
+    (accepting, shrinking) = (sam.accepting(3), dana.updating(waiting_at(2, 2)))
     simulate(only: [], () => {
       is_saved = tasks.map_index(2, i => {
         reply = if i == 0 {
@@ -135,7 +132,7 @@ test "an old screen can't confirm a promise that's for the same car's next break
     sam.accept(1)
     confirming = Server.pickups.confirm(trip, sam.first_promise(), 1)
     dana.client.send(confirming)
-    dana.client.send(Server.breakdowns.resume(trip, dana.id, Seen.of(3), seats(0)))
+    dana.resume(seats(0))
     dana.break_down(waiting_at(2, 3))
     sam.accept(1)
     expect sam.client.send(confirming) fails e and e.message.contains("has just changed")
@@ -144,12 +141,9 @@ test "an old screen can't confirm a promise that's for the same car's next break
 
 test "a driver can't accept once they've passed, or once the group has moved" {
   play(() => {
-    Scene { trip, dana, sam, .. } = dana_is_stranded()
+    Scene { dana, sam, .. } = dana_is_stranded()
     accepting = sam.accepting(1)
-    moving = Edit.of(waiting_at(2, 4), waiting_at(2, 4, is_on_road: true))
-    _ = dana.client.send(
-      Server.breakdowns.update(trip, dana.id, Seen.of(sample_plan().stop_ids()), moving)
-    )
+    dana.report_again(waiting_at(2, 4, is_on_road: true))
     expect sam.client.send(accepting) fails e and e.message.contains("They've moved")
 
     sam.check_in(3)
@@ -184,11 +178,8 @@ test "others can't settle a pickup, and someone with no car can't accept or decl
 
 test "only its driver or an organizer reports a breakdown, changes it or ends it" {
   play(() => {
-    Scene { admin, trip, dana, sam } = dana_is_stranded()
-    route = Seen.of(sample_plan().stop_ids())
-    updating =
-      Server.breakdowns.update(trip, dana.id, route, Edit.of(waiting_at(2, 4), waiting_at(2, 0)))
-    resuming = Server.breakdowns.resume(trip, dana.id, Seen.of(4), seats(0))
+    Scene { admin, dana, sam, .. } = dana_is_stranded()
+    (updating, resuming) = (dana.updating(waiting_at(2, 0)), dana.resuming(seats(0)))
     expect sam.client.send(updating) fails e and e.kind is :forbidden
     expect sam.client.send(resuming) fails e and e.kind is :forbidden
     expect dana.client.send(sam.breaking_down(waiting_at(2, 1))) fails e and e.kind is :forbidden

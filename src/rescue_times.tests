@@ -4,7 +4,6 @@ import calls { Edit, Seen }
 import tasks
 import test_tabs { BrowserTab, css }
 import server/scenarios { TestClient, wait }
-import ./breakdowns
 import ./board { figure }
 import ./cars { Driver, driver_of }
 import ./fixtures { sample_plan, seats, today_at, waiting_at, waiting_past }
@@ -111,7 +110,7 @@ fn bo_is_moving_again() -> Driver {
   bo = driver_of(admin, trip, "bo", seats(2))
   bo.break_down(waiting_past(1, 35, 2))
   wait_until("10:40")
-  bo.client.send(Server.breakdowns.resume(trip, bo.id, Seen.of(2), seats(2)))
+  bo.resume(seats(2))
   wait_until("10:41")
   driver_of(admin, trip, "sam", seats(0)).break_down(waiting_past(1, 20, 5))
   driver_of(admin, trip, "ann", seats(0)).break_down(waiting_at(1, 2))
@@ -181,10 +180,8 @@ test "nobody else answers for a driver, and nor does one who is beyond the group
 
 test "an answer that races a move isn't counted for the new place" {
   play(() => {
-    PastKeele { trip, sam, raj, .. } = sam_is_past_keele()
-    (answering, route) = (raj.still_coming(), Seen.of(sample_plan().stop_ids()))
-    moving =
-      Server.breakdowns.update(trip, sam.id, route, Edit.of(sam.group().report, waiting_at(1, 5)))
+    PastKeele { sam, raj, .. } = sam_is_past_keele()
+    (answering, moving) = (raj.still_coming(), sam.updating(waiting_at(1, 5)))
     simulate(only: [], () => {
       replies = tasks.map_index(2, i => {
         if i == 0 { raj.client.post_call(answering) } else { sam.client.post_call(moving) }

@@ -7,7 +7,6 @@ import ./main { play }
 import ./pickups { Scene, dana_is_stranded }
 import ./travelers { planned_trip, traveler }
 import ./cars { driver_of }
-import ./breakdowns
 
 with scenarios
 
@@ -115,7 +114,7 @@ test "the board still opens if the route is cut short behind a car that was repa
     (admin, trip) = planned_trip()
     sam = driver_of(admin, trip, "sam", seats(3))
     sam.break_down(waiting_at(3, 2, is_on_road: true))
-    sam.client.send(Server.breakdowns.resume(trip, sam.id, Seen.of(2), seats(3)))
+    sam.resume(seats(3))
     driver_of(admin, trip, "dana", seats(0)).break_down(waiting_at(2, 2))
     _ = admin.send(replanning(trip, plan => plan.stops.truncate(3)))
     expect sam.car().status is :arrived and sam.car().arrival == sam.car().heard_at
@@ -158,7 +157,7 @@ test "a trip can't be deleted while fans are stranded, and then it's gone for al
     Scene { admin, trip, dana, sam } = dana_is_stranded()
     expect admin.send(Server.trips.delete(trip, Seen.of(sample_plan()))) fails e
       and e.message.contains("still stranded")
-    dana.client.send(Server.breakdowns.resume(trip, dana.id, Seen.of(4), seats(1)))
+    dana.resume(seats(1))
 
     tab = admin.open_tab("/trips/{trip}/plan")
     tab.click("Delete trip")
