@@ -22,8 +22,14 @@ pub fn Convoy.break_down(edit self, driver: Str, id: Str, report: Report, now: M
   @pickups = still_possible(@pickups, @cars, @breakdowns)
 }
 
-// For a group that has moved, or has grown or shrunk.
-pub fn Convoy.change_report(edit self, driver: Str, report: Report) {
+// For a group that has moved, or has grown or shrunk. Whoever enters it has said that none of the
+// fans left with the drivers in `ruled_out`.
+pub fn Convoy.change_report(edit self, driver: Str, report: Report, ruled_out: [Text] = []) {
+  // Nobody is taken off who may be in a promised car, since confirming would take them off again.
+  claim every it in old @pickups {
+    waiting(self, it.stranded) >= waiting(old self, it.stranded) or ruled_out.has(it.rescuer)
+  }
+
   claim succeeds
     == old (@breakdowns.has(driver)
       and @cars.get(driver) is some(car)
