@@ -35,6 +35,10 @@ None.
     entered it for them.
 17. Editing a car, or taking it off the board, doesn't change an earlier line.
 
+### Changing a breakdown
+18. While seats are promised, a group's number is only lowered by a confirmation, or by someone who has
+    said that those fans didn't leave in a promised car.
+
 ## Other rules
 - A trip has a meeting point and then 1 to 20 stops, the last of which is the ground.
 - A trip can't be given a kickoff that has passed, and it has to set off before kickoff.
@@ -57,6 +61,10 @@ None.
   or on the same stretch of road, may be confirmed in either order.
 - Confirming a pickup turns empty seats into passengers. If fewer got in than were promised seats,
   the rest need a ride again.
+- While a group has a promise, whoever lowers its number is asked whether any of those fans left in
+  a promised car, and the question names each. Yes saves nothing from that form, and says to press
+  "They're aboard". No saves it, unless another car has promised since, when they're asked again.
+- A number below the promised seats is refused with no question. "The car is moving again" asks none.
 - A confirmed pickup or a repair counts as a check-in at the spot's stop, or the one before it.
   Neither can be taken back. After a mistaken confirmation, raise the number who are waiting.
 - A group can't be put behind its own car's last check-in, or at the ground.

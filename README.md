@@ -12,6 +12,8 @@ A group's card says when each car should reach them and then the ground, and how
 
 Each free seat is asked for by one group only, and the group that reported first is served first. That holds even where another sharing would seat more: the first group may take the only car that can reach the second, which is then told to find a taxi, though another car could have fetched the first. Drivers can mend that, since they may accept fans that they weren't asked for.
 
+Fans who get into a promised car come off the number waiting when someone presses "They're aboard". So whoever lowers that number while seats are promised is asked whether any of those fans left in such a car. **The answer is taken on trust.** After a wrong "No", the confirmation takes them off again, and the board shows too few at the roadside until someone raises the number.
+
 NOTES.md has the rules, and any question that's still open.
 
 ## What's proved
@@ -43,6 +45,7 @@ Here "beyond" and "further back" go by stops, and by the stretches of road betwe
 - Confirming one pickup never ends another, and it's refused while that car has a promise to a group further back. That the refusal names the right driver is only tested.
 - Check-ins only go forward, and are kept. An undo drops only that car's latest, within ten minutes, and never one from before a pickup or a repair. Removing a car drops only its own.
 - A group's number waiting only falls when its own fans are confirmed aboard, it's given a new number, or its car is moving again.
+- While a group has promises, a lower number is refused unless it comes with the word that none of those fans left in any of the promised cars. That the page asks, names those cars and only gives that word after a "No" is only tested.
 - Seats are only promised by accepting. A promise stands until it's confirmed or called off, or its car can't fetch that group any more.
 - Each change is accepted exactly when the rules allow it, and leaves other cars, groups and promises alone. One that's refused changes nothing. That a request leads to the right change, to the right car or breakdown, and that it's saved, is only tested.
 

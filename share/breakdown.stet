@@ -32,6 +32,9 @@ pub fn Report.minutes_along(self, plan: Plan) -> MinutesPast {
   @spot.minutes_along(plan, @minutes_past)
 }
 
+// The code of the refusal at which the page asks whether any fans left in a promised car.
+pub const ask_about_promises = "ask_about_promises"
+
 pub type Fans = Int where 1 <= it <= 60, "Enter a number from 1 to 60."
 
 // Words that can follow "waiting", such as "at Tebay".

@@ -105,7 +105,13 @@ fn pry(outsider: TestClient, dana: Driver, sam: Driver) {
     })))
 
     _ = outsider.post_call(
-      Server.breakdowns.update(trip, driver.id, route, Edit.of(report, waiting_at(2, 3)))
+      Server.breakdowns.update(
+        trip,
+        driver.id,
+        route,
+        [copy sam.id],
+        Edit.of(report, waiting_at(2, 3)),
+      )
     )
     for call in [
       Server.cars.update_load(trip, seen, car.standing.load),

@@ -25,6 +25,7 @@ export mutation report(
   changes.make(edit db, viewer, now, fleet => fleet.break_down(driver, id, report, now))
 }
 
+// `ruled_out` is the drivers whom the user was asked about, and has said that no fans left with.
 export mutation update(
   user: User,
   edit db: State,
@@ -32,12 +33,18 @@ export mutation update(
   trip_id: Text,
   driver: Text,
   route: Seen<List<Int>>,
+  ruled_out: List<Text>,
   change: Edit<Report>,
 ) -> Report {
   viewer = access.viewer_acting_for(db, user, trip_id, driver)
   changed = change.over(viewer.convoy(db).breakdown(driver).report)
   check_on_route(viewer.plan, route, changed)
-  changes.make(edit db, viewer, now, fleet => fleet.change_report(driver, changed))
+  changes.make(
+    edit db,
+    viewer,
+    now,
+    fleet => fleet.change_report(driver, changed, ruled_out: ruled_out),
+  )
   changed
 }
 

@@ -54,6 +54,7 @@ test "a group moves and shrinks, but not below the seats that it's been promised
     expect tab.has_text(css("dialog"), "Cars are already coming for 2 of you.")
     tab.type("How many are waiting for a ride?", "2")
     tab.click("Save")
+    tab.click("No")
     expect tab.texts(css(".banner h2")) == ["2 waiting for pickup"]
     expect sam.group().report == waiting_at(2, 2, is_on_road: true)
   })

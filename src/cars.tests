@@ -52,9 +52,9 @@ fn Driver.own_group(self) -> Group {
 }
 
 // The call that changes this driver's own breakdown, as it now stands.
-pub fn Driver.updating(self, report: Report) -> ExportCall<Report> {
+pub fn Driver.updating(self, report: Report, ruled_out: List<Text> = []) -> ExportCall<Report> {
   route = Seen.of(sample_plan().stop_ids())
-  Server.breakdowns.update(@trip, @id, route, Edit.of(@own_group().report, report))
+  Server.breakdowns.update(@trip, @id, route, ruled_out, Edit.of(@own_group().report, report))
 }
 
 pub fn Driver.report_again(self, report: Report) { _ = @client.send(@updating(report)) }

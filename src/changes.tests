@@ -28,7 +28,7 @@ type Deed =
   | update_load(Few)
   | undo
   | break_down(Place, Few)
-  | move(Place, Few)
+  | move(Place, Few, ruled_out: List<Who>)
   | give_minutes(Place, is_far: Bool)
   | resume(Few)
   | accept(Who, Few)
@@ -72,7 +72,8 @@ fn take_on_model(edit fleet: Convoy, ids: [Text], step: Step, now: Moment) {
     :update_load(count) => fleet.update_load(me, seats(count), now)
     :undo => fleet.undo_check_in(me, now)
     :break_down(place, count) => fleet.break_down(me, "{now}", waiting_at(place, count), now)
-    :move(place, count) => fleet.change_report(me, waiting_at(place, count))
+    :move(place, count, ruled_out) =>
+      fleet.change_report(me, waiting_at(place, count), ruled_out: ruled_out.map(who => ids[who]))
     :give_minutes(place, is_far) => fleet.change_report(me, on_the_road(place, is_far))
     :resume(count) => fleet.resume(sample_plan(), me, seats(count), now)
     :accept(other, count) => fleet.accept(me, ids[other], count, now)
@@ -116,14 +117,14 @@ fn take_on_server(admin: TestClient, drivers: [Driver], fleet: Convoy, step: Ste
     :undo => sender.send(Server.cars.undo_check_in(trip, seen))
     :break_down(place, count) =>
       sender.send(Server.breakdowns.report(trip, id, route, waiting_at(place, count)))
-    :move(place, count) => {
-      _ = sender.send(
-        Server.breakdowns.update(trip, id, route, Edit.of(report, waiting_at(place, count)))
-      )
+    :move(place, count, ruled_out) => {
+      (answer, change) =
+        (ruled_out.map(who => drivers[who].id), Edit.of(report, waiting_at(place, count)))
+      _ = sender.send(Server.breakdowns.update(trip, id, route, answer, change))
     }
     :give_minutes(place, is_far) => {
       _ = sender.send(
-        Server.breakdowns.update(trip, id, route, Edit.of(report, on_the_road(place, is_far)))
+        Server.breakdowns.update(trip, id, route, [], Edit.of(report, on_the_road(place, is_far)))
       )
     }
     :resume(count) =>

@@ -9,7 +9,7 @@ part convoy/specs
 
 import calls
 import server/store
-import ../share/breakdown { Fans, MinutesPast, Report, Spot }
+import ../share/breakdown { Fans, MinutesPast, Report, Spot, ask_about_promises }
 import ../share/car { Details, Load }
 import ../share/plan { Plan }
 import ./convoy_rules

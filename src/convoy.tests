@@ -142,7 +142,7 @@ test "a group can't shrink below what's promised, or vanish while it waits" {
   expect fleet.change_report("dana", waiting_at(2, 1)) fails e
     and e.message.contains("coming for 2")
   expect fleet.remove_car("dana") fails e and e.message.contains("still stranded")
-  fleet.change_report("dana", waiting_at(2, 2))
+  fleet.change_report("dana", waiting_at(2, 2), ruled_out: ["sam"])
   fleet.confirm_aboard(sample_plan(), "sam", "dana", 2, later())
   fleet.remove_car("dana")
   expect fleet.breakdowns.size == 0 and fleet.rescues.size == 1

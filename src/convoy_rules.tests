@@ -36,7 +36,8 @@ fn do(edit fleet: Convoy, me: Str, deed: Deed, step: Int) {
     :undo => fleet.undo_check_in(me, now)
     :break_down(place, count, is_on_road) =>
       fleet.break_down(me, "{step}", waiting_at(place, count, is_on_road), now)
-    :move(place, count, is_on_road) => fleet.change_report(me, waiting_at(place, count, is_on_road))
+    :move(place, count, is_on_road) =>
+      fleet.change_report(me, waiting_at(place, count, is_on_road), ruled_out: fleet.cars.keys())
     :resume(count) => fleet.resume(sample_plan(), me, seats(count), now)
     :accept(other, count) => fleet.accept(me, other.name, count, now)
     :still_coming(other) => fleet.say_still_coming(me, other.name, now)

@@ -47,7 +47,7 @@ test "a move that leaves a promised car ahead is logged with the pickup that it 
   play(() => {
     Scene { trip, dana, sam, .. } = dana_is_stranded()
     sam.accept(2)
-    dana.report_again(waiting_at(0, 3, is_on_road: true))
+    _ = dana.client.send(dana.updating(waiting_at(0, 3, is_on_road: true), ruled_out: [sam.id]))
     expect sam.client.send(Server.board.latest(trip))[..2].map(event => event.text) == [
       "sam is no longer picking up dana's group.",
       "dana now has 3 waiting between Club car park and Keele.",

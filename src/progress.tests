@@ -151,7 +151,7 @@ test "a car that's still coming is due no earlier than that, with that group alo
 
   expect fleet.car("sam").heard_at == today_at("10:35")
   expect due(plan, fleet, "sam", "eve") == today_at("10:20")
-  fleet.change_report("dana", waiting_past(1, 10, 1))
+  fleet.change_report("dana", waiting_past(1, 10, 1), ruled_out: ["sam"])
   expect due(plan, fleet, "sam", "dana") == today_at("10:35")
 
   fleet.change_report("dana", waiting_at(2, 1))

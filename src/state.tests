@@ -74,7 +74,8 @@ test "only its driver or an organizer changes a car or its breakdown" {
   expect allowed_to(fleet => add_car_at(edit fleet, "mal", none, 1)) == "olive"
   expect allowed_to(fleet => fleet.break_down("sam", "id", waiting_at(1, 2), later()))
     == "sam olive"
-  expect allowed_to(fleet => fleet.change_report("dana", waiting_at(2, 3))) == "dana olive"
+  expect allowed_to(fleet => fleet.change_report("dana", waiting_at(2, 3), ruled_out: ["sam"]))
+    == "dana olive"
   expect allowed_to(fleet => fleet.resume(sample_plan(), "dana", seats(0), later())) == "dana olive"
 }
 

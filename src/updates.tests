@@ -1,4 +1,6 @@
 // Changing a breakdown while others act on it too, or from a screen that's behind.
+import calls { Seen }
+import tasks
 import test_tabs { BrowserTab, css }
 import server/scenarios { TestClient, wait }
 import ../share/breakdown { Report }
@@ -12,6 +14,7 @@ import ./travelers { planned_trip }
 
 with scenarios, test_tabs
 
+const place_field = "Where are you waiting?"
 const number_field = "How many are waiting for a ride?"
 
 // Olive is an organizer.
@@ -43,15 +46,124 @@ fn headline(tab: BrowserTab) -> Text {
   tab.texts(css(".banner h2")).join(", ")
 }
 
+fn newest_line(tab: BrowserTab) -> Text {
+  wait(3s)
+  copy tab.texts(css(".events p"))[0]
+}
+
 // ## A lower number
+
+fn question(tab: BrowserTab) -> Text { tab.texts(css("dialog .question")).join(" ") }
 
 test "fans who leave in a promised car are only taken off once" {
   play(() => {
     Roadside { trip, ann, eve, .. } = ann_reports(waiting_at(1, 4))
     eve.accept(2)
     tab = open_form(ann.client, trip)
+    log = newest_line(tab)
+    tab.type("How will drivers find you?", "By the duck pond")
     save_number(tab, 2)
+    expect question(tab) == "That's 2 fewer. Did any of them leave in Eve's car?"
+    tab.click("Yes")
+    expect tab.has_text(css("dialog"), "Press “They're aboard”")
+    tab.click("OK")
+    expect ann.group().report == waiting_at(1, 4) and newest_line(tab) == log
+
     eve.client.send(Server.pickups.confirm(trip, eve.first_promise(), 2))
     expect headline(tab) == "2 still need a ride" and figure(tab, "Rescued") == "2"
+  })
+}
+
+test "a lower number is saved once its driver or an organizer says that they left another way" {
+  play(() => {
+    Roadside { trip, olive, ann, eve, .. } = ann_reports(waiting_at(1, 4))
+    eve.accept(2)
+    tab = open_form(each(copy ann.client, olive), trip)
+    save_number(tab, 1)
+    expect tab.has_text(css("dialog"), "Cars are already coming for 2") and question(tab) == ""
+
+    save_number(tab, 2)
+    for _ in 0..2 { tab.press_in(number_field, "enter") }
+    expect question(tab).contains("Eve's car") and ann.group().report.waiting == 4
+    tab.click("No")
+    expect tab.count(css("dialog")) == 0 and headline(tab) == "2 waiting for pickup"
+    eve.client.send(Server.pickups.confirm(trip, eve.first_promise(), 2))
+    expect headline(tab) == "Nobody is waiting"
+  })
+}
+
+test "nothing is asked about a higher number, a place, directions or a group with no promise" {
+  play(() => {
+    Roadside { admin, trip, ann, eve, .. } = ann_reports(waiting_at(1, 4))
+    (field, typed, saved) = each(
+      (number_field, "5", waiting_at(1, 5)),
+      (place_field, "at Tebay", waiting_at(3, 4)),
+      ("How will drivers find you?", "Gate", Report { ..waiting_at(1, 4), directions: "Gate" }),
+      (number_field, "2", waiting_at(1, 2)),
+    )
+    if saved.waiting >= 4 {
+      eve.accept(2)
+    } else {
+      driver_of(admin, trip, "Bo", seats(0)).break_down(waiting_at(2, 2))
+      eve.client.send(Server.pickups.accept(trip, Seen.of(eve.board().groups[1].request), 2))
+    }
+
+    tab = open_form(ann.client, trip)
+    tab.type(field, typed)
+    tab.click("Save")
+    expect tab.count(css("dialog")) == 0 and ann.group().report == saved
+  })
+}
+
+test "a lower number waits for an answer about a new promise, even one that the screen hadn't shown" {
+  play(() => {
+    Roadside { trip, ann, eve, .. } = ann_reports(waiting_at(1, 4))
+    tab = open_form(ann.client, trip)
+    is_behind = each(false, true)
+    if is_behind { tab.set_network(:offline) }
+    eve.accept(2)
+    wait(3s)
+    save_number(tab, 2)
+    expect tab.is_visible("Eve is fetching 2") != is_behind
+    tab.set_network(:ok)
+    wait(10s)
+    expect question(tab).contains("Eve's car") and ann.group().report.waiting == 4
+    tab.click("No")
+    expect headline(tab) == "2 waiting for pickup"
+  })
+}
+
+test "an answer doesn't cover a car that the question didn't name" {
+  play(() => {
+    Roadside { admin, trip, ann, eve, .. } = ann_reports(waiting_at(1, 4))
+    eve.accept(1)
+    tab = open_form(ann.client, trip)
+    save_number(tab, 2)
+    tab.set_network(each(:ok, :offline))
+    driver_of(admin, trip, "Raj", seats(1)).accept(1)
+    wait(3s)
+    tab.click("No")
+    tab.set_network(:ok)
+    wait(10s)
+    expect question(tab) == "That's 2 fewer. Did any of them leave in Eve's car or Raj's car?"
+    expect ann.group().report.waiting == 4
+    tab.click("No")
+    expect headline(tab) == "2 waiting for pickup"
+  })
+}
+
+test "a lower number that races a confirmation doesn't take the same fans off again" {
+  play(() => {
+    Roadside { trip, ann, eve, .. } = ann_reports(waiting_at(1, 4))
+    eve.accept(2)
+    (lowering, confirming) =
+      (ann.updating(waiting_at(1, 2)), Server.pickups.confirm(trip, eve.first_promise(), 2))
+    simulate(only: [], () => {
+      _ = tasks.map_index(2, i => {
+        if i == 0 { ann.client.post_call(lowering) } else { eve.client.post_call(confirming) }
+      })
+
+      expect ann.group().report.waiting == 2 and ann.board().totals.rescued == 2
+    })
   })
 }

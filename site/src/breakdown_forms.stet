@@ -1,8 +1,8 @@
 // The dialogs in which a driver reports a breakdown, updates it and ends it.
-import calls
+import calls { Edit }
 import editing { Draft }
 import widgets/dialog
-import ../../share/breakdown { Report, Spot }
+import ../../share/breakdown { Report, Spot, ask_about_promises }
 import ../../share/car { Load }
 import ../../share/plan { Plan }
 import ../../src/board { ShownCar }
@@ -10,6 +10,7 @@ import ../../src/breakdowns
 import ../../src/groups { Group }
 import ../../src/trips { ShownTrip }
 import ./car_forms { LoadFields }
+import ./car_parts { car_of }
 import ./layout { Buttons, Field }
 
 // Everyone in the car, on the road after their last stop.
@@ -43,7 +44,8 @@ pub view ReportDialog(trip: ShownTrip, car: ShownCar, on.close) {
   </dialog.Dialog>
 }
 
-pub view UpdateDialog(trip: ShownTrip, car: ShownCar, group: Group, on.close) {
+// `on.aboard` hears that some of the fans left in a promised car, and so nothing was saved.
+pub view UpdateDialog(trip: ShownTrip, car: ShownCar, group: Group, on.aboard, on.close) {
   // If the leg has been shortened, the number that was saved would be refused.
   var draft = Draft.of(group.report).preset((edit new) => {
     along = group.report.minutes_along(trip.plan)
@@ -51,21 +53,59 @@ pub view UpdateDialog(trip: ShownTrip, car: ShownCar, group: Group, on.close) {
   })
 
   live route = calls.deciding_on(trip.plan.stop_ids())
+  live fewer = group.report.waiting - (@draft.waiting.value() else group.report.waiting)
+
+  // The cars that the question names. They don't follow the board, so none is added unread.
+  var asked: List<ShownCar> = []
+
+  fn save(ruled_out: List<Text>, change: Edit<Report>) {
+    await Server.breakdowns.update(trip.id, car.driver, @route.seen, ruled_out, change) catch e {
+      if e.code == ask_about_promises { @asked = await cars_fetching(trip.id, car.driver) }
+      fail e
+    }
+
+    on.close()
+  }
 
   <dialog.Dialog aria-label="Update the breakdown" on.close={on.close()}>
     <h2>"Update the breakdown"</h2>
-    <form
-      edits={edit @draft}
-      key={group.request.breakdown_id}
-      on.submit={
-        await Server.breakdowns.update(trip.id, car.driver, @route.seen, form)
-        on.close()
-      }
-    >
+    <form edits={edit @draft} key={group.request.breakdown_id} on.submit={await save([], form)}>
       <ReportFields plan={trip.plan} car={car} draft={edit @draft}/>
-      <Buttons label="Save" on.cancel={on.close()}/>
+      if @fewer > 0 and not @asked.is_empty() {
+        cars = @asked.map(it => "{it.name}'s car").join(" or ")
+        <p class="alert warning question">
+          "That's {@fewer} fewer. Did any of them leave in {cars}?"
+        </p>
+
+        // Neither answer is a submit button, so that Enter in a field doesn't give one.
+        <footer>
+          <button type="button" on.click={on.aboard()}>"Yes"</button>
+          <button type="button" on.click={await save(@asked.map(it => it.driver), form)}>
+            "No"
+          </button>
+          <button type="button" class="ghost" on.click={on.close()}>"Cancel"</button>
+        </footer>
+      } else {
+        <Buttons label="Save" on.cancel={on.close()}/>
+      }
     </form>
   </dialog.Dialog>
+}
+
+// This asks the server, which may know of a promise that the screen hasn't had.
+fn cars_fetching(trip_id: Str, stranded: Str) -> List<ShownCar> {
+  fresh = await Server.board.get(trip_id)
+  group = fresh.groups.first_where(it => it.driver == stranded) else return []
+  group.promises.map(shown => car_of(fresh, shown.promise.rescuer))
+}
+
+// Takes the place of a form that has saved nothing, and says why.
+pub view NotSavedDialog(why: Str, on.close) {
+  <dialog.AlertDialog aria-label="Nothing was saved" on.close={on.close()}>
+    <h2>"Nothing was saved"</h2>
+    <p>{why}</p>
+    <footer><button class="primary" on.click={on.close()}>"OK"</button></footer>
+  </dialog.AlertDialog>
 }
 
 view ReportFields(plan: Plan, car: ShownCar, edit draft: Draft<Report>) {

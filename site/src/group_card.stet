@@ -4,7 +4,7 @@ import widgets/relative_time { RelativeTime }
 import ../../src/board { Board, ShownCar }
 import ../../src/groups { Group }
 import ../../src/trips { ShownTrip }
-import ./breakdown_forms { ResumeDialog, UpdateDialog }
+import ./breakdown_forms { NotSavedDialog, ResumeDialog, UpdateDialog }
 import ./car_parts { CallLink, car_of }
 import ./helpers { Promises, Proposals, Rescues }
 import ./offer { Offer }
@@ -92,13 +92,29 @@ view Tally(group: Group) {
 view GroupButtons(trip: ShownTrip, car: ShownCar, group: Group) {
   var is_updating = false
   var is_resuming = false
+  var are_some_aboard = false
 
   <div class="actions">
     <button on.click={@is_updating = true}>"Update place or number"</button>
     <button on.click={@is_resuming = true}>"The car is moving again"</button>
   </div>
   if @is_updating {
-    <UpdateDialog trip={trip} car={car} group={group} on.close={@is_updating = false}/>
+    <UpdateDialog
+      trip={trip}
+      car={car}
+      group={group}
+      on.aboard={
+        @is_updating = false
+        @are_some_aboard = true
+      }
+      on.close={@is_updating = false}
+    />
+  }
+  if @are_some_aboard {
+    <NotSavedDialog
+      why="Press “They're aboard” for the car that they left in. That takes them off the number waiting."
+      on.close={@are_some_aboard = false}
+    />
   }
   if @is_resuming {
     <ResumeDialog

@@ -34,7 +34,9 @@ pub fn Convoy.change_report(edit self, driver: Str, report: Report, ruled_out: [
     == old (@breakdowns.has(driver)
       and @cars.get(driver) is some(car)
       and car.position() <= report.spot.position
-      and promised_to(@pickups, driver) <= report.waiting)
+      and promised_to(@pickups, driver) <= report.waiting
+      and (report.waiting >= waiting(self, driver)
+        or (every it in @pickups { it.stranded != driver or ruled_out.has(it.rescuer) })))
   claim if succeeds {
     (old @breakdowns).get(driver) is some(was)
       and @breakdowns.get(driver) is some(changed)
@@ -68,6 +70,13 @@ pub fn Convoy.change_report(edit self, driver: Str, report: Report, ruled_out: [
     fail calls.invalid(
       "Cars are already coming for {promised} of you. Call a pickup off before you lower the number."
     )
+  }
+
+  if report.waiting < breakdown.report.waiting
+      and @pickups.any(it => it.stranded == driver and not ruled_out.has(it.rescuer)) {
+    fail calls.invalid(
+      "That isn't saved yet. First say whether any of those fans left in a promised car."
+    ).with_code(ask_about_promises)
   }
 
   // What drivers said of the old spot may not be true of the new one.
