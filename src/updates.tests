@@ -167,3 +167,39 @@ test "a lower number that races a confirmation doesn't take the same fans off ag
     })
   })
 }
+
+// ## A screen that shows an earlier breakdown
+
+const is_over = "The breakdown on this screen is over."
+
+test "an organizer whose screen shows an earlier breakdown can't end or change the next" {
+  play(() => {
+    Roadside { trip, olive, ann, eve, .. } = ann_reports(waiting_at(1, 4))
+    tab = olive.open_tab("/trips/{trip}")
+    tab.set_network(:offline)
+    ann.resume(seats(0, passengers: 3))
+    wait(45m)
+    second = each(waiting_at(2, 4), waiting_at(1, 4), waiting_at(2, 5))
+    ann.break_down(second)
+    eve.accept(3)
+    log = olive.send(Server.board.latest(trip))
+    if each(true, false) {
+      tab.click("The car is moving again")
+      tab.click("Rejoin the convoy")
+    } else {
+      tab.click("Update place or number")
+      save_number(tab, 5)
+    }
+
+    tab.set_network(:ok)
+    wait(30s)
+    expect figure(tab, "Need a ride") == "{second.waiting - 3}"
+    expect figure(tab, "Pickup coming") == "3" and olive.send(Server.board.latest(trip)) == log
+    expect tab.screen().contains(is_over)
+
+    tab.click("OK")
+    tab.click("The car is moving again")
+    tab.click("Rejoin the convoy")
+    expect ann.board().groups.is_empty()
+  })
+}
