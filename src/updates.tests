@@ -1,10 +1,10 @@
 // Changing a breakdown while others act on it too, or from a screen that's behind.
 import calls { Seen }
 import tasks
-import test_tabs { BrowserTab, css }
+import test_tabs { BrowserTab, becomes_true, css, role }
 import server/scenarios { TestClient, wait }
 import ../share/breakdown { Report }
-import ./board { figure }
+import ./board { Board, figure }
 import ./cars { Driver, driver_of }
 import ./fixtures { seats, waiting_at }
 import ./main { play }
@@ -201,5 +201,57 @@ test "an organizer whose screen shows an earlier breakdown can't end or change t
     tab.click("The car is moving again")
     tab.click("Rejoin the convoy")
     expect ann.board().groups.is_empty()
+  })
+}
+
+// All that a press on a card could change.
+fn record_of(driver: Driver) -> Text {
+  Board { groups, cars, .. } = driver.board()
+  log = driver.client.send(Server.board.latest(driver.trip))
+  breakdowns = groups.map(it => (it.request, it.report, it.declined))
+  "{breakdowns} {cars.map(it => it.heard_at)} {log.size}"
+}
+
+// The two breakdowns are alike in every way, so only knowing which is which can tell them apart.
+test "nothing that's pressed about one breakdown changes a later one" {
+  set_time_limit(2m)
+  play(() => {
+    Roadside { admin, trip, olive, ann, eve } = ann_reports(waiting_at(1, 4))
+    raj = driver_of(admin, trip, "Raj", seats(1))
+    eve.accept(2)
+    wait(11m)
+
+    // Each button on the card, and the last one in the dialog that it opens, if any.
+    (client, first, last) = each<(TestClient, Text?, Text)>(
+      (copy olive, "Update place or number", "Save"),
+      (copy olive, "Update place or number", "No"),
+      (copy olive, "The car is moving again", "Rejoin the convoy"),
+      (copy olive, "They're aboard with Eve", "Confirm 2 aboard"),
+      (copy olive, "Call off Eve's pickup", "Call it off"),
+      (copy olive, none, "Still coming: Eve"),
+      (copy raj.client, none, "Pick up 1"),
+      (copy raj.client, none, "Can't help"),
+    )
+    tab = client.open_tab("/trips/{trip}")
+    if first is some(button) { tab.click(button) }
+    if last == "Save" { tab.type(number_field, "5") }
+    if last == "No" { save_number(tab, 3) }
+
+    tab.set_network(:offline)
+    ann.resume(seats(0, passengers: 3))
+    ann.break_down(waiting_at(1, 4))
+    eve.accept(2)
+    before = record_of(ann)
+
+    // A dialog may also be left open until its screen has caught up.
+    if first is none or each(true, false) { tab.click(last) }
+    tab.set_network(:ok)
+    expect becomes_true(2m, () => tab.is_visible("Ann is moving again."))
+    for _ in 0..3 {
+      wait(10s)
+      if first is not none and tab.is_visible(role(:button, last)) { tab.click(last) }
+    }
+
+    expect record_of(ann) == before
   })
 }
