@@ -38,6 +38,7 @@ None.
 ### Changing a breakdown
 18. While seats are promised, a group's number is only lowered by a confirmation, or by someone who has
     said that those fans didn't leave in a promised car.
+19. Nothing pressed about one breakdown changes a later one.
 
 ## Other rules
 - A trip has a meeting point and then 1 to 20 stops, the last of which is the ground.
@@ -65,6 +66,9 @@ None.
   a promised car, and the question names each. Yes saves nothing from that form, and says to press
   "They're aboard". No saves it, unless another car has promised since, when they're asked again.
 - A number below the promised seats is refused with no question. "The car is moving again" asks none.
+- Updating or ending a breakdown from a screen that shows the car's earlier one is refused, saying
+  that it's over. If that dialog is open as the screen catches up, it gives way to the same words.
+  A dialog about one of the earlier breakdown's pickups just closes.
 - A confirmed pickup or a repair counts as a check-in at the spot's stop, or the one before it.
   Neither can be taken back. After a mistaken confirmation, raise the number who are waiting.
 - A group can't be put behind its own car's last check-in, or at the ground.

@@ -46,6 +46,7 @@ Here "beyond" and "further back" go by stops, and by the stretches of road betwe
 - Check-ins only go forward, and are kept. An undo drops only that car's latest, within ten minutes, and never one from before a pickup or a repair. Removing a car drops only its own.
 - A group's number waiting only falls when its own fans are confirmed aboard, it's given a new number, or its car is moving again.
 - While a group has promises, a lower number is refused unless it comes with the word that none of those fans left in any of the promised cars. That the page asks, names those cars and only gives that word after a "No" is only tested.
+- Updating or ending a breakdown is refused unless the request names that car's present one. That the page names the one that it showed is only tested.
 - Seats are only promised by accepting. A promise stands until it's confirmed or called off, or its car can't fetch that group any more.
 - Each change is accepted exactly when the rules allow it, and leaves other cars, groups and promises alone. One that's refused changes nothing. That a request leads to the right change, to the right car or breakdown, and that it's saved, is only tested.
 
@@ -79,7 +80,7 @@ The proofs take the word of Stet's store for what it holds, and of its sign-in f
 - **The mutations.** Generated days are played on the server and on a bare convoy, and compared. A search also sends bad requests to every route that saves, with three fixed seeds. It can't replay a mailed code, so setting a password by a link has a generated test of its own.
 - **Leaks by other routes.** Scenes are played twice, to see that no reply tells an outsider of a breakdown, or a member of another's email address. Nothing looks at how long a reply takes.
 - That a past trip's phone numbers are also kept out of its pages, and out of the reply to an edit of a car. The two tests of a page's source need `stet test --browser`, so the gate skips them.
-- That joining takes the trip's link, that a removal replaces it, that only an admin makes an organizer, that a trip which is over can't be changed, and that a screen which is out of date is refused. "The car is moving again" is only refused if the number waiting has changed, so an old screen can end a later breakdown (bug 1 in REVIEWS.md).
+- That joining takes the trip's link, that a removal replaces it, that only an admin makes an organizer, that a trip which is over can't be changed, and that a screen which is out of date is refused. Each button on a group's card is pressed about one breakdown, to see that it leaves the car's next alone.
 - A car's arrival guess on the road, the times in the request of a driver who isn't listed, which cars are marked overdue or offered "Still coming", the words of the log, that nobody else is listed as fetching a group, and all of the page.
 
 Run the tests with `stet test`. The gate is `stet prove --thorough` and `stet test --thorough --scripts`.

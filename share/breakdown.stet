@@ -35,6 +35,9 @@ pub fn Report.minutes_along(self, plan: Plan) -> MinutesPast {
 // The code of the refusal at which the page asks whether any fans left in a promised car.
 pub const ask_about_promises = "ask_about_promises"
 
+pub const earlier_breakdown =
+  "The breakdown that you were looking at is over, and that car has broken down again."
+
 pub type Fans = Int where 1 <= it <= 60, "Enter a number from 1 to 60."
 
 // Words that can follow "waiting", such as "at Tebay".

@@ -104,21 +104,14 @@ fn pry(outsider: TestClient, dana: Driver, sam: Driver) {
       description: "A van",
     })))
 
-    _ = outsider.post_call(
-      Server.breakdowns.update(
-        trip,
-        driver.id,
-        route,
-        [copy sam.id],
-        Edit.of(report, waiting_at(2, 3)),
-      )
-    )
+    lowering = Edit.of(report, waiting_at(2, 3))
+    _ = outsider.post_call(Server.breakdowns.update(trip, driver.id, "", route, [sam.id], lowering))
     for call in [
       Server.cars.update_load(trip, seen, car.standing.load),
       Server.cars.check_in(trip, seen, 2, car.standing.load),
       Server.cars.undo_check_in(trip, seen),
       Server.breakdowns.report(trip, driver.id, route, report),
-      Server.breakdowns.resume(trip, driver.id, Seen.of(4), seats(1)),
+      Server.breakdowns.resume(trip, driver.id, "", Seen.of(4), seats(1)),
       Server.cars.remove(trip, seen),
     ] {
       _ = outsider.post_call(call)

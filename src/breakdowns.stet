@@ -1,11 +1,12 @@
 // What a driver does when their car has broken down.
 import calls { Edit, Seen }
 import server/backend { Now, Tx, User }
-import ../share/breakdown { Report }
+import ../share/breakdown { Report, earlier_breakdown }
 import ../share/car { Load }
 import ../share/plan { Plan }
 import ./access
 import ./changes
+import ./convoy { Convoy }
 import ./state { State }
 
 // `route` is the stops' ids as the driver saw them, since a spot goes by its position.
@@ -32,12 +33,17 @@ export mutation update(
   now: Now,
   trip_id: Text,
   driver: Text,
+  breakdown_id: Text,
   route: Seen<List<Int>>,
   ruled_out: List<Text>,
   change: Edit<Report>,
 ) -> Report {
+  claim if succeeds {
+    is_broken_down_as(old db, user, trip_id, driver, breakdown_id)
+  }
+
   viewer = access.viewer_acting_for(db, user, trip_id, driver)
-  changed = change.over(viewer.convoy(db).breakdown(driver).report)
+  changed = change.over(report_of(viewer.convoy(db), driver, breakdown_id))
   check_on_route(viewer.plan, route, changed)
   changes.make(
     edit db,
@@ -46,6 +52,13 @@ export mutation update(
     fleet => fleet.change_report(driver, changed, ruled_out: ruled_out),
   )
   changed
+}
+
+// A car's next breakdown may be just like its last, so only the id says which a screen showed.
+fn report_of(fleet: Convoy, driver: Str, breakdown_id: Str) -> Report {
+  breakdown = fleet.breakdown(driver)
+  if breakdown.id != breakdown_id { fail calls.invalid(earlier_breakdown) }
+  breakdown.report
 }
 
 fn check_on_route(plan: Plan, route: Seen<List<Int>>, given: Report) {
@@ -81,15 +94,26 @@ export mutation resume(
   now: Now,
   trip_id: Text,
   driver: Text,
+  breakdown_id: Text,
   waiting: Seen<Int>,
   load: Load,
 ) {
+  claim if succeeds {
+    is_broken_down_as(old db, user, trip_id, driver, breakdown_id)
+  }
+
   viewer = access.viewer_acting_for(db, user, trip_id, driver)
   changes.make(edit db, viewer, now, fleet => {
     waiting.check_unchanged(
-      fleet.breakdown(driver).report.waiting,
+      report_of(fleet, driver, breakdown_id).waiting,
       message: "The number who are waiting has just changed. Check your numbers, and try again.",
     )
     fleet.resume(viewer.plan, driver, load, now)
   })
+}
+
+// This is the car's present breakdown, and not an earlier one.
+spec fn is_broken_down_as(db: State, user: User, trip_id: Str, driver: Str, id: Str) -> Bool {
+  access.viewer(db, user, trip_id) returns asking
+    and asking.convoy(db).breakdowns.get(driver)?.id == id
 }

@@ -53,15 +53,17 @@ fn Driver.own_group(self) -> Group {
 
 // The call that changes this driver's own breakdown, as it now stands.
 pub fn Driver.updating(self, report: Report, ruled_out: List<Text> = []) -> ExportCall<Report> {
-  route = Seen.of(sample_plan().stop_ids())
-  Server.breakdowns.update(@trip, @id, route, ruled_out, Edit.of(@own_group().report, report))
+  (group, route) = (@own_group(), Seen.of(sample_plan().stop_ids()))
+  change = Edit.of(group.report, report)
+  Server.breakdowns.update(@trip, @id, group.request.breakdown_id, route, ruled_out, change)
 }
 
 pub fn Driver.report_again(self, report: Report) { _ = @client.send(@updating(report)) }
 
 // The call that ends it.
 pub fn Driver.resuming(self, load: Load) -> ExportCall<()> {
-  Server.breakdowns.resume(@trip, @id, Seen.of(Int(@own_group().report.waiting)), load)
+  Group { request, report, .. } = @own_group()
+  Server.breakdowns.resume(@trip, @id, request.breakdown_id, Seen.of(Int(report.waiting)), load)
 }
 
 pub fn Driver.resume(self, load: Load) { @client.send(@resuming(load)) }

@@ -106,6 +106,7 @@ fn take_on_server(admin: TestClient, drivers: [Driver], fleet: Convoy, step: Ste
   sender = if step.by_organizer { admin } else { client }
   (seen, route) = (Seen.of(standing_of(id, fleet.car(id))), Seen.of(sample_plan().stop_ids()))
   report = fleet.breakdowns.get(id)?.report else waiting_at(0, 0)
+  breakdown_id = request_from(drivers[step.who]).value.breakdown_id
   match step.deed {
     :leave_and_rejoin(count) => {
       sender.send(Server.cars.remove(trip, seen))
@@ -120,15 +121,23 @@ fn take_on_server(admin: TestClient, drivers: [Driver], fleet: Convoy, step: Ste
     :move(place, count, ruled_out) => {
       (answer, change) =
         (ruled_out.map(who => drivers[who].id), Edit.of(report, waiting_at(place, count)))
-      _ = sender.send(Server.breakdowns.update(trip, id, route, answer, change))
+      _ = sender.send(Server.breakdowns.update(trip, id, breakdown_id, route, answer, change))
     }
     :give_minutes(place, is_far) => {
       _ = sender.send(
-        Server.breakdowns.update(trip, id, route, [], Edit.of(report, on_the_road(place, is_far)))
+        Server.breakdowns.update(
+          trip,
+          id,
+          breakdown_id,
+          route,
+          [],
+          Edit.of(report, on_the_road(place, is_far)),
+        )
       )
     }
-    :resume(count) =>
-      sender.send(Server.breakdowns.resume(trip, id, Seen.of(Int(report.waiting)), seats(count)))
+    :resume(count) => sender.send(
+      Server.breakdowns.resume(trip, id, breakdown_id, Seen.of(Int(report.waiting)), seats(count))
+    )
     :accept(other, count) =>
       client.send(Server.pickups.accept(trip, request_from(drivers[other]), count))
     :still_coming(other) =>

@@ -3,7 +3,7 @@ import calls { Seen }
 import tasks
 import test_tabs { BrowserTab, becomes_true, css, role }
 import server/scenarios { TestClient, wait }
-import ../share/breakdown { Report }
+import ../share/breakdown { Report, earlier_breakdown }
 import ./board { Board, figure }
 import ./cars { Driver, driver_of }
 import ./fixtures { seats, waiting_at }
@@ -170,8 +170,6 @@ test "a lower number that races a confirmation doesn't take the same fans off ag
 
 // ## A screen that shows an earlier breakdown
 
-const is_over = "The breakdown on this screen is over."
-
 test "an organizer whose screen shows an earlier breakdown can't end or change the next" {
   play(() => {
     Roadside { trip, olive, ann, eve, .. } = ann_reports(waiting_at(1, 4))
@@ -195,12 +193,23 @@ test "an organizer whose screen shows an earlier breakdown can't end or change t
     wait(30s)
     expect figure(tab, "Need a ride") == "{second.waiting - 3}"
     expect figure(tab, "Pickup coming") == "3" and olive.send(Server.board.latest(trip)) == log
-    expect tab.screen().contains(is_over)
+    expect tab.has_text(css("dialog"), "The breakdown that you were looking at is over")
 
     tab.click("OK")
     tab.click("The car is moving again")
     tab.click("Rejoin the convoy")
     expect ann.board().groups.is_empty()
+  })
+}
+
+test "the server says that an earlier breakdown is over, whatever the next one's place and number" {
+  play(() => {
+    Roadside { olive, ann, .. } = ann_reports(waiting_at(1, 4))
+    (updating, resuming) = (ann.updating(waiting_at(1, 5)), ann.resuming(seats(0)))
+    ann.resume(seats(0))
+    ann.break_down(each(waiting_at(1, 4), waiting_at(2, 4), waiting_at(1, 3)))
+    expect olive.send(updating) fails e and e.message == earlier_breakdown
+    expect olive.send(resuming) fails e and e.message == earlier_breakdown
   })
 }
 

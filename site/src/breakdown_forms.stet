@@ -59,7 +59,9 @@ pub view UpdateDialog(trip: ShownTrip, car: ShownCar, group: Group, on.aboard, o
   var asked: List<ShownCar> = []
 
   fn save(ruled_out: List<Text>, change: Edit<Report>) {
-    await Server.breakdowns.update(trip.id, car.driver, @route.seen, ruled_out, change) catch e {
+    await Server.breakdowns.update(
+      trip.id, car.driver, group.request.breakdown_id, @route.seen, ruled_out, change,
+    ) catch e {
       if e.code == ask_about_promises { @asked = await cars_fetching(trip.id, car.driver) }
       fail e
     }
@@ -99,10 +101,10 @@ fn cars_fetching(trip_id: Str, stranded: Str) -> List<ShownCar> {
   group.promises.map(shown => car_of(fresh, shown.promise.rescuer))
 }
 
-// Takes the place of a form that has saved nothing, and says why.
-pub view NotSavedDialog(why: Str, on.close) {
-  <dialog.AlertDialog aria-label="Nothing was saved" on.close={on.close()}>
-    <h2>"Nothing was saved"</h2>
+// Takes the place of a form that can't be saved, and says why.
+pub view NoticeDialog(title: Str, why: Str, on.close) {
+  <dialog.AlertDialog aria-label={title} on.close={on.close()}>
+    <h2>{title}</h2>
     <p>{why}</p>
     <footer><button class="primary" on.click={on.close()}>"OK"</button></footer>
   </dialog.AlertDialog>
@@ -174,7 +176,9 @@ pub view ResumeDialog(trip_id: Text, car: ShownCar, group: Group, on.close) {
       before={car.standing.load}
       gone={@gone}
       on.resume={
-        await Server.breakdowns.resume(trip_id, car.driver, @waiting.seen, value)
+        await Server.breakdowns.resume(
+          trip_id, car.driver, group.request.breakdown_id, @waiting.seen, value,
+        )
         on.close()
       }
       on.cancel={on.close()}

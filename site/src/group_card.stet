@@ -1,10 +1,11 @@
 // One stranded group: where they are, how many need a ride, and who is coming.
 import icons { Icon }
 import widgets/relative_time { RelativeTime }
+import ../../share/breakdown { earlier_breakdown }
 import ../../src/board { Board, ShownCar }
 import ../../src/groups { Group }
 import ../../src/trips { ShownTrip }
-import ./breakdown_forms { NotSavedDialog, ResumeDialog, UpdateDialog }
+import ./breakdown_forms { NoticeDialog, ResumeDialog, UpdateDialog }
 import ./car_parts { CallLink, car_of }
 import ./helpers { Promises, Proposals, Rescues }
 import ./offer { Offer }
@@ -37,7 +38,7 @@ pub view GroupCard(trip: ShownTrip, board: Board, group: Group) {
       if group.may_take > 0 and board.cars.first_where(it => it.is_mine) is some(mine) {
         <Offer key={group.request.breakdown_id} trip_id={trip.id} group={group} me={mine}/>
       }
-      <Promises trip={trip} board={board} group={group}/>
+      <Promises key={group.request.breakdown_id} trip={trip} board={board} group={group}/>
       if not trip.is_over {
         <Proposals trip={trip} board={board} group={group}/>
       }
@@ -89,40 +90,47 @@ view Tally(group: Group) {
   </div>
 }
 
+type GroupDialog = update | resume | confirm_instead
+
 view GroupButtons(trip: ShownTrip, car: ShownCar, group: Group) {
-  var is_updating = false
-  var is_resuming = false
-  var are_some_aboard = false
+  var opened: GroupDialog? = none
+
+  // The card goes on to the car's next breakdown, and a dialog that's open mustn't follow it.
+  var opened_for = ""
+
+  fn open(chosen: GroupDialog) {
+    @opened = chosen
+    @opened_for = group.request.breakdown_id
+  }
 
   <div class="actions">
-    <button on.click={@is_updating = true}>"Update place or number"</button>
-    <button on.click={@is_resuming = true}>"The car is moving again"</button>
+    <button on.click={open(:update)}>"Update place or number"</button>
+    <button on.click={open(:resume)}>"The car is moving again"</button>
   </div>
-  if @is_updating {
-    <UpdateDialog
+  match @opened {
+    none => {}
+    some(_) if @opened_for != group.request.breakdown_id => <NoticeDialog
+      title="Check the board"
+      why={earlier_breakdown}
+      on.close={@opened = none}
+    />
+    some(:update) => <UpdateDialog
       trip={trip}
       car={car}
       group={group}
-      on.aboard={
-        @is_updating = false
-        @are_some_aboard = true
-      }
-      on.close={@is_updating = false}
+      on.aboard={@opened = :confirm_instead}
+      on.close={@opened = none}
     />
-  }
-  if @are_some_aboard {
-    <NotSavedDialog
-      why="Press “They're aboard” for the car that they left in. That takes them off the number waiting."
-      on.close={@are_some_aboard = false}
-    />
-  }
-  if @is_resuming {
-    <ResumeDialog
-      key={group.request.breakdown_id}
+    some(:resume) => <ResumeDialog
       trip_id={trip.id}
       car={car}
       group={group}
-      on.close={@is_resuming = false}
+      on.close={@opened = none}
+    />
+    some(:confirm_instead) => <NoticeDialog
+      title="Nothing was saved"
+      why="Press “They're aboard” for the car that they left in. That takes them off the number waiting."
+      on.close={@opened = none}
     />
   }
 }
