@@ -6,7 +6,8 @@ import server/scenarios { TestClient, wait }
 import ../share/breakdown { Report, earlier_breakdown }
 import ./board { Board, figure }
 import ./cars { Driver, driver_of }
-import ./fixtures { seats, waiting_at }
+import ./fixtures { seats, waiting_at, waiting_past }
+import ./groups { card }
 import ./main { play }
 import ./people { invited }
 import ./pickups
@@ -262,5 +263,51 @@ test "nothing that's pressed about one breakdown changes a later one" {
     }
 
     expect record_of(ann) == before
+  })
+}
+
+// ## Two people who change the place
+
+const minutes_field = "How many minutes' drive past the stop? (optional)"
+
+test "an organizer who moves a group as its driver does is shown both places, and chooses" {
+  play(() => {
+    Roadside { admin, trip, olive, ann, .. } = ann_reports(waiting_at(1, 3))
+    driver_of(admin, trip, "Raj", seats(3)).check_in(2)
+    tab = open_form(olive, trip)
+    tab.type(place_field, "at Charnock Richard")
+    ann.report_again(waiting_past(1, 40, 3))
+    wait(3s)
+    tab.click("Save")
+    expect tab.texts(css("dialog .places li"))
+      == ["Mine: at Charnock Richard", "Theirs: 40 minutes past Keele"]
+
+    (answer, saved, asked) = each(
+      ("Keep mine", waiting_at(2, 3), "Raj: Asked for 3, Eve: Backup"),
+      ("Use theirs", waiting_past(1, 40, 3), "Eve: Asked for 3"),
+    )
+    tab.click(answer)
+    tab.click("Save")
+    expect tab.count(css("dialog")) == 0 and ann.group().report == saved
+    expect card(tab, "Ann").join(", ") == asked
+  })
+}
+
+test "minutes that are typed for one stretch of road are never saved for another" {
+  play(() => {
+    Roadside { trip, olive, ann, .. } = ann_reports(waiting_past(1, none, 3))
+    tab = open_form(olive, trip)
+    tab.type(minutes_field, "40")
+    ann.report_again(waiting_past(2, none, 3))
+    wait(3s)
+    tab.click("Save")
+    places = tab.texts(css("dialog .places li"))
+    for _ in 0..3 {
+      wait(3s)
+      if tab.is_visible(role(:button, "Save")) { tab.click("Save") }
+      expect ann.group().report != waiting_past(2, 40, 3)
+    }
+
+    expect places == ["Mine: 40 minutes past Keele", "Theirs: between Charnock Richard and Tebay"]
   })
 }
