@@ -6,7 +6,7 @@ import server/scenarios { TestClient, wait }
 import ../share/breakdown { Report, earlier_breakdown }
 import ./board { Board, figure }
 import ./cars { Driver, driver_of }
-import ./fixtures { seats, waiting_at, waiting_past }
+import ./fixtures { sample_plan, seats, waiting_at, waiting_past }
 import ./groups { card }
 import ./main { play }
 import ./people { invited }
@@ -309,5 +309,61 @@ test "minutes that are typed for one stretch of road are never saved for another
     }
 
     expect places == ["Mine: 40 minutes past Keele", "Theirs: between Charnock Richard and Tebay"]
+  })
+}
+
+// Each kind of place, after each of two stops, so that any blend of two is a third.
+fn places() -> List<Report> {
+  [
+    waiting_at(1, 3),
+    waiting_past(1, none, 3),
+    waiting_past(1, 40, 3),
+    waiting_at(2, 3),
+    waiting_past(2, none, 3),
+    waiting_past(2, 10, 3),
+  ]
+}
+
+// Touches only the fields that have to change, as a person would.
+fn enter_place(tab: BrowserTab, was: Report, chosen: Report) {
+  if chosen.spot != was.spot { tab.type(place_field, chosen.spot.describe(sample_plan())) }
+  minutes = chosen.minutes_past.map(it => "{it}") else ""
+  if chosen.spot.is_on_road and tab.value(minutes_field) != minutes {
+    tab.type(minutes_field, minutes)
+  }
+}
+
+// Olive raises the number too, which has to be kept whatever becomes of the place.
+test "whatever places two people enter together, the one that's saved was chosen whole" {
+  set_time_limit(5m)
+  play(() => {
+    first = copy places()[each(0..3)]
+    Roadside { trip, olive, ann, .. } = ann_reports(first)
+    (answer, is_behind) = each(("Keep mine", false), ("Use theirs", true), ("Save", false))
+    tab = olive.open_tab("/trips/{trip}")
+    for mine in places() {
+      for theirs in places() {
+        ann.report_again(first)
+        wait(3s)
+        tab.click("Update place or number")
+        enter_place(tab, first, mine)
+        tab.type(number_field, "4")
+        ann.report_again(theirs)
+        if not is_behind { wait(3s) }
+        tab.click("Save")
+        wait(3s)
+
+        is_clash = mine != first and theirs != first and mine != theirs
+        if is_clash { tab.click(answer) }
+        if tab.count(css("dialog")) > 0 { tab.click("Save") }
+        expected = if mine == first or (is_clash and answer == "Use theirs") {
+          theirs
+        } else {
+          mine
+        }
+
+        expect ann.group().report == Report { ..expected, waiting: 4 }
+      }
+    }
   })
 }
