@@ -39,6 +39,7 @@ None.
 18. While seats are promised, a group's number is only lowered by a confirmation, or by someone who has
     said that those fans didn't leave in a promised car.
 19. Nothing pressed about one breakdown changes a later one.
+20. A group's saved place is always one that somebody chose, whole.
 
 ## Other rules
 - A trip has a meeting point and then 1 to 20 stops, the last of which is the ground.
@@ -77,6 +78,9 @@ None.
   down. The card and the log show a number that's given. Changing only that number isn't a move.
 - If the leg is shortened, the group is the whole leg past the stop at most, and its card and its
   form say so. Choosing another place in the form clears the number.
+- A place is its stop or stretch together with its minutes. If two people change it differently, the
+  second is shown both, and can't save until they choose one. If one changes the place and the other
+  the number or the directions, both are kept.
 - A pickup or a repair on the road puts the car at the minutes that the group then counted as. One
   from before there were minutes counts as halfway.
 - Each free seat is asked for by one group only. Groups are served in the board's order, the first

@@ -76,6 +76,7 @@ The proofs take the word of Stet's store for what it holds, and of its sign-in f
 ## What's only tested
 - **Checked on every save, and tested:** that no car or breakdown is put beyond the end of the route.
 - **Drivers who act together.** The proofs are about one change at a time. Tests race several drivers against the real server, and lose replies and crash it.
+- **Two people who change a group's place.** Each pair of six places is entered together, to see that the one that's saved was chosen whole.
 - **Where a car is, over a whole day.** Generated days keep their own record of where each driver was last put, to see that nobody beyond a group is proposed or accepted.
 - **The mutations.** Generated days are played on the server and on a bare convoy, and compared. A search also sends bad requests to every route that saves, with three fixed seeds. It can't replay a mailed code, so setting a password by a link has a generated test of its own.
 - **Leaks by other routes.** Scenes are played twice, to see that no reply tells an outsider of a breakdown, or a member of another's email address. Nothing looks at how long a reply takes.

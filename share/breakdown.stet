@@ -51,3 +51,24 @@ pub fn Report.describe_place(self, plan: Plan) -> Text {
   if @minutes_past is none { return @spot.describe(plan) }
   "{@minutes_along(plan).with_noun("minute", "minutes")} past {plan.place_name(@spot.position)}"
 }
+
+// ## A report as its form holds it
+
+pub data Place { spot: Spot, minutes_past: MinutesPast? }
+
+// A form merges two people's changes field by field, but takes a list with no keys as one part. So
+// a place is put in a list by itself, where one person's stop can't get the other's minutes.
+pub type WholePlace = List<Place> where it.size == 1, "Choose one place."
+
+pub data ReportForm { place: WholePlace, waiting: Count, directions: Note }
+
+// If the leg has been shortened, the minutes that were saved would be refused, so they're cut too.
+pub fn Report.as_form(self, plan: Plan) -> ReportForm {
+  place = Place { spot: @spot, minutes_past: @minutes_past.map(_ => @minutes_along(plan)) }
+  ReportForm { place: [place], waiting: @waiting, directions: @directions }
+}
+
+pub fn ReportForm.as_report(self) -> Report {
+  Place { spot, minutes_past } = @place[0]
+  Report { spot, minutes_past, waiting: @waiting, directions: @directions }
+}

@@ -8,7 +8,7 @@ import ../share/plan { Plan }
 import ./account { joined, signed_in }
 import ./breakdowns
 import ./cars { Driver, driver_of }
-import ./fixtures { sample_plan, seats, waiting_at }
+import ./fixtures { sample_plan, seats, typed, waiting_at }
 import ./main { play }
 import ./people { invited }
 import ./pickups { Promise, Request }
@@ -104,7 +104,7 @@ fn pry(outsider: TestClient, dana: Driver, sam: Driver) {
       description: "A van",
     })))
 
-    lowering = Edit.of(report, waiting_at(2, 3))
+    lowering = Edit.of(typed(report), typed(waiting_at(2, 3)))
     _ = outsider.post_call(Server.breakdowns.update(trip, driver.id, "", route, [sam.id], lowering))
     for call in [
       Server.cars.update_load(trip, seen, car.standing.load),

@@ -1,7 +1,7 @@
 // What a driver does when their car has broken down.
 import calls { Edit, Seen }
 import server/backend { Now, Tx, User }
-import ../share/breakdown { Report, earlier_breakdown }
+import ../share/breakdown { Report, ReportForm, earlier_breakdown }
 import ../share/car { Load }
 import ../share/plan { Plan }
 import ./access
@@ -36,14 +36,15 @@ export mutation update(
   breakdown_id: Text,
   route: Seen<List<Int>>,
   ruled_out: List<Text>,
-  change: Edit<Report>,
-) -> Report {
+  change: Edit<ReportForm>,
+) -> ReportForm {
   claim if succeeds {
     is_broken_down_as(old db, user, trip_id, driver, breakdown_id)
   }
 
   viewer = access.viewer_acting_for(db, user, trip_id, driver)
-  changed = change.over(report_of(viewer.convoy(db), driver, breakdown_id))
+  entered = change.over(report_of(viewer.convoy(db), driver, breakdown_id).as_form(viewer.plan))
+  changed = entered.as_report()
   check_on_route(viewer.plan, route, changed)
   changes.make(
     edit db,
@@ -51,7 +52,7 @@ export mutation update(
     now,
     fleet => fleet.change_report(driver, changed, ruled_out: ruled_out),
   )
-  changed
+  entered
 }
 
 // A car's next breakdown may be just like its last, so only the id says which a screen showed.

@@ -227,7 +227,7 @@ test "the form explains a bad number of minutes, and forgets it when another pla
   })
 }
 
-test "minutes that are typed as an organizer moves the group to a stop can still be cleared" {
+test "minutes that are typed as an organizer moves the group to a stop can be given up" {
   play(() => {
     Scene { admin, dana, .. } = dana_is_stranded()
     dana.report_again(waiting_past(1, none, 4))
@@ -236,14 +236,10 @@ test "minutes that are typed as an organizer moves the group to a stop can still
     tab.type(minutes_field, "20")
     Driver { ..dana, client: admin }.report_again(waiting_at(2, 4))
 
-    // The first press is stopped, to show the move.
-    for _ in 0..2 {
-      wait(3s)
-      tab.click("Save")
-    }
-
-    expect tab.has_text(css("dialog"), "Leave the minutes blank")
-    tab.type(minutes_field, "")
+    wait(3s)
+    tab.click("Save")
+    tab.click("Use theirs")
+    expect not tab.is_visible(minutes_field)
     tab.click("Save")
     expect tab.count(css("dialog")) == 0 and dana.group().report == waiting_at(2, 4)
   })

@@ -1,14 +1,15 @@
 import calls { ExportCall }
 import test_tabs { BrowserTab }
 import server/scenarios { TestClient, anonymous, kill, start, wait }
-import ../share/breakdown { Fans, Report }
+import ../share/breakdown { Fans, Report, ReportForm }
 import ./account { joined }
 import ./board { Board, ShownCar }
-import ./fixtures { sample_plan, seats }
+import ./fixtures { sample_plan, seats, typed }
 import ./breakdowns
 import ./groups { Group }
 import ./pickups { Promise }
 import ./main { play }
+import ./trips
 import ./travelers { planned_trip, traveler }
 
 with scenarios
@@ -52,9 +53,10 @@ fn Driver.own_group(self) -> Group {
 }
 
 // The call that changes this driver's own breakdown, as it now stands.
-pub fn Driver.updating(self, report: Report, ruled_out: List<Text> = []) -> ExportCall<Report> {
+pub fn Driver.updating(self, report: Report, ruled_out: List<Text> = []) -> ExportCall<ReportForm> {
   (group, route) = (@own_group(), Seen.of(sample_plan().stop_ids()))
-  change = Edit.of(group.report, report)
+  plan = @client.send(Server.trips.get(@trip)).plan
+  change = Edit.of(group.report.as_form(plan), typed(report))
   Server.breakdowns.update(@trip, @id, group.request.breakdown_id, route, ruled_out, change)
 }
 

@@ -9,7 +9,7 @@ import ./board { Board }
 import ./breakdowns
 import ./cars { Driver, driver_of, standing_of }
 import ./convoy { OutOfOrder, promised_between }
-import ./fixtures { sample_plan, seats, today_at, waiting_at, waiting_past }
+import ./fixtures { sample_plan, seats, today_at, typed, waiting_at, waiting_past }
 import ./main { play }
 import ./pickups { Promise, Request, promise_of }
 import ./progress
@@ -119,21 +119,13 @@ fn take_on_server(admin: TestClient, drivers: [Driver], fleet: Convoy, step: Ste
     :break_down(place, count) =>
       sender.send(Server.breakdowns.report(trip, id, route, waiting_at(place, count)))
     :move(place, count, ruled_out) => {
-      (answer, change) =
-        (ruled_out.map(who => drivers[who].id), Edit.of(report, waiting_at(place, count)))
+      answer = ruled_out.map(who => drivers[who].id)
+      change = Edit.of(typed(report), typed(waiting_at(place, count)))
       _ = sender.send(Server.breakdowns.update(trip, id, breakdown_id, route, answer, change))
     }
     :give_minutes(place, is_far) => {
-      _ = sender.send(
-        Server.breakdowns.update(
-          trip,
-          id,
-          breakdown_id,
-          route,
-          [],
-          Edit.of(report, on_the_road(place, is_far)),
-        )
-      )
+      change = Edit.of(typed(report), typed(on_the_road(place, is_far)))
+      _ = sender.send(Server.breakdowns.update(trip, id, breakdown_id, route, [], change))
     }
     :resume(count) => sender.send(
       Server.breakdowns.resume(trip, id, breakdown_id, Seen.of(Int(report.waiting)), seats(count))

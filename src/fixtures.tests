@@ -1,6 +1,6 @@
 // The trip that the tests take. A scene starts on Monday 2027-03-01, just after 09:00 UTC.
 import time
-import ../share/breakdown { MinutesPast, Report, Spot }
+import ../share/breakdown { MinutesPast, Place, Report, ReportForm, Spot }
 import ../share/car { Count, Details, Load }
 import ../share/plan { Plan, Stop }
 import ./convoy { Convoy }
@@ -42,6 +42,12 @@ pub fn waiting_at(position: Size, waiting: Count, is_on_road: Bool = false) -> R
 
 pub fn waiting_past(position: Size, minutes_past: MinutesPast?, waiting: Count) -> Report {
   Report { ..waiting_at(position, waiting, is_on_road: true), minutes_past }
+}
+
+// A form that has been filled in with just this, even if its minutes aren't on the leg.
+pub fn typed(report: Report) -> ReportForm {
+  Report { spot, minutes_past, waiting, directions } = report
+  ReportForm { place: [Place { spot, minutes_past }], waiting, directions }
 }
 
 // Adds a car that hasn't checked in anywhere, and has broken down.

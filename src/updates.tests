@@ -12,6 +12,7 @@ import ./main { play }
 import ./people { invited }
 import ./pickups
 import ./travelers { planned_trip }
+import ./trips { replanning }
 
 with scenarios, test_tabs
 
@@ -312,6 +313,21 @@ test "minutes that are typed for one stretch of road are never saved for another
   })
 }
 
+test "both places are shown if the group is moved back to where it was when the form was opened" {
+  play(() => {
+    Roadside { trip, olive, ann, .. } = ann_reports(waiting_at(1, 3))
+    tab = open_form(olive, trip)
+    ann.report_again(waiting_at(2, 3))
+    wait(3s)
+    tab.type(place_field, "at Tebay")
+    ann.report_again(waiting_at(1, 3))
+    wait(3s)
+    tab.click("Save")
+    expect tab.texts(css("dialog .places li")) == ["Mine: at Tebay", "Theirs: at Keele"]
+    expect tab.is_visible("Keep mine")
+  })
+}
+
 // Each kind of place, after each of two stops, so that any blend of two is a third.
 fn places() -> List<Report> {
   [
@@ -339,7 +355,7 @@ test "whatever places two people enter together, the one that's saved was chosen
   play(() => {
     first = copy places()[each(0..3)]
     Roadside { trip, olive, ann, .. } = ann_reports(first)
-    (answer, is_behind) = each(("Keep mine", false), ("Use theirs", true), ("Save", false))
+    (answer, is_behind) = each(("Keep mine", false), ("Use theirs", true), ("Keep mine", true))
     tab = olive.open_tab("/trips/{trip}")
     for mine in places() {
       for theirs in places() {
@@ -354,7 +370,12 @@ test "whatever places two people enter together, the one that's saved was chosen
         wait(3s)
 
         is_clash = mine != first and theirs != first and mine != theirs
-        if is_clash { tab.click(answer) }
+        if is_clash {
+          tab.click("Save")  // That's no answer, so it saves nothing.
+          expect ann.group().report == theirs
+          tab.click(answer)
+        }
+
         if tab.count(css("dialog")) > 0 { tab.click("Save") }
         expected = if mine == first or (is_clash and answer == "Use theirs") {
           theirs
@@ -365,5 +386,23 @@ test "whatever places two people enter together, the one that's saved was chosen
         expect ann.group().report == Report { ..expected, waiting: 4 }
       }
     }
+  })
+}
+
+test "a new number doesn't undo someone else's move from a leg that's been shortened" {
+  play(() => {
+    Roadside { trip, olive, ann, .. } = ann_reports(waiting_past(1, 40, 3))
+    _ = olive.send(replanning(trip, plan => plan.stops[1].minutes = 30))
+    tab = open_form(olive, trip)
+    tab.type(number_field, "4")
+    ann.report_again(waiting_past(2, none, 3))
+
+    // The first press is stopped, to show the move.
+    for _ in 0..2 {
+      wait(3s)
+      tab.click("Save")
+    }
+
+    expect ann.group().report == waiting_past(2, none, 4)
   })
 }

@@ -2,7 +2,7 @@
 import calls { Edit }
 import editing { Draft }
 import widgets/dialog
-import ../../share/breakdown { Report, Spot, ask_about_promises }
+import ../../share/breakdown { Place, Report, ReportForm, Spot, ask_about_promises }
 import ../../share/car { Load }
 import ../../share/plan { Plan }
 import ../../src/board { ShownCar }
@@ -22,22 +22,21 @@ fn likeliest_report(car: ShownCar) -> Report {
 }
 
 pub view ReportDialog(trip: ShownTrip, car: ShownCar, on.close) {
-  var draft = Draft<Report>.blank().preset((edit new) => new.set(likeliest_report(car)))
+  var draft = Draft<ReportForm>.blank()
+    .preset((edit new) => new.set(likeliest_report(car).as_form(trip.plan)))
   live route = calls.deciding_on(trip.plan.stop_ids())
+
+  fn report(entered: ReportForm) {
+    await Server.breakdowns.report(trip.id, car.driver, @route.seen, entered.as_report())
+    on.close()
+  }
 
   <dialog.Dialog aria-label="Report a breakdown" on.close={on.close()}>
     <h2>"Report a breakdown"</h2>
     <p class="muted">
       "Get everyone somewhere safe first. Other cars can't stop on a hard shoulder."
     </p>
-    <form
-      edits={edit @draft}
-      key={car.driver}
-      on.submit={
-        await Server.breakdowns.report(trip.id, car.driver, @route.seen, form)
-        on.close()
-      }
-    >
+    <form edits={edit @draft} key={car.driver} on.submit={await report(form)}>
       <ReportFields plan={trip.plan} car={car} draft={edit @draft}/>
       <Buttons label="Find us seats" on.cancel={on.close()}/>
     </form>
@@ -46,19 +45,24 @@ pub view ReportDialog(trip: ShownTrip, car: ShownCar, on.close) {
 
 // `on.aboard` hears that some of the fans left in a promised car, and so nothing was saved.
 pub view UpdateDialog(trip: ShownTrip, car: ShownCar, group: Group, on.aboard, on.close) {
-  // If the leg has been shortened, the number that was saved would be refused.
-  var draft = Draft.of(group.report).preset((edit new) => {
-    along = group.report.minutes_along(trip.plan)
-    if group.report.minutes_past is some(given) and given > along { new.minutes_past.set(along) }
-  })
-
+  live saved = group.report.as_form(trip.plan)
+  var draft = Draft.of(@saved)
+  var first_place = @saved.place
+  var has_moved = false
   live route = calls.deciding_on(trip.plan.stop_ids())
   live fewer = group.report.waiting - (@draft.waiting.value() else group.report.waiting)
 
   // The cars that the question names. They don't follow the board, so none is added unread.
   var asked: List<ShownCar> = []
 
-  fn save(ruled_out: List<Text>, change: Edit<Report>) {
+  // A group that's moved and then moved back may still clash with what's been entered.
+  task watch_place {
+    restart on @saved.place
+
+    if @saved.place != @first_place { @has_moved = true }
+  }
+
+  fn save(ruled_out: List<Text>, change: Edit<ReportForm>) {
     await Server.breakdowns.update(
       trip.id, car.driver, group.request.breakdown_id, @route.seen, ruled_out, change,
     ) catch e {
@@ -72,7 +76,12 @@ pub view UpdateDialog(trip: ShownTrip, car: ShownCar, group: Group, on.aboard, o
   <dialog.Dialog aria-label="Update the breakdown" on.close={on.close()}>
     <h2>"Update the breakdown"</h2>
     <form edits={edit @draft} key={group.request.breakdown_id} on.submit={await save([], form)}>
-      <ReportFields plan={trip.plan} car={car} draft={edit @draft}/>
+      <ReportFields
+        plan={trip.plan}
+        car={car}
+        draft={edit @draft}
+        moved={if @has_moved { group.report } else { none }}
+      />
       if @fewer > 0 and not @asked.is_empty() {
         cars = @asked.map(it => "{it.name}'s car").join(" or ")
         <p class="alert warning question">
@@ -110,34 +119,27 @@ pub view NoticeDialog(title: Str, why: Str, on.close) {
   </dialog.AlertDialog>
 }
 
-view ReportFields(plan: Plan, car: ShownCar, edit draft: Draft<Report>) {
+// `moved` is the group's report, if someone else has changed its place since the form was opened.
+view ReportFields(plan: Plan, car: ShownCar, edit draft: Draft<ReportForm>, moved: Report? = none) {
   live spots = spots_from(plan, max(0, car.standing.position))
 
-  // A check-in or a change of route may take the chosen place off the list.
-  live chosen = @spots.find_where(spot => spot == @draft.spot.value()) else -1
+  <div class="stack" form-part={edit @draft.place}>
+    // allow(old-index): the list always has just this one place.
+    <PlaceFields plan={plan} spots={@spots} place={edit @draft.place[0]}/>
 
-  fn choose(spot: Spot) {
-    @draft.spot.set(spot)
-    @draft.minutes_past.set(none)
-  }
-
-  <label>
-    "Where are you waiting?"
-    <select value={@chosen} on.change={choose(@spots[value])}>
-      if @chosen < 0 { <option value={-1} disabled>"Choose a place"</option> }
-      for i, spot in @spots key i { <option value={i}>{spot.describe(plan)}</option> }
-    </select>
-  </label>
-
-  // Someone else may move the group to a stop while a number is typed, which then has to be
-  // cleared.
-  if @draft.spot.value()?.is_on_road == true or not @draft.minutes_past.text().is_empty() {
-    <Field
-      label="How many minutes' drive past the stop? (optional)"
-      type="number"
-      value={edit @draft.minutes_past}
-    />
-  }
+    // The form offers "Keep mine" and "Use theirs" below this, but can't put a place into words.
+    if moved is some(theirs)
+        and @draft.value()?.as_report() is some(mine)
+        and @spots.has(mine.spot)
+        and mine.describe_place(plan) != theirs.describe_place(plan) {
+      <div class="alert warning">
+        <ul class="places">
+          <li>"Mine: " <b>{mine.describe_place(plan)}</b></li>
+          <li>"Theirs: " <b>{theirs.describe_place(plan)}</b></li>
+        </ul>
+      </div>
+    }
+  </div>
   <Field
     label="How many are waiting for a ride?"
     type="number"
@@ -151,6 +153,29 @@ view ReportFields(plan: Plan, car: ShownCar, edit draft: Draft<Report>) {
       placeholder="Lay-by just after junction 36, by the burger van"
     ></textarea>
   </label>
+}
+
+view PlaceFields(plan: Plan, spots: List<Spot>, edit place: Draft<Place>) {
+  // A check-in or a change of route may take the chosen place off the list.
+  live chosen = spots.find_where(spot => spot == @place.spot.value()) else -1
+
+  <label>
+    "Where are you waiting?"
+    <select
+      value={@chosen}
+      on.change={@place.set(Place { spot: spots[value], minutes_past: none })}
+    >
+      if @chosen < 0 { <option value={-1} disabled>"Choose a place"</option> }
+      for i, spot in spots key i { <option value={i}>{spot.describe(plan)}</option> }
+    </select>
+  </label>
+  if @place.spot.value()?.is_on_road == true {
+    <Field
+      label="How many minutes' drive past the stop? (optional)"
+      type="number"
+      value={edit @place.minutes_past}
+    />
+  }
 }
 
 fn spots_from(plan: Plan, first: Int) -> List<Spot> {
