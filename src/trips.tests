@@ -1,12 +1,13 @@
 import test_tabs { BrowserTab, css }
-import server/scenarios { anonymous, wait }
+import server/scenarios { TestClient, anonymous, wait }
+import ../share/breakdown { Report }
 import ../share/plan { Stop }
 import ./account { joined, signed_in }
-import ./fixtures { sample_plan, seats, today_at, waiting_at }
+import ./fixtures { sample_plan, seats, today_at, waiting_at, waiting_past }
 import ./main { play }
 import ./pickups { Scene, dana_is_stranded }
 import ./travelers { planned_trip, traveler }
-import ./cars { driver_of }
+import ./cars { Driver, driver_of }
 
 with scenarios
 
@@ -118,6 +119,58 @@ test "the board still opens if the route is cut short behind a car that was repa
     driver_of(admin, trip, "dana", seats(0)).break_down(waiting_at(2, 2))
     _ = admin.send(replanning(trip, plan => plan.stops.truncate(3)))
     expect sam.car().status is :arrived and sam.car().arrival == sam.car().heard_at
+  })
+}
+
+// Eve checked in at Keele at 10:00, and was repaired at this place at 10:40. Or else she picked Bo
+// up there, and his car has left the board. Returns the admin and Eve.
+fn eve_was_last_at(place: Report, is_repair: Bool) -> (TestClient, Driver) {
+  (admin, trip) = planned_trip()
+  eve = driver_of(admin, trip, "eve", seats(3))
+  wait(today_at("10:00") - Clock.now())
+  eve.check_in(1)
+  wait(40m)
+  if is_repair {
+    eve.break_down(place)
+    eve.resume(seats(3))
+  } else {
+    bo = driver_of(admin, trip, "bo", seats(0))
+    bo.break_down(place)
+    eve.accept(1)
+    eve.client.send(Server.pickups.confirm(trip, eve.first_promise(), 1))
+    bo.client.send(Server.cars.remove(trip, bo.seen()))
+  }
+
+  (admin, eve)
+}
+
+fn add_sandbach(edit plan: Plan) {
+  plan.stops.insert(1, Stop { id: 9, name: "Sandbach", minutes: 10 })
+}
+
+test "a car that was last placed on the road holds the next stop" with test_tabs {
+  play(() => {
+    (admin, eve) = eve_was_last_at(waiting_past(1, 40, 1), each(true, false))
+    for call in [
+      replanning(eve.trip, plan => add_sandbach(edit plan)),
+      replanning(eve.trip, plan => _ = plan.stops.remove(1)),
+    ] {
+      expect admin.send(call) fails e
+        and e.message.starts_with("The convoy is using the route as far as Charnock Richard.")
+    }
+
+    expect eve.open_board().texts(css(".arrival")) == ["Due ~12:25 PM"]
+    _ = admin.send(replanning(eve.trip, plan => {
+      plan.stops[1] = Stop { id: 2, name: "Charnock", minutes: 50 }
+      plan.stops.insert(2, Stop { id: 9, name: "Lancaster" })
+    }))
+  })
+}
+
+test "a car that was last placed at a stop doesn't hold the next" {
+  play(() => {
+    (admin, eve) = eve_was_last_at(waiting_at(1, 1), each(true, false))
+    _ = admin.send(replanning(eve.trip, plan => add_sandbach(edit plan)))
   })
 }
 
