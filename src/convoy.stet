@@ -176,13 +176,20 @@ pub fn Convoy.said_still_coming(self, rescuer: Str, stranded: Str) -> Moment? {
 }
 
 // How many of the route's stops its positions depend on. A breakdown needs the stop after it too.
-pub fn Convoy.stops_in_use(self) -> Int {
+pub fn Convoy.stops_in_use(self, plan: Plan) -> Int {
   claim result >= 0
   claim every _, car in @cars {
     every check_in in car.check_ins { check_in.position <= result }
   }
 
   claim every _, breakdown in @breakdowns { breakdown.report.spot.position < result }
+
+  // No stop can be put behind a car, since it would then seem to be short of a group there.
+  claim every _, car in @cars {
+    every position in result..plan.ground() {
+      not car.has_passed(Spot { position, is_on_road: false })
+    }
+  }
 
   reached = @cars.values().map(car => car.position()).max() else 0
   ahead = @breakdowns.values().map(breakdown => breakdown.report.spot.position + 1).max() else 0

@@ -67,7 +67,7 @@ export mutation update(
   plan = change.over(trip.plan)
   if plan.kickoff != trip.plan.kickoff { check_kickoff(plan, now) }
 
-  in_use = access.viewer(db, user, id).convoy(db).stops_in_use()
+  in_use = access.viewer(db, user, id).convoy(db).stops_in_use(trip.plan)
   if not plan.keeps_stops(trip.plan, in_use) {
     fail calls.invalid(
       "The convoy is using the route as far as {trip.plan.place_name(in_use)}. You can rename those stops, but only add, move or remove later ones."
