@@ -67,7 +67,7 @@ Here "beyond" and "further back" go by stops, and by the stretches of road betwe
 - Only its driver or an organizer changes a car or its breakdown, or says that it's still coming. The exception is confirming a pickup, which changes both the rescuer's car and the group.
 - Only a car's driver promises its seats. Only the two drivers or an organizer confirm a pickup, call it off, or list that car as unable to help.
 - It isn't proved who may clear a "Can't help" or a "Still coming", or change the record that a car left the board midway.
-- A change of plan keeps each stop that a car has reached in its place, and the stop after a breakdown too. It needn't keep the stop after a pickup or a repair on the road. So a new stop can put that car back behind a group that it has passed (bug 2 in REVIEWS.md).
+- A change of plan keeps each stop that a car has reached in its place, and the stop after a breakdown too. A car that was last placed on the road holds the next stop, if the route has one, so no stop can be put behind it. That other edits are let through is only tested.
 - Deleting a trip removes its convoy, its log and its travelers.
 - Only organizers and a trip's travelers get to read its saved convoy and log, or have it in their list. Anyone else who asks for its board, log, plan or travelers by its id gets the same answer whatever is saved. The list of travelers comes with the trip's link only for an organizer.
 

@@ -9,6 +9,11 @@ pub fn Spot.is_beyond(self, other: Spot) -> Bool {
   (@position, @is_on_road) > (other.position, other.is_on_road)
 }
 
+// The position of the stop that's here, or else the next one.
+pub fn Spot.stop_ahead(self) -> Int {
+  if @is_on_road { @position + 1 } else { @position }
+}
+
 // The drive from a stop to a place on the road after it.
 pub type MinutesPast = Int
   where 0 <= it <= 600, "Enter from 0 minutes to the drive to the next stop."

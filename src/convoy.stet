@@ -175,7 +175,8 @@ pub fn Convoy.said_still_coming(self, rescuer: Str, stranded: Str) -> Moment? {
   (try @breakdowns.get(stranded)).still_coming.get(rescuer)
 }
 
-// How many of the route's stops its positions depend on. A breakdown needs the stop after it too.
+// How many of the route's stops its positions depend on. A breakdown needs the stop after it too,
+// and so does a car that was seen on the road.
 pub fn Convoy.stops_in_use(self, plan: Plan) -> Int {
   claim result >= 0
   claim every _, car in @cars {
@@ -191,9 +192,15 @@ pub fn Convoy.stops_in_use(self, plan: Plan) -> Int {
     }
   }
 
+  // An older trip's route may have been cut short behind such a car, which mustn't put it off it.
+  claim result <= plan.ground()
+    or (any _, car in @cars { car.position() > plan.ground() })
+    or (any _, breakdown in @breakdowns { breakdown.report.spot.position >= plan.ground() })
+
   reached = @cars.values().map(car => car.position()).max() else 0
   ahead = @breakdowns.values().map(breakdown => breakdown.report.spot.position + 1).max() else 0
-  max(0, max(reached, ahead))
+  seen = @cars.values().map(car => car.sighting?.spot.stop_ahead() else 0).max() else 0
+  max(0, max(max(reached, ahead), min(seen, plan.ground())))
 }
 
 // ## Counting seats

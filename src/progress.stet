@@ -60,7 +60,7 @@ fn next_word_due(plan: Plan, car: Car) -> Moment {
 
 // When a car reached the ground, or should. It's none if the car hasn't set off.
 pub fn arrival(plan: Plan, car: Car) -> Moment? {
-  // If the route has been cut short, the road on which it was seen may be gone.
+  // An older trip's route may have been cut short, so the road on which it was seen may be gone.
   latest = try car.last_seen()
   if latest.spot.position == plan.ground() { return latest.at }
   reaching(plan, car, plan.ground(), 0)

@@ -1,6 +1,8 @@
 // These tests break each rule in `State.rules` on purpose. The mutations never do, so nothing else
 // would notice if a rule were weakened or removed.
 import ./fixtures { add_car_at, sample_plan, seats, strand, today_at, waiting_at }
+import ./progress
+import ./proposals
 
 fn traveler() -> Traveler { Traveler { joined_at: Moment.epoch() } }
 
@@ -30,8 +32,11 @@ fn later() -> Moment { today_at("10:40") }
 
 // Returns whether the rules let `user_id` make this edit. Olive is the only organizer.
 fn is_allowed(user_id: Str, make_edit: fn(edit State)) -> Bool {
+  is_allowed_after(sample_state(), user_id, make_edit)
+}
+
+fn is_allowed_after(before: State, user_id: Str, make_edit: fn(edit State)) -> Bool {
   role: Role = if user_id == "olive" { :organizer } else { :member }
-  before = sample_state()
   var after = copy before, tx = saved_state.fake_tx(user_id, Moment.epoch(), role.rank())
   make_edit(edit after)
   saved_state.run_rules(before, after, edit tx)
@@ -120,6 +125,29 @@ test "a convoy stays on its trip's route" {
   expect allowed_to(fleet => fleet.change_report("dana", waiting_at(3, 4))) == "dana olive"
   expect allowed_to(fleet => fleet.change_report("dana", waiting_at(4, 4))) == ""
   expect not is_allowed("olive", db => db.convoys.put("new", Private("new", Convoy())))
+}
+
+// No edit can do this now, but a trip may have been saved so.
+test "a trip whose route was cut short behind a car on the road can still be shown and changed" {
+  var plan = sample_plan(), fleet = sample_convoy(), saved = sample_state()
+  fleet.break_down("raj", "id", waiting_at(3, 2, is_on_road: true), later())
+  fleet.resume(plan, "raj", seats(3), later())
+  plan.stops.truncate(3)
+  saved.trips.put("away", Trip { plan, link_code: "code" })
+  saved.convoys.put("away", Private("away", fleet))
+
+  expect progress.status(plan, fleet, "raj", later()) is :arrived
+  expect progress.arrival(plan, fleet.car("raj")) == later()
+  expect proposals.propose(plan, fleet, later()).appeals[0].proposals.map(it => it.driver)
+    == ["sam"]
+
+  fleet.check_in("sam", 2, seats(3), later())
+  expect is_allowed_after(saved, "sam", db => db.convoys.put("away", Private("away", fleet)))
+  plan.stops[2].name = "Tebay North"
+  expect is_allowed_after(saved, "olive", db => db.trips.put("away", Trip {
+    plan,
+    link_code: "code",
+  }))
 }
 
 test "a trip's log isn't rewritten" {

@@ -110,15 +110,14 @@ test "stops that the convoy is using can be renamed, and only later ones moved" 
   })
 }
 
-test "the board still opens if the route is cut short behind a car that was repaired on the road" {
+test "the route can't be cut short behind a car that was repaired on the road" {
   play(() => {
     (admin, trip) = planned_trip()
     sam = driver_of(admin, trip, "sam", seats(3))
     sam.break_down(waiting_at(3, 2, is_on_road: true))
     sam.resume(seats(3))
-    driver_of(admin, trip, "dana", seats(0)).break_down(waiting_at(2, 2))
-    _ = admin.send(replanning(trip, plan => plan.stops.truncate(3)))
-    expect sam.car().status is :arrived and sam.car().arrival == sam.car().heard_at
+    expect admin.send(replanning(trip, plan => plan.stops.truncate(3))) fails e
+      and e.message.contains("as far as Brunton Park")
   })
 }
 
