@@ -311,3 +311,48 @@ test "a past trip shows no times, even for a car that was heard from just before
     expect not tab.is_visible("Overdue") and not tab.is_visible(missing(1))
   })
 }
+
+// ## Two cars from the same stop
+
+// It's 10:51, and Sam's three are at Tebay. Al checked in at Keele at 10:00, and was repaired five
+// minutes past it at 10:50. Bea checked in there at this time. Returns Sam's board.
+fn al_and_bea(checked_in: Str, is_repaired: Bool = false) -> BrowserTab {
+  (admin, trip) = planned_trip()
+  (al, bea) = (driver_of(admin, trip, "al", seats(3)), driver_of(admin, trip, "bea", seats(3)))
+  sam = driver_of(admin, trip, "sam", seats(0))
+  wait_until("10:00")
+  al.check_in(1)
+  al.break_down(waiting_past(1, 5, 2))
+  if checked_in != "10:00" { wait_until(checked_in) }
+  bea.check_in(1)
+  if checked_in != "10:50" { wait_until("10:50") }
+  al.resume(seats(3))
+  wait_until("10:51")
+  if is_repaired {
+    bea.break_down(waiting_past(1, 40, 2))
+    bea.resume(seats(3))
+  }
+
+  sam.break_down(waiting_at(3, 3))
+  sam.open_board()
+}
+
+const als_times = "12:30 PM, 1:10 PM, after kickoff"
+
+test "of two cars from one stop, the one that should be there sooner is asked" {
+  play(() => {
+    (checked_in, is_repaired, beas_times) =
+      each(("10:20", false, "12:05 PM, 12:45 PM"), ("10:00", true, "11:56 AM, 12:36 PM"))
+    tab = al_and_bea(checked_in, is_repaired)
+    expect card(tab, "sam") == ["bea: Asked for 3", "al: Backup"]
+    expect times(tab, "sam") == [beas_times, als_times] and not tab.screen().contains("taxi")
+  })
+}
+
+test "if both would miss kickoff, the sooner is still asked, and the card says so" {
+  play(() => {
+    tab = al_and_bea("10:50")
+    expect card(tab, "sam") == ["al: Asked for 3", "bea: Backup"] and tab.is_visible(missing(3))
+    expect times(tab, "sam") == [als_times, "12:35 PM, 1:15 PM, after kickoff"]
+  })
+}
