@@ -183,6 +183,17 @@ spec fn expected_due(plan: Plan, fleet: Convoy, driver: Str, stranded: Str) -> I
   as_moment(at)
 }
 
+// When a car is due, or now if that has passed. Cars that haven't set off are all alike.
+pub spec fn expected_with_group(
+  plan: Plan,
+  fleet: Convoy,
+  driver: Str,
+  stranded: Str,
+  now: Moment,
+) -> Int {
+  max(expected_due(plan, fleet, driver, stranded) else now.micros(), now.micros())
+}
+
 pub spec fn should_be_overdue(
   plan: Plan,
   fleet: Convoy,

@@ -282,6 +282,16 @@ fn nearest_first(plan: Plan, fleet: Convoy, now: Moment, stranded: Str) -> List<
     }
   }
 
+  // Nor is a car listed after one from the same stop that should reach the group later.
+  claim every later in 0..result.size {
+    every earlier in 0..later {
+      position_of(fleet, result[earlier]) != position_of(fleet, result[later])
+        or has_gone_by(plan, fleet, result[later], stranded, now)
+        or progress.expected_with_group(plan, fleet, result[earlier], stranded, now)
+          <= progress.expected_with_group(plan, fleet, result[later], stranded, now)
+    }
+  }
+
   helpers = fleet.cars.keys().filter(driver => could_help(fleet, driver, stranded))
   helpers.sorted_by(
     driver => (
