@@ -118,8 +118,10 @@ None.
 - A card says how many fans, promised a seat or asked for, would miss kickoff by the times shown, and
   suggests a taxi.
 - A car that hasn't set off is proposed after those that have, apart from any that have probably passed.
-  Of two cars from the same stop, one that had a pickup or a repair on the road after it is first.
-  Otherwise the earlier is, unless the group is at that very stop.
+- Of two cars from the same stop, the one that should reach the group sooner is first. That's when
+  it's due, or now if that has passed, even for a quiet car. In a tie, one that had a pickup or a
+  repair on the road after the stop is first. Otherwise the earlier is, unless the group is at that
+  very stop.
 - A car that can't help, or whose pickup was called off, isn't proposed to that group again unless
   the group moves. Its driver can still accept.
 - A car has gone quiet when nothing has been heard from it for the driving time to its next stop, and

@@ -24,7 +24,7 @@ Here "beyond" and "further back" go by stops, and by the stretches of road betwe
 **Proposals**
 - A car that has checked in beyond a breakdown is never proposed for it, and nor is one whose latest pickup or repair was beyond it. One that loses its check-ins by leaving the board isn't proposed at all until it checks in again, which may be further back. A check-in that's taken back doesn't count.
 - Apart from those, every running car that has a free seat and hasn't declined is proposed, once, for as long as the group needs a ride.
-- Cars are listed by their last stop, nearest first, but those that have probably passed come last. The order of two from the same stop is only tested, and doesn't go by their minutes.
+- Cars are listed by their last stop, nearest first, but those that have probably passed come last. Of the others, two from the same stop are listed by when they should reach the group. The order of a tie is only tested.
 - A car is only asked for seats once each one before it is quiet, or has been asked for all of its own.
 - Groups that are waiting are served in the order in which they reported. The order of two that reported at the same instant is only tested.
 - A group asks for as many seats as it needs, from those that earlier groups haven't asked for. It's only left short if no car on its list has such a seat, apart from cars that are quiet or have probably passed.

@@ -297,6 +297,7 @@ fn nearest_first(plan: Plan, fleet: Convoy, now: Moment, stranded: Str) -> List<
     driver => (
       progress.has_probably_passed(plan, fleet, driver, stranded, now),
       -position_of(fleet, driver),
+      max(progress.due(plan, fleet, driver, stranded) else now, now),
       tie_break(fleet, driver, stranded),
     )
   )
@@ -328,9 +329,9 @@ fn position_of(fleet: Convoy, driver: Str) -> Int {
   fleet.cars.get(driver)?.position() else convoy.not_set_off
 }
 
-// Of two cars from the same stop, one that was seen on the road after it is nearer. Otherwise the
-// one that was there first has had longer to come. But if the group is at that very stop, the later
-// one is likelier to be there still.
+// This is for two cars from the same stop that should reach the group together. One that was seen
+// on the road after it is nearer. Otherwise the one that was there first has had longer to come.
+// But if the group is at that very stop, the later one is likelier to be there still.
 fn tie_break(fleet: Convoy, driver: Str, stranded: Str) -> (Bool, Int) {
   latest = fleet.cars.get(driver)?.last_seen() else return (true, 0)
   is_at_stop = not latest.spot.is_on_road

@@ -62,7 +62,7 @@ test "between cars from one stop, the earlier is nearer, unless the group is at 
   strand(edit fleet, "dana", each(waiting_at(2, 1), waiting_at(1, 1, is_on_road: true)))
   expect asked(fleet) == ["first 1", "second 0", "third 0"]
   fleet.change_report("dana", waiting_at(1, 1))
-  expect asked(fleet) == ["third 1", "second 0", "first 0"]
+  expect asked_at(fleet, today_at("10:10")) == ["third 1", "second 0", "first 0"]
 }
 
 test "nobody is proposed to a car that hasn't broken down" {
@@ -105,12 +105,12 @@ test "a car that stood broken down at a stop isn't nearer than one that left it 
   add_car_at(edit fleet, "held-up", 1, 1)
   fleet.break_down("held-up", "id", waiting_at(1, 2), today_at("10:05"))
   add_car_at(edit fleet, "sam", none, 1)
-  fleet.check_in("sam", 1, seats(1), today_at("11:30"))
+  fleet.check_in("sam", 1, seats(1), today_at("11:55"))
   fleet.resume(sample_plan(), "held-up", seats(1), today_at("12:00"))
   strand(edit fleet, "dana", waiting_at(2, 1))
   expect asked(fleet) == ["sam 1", "held-up 0"]
   fleet.change_report("dana", waiting_at(1, 1))
-  expect asked(fleet) == ["held-up 1", "sam 0"]
+  expect asked_at(fleet, today_at("12:00")) == ["held-up 1", "sam 0"]
 }
 
 test "a car that has just taken some of a group on the road is still the nearest to the rest" {
@@ -118,8 +118,30 @@ test "a car that has just taken some of a group on the road is still the nearest
   for driver in ["raj", "sam"] { add_car_at(edit fleet, driver, 1, 2) }
   strand(edit fleet, "dana", waiting_at(1, 2, is_on_road: true))
   fleet.accept("sam", "dana", 1, today_at("10:30"))
-  fleet.confirm_aboard(sample_plan(), "sam", "dana", 1, today_at("10:40"))
-  expect asked(fleet) == ["sam 1", "raj 0"]
+  fleet.confirm_aboard(sample_plan(), "sam", "dana", 1, today_at("10:30"))
+  expect asked_at(fleet, today_at("10:30")) == ["sam 1", "raj 0"]
+}
+
+// Raj checked in at Keele at 10:00, and Sam was repaired 40 minutes past it at 10:50.
+fn raj_and_sam() -> Convoy {
+  var fleet = Convoy()
+  add_car_at(edit fleet, "raj", 1, 2)
+  strand(edit fleet, "sam", waiting_past(1, 40, 1))
+  fleet.resume(sample_plan(), "sam", seats(2), today_at("10:50"))
+  fleet
+}
+
+test "two cars from one stop are level once both are due, and then the one on the road is first" {
+  var fleet = raj_and_sam()
+  strand(edit fleet, "dana", waiting_at(2, 1))
+  expect asked_at(fleet, today_at("10:54")) == ["raj 1", "sam 0"]
+  expect asked_at(fleet, today_at("10:55")) == ["sam 1", "raj 0"]
+}
+
+test "a quiet car that should be there sooner keeps its place, as a backup" {
+  var fleet = raj_and_sam()
+  strand(edit fleet, "dana", waiting_at(3, 1))
+  expect asked_at(fleet, today_at("11:06")) == ["raj 0", "sam 1"]
 }
 
 test "the first group gets the nearest car, even if no other can reach the second" {
