@@ -16,6 +16,18 @@ Fans who get into a promised car come off the number waiting when someone presse
 
 NOTES.md has the rules, and any question that's still open.
 
+## Limits that could mislead a rescue
+REVIEWS.md has an example of each. When in doubt, ring the driver.
+- **Minutes don't decide whether a car is beyond a group on the same stretch.** A car that's a few minutes past them may still be asked, and its promise stays under "Pickup coming", marked overdue.
+- **A car that hasn't set off is asked, and has no times.** So the card may give no advice about a taxi, though that car would miss kickoff.
+- **A pickup or a repair puts a car where the group is now saved,** even if that was a mistake or the screen showed an earlier place. Groups further back then aren't offered its seats. Taking the car off the board and adding it again mends that.
+- **A board in a background tab doesn't update,** so its title gives no warning of a breakdown until it's shown.
+- **Names aren't checked, and follow a renaming.** "Entered by" and "Not being asked again" show a person's present name, even one who was removed from the trip. So don't trust a message or a number there.
+- **A name in Arabic or Hebrew can scramble the number beside it,** as in "45m back" or "3 still need a ride".
+- **A pasted phone number with a no-break space is refused,** though it looks right. Type it in, since a driver who leaves it blank can't be rung.
+- **Two organizers' edits of the route are merged.** If one replaces the ground while the other adds a stop, that stop may end up as the ground, so check the order before saving again.
+- **On Cars, an organizer's dialog for a car that was taken off opens again by itself** when that car is added back. Close it, or its "Check in" may put the car where it isn't.
+
 ## What's proved
 `stet prove` shows all of this, for any convoy and any one call that doesn't panic.
 

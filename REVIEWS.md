@@ -1,4 +1,6 @@
 # Reviews
+Bugs 1 to 3 have since been fixed, and questions 1 and 6 settled as NOTES.md says. The rest stand, and
+README.md lists those that could mislead a rescue.
 
 ## 2027-01-09, at 79ad887
 I read the server and the page, and played scenes on both: screens that are out of date, double
