@@ -15,7 +15,7 @@ None.
 5. Fans count as rescued only once they're confirmed aboard. A promise rescues nobody, and
    confirming one pickup never ends another.
 6. Nobody is left waiting for a car that has passed them, broken down or left the convoy.
-7. A stop that a car has reached keeps its place on the route, and no stop is put behind a car.
+7. A stop that a car has reached keeps its place on the route.
 8. A guess about time never ends a promise, or changes who may accept or confirm.
 
 ### Who may see and do what
@@ -131,7 +131,8 @@ None.
 - Removing someone from a trip replaces its link. An organizer sees every trip without joining it.
 - Stops that are in use can be renamed and retimed, and later ones changed freely. A breakdown
   also holds the stop after it in place, and so does a car last placed by a pickup or a repair on the
-  road. If an older trip's route was cut short behind such a car, it counts as at the ground.
+  road. If an older trip's route was cut short behind such a car, it counts as at the ground, and
+  stops may still be added after that.
 - While fans are stranded, their driver can't leave the trip or be removed, and it can't be deleted.
 - "Rescued" counts each pickup, so a fan whose rescuer breaks down too may be counted twice.
 - "Free seats" counts every car that's running and hasn't arrived, wherever it is.
