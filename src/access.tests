@@ -7,12 +7,13 @@ import ../share/car { Details }
 import ../share/plan { Plan }
 import ./account { joined, signed_in }
 import ./breakdowns
-import ./cars { Driver, driver_of }
+import ./cars
 import ./fixtures { sample_plan, seats, typed, waiting_at }
 import ./main { play }
 import ./people { invited }
 import ./pickups { Promise, Request }
-import ./travelers { link_code, planned_trip, traveler }
+import ./scenes { Driver, driver_of, link_code, planned_trip, traveler }
+import ./travelers
 import ./trips
 
 // This fails if a user can see or change what's another's, or use what's only for organizers. It

@@ -5,10 +5,11 @@ import server/scenarios { wait }
 import ../share/car { Details }
 import ../share/plan { Plan }
 import ./account { signed_in }
-import ./cars { driver_of }
+import ./cars
 import ./fixtures { sample_plan, seats, today_at }
 import ./main { play }
-import ./travelers { planned_trip, traveler }
+import ./scenes { driver_of, planned_trip, traveler }
+import ./travelers
 import ./trips
 
 with scenarios, test_tabs

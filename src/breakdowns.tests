@@ -4,12 +4,11 @@ import server/scenarios { wait }
 import ../share/breakdown { Report }
 import ../share/plan { Stop }
 import ./board { figure, next_stop }
-import ./cars { Driver, driver_of }
 import ./fixtures { sample_plan, seats, waiting_at, waiting_past }
 import ./main { play }
-import ./pickups { Scene, dana_is_stranded }
-import ./travelers { planned_trip, traveler }
-import ./trips { replanning }
+import ./pickups
+import ./scenes { Driver, Scene, dana_is_stranded, driver_of, planned_trip, replanning, traveler }
+import ./trips
 
 with scenarios, test_tabs
 

@@ -1,89 +1,12 @@
 import calls { ExportCall }
-import test_tabs { BrowserTab }
-import server/scenarios { TestClient, anonymous, kill, start, wait }
-import ../share/breakdown { Fans, Report, ReportForm }
+import server/scenarios { anonymous, kill, start, wait }
 import ./account { joined }
-import ./board { Board, ShownCar }
-import ./fixtures { sample_plan, seats, typed }
-import ./breakdowns
-import ./groups { Group }
-import ./pickups { Promise }
+import ./fixtures { seats }
 import ./main { play }
-import ./trips
-import ./travelers { planned_trip, traveler }
+import ./scenes { Driver, driver_of, planned_trip }
+import ./travelers
 
 with scenarios
-
-// Someone who has a car on a trip.
-pub data Driver { client: TestClient, id: Text, trip: Text }
-
-pub fn driver_of(organizer: TestClient, trip: Str, name: Str, load: Load) -> Driver {
-  (client, id) = traveler(organizer, trip, name)
-  client.send(
-    Server.cars.add(trip, Details { description: "{name}'s Golf", phone: "07700 900123" }, load)
-  )
-  Driver { client, id, trip }
-}
-
-pub fn Driver.board(self) -> Board { @client.send(Server.board.get(@trip)) }
-
-pub fn Driver.open_board(self) -> BrowserTab { @client.open_tab("/trips/{@trip}") }
-
-pub fn Driver.car(self) -> ShownCar {
-  @board().cars.first_where(car => car.is_mine) else panic("they have no car")
-}
-
-pub fn Driver.seen(self) -> Seen<Standing> { Seen.of(@car().standing) }
-
-// The call that checks this car in with its present numbers.
-pub fn Driver.checking_in(self, position: Int) -> ExportCall<()> {
-  Server.cars.check_in(@trip, @seen(), sample_plan().stop_id(position), @car().standing.load)
-}
-
-pub fn Driver.check_in(self, position: Int) { @client.send(@checking_in(position)) }
-
-pub fn Driver.breaking_down(self, report: Report) -> ExportCall<()> {
-  Server.breakdowns.report(@trip, @id, Seen.of(sample_plan().stop_ids()), report)
-}
-
-pub fn Driver.break_down(self, report: Report) { @client.send(@breaking_down(report)) }
-
-fn Driver.own_group(self) -> Group {
-  @board().groups.first_where(it => it.driver == @id) else panic("they aren't stranded")
-}
-
-// The call that changes this driver's own breakdown, as it now stands.
-pub fn Driver.updating(self, report: Report, ruled_out: List<Text> = []) -> ExportCall<ReportForm> {
-  (group, route) = (@own_group(), Seen.of(sample_plan().stop_ids()))
-  plan = @client.send(Server.trips.get(@trip)).plan
-  change = Edit.of(group.report.as_form(plan), typed(report))
-  Server.breakdowns.update(@trip, @id, group.request.breakdown_id, route, ruled_out, change)
-}
-
-pub fn Driver.report_again(self, report: Report) { _ = @client.send(@updating(report)) }
-
-// The call that ends it.
-pub fn Driver.resuming(self, load: Load) -> ExportCall<()> {
-  Group { request, report, .. } = @own_group()
-  Server.breakdowns.resume(@trip, @id, request.breakdown_id, Seen.of(Int(report.waiting)), load)
-}
-
-pub fn Driver.resume(self, load: Load) { @client.send(@resuming(load)) }
-
-// The first stranded group, as this driver sees it.
-pub fn Driver.group(self) -> Group { copy @board().groups[0] }
-
-pub fn Driver.accepting(self, fans: Fans) -> ExportCall<()> {
-  Server.pickups.accept(@trip, Seen.of(@group().request), fans)
-}
-
-pub fn Driver.accept(self, fans: Fans) { @client.send(@accepting(fans)) }
-
-pub fn Driver.still_coming(self) -> ExportCall<()> {
-  Server.pickups.still_coming(@trip, @id, Seen.of(@group().request))
-}
-
-pub fn Driver.first_promise(self) -> Seen<Promise> { Seen.of(@group().promises[0].promise) }
 
 // Every call that acts for this car.
 fn Driver.calls_for_car(self) -> List<ExportCall<()>> {

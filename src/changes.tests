@@ -2,19 +2,19 @@
 // with the right car and numbers. So this plays generated days on the real server and on a bare
 // Convoy, which have to accept the same steps and end up alike.
 import calls { Edit, Seen }
-import server/scenarios { Reply, TestClient, kill, start, wait }
+import server/scenarios { TestClient, kill, start, wait }
 import ../share/breakdown { Report }
 import ../share/car { Details }
 import ./board { Board }
 import ./breakdowns
-import ./cars { Driver, driver_of, standing_of }
+import ./cars { standing_of }
 import ./convoy { OutOfOrder, promised_between }
 import ./fixtures { sample_plan, seats, today_at, typed, waiting_at, waiting_past }
 import ./main { play }
 import ./pickups { Promise, Request, promise_of }
 import ./progress
 import ./proposals
-import ./travelers { planned_trip }
+import ./scenes { Driver, driver_of, planned_trip }
 
 with scenarios
 

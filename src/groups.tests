@@ -3,11 +3,12 @@ import test_tabs { BrowserTab, becomes_true, css }
 import server/scenarios { wait }
 import ../share/car { Details }
 import ./board { figure }
-import ./cars { Driver, driver_of }
+import ./cars
 import ./fixtures { seats, waiting_at }
 import ./main { play }
-import ./pickups { Scene, dana_is_stranded }
-import ./travelers { link_code, planned_trip }
+import ./pickups
+import ./scenes { Driver, Scene, dana_is_stranded, driver_of, link_code, planned_trip }
+import ./travelers
 
 with scenarios, test_tabs
 

@@ -6,12 +6,13 @@ import server/scenarios { TestClient, kill, start, wait }
 import ../share/breakdown { Fans }
 import ../share/car { Details, Phone }
 import ./board
-import ./cars { Driver }
+import ./cars
 import ./fixtures { seats, waiting_at, waiting_past }
 import ./main { play }
 import ./people { invited }
 import ./pickups
-import ./travelers { planned_trip, traveler }
+import ./scenes { Driver, planned_trip, traveler }
+import ./travelers
 
 with scenarios, test_tabs
 

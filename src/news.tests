@@ -1,13 +1,13 @@
-import calls { Edit, Seen }
 import test_tabs { css }
 import server/scenarios { wait }
 import ../share/plan { Plan }
 import ./account { signed_in }
+import ./board
+import ./cars
 import ./fixtures { sample_plan, seats, today_at, waiting_at }
 import ./main { play }
-import ./pickups { Scene, dana_is_stranded }
-import ./board
-import ./cars { driver_of }
+import ./pickups
+import ./scenes { Scene, dana_is_stranded, driver_of }
 import ./trips
 
 with scenarios, test_tabs

@@ -1,28 +1,16 @@
-import calls { Edit, ExportCall }
+import calls { ExportCall }
 import tasks
 import test_tabs { css }
 import server/scenarios { TestClient, kill, start, wait }
 import ../share/breakdown { Report }
 import ./account { joined }
 import ./board
-import ./cars { Driver, driver_of }
-import ./fixtures { sample_plan, seats, waiting_at }
+import ./fixtures { seats, waiting_at }
 import ./main { play }
-import ./travelers { planned_trip, traveler }
+import ./scenes { Driver, Scene, dana_is_stranded, driver_of, planned_trip, traveler }
+import ./travelers
 
 with scenarios
-
-// Dana's four are stranded at Charnock Richard. Sam is at Keele with three seats.
-pub data Scene { admin: TestClient, trip: Text, dana: Driver, sam: Driver }
-
-pub fn dana_is_stranded() -> Scene {
-  (admin, trip) = planned_trip()
-  dana = driver_of(admin, trip, "dana", seats(1, passengers: 3))
-  sam = driver_of(admin, trip, "sam", seats(3))
-  sam.check_in(1)
-  dana.break_down(waiting_at(2, 4))
-  Scene { admin, trip, dana, sam }
-}
 
 test "of five drivers who each accept two of four fans together, exactly two succeed" {
   play(() => {

@@ -1,22 +1,17 @@
 // When cars will reach a group, as the people in a rescue see it. The convoy sets off at 09:30 for
 // a 13:00 kickoff. Keele is 30 minutes on, and the legs after it take 45, 60 and 40.
-import calls { Edit, Seen }
+import calls { Seen }
 import tasks
 import test_tabs { BrowserTab, css }
 import server/scenarios { TestClient, wait }
 import ./board { figure }
-import ./cars { Driver, driver_of }
-import ./fixtures { sample_plan, seats, today_at, waiting_at, waiting_past }
+import ./fixtures { seats, today_at, waiting_at, waiting_past }
 import ./groups { card, reasons, taxi_for }
 import ./main { play }
 import ./pickups
-import ./travelers { planned_trip }
-import ./trips { replanning }
+import ./scenes { Driver, driver_of, planned_trip, replanning, wait_until }
 
 with scenarios, test_tabs
-
-// This goes a few seconds into the minute, by when an open board has caught up with it.
-fn wait_until(clock: Str) { wait(today_at(clock) + 5s - Clock.now()) }
 
 // The times in one part of a group's card, as in "10:43 AM, 12:48 PM".
 fn times(tab: BrowserTab, name: Str, part: Str = ".proposals") -> List<Text> {

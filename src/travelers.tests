@@ -1,35 +1,17 @@
 import calls { Seen }
 import test_tabs { css, open_tab }
-import server/scenarios { TestClient, wait }
+import server/scenarios { wait }
 import ../share/car { Details }
-import ./account { join_by_form, joined, signed_in }
-import ./fixtures { sample_plan, seats, waiting_at }
-import ./main { play }
+import ./account { join_by_form, joined }
 import ./board
 import ./breakdowns
-import ./cars { driver_of }
+import ./cars
+import ./fixtures { sample_plan, seats, waiting_at }
+import ./main { play }
+import ./scenes { driver_of, link_code, planned_trip, traveler }
 import ./trips
 
 with scenarios
-
-pub fn link_code(organizer: TestClient, trip: Str) -> Text {
-  organizer.send(Server.travelers.roster(trip)).link_code else panic("that isn't an organizer")
-}
-
-// Returns the admin, and the id of the sample trip, which they've just planned.
-pub fn planned_trip() -> (TestClient, Text) {
-  admin = signed_in("admin")
-  trip = admin.send(Server.trips.create(sample_plan()))
-  (admin, trip)
-}
-
-// Returns someone who has made an account and joined the trip, and their id.
-pub fn traveler(organizer: TestClient, trip: Str, name: Str) -> (TestClient, Text) {
-  client = joined(name)
-  _ = client.send(Server.travelers.join(link_code(organizer, trip)))
-  roster = client.send(Server.travelers.roster(trip))
-  (client, (roster.travelers.first_where(it => it.is_me) else panic("they've just joined")).id)
-}
 
 test "a newcomer follows the link, makes an account, joins and leaves" with test_tabs {
   play(() => {

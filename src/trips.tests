@@ -3,11 +3,11 @@ import server/scenarios { TestClient, anonymous, wait }
 import ../share/breakdown { Report }
 import ../share/plan { Stop }
 import ./account { joined, signed_in }
+import ./cars
 import ./fixtures { sample_plan, seats, today_at, waiting_at, waiting_past }
 import ./main { play }
-import ./pickups { Scene, dana_is_stranded }
-import ./travelers { planned_trip, traveler }
-import ./cars { Driver, driver_of }
+import ./pickups
+import ./scenes { Driver, Scene, dana_is_stranded, driver_of, planned_trip, replanning, traveler }
 
 with scenarios
 
@@ -83,12 +83,6 @@ test "a convoy that would set off after kickoff is explained, and the typing sta
     expect tab.has_text(css("form"), "The convoy has to set off before kickoff.")
     expect tab.value("Stop 2") == "Keele"
   })
-}
-
-pub fn replanning(trip: Str, change: fn(edit Plan)) -> calls.ExportCall<Plan> {
-  var plan = sample_plan()
-  change(edit plan)
-  Server.trips.update(trip, Edit.of(sample_plan(), plan))
 }
 
 test "stops that the convoy is using can be renamed, and only later ones moved" with test_tabs {

@@ -5,14 +5,12 @@ import test_tabs { BrowserTab, becomes_true, css, role }
 import server/scenarios { TestClient, wait }
 import ../share/breakdown { Report, earlier_breakdown }
 import ./board { Board, figure }
-import ./cars { Driver, driver_of }
 import ./fixtures { sample_plan, seats, waiting_at, waiting_past }
 import ./groups { card }
 import ./main { play }
 import ./people { invited }
 import ./pickups
-import ./travelers { planned_trip }
-import ./trips { replanning }
+import ./scenes { Driver, driver_of, planned_trip, replanning }
 
 with scenarios, test_tabs
 
