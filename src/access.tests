@@ -179,11 +179,11 @@ fn go_through_a_rescue(stranded: Driver, rescuer: Driver) {
   stranded.break_down(waiting_at(1, 4))
   stranded.report_again(waiting_at(2, 4))
   rescuer.client.send(rescuer.still_coming())
-  rescuer.client.send(Server.pickups.decline(trip, Seen.of(rescuer.group().request)))
+  rescuer.client.send(rescuer.declining())
   rescuer.accept(1)
-  rescuer.client.send(Server.pickups.call_off(trip, rescuer.first_promise()))
+  rescuer.client.send(rescuer.calling_off())
   rescuer.accept(1)
-  rescuer.client.send(Server.pickups.confirm(trip, rescuer.first_promise(), 1))
+  rescuer.confirm(1)
   rescuer.accept(1)
 }
 

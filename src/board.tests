@@ -185,7 +185,7 @@ test "a number that's written with a country code and a (0) is dialed without th
     (admin, trip) = planned_trip()
     sam = driver_of(admin, trip, "sam", seats(3))
     details = Details { description: "A van", phone: "+44 (0)7700 900456" }
-    _ = sam.client.send(Server.cars.describe(trip, sam.id, Edit.of(sam.car().details, details)))
+    _ = sam.client.send(sam.describing(details))
     wait(1h)
     tab = admin.open_tab("/trips/{trip}")
     expect tab.attribute("Call sam", "href") == "tel:+447700900456"
@@ -264,12 +264,8 @@ test "an edit that's sent again once the trip is over doesn't bring the number b
   play(() => {
     (admin, trip) = planned_trip()
     cy = driver_of(admin, trip, "cy", seats(4))
-    (same_key, details) = (admin.with_header("idempotency-key", "k1"), cy.car().details)
-    editing = Server.cars.describe(trip, cy.id, Edit.of(details, Details {
-      ..details,
-      description: "A van",
-    }))
-
+    same_key = admin.with_header("idempotency-key", "k1")
+    editing = cy.describing(Details { ..cy.car().details, description: "A van" })
     _ = same_key.send(editing)
     wait(16h)
     expect not same_key.post_call(editing).contains("900123")

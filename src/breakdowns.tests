@@ -6,7 +6,6 @@ import ../share/plan { Stop }
 import ./board { figure, next_stop }
 import ./fixtures { sample_plan, seats, waiting_at, waiting_past }
 import ./main { play }
-import ./pickups
 import ./scenes { Driver, Scene, dana_is_stranded, driver_of, planned_trip, replanning, traveler }
 import ./trips
 
@@ -61,9 +60,9 @@ test "a group moves and shrinks, but not below the seats that it's been promised
 
 test "a repaired car rejoins without those who were picked up, and frees the promised seats" {
   play(() => {
-    Scene { trip, dana, sam, .. } = dana_is_stranded()
+    Scene { dana, sam, .. } = dana_is_stranded()
     sam.accept(2)
-    sam.client.send(Server.pickups.confirm(trip, sam.first_promise(), 2))
+    sam.confirm(2)
     sam.accept(1)
     tab = dana.open_board()
     expect tab.attribute(css(".tally"), "aria-label")
@@ -128,11 +127,11 @@ test "whatever changes while the breakdown form is open, it reports the place th
 
 test "fans who are picked up while the form to rejoin is open aren't left in its numbers" {
   play(() => {
-    Scene { trip, dana, sam, .. } = dana_is_stranded()
+    Scene { dana, sam, .. } = dana_is_stranded()
     sam.accept(2)
     tab = dana.open_board()
     tab.click("The car is moving again")
-    sam.client.send(Server.pickups.confirm(trip, sam.first_promise(), 2))
+    sam.confirm(2)
     wait(3s)
     tab.click("Rejoin the convoy")
     expect tab.has_text(css("dialog"), "changed since")
@@ -142,13 +141,13 @@ test "fans who are picked up while the form to rejoin is open aren't left in its
 
 test "a car that rejoins with the numbers that it's offered counts no fan twice, and loses no seat" {
   play(() => {
-    Scene { trip, dana, sam, .. } = dana_is_stranded()
+    Scene { dana, sam, .. } = dana_is_stranded()
     (tab, opened_after) = (dana.open_board(), each(0..=2))
     for pickups in 0..=2 {
       if pickups == opened_after { tab.click("The car is moving again") }
       if pickups < 2 {
         sam.accept(1)
-        sam.client.send(Server.pickups.confirm(trip, sam.first_promise(), 1))
+        sam.confirm(1)
         wait(3s)
       }
     }
@@ -260,10 +259,10 @@ test "a group on a leg that's been shortened is at its end, and can still give a
 
 test "new minutes aren't a move, so an answer from before them still counts" {
   play(() => {
-    Scene { trip, dana, sam, .. } = dana_is_stranded()
+    Scene { dana, sam, .. } = dana_is_stranded()
     dana.report_again(waiting_past(1, 40, 4))
     accepting = sam.accepting(1)
-    sam.client.send(Server.pickups.decline(trip, Seen.of(sam.group().request)))
+    sam.client.send(sam.declining())
     dana.report_again(waiting_past(1, 25, 4))
     expect sam.group().proposals.is_empty()
     sam.client.send(accepting)

@@ -30,8 +30,7 @@ test "an organizer can act for a car, and another driver or a stranger can't" {
       expect anonymous().send(call) fails e and e.kind is :signed_out
     }
 
-    renaming =
-      Server.cars.describe(trip, sam.id, Edit.of(sam.car().details, Details { description: "Van" }))
+    renaming = sam.describing(Details { description: "Van" })
     expect raj.client.send(renaming) fails e and e.kind is :forbidden
     expect raj.board().cars.map(car => (car.name, car.may_act)) == [("sam", false), ("raj", true)]
 

@@ -6,7 +6,6 @@ import ./board { figure }
 import ./cars
 import ./fixtures { seats, waiting_at }
 import ./main { play }
-import ./pickups
 import ./scenes { Driver, Scene, dana_is_stranded, driver_of, link_code, planned_trip }
 import ./travelers
 
@@ -121,7 +120,7 @@ test "a group that's all aboard stays on the board, apart from another that's wa
     Scene { admin, trip, dana, sam } = dana_is_stranded()
     raj = driver_of(admin, trip, "raj", seats(6))
     raj.accept(4)
-    admin.send(Server.pickups.confirm(trip, raj.first_promise(), 4))
+    admin.send(raj.confirming(4))
     sam.break_down(waiting_at(3, 2))
     raj.accept(1)
 

@@ -1,17 +1,14 @@
 // The phone numbers in a trip's log. Everyone's differs here, so that a test notices the wrong one.
-import calls { Edit, ExportCall, Seen }
+import calls { ExportCall }
 import tasks
 import test_tabs { BrowserTab, becomes_true, browser_only, css }
 import server/scenarios { TestClient, kill, start, wait }
-import ../share/breakdown { Fans }
 import ../share/car { Details, Phone }
 import ./board
 import ./cars
 import ./fixtures { seats, waiting_at, waiting_past }
 import ./main { play }
-import ./people { invited }
-import ./pickups
-import ./scenes { Driver, planned_trip, traveler }
+import ./scenes { Driver, driver_of, planned_trip, traveler }
 import ./travelers
 
 with scenarios, test_tabs
@@ -19,19 +16,13 @@ with scenarios, test_tabs
 // Olive is an organizer. Pat has joined the trip, and has no car.
 data Morning { trip: Text, sam: Driver, eve: Driver, raj: Driver, olive: Driver, pat: TestClient }
 
-fn with_car(trip: Str, user: (TestClient, Text), phone: Phone) -> Driver {
-  (client, id) = user
-  client.send(Server.cars.add(trip, Details { description: "A car", phone }, seats(3)))
-  Driver { client, id, trip }
-}
-
 // Eve and Raj have checked in at Keele, with three free seats each.
 fn morning() -> Morning {
   (admin, trip) = planned_trip()
-  sam = with_car(trip, traveler(admin, trip, "Sam"), "07700 900111")
-  eve = with_car(trip, traveler(admin, trip, "Eve"), "07700 900222")
-  raj = with_car(trip, traveler(admin, trip, "Raj"), "")
-  olive = with_car(trip, invited("Olive", :organizer), "07700 900999")
+  sam = driver_of(admin, trip, "Sam", seats(3), phone: "07700 900111")
+  eve = driver_of(admin, trip, "Eve", seats(3), phone: "07700 900222")
+  raj = driver_of(admin, trip, "Raj", seats(3), phone: "")
+  olive = driver_of(admin, trip, "Olive", seats(3), phone: "07700 900999", role: :organizer)
   eve.check_in(1)
   raj.check_in(1)
   Morning { trip, sam, eve, raj, olive, pat: traveler(admin, trip, "Pat").0 }
@@ -60,14 +51,7 @@ fn Morning.open_log(self) -> BrowserTab { @pat.open_tab("/trips/{@trip}") }
 fn newest(tab: BrowserTab, count: Size) -> List<Text> { copy tab.texts(css(".events p"))[..count] }
 
 fn renumbering(driver: Driver, phone: Phone) -> ExportCall<Details> {
-  details = driver.car().details
-  Server.cars.describe(driver.trip, driver.id, Edit.of(details, Details { ..details, phone }))
-}
-
-fn confirming(rescuer: Driver, fans: Fans) -> ExportCall<()> {
-  shown = rescuer.group().promises.first_where(it => it.promise.rescuer == rescuer.id)
-    else panic("they have made no promise")
-  Server.pickups.confirm(rescuer.trip, Seen.of(shown.promise), fans)
+  driver.describing(Details { ..driver.car().details, phone })
 }
 
 test "a breakdown and a promise end with their driver's number, on a passenger's open board" {
@@ -82,7 +66,7 @@ test "a breakdown and a promise end with their driver's number, on a passenger's
 test "a rescuer's lines keep her number after her car has gone, and after a restart" {
   play(() => {
     day = rescue_under_way()
-    day.sam.client.send(confirming(day.eve, 2))
+    day.sam.client.send(day.eve.confirming(2))
     aboard = "Eve has 2 of Sam's group aboard. Ring 07700 900222. Entered by Sam."
     expect newest(day.open_log(), 1) == [aboard]
 
@@ -134,7 +118,7 @@ test "a number loses the spaces at its ends, and one that's all spaces is blank"
       ("  ", ""),
     )
     _ = day.raj.client.send(renumbering(day.raj, typed))
-    day.raj.client.send(confirming(day.raj, 1))
+    day.raj.confirm(1)
 
     // This reads the reply, since a page would hide a doubled space.
     lines = day.pat.send(Server.board.latest(day.trip)).map(event => event.text)
@@ -148,7 +132,7 @@ test "a line that an organizer enters has the driver's number or none, and never
     day.olive.client.send(day.sam.breaking_down(waiting_at(3, 3)))
     for rescuer in [copy day.eve, copy day.raj] {
       rescuer.accept(1)
-      day.olive.client.send(confirming(rescuer, 1))
+      day.olive.client.send(rescuer.confirming(1))
     }
 
     expect newest(day.open_log(), 5) == [
@@ -165,11 +149,11 @@ test "a line that an organizer enters has the driver's number or none, and never
 test "other kinds of line have no number" {
   play(() => {
     day = morning()
-    Morning { trip, sam, eve, olive, .. } = day
+    Morning { sam, eve, olive, .. } = day
     olive.client.send(sam.breaking_down(waiting_at(3, 3)))
     sam.report_again(waiting_at(3, 2))
     eve.accept(2)
-    eve.client.send(Server.pickups.call_off(trip, eve.first_promise()))
+    eve.client.send(eve.calling_off())
     sam.resume(seats(2))
     expect newest(day.open_log(), 6) == [
       "Sam is moving again.",
@@ -185,7 +169,7 @@ test "other kinds of line have no number" {
 test "once the trip is over, the log keeps its lines and gives nobody their numbers" {
   play(() => {
     day = rescue_under_way()
-    day.sam.client.send(confirming(day.eve, 2))
+    day.sam.client.send(day.eve.confirming(2))
     viewer = each(day.pat, day.eve.client, day.olive.client)
     wait(15h + 59m)  // It's 00:59.
     tab = viewer.open_tab("/trips/{day.trip}")

@@ -6,7 +6,6 @@ import ./board
 import ./cars
 import ./fixtures { sample_plan, seats, today_at, waiting_at }
 import ./main { play }
-import ./pickups
 import ./scenes { Scene, dana_is_stranded, driver_of }
 import ./trips
 
@@ -16,7 +15,7 @@ test "the log tells the day's story, newest first, with what followed from each 
   play(() => {
     Scene { admin, trip, dana, sam } = dana_is_stranded()
     sam.accept(2)
-    dana.client.send(Server.pickups.confirm(trip, sam.first_promise(), 1))
+    dana.client.send(sam.confirming(1))
     sam.accept(1)
     dana.resume(seats(2))
     admin.send(sam.checking_in(4))

@@ -1,4 +1,3 @@
-import calls { ExportCall }
 import tasks
 import test_tabs { css }
 import server/scenarios { TestClient, kill, start, wait }
@@ -28,12 +27,12 @@ test "of five drivers who each accept two of four fans together, exactly two suc
 
 test "a driver who accepts two groups together gets only the seats that they have" {
   play(() => {
-    Scene { admin, trip, sam, .. } = dana_is_stranded()
-    driver_of(admin, trip, "eve", seats(0)).break_down(waiting_at(3, 2))
-    requests = sam.board().groups.map(group => Seen.of(group.request))
+    Scene { admin, trip, dana, sam } = dana_is_stranded()
+    eve = driver_of(admin, trip, "eve", seats(0))
+    eve.break_down(waiting_at(3, 2))
+    racing = [sam.accepting(2, of: dana), sam.accepting(2, of: eve)]
     simulate(only: [], () => {
-      replies =
-        tasks.map_index(2, i => sam.client.post_call(Server.pickups.accept(trip, requests[i], 2)))
+      replies = tasks.map_index(2, i => sam.client.post_call(racing[i]))
       expect replies.count(reply => reply.status() == 200) == 1 and sam.car().free_seats == 1
     })
   })
@@ -77,10 +76,9 @@ test "a group that shrinks as a driver accepts isn't promised more seats than it
 
 test "if both drivers confirm a pickup together, its fans are counted once" {
   play(() => {
-    Scene { trip, dana, sam, .. } = dana_is_stranded()
+    Scene { dana, sam, .. } = dana_is_stranded()
     sam.accept(2)
-    (confirming, both) =
-      (Server.pickups.confirm(trip, sam.first_promise(), 2), [copy sam, copy dana])
+    (confirming, both) = (sam.confirming(2), [copy sam, copy dana])
     simulate(only: [], () => {
       replies = tasks.map_index(2, i => both[i].client.post_call(confirming))
       expect replies.count(reply => reply.contains("already been confirmed")) == 1
@@ -103,10 +101,9 @@ test "a promise is saved once, even if the server crashes or its disk fails" {
 
 test "an old screen can't confirm a second promise, or put filled seats back on offer" {
   play(() => {
-    Scene { trip, dana, sam, .. } = dana_is_stranded()
+    Scene { dana, sam, .. } = dana_is_stranded()
     sam.accept(1)
-    (confirming, old_check_in) =
-      (Server.pickups.confirm(trip, sam.first_promise(), 1), sam.checking_in(3))
+    (confirming, old_check_in) = (sam.confirming(1), sam.checking_in(3))
     dana.client.send(confirming)
     expect sam.client.send(old_check_in) fails e and e.message.contains("have just changed")
     sam.accept(1)
@@ -116,9 +113,9 @@ test "an old screen can't confirm a second promise, or put filled seats back on 
 
 test "an old screen can't confirm a promise that's for the same car's next breakdown" {
   play(() => {
-    Scene { trip, dana, sam, .. } = dana_is_stranded()
+    Scene { dana, sam, .. } = dana_is_stranded()
     sam.accept(1)
-    confirming = Server.pickups.confirm(trip, sam.first_promise(), 1)
+    confirming = sam.confirming(1)
     dana.client.send(confirming)
     dana.resume(seats(0))
     dana.break_down(waiting_at(2, 3))
@@ -148,18 +145,18 @@ test "others can't settle a pickup, and someone with no car can't accept or decl
       (driver_of(admin, trip, "raj", seats(2)), traveler(admin, trip, "fan"), joined("mal"))
     expect not raj.group().promises[0].may_settle
     for call in [
-      Server.pickups.confirm(trip, sam.first_promise(), 2),
-      Server.pickups.call_off(trip, sam.first_promise()),
+      sam.confirming(2),
+      sam.calling_off(),
     ] {
       expect raj.client.send(call) fails e and e.kind is :forbidden
       expect mal.send(call) fails e and e.kind is :not_found
     }
 
-    for call in [sam.accepting(1), Server.pickups.decline(trip, Seen.of(sam.group().request))] {
+    for call in [sam.accepting(1), sam.declining()] {
       expect each(copy fan, copy admin).send(call) fails e and e.kind is :invalid
     }
 
-    admin.send(Server.pickups.confirm(trip, sam.first_promise(), 2))
+    admin.send(sam.confirming(2))
     expect sam.board().totals.rescued == 2
   })
 }
@@ -218,18 +215,9 @@ fn cy_promises_both(anns: Report, bos: Report) -> TwoGroups {
   cy.check_in(0)
   ann.break_down(anns)
   bo.break_down(bos)
-  for group in cy.board().groups {
-    cy.client.send(Server.pickups.accept(trip, Seen.of(group.request), 2))
-  }
-
+  cy.accept(2, of: ann)
+  cy.accept(2, of: bo)
   TwoGroups { admin, ann, bo, cy }
-}
-
-// The call that confirms two of this driver's group aboard.
-fn confirming_two_of(stranded: Driver) -> ExportCall<()> {
-  group = stranded.board().groups.first_where(it => it.driver == stranded.id)
-    else panic("they aren't stranded")
-  Server.pickups.confirm(stranded.trip, Seen.of(group.promises[0].promise), 2)
 }
 
 const ann_comes_first = "This car promised a pickup to ann's group, further back. That must first be confirmed or called off."
@@ -240,7 +228,7 @@ test "nobody can confirm a pickup until the one further back is confirmed or cal
     TwoGroups { admin, ann, bo, cy } = cy_promises_both(waiting_at(1, 2), bos)
     before = (cy.board(), admin.send(Server.board.latest(cy.trip)))
     for client in [copy cy.client, copy bo.client, copy admin] {
-      expect client.send(confirming_two_of(bo)) fails e
+      expect client.send(cy.confirming(2, of: bo)) fails e
         and e.kind is :invalid
         and e.message == ann_comes_first
     }
@@ -248,14 +236,8 @@ test "nobody can confirm a pickup until the one further back is confirmed or cal
     expect (cy.board(), admin.send(Server.board.latest(cy.trip))) == before
 
     is_called_off = each(false, true)
-    ann.client.send(
-      if is_called_off {
-        Server.pickups.call_off(ann.trip, ann.first_promise())
-      } else {
-        confirming_two_of(ann)
-      }
-    )
-    bo.client.send(confirming_two_of(bo))
+    ann.client.send(if is_called_off { cy.calling_off(of: ann) } else { cy.confirming(2, of: ann) })
+    bo.client.send(cy.confirming(2, of: bo))
     expect (cy.board().totals.rescued, cy.car().free_seats)
       == if is_called_off { (2, 2) } else { (4, 0) }
     expect cy.board().totals.needing_ride == if is_called_off { 4 } else { 2 }
@@ -265,11 +247,11 @@ test "nobody can confirm a pickup until the one further back is confirmed or cal
 test "groups at one stop, or on one stretch of road, are confirmed in either order" {
   play(() => {
     is_on_road = each(false, true)
-    TwoGroups { ann, bo, .. } =
+    TwoGroups { ann, bo, cy, .. } =
       cy_promises_both(waiting_at(1, 2, is_on_road), waiting_at(1, 4, is_on_road))
-    bo.client.send(confirming_two_of(bo))
+    bo.client.send(cy.confirming(2, of: bo))
     expect ann.group().promises.map(it => it.promise.fans) == [2]
-    ann.client.send(confirming_two_of(ann))
+    ann.client.send(cy.confirming(2, of: ann))
     expect ann.board().totals.rescued == 4
   })
 }
@@ -278,7 +260,7 @@ test "if two groups confirm together, the one further back isn't lost" {
   play(() => {
     TwoGroups { ann, bo, cy, .. } = cy_promises_both(waiting_at(1, 2), waiting_at(2, 4))
     both = [ann, bo]
-    racing = both.map(driver => confirming_two_of(driver))
+    racing = both.map(driver => cy.confirming(2, of: driver))
     simulate(only: [], () => {
       is_saved = tasks.map_index(2, i => both[i].client.post_call(racing[i]).status() == 200)
       totals = cy.board().totals

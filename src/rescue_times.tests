@@ -1,6 +1,5 @@
 // When cars will reach a group, as the people in a rescue see it. The convoy sets off at 09:30 for
 // a 13:00 kickoff. Keele is 30 minutes on, and the legs after it take 45, 60 and 40.
-import calls { Seen }
 import tasks
 import test_tabs { BrowserTab, css }
 import server/scenarios { TestClient, wait }
@@ -8,7 +7,6 @@ import ./board { figure }
 import ./fixtures { seats, today_at, waiting_at, waiting_past }
 import ./groups { card, reasons, taxi_for }
 import ./main { play }
-import ./pickups
 import ./scenes { Driver, driver_of, planned_trip, replanning, wait_until }
 
 with scenarios, test_tabs
@@ -99,8 +97,8 @@ test "a car that's early at the meeting point is asked until ten minutes after t
 }
 
 // It's 10:41. Bo's car was repaired 35 minutes past Keele a minute ago, and has two seats. Sam's
-// five are 20 minutes past Keele, and Ann's two are at Keele. Returns Bo.
-fn bo_is_moving_again() -> Driver {
+// five are 20 minutes past Keele, and Ann's two are at Keele. Returns Bo and Ann.
+fn bo_is_moving_again() -> (Driver, Driver) {
   (admin, trip) = planned_trip()
   bo = driver_of(admin, trip, "bo", seats(2))
   bo.break_down(waiting_past(1, 35, 2))
@@ -108,24 +106,22 @@ fn bo_is_moving_again() -> Driver {
   bo.resume(seats(2))
   wait_until("10:41")
   driver_of(admin, trip, "sam", seats(0)).break_down(waiting_past(1, 20, 5))
-  driver_of(admin, trip, "ann", seats(0)).break_down(waiting_at(1, 2))
-  bo
+  ann = driver_of(admin, trip, "ann", seats(0))
+  ann.break_down(waiting_at(1, 2))
+  (bo, ann)
 }
 
 test "a car that's repaired further along a group's stretch has probably passed, but may accept" {
   play(() => {
-    bo = bo_is_moving_again()
+    (bo, ann) = bo_is_moving_again()
     tab = bo.open_board()
     expect tab.texts(css(".arrival")) == ["Due ~12:30 PM"]
     expect card(tab, "sam") == ["bo: Backup", taxi_for(5)]
     expect reasons(tab, "sam") == [passed, you_passed]
     expect card(tab, "ann") == [taxi_for(2)]
 
-    anns = Seen.of(bo.board().groups[1].request)
-    expect bo.client.send(Server.pickups.accept(bo.trip, anns, 1)) fails e
-      and e.message.contains("beyond")
-    expect bo.client.send(Server.pickups.still_coming(bo.trip, bo.id, anns)) fails e
-      and e.message.contains("beyond")
+    expect bo.accept(1, of: ann) fails e and e.message.contains("beyond")
+    expect bo.client.send(bo.still_coming(of: ann)) fails e and e.message.contains("beyond")
     tab.click("Pick up 2")
     expect tab.texts(css(".promises strong")) == ["bo is fetching 2"]
   })

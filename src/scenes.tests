@@ -3,7 +3,7 @@ import calls { Edit, ExportCall, Seen }
 import test_tabs { BrowserTab }
 import server/scenarios { TestClient, wait }
 import ../share/breakdown { Fans, Report, ReportForm }
-import ../share/car { Details, Load }
+import ../share/car { Details, Load, Phone }
 import ../share/plan { Plan }
 import ./account { joined, signed_in }
 import ./board { Board, ShownCar }
@@ -11,7 +11,9 @@ import ./breakdowns
 import ./cars { Standing }
 import ./fixtures { sample_plan, seats, today_at, typed, waiting_at }
 import ./groups { Group }
+import ./people { invited }
 import ./pickups { Promise }
+import ./roles { Role }
 import ./travelers
 import ./trips
 
@@ -47,14 +49,21 @@ pub fn wait_until(clock: Str) { wait(today_at(clock) + 5s - Clock.now()) }
 
 // ## A driver
 
-// Someone who has a car on a trip.
+// Someone who has a car on a trip. A method such as `accepting` returns a call for anyone to send,
+// now or later, and one such as `accept` has the driver send it at once.
 pub data Driver { client: TestClient, id: Text, trip: Text }
 
-pub fn driver_of(organizer: TestClient, trip: Str, name: Str, load: Load) -> Driver {
-  (client, id) = traveler(organizer, trip, name)
-  client.send(
-    Server.cars.add(trip, Details { description: "{name}'s Golf", phone: "07700 900123" }, load)
-  )
+// A member joins by the link. Anyone of a higher rank is invited, and needn't join.
+pub fn driver_of(
+  organizer: TestClient,
+  trip: Str,
+  name: Str,
+  load: Load,
+  phone: Phone = "07700 900123",
+  role: Role = :member,
+) -> Driver {
+  (client, id) = if role is :member { traveler(organizer, trip, name) } else { invited(name, role) }
+  client.send(Server.cars.add(trip, Details { description: "{name}'s Golf", phone }, load))
   Driver { client, id, trip }
 }
 
@@ -66,7 +75,17 @@ pub fn Driver.car(self) -> ShownCar {
   @board().cars.first_where(car => car.is_mine) else panic("they have no car")
 }
 
+// A stranded group, as this driver sees it. With no `of`, it's the first on the board.
+pub fn Driver.group(self, of: Driver? = none) -> Group {
+  @board().groups.first_where(it => of is none or it.driver == of?.id)
+    else panic("there's no such group")
+}
+
 pub fn Driver.seen(self) -> Seen<Standing> { Seen.of(@car().standing) }
+
+pub fn Driver.describing(self, details: Details) -> ExportCall<Details> {
+  Server.cars.describe(@trip, @id, Edit.of(@car().details, details))
+}
 
 // The call that checks this car in with its present numbers.
 pub fn Driver.checking_in(self, position: Int) -> ExportCall<()> {
@@ -81,13 +100,9 @@ pub fn Driver.breaking_down(self, report: Report) -> ExportCall<()> {
 
 pub fn Driver.break_down(self, report: Report) { @client.send(@breaking_down(report)) }
 
-fn Driver.own_group(self) -> Group {
-  @board().groups.first_where(it => it.driver == @id) else panic("they aren't stranded")
-}
-
 // The call that changes this driver's own breakdown, as it now stands.
 pub fn Driver.updating(self, report: Report, ruled_out: List<Text> = []) -> ExportCall<ReportForm> {
-  (group, route) = (@own_group(), Seen.of(sample_plan().stop_ids()))
+  (group, route) = (@group(of: self), Seen.of(sample_plan().stop_ids()))
   plan = @client.send(Server.trips.get(@trip)).plan
   change = Edit.of(group.report.as_form(plan), typed(report))
   Server.breakdowns.update(@trip, @id, group.request.breakdown_id, route, ruled_out, change)
@@ -97,26 +112,44 @@ pub fn Driver.report_again(self, report: Report) { _ = @client.send(@updating(re
 
 // The call that ends it.
 pub fn Driver.resuming(self, load: Load) -> ExportCall<()> {
-  Group { request, report, .. } = @own_group()
+  Group { request, report, .. } = @group(of: self)
   Server.breakdowns.resume(@trip, @id, request.breakdown_id, Seen.of(Int(report.waiting)), load)
 }
 
 pub fn Driver.resume(self, load: Load) { @client.send(@resuming(load)) }
 
-// The first stranded group, as this driver sees it.
-pub fn Driver.group(self) -> Group { copy @board().groups[0] }
-
-pub fn Driver.accepting(self, fans: Fans) -> ExportCall<()> {
-  Server.pickups.accept(@trip, Seen.of(@group().request), fans)
+pub fn Driver.accepting(self, fans: Fans, of: Driver? = none) -> ExportCall<()> {
+  Server.pickups.accept(@trip, Seen.of(@group(of: of).request), fans)
 }
 
-pub fn Driver.accept(self, fans: Fans) { @client.send(@accepting(fans)) }
-
-pub fn Driver.still_coming(self) -> ExportCall<()> {
-  Server.pickups.still_coming(@trip, @id, Seen.of(@group().request))
+pub fn Driver.accept(self, fans: Fans, of: Driver? = none) {
+  @client.send(@accepting(fans, of: of))
 }
 
-pub fn Driver.first_promise(self) -> Seen<Promise> { Seen.of(@group().promises[0].promise) }
+pub fn Driver.declining(self) -> ExportCall<()> {
+  Server.pickups.decline(@trip, Seen.of(@group().request))
+}
+
+pub fn Driver.still_coming(self, of: Driver? = none) -> ExportCall<()> {
+  Server.pickups.still_coming(@trip, @id, Seen.of(@group(of: of).request))
+}
+
+fn Driver.promise(self, of: Driver?) -> Seen<Promise> {
+  shown = @group(of: of).promises.first_where(it => it.promise.rescuer == @id)
+    else panic("they have made no promise")
+  Seen.of(shown.promise)
+}
+
+// The call that confirms fans aboard this driver's car.
+pub fn Driver.confirming(self, fans: Fans, of: Driver? = none) -> ExportCall<()> {
+  Server.pickups.confirm(@trip, @promise(of), fans)
+}
+
+pub fn Driver.confirm(self, fans: Fans) { @client.send(@confirming(fans)) }
+
+pub fn Driver.calling_off(self, of: Driver? = none) -> ExportCall<()> {
+  Server.pickups.call_off(@trip, @promise(of))
+}
 
 // ## Where many scenes begin
 

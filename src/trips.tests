@@ -6,7 +6,6 @@ import ./account { joined, signed_in }
 import ./cars
 import ./fixtures { sample_plan, seats, today_at, waiting_at, waiting_past }
 import ./main { play }
-import ./pickups
 import ./scenes { Driver, Scene, dana_is_stranded, driver_of, planned_trip, replanning, traveler }
 
 with scenarios
@@ -130,7 +129,7 @@ fn eve_was_last_at(place: Report, is_repair: Bool) -> (TestClient, Driver) {
     bo = driver_of(admin, trip, "bo", seats(0))
     bo.break_down(place)
     eve.accept(1)
-    eve.client.send(Server.pickups.confirm(trip, eve.first_promise(), 1))
+    eve.confirm(1)
     bo.client.send(Server.cars.remove(trip, bo.seen()))
   }
 

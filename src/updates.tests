@@ -1,5 +1,4 @@
 // Changing a breakdown while others act on it too, or from a screen that's behind.
-import calls { Seen }
 import tasks
 import test_tabs { BrowserTab, becomes_true, css, role }
 import server/scenarios { TestClient, wait }
@@ -9,7 +8,6 @@ import ./fixtures { sample_plan, seats, waiting_at, waiting_past }
 import ./groups { card }
 import ./main { play }
 import ./people { invited }
-import ./pickups
 import ./scenes { Driver, driver_of, planned_trip, replanning }
 
 with scenarios, test_tabs
@@ -69,7 +67,7 @@ test "fans who leave in a promised car are only taken off once" {
     tab.click("OK")
     expect ann.group().report == waiting_at(1, 4) and newest_line(tab) == log
 
-    eve.client.send(Server.pickups.confirm(trip, eve.first_promise(), 2))
+    eve.confirm(2)
     expect headline(tab) == "2 still need a ride" and figure(tab, "Rescued") == "2"
   })
 }
@@ -87,7 +85,7 @@ test "a lower number is saved once its driver or an organizer says that they lef
     expect question(tab).contains("Eve's car") and ann.group().report.waiting == 4
     tab.click("No")
     expect tab.count(css("dialog")) == 0 and headline(tab) == "2 waiting for pickup"
-    eve.client.send(Server.pickups.confirm(trip, eve.first_promise(), 2))
+    eve.confirm(2)
     expect headline(tab) == "Nobody is waiting"
   })
 }
@@ -104,8 +102,9 @@ test "nothing is asked about a higher number, a place, directions or a group wit
     if saved.waiting >= 4 {
       eve.accept(2)
     } else {
-      driver_of(admin, trip, "Bo", seats(0)).break_down(waiting_at(2, 2))
-      eve.client.send(Server.pickups.accept(trip, Seen.of(eve.board().groups[1].request), 2))
+      bo = driver_of(admin, trip, "Bo", seats(0))
+      bo.break_down(waiting_at(2, 2))
+      eve.accept(2, of: bo)
     }
 
     tab = open_form(ann.client, trip)
@@ -154,10 +153,9 @@ test "an answer doesn't cover a car that the question didn't name" {
 
 test "a lower number that races a confirmation doesn't take the same fans off again" {
   play(() => {
-    Roadside { trip, ann, eve, .. } = ann_reports(waiting_at(1, 4))
+    Roadside { ann, eve, .. } = ann_reports(waiting_at(1, 4))
     eve.accept(2)
-    (lowering, confirming) =
-      (ann.updating(waiting_at(1, 2)), Server.pickups.confirm(trip, eve.first_promise(), 2))
+    (lowering, confirming) = (ann.updating(waiting_at(1, 2)), eve.confirming(2))
     simulate(only: [], () => {
       _ = tasks.map_index(2, i => {
         if i == 0 { ann.client.post_call(lowering) } else { eve.client.post_call(confirming) }
