@@ -1,6 +1,6 @@
 // The convoy sets off at 09:30, and its legs take 30, 45, 60 and 40 minutes.
 import calls { Edit }
-import test_tabs { BrowserTab, becomes_true, browser_only, css }
+import test_tabs { becomes_true, browser_only, css }
 import server/scenarios { wait }
 import ../share/car { Details }
 import ../share/plan { Plan }
@@ -9,22 +9,11 @@ import ./cars
 import ./fixtures { sample_plan, seats, today_at }
 import ./main { play }
 import ./scenes { driver_of, planned_trip, traveler }
+import ./screens { figure, next_stop }
 import ./travelers
 import ./trips
 
 with scenarios, test_tabs
-
-// The figure that has this label, at the top of the board.
-pub fn figure(tab: BrowserTab, label: Str) -> Text {
-  at = tab.texts(css(".figures dt")).find(label) else panic("there's no such figure")
-  copy tab.texts(css(".figures dd"))[at]
-}
-
-// The stop that the check-in form has chosen.
-pub fn next_stop(tab: BrowserTab) -> Text {
-  sample_plan()
-    .place_name(tab.value("Which stop are you at?").to_int() else panic("none is chosen"))
-}
 
 test "a driver adds their car, checks in with new numbers, and takes back a slip" {
   play(() => {

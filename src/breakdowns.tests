@@ -3,10 +3,13 @@ import test_tabs { becomes_true, css }
 import server/scenarios { wait }
 import ../share/breakdown { Report }
 import ../share/plan { Stop }
-import ./board { figure, next_stop }
 import ./fixtures { sample_plan, seats, waiting_at, waiting_past }
 import ./main { play }
 import ./scenes { Driver, Scene, dana_is_stranded, driver_of, planned_trip, replanning, traveler }
+import ./screens {
+  directions_field, figure, headlines, minutes_field, newest, next_stop, number_field,
+  open_update_form, place_field, save_number,
+}
 import ./trips
 
 with scenarios, test_tabs
@@ -18,16 +21,16 @@ test "a driver marks where their group is waiting, and a fan's board shows it at
     dana.check_in(2)
     (tab, fan) = (dana.open_board(), traveler(admin, trip, "fan").0.open_tab("/trips/{trip}"))
     tab.click("Report a breakdown")
-    expect tab.value("How many are waiting for a ride?") == "4"
+    expect tab.value(number_field) == "4"
     expect tab.texts(css("dialog option")) == [
       "at Charnock Richard",
       "between Charnock Richard and Tebay",
       "at Tebay",
       "between Tebay and Brunton Park",
     ]
-    tab.type("Where are you waiting?", "at Tebay")
-    tab.type("How many are waiting for a ride?", "3")
-    tab.type("How will drivers find you?", "By the duck pond")
+    tab.type(place_field, "at Tebay")
+    tab.type(number_field, "3")
+    tab.type(directions_field, "By the duck pond")
     tab.click("Find us seats")
     expect not tab.is_visible("Report a breakdown") and not tab.is_visible("Undo check-in")
 
@@ -44,16 +47,13 @@ test "a group moves and shrinks, but not below the seats that it's been promised
   play(() => {
     Scene { dana, sam, .. } = dana_is_stranded()
     sam.accept(2)
-    tab = dana.open_board()
-    tab.click("Update place or number")
-    tab.type("Where are you waiting?", "between Charnock Richard and Tebay")
-    tab.type("How many are waiting for a ride?", "1")
-    tab.click("Save")
+    tab = open_update_form(dana.client, dana.trip)
+    tab.type(place_field, "between Charnock Richard and Tebay")
+    save_number(tab, 1)
     expect tab.has_text(css("dialog"), "Cars are already coming for 2 of you.")
-    tab.type("How many are waiting for a ride?", "2")
-    tab.click("Save")
+    save_number(tab, 2)
     tab.click("No")
-    expect tab.texts(css(".banner h2")) == ["2 waiting for pickup"]
+    expect headlines(tab) == ["2 waiting for pickup"]
     expect sam.group().report == waiting_at(2, 2, is_on_road: true)
   })
 }
@@ -84,11 +84,11 @@ test "a breakdown form doesn't show one place and send another after a check-in 
     Scene { admin, sam, .. } = dana_is_stranded()
     tab = sam.open_board()
     tab.click("Report a breakdown")
-    tab.type("How will drivers find you?", "By the duck pond")
+    tab.type(directions_field, "By the duck pond")
     admin.send(sam.checking_in(2))
     wait(3s)
     expect tab.has_text(css("dialog"), "Choose a place")
-    tab.type("Where are you waiting?", "at Charnock Richard")
+    tab.type(place_field, "at Charnock Richard")
     tab.click("Find us seats")
     expect sam.board().groups[1].report
       == Report { ..waiting_at(2, 2), directions: "By the duck pond" }
@@ -101,7 +101,7 @@ test "whatever changes while the breakdown form is open, it reports the place th
     sam = driver_of(admin, trip, "sam", seats(3))
     tab = sam.open_board()
     tab.click("Report a breakdown")
-    tab.type("Where are you waiting?", each("at Keele", "at Tebay"))
+    tab.type(place_field, each("at Keele", "at Tebay"))
     var plan = sample_plan()
     match each(0..3) {
       0 => sam.check_in(2)
@@ -111,7 +111,7 @@ test "whatever changes while the breakdown form is open, it reports the place th
 
     _ = admin.send(Server.trips.update(trip, Edit.of(sample_plan(), plan)))
     wait(3s)
-    chosen = tab.value("Where are you waiting?")
+    chosen = tab.value(place_field)
     shown = copy tab.texts(css("dialog option[value='{chosen}']"))[0]
 
     // The first press is stopped if the route has changed.
@@ -164,8 +164,6 @@ test "a car that rejoins with the numbers that it's offered counts no fan twice,
 
 // ## Minutes past a stop
 
-const minutes_field = "How many minutes' drive past the stop? (optional)"
-
 test "a group on the road says how far along it is, and the card and the log show that" {
   play(() => {
     (admin, trip) = planned_trip()
@@ -187,7 +185,7 @@ test "a group on the road says how far along it is, and the card and the log sho
       tab.type(minutes_field, typed)
       tab.click("Save")
       expect tab.is_visible("sam's group, {place}")
-      expect tab.texts(css(".events p"))[0] == "sam now has 5 waiting {place}."
+      expect newest(tab, 1) == ["sam now has 5 waiting {place}."]
     }
 
     expect tab.is_visible(
@@ -218,7 +216,7 @@ test "the form explains a bad number of minutes, and forgets it when another pla
     tab.click("Find us seats")
     expect tab.has_text(css("dialog"), why) and sam.board().groups.size == 1
 
-    tab.type("Where are you waiting?", "at Keele")
+    tab.type(place_field, "at Keele")
     expect not tab.is_visible(minutes_field)
     tab.click("Find us seats")
     expect sam.board().groups[1].report == waiting_at(1, 2)
@@ -229,8 +227,7 @@ test "minutes that are typed as an organizer moves the group to a stop can be gi
   play(() => {
     Scene { admin, dana, .. } = dana_is_stranded()
     dana.report_again(waiting_past(1, none, 4))
-    tab = dana.open_board()
-    tab.click("Update place or number")
+    tab = open_update_form(dana.client, dana.trip)
     tab.type(minutes_field, "20")
     Driver { ..dana, client: admin }.report_again(waiting_at(2, 4))
 
@@ -251,8 +248,7 @@ test "a group on a leg that's been shortened is at its end, and can still give a
     tab = dana.open_board()
     expect tab.is_visible("dana's group, 30 minutes past Keele")
     tab.click("Update place or number")
-    tab.type("How many are waiting for a ride?", "3")
-    tab.click("Save")
+    save_number(tab, 3)
     expect dana.group().report == waiting_past(1, 30, 3)
   })
 }

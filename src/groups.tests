@@ -1,12 +1,12 @@
 // A rescue, as the people in it see it on their pages.
-import test_tabs { BrowserTab, becomes_true, css }
+import test_tabs { becomes_true, css }
 import server/scenarios { wait }
 import ../share/car { Details }
-import ./board { figure }
 import ./cars
 import ./fixtures { seats, waiting_at }
 import ./main { play }
 import ./scenes { Driver, Scene, dana_is_stranded, driver_of, link_code, planned_trip }
+import ./screens { card, figure, headlines, reasons, taxi_for }
 import ./travelers
 
 with scenarios, test_tabs
@@ -81,7 +81,7 @@ test "of two drivers who press together, the second is told how many are left" {
 
     wait(1s)
     second.click("Pick up 1")
-    expect second.texts(css(".banner h2")) == ["4 waiting for pickup"]
+    expect headlines(second) == ["4 waiting for pickup"]
     expect second.texts(css(".promises strong")) == ["sam is fetching 3", "raj is fetching 1"]
     expect not second.is_visible("They're aboard with sam")
   })
@@ -96,7 +96,7 @@ test "a group sees that its ride has gone quiet, and calls it off" {
     expect tab.texts(css(".promises .badge")) == ["Gone quiet", "Overdue"]
     tab.click("Call off sam's pickup")
     tab.click("Call it off")
-    expect tab.texts(css(".banner h2")) == ["4 still need a ride"]
+    expect headlines(tab) == ["4 still need a ride"]
     expect tab.has_text(css(".alert.warning"), "for 4 of them") and sam.car().free_seats == 3
   })
 }
@@ -109,7 +109,7 @@ test "when a rescuer breaks down, both groups need a ride, and the total has the
     wait(1s)
     sam.break_down(waiting_at(1, 2, is_on_road: true))
     tab = dana.open_board()
-    expect tab.texts(css(".banner h2")) == ["4 still need a ride", "2 still need a ride"]
+    expect headlines(tab) == ["4 still need a ride", "2 still need a ride"]
     expect tab.texts(css(".proposals strong")) == ["raj · 1h 15m back", "raj · over 30m back"]
     expect figure(tab, "Need a ride") == "6"
   })
@@ -125,7 +125,7 @@ test "a group that's all aboard stays on the board, apart from another that's wa
     raj.accept(1)
 
     tab = dana.open_board()
-    expect tab.texts(css(".banner h2")) == ["1 still needs a ride", "Nobody is waiting"]
+    expect headlines(tab) == ["1 still needs a ride", "Nobody is waiting"]
     expect tab.texts(css(".stage-done .rescues strong")) == ["4 with raj"]
     expect tab.count(css(".stage-needy .rescues")) == 0
     expect figure(tab, "Rescued") == "4" and figure(tab, "At the ground") == "0 of 8"
@@ -171,25 +171,6 @@ test "a car that's added again is told to check in, and is then proposed if it h
 }
 
 // ## Sharing the seats
-
-// What a group's card says of each car, as in "cy: Asked for 4", and then any advice about a taxi.
-pub fn card(tab: BrowserTab, name: Str) -> List<Text> {
-  within = "[aria-label=\"{name}'s group\"]"
-  cars = tab.texts(css("{within} .proposals strong"))
-  badges = tab.texts(css("{within} .proposals .badge:last-child"))
-  List.filled_by(cars.size, i => "{cars[i].cut(' ').0}: {badges[i]}")
-    + tab.texts(css("{within} .alert.warning"))
-}
-
-// Why each backup on a group's card is one, and then what the card asks of the viewer.
-pub fn reasons(tab: BrowserTab, name: Str) -> List<Text> {
-  within = "[aria-label=\"{name}'s group\"]"
-  tab.texts(css("{within} .reason")) + tab.texts(css("{within} .offer p"))
-}
-
-pub fn taxi_for(fans: Int) -> Text {
-  "No seat is being offered for {fans} of them. Think about a taxi, or ring round."
-}
 
 test "a car's seats are asked for by the first group only, though it may still take the second" {
   play(() => {

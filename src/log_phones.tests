@@ -1,7 +1,7 @@
 // The phone numbers in a trip's log. Everyone's differs here, so that a test notices the wrong one.
 import calls { ExportCall }
 import tasks
-import test_tabs { BrowserTab, becomes_true, browser_only, css }
+import test_tabs { BrowserTab, becomes_true, browser_only }
 import server/scenarios { TestClient, kill, start, wait }
 import ../share/car { Details, Phone }
 import ./board
@@ -9,6 +9,7 @@ import ./cars
 import ./fixtures { seats, waiting_at, waiting_past }
 import ./main { play }
 import ./scenes { Driver, driver_of, planned_trip, traveler }
+import ./screens { newest }
 import ./travelers
 
 with scenarios, test_tabs
@@ -47,8 +48,6 @@ const rescue_lines: List<Text> = [
 ]
 
 fn Morning.open_log(self) -> BrowserTab { @pat.open_tab("/trips/{@trip}") }
-
-fn newest(tab: BrowserTab, count: Size) -> List<Text> { copy tab.texts(css(".events p"))[..count] }
 
 fn renumbering(driver: Driver, phone: Phone) -> ExportCall<Details> {
   driver.describing(Details { ..driver.car().details, phone })

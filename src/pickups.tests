@@ -7,6 +7,7 @@ import ./board
 import ./fixtures { seats, waiting_at }
 import ./main { play }
 import ./scenes { Driver, Scene, dana_is_stranded, driver_of, planned_trip, traveler }
+import ./screens { headlines }
 import ./travelers
 
 with scenarios
@@ -283,7 +284,7 @@ test "the page says whose pickup comes first" with test_tabs {
       tab.click("Confirm 2 aboard")
     }
 
-    expect tab.texts(css(".banner h2")) == ["2 still need a ride", "Nobody is waiting"]
+    expect headlines(tab) == ["2 still need a ride", "Nobody is waiting"]
     expect tab.texts(css(".rescues strong")) == ["2 with cy", "2 with cy"]
   })
 }

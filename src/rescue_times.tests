@@ -3,19 +3,12 @@
 import tasks
 import test_tabs { BrowserTab, css }
 import server/scenarios { TestClient, wait }
-import ./board { figure }
 import ./fixtures { seats, today_at, waiting_at, waiting_past }
-import ./groups { card, reasons, taxi_for }
 import ./main { play }
 import ./scenes { Driver, driver_of, planned_trip, replanning, wait_until }
+import ./screens { card, figure, missing_kickoff, reasons, taxi_for, times }
 
 with scenarios, test_tabs
-
-// The times in one part of a group's card, as in "10:43 AM, 12:48 PM".
-fn times(tab: BrowserTab, name: Str, part: Str = ".proposals") -> List<Text> {
-  tab.texts(css("[aria-label=\"{name}'s group\"] {part} .times"))
-    .map(text => text.replace("With the group ~", "").replace("at the ground ~", ""))
-}
 
 const passed = "It has probably passed them."
 const you_passed = "You've probably passed them, so you're only a backup, but you can still help. Only say yes if you haven't driven past."
@@ -227,16 +220,12 @@ test "a car that has probably passed keeps its promise's times, until it goes qu
     expect card(tab, "sam") == ["raj: Backup", "eve: Backup", taxi_for(4)]
     expect times(tab, "sam").is_empty()
     expect times(tab, "sam", part: ".promises") == ["10:56 AM, 1:01 PM, after kickoff"]
-    expect tab.is_visible(missing(1))
+    expect tab.is_visible(missing_kickoff(1))
 
     wait_until("11:36")
     expect tab.texts(css(".promises .badge")) == ["Gone quiet", "Overdue"]
-    expect tab.count(css(".times")) == 0 and not tab.is_visible(missing(1))
+    expect tab.count(css(".times")) == 0 and not tab.is_visible(missing_kickoff(1))
   })
-}
-
-fn missing(fans: Int) -> Text {
-  "By these times, {fans} of them would miss kickoff. Think about a taxi."
 }
 
 test "a late car is still asked, and the card counts who would miss kickoff in it" {
@@ -255,11 +244,11 @@ test "a late car is still asked, and the card counts who would miss kickoff in i
     expect card(tab, "ann") == ["cy: Asked for 2", "di: Asked for 4", "flo: Asked for 1"]
     expect times(tab, "ann") == ["12:15 PM, 12:55 PM", late]
     expect times(tab, "ann", part: ".offer") == [late]
-    expect tab.is_visible(missing(4)) and tab.is_visible("in 2 hours 25 minutes")
+    expect tab.is_visible(missing_kickoff(4)) and tab.is_visible("in 2 hours 25 minutes")
 
     tab.click("Fans to take: fewer")
     tab.click("Pick up 3")
-    expect times(tab, "ann", part: ".promises") == [late] and tab.is_visible(missing(4))
+    expect times(tab, "ann", part: ".promises") == [late] and tab.is_visible(missing_kickoff(4))
   })
 }
 
@@ -296,10 +285,10 @@ test "a past trip shows no times, even for a car that was heard from just before
     wait(14m)
     expect tab.count(css(".times")) == 1
       and tab.is_visible("Overdue")
-      and tab.is_visible(missing(1))
+      and tab.is_visible(missing_kickoff(1))
     wait(2m)
     expect tab.is_visible("raj is fetching 1") and tab.count(css(".times")) == 0
-    expect not tab.is_visible("Overdue") and not tab.is_visible(missing(1))
+    expect not tab.is_visible("Overdue") and not tab.is_visible(missing_kickoff(1))
   })
 }
 
@@ -343,7 +332,8 @@ test "of two cars from one stop, the one that should be there sooner is asked" {
 test "if both would miss kickoff, the sooner is still asked, and the card says so" {
   play(() => {
     tab = al_and_bea("10:50")
-    expect card(tab, "sam") == ["al: Asked for 3", "bea: Backup"] and tab.is_visible(missing(3))
+    expect card(tab, "sam") == ["al: Asked for 3", "bea: Backup"]
+      and tab.is_visible(missing_kickoff(3))
     expect times(tab, "sam") == [als_times, "12:35 PM, 1:15 PM, after kickoff"]
   })
 }

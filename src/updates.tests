@@ -3,17 +3,17 @@ import tasks
 import test_tabs { BrowserTab, becomes_true, css, role }
 import server/scenarios { TestClient, wait }
 import ../share/breakdown { Report, earlier_breakdown }
-import ./board { Board, figure }
+import ./board { Board }
 import ./fixtures { sample_plan, seats, waiting_at, waiting_past }
-import ./groups { card }
 import ./main { play }
 import ./people { invited }
 import ./scenes { Driver, driver_of, planned_trip, replanning }
+import ./screens {
+  card, clashing_places, directions_field, figure, headlines, minutes_field, newest, number_field,
+  open_update_form, place_field, question, save_number,
+}
 
 with scenarios, test_tabs
-
-const place_field = "Where are you waiting?"
-const number_field = "How many are waiting for a ride?"
 
 // Olive is an organizer.
 data Roadside { admin: TestClient, trip: Text, olive: TestClient, ann: Driver, eve: Driver }
@@ -28,47 +28,26 @@ fn ann_reports(report: Report) -> Roadside {
   Roadside { admin, trip, olive: invited("Olive", :organizer).0, ann, eve }
 }
 
-fn open_form(client: TestClient, trip: Str) -> BrowserTab {
-  tab = client.open_tab("/trips/{trip}")
-  tab.click("Update place or number")
-  tab
-}
-
-fn save_number(tab: BrowserTab, waiting: Int) {
-  tab.type(number_field, "{waiting}")
-  tab.click("Save")
-}
-
-fn headline(tab: BrowserTab) -> Text {
-  wait(3s)
-  tab.texts(css(".banner h2")).join(", ")
-}
-
-fn newest_line(tab: BrowserTab) -> Text {
-  wait(3s)
-  copy tab.texts(css(".events p"))[0]
-}
-
 // ## A lower number
-
-fn question(tab: BrowserTab) -> Text { tab.texts(css("dialog .question")).join(" ") }
 
 test "fans who leave in a promised car are only taken off once" {
   play(() => {
     Roadside { trip, ann, eve, .. } = ann_reports(waiting_at(1, 4))
     eve.accept(2)
-    tab = open_form(ann.client, trip)
-    log = newest_line(tab)
-    tab.type("How will drivers find you?", "By the duck pond")
+    tab = open_update_form(ann.client, trip)
+    log = newest(tab, 1)
+    tab.type(directions_field, "By the duck pond")
     save_number(tab, 2)
     expect question(tab) == "That's 2 fewer. Did any of them leave in Eve's car?"
     tab.click("Yes")
     expect tab.has_text(css("dialog"), "Press “They're aboard”")
     tab.click("OK")
-    expect ann.group().report == waiting_at(1, 4) and newest_line(tab) == log
+    wait(3s)
+    expect ann.group().report == waiting_at(1, 4) and newest(tab, 1) == log
 
     eve.confirm(2)
-    expect headline(tab) == "2 still need a ride" and figure(tab, "Rescued") == "2"
+    wait(3s)
+    expect headlines(tab) == ["2 still need a ride"] and figure(tab, "Rescued") == "2"
   })
 }
 
@@ -76,7 +55,7 @@ test "a lower number is saved once its driver or an organizer says that they lef
   play(() => {
     Roadside { trip, olive, ann, eve, .. } = ann_reports(waiting_at(1, 4))
     eve.accept(2)
-    tab = open_form(each(copy ann.client, olive), trip)
+    tab = open_update_form(each(copy ann.client, olive), trip)
     save_number(tab, 1)
     expect tab.has_text(css("dialog"), "Cars are already coming for 2") and question(tab) == ""
 
@@ -84,9 +63,12 @@ test "a lower number is saved once its driver or an organizer says that they lef
     for _ in 0..2 { tab.press_in(number_field, "enter") }
     expect question(tab).contains("Eve's car") and ann.group().report.waiting == 4
     tab.click("No")
-    expect tab.count(css("dialog")) == 0 and headline(tab) == "2 waiting for pickup"
+    expect tab.count(css("dialog")) == 0
+    wait(3s)
+    expect headlines(tab) == ["2 waiting for pickup"]
     eve.confirm(2)
-    expect headline(tab) == "Nobody is waiting"
+    wait(3s)
+    expect headlines(tab) == ["Nobody is waiting"]
   })
 }
 
@@ -96,7 +78,7 @@ test "nothing is asked about a higher number, a place, directions or a group wit
     (field, typed, saved) = each(
       (number_field, "5", waiting_at(1, 5)),
       (place_field, "at Tebay", waiting_at(3, 4)),
-      ("How will drivers find you?", "Gate", Report { ..waiting_at(1, 4), directions: "Gate" }),
+      (directions_field, "Gate", Report { ..waiting_at(1, 4), directions: "Gate" }),
       (number_field, "2", waiting_at(1, 2)),
     )
     if saved.waiting >= 4 {
@@ -107,7 +89,7 @@ test "nothing is asked about a higher number, a place, directions or a group wit
       eve.accept(2, of: bo)
     }
 
-    tab = open_form(ann.client, trip)
+    tab = open_update_form(ann.client, trip)
     tab.type(field, typed)
     tab.click("Save")
     expect tab.count(css("dialog")) == 0 and ann.group().report == saved
@@ -117,7 +99,7 @@ test "nothing is asked about a higher number, a place, directions or a group wit
 test "a lower number waits for an answer about a new promise, even one that the screen hadn't shown" {
   play(() => {
     Roadside { trip, ann, eve, .. } = ann_reports(waiting_at(1, 4))
-    tab = open_form(ann.client, trip)
+    tab = open_update_form(ann.client, trip)
     is_behind = each(false, true)
     if is_behind { tab.set_network(:offline) }
     eve.accept(2)
@@ -128,7 +110,8 @@ test "a lower number waits for an answer about a new promise, even one that the 
     wait(10s)
     expect question(tab).contains("Eve's car") and ann.group().report.waiting == 4
     tab.click("No")
-    expect headline(tab) == "2 waiting for pickup"
+    wait(3s)
+    expect headlines(tab) == ["2 waiting for pickup"]
   })
 }
 
@@ -136,7 +119,7 @@ test "an answer doesn't cover a car that the question didn't name" {
   play(() => {
     Roadside { admin, trip, ann, eve, .. } = ann_reports(waiting_at(1, 4))
     eve.accept(1)
-    tab = open_form(ann.client, trip)
+    tab = open_update_form(ann.client, trip)
     save_number(tab, 2)
     tab.set_network(each(:ok, :offline))
     driver_of(admin, trip, "Raj", seats(1)).accept(1)
@@ -147,7 +130,8 @@ test "an answer doesn't cover a car that the question didn't name" {
     expect question(tab) == "That's 2 fewer. Did any of them leave in Eve's car or Raj's car?"
     expect ann.group().report.waiting == 4
     tab.click("No")
-    expect headline(tab) == "2 waiting for pickup"
+    wait(3s)
+    expect headlines(tab) == ["2 waiting for pickup"]
   })
 }
 
@@ -265,19 +249,16 @@ test "nothing that's pressed about one breakdown changes a later one" {
 
 // ## Two people who change the place
 
-const minutes_field = "How many minutes' drive past the stop? (optional)"
-
 test "an organizer who moves a group as its driver does is shown both places, and chooses" {
   play(() => {
     Roadside { admin, trip, olive, ann, .. } = ann_reports(waiting_at(1, 3))
     driver_of(admin, trip, "Raj", seats(3)).check_in(2)
-    tab = open_form(olive, trip)
+    tab = open_update_form(olive, trip)
     tab.type(place_field, "at Charnock Richard")
     ann.report_again(waiting_past(1, 40, 3))
     wait(3s)
     tab.click("Save")
-    expect tab.texts(css("dialog .places li"))
-      == ["Mine: at Charnock Richard", "Theirs: 40 minutes past Keele"]
+    expect clashing_places(tab) == ["Mine: at Charnock Richard", "Theirs: 40 minutes past Keele"]
 
     (answer, saved, asked) = each(
       ("Keep mine", waiting_at(2, 3), "Raj: Asked for 3, Eve: Backup"),
@@ -293,12 +274,12 @@ test "an organizer who moves a group as its driver does is shown both places, an
 test "minutes that are typed for one stretch of road are never saved for another" {
   play(() => {
     Roadside { trip, olive, ann, .. } = ann_reports(waiting_past(1, none, 3))
-    tab = open_form(olive, trip)
+    tab = open_update_form(olive, trip)
     tab.type(minutes_field, "40")
     ann.report_again(waiting_past(2, none, 3))
     wait(3s)
     tab.click("Save")
-    places = tab.texts(css("dialog .places li"))
+    places = clashing_places(tab)
     for _ in 0..3 {
       wait(3s)
       if tab.is_visible(role(:button, "Save")) { tab.click("Save") }
@@ -312,14 +293,14 @@ test "minutes that are typed for one stretch of road are never saved for another
 test "both places are shown if the group is moved back to where it was when the form was opened" {
   play(() => {
     Roadside { trip, olive, ann, .. } = ann_reports(waiting_at(1, 3))
-    tab = open_form(olive, trip)
+    tab = open_update_form(olive, trip)
     ann.report_again(waiting_at(2, 3))
     wait(3s)
     tab.type(place_field, "at Tebay")
     ann.report_again(waiting_at(1, 3))
     wait(3s)
     tab.click("Save")
-    expect tab.texts(css("dialog .places li")) == ["Mine: at Tebay", "Theirs: at Keele"]
+    expect clashing_places(tab) == ["Mine: at Tebay", "Theirs: at Keele"]
     expect tab.is_visible("Keep mine")
   })
 }
@@ -389,7 +370,7 @@ test "a new number doesn't undo someone else's move from a leg that's been short
   play(() => {
     Roadside { trip, olive, ann, .. } = ann_reports(waiting_past(1, 40, 3))
     _ = olive.send(replanning(trip, plan => plan.stops[1].minutes = 30))
-    tab = open_form(olive, trip)
+    tab = open_update_form(olive, trip)
     tab.type(number_field, "4")
     ann.report_again(waiting_past(2, none, 3))
 
