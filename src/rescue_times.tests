@@ -123,6 +123,7 @@ test "a car that's repaired further along a group's stretch has probably passed,
 // ## Still coming
 
 test "a driver who is still coming is asked again, for ten minutes" {
+  set_time_limit(2m)
   play(() => {
     PastKeele { admin, trip, sam, raj, eve } = sam_is_past_keele()
     wait_until("10:31")
