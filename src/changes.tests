@@ -9,7 +9,7 @@ import ./board { Board }
 import ./breakdowns
 import ./cars { standing_of }
 import ./convoy { OutOfOrder, promised_between }
-import ./fixtures { sample_plan, seats, today_at, typed, waiting_at, waiting_past }
+import ./fixtures { Few, Position, sample_plan, seats, today_at, typed, waiting_at, waiting_past }
 import ./main { play }
 import ./pickups { Promise, Request, promise_of }
 import ./progress
@@ -19,17 +19,15 @@ import ./scenes { Driver, driver_of, planned_trip }
 with scenarios
 
 type Who = Int where 0 <= it <= 3
-type Place = Int where 0 <= it <= 3
-type Few = Int where 1 <= it <= 3
 
 type Deed =
   | leave_and_rejoin(Few)
-  | check_in(Place, Few)
+  | check_in(Position, Few)
   | update_load(Few)
   | undo
-  | break_down(Place, Few)
-  | move(Place, Few, ruled_out: List<Who>)
-  | give_minutes(Place, is_far: Bool)
+  | break_down(Position, Few)
+  | move(Position, Few, ruled_out: List<Who>)
+  | give_minutes(Position, is_far: Bool)
   | resume(Few)
   | accept(Who, Few)
   | still_coming(Who)
@@ -44,7 +42,7 @@ data Step { who: Who, deed: Deed, by_organizer: Bool = false }
 type Day = List<Step> where it.size <= 20
 
 // Two groups and two helpers, with promises both ways, so that a few steps reach the hard cases.
-const morning: List<Step> = [
+const two_groups_get_promises: List<Step> = [
   Step { who: 0, deed: :break_down(1, 3) },
   Step { who: 1, deed: :break_down(2, 3) },
   Step { who: 2, deed: :check_in(0, 3) },
@@ -57,8 +55,8 @@ fn van() -> Details { Details { description: "A van" } }
 
 // No two of these places, the stops and the halfway marks are ten minutes apart. So no car is just
 // becoming overdue as the two sides, whose clocks differ by a moment, are compared.
-fn on_the_road(place: Place, is_far: Bool) -> Report {
-  waiting_past(place, if is_far { 28 } else { 3 }, 3)
+fn on_the_road(position: Position, is_far: Bool) -> Report {
+  waiting_past(position, if is_far { 28 } else { 3 }, 3)
 }
 
 fn take_on_model(edit fleet: Convoy, ids: [Text], step: Step, now: Moment) {
@@ -68,13 +66,16 @@ fn take_on_model(edit fleet: Convoy, ids: [Text], step: Step, now: Moment) {
       fleet.remove_car(me)
       fleet.add_car(me, van(), seats(count), now)
     }
-    :check_in(place, count) => fleet.check_in(me, place, seats(count), now)
+    :check_in(position, count) => fleet.check_in(me, position, seats(count), now)
     :update_load(count) => fleet.update_load(me, seats(count), now)
     :undo => fleet.undo_check_in(me, now)
-    :break_down(place, count) => fleet.break_down(me, "{now}", waiting_at(place, count), now)
-    :move(place, count, ruled_out) =>
-      fleet.change_report(me, waiting_at(place, count), ruled_out: ruled_out.map(who => ids[who]))
-    :give_minutes(place, is_far) => fleet.change_report(me, on_the_road(place, is_far))
+    :break_down(position, count) => fleet.break_down(me, "{now}", waiting_at(position, count), now)
+    :move(position, count, ruled_out) => fleet.change_report(
+      me,
+      waiting_at(position, count),
+      ruled_out: ruled_out.map(who => ids[who]),
+    )
+    :give_minutes(position, is_far) => fleet.change_report(me, on_the_road(position, is_far))
     :resume(count) => fleet.resume(sample_plan(), me, seats(count), now)
     :accept(other, count) => fleet.accept(me, ids[other], count, now)
     :still_coming(other) => fleet.say_still_coming(me, ids[other], now)
@@ -112,19 +113,19 @@ fn take_on_server(admin: TestClient, drivers: [Driver], fleet: Convoy, step: Ste
       sender.send(Server.cars.remove(trip, seen))
       client.send(Server.cars.add(trip, van(), seats(count)))
     }
-    :check_in(place, count) =>
-      sender.send(Server.cars.check_in(trip, seen, sample_plan().stop_id(place), seats(count)))
+    :check_in(position, count) =>
+      sender.send(Server.cars.check_in(trip, seen, sample_plan().stop_id(position), seats(count)))
     :update_load(count) => sender.send(Server.cars.update_load(trip, seen, seats(count)))
     :undo => sender.send(Server.cars.undo_check_in(trip, seen))
-    :break_down(place, count) =>
-      sender.send(Server.breakdowns.report(trip, id, route, waiting_at(place, count)))
-    :move(place, count, ruled_out) => {
+    :break_down(position, count) =>
+      sender.send(Server.breakdowns.report(trip, id, route, waiting_at(position, count)))
+    :move(position, count, ruled_out) => {
       answer = ruled_out.map(who => drivers[who].id)
-      change = Edit.of(typed(report), typed(waiting_at(place, count)))
+      change = Edit.of(typed(report), typed(waiting_at(position, count)))
       _ = sender.send(Server.breakdowns.update(trip, id, breakdown_id, route, answer, change))
     }
-    :give_minutes(place, is_far) => {
-      change = Edit.of(typed(report), typed(on_the_road(place, is_far)))
+    :give_minutes(position, is_far) => {
+      change = Edit.of(typed(report), typed(on_the_road(position, is_far)))
       _ = sender.send(Server.breakdowns.update(trip, id, breakdown_id, route, [], change))
     }
     :resume(count) => sender.send(
@@ -210,7 +211,7 @@ test "the server does to its convoy just what each call asks" (day: Day) {
     ids = drivers.map(driver => driver.id)
     var fleet = Convoy()
     for id in ids { fleet.add_car(id, van(), seats(3), Clock.now()) }
-    for step in morning + day {
+    for step in two_groups_get_promises + day {
       wait(1s)
       is_saved = is_accepted(() => take_on_server(admin, drivers, fleet, step))
       expect is_saved == is_accepted(() => take_on_model(edit fleet, ids, step, Clock.now()))

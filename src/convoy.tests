@@ -1,4 +1,6 @@
-import ./fixtures { add_car_at, sample_plan, seats, strand, today_at, waiting_at }
+import ./fixtures {
+  add_car_at, later, sam_is_fetching_two, sample_plan, seats, strand, today_at, waiting_at,
+}
 
 // ## Driving
 
@@ -35,25 +37,14 @@ test "nobody has two cars, and one that has left can't check in" {
 
 // ## Breakdowns and pickups
 
-// Dana's four are at stop 2. Sam is at stop 1 with three seats, and has promised them two.
-fn rescue_under_way() -> Convoy {
-  var fleet = Convoy()
-  strand(edit fleet, "dana", waiting_at(2, 4))
-  add_car_at(edit fleet, "sam", 1, 3)
-  fleet.accept("sam", "dana", 2, later())
-  fleet
-}
-
-fn later() -> Moment { today_at("10:40") }
-
 test "a promise uses up seats and need, and rescues nobody" {
-  fleet = rescue_under_way()
+  fleet = sam_is_fetching_two()
   expect fleet.free_seats("sam") == 1 and fleet.needing_ride("dana") == 2
   expect fleet.breakdown("dana").report.waiting == 4 and fleet.rescues.is_empty()
 }
 
 test "a seat can't be promised to two groups" {
-  var fleet = rescue_under_way()
+  var fleet = sam_is_fetching_two()
   strand(edit fleet, "eve", waiting_at(3, 3))
   expect fleet.accept("sam", "eve", 2, later()) fails e
     and e.message == "You have 1 seat left to offer."
@@ -62,7 +53,7 @@ test "a seat can't be promised to two groups" {
 }
 
 test "a group isn't promised more seats than it needs" {
-  var fleet = rescue_under_way()
+  var fleet = sam_is_fetching_two()
   add_car_at(edit fleet, "raj", 2, 6)
   expect fleet.accept("raj", "dana", 3, later()) fails e and e.message.contains("take 2 at most")
   fleet.accept("raj", "dana", 2, later())
@@ -70,14 +61,14 @@ test "a group isn't promised more seats than it needs" {
 }
 
 test "a car that has passed or broken down can't accept, even its own group" {
-  var fleet = rescue_under_way()
+  var fleet = sam_is_fetching_two()
   add_car_at(edit fleet, "raj", 3, 6)
   strand(edit fleet, "eve", waiting_at(1, 1))
   expect fleet.accept(each("raj", "eve", "dana", "nobody"), "dana", 1, later()) fails _
 }
 
 test "a car that has passed, broken down or must check in can't be still coming" {
-  var fleet = rescue_under_way()
+  var fleet = sam_is_fetching_two()
   add_car_at(edit fleet, "raj", 3, 6)
   strand(edit fleet, "eve", waiting_at(1, 1))
   add_car_at(edit fleet, "kim", 1, 1)
@@ -88,7 +79,7 @@ test "a car that has passed, broken down or must check in can't be still coming"
 }
 
 test "a car can't drive past its pickup, or give the promised seats away" {
-  var fleet = rescue_under_way()
+  var fleet = sam_is_fetching_two()
   expect fleet.check_in("sam", 3, seats(3), later()) fails e
     and e.message.contains("promised a pickup")
   expect fleet.check_in("sam", 2, seats(1), later()) fails e
@@ -100,7 +91,7 @@ test "a car can't drive past its pickup, or give the promised seats away" {
 }
 
 test "if only some get in, the rest need a ride again, and the promise is spent" {
-  var fleet = rescue_under_way()
+  var fleet = sam_is_fetching_two()
   expect fleet.confirm_aboard(sample_plan(), "sam", "dana", 3, later()) fails _
   fleet.confirm_aboard(sample_plan(), "sam", "dana", 1, later())
   expect fleet.needing_ride("dana") == 3 and fleet.rescues.map(it => it.fans) == [1]
@@ -110,7 +101,7 @@ test "if only some get in, the rest need a ride again, and the promise is spent"
 }
 
 test "a pickup waits for its own car's promise further back, and not for another car's" {
-  var fleet = rescue_under_way()
+  var fleet = sam_is_fetching_two()
   strand(edit fleet, "eve", waiting_at(3, 2))
   fleet.accept("sam", "eve", 1, later())
   expect fleet.confirm_aboard(sample_plan(), "sam", "eve", 1, later()) fails OutOfOrder {
@@ -124,7 +115,7 @@ test "a pickup waits for its own car's promise further back, and not for another
 }
 
 test "fans need a ride again if their car breaks down, leaves, declines or is left ahead" {
-  var fleet = rescue_under_way()
+  var fleet = sam_is_fetching_two()
   add_car_at(edit fleet, "raj", 0, 1)
   fleet.accept("raj", "dana", 1, later())
   match each(0..4) {
@@ -138,7 +129,7 @@ test "fans need a ride again if their car breaks down, leaves, declines or is le
 }
 
 test "a group can't shrink below what's promised, or vanish while it waits" {
-  var fleet = rescue_under_way()
+  var fleet = sam_is_fetching_two()
   expect fleet.change_report("dana", waiting_at(2, 1)) fails e
     and e.message.contains("coming for 2")
   expect fleet.remove_car("dana") fails e and e.message.contains("still stranded")
@@ -149,7 +140,7 @@ test "a group can't shrink below what's promised, or vanish while it waits" {
 }
 
 test "a repaired car frees the seats that were promised, and goes on from where it stopped" {
-  var fleet = rescue_under_way()
+  var fleet = sam_is_fetching_two()
   expect fleet.check_in("dana", 3, seats(0), later()) fails e and e.message.contains("broken down")
   fleet.resume(sample_plan(), "dana", seats(1, passengers: 3), later())
   expect fleet.free_seats("sam") == 3 and fleet.car("dana").position() == 2
@@ -158,7 +149,7 @@ test "a repaired car frees the seats that were promised, and goes on from where 
 }
 
 test "a car that was seen at a pickup can't be put back down the road" {
-  var fleet = rescue_under_way()
+  var fleet = sam_is_fetching_two()
   fleet.confirm_aboard(sample_plan(), "sam", "dana", 2, later())
   expect fleet.undo_check_in("sam", later()) fails e and e.message.contains("not after a pickup")
   fleet.check_in("sam", 3, seats(1), later())
@@ -167,7 +158,7 @@ test "a car that was seen at a pickup can't be put back down the road" {
 }
 
 test "a pickup on the road after a stop waits for one at that stop, and then leaves it behind" {
-  var fleet = rescue_under_way()
+  var fleet = sam_is_fetching_two()
   strand(edit fleet, "eve", waiting_at(2, 2, is_on_road: true))
   fleet.accept("sam", "eve", 1, later())
   expect fleet.confirm_aboard(sample_plan(), "sam", "eve", 1, later()) fails OutOfOrder {

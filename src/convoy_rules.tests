@@ -3,21 +3,19 @@
 // code agree with a plain tally, and that a convoy doesn't forget where it was told a car is.
 import ../share/breakdown { Spot }
 import ../share/car { Details }
-import ./fixtures { add_car_at, sample_plan, seats, strand, today_at, waiting_at }
+import ./fixtures { Few, Position, add_car_at, sample_plan, seats, strand, today_at, waiting_at }
 import ./proposals
 
 type Who = ann | bo | cy | di
-type Place = Int where 0 <= it <= 3
-type Few = Int where 1 <= it <= 3
 
 type Deed =
   | join(Few)
   | leave
-  | check_in(Place, Few)
+  | check_in(Position, Few)
   | update_load(Few)
   | undo
-  | break_down(Place, Few, is_on_road: Bool)
-  | move(Place, Few, is_on_road: Bool)
+  | break_down(Position, Few, is_on_road: Bool)
+  | move(Position, Few, is_on_road: Bool)
   | resume(Few)
   | accept(Who, Few)
   | still_coming(Who)
@@ -31,13 +29,13 @@ fn do(edit fleet: Convoy, me: Str, deed: Deed, step: Int) {
   match deed {
     :join(count) => fleet.add_car(me, Details { description: "A car" }, seats(count), now)
     :leave => fleet.remove_car(me)
-    :check_in(place, count) => fleet.check_in(me, place, seats(count), now)
+    :check_in(position, count) => fleet.check_in(me, position, seats(count), now)
     :update_load(count) => fleet.update_load(me, seats(count), now)
     :undo => fleet.undo_check_in(me, now)
-    :break_down(place, count, is_on_road) =>
-      fleet.break_down(me, "{step}", waiting_at(place, count, is_on_road), now)
-    :move(place, count, is_on_road) =>
-      fleet.change_report(me, waiting_at(place, count, is_on_road), ruled_out: fleet.cars.keys())
+    :break_down(position, count, is_on_road) =>
+      fleet.break_down(me, "{step}", waiting_at(position, count, is_on_road), now)
+    :move(position, count, is_on_road) =>
+      fleet.change_report(me, waiting_at(position, count, is_on_road), ruled_out: fleet.cars.keys())
     :resume(count) => fleet.resume(sample_plan(), me, seats(count), now)
     :accept(other, count) => fleet.accept(me, other.name, count, now)
     :still_coming(other) => fleet.say_still_coming(me, other.name, now)
@@ -101,24 +99,24 @@ test "whatever drivers do for themselves is allowed, and adds up" (day: List<(Wh
   }
 }
 
-// The places where the day's steps have put each driver, with the latest last. This is kept apart
+// The spots where the day's steps have put each driver, with the latest last. This is kept apart
 // from the convoy, since the claims only speak of what a convoy remembers.
 type Trails = Map<Text, List<Spot>>
 
 // `was` is the convoy before the deed.
 fn follow(edit trails: Trails, was: Convoy, me: Str, deed: Deed) {
   match deed {
-    :check_in(place, _) =>
-      trails.get_or_insert(me, []).push(Spot { position: place, is_on_road: false })
+    :check_in(position, _) =>
+      trails.get_or_insert(me, []).push(Spot { position, is_on_road: false })
     :undo => _ = trails.get_or_insert(me, []).pop()
-    :resume(_) => trails.get_or_insert(me, []).push(place_of_group(was, me))
-    :confirm_own(other, _) => trails.get_or_insert(me, []).push(place_of_group(was, other.name))
-    :confirm_theirs(other, _) => trails.get_or_insert(other.name, []).push(place_of_group(was, me))
+    :resume(_) => trails.get_or_insert(me, []).push(spot_of_group(was, me))
+    :confirm_own(other, _) => trails.get_or_insert(me, []).push(spot_of_group(was, other.name))
+    :confirm_theirs(other, _) => trails.get_or_insert(other.name, []).push(spot_of_group(was, me))
     else => {}
   }
 }
 
-fn place_of_group(fleet: Convoy, stranded: Str) -> Spot { fleet.breakdown(stranded).report.spot }
+fn spot_of_group(fleet: Convoy, stranded: Str) -> Spot { fleet.breakdown(stranded).report.spot }
 
 // How far up the route a spot is, counting each stop and each stretch of road.
 fn steps_to(spot: Spot) -> Int {
@@ -127,7 +125,7 @@ fn steps_to(spot: Spot) -> Int {
 
 // Two groups, a car that's beyond them and one that's fetching, so that a few steps reach the hard
 // cases.
-const morning: List<(Who, Deed)> = [
+const cy_passes_two_groups: List<(Who, Deed)> = [
   (:ann, :join(1)),
   (:ann, :break_down(1, 3, false)),
   (:bo, :join(1)),
@@ -140,14 +138,14 @@ const morning: List<(Who, Deed)> = [
 
 test "a driver last placed beyond a group is never proposed or accepted" (day: List<(Who, Deed)>) {
   var fleet = Convoy(), trails: Trails = Map()
-  for step, (who, deed) in morning + day {
+  for step, (who, deed) in cy_passes_two_groups + day {
     was = copy fleet
     do(edit fleet, who.name, deed, step) catch _ { continue }
     follow(edit trails, was, who.name, deed)
     for stranded, _ in fleet.breakdowns {
       for driver, trail in trails {
         latest = trail.last() else continue
-        if steps_to(latest) <= steps_to(place_of_group(fleet, stranded)) { continue }
+        if steps_to(latest) <= steps_to(spot_of_group(fleet, stranded)) { continue }
         expect not proposals.proposed_to(fleet, stranded).any(proposal => proposal.driver == driver)
         var trial = copy fleet
         expect trial.accept(driver, stranded, 1, today_at("10:00")) fails _

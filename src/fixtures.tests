@@ -1,14 +1,22 @@
-// The trip that the tests take. A scene starts on Monday 2027-03-01, just after 09:00 UTC.
+// The trip that the tests take, and the helpers that need no server. A scene starts on Monday
+// 2027-03-01, just after 09:00 UTC.
 import time
 import ../share/breakdown { MinutesPast, Place, Report, ReportForm, Spot }
 import ../share/car { Count, Details, Load }
 import ../share/plan { Plan, Stop }
 import ./convoy { Convoy }
 
+// For generated tests: the position of a stop before the ground, and a few fans or seats.
+pub type Position = Int where 0 <= it <= 3
+pub type Few = Int where 1 <= it <= 3
+
 // A time of day, such as "09:30", on the day that a scene starts.
 pub fn today_at(clock: Str) -> Moment {
   time.parse("2027-03-01T{clock}:00Z") else panic("that isn't a time of day")
 }
+
+// A time after the check-ins and breakdowns that the helpers below make.
+pub fn later() -> Moment { today_at("10:40") }
 
 // The legs all differ, so that a test notices if the wrong one is used.
 pub fn sample_plan() -> Plan {
@@ -31,8 +39,8 @@ pub fn seats(empty_seats: Count, passengers: Count = 1) -> Load { Load { passeng
 // Adds a car that checked in at `position` at 10:00, or one that hasn't set off.
 pub fn add_car_at(edit fleet: Convoy, driver: Str, position: Size?, empty_seats: Count) {
   fleet.add_car(driver, Details { description: "A car" }, seats(empty_seats), today_at("09:00"))
-  if position is some(place) {
-    fleet.check_in(driver, place, seats(empty_seats), today_at("10:00"))
+  if position is some(stop) {
+    fleet.check_in(driver, stop, seats(empty_seats), today_at("10:00"))
   }
 }
 
@@ -54,4 +62,13 @@ pub fn typed(report: Report) -> ReportForm {
 pub fn strand(edit fleet: Convoy, driver: Str, report: Report) {
   add_car_at(edit fleet, driver, none, 2)
   fleet.break_down(driver, "{driver}-breakdown", report, today_at("10:30"))
+}
+
+// Dana's four are at stop 2. Sam is at stop 1 with three seats, and has promised them two.
+pub fn sam_is_fetching_two() -> Convoy {
+  var fleet = Convoy()
+  strand(edit fleet, "dana", waiting_at(2, 4))
+  add_car_at(edit fleet, "sam", 1, 3)
+  fleet.accept("sam", "dana", 2, later())
+  fleet
 }

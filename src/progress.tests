@@ -1,7 +1,9 @@
 // The convoy sets off at 09:30, and its legs take 30, 45, 60 and 40 minutes.
 import ../share/breakdown { MinutesPast, Report, Spot }
 import ../share/plan { Minutes }
-import ./fixtures { add_car_at, sample_plan, seats, strand, today_at, waiting_at, waiting_past }
+import ./fixtures {
+  Position, add_car_at, sample_plan, seats, strand, today_at, waiting_at, waiting_past,
+}
 import ./proposals
 
 fn status_at(fleet: Convoy, clock: Str) -> Status {
@@ -11,7 +13,7 @@ fn status_at(fleet: Convoy, clock: Str) -> Status {
 fn sam_at(position: Size?, clock: Str = "10:00") -> Convoy {
   var fleet = Convoy()
   add_car_at(edit fleet, "sam", none, 3)
-  if position is some(place) { fleet.check_in("sam", place, seats(3), today_at(clock)) }
+  if position is some(stop) { fleet.check_in("sam", stop, seats(3), today_at(clock)) }
   fleet
 }
 
@@ -174,7 +176,6 @@ test "a car that would reach the ground at the very moment of kickoff isn't late
     == [some(false), some(true)]
 }
 
-type Stop = Int where 0 <= it <= 3
 type Delay = Int where 0 <= it <= 120
 
 // Sam's car is repaired at `spot` at noon, or picks Eve up there. Raj checked in at that stop at
@@ -199,7 +200,7 @@ fn seen_at_noon(spot: Spot, checked_in: Moment?, is_repair: Bool) -> Convoy {
 }
 
 test "after a pickup or a repair, an earlier check-in there makes no difference" (
-  position: Stop,
+  position: Position,
   is_on_road: Bool,
   delay: Delay,
   is_repair: Bool,

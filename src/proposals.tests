@@ -8,8 +8,8 @@ pub fn proposed_to(fleet: Convoy, stranded: Str, now: Moment? = none) -> List<Pr
     .flat_map(it => it.proposals)
 }
 
-fn asked(fleet: Convoy, stranded: Str = "dana") -> List<Text> {
-  proposed_to(fleet, stranded).map(proposal => "{proposal.driver} {proposal.fans}")
+fn asked(fleet: Convoy, stranded: Str = "dana", now: Moment? = none) -> List<Text> {
+  proposed_to(fleet, stranded, now).map(proposal => "{proposal.driver} {proposal.fans}")
 }
 
 test "the nearest cars are asked first, and the rest are backups" {
@@ -62,7 +62,7 @@ test "between cars from one stop, the earlier is nearer, unless the group is at 
   strand(edit fleet, "dana", each(waiting_at(2, 1), waiting_at(1, 1, is_on_road: true)))
   expect asked(fleet) == ["first 1", "second 0", "third 0"]
   fleet.change_report("dana", waiting_at(1, 1))
-  expect asked_at(fleet, today_at("10:10")) == ["third 1", "second 0", "first 0"]
+  expect asked(fleet, now: today_at("10:10")) == ["third 1", "second 0", "first 0"]
 }
 
 test "nobody is proposed to a car that hasn't broken down" {
@@ -110,7 +110,7 @@ test "a car that stood broken down at a stop isn't nearer than one that left it 
   strand(edit fleet, "dana", waiting_at(2, 1))
   expect asked(fleet) == ["sam 1", "held-up 0"]
   fleet.change_report("dana", waiting_at(1, 1))
-  expect asked_at(fleet, today_at("12:00")) == ["held-up 1", "sam 0"]
+  expect asked(fleet, now: today_at("12:00")) == ["held-up 1", "sam 0"]
 }
 
 test "a car that has just taken some of a group on the road is still the nearest to the rest" {
@@ -119,7 +119,7 @@ test "a car that has just taken some of a group on the road is still the nearest
   strand(edit fleet, "dana", waiting_at(1, 2, is_on_road: true))
   fleet.accept("sam", "dana", 1, today_at("10:30"))
   fleet.confirm_aboard(sample_plan(), "sam", "dana", 1, today_at("10:30"))
-  expect asked_at(fleet, today_at("10:30")) == ["sam 1", "raj 0"]
+  expect asked(fleet, now: today_at("10:30")) == ["sam 1", "raj 0"]
 }
 
 // Raj checked in at Keele at 10:00, and Sam was repaired 40 minutes past it at 10:50.
@@ -134,14 +134,14 @@ fn raj_and_sam() -> Convoy {
 test "two cars from one stop are level once both are due, and then the one on the road is first" {
   var fleet = raj_and_sam()
   strand(edit fleet, "dana", waiting_at(2, 1))
-  expect asked_at(fleet, today_at("10:54")) == ["raj 1", "sam 0"]
-  expect asked_at(fleet, today_at("10:55")) == ["sam 1", "raj 0"]
+  expect asked(fleet, now: today_at("10:54")) == ["raj 1", "sam 0"]
+  expect asked(fleet, now: today_at("10:55")) == ["sam 1", "raj 0"]
 }
 
 test "a quiet car that should be there sooner keeps its place, as a backup" {
   var fleet = raj_and_sam()
   strand(edit fleet, "dana", waiting_at(3, 1))
-  expect asked_at(fleet, today_at("11:06")) == ["raj 0", "sam 1"]
+  expect asked(fleet, now: today_at("11:06")) == ["raj 0", "sam 1"]
 }
 
 test "the first group gets the nearest car, even if no other can reach the second" {
@@ -172,10 +172,6 @@ test "a car that hasn't set off is asked until the very moment that it goes quie
 
 // ## Cars that have probably passed
 
-fn asked_at(fleet: Convoy, now: Moment, stranded: Str = "dana") -> List<Text> {
-  proposed_to(fleet, stranded, now).map(proposal => "{proposal.driver} {proposal.fans}")
-}
-
 test "a car is asked until ten minutes after it's due, and then goes behind even one at home" {
   var fleet = Convoy()
   add_car_at(edit fleet, "near", 1, 2)
@@ -183,8 +179,8 @@ test "a car is asked until ten minutes after it's due, and then goes behind even
   add_car_at(edit fleet, "at-home", none, 2)
   fleet.update_load("at-home", seats(2), today_at("10:20"))
   strand(edit fleet, "dana", waiting_past(1, 20, 3))
-  expect asked_at(fleet, today_at("10:30")) == ["near 2", "far 1", "at-home 0"]
-  expect asked_at(fleet, today_at("10:30") + 1us) == ["far 2", "at-home 1", "near 0"]
+  expect asked(fleet, now: today_at("10:30")) == ["near 2", "far 1", "at-home 0"]
+  expect asked(fleet, now: today_at("10:30") + 1us) == ["far 2", "at-home 1", "near 0"]
 }
 
 test "a car from an earlier stop is still asked when it's overdue" {
@@ -192,7 +188,7 @@ test "a car from an earlier stop is still asked when it's overdue" {
   add_car_at(edit fleet, "sam", 0, 2)
   strand(edit fleet, "dana", each(waiting_at(1, 2), waiting_past(1, 0, 2)))
   expect progress.is_overdue(sample_plan(), fleet, "sam", "dana", today_at("10:45"))
-  expect asked_at(fleet, today_at("10:45")) == ["sam 2"]
+  expect asked(fleet, now: today_at("10:45")) == ["sam 2"]
 }
 
 test "a car that has probably passed one group is asked by another on the same stretch" {
@@ -200,6 +196,6 @@ test "a car that has probably passed one group is asked by another on the same s
   add_car_at(edit fleet, "sam", 1, 2)
   strand(edit fleet, "eve", waiting_past(1, 5, 2))
   strand(edit fleet, "dana", waiting_past(1, 40, 2))
-  expect asked_at(fleet, today_at("10:30"), stranded: "eve") == ["sam 0"]
-  expect asked_at(fleet, today_at("10:30")) == ["sam 2"]
+  expect asked(fleet, stranded: "eve", now: today_at("10:30")) == ["sam 0"]
+  expect asked(fleet, now: today_at("10:30")) == ["sam 2"]
 }

@@ -1,6 +1,8 @@
 // These tests break each rule in `State.rules` on purpose. The mutations never do, so nothing else
 // would notice if a rule were weakened or removed.
-import ./fixtures { add_car_at, sample_plan, seats, strand, today_at, waiting_at }
+import ./fixtures {
+  add_car_at, later, sam_is_fetching_two, sample_plan, seats, today_at, waiting_at,
+}
 import ./progress
 import ./proposals
 
@@ -21,14 +23,10 @@ fn sample_state() -> State {
 
 // Dana has broken down, and Sam has promised her group two seats. Raj has promised none.
 fn sample_convoy() -> Convoy {
-  var fleet = Convoy()
-  strand(edit fleet, "dana", waiting_at(2, 4))
-  for driver in ["sam", "raj"] { add_car_at(edit fleet, driver, 1, 3) }
-  fleet.accept("sam", "dana", 2, later())
+  var fleet = sam_is_fetching_two()
+  add_car_at(edit fleet, "raj", 1, 3)
   fleet
 }
-
-fn later() -> Moment { today_at("10:40") }
 
 // Returns whether the rules let `user_id` make this edit. Olive is the only organizer.
 fn is_allowed(user_id: Str, make_edit: fn(edit State)) -> Bool {
