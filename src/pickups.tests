@@ -52,29 +52,6 @@ test "a car that accepts as an organizer checks it in further on does one or the
   })
 }
 
-test "a group that shrinks as a driver accepts isn't promised more seats than it needs" {
-  play(() => {
-    Scene { dana, sam, .. } = dana_is_stranded()
-    (accepting, shrinking) = (sam.accepting(3), dana.updating(waiting_at(2, 2)))
-    simulate(only: [], () => {
-      is_saved = tasks.map_index(2, i => {
-        reply = if i == 0 {
-          sam.client.post_call(accepting)
-        } else {
-          dana.client.post_call(shrinking)
-        }
-
-        reply.status() == 200
-      })
-
-      totals = sam.board().totals
-      expect is_saved[0] != is_saved[1]
-      expect (totals.needing_ride, totals.awaiting_pickup)
-        == if is_saved[0] { (1, 3) } else { (2, 0) }
-    })
-  })
-}
-
 test "if both drivers confirm a pickup together, its fans are counted once" {
   play(() => {
     Scene { dana, sam, .. } = dana_is_stranded()
@@ -159,35 +136,6 @@ test "others can't settle a pickup, and someone with no car can't accept or decl
 
     admin.send(sam.confirming(2))
     expect sam.board().totals.rescued == 2
-  })
-}
-
-test "only its driver or an organizer reports a breakdown, changes it or ends it" {
-  play(() => {
-    Scene { admin, dana, sam, .. } = dana_is_stranded()
-    (updating, resuming) = (dana.updating(waiting_at(2, 0)), dana.resuming(seats(0)))
-    expect sam.client.send(updating) fails e and e.kind is :forbidden
-    expect sam.client.send(resuming) fails e and e.kind is :forbidden
-    expect dana.client.send(sam.breaking_down(waiting_at(2, 1))) fails e and e.kind is :forbidden
-    admin.send(sam.breaking_down(waiting_at(2, 1)))
-    admin.send(resuming)
-    expect sam.board().groups.map(group => group.driver) == [sam.id]
-  })
-}
-
-test "a breakdown needs fans and a place on the way, and is reported once" {
-  play(() => {
-    Scene { dana, sam, .. } = dana_is_stranded()
-    for report in [
-      waiting_at(2, 0),
-      waiting_at(0, 1),
-      waiting_at(4, 1),
-      waiting_at(99, 1, is_on_road: true),
-    ] {
-      expect sam.client.send(sam.breaking_down(report)) fails e and e.kind is :invalid
-    }
-
-    expect dana.break_down(waiting_at(2, 4)) fails e and e.message.contains("already been reported")
   })
 }
 

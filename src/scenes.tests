@@ -164,3 +164,16 @@ pub fn dana_is_stranded() -> Scene {
   dana.break_down(waiting_at(2, 4))
   Scene { admin, trip, dana, sam }
 }
+
+// Olive is an organizer.
+pub data Roadside { admin: TestClient, trip: Text, olive: TestClient, ann: Driver, eve: Driver }
+
+// Ann has broken down, and Eve has checked in at Keele with three empty seats.
+pub fn ann_reports(report: Report) -> Roadside {
+  (admin, trip) = planned_trip()
+  ann = driver_of(admin, trip, "Ann", seats(0, passengers: 3))
+  eve = driver_of(admin, trip, "Eve", seats(3))
+  eve.check_in(1)
+  ann.break_down(report)
+  Roadside { admin, trip, olive: invited("Olive", :organizer).0, ann, eve }
+}
