@@ -6,8 +6,9 @@ import ../share/car { Details }
 import ../share/plan { Plan }
 import ./account { signed_in }
 import ./cars
-import ./fixtures { sample_plan, seats, today_at }
+import ./fixtures { sample_plan, seats, today_at, waiting_at }
 import ./main { play }
+import ./people { invited }
 import ./scenes { driver_of, planned_trip, traveler }
 import ./screens { figure, next_stop }
 import ./travelers
@@ -61,6 +62,33 @@ test "in the last day before kickoff, an open header counts down to the nearest 
     expect tab.texts(css(".kickoff p:last-child")) == [earlier]
     wait(10s)
     expect tab.texts(css(".kickoff p:last-child")) == [later]
+  })
+}
+
+test "an open board's title counts the fans at the roadside, until the trip is over" {
+  play(() => {
+    (admin, trip) = planned_trip()
+    (ann, eve) = (driver_of(admin, trip, "Ann", seats(0)), driver_of(admin, trip, "Eve", seats(3)))
+    eve.check_in(1)
+    olive = invited("Olive", :organizer).0
+    tab = olive.open_tab("/trips/{trip}")
+    expect tab.title() == "Away at Carlisle United"
+    ann.break_down(waiting_at(2, 4))
+    wait(3s)
+    expect tab.title() == "(4 stranded) Away at Carlisle United"
+    eve.accept(3)
+    wait(3s)
+    expect tab.title() == "(4 stranded) Away at Carlisle United"
+    eve.confirm(3)
+    wait(3s)
+    expect tab.title() == "(1 stranded) Away at Carlisle United"
+    tab.close()
+
+    wait(15h + 59m)  // It's 00:59.
+    reopened = olive.open_tab("/trips/{trip}")
+    expect reopened.title() == "(1 stranded) Away at Carlisle United"
+    wait(2m)
+    expect reopened.title() == "Away at Carlisle United"
   })
 }
 

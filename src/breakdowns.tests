@@ -286,6 +286,32 @@ test "a lower number is saved once its driver or an organizer says that they lef
   })
 }
 
+test "the question follows the number that's typed, and is forgotten if the form is canceled" {
+  play(() => {
+    Roadside { trip, ann, eve, .. } = ann_reports(waiting_at(2, 4))
+    eve.accept(2)
+    tab = open_update_form(ann.client, trip)
+    log = newest(tab, 1)
+    save_number(tab, 3)
+    expect question(tab) == "That's 1 fewer. Did any of them leave in Eve's car?"
+    tab.type(number_field, "2")
+    expect question(tab).starts_with("That's 2 fewer.") and not tab.is_visible("Save")
+    tab.type(number_field, "4")
+    expect question(tab) == "" and tab.is_visible("Save")
+
+    tab.type(number_field, "2")
+    tab.click("Cancel")
+    wait(3s)
+    expect ann.group().report.waiting == 4 and newest(tab, 1) == log
+
+    tab.click("Update place or number")
+    tab.type(number_field, "2")
+    expect question(tab) == ""
+    tab.click("Save")
+    expect question(tab).starts_with("That's 2 fewer.")
+  })
+}
+
 test "nothing is asked about a higher number, a place, directions or a group with no promise" {
   play(() => {
     Roadside { admin, trip, ann, eve, .. } = ann_reports(waiting_at(1, 4))
@@ -346,6 +372,24 @@ test "an answer doesn't cover a car that the question didn't name" {
     tab.click("No")
     wait(3s)
     expect headlines(tab) == ["2 waiting for pickup"]
+  })
+}
+
+test "an organizer who changes the number as its driver does chooses one, and is shown no places" {
+  play(() => {
+    Roadside { trip, olive, ann, .. } = ann_reports(waiting_at(2, 4))
+    tab = open_update_form(olive, trip)
+    tab.type(number_field, "5")
+    ann.report_again(waiting_at(2, 3))
+    wait(3s)
+    tab.click("Save")
+    expect ann.group().report.waiting == 3 and clashing_places(tab).is_empty()
+    expect tab.has_text(css("dialog"), "This changed to “3” while you were editing.")
+
+    (answer, waiting) = each(("Keep mine", 5), ("Use theirs", 3))
+    tab.click(answer)
+    tab.click("Save")
+    expect tab.count(css("dialog")) == 0 and ann.group().report.waiting == waiting
   })
 }
 

@@ -5,8 +5,12 @@ import ../share/car { Details }
 import ./cars
 import ./fixtures { seats, waiting_at }
 import ./main { play }
-import ./scenes { Driver, Scene, dana_is_stranded, driver_of, link_code, planned_trip }
-import ./screens { card, figure, headlines, reasons, taxi_for }
+import ./people
+import ./scenes {
+  Driver, Roadside, Scene, ann_reports, dana_is_stranded, driver_of, link_code, planned_trip,
+  wait_until,
+}
+import ./screens { card, figure, headlines, newest, number_field, reasons, taxi_for }
 import ./travelers
 
 with scenarios, test_tabs
@@ -101,6 +105,40 @@ test "a group sees that its ride has gone quiet, and calls it off" {
   })
 }
 
+test "a driver who is disabled keeps their promise, and is asked until their car goes quiet" {
+  play(() => {
+    wait_until("10:00")
+    Roadside { admin, ann, eve, .. } = ann_reports(waiting_at(2, 4))
+    eve.accept(2)
+    admin.send(Server.people.set_disabled(eve.id, true))
+    tab = ann.open_board()
+    expect tab.is_visible("Eve is fetching 2")
+    expect card(tab, "Ann") == ["Eve: Asked for 1", taxi_for(1)]
+    tab.close()
+
+    wait_until("11:06")
+    reopened = ann.open_board()
+    expect reopened.texts(css(".promises .badge")) == ["Gone quiet", "Overdue"]
+    expect card(reopened, "Ann") == ["Eve: Backup", taxi_for(2)]
+    expect figure(reopened, "Pickup coming") == "2"
+  })
+}
+
+test "a driver can lower their empty seats to those that they've promised, and is then not listed" {
+  play(() => {
+    Roadside { eve, .. } = ann_reports(waiting_at(2, 4))
+    eve.accept(2)
+    tab = eve.open_board()
+    log = newest(tab, 1)
+    expect tab.is_visible("Including 2 promised") and tab.is_visible("Not there yet, all fine")
+    tab.click("Empty seats: fewer")
+    expect tab.is_disabled("Empty seats: fewer") and not tab.is_visible("Not there yet, all fine")
+    tab.click("Just update the numbers")
+    expect eve.car().standing.position == 1 and eve.car().standing.load == seats(2)
+    expect card(tab, "Ann") == [taxi_for(2)] and newest(tab, 1) == log
+  })
+}
+
 test "when a rescuer breaks down, both groups need a ride, and the total has them all" {
   play(() => {
     Scene { admin, trip, dana, sam } = dana_is_stranded()
@@ -112,6 +150,26 @@ test "when a rescuer breaks down, both groups need a ride, and the total has the
     expect headlines(tab) == ["4 still need a ride", "2 still need a ride"]
     expect tab.texts(css(".proposals strong")) == ["raj · 1h 15m back", "raj · over 30m back"]
     expect figure(tab, "Need a ride") == "6"
+  })
+}
+
+test "fans whose rescuer breaks down too are rescued twice, but expected at the ground once" {
+  play(() => {
+    Roadside { admin, trip, eve, .. } = ann_reports(waiting_at(1, 2))
+    raj = driver_of(admin, trip, "Raj", seats(4))
+    raj.check_in(1)
+    eve.accept(2)
+    eve.confirm(2)
+    tab = eve.open_board()
+    tab.click("Report a breakdown")
+    expect tab.value(number_field) == "4"
+    tab.click("Find us seats")
+
+    raj.accept(4, of: eve)
+    raj.client.send(raj.confirming(4, of: eve))
+    wait(3s)
+    expect ["Rescued", "Need a ride", "At the ground"].map(label => figure(tab, label))
+      == ["6", "0", "0 of 6"]
   })
 }
 

@@ -6,7 +6,8 @@ import ./board
 import ./cars
 import ./fixtures { sample_plan, seats, today_at, waiting_at }
 import ./main { play }
-import ./scenes { Scene, dana_is_stranded, driver_of }
+import ./scenes { Scene, dana_is_stranded, driver_of, planned_trip }
+import ./screens { newest }
 import ./trips
 
 with scenarios, test_tabs
@@ -39,6 +40,26 @@ test "the log tells the day's story, newest first, with what followed from each 
       "sam joined the convoy.",
       "dana joined the convoy.",
     ]
+  })
+}
+
+test "the board shows the log's last six lines, and then its last hundred" {
+  play(() => {
+    (admin, trip) = planned_trip()
+    eve = driver_of(admin, trip, "Eve", seats(3))
+    for _ in 0..50 {
+      eve.check_in(1)
+      eve.client.send(Server.cars.undo_check_in(trip, eve.seen()))
+    }
+
+    tab = eve.open_board()
+    expect tab.count(css(".events li")) == 6
+    tab.click("Show earlier")
+    expect tab.count(css(".events li")) == 100 and not tab.is_visible("Show earlier")
+    lines = newest(tab, 100)
+    expect lines[0] == "Eve took back a check-in at Keele."
+      and lines[99] == "Eve checked in at Keele."
+    expect not lines.has("Eve joined the convoy.")
   })
 }
 

@@ -3,9 +3,10 @@
 import tasks
 import test_tabs { BrowserTab, css }
 import server/scenarios { TestClient, wait }
+import ./board
 import ./fixtures { seats, today_at, waiting_at, waiting_past }
 import ./main { play }
-import ./scenes { Driver, driver_of, planned_trip, replanning, wait_until }
+import ./scenes { Driver, Roadside, ann_reports, driver_of, planned_trip, replanning, wait_until }
 import ./screens { card, figure, missing_kickoff, reasons, taxi_for, times }
 
 with scenarios, test_tabs
@@ -145,6 +146,32 @@ test "a driver who is still coming is asked again, for ten minutes" {
     expect not office.is_visible("Still coming: eve")
     office.click("Still coming: raj")
     expect card(office, "sam") == ["raj: Asked for 2", "eve: Asked for 3"]
+  })
+}
+
+test "a driver who can't help isn't heard from, and isn't asked again if they're still coming" {
+  play(() => {
+    wait_until("10:00")
+    Roadside { trip, ann, eve, .. } = ann_reports(waiting_past(1, 20, 3))
+    log = ann.client.send(Server.board.latest(trip))
+    wait_until("10:15")
+    tab = eve.open_board()
+    expect tab.is_visible("Eve · one stop back")
+    expect tab.is_visible("Broken down between Keele and Charnock Richard")
+    tab.click("Can't help")
+    tab.close()
+
+    wait_until("11:04")
+    expect eve.car().status is :on_the_way
+    wait_until("11:06")
+    expect eve.car().status is :quiet
+
+    reopened = eve.open_board()
+    reopened.click("Still coming")
+    expect eve.car().status is :on_the_way
+    expect reopened.is_visible("Not being asked again: Eve.")
+      and card(reopened, "Ann") == [taxi_for(3)]
+    expect ann.client.send(Server.board.latest(trip)) == log
   })
 }
 
