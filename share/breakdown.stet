@@ -2,7 +2,7 @@
 import ./car { Count }
 import ./plan { Note, Plan }
 
-// Where a group is waiting: at the place that has this position, or on the road to the next one.
+// Where a group is waiting: at the stop that has this position, or on the road to the next one.
 pub data Spot { position: Size, is_on_road: Bool }
 
 pub fn Spot.is_beyond(self, other: Spot) -> Bool {
@@ -47,18 +47,19 @@ pub type Fans = Int where 1 <= it <= 60, "Enter a number from 1 to 60."
 
 // Words that can follow "waiting", such as "at Tebay".
 pub fn Spot.describe(self, plan: Plan) -> Text {
-  here = plan.place_name(@position)
-  if @is_on_road { "between {here} and {plan.place_name(@position + 1)}" } else { "at {here}" }
+  here = plan.name_at(@position)
+  if @is_on_road { "between {here} and {plan.name_at(@position + 1)}" } else { "at {here}" }
 }
 
 // The same for a group, with its minutes if it gave them.
 pub fn Report.describe_place(self, plan: Plan) -> Text {
   if @minutes_past is none { return @spot.describe(plan) }
-  "{@minutes_along(plan).with_noun("minute", "minutes")} past {plan.place_name(@spot.position)}"
+  "{@minutes_along(plan).with_noun("minute", "minutes")} past {plan.name_at(@spot.position)}"
 }
 
 // ## A report as its form holds it
 
+// A spot together with its minutes.
 pub data Place { spot: Spot, minutes_past: MinutesPast? }
 
 // A form merges two people's changes field by field, but takes a list with no keys as one part. So

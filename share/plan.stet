@@ -14,7 +14,7 @@ pub type Stops = List<Stop>
   where 1 <= it.size <= 20, "List from 1 to 20 stops, ending with the ground.",
     it.all(stop => it.count(other => other.id == stop.id) == 1), "A stop is listed twice."
 
-// A place on the route goes by its position. The meeting point is 0, `stops` follow from 1, and the
+// A stop on the route goes by its position. The meeting point is 0, `stops` follow from 1, and the
 // last of those is the ground.
 pub data Plan {
   opponent: Name,
@@ -25,8 +25,8 @@ pub data Plan {
   stops: Stops,
 } where departure < kickoff, "The convoy has to set off before kickoff."
 
-// The names of the places on the route, by position.
-pub fn Plan.places(self) -> List<Text> {
+// The meeting point's name, and then each stop's.
+pub fn Plan.names_by_position(self) -> List<Text> {
   var names: List<Text> = [@meeting_point]
   for stop in @stops { names.push(stop.name) }
   names
@@ -35,7 +35,7 @@ pub fn Plan.places(self) -> List<Text> {
 // The position of the ground.
 pub fn Plan.ground(self) -> Int { @stops.size }
 
-pub fn Plan.place_name(self, position: Int) -> Text {
+pub fn Plan.name_at(self, position: Int) -> Text {
   if position == 0 { @meeting_point } else { @stops[position - 1].name }
 }
 

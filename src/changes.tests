@@ -95,7 +95,7 @@ fn take_on_model(edit fleet: Convoy, ids: [Text], step: Step, now: Moment) {
         fail calls.invalid("There's nothing to turn down.")
       }
 
-      fleet.decline(me, ids[other])
+      fleet.decline_or_call_off(me, ids[other])
     }
     :pause | :restart => {}
   }

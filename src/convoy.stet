@@ -34,7 +34,7 @@ pub data Car {
 // The position of a car that hasn't checked in anywhere, which is behind every stop.
 pub const not_set_off = -1
 
-// The furthest place where it has checked in.
+// The furthest stop where it has checked in.
 pub fn Car.position(self) -> Int {
   claim every check_in in @check_ins { check_in.position <= result }
   claim result == not_set_off or (any check_in in @check_ins { check_in.position == result })
@@ -51,7 +51,8 @@ pub fn Car.last_seen(self) -> Sighting? {
   Sighting { spot: Spot { position: latest.position, is_on_road: false }, at: latest.at }
 }
 
-// A car that checked in at the group's own stop, or at the one just before them, hasn't passed.
+// This is a fact, unlike the guess that `progress.has_probably_passed` makes. A car that checked in
+// at the group's own stop, or at the one just before them, hasn't passed.
 pub fn Car.has_passed(self, spot: Spot) -> Bool {
   claim result == not is_short_of(self, spot)
 
@@ -103,7 +104,7 @@ pub type Convoy {
   claim every driver, _ in @breakdowns { @cars.has(driver) }
   // A car's check-ins go up the road, so its latest is its furthest. Only those that it has can
   // be settled.
-  // allow(slow-guard): a route has 21 places at most.
+  // allow(slow-guard): a route has 21 stops at most, with the meeting point.
   claim every _, car in @cars {
     goes_up_the_road(car.check_ins) and car.settled <= car.check_ins.size
   }
@@ -139,7 +140,7 @@ pub type Convoy {
   }
   // A promise stands until it's confirmed or called off, or its car can't fetch that group any
   // more.
-  claim every method except [confirm_aboard, decline] {
+  claim every method except [confirm_aboard, decline_or_call_off] {
     every rescuer: Text, stranded: Text { keeps_promise(old self, self, rescuer, stranded) }
   }
   // A change that's refused changes nothing.

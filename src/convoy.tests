@@ -121,7 +121,7 @@ test "fans need a ride again if their car breaks down, leaves, declines or is le
   match each(0..4) {
     0 => fleet.break_down("sam", "second", waiting_at(1, 2), later())
     1 => fleet.remove_car("sam")
-    2 => fleet.decline("sam", "dana")
+    2 => fleet.decline_or_call_off("sam", "dana")
     else => fleet.change_report("dana", waiting_at(0, 4, is_on_road: true))
   }
 
@@ -165,7 +165,7 @@ test "a pickup on the road after a stop waits for one at that stop, and then lea
     stranded: "dana",
   }
 
-  fleet.decline("sam", "dana")
+  fleet.decline_or_call_off("sam", "dana")
   fleet.confirm_aboard(sample_plan(), "sam", "eve", 1, later())
   expect fleet.needing_ride("dana") == 4
   expect fleet.accept("sam", "dana", 1, later()) fails e and e.message.contains("beyond")

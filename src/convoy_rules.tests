@@ -41,8 +41,8 @@ fn do(edit fleet: Convoy, me: Str, deed: Deed, step: Int) {
     :still_coming(other) => fleet.say_still_coming(me, other.name, now)
     :confirm_own(other, count) => fleet.confirm_aboard(sample_plan(), me, other.name, count, now)
     :confirm_theirs(other, count) => fleet.confirm_aboard(sample_plan(), other.name, me, count, now)
-    :call_off_own(other) => fleet.decline(me, other.name)
-    :call_off_theirs(other) => fleet.decline(other.name, me)
+    :call_off_own(other) => fleet.decline_or_call_off(me, other.name)
+    :call_off_theirs(other) => fleet.decline_or_call_off(other.name, me)
   }
 }
 

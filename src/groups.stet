@@ -5,7 +5,7 @@ import ./access { Viewer }
 import ./account
 import ./convoy { Convoy }
 import ./pickups { Promise, Request }
-import ./progress { Times, are_right_times, has_gone_by }
+import ./progress { Times, are_right_times, expected_probably_passed }
 import ./proposals { Appeal, Proposal, Reason }
 import ./state { State }
 
@@ -62,7 +62,7 @@ pub fn list(db: State, viewer: Viewer, fleet: Convoy, now: Moment) -> List<Group
     every group in result {
       every proposal in group.proposals {
         proposal.fans == 0
-          or not has_gone_by(viewer.plan, fleet, proposal.driver, group.driver, now)
+          or not expected_probably_passed(viewer.plan, fleet, proposal.driver, group.driver, now)
       }
     }
   }
@@ -120,10 +120,11 @@ fn show(
   claim if succeeds { leaves_choices_open(result, viewer, fleet, now) }
   claim if succeeds {
     every it in appeal.proposals {
-      has_passed = has_gone_by(viewer.plan, fleet, it.driver, appeal.stranded, now)
+      has_probably_passed =
+        expected_probably_passed(viewer.plan, fleet, it.driver, appeal.stranded, now)
       result.backups.get(it.driver)
         == if it.fans == 0 {
-          reasons.get(it.driver).map(other => first_reason(other, has_passed))
+          reasons.get(it.driver).map(other => first_reason(other, has_probably_passed))
         } else {
           none
         }
@@ -191,13 +192,13 @@ fn show(
 fn backups_among(
   proposed: [Proposal],
   reasons: Map<Text, Reason>,
-  has_passed: fn(Text) -> Bool,
+  has_probably_passed: fn(Text) -> Bool,
 ) -> Map<Text, Reason> {
   claim every driver: Text {
     is_backup = proposed.any(it => it.driver == driver and it.fans == 0)
     result.get(driver)
       == if is_backup {
-        reasons.get(driver).map(other => first_reason(other, has_passed(driver)))
+        reasons.get(driver).map(other => first_reason(other, has_probably_passed(driver)))
       } else {
         none
       }
@@ -206,15 +207,15 @@ fn backups_among(
   var backups = Map<Text, Reason>()
   for it in proposed {
     if it.fans == 0 and reasons.get(it.driver) is some(reason) {
-      backups[it.driver] = first_reason(reason, has_passed(it.driver))
+      backups[it.driver] = first_reason(reason, has_probably_passed(it.driver))
     }
   }
 
   backups
 }
 
-fn first_reason(other: Reason, has_passed: Bool) -> Reason {
-  if has_passed and other is not :quiet { :probably_passed } else { other }
+fn first_reason(other: Reason, has_probably_passed: Bool) -> Reason {
+  if has_probably_passed and other is not :quiet { :probably_passed } else { other }
 }
 
 fn times_among(
@@ -225,7 +226,7 @@ fn times_among(
   now: Moment,
 ) -> Map<Text, Times> {
   claim every driver: Text {
-    if drivers.has(driver) and not has_gone_by(plan, fleet, driver, stranded, now) {
+    if drivers.has(driver) and not expected_probably_passed(plan, fleet, driver, stranded, now) {
       are_right_times(result.get(driver), plan, fleet, driver, stranded, now)
     } else {
       not result.has(driver)
@@ -271,7 +272,7 @@ spec fn shows_right_times(group: Group, plan: Plan, fleet: Convoy, now: Moment) 
     are_right_times(it.times, plan, fleet, it.promise.rescuer, group.driver, now)
   })
     and (every it in group.proposals {
-      if has_gone_by(plan, fleet, it.driver, group.driver, now) {
+      if expected_probably_passed(plan, fleet, it.driver, group.driver, now) {
         not group.times.has(it.driver)
       } else {
         are_right_times(group.times.get(it.driver), plan, fleet, it.driver, group.driver, now)
@@ -317,7 +318,9 @@ spec fn expected_reason(
 ) -> Reason? {
   if proposal.fans != 0 { return none }
   if progress.expected_status(plan, fleet, proposal.driver, now) == some(:quiet) { return :quiet }
-  if has_gone_by(plan, fleet, proposal.driver, stranded, now) { return :probably_passed }
+  if expected_probably_passed(plan, fleet, proposal.driver, stranded, now) {
+    return :probably_passed
+  }
 
   asked = shown.sum(group => proposals.asked_of(group.proposals, proposal.driver))
   if asked == fleet.free_seats(proposal.driver) { return :asked_by_another_group }

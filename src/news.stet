@@ -42,14 +42,14 @@ fn Change.car_news(self, driver: Str) -> Item? {
   before = @was.cars.get(driver) else return @item(:driving, driver, "joined the convoy.")
   after = @now.cars.get(driver) else return @item(:driving, driver, "left the convoy.")
   if after.position() < before.position() {
-    return @item(:driving, driver, "took back a check-in at {@plan.place_name(before.position())}.")
+    return @item(:driving, driver, "took back a check-in at {@plan.name_at(before.position())}.")
   }
 
   // A pickup or a repair may move a car too, but has an item of its own.
   is_implied = @now.rescues.size > @was.rescues.size or @was.breakdowns.has(driver)
   if after.position() == before.position() or is_implied { return none }
   if after.position() == @plan.ground() { return @item(:good, driver, "reached the ground.") }
-  @item(:driving, driver, "checked in at {@plan.place_name(after.position())}.")
+  @item(:driving, driver, "checked in at {@plan.name_at(after.position())}.")
 }
 
 fn Change.breakdown_news(self, driver: Str) -> Item? {

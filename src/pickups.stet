@@ -47,7 +47,7 @@ export mutation decline(user: User, edit db: State, now: Now, trip_id: Text, see
       fail calls.invalid("Your car isn't being asked any more, so there's nothing to decline.")
     }
 
-    fleet.decline(user.id, stranded)
+    fleet.decline_or_call_off(user.id, stranded)
   })
 }
 
@@ -124,6 +124,6 @@ export mutation call_off(user: User, edit db: State, now: Now, trip_id: Text, se
   viewer = access.viewer_settling(db, user, trip_id, rescuer, stranded)
   changes.make(edit db, viewer, now, fleet => {
     check_promise(fleet, seen)
-    fleet.decline(rescuer, stranded)
+    fleet.decline_or_call_off(rescuer, stranded)
   })
 }

@@ -100,7 +100,8 @@ pub fn is_overdue(plan: Plan, fleet: Convoy, driver: Str, stranded: Str, now: Mo
   due(plan, fleet, driver, stranded) is some(at) and now > at + slack
 }
 
-// A car from further back is only late, since it would have checked in on the way.
+// A guess, unlike `Car.has_passed`. A car from further back is only late, since it would have
+// checked in on the way.
 pub fn has_probably_passed(
   plan: Plan,
   fleet: Convoy,
@@ -108,7 +109,7 @@ pub fn has_probably_passed(
   stranded: Str,
   now: Moment,
 ) -> Bool {
-  claim result == has_gone_by(plan, fleet, driver, stranded, now)
+  claim result == expected_probably_passed(plan, fleet, driver, stranded, now)
 
   // A driver's word is believed for ten minutes, whatever the plan says.
   claim if result and fleet.said_still_coming(driver, stranded) is some(said) { now - said > 10m }
@@ -204,7 +205,7 @@ pub spec fn should_be_overdue(
   expected_due(plan, fleet, driver, stranded) is some(at) and now.micros() - at > 10 * minute
 }
 
-pub spec fn has_gone_by(
+pub spec fn expected_probably_passed(
   plan: Plan,
   fleet: Convoy,
   driver: Str,

@@ -1,7 +1,7 @@
 // Which cars to ask for help, and for how many seats.
 import ../share/plan { Plan }
 import ./convoy { Convoy }
-import ./progress { has_gone_by }
+import ./progress { expected_probably_passed }
 
 // `fans` is how many the car is asked to take. It's 0 for a backup.
 pub data Proposal { driver: Text, fans: Int }
@@ -32,7 +32,7 @@ pub fn propose(plan: Plan, fleet: Convoy, now: Moment) -> Asking {
   }
 
   claim every appeal in result.appeals { asks_no_quiet_car(plan, fleet, now, appeal) }
-  claim every appeal in result.appeals { asks_no_car_gone_by(plan, fleet, now, appeal) }
+  claim every appeal in result.appeals { asks_no_probably_passed_car(plan, fleet, now, appeal) }
   claim every appeal in result.appeals { wastes_no_seat(plan, fleet, now, appeal, result.unasked) }
   claim every appeal in result.appeals {
     appeal.proposals.all_distinct(it => it.driver)
@@ -72,7 +72,8 @@ pub fn propose(plan: Plan, fleet: Convoy, now: Moment) -> Asking {
     prove every appeal in appeals { wastes_no_seat(plan, fleet, now, appeal, unasked) }
     prove proposals.sum(it => it.fans) == fleet.needing_ride(stranded)
       or (every it in proposals {
-        seats_of(unasked, it.driver) == 0 or has_gone_by(plan, fleet, it.driver, stranded, now)
+        seats_of(unasked, it.driver) == 0
+          or expected_probably_passed(plan, fleet, it.driver, stranded, now)
       })
 
     appeals.push(Appeal { stranded, proposals })
@@ -110,7 +111,8 @@ pub fn reasons(plan: Plan, fleet: Convoy, now: Moment, unasked: Unasked) -> Map<
 
 fn seats_of(unasked: Unasked, driver: Str) -> Int { unasked.get(driver) else 0 }
 
-// A group asks for the seats that the earlier groups haven't, in cars that haven't gone by.
+// A group asks for the seats that the earlier groups haven't, except in cars that have probably
+// passed it.
 spec fn takes_its_share(
   plan: Plan,
   fleet: Convoy,
@@ -121,7 +123,7 @@ spec fn takes_its_share(
   fills_in_turn(
     appeal.proposals,
     fleet.needing_ride(appeal.stranded),
-    driver => if has_gone_by(plan, fleet, driver, appeal.stranded, now) {
+    driver => if expected_probably_passed(plan, fleet, driver, appeal.stranded, now) {
       0
     } else {
       seats_left(plan, fleet, now, earlier, driver)
@@ -142,9 +144,14 @@ spec fn asks_no_quiet_car(plan: Plan, fleet: Convoy, now: Moment, appeal: Appeal
   every it in appeal.proposals { it.fans == 0 or not is_quiet(plan, fleet, now, it.driver) }
 }
 
-spec fn asks_no_car_gone_by(plan: Plan, fleet: Convoy, now: Moment, appeal: Appeal) -> Bool {
+spec fn asks_no_probably_passed_car(
+  plan: Plan,
+  fleet: Convoy,
+  now: Moment,
+  appeal: Appeal,
+) -> Bool {
   every it in appeal.proposals {
-    it.fans == 0 or not has_gone_by(plan, fleet, it.driver, appeal.stranded, now)
+    it.fans == 0 or not expected_probably_passed(plan, fleet, it.driver, appeal.stranded, now)
   }
 }
 
@@ -158,7 +165,8 @@ spec fn wastes_no_seat(
 ) -> Bool {
   appeal.proposals.sum(it => it.fans) == fleet.needing_ride(appeal.stranded)
     or (every it in appeal.proposals {
-      seats_of(unasked, it.driver) == 0 or has_gone_by(plan, fleet, it.driver, appeal.stranded, now)
+      seats_of(unasked, it.driver) == 0
+        or expected_probably_passed(plan, fleet, it.driver, appeal.stranded, now)
     })
 }
 
@@ -184,17 +192,17 @@ spec fn fills_in_turn(proposals: [Proposal], needed: Int, room: fn(Text) -> Int)
   fits and wastes_none and is_in_order
 }
 
-// Fills each car in turn, but leaves the seats of one that has passed for other groups.
+// Fills each car in turn, but leaves the seats of one that has probably passed for other groups.
 fn share_out(
   edit unasked: Unasked,
   drivers: [Text],
   needed: Int,
-  has_passed: fn(Text) -> Bool,
+  has_probably_passed: fn(Text) -> Bool,
 ) -> List<Proposal> {
   proved require needed >= 0 and drivers.all_distinct(driver => driver)
   proved require every driver: Text { seats_of(unasked, driver) >= 0 }
   claim result.map(it => it.driver) == drivers
-  claim fills_in_turn(result, needed, driver => if has_passed(driver) {
+  claim fills_in_turn(result, needed, driver => if has_probably_passed(driver) {
     0
   } else {
     seats_of(old unasked, driver)
@@ -213,7 +221,7 @@ fn share_out(
     }
 
     room = seats_of(unasked, driver)
-    fans = if has_passed(driver) { 0 } else { min(left, room) }
+    fans = if has_probably_passed(driver) { 0 } else { min(left, room) }
     proposals.push(Proposal { driver, fans })
     unasked[driver] = room - fans
     left -= fans
@@ -273,11 +281,12 @@ fn nearest_first(plan: Plan, fleet: Convoy, now: Moment, stranded: Str) -> List<
   // after one that it's ahead of.
   claim every later in 0..result.size {
     every earlier in 0..later {
-      later_has_gone_by = has_gone_by(plan, fleet, result[later], stranded, now)
-      if has_gone_by(plan, fleet, result[earlier], stranded, now) == later_has_gone_by {
+      later_probably_passed = expected_probably_passed(plan, fleet, result[later], stranded, now)
+      if expected_probably_passed(plan, fleet, result[earlier], stranded, now)
+          == later_probably_passed {
         position_of(fleet, result[earlier]) >= position_of(fleet, result[later])
       } else {
-        later_has_gone_by
+        later_probably_passed
       }
     }
   }
@@ -286,14 +295,14 @@ fn nearest_first(plan: Plan, fleet: Convoy, now: Moment, stranded: Str) -> List<
   claim every later in 0..result.size {
     every earlier in 0..later {
       position_of(fleet, result[earlier]) != position_of(fleet, result[later])
-        or has_gone_by(plan, fleet, result[later], stranded, now)
+        or expected_probably_passed(plan, fleet, result[later], stranded, now)
         or progress.expected_with_group(plan, fleet, result[earlier], stranded, now)
           <= progress.expected_with_group(plan, fleet, result[later], stranded, now)
     }
   }
 
-  helpers = fleet.cars.keys().filter(driver => could_help(fleet, driver, stranded))
-  helpers.sorted_by(
+  listed = fleet.cars.keys().filter(driver => could_help(fleet, driver, stranded))
+  listed.sorted_by(
     driver => (
       progress.has_probably_passed(plan, fleet, driver, stranded, now),
       -position_of(fleet, driver),

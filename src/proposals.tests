@@ -23,7 +23,7 @@ test "the nearest cars are asked first, and the rest are backups" {
   strand(edit fleet, "dana", waiting_at(2, 5, is_on_road: each(false, true)))
   expect asked(fleet) == ["near 1", "middle 2", "far 2", "at-home 0"]
 
-  fleet.decline("middle", "dana")
+  fleet.decline_or_call_off("middle", "dana")
   expect asked(fleet) == ["near 1", "far 4", "at-home 0"]
 
   fleet.accept("far", "dana", 3, today_at("10:40"))
@@ -46,7 +46,7 @@ test "a car that declined is asked again once the group has moved" {
   var fleet = Convoy()
   add_car_at(edit fleet, "sam", 0, 3)
   strand(edit fleet, "dana", waiting_at(1, 4, is_on_road: true))
-  fleet.decline("sam", "dana")
+  fleet.decline_or_call_off("sam", "dana")
   fleet.change_report("dana", waiting_at(1, 3, is_on_road: true))
   expect asked(fleet).is_empty()
   fleet.change_report("dana", waiting_at(2, 3))
@@ -151,7 +151,7 @@ test "the first group gets the nearest car, even if no other can reach the secon
 
   // These are reported at the very same moment.
   for driver in ["eve", "dana"] { strand(edit fleet, driver, waiting_at(2, 2)) }
-  fleet.decline("far", "dana")
+  fleet.decline_or_call_off("far", "dana")
   expect asked(fleet, stranded: "eve") == ["near 2", "far 0"] and asked(fleet) == ["near 0"]
 
   // A group keeps its turn when it moves, and loses it when its car is repaired.

@@ -13,8 +13,7 @@ pub fn figure(tab: BrowserTab, label: Str) -> Text {
 
 // The stop that the check-in form has chosen.
 pub fn next_stop(tab: BrowserTab) -> Text {
-  sample_plan()
-    .place_name(tab.value("Which stop are you at?").to_int() else panic("none is chosen"))
+  sample_plan().name_at(tab.value("Which stop are you at?").to_int() else panic("none is chosen"))
 }
 
 // The newest lines of the log, newest first.

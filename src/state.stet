@@ -115,7 +115,7 @@ pub State is saved_state.Stored {
     kept_route = tx.keeps_rule("a stop that a car has reached keeps its place", keeps_route)
     proved require kept_route
 
-    // Otherwise the board would name a place that isn't there, and nobody could open it.
+    // Otherwise the board would name a stop that isn't there, and nobody could open it.
     is_on_route = convoys.all_changes(before.convoys, (trip_id, _, new_row) => {
       fleet = new_row?.read(private_rows.read_as(trip_id)) else return true
       trips.get(trip_id) is some(trip) and fleet.stops_in_use(trip.plan) <= trip.plan.ground()

@@ -90,11 +90,11 @@ test "only a car's own driver promises its seats" {
 test "only the two drivers or an organizer confirm a pickup or call it off" {
   expect allowed_to(fleet => fleet.confirm_aboard(sample_plan(), "sam", "dana", 2, later()))
     == "dana sam olive"
-  expect allowed_to(fleet => fleet.decline("sam", "dana")) == "dana sam olive"
+  expect allowed_to(fleet => fleet.decline_or_call_off("sam", "dana")) == "dana sam olive"
 }
 
 test "only the two drivers or an organizer stop a car from being proposed" {
-  expect allowed_to(fleet => fleet.decline("raj", "dana")) == "dana raj olive"
+  expect allowed_to(fleet => fleet.decline_or_call_off("raj", "dana")) == "dana raj olive"
 }
 
 test "only its driver or an organizer says that a car is still coming" {

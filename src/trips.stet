@@ -70,7 +70,7 @@ export mutation update(
   in_use = access.viewer(db, user, id).convoy(db).stops_in_use(trip.plan)
   if not plan.keeps_stops(trip.plan, in_use) {
     fail calls.invalid(
-      "The convoy is using the route as far as {trip.plan.place_name(in_use)}. You can rename those stops, but only add, move or remove later ones."
+      "The convoy is using the route as far as {trip.plan.name_at(in_use)}. You can rename those stops, but only add, move or remove later ones."
     )
   }
 

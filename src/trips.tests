@@ -68,7 +68,7 @@ test "an organizer lists the stops, and puts them in order" with test_tabs {
     tab.click("Create the board")
 
     saved = copy admin.send(Server.trips.list())[0].plan
-    expect saved.places() == ["The Crown", "Keele", "Forton", "Holker Street"]
+    expect saved.names_by_position() == ["The Crown", "Keele", "Forton", "Holker Street"]
     expect saved.stops.map(stop => Int(stop.minutes)) == [25, 30, 50]
   })
 }

@@ -84,7 +84,7 @@ pub view CheckInForm(trip: ShownTrip, car: ShownCar, seen: Seen<Standing>) {
       "Which stop are you at?"
       <select class="large" value={edit @position}>
         for ahead in car.standing.position + 1..=trip.plan.ground() key ahead {
-          <option value={ahead}>{trip.plan.place_name(ahead)}</option>
+          <option value={ahead}>{trip.plan.name_at(ahead)}</option>
         }
       </select>
     </label>

@@ -9,7 +9,7 @@ import ../../src/cars
 import ../../src/trips { ShownTrip }
 import ./breakdown_forms { ReportDialog }
 import ./car_forms { CheckInForm, DetailsDialog }
-import ./car_parts { StatusBadge, last_seen }
+import ./car_parts { StatusBadge, describe_latest_check_in }
 
 pub view CarPanel(trip: ShownTrip, car: ShownCar) {
   // Someone else's check-in moves the form on to the next stop, so a press is then stopped once.
@@ -28,7 +28,7 @@ pub view CarPanel(trip: ShownTrip, car: ShownCar) {
       <CarMenu trip_id={trip.id} car={car}/>
     </div>
     <div class="row">
-      <p class="last-seen">{last_seen(trip.plan, car)}</p>
+      <p>{describe_latest_check_in(trip.plan, car)}</p>
       if car.can_undo {
         <button
           class="link"

@@ -49,9 +49,9 @@ pub view CallLink(car: ShownCar) {
   }
 }
 
-pub fn last_seen(plan: Plan, car: ShownCar) -> Text {
+pub fn describe_latest_check_in(plan: Plan, car: ShownCar) -> Text {
   latest = car.check_ins.last() else return "No check-in yet"
-  "Checked in at {plan.place_name(latest.position)}, {locale.moment_time(latest.at)}"
+  "Checked in at {plan.name_at(latest.position)}, {locale.moment_time(latest.at)}"
 }
 
 pub fn free_seats(count: Int) -> Text {

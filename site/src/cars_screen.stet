@@ -78,14 +78,14 @@ fn sheet_row(car: ShownCar) -> SheetRow {
   }
 }
 
-// A place's column is named for its position.
+// A stop's column is named for its position.
 fn sheet_columns(plan: Plan, has_buttons: Bool) -> List<Column> {
   var columns: List<Column> = [
     data_table.column("name", "Driver"),
     data_table.column("status", "Status", cell_class: "card-top"),
   ]
-  for position, place in plan.places() {
-    columns.push(data_table.column("{position}", place, has_data: false))
+  for position, name in plan.names_by_position() {
+    columns.push(data_table.column("{position}", name, has_data: false))
   }
 
   columns.push(data_table.column("passengers", "Passengers"))

@@ -10,7 +10,7 @@ import ../../src/pickups
 import ../../src/proposals { Reason }
 import ../../src/trips { ShownTrip }
 import ./car_parts {
-  CallLink, ExpectedTimes, StatusBadge, car_of, free_seats, is_fetching, last_seen,
+  CallLink, ExpectedTimes, StatusBadge, car_of, free_seats, is_fetching, describe_latest_check_in,
 }
 import ./layout { Buttons }
 import ./stepper { Stepper }
@@ -55,7 +55,7 @@ view PromiseRow(trip: ShownTrip, group: Group, car: ShownCar, shown: ShownPromis
   <li>
     <div class="about">
       <strong>"{car.name} is fetching {shown.promise.fans}"</strong>
-      <small>"{car.details.description} · {last_seen(trip.plan, car)}"</small>
+      <small>"{car.details.description} · {describe_latest_check_in(trip.plan, car)}"</small>
       if shown.times is some(times) { <ExpectedTimes times={times}/> }
     </div>
     <div class="badges">
@@ -118,7 +118,9 @@ pub view Proposals(trip: ShownTrip, board: Board, group: Group) {
           <li>
             <div class="about">
               <strong>"{car.name} · {distance(trip.plan, car, group.report.spot)}"</strong>
-              <small>"{last_seen(trip.plan, car)} · {free_seats(car.free_seats)}"</small>
+              <small>
+                "{describe_latest_check_in(trip.plan, car)} · {free_seats(car.free_seats)}"
+              </small>
               if group.times.get(car.driver) is some(times) { <ExpectedTimes times={times}/> }
               if group.backups.get(proposal.driver) is some(reason) {
                 <small class="reason">{explain(reason)}</small>

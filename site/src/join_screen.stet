@@ -13,7 +13,7 @@ view JoinScreen(code: Text) at "/join/{code}" in Shell {
     <Scoreboard plan={@plan} is_over={@invitation.is_over}/>
     <div class="card stack">
       <h2>"The road"</h2>
-      <p>{@plan.places().join(" → ")}</p>
+      <p>{@plan.names_by_position().join(" → ")}</p>
       if @invitation.is_over and not @invitation.has_joined {
         <p class="alert">"It's too late to join this trip."</p>
       } else {

@@ -1,4 +1,4 @@
-// The route, drawn as a road, with each car at the last place where it checked in.
+// The route, drawn as a road, with each car at the last stop where it checked in.
 import icons { Icon }
 import locale
 import widgets/relative_time { RelativeTime }
@@ -20,7 +20,7 @@ pub view Road(plan: Plan, board: Board) {
         <CarList plan={plan} cars={@at_home}/>
       </li>
     }
-    for position, name in plan.places() key position {
+    for position, name in plan.names_by_position() key position {
       <li class="place" class.ground={position == plan.ground()}>
         <span class="marker">
           if position == 0 {

@@ -50,7 +50,7 @@ view Ticket(trip: ShownTrip) {
       </div>
       <div class="details">
         <h3>{@plan.opponent}</h3>
-        <p class="route muted">"{@plan.meeting_point} to {@plan.place_name(@plan.ground())}"</p>
+        <p class="route muted">"{@plan.meeting_point} to {@plan.name_at(@plan.ground())}"</p>
         if trip.fans_waiting > 0 and not trip.is_over {
           <span class="badge danger">"{trip.fans_waiting} stranded"</span>
         }

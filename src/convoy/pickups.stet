@@ -122,8 +122,9 @@ fn check_room(fans: Int, free_seats: Int, needing_ride: Int) {
   }
 }
 
-// Ends any promise between the two, and stops that car from being proposed to that group.
-pub fn Convoy.decline(edit self, rescuer: Str, stranded: Str) {
+// For both "Can't help" and "Call off". It ends any promise between the two, and stops that car
+// from being proposed to that group.
+pub fn Convoy.decline_or_call_off(edit self, rescuer: Str, stranded: Str) {
   claim succeeds == (old @breakdowns).has(stranded)
   claim keeps_other_promises(old self, self, rescuer, stranded)
   claim @pickups == (old @pickups).filter(it => it.rescuer != rescuer or it.stranded != stranded)
