@@ -7,8 +7,8 @@ import ../../src/groups { Group }
 import ../../src/trips { ShownTrip }
 import ./breakdown_forms { NoticeDialog, ResumeDialog, UpdateDialog }
 import ./car_parts { CallLink, car_of }
-import ./helpers { Promises, Proposals, Rescues }
 import ./offer { Offer }
+import ./rescuers { Promises, Proposals, Rescues }
 
 pub view GroupCard(trip: ShownTrip, board: Board, group: Group) {
   live car = car_of(board, group.driver)
@@ -41,6 +41,7 @@ pub view GroupCard(trip: ShownTrip, board: Board, group: Group) {
       <Promises key={group.request.breakdown_id} trip={trip} board={board} group={group}/>
       if not trip.is_over {
         <Proposals trip={trip} board={board} group={group}/>
+        <TaxiAdvice group={group}/>
       }
       <Rescues group={group}/>
       if @car.may_act { <GroupButtons trip={trip} car={@car} group={group}/> }
@@ -88,6 +89,19 @@ view Tally(group: Group) {
       <span class="needy" title="Needs a ride"><Icon name={icons.user}/></span>
     }
   </div>
+}
+
+view TaxiAdvice(group: Group) {
+  if group.without_seat > 0 {
+    <p class="alert warning">
+      "No seat is being offered for {group.without_seat} of them. Think about a taxi, or ring round."
+    </p>
+  }
+  if group.missing_kickoff > 0 {
+    <p class="alert danger">
+      "By these times, {group.missing_kickoff} of them would miss kickoff. Think about a taxi."
+    </p>
+  }
 }
 
 type GroupDialog = update | resume | confirm_instead

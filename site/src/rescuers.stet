@@ -20,7 +20,7 @@ pub view Promises(trip: ShownTrip, board: Board, group: Group) {
   if not group.promises.is_empty() {
     <div>
       <h4>"On their way"</h4>
-      <ul class="helpers promises">
+      <ul class="rescuers promises">
         for shown in group.promises key shown.promise.rescuer {
           <PromiseRow
             key={shown.promise.rescuer}
@@ -112,7 +112,7 @@ pub view Proposals(trip: ShownTrip, board: Board, group: Group) {
   if not group.proposals.is_empty() {
     <div>
       <h4>"Cars that could help, nearest first"</h4>
-      <ol class="helpers proposals">
+      <ol class="rescuers proposals">
         for proposal in group.proposals key proposal.driver {
           car = car_of(board, proposal.driver)
           <li>
@@ -148,16 +148,6 @@ pub view Proposals(trip: ShownTrip, board: Board, group: Group) {
   if not group.declined.is_empty() {
     <p class="muted declined">"Not being asked again: {locale.list(group.declined)}."</p>
   }
-  if group.without_seat > 0 {
-    <p class="alert warning">
-      "No seat is being offered for {group.without_seat} of them. Think about a taxi, or ring round."
-    </p>
-  }
-  if group.missing_kickoff > 0 {
-    <p class="alert danger">
-      "By these times, {group.missing_kickoff} of them would miss kickoff. Think about a taxi."
-    </p>
-  }
 }
 
 table explain(reason: Reason) -> Str {
@@ -182,7 +172,7 @@ pub view Rescues(group: Group) {
   if not group.rescues.is_empty() {
     <div>
       <h4>"Safely aboard"</h4>
-      <ul class="helpers rescues">
+      <ul class="rescuers rescues">
         for i, rescue in group.rescues key i {
           <li>
             <strong class="about">"{rescue.fans} with {rescue.name}"</strong>
