@@ -6,7 +6,7 @@ import ./account
 import ./convoy { Convoy }
 import ./pickups { Promise, Request }
 import ./progress { Times, are_right_times, expected_probably_passed }
-import ./proposals { Appeal, Proposal, Reason }
+import ./proposals { Appeal, Proposal, Reason, Unasked }
 import ./state { State }
 
 pub data ShownPromise { promise: Promise, may_settle: Bool, times: Times? }
@@ -96,8 +96,7 @@ pub fn list(db: State, viewer: Viewer, fleet: Convoy, now: Moment) -> List<Group
   }
 
   asking = proposals.propose(viewer.plan, fleet, now)
-  reasons = proposals.reasons(viewer.plan, fleet, now, asking.unasked)
-  shown = asking.appeals.map(appeal => show(db, viewer, fleet, appeal, reasons, now))
+  shown = asking.appeals.map(appeal => show(db, viewer, fleet, appeal, asking.unasked, now))
   prove every driver: Text {
     shown.sum(group => proposals.asked_of(group.proposals, driver))
       == asking.appeals.sum(appeal => proposals.asked_of(appeal.proposals, driver))
@@ -111,7 +110,7 @@ fn show(
   viewer: Viewer,
   fleet: Convoy,
   appeal: Appeal,
-  reasons: Map<Text, Reason>,
+  unasked: Unasked,
   now: Moment,
 ) -> Group {
   proved require appeal.proposals.all_distinct(it => it.driver)
@@ -120,11 +119,11 @@ fn show(
   claim if succeeds { leaves_choices_open(result, viewer, fleet, now) }
   claim if succeeds {
     every it in appeal.proposals {
-      has_probably_passed =
-        expected_probably_passed(viewer.plan, fleet, it.driver, appeal.stranded, now)
       result.backups.get(it.driver)
         == if it.fans == 0 {
-          reasons.get(it.driver).map(other => first_reason(other, has_probably_passed))
+          some(
+            proposals.backup_reason(viewer.plan, fleet, now, unasked, it.driver, appeal.stranded)
+          )
         } else {
           none
         }
@@ -166,11 +165,7 @@ fn show(
       + appeal.proposals.sum(it => if times.get(it.driver)?.is_late == true { it.fans } else { 0 }),
     may_take: if can_help { min(needing_ride, fleet.free_seats(viewer.user_id)) } else { 0 },
     proposals: appeal.proposals,
-    backups: backups_among(
-      appeal.proposals,
-      reasons,
-      rescuer => progress.has_probably_passed(viewer.plan, fleet, rescuer, driver, now),
-    ),
+    backups: backups_among(viewer.plan, fleet, appeal, unasked, now),
     overdue: fleet.cars.keys().filter(rescuer => {
       is_open
         and fleet.can_reach(rescuer, driver)
@@ -190,32 +185,30 @@ fn show(
 }
 
 fn backups_among(
-  proposed: [Proposal],
-  reasons: Map<Text, Reason>,
-  has_probably_passed: fn(Text) -> Bool,
+  plan: Plan,
+  fleet: Convoy,
+  appeal: Appeal,
+  unasked: Unasked,
+  now: Moment,
 ) -> Map<Text, Reason> {
   claim every driver: Text {
-    is_backup = proposed.any(it => it.driver == driver and it.fans == 0)
     result.get(driver)
-      == if is_backup {
-        reasons.get(driver).map(other => first_reason(other, has_probably_passed(driver)))
+      == if appeal.proposals.any(it => it.driver == driver and it.fans == 0) {
+        some(proposals.backup_reason(plan, fleet, now, unasked, driver, appeal.stranded))
       } else {
         none
       }
   }
 
   var backups = Map<Text, Reason>()
-  for it in proposed {
-    if it.fans == 0 and reasons.get(it.driver) is some(reason) {
-      backups[it.driver] = first_reason(reason, has_probably_passed(it.driver))
+  for it in appeal.proposals {
+    if it.fans == 0 {
+      backups[it.driver] =
+        proposals.backup_reason(plan, fleet, now, unasked, it.driver, appeal.stranded)
     }
   }
 
   backups
-}
-
-fn first_reason(other: Reason, has_probably_passed: Bool) -> Reason {
-  if has_probably_passed and other is not :quiet { :probably_passed } else { other }
 }
 
 fn times_among(

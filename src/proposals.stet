@@ -233,27 +233,18 @@ fn tie_break(fleet: Convoy, driver: Str, stranded: Str) -> (Bool, Int) {
 
 pub type Reason = quiet | probably_passed | asked_by_another_group | nearer_cars_are_enough
 
-// By driver, why each car is a backup for any group that lists it and asks it for nothing, unless
-// it has probably passed them.
-pub fn reasons(plan: Plan, fleet: Convoy, now: Moment, unasked: Unasked) -> Map<Text, Reason> {
-  claim every driver, _ in fleet.cars {
-    result.get(driver) is some(reason)
-      and reason is not :probably_passed
-      and (reason is :quiet) == is_quiet(plan, fleet, now, driver)
-      and (reason is :quiet
-        or (reason is :nearer_cars_are_enough) == (seats_of(unasked, driver) != 0))
-  }
-
-  var found = Map<Text, Reason>()
-  for driver, _ in fleet.cars {
-    found[driver] = if progress.status(plan, fleet, driver, now) is :quiet {
-      :quiet
-    } else if seats_of(unasked, driver) == 0 {
-      :asked_by_another_group
-    } else {
-      :nearer_cars_are_enough
-    }
-  }
-
-  found
+// Why a car that's listed for this group is asked for no seats. `unasked` is what's left once every
+// group has been served.
+pub fn backup_reason(
+  plan: Plan,
+  fleet: Convoy,
+  now: Moment,
+  unasked: Unasked,
+  driver: Str,
+  stranded: Str,
+) -> Reason {
+  if progress.status(plan, fleet, driver, now) is :quiet { return :quiet }
+  if progress.has_probably_passed(plan, fleet, driver, stranded, now) { return :probably_passed }
+  if seats_of(unasked, driver) == 0 { return :asked_by_another_group }
+  :nearer_cars_are_enough
 }
