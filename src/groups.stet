@@ -141,19 +141,8 @@ fn show(
   driver = appeal.stranded
   breakdown = fleet.breakdown(driver)
   needing_ride = fleet.needing_ride(driver)
-  is_open = not viewer.plan.is_over(now)
-  can_help =
-    is_open and fleet.can_reach(viewer.user_id, driver) and not fleet.must_check_in(viewer.user_id)
-  promises = promises_to(fleet, driver).map(promise => ShownPromise {
-    promise,
-    may_settle: is_open and viewer.may_settle(promise.rescuer, driver),
-    times: progress.times(viewer.plan, fleet, promise.rescuer, driver, now),
-  })
-
-  // A driver who isn't being asked may still want to know how long it would take.
-  var wanting_times = appeal.proposals.map(proposal => proposal.driver)
-  if can_help { wanting_times.push(viewer.user_id) }
-  times = times_among(viewer.plan, fleet, wanting_times, driver, now)
+  promises = show_promises(viewer, fleet, driver, now)
+  times = times_among(viewer.plan, fleet, wanting_times(viewer, fleet, appeal, now), driver, now)
   Group {
     driver,
     request: pickups.request_of(fleet, driver),
@@ -161,27 +150,35 @@ fn show(
     reported_at: breakdown.reported_at,
     needing_ride,
     without_seat: needing_ride - appeal.proposals.sum(proposal => proposal.fans),
-    missing_kickoff: promises.sum(it => if it.times?.is_late == true { it.promise.fans } else { 0 })
-      + appeal.proposals.sum(it => if times.get(it.driver)?.is_late == true { it.fans } else { 0 }),
-    may_take: if can_help { min(needing_ride, fleet.free_seats(viewer.user_id)) } else { 0 },
+    missing_kickoff: fans_in_late_cars(promises, appeal.proposals, times),
+    may_take: most_to_take(viewer, fleet, driver, now),
     proposals: appeal.proposals,
     backups: backups_among(viewer.plan, fleet, appeal, unasked, now),
-    overdue: fleet.cars.keys().filter(rescuer => {
-      is_open
-        and fleet.can_reach(rescuer, driver)
-        and progress.is_overdue(viewer.plan, fleet, rescuer, driver, now)
-    }),
+    overdue: overdue_drivers(viewer.plan, fleet, driver, now),
     times,
     declined: breakdown.declined.map(id => account.name_of(db, id)),
     promises,
-    rescues: fleet.rescues
-      .filter(rescue => rescue.breakdown_id == breakdown.id)
-      .map(rescue => ShownRescue {
-        name: account.name_of(db, rescue.rescuer),
-        fans: rescue.fans,
-        at: rescue.at,
-      }),
+    rescues: show_rescues(db, fleet, breakdown.id),
   }
+}
+
+fn show_promises(viewer: Viewer, fleet: Convoy, stranded: Str, now: Moment) -> List<ShownPromise> {
+  fleet.cars.keys()
+    .map(rescuer => pickups.promise_of(fleet, rescuer, stranded))
+    .filter(promise => promise.fans > 0)
+    .map(promise => ShownPromise {
+      promise,
+      may_settle: not viewer.plan.is_over(now) and viewer.may_settle(promise.rescuer, stranded),
+      times: progress.times(viewer.plan, fleet, promise.rescuer, stranded, now),
+    })
+}
+
+fn show_rescues(db: State, fleet: Convoy, breakdown_id: Str) -> List<ShownRescue> {
+  fleet.rescues.filter(rescue => rescue.breakdown_id == breakdown_id).map(rescue => ShownRescue {
+    name: account.name_of(db, rescue.rescuer),
+    fans: rescue.fans,
+    at: rescue.at,
+  })
 }
 
 fn backups_among(
@@ -211,6 +208,29 @@ fn backups_among(
   backups
 }
 
+// ## The viewer's offer
+
+fn can_come(viewer: Viewer, fleet: Convoy, stranded: Str, now: Moment) -> Bool {
+  not viewer.plan.is_over(now)
+    and fleet.can_reach(viewer.user_id, stranded)
+    and not fleet.must_check_in(viewer.user_id)
+}
+
+fn most_to_take(viewer: Viewer, fleet: Convoy, stranded: Str, now: Moment) -> Int {
+  if not can_come(viewer, fleet, stranded, now) { return 0 }
+  min(fleet.needing_ride(stranded), fleet.free_seats(viewer.user_id))
+}
+
+// ## Times
+
+// The listed cars, and the viewer's. A driver who isn't being asked may still want to know how long
+// it would take.
+fn wanting_times(viewer: Viewer, fleet: Convoy, appeal: Appeal, now: Moment) -> List<Text> {
+  var drivers = appeal.proposals.map(proposal => proposal.driver)
+  if can_come(viewer, fleet, appeal.stranded, now) { drivers.push(viewer.user_id) }
+  drivers
+}
+
 fn times_among(
   plan: Plan,
   fleet: Convoy,
@@ -235,11 +255,23 @@ fn times_among(
   found
 }
 
-fn promises_to(fleet: Convoy, stranded: Str) -> List<Promise> {
-  fleet.cars.keys()
-    .map(rescuer => pickups.promise_of(fleet, rescuer, stranded))
-    .filter(promise => promise.fans > 0)
+fn overdue_drivers(plan: Plan, fleet: Convoy, stranded: Str, now: Moment) -> List<Text> {
+  if plan.is_over(now) { return [] }
+  fleet.cars.keys().filter(rescuer => {
+    fleet.can_reach(rescuer, stranded) and progress.is_overdue(plan, fleet, rescuer, stranded, now)
+  })
 }
+
+fn fans_in_late_cars(
+  promises: [ShownPromise],
+  proposed: [Proposal],
+  times: Map<Text, Times>,
+) -> Int {
+  promises.sum(it => if it.times?.is_late == true { it.promise.fans } else { 0 })
+    + proposed.sum(it => if times.get(it.driver)?.is_late == true { it.fans } else { 0 })
+}
+
+// ## The words in which the claims say what's shown
 
 // Each stranded group is on the board once.
 pub spec fn shows_every_group(shown: [Group], plan: Plan, fleet: Convoy, now: Moment) -> Bool {
