@@ -9,10 +9,8 @@ pub fn Spot.is_beyond(self, other: Spot) -> Bool {
   (@position, @is_on_road) > (other.position, other.is_on_road)
 }
 
-// The position of the stop that's here, or else the next one.
-pub fn Spot.stop_ahead(self) -> Int {
-  if @is_on_road { @position + 1 } else { @position }
-}
+// The position of the first stop beyond it.
+pub fn Spot.next_stop(self) -> Int { @position + 1 }
 
 // The drive from a stop to a place on the road after it.
 pub type MinutesPast = Int
@@ -48,7 +46,7 @@ pub type Fans = Int where 1 <= it <= 60, "Enter a number from 1 to 60."
 // Words that can follow "waiting", such as "at Tebay".
 pub fn Spot.describe(self, plan: Plan) -> Text {
   here = plan.name_at(@position)
-  if @is_on_road { "between {here} and {plan.name_at(@position + 1)}" } else { "at {here}" }
+  if @is_on_road { "between {here} and {plan.name_at(@next_stop())}" } else { "at {here}" }
 }
 
 // The same for a group, with its minutes if it gave them.

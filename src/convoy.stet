@@ -176,9 +176,22 @@ pub fn Convoy.said_still_coming(self, rescuer: Str, stranded: Str) -> Moment? {
   (try @breakdowns.get(stranded)).still_coming.get(rescuer)
 }
 
-// How many of the route's stops its positions depend on. A breakdown needs the stop after it too,
-// and so does a car that was seen on the road.
-pub fn Convoy.stops_in_use(self, plan: Plan) -> Int {
+// ## The route
+
+// Whether the route has the stop of every check-in, and the stop after every breakdown.
+pub fn Convoy.is_on_route(self, plan: Plan) -> Bool {
+  claim result
+    == ((every _, car in @cars {
+      every check_in in car.check_ins { check_in.position <= plan.ground() }
+    }) and (every _, breakdown in @breakdowns { breakdown.report.spot.position < plan.ground() }))
+
+  @cars.all((_, car) => car.position() <= plan.ground())
+    and @breakdowns.all((_, breakdown) => breakdown.report.spot.next_stop() <= plan.ground())
+}
+
+// How many of the route's stops have to keep their places: each that a car has reached, and the
+// next after a breakdown, or after a car that was last seen on the road.
+pub fn Convoy.stops_held(self, plan: Plan) -> Int {
   claim result >= 0
   claim every _, car in @cars {
     every check_in in car.check_ins { check_in.position <= result }
@@ -193,15 +206,25 @@ pub fn Convoy.stops_in_use(self, plan: Plan) -> Int {
     }
   }
 
-  // An older trip's route may have been cut short behind such a car, which mustn't put it off it.
-  claim result <= plan.ground()
-    or (any _, car in @cars { car.position() > plan.ground() })
-    or (any _, breakdown in @breakdowns { breakdown.report.spot.position >= plan.ground() })
+  // It doesn't hold a stop that the route doesn't have.
+  claim if @is_on_route(plan) { result <= plan.ground() }
 
-  reached = @cars.values().map(car => car.position()).max() else 0
-  ahead = @breakdowns.values().map(breakdown => breakdown.report.spot.position + 1).max() else 0
-  seen = @cars.values().map(car => car.sighting?.spot.stop_ahead() else 0).max() else 0
-  max(0, max(max(reached, ahead), min(seen, plan.ground())))
+  var held = 0
+  for _, breakdown in @breakdowns { held = max(held, breakdown.report.spot.next_stop()) }
+  for _, car in @cars {
+    held = max(held, car.position())
+    if car.sighting is some(seen) { held = max(held, seen.last_stop_held(plan)) }
+  }
+
+  held
+}
+
+fn Sighting.last_stop_held(self, plan: Plan) -> Int {
+  // An older trip's route may have been cut short behind a car on the road. That car counts as at
+  // the ground, and there's no next stop for it to hold.
+  if @spot.position >= plan.ground() { return plan.ground() }
+
+  if @spot.is_on_road { @spot.next_stop() } else { @spot.position }
 }
 
 // ## Counting seats

@@ -109,7 +109,7 @@ pub State is saved_state.Stored {
       (some(was), some(now)) = (old_trip, new_trip) else return true
       if now.plan == was.plan { return true }
       fleet = convoys.get(trip_id)?.read(private_rows.read_as(trip_id)) else return false
-      now.plan.keeps_stops(was.plan, fleet.stops_in_use(was.plan))
+      now.plan.keeps_stops(was.plan, fleet.stops_held(was.plan))
     })
 
     kept_route = tx.keeps_rule("a stop that a car has reached keeps its place", keeps_route)
@@ -118,7 +118,7 @@ pub State is saved_state.Stored {
     // Otherwise the board would name a stop that isn't there, and nobody could open it.
     is_on_route = convoys.all_changes(before.convoys, (trip_id, _, new_row) => {
       fleet = new_row?.read(private_rows.read_as(trip_id)) else return true
-      trips.get(trip_id) is some(trip) and fleet.stops_in_use(trip.plan) <= trip.plan.ground()
+      trips.get(trip_id) is some(trip) and fleet.is_on_route(trip.plan)
     })
 
     tx.guard_rule("a convoy stays on its trip's route", is_on_route)

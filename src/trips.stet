@@ -67,10 +67,10 @@ export mutation update(
   plan = change.over(trip.plan)
   if plan.kickoff != trip.plan.kickoff { check_kickoff(plan, now) }
 
-  in_use = access.viewer(db, user, id).convoy(db).stops_in_use(trip.plan)
-  if not plan.keeps_stops(trip.plan, in_use) {
+  held = access.viewer(db, user, id).convoy(db).stops_held(trip.plan)
+  if not plan.keeps_stops(trip.plan, held) {
     fail calls.invalid(
-      "The convoy is using the route as far as {trip.plan.name_at(in_use)}. You can rename those stops, but only add, move or remove later ones."
+      "The convoy is using the route as far as {trip.plan.name_at(held)}. You can rename those stops, but only add, move or remove later ones."
     )
   }
 
