@@ -71,8 +71,9 @@ pub fn list(db: State, viewer: Viewer, fleet: Convoy, now: Moment) -> List<Group
   claim if succeeds {
     every group in result {
       every proposal in group.proposals {
-        group.backups.get(proposal.driver)
-          == expected_reason(result, viewer.plan, fleet, now, group.driver, proposal)
+        asked = result.sum(it => proposals.asked_of(it.proposals, proposal.driver))
+        spare = fleet.free_seats(proposal.driver) - asked
+        has_right_reason(group, proposal, spare, viewer.plan, fleet, now)
       }
     }
   }
@@ -119,14 +120,7 @@ fn show(
   claim if succeeds { leaves_choices_open(result, viewer, fleet, now) }
   claim if succeeds {
     every it in appeal.proposals {
-      result.backups.get(it.driver)
-        == if it.fans == 0 {
-          some(
-            proposals.backup_reason(viewer.plan, fleet, now, unasked, it.driver, appeal.stranded)
-          )
-        } else {
-          none
-        }
+      has_right_reason(result, it, unasked.get(it.driver) else 0, viewer.plan, fleet, now)
     }
   }
 
@@ -153,7 +147,7 @@ fn show(
     missing_kickoff: fans_in_late_cars(promises, appeal.proposals, times),
     may_take: most_to_take(viewer, fleet, driver, now),
     proposals: appeal.proposals,
-    backups: backups_among(viewer.plan, fleet, appeal, unasked, now),
+    backups: proposals.backups(viewer.plan, fleet, now, unasked, appeal),
     overdue: overdue_drivers(viewer.plan, fleet, driver, now),
     times,
     declined: breakdown.declined.map(id => account.name_of(db, id)),
@@ -179,33 +173,6 @@ fn show_rescues(db: State, fleet: Convoy, breakdown_id: Str) -> List<ShownRescue
     fans: rescue.fans,
     at: rescue.at,
   })
-}
-
-fn backups_among(
-  plan: Plan,
-  fleet: Convoy,
-  appeal: Appeal,
-  unasked: Unasked,
-  now: Moment,
-) -> Map<Text, Reason> {
-  claim every driver: Text {
-    result.get(driver)
-      == if appeal.proposals.any(it => it.driver == driver and it.fans == 0) {
-        some(proposals.backup_reason(plan, fleet, now, unasked, driver, appeal.stranded))
-      } else {
-        none
-      }
-  }
-
-  var backups = Map<Text, Reason>()
-  for it in appeal.proposals {
-    if it.fans == 0 {
-      backups[it.driver] =
-        proposals.backup_reason(plan, fleet, now, unasked, it.driver, appeal.stranded)
-    }
-  }
-
-  backups
 }
 
 // ## The viewer's offer
@@ -333,21 +300,16 @@ spec fn leaves_choices_open(group: Group, viewer: Viewer, fleet: Convoy, now: Mo
     })
 }
 
-spec fn expected_reason(
-  shown: [Group],
+// Only a backup has a reason.
+spec fn has_right_reason(
+  group: Group,
+  proposal: Proposal,
+  spare: Int,
   plan: Plan,
   fleet: Convoy,
   now: Moment,
-  stranded: Str,
-  proposal: Proposal,
-) -> Reason? {
-  if proposal.fans != 0 { return none }
-  if progress.expected_status(plan, fleet, proposal.driver, now) == some(:quiet) { return :quiet }
-  if expected_probably_passed(plan, fleet, proposal.driver, stranded, now) {
-    return :probably_passed
-  }
-
-  asked = shown.sum(group => proposals.asked_of(group.proposals, proposal.driver))
-  if asked == fleet.free_seats(proposal.driver) { return :asked_by_another_group }
-  :nearer_cars_are_enough
+) -> Bool {
+  reason = group.backups.get(proposal.driver)
+  if proposal.fans != 0 { return reason is none }
+  reason == proposals.expected_reason(plan, fleet, now, proposal.driver, group.driver, spare)
 }

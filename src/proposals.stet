@@ -231,11 +231,39 @@ fn tie_break(fleet: Convoy, driver: Str, stranded: Str) -> (Bool, Int) {
   (is_at_stop, if is_with_group { -latest.at.ms() } else { latest.at.ms() })
 }
 
+// ## Why a car is a backup
+
 pub type Reason = quiet | probably_passed | asked_by_another_group | nearer_cars_are_enough
 
-// Why a car that's listed for this group is asked for no seats. `unasked` is what's left once every
-// group has been served.
-pub fn backup_reason(
+// By driver, the reason for each of a group's cars that's asked for no seats. `unasked` is what's
+// left once every group has been served.
+pub fn backups(
+  plan: Plan,
+  fleet: Convoy,
+  now: Moment,
+  unasked: Unasked,
+  appeal: Appeal,
+) -> Map<Text, Reason> {
+  claim every driver: Text {
+    result.get(driver)
+      == if appeal.proposals.any(it => it.driver == driver and it.fans == 0) {
+        some(expected_reason(plan, fleet, now, driver, appeal.stranded, seats_of(unasked, driver)))
+      } else {
+        none
+      }
+  }
+
+  var found = Map<Text, Reason>()
+  for it in appeal.proposals {
+    if it.fans == 0 {
+      found[it.driver] = backup_reason(plan, fleet, now, unasked, it.driver, appeal.stranded)
+    }
+  }
+
+  found
+}
+
+fn backup_reason(
   plan: Plan,
   fleet: Convoy,
   now: Moment,

@@ -94,3 +94,18 @@ spec fn wastes_no_seat(
         or expected_probably_passed(plan, fleet, it.driver, appeal.stranded, now)
     })
 }
+
+// The rule in NOTES.md, written apart from `backup_reason`. `spare` is how many of the car's free
+// seats no group has asked for.
+pub spec fn expected_reason(
+  plan: Plan,
+  fleet: Convoy,
+  now: Moment,
+  driver: Str,
+  stranded: Str,
+  spare: Int,
+) -> Reason {
+  if is_quiet(plan, fleet, now, driver) { return :quiet }
+  if expected_probably_passed(plan, fleet, driver, stranded, now) { return :probably_passed }
+  if spare == 0 { :asked_by_another_group } else { :nearer_cars_are_enough }
+}
