@@ -146,23 +146,12 @@ fn in_board_order(fleet: Convoy) -> List<Text> {
 
 // The cars to list for a stranded driver's group, whether or not they're asked for seats.
 fn nearest_first(plan: Plan, fleet: Convoy, now: Moment, stranded: Str) -> List<Text> {
-  // A car that has checked in beyond the breakdown is never proposed.
+  // A car that has checked in beyond the breakdown is never proposed. The next claim covers this,
+  // but it stays because it's the brief's own sentence.
   claim every driver in result {
     fleet.cars.get(driver) is some(car)
       and fleet.breakdowns.get(stranded) is some(breakdown)
       and (every check_in in car.check_ins { check_in.position <= breakdown.report.spot.position })
-  }
-
-  // Nor is one whose latest pickup or repair was beyond it.
-  claim every driver in result {
-    fleet.cars.get(driver) is some(car)
-      and fleet.breakdowns.get(stranded) is some(breakdown)
-      and convoy.is_short_of(car, breakdown.report.spot)
-  }
-
-  // Nor is one that has lost its check-ins by leaving, until it has given a new one.
-  claim every driver in result {
-    not fleet.left_midway.has(driver) or position_of(fleet, driver) != convoy.not_set_off
   }
 
   // Exactly the cars that could help are listed, and none of them twice.

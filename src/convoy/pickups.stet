@@ -67,6 +67,8 @@ pub fn Convoy.accept(edit self, rescuer: Str, stranded: Str, fans: Fans, now: Mo
     @pickups == old @pickups + [Pickup { rescuer, stranded, fans }]
   }
 
+  // The claim above covers this one. It stays because the proof of `State.rules` needs it, to show
+  // that people change only their own part of a convoy.
   claim every driver: Text, group: Text {
     (driver == rescuer and group == stranded)
       or promised_between(@pickups, driver, group) == promised_between(old @pickups, driver, group)
@@ -157,13 +159,10 @@ pub fn Convoy.confirm_aboard(
   fans: Fans,
   now: Moment,
 ) {
-  // Only fans who were promised a seat are rescued, and no promise can be used twice.
+  // Only fans who were promised a seat are rescued.
   claim succeeds
     == old (fans <= promised_between(@pickups, rescuer, stranded)
       and is_next_pickup(self, rescuer, stranded))
-  claim if succeeds {
-    every pickup in @pickups { not pickup.is_between(rescuer, stranded) }
-  }
 
   // Nobody is lost or counted twice: those who leave the roadside are those who fill the seats.
   claim if succeeds {
@@ -187,16 +186,11 @@ pub fn Convoy.confirm_aboard(
     has_left_behind(self, rescuer, spot_of_group(old self, stranded))
   }
 
-  // Confirming one pickup never ends another.
-  claim every pickup in old @pickups {
-    pickup.is_between(rescuer, stranded) or @pickups.has(pickup)
-  }
-
+  // This promise can't be used twice, and confirming it never ends another.
   claim if succeeds {
     @pickups == (old @pickups).filter(it => it.rescuer != rescuer or it.stranded != stranded)
   }
 
-  claim keeps_other_promises(old self, self, rescuer, stranded)
   claim is_open_to(old self, self, rescuer) and is_open_to(old self, self, stranded)
   claim keeps_other_cars(old self, self, rescuer) and keeps_other_groups(old self, self, stranded)
 
