@@ -1,8 +1,8 @@
-// The dialogs in which a driver reports a breakdown, updates it and ends it.
-import calls { Edit }
+// The dialogs in which a driver reports a breakdown and ends it, and the fields of a report.
+import calls
 import editing { Draft }
 import widgets/dialog
-import ../../share/breakdown { Place, Report, ReportForm, Spot, ask_about_promises }
+import ../../share/breakdown { Place, Report, ReportForm, Spot }
 import ../../share/car { Load }
 import ../../share/plan { Plan }
 import ../../src/board { ShownCar }
@@ -10,7 +10,6 @@ import ../../src/breakdowns
 import ../../src/groups { Group }
 import ../../src/trips { ShownTrip }
 import ./car_forms { LoadFields }
-import ./car_parts { car_of }
 import ./layout { Buttons, Field }
 
 // Everyone in the car, on the road after their last stop.
@@ -43,73 +42,6 @@ pub view ReportDialog(trip: ShownTrip, car: ShownCar, on.close) {
   </dialog.Dialog>
 }
 
-// `on.aboard` hears that some of the fans left in a promised car, and so nothing was saved.
-pub view UpdateDialog(trip: ShownTrip, car: ShownCar, group: Group, on.aboard, on.close) {
-  live saved = group.report.as_form(trip.plan)
-  var draft = Draft.of(@saved)
-  var first_place = @saved.place
-  var has_moved = false
-  live route = calls.deciding_on(trip.plan.stop_ids())
-  live fewer = group.report.waiting - (@draft.waiting.value() else group.report.waiting)
-
-  // The cars that the question names. They don't follow the board, so none is added unread.
-  var asked: List<ShownCar> = []
-
-  // A group that's moved and then moved back may still clash with what's been entered.
-  task watch_place {
-    restart on @saved.place
-
-    if @saved.place != @first_place { @has_moved = true }
-  }
-
-  fn save(ruled_out: List<Text>, change: Edit<ReportForm>) {
-    await Server.breakdowns.update(
-      trip.id, car.driver, group.request.breakdown_id, @route.seen, ruled_out, change,
-    ) catch e {
-      if e.code == ask_about_promises { @asked = await cars_fetching(trip.id, car.driver) }
-      fail e
-    }
-
-    on.close()
-  }
-
-  <dialog.Dialog aria-label="Update the breakdown" on.close={on.close()}>
-    <h2>"Update the breakdown"</h2>
-    <form edits={edit @draft} key={group.request.breakdown_id} on.submit={await save([], form)}>
-      <ReportFields
-        plan={trip.plan}
-        car={car}
-        draft={edit @draft}
-        moved={if @has_moved { group.report } else { none }}
-      />
-      if @fewer > 0 and not @asked.is_empty() {
-        cars = @asked.map(it => "{it.name}'s car").join(" or ")
-        <p class="alert warning question">
-          "That's {@fewer} fewer. Did any of them leave in {cars}?"
-        </p>
-
-        // Neither answer is a submit button, so that Enter in a field doesn't give one.
-        <footer>
-          <button type="button" on.click={on.aboard()}>"Yes"</button>
-          <button type="button" on.click={await save(@asked.map(it => it.driver), form)}>
-            "No"
-          </button>
-          <button type="button" class="ghost" on.click={on.close()}>"Cancel"</button>
-        </footer>
-      } else {
-        <Buttons label="Save" on.cancel={on.close()}/>
-      }
-    </form>
-  </dialog.Dialog>
-}
-
-// This asks the server, which may know of a promise that the screen hasn't had.
-fn cars_fetching(trip_id: Str, stranded: Str) -> List<ShownCar> {
-  fresh = await Server.board.get(trip_id)
-  group = fresh.groups.first_where(it => it.driver == stranded) else return []
-  group.promises.map(shown => car_of(fresh, shown.promise.rescuer))
-}
-
 // Takes the place of a form that can't be saved, and says why.
 pub view NoticeDialog(title: Str, why: Str, on.close) {
   <dialog.AlertDialog aria-label={title} on.close={on.close()}>
@@ -119,26 +51,14 @@ pub view NoticeDialog(title: Str, why: Str, on.close) {
   </dialog.AlertDialog>
 }
 
-// `moved` is the group's report, if someone else has changed its place since the form was opened.
-view ReportFields(plan: Plan, car: ShownCar, edit draft: Draft<ReportForm>, moved: Report? = none) {
-  live spots = spots_from(plan, max(0, car.standing.position))
+// Any children are drawn with the place, below its fields.
+pub view ReportFields(plan: Plan, car: ShownCar, edit draft: Draft<ReportForm>, children: view()) {
+  live spots = spots_open_to(plan, car)
 
   <div class="stack" form-part={edit @draft.place}>
     // allow(old-index): the list always has just this one place.
     <PlaceFields plan={plan} spots={@spots} place={edit @draft.place[0]}/>
-
-    // The form offers "Keep mine" and "Use theirs" below this, but can't put a place into words.
-    if moved is some(theirs)
-        and @draft.value()?.as_report() is some(mine)
-        and @spots.has(mine.spot)
-        and mine.describe_place(plan) != theirs.describe_place(plan) {
-      <div class="alert warning">
-        <ul class="places">
-          <li>"Mine: " <b>{mine.describe_place(plan)}</b></li>
-          <li>"Theirs: " <b>{theirs.describe_place(plan)}</b></li>
-        </ul>
-      </div>
-    }
+    children()
   </div>
   <Field
     label="How many are waiting for a ride?"
@@ -178,9 +98,10 @@ view PlaceFields(plan: Plan, spots: List<Spot>, edit place: Draft<Place>) {
   }
 }
 
-fn spots_from(plan: Plan, first: Int) -> List<Spot> {
+// A group can't be behind its own car's last check-in, or at the ground.
+pub fn spots_open_to(plan: Plan, car: ShownCar) -> List<Spot> {
   var spots = List<Spot>()
-  for position in first..plan.ground() {
+  for position in max(0, car.standing.position)..plan.ground() {
     spots.push(Spot { position, is_on_road: false })
     spots.push(Spot { position, is_on_road: true })
   }

@@ -5,10 +5,11 @@ import ../../share/breakdown { earlier_breakdown }
 import ../../src/board { Board, ShownCar }
 import ../../src/groups { Group }
 import ../../src/trips { ShownTrip }
-import ./breakdown_forms { NoticeDialog, ResumeDialog, UpdateDialog }
+import ./breakdown_forms { NoticeDialog, ResumeDialog }
 import ./car_parts { CallLink, car_of }
 import ./offer { Offer }
 import ./rescuers { Promises, Proposals, Rescues }
+import ./update_dialog { UpdateDialog }
 
 pub view GroupCard(trip: ShownTrip, board: Board, group: Group) {
   live car = car_of(board, group.driver)
