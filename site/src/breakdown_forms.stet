@@ -42,15 +42,6 @@ pub view ReportDialog(trip: ShownTrip, car: ShownCar, on.close) {
   </dialog.Dialog>
 }
 
-// Takes the place of a form that can't be saved, and says why.
-pub view NoticeDialog(title: Str, why: Str, on.close) {
-  <dialog.AlertDialog aria-label={title} on.close={on.close()}>
-    <h2>{title}</h2>
-    <p>{why}</p>
-    <footer><button class="primary" on.click={on.close()}>"OK"</button></footer>
-  </dialog.AlertDialog>
-}
-
 // Any children are drawn with the place, below its fields.
 pub view ReportFields(plan: Plan, car: ShownCar, edit draft: Draft<ReportForm>, children: view()) {
   live spots = spots_open_to(plan, car)

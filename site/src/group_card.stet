@@ -1,11 +1,12 @@
 // One stranded group: where they are, how many need a ride, and who is coming.
 import icons { Icon }
+import widgets/dialog
 import widgets/relative_time { RelativeTime }
 import ../../share/breakdown { earlier_breakdown }
 import ../../src/board { Board, ShownCar }
 import ../../src/groups { Group }
 import ../../src/trips { ShownTrip }
-import ./breakdown_forms { NoticeDialog, ResumeDialog }
+import ./breakdown_forms { ResumeDialog }
 import ./car_parts { CallLink, car_of }
 import ./offer { Offer }
 import ./rescuers { Promises, Proposals, Rescues }
@@ -36,10 +37,12 @@ pub view GroupCard(trip: ShownTrip, board: Board, group: Group) {
       if group.report.waiting > 0 and not group.report.directions.is_blank() {
         <p class="directions"><Icon name={icons.map_pin}/><span>{group.report.directions}</span></p>
       }
-      if group.may_take > 0 and board.cars.first_where(it => it.is_mine) is some(mine) {
-        <Offer key={group.request.breakdown_id} trip_id={trip.id} group={group} me={mine}/>
-      }
-      <Promises key={group.request.breakdown_id} trip={trip} board={board} group={group}/>
+      <OneBreakdown group={group}>
+        if group.may_take > 0 and board.cars.first_where(it => it.is_mine) is some(mine) {
+          <Offer key={mine.driver} trip_id={trip.id} group={group} me={mine}/>
+        }
+        <Promises trip={trip} board={board} group={group}/>
+      </OneBreakdown>
       if not trip.is_over {
         <Proposals trip={trip} board={board} group={group}/>
         <TaxiAdvice group={group}/>
@@ -48,6 +51,18 @@ pub view GroupCard(trip: ShownTrip, board: Board, group: Group) {
       if @car.may_act { <GroupButtons trip={trip} car={@car} group={group}/> }
     </div>
   </article>
+}
+
+// A card goes by its driver, so it goes on to the car's next breakdown. A number that's been chosen
+// or a dialog that's open mustn't follow it there, so each is drawn in this. For a later breakdown
+// the children start over, or else `once_over` takes their place.
+view OneBreakdown(group: Group, children: view(), once_over: view() = view() { children() }) {
+  var first_id = group.request.breakdown_id
+
+  // The loop is only here for its key.
+  for id in [group.request.breakdown_id] key id {
+    if id == @first_id { children() } else { once_over() }
+  }
 }
 
 pub fn stage(group: Group) -> Literal {
@@ -110,42 +125,44 @@ type GroupDialog = update | resume | confirm_instead
 view GroupButtons(trip: ShownTrip, car: ShownCar, group: Group) {
   var opened: GroupDialog? = none
 
-  // The card goes on to the car's next breakdown, and a dialog that's open mustn't follow it.
-  var opened_for = ""
-
-  fn open(chosen: GroupDialog) {
-    @opened = chosen
-    @opened_for = group.request.breakdown_id
-  }
-
   <div class="actions">
-    <button on.click={open(:update)}>"Update place or number"</button>
-    <button on.click={open(:resume)}>"The car is moving again"</button>
+    <button on.click={@opened = :update}>"Update place or number"</button>
+    <button on.click={@opened = :resume}>"The car is moving again"</button>
   </div>
-  match @opened {
-    none => {}
-    some(_) if @opened_for != group.request.breakdown_id => <NoticeDialog
-      title="Check the board"
-      why={earlier_breakdown}
-      on.close={@opened = none}
-    />
-    some(:update) => <UpdateDialog
-      trip={trip}
-      car={car}
-      group={group}
-      on.aboard={@opened = :confirm_instead}
-      on.close={@opened = none}
-    />
-    some(:resume) => <ResumeDialog
-      trip_id={trip.id}
-      car={car}
-      group={group}
-      on.close={@opened = none}
-    />
-    some(:confirm_instead) => <NoticeDialog
-      title="Nothing was saved"
-      why="Press “They're aboard” for the car that they left in. That takes them off the number waiting."
-      on.close={@opened = none}
-    />
+  if @opened is some(chosen) {
+    <OneBreakdown group={group}>
+      view once_over() {
+        <NoticeDialog title="Check the board" why={earlier_breakdown} on.close={@opened = none}/>
+      }
+      match chosen {
+        :update => <UpdateDialog
+          trip={trip}
+          car={car}
+          group={group}
+          on.aboard={@opened = :confirm_instead}
+          on.close={@opened = none}
+        />
+        :resume => <ResumeDialog
+          trip_id={trip.id}
+          car={car}
+          group={group}
+          on.close={@opened = none}
+        />
+        :confirm_instead => <NoticeDialog
+          title="Nothing was saved"
+          why="Press “They're aboard” for the car that they left in. That takes them off the number waiting."
+          on.close={@opened = none}
+        />
+      }
+    </OneBreakdown>
   }
+}
+
+// Takes the place of a form that can't be saved, and says why.
+view NoticeDialog(title: Str, why: Str, on.close) {
+  <dialog.AlertDialog aria-label={title} on.close={on.close()}>
+    <h2>{title}</h2>
+    <p>{why}</p>
+    <footer><button class="primary" on.click={on.close()}>"OK"</button></footer>
+  </dialog.AlertDialog>
 }
