@@ -673,6 +673,27 @@ test "the server says that an earlier breakdown is over, whatever the next one's
   })
 }
 
+test "a chosen number of seats and an open confirmation start over with each later breakdown" {
+  play(() => {
+    Roadside { ann, eve, .. } = ann_reports(waiting_at(1, 4))
+    eve.accept(1)
+    tab = eve.open_board()
+    for _ in 0..2 {
+      tab.click("Fans to take: fewer")
+      expect tab.is_visible("Pick up 1")
+      tab.click("They're aboard with Eve")
+
+      tab.set_network(:offline)
+      ann.resume(seats(0, passengers: 3))
+      ann.break_down(waiting_at(1, 4))
+      eve.accept(1)
+      tab.set_network(:ok)
+      expect becomes_true(2m, () => tab.count(css("dialog")) == 0)
+      expect tab.is_visible("Pick up 2")
+    }
+  })
+}
+
 // All that a press on a card could change.
 fn record_of(driver: Driver) -> Text {
   Board { groups, cars, .. } = driver.board()
