@@ -9,11 +9,12 @@ import ./board { Board }
 import ./breakdowns
 import ./cars { standing_of }
 import ./convoy { OutOfOrder, promised_between }
-import ./fixtures { Few, Position, sample_plan, seats, today_at, typed, waiting_at, waiting_past }
+import ./fixtures {
+  Few, Position, proposed_to, sample_plan, seats, today_at, typed, waiting_at, waiting_past,
+}
 import ./main { play }
 import ./pickups { Promise, Request, promise_of }
 import ./progress
-import ./proposals
 import ./scenes { Driver, driver_of, planned_trip }
 
 with scenarios
@@ -173,7 +174,7 @@ fn check_alike(shown: Board, fleet: Convoy, viewer: Str) {
   for group in shown.groups {
     breakdown = fleet.breakdown(group.driver)
     expect group.report == breakdown.report and group.declined.size == breakdown.declined.size
-    expect group.proposals == proposals.proposed_to(fleet, group.driver, Clock.now())
+    expect group.proposals == proposed_to(fleet, group.driver, Clock.now())
     expect group.rescues.map(it => it.fans)
       == fleet.rescues.filter(it => it.breakdown_id == breakdown.id).map(it => Int(it.fans))
     for rescuer, _ in fleet.cars {

@@ -3,8 +3,9 @@
 // code agree with a plain tally, and that a convoy doesn't forget where it was told a car is.
 import ../share/breakdown { Spot }
 import ../share/car { Details }
-import ./fixtures { Few, Position, add_car_at, sample_plan, seats, strand, today_at, waiting_at }
-import ./proposals
+import ./fixtures {
+  Few, Position, add_car_at, proposed_to, sample_plan, seats, strand, today_at, waiting_at,
+}
 
 type Who = ann | bo | cy | di
 
@@ -76,7 +77,7 @@ fn check_counts(fleet: Convoy) {
 fn check_proposals_can_be_accepted(fleet: Convoy) {
   var trial = copy fleet
   for stranded, _ in fleet.breakdowns {
-    for proposal in proposals.proposed_to(fleet, stranded) {
+    for proposal in proposed_to(fleet, stranded) {
       if proposal.fans > 0 {
         trial.accept(proposal.driver, stranded, proposal.fans, today_at("10:00"))
       }
@@ -146,7 +147,7 @@ test "a driver last placed beyond a group is never proposed or accepted" (day: L
       for driver, trail in trails {
         latest = trail.last() else continue
         if steps_to(latest) <= steps_to(spot_of_group(fleet, stranded)) { continue }
-        expect not proposals.proposed_to(fleet, stranded).any(proposal => proposal.driver == driver)
+        expect not proposed_to(fleet, stranded).any(proposal => proposal.driver == driver)
         var trial = copy fleet
         expect trial.accept(driver, stranded, 1, today_at("10:00")) fails _
       }

@@ -5,6 +5,7 @@ import ../share/breakdown { MinutesPast, Place, Report, ReportForm, Spot }
 import ../share/car { Count, Details, Load }
 import ../share/plan { Plan, Stop }
 import ./convoy { Convoy }
+import ./proposals { Proposal, propose }
 
 // For generated tests: the position of a stop before the ground, and a few fans or seats.
 pub type Position = Int where 0 <= it <= 3
@@ -71,4 +72,12 @@ pub fn sam_is_fetching_two() -> Convoy {
   add_car_at(edit fleet, "sam", 1, 3)
   fleet.accept("sam", "dana", 2, later())
   fleet
+}
+
+// With no time, this asks as of the convoy's departure, when no car can be quiet.
+pub fn proposed_to(fleet: Convoy, stranded: Str, now: Moment? = none) -> List<Proposal> {
+  plan = sample_plan()
+  propose(plan, fleet, now else plan.departure).appeals
+    .filter(it => it.stranded == stranded)
+    .flat_map(it => it.proposals)
 }

@@ -2,9 +2,8 @@
 import ../share/breakdown { MinutesPast, Report, Spot }
 import ../share/plan { Minutes }
 import ./fixtures {
-  Position, add_car_at, sample_plan, seats, strand, today_at, waiting_at, waiting_past,
+  Position, add_car_at, proposed_to, sample_plan, seats, strand, today_at, waiting_at, waiting_past,
 }
-import ./proposals
 
 fn status_at(fleet: Convoy, clock: Str) -> Status {
   status(sample_plan(), fleet, "sam", today_at(clock))
@@ -211,5 +210,5 @@ test "after a pickup or a repair, an earlier check-in there makes no difference"
   halfway = if is_on_road { 1m * (plan.stops[position].minutes / 2) } else { 0s }
   expect arrival(plan, early.car("sam")) == noon + plan.drive(position, plan.ground()) - halfway
   expect arrival(plan, early.car("sam")) == arrival(plan, direct.car("sam"))
-  expect proposals.proposed_to(early, "dana") == proposals.proposed_to(direct, "dana")
+  expect proposed_to(early, "dana") == proposed_to(direct, "dana")
 }

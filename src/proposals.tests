@@ -1,11 +1,5 @@
-import ./fixtures { add_car_at, sample_plan, seats, strand, today_at, waiting_at, waiting_past }
-
-// With no time, this asks as of the convoy's departure, when no car can be quiet.
-pub fn proposed_to(fleet: Convoy, stranded: Str, now: Moment? = none) -> List<Proposal> {
-  plan = sample_plan()
-  propose(plan, fleet, now else plan.departure).appeals
-    .filter(it => it.stranded == stranded)
-    .flat_map(it => it.proposals)
+import ./fixtures {
+  add_car_at, proposed_to, sample_plan, seats, strand, today_at, waiting_at, waiting_past,
 }
 
 fn asked(fleet: Convoy, stranded: Str = "dana", now: Moment? = none) -> List<Text> {
