@@ -158,12 +158,11 @@ fn show(
 
 fn show_promises(viewer: Viewer, fleet: Convoy, stranded: Str, now: Moment) -> List<ShownPromise> {
   fleet.cars.keys()
-    .map(rescuer => pickups.promise_of(fleet, rescuer, stranded))
-    .filter(promise => promise.fans > 0)
-    .map(promise => ShownPromise {
-      promise,
-      may_settle: not viewer.plan.is_over(now) and viewer.may_settle(promise.rescuer, stranded),
-      times: progress.times(viewer.plan, fleet, promise.rescuer, stranded, now),
+    .filter(rescuer => convoy.promised_between(fleet.pickups, rescuer, stranded) > 0)
+    .map(rescuer => ShownPromise {
+      promise: pickups.promise_of(fleet, rescuer, stranded),
+      may_settle: not viewer.plan.is_over(now) and viewer.may_settle(rescuer, stranded),
+      times: progress.times(viewer.plan, fleet, rescuer, stranded, now),
     })
 }
 

@@ -2,7 +2,8 @@
 // calls these.
 part of proposals
 
-// The rule in NOTES.md, written apart from `could_help`, so that a slip there isn't in both.
+// README.md's rule on who is listed, written apart from `could_help`, so that a slip there isn't in
+// both.
 spec fn should_be_asked(fleet: Convoy, driver: Str, stranded: Str) -> Bool {
   fleet.cars.get(driver) is some(car)
     and fleet.breakdowns.get(stranded) is some(breakdown)
