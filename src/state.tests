@@ -6,7 +6,7 @@ import ./fixtures {
 import ./progress
 import ./proposals
 
-fn traveler() -> Traveler { Traveler { joined_at: Moment.epoch() } }
+fn traveler_row() -> Traveler { Traveler { joined_at: Moment.epoch() } }
 
 fn event(text: Str, phone: Text? = none) -> Private<Event> {
   Private("away", Event { at: Moment.epoch(), kind: :driving, text, by: none, phone })
@@ -15,7 +15,10 @@ fn event(text: Str, phone: Text? = none) -> Private<Event> {
 fn sample_state() -> State {
   var sample = State {}
   sample.trips.insert("away", Trip { plan: sample_plan(), link_code: "code" })
-  for user_id in ["sam", "dana", "raj"] { sample.travelers.insert(("away", user_id), traveler()) }
+  for user_id in ["sam", "dana", "raj"] {
+    sample.travelers.insert(("away", user_id), traveler_row())
+  }
+
   sample.convoys.insert("away", Private("away", sample_convoy()))
   sample.events.insert(("away", 0), event("Sam joined the convoy."))
   sample
@@ -56,7 +59,7 @@ test "only an organizer plans, changes or deletes a trip" {
 test "only an organizer changes who else is on a trip" {
   user_id = each("sam", "dana", "olive")
   expect is_allowed(user_id, db => db.travelers.remove(("away", "sam"))) == (user_id != "dana")
-  expect is_allowed(user_id, db => db.travelers.put(("away", "mal"), traveler()))
+  expect is_allowed(user_id, db => db.travelers.put(("away", "mal"), traveler_row()))
     == (user_id == "olive")
 }
 
